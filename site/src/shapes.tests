@@ -1,0 +1,17 @@
+// Strokes for the other tests to draw.
+import math { tau }
+import ./stroke { Point, Stroke }
+import ./vector { Vector }
+
+pub fn through(corners: [(Int, Int)]) -> Stroke {
+  Stroke { points: corners.map(((x, y)) => Point { x, y }) }
+}
+
+pub fn line(x1: Int, y1: Int, x2: Int, y2: Int) -> Stroke { through([(x1, y1), (x2, y2)]) }
+
+// It starts on the right, and goes clockwise.
+pub fn circle(radius: F64) -> Stroke {
+  Stroke {
+    points: List.filled_by(33, i => Point.nearest(Vector.at_angle(tau * F64(i) / 32.0) * radius)),
+  }
+}

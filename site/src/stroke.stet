@@ -1,0 +1,26 @@
+// What a pen leaves between touching the sky and lifting off.
+import json { Json }
+import ./vector { Vector }
+
+// No window shows more of the sky than this, on any side of the middle.
+pub const reach = 2000
+pub const max_points = 1000
+
+pub type Coordinate = Int where -reach <= it <= reach
+pub data Point { x: Coordinate, y: Coordinate }
+Point is Json
+
+// The points are in the order that they were drawn. A stroke of one point is a dot.
+pub data Stroke { points: List<Point> } where 1 <= points.size <= max_points
+Stroke is Json
+
+pub fn Point.nearest(place: Vector) -> Point {
+  Point {
+    x: place.x.round().to_int_clamped(-reach, reach),
+    y: place.y.round().to_int_clamped(-reach, reach),
+  }
+}
+
+pub fn Point.place(self) -> Vector { Vector { x: F64(@x), y: F64(@y) } }
+
+pub fn Stroke.places(self) -> List<Vector> { @points.map(point => point.place()) }

@@ -1,0 +1,93 @@
+// How a bird flies along a stroke, slowing for the bends. The time that this takes is the stroke's
+// effort, so it earns birds for both its length and its curvature, and they gather where it bends.
+import math { tau }
+import ./sharing { Effort }
+import ./stroke { Stroke }
+import ./vector { Vector }
+
+// The speed along a straight line, in sky units a second.
+pub const cruising_speed = 90.0
+
+// Turning by one radian takes as long as flying this far.
+const bend_cost = 10.0
+
+const sample_gap = 3.0
+const max_samples = 1500
+const dot_radius = 4.0
+
+// A place on a bird's way, and the seconds that it takes to get there from the start.
+pub data Waypoint { place: Vector, time: F64 }
+
+// There are always at least two waypoints.
+pub fn trace_stroke(stroke: Stroke) -> List<Waypoint> {
+  drawn = stroke.places()
+  length = length_of(drawn)
+  if length < 2.0 * dot_radius { return timed(ring_around(drawn[0])) }
+  steps = (length / sample_gap).ceil().to_int_clamped(2, max_samples)
+  timed(smoothed(resampled(drawn, steps), passes: 3))
+}
+
+pub fn effort_of(waypoints: [Waypoint]) -> Effort {
+  seconds = waypoints.last()?.time else 0.0
+  (seconds * 1000.0).round().to_int_clamped(1, 1_000_000_000)
+}
+
+pub fn length_of(places: [Vector]) -> F64 {
+  var length = 0.0
+  for i in 1..places.size { length += places[i - 1].distance_to(places[i]) }
+  length
+}
+
+// A bird can't hover over a dot, so it circles it.
+fn ring_around(middle: Vector) -> List<Vector> {
+  List.filled_by(13, i => middle + Vector.at_angle(tau * F64(i) / 12.0) * dot_radius)
+}
+
+// The same line, cut into steps of equal length.
+fn resampled(places: [Vector], steps: Int) -> List<Vector> {
+  gap = length_of(places) / F64(steps)
+  var samples = List<Vector>(), covered = 0.0
+  for i in 1..places.size {
+    length = places[i - 1].distance_to(places[i])
+    while samples.size < steps and F64(samples.size) * gap < covered + length {
+      samples.push(places[i - 1].toward(places[i], (F64(samples.size) * gap - covered) / length))
+    }
+
+    covered += length
+  }
+
+  samples.push(places[places.size - 1])
+  samples
+}
+
+// Takes the tremor out of a line, and rounds its corners enough to be flown. The ends stay put.
+fn smoothed(take places: List<Vector>, passes: Int = 1) -> List<Vector> {
+  var line = places
+  for _ in 0..passes {
+    var before = line[0]
+    for i in 1..line.size - 1 {
+      here = copy line[i]
+      line[i] = here.toward(before.toward(line[i + 1], 0.5), 0.5)
+      before = here
+    }
+  }
+
+  line
+}
+
+fn timed(places: [Vector]) -> List<Waypoint> {
+  var waypoints: List<Waypoint> = [Waypoint { place: places[0], time: 0.0 }], time = 0.0
+  for i in 1..places.size {
+    bend = (bend_at(places, i - 1) + bend_at(places, i)) / 2.0
+    time += (places[i - 1].distance_to(places[i]) + bend * bend_cost) / cruising_speed
+    waypoints.push(Waypoint { place: places[i], time })
+  }
+
+  waypoints
+}
+
+// The radians by which a line turns at one of its points, to either side.
+fn bend_at(places: [Vector], at: Int) -> F64 {
+  if at == 0 or at == places.size - 1 { return 0.0 }
+  (places[at] - places[at - 1]).angle_to(places[at + 1] - places[at]).abs()
+}

@@ -1,0 +1,50 @@
+import ./shapes { circle, line, through }
+
+fn effort(stroke: Stroke) -> Int { effort_of(trace_stroke(stroke)) }
+
+test "a straight stroke's effort follows its length" {
+  expect effort(line(0, 0, 90, 0)) == 1000
+  expect effort(line(0, 0, -540, 720)) == 10_000
+}
+
+test "a corner adds to the effort, whichever way it turns" {
+  // A right angle is worth 16 units of line, or 175 ms, less the little that's cut off its corner.
+  right = effort(through([(0, 0), (90, 0), (90, 90)]))
+  expect 2130 < right < 2175
+  expect effort(through([(0, 0), (90, 0), (90, -90)])) == right
+}
+
+test "a small circle earns more for its length than a large one" {
+  // These are 628 and 126 units long, and each turn adds 63.
+  expect (effort(circle(100.0)) - 7680).abs() < 200
+  expect (effort(circle(20.0)) - 2090).abs() < 200
+}
+
+test "a bird is slower in a bend than on the straight" {
+  way = trace_stroke(through([(0, 0), (90, 0), (90, 90)]))
+  expect way[10].time - way[9].time < 0.034
+  expect way[30].time - way[29].time > 0.06
+}
+
+test "the way runs in the direction that was drawn" {
+  way = trace_stroke(line(50, 10, -50, 10))
+  expect way[0].place == Vector { x: 50.0, y: 10.0 }
+  expect way[way.size - 1].place == Vector { x: -50.0, y: 10.0 }
+}
+
+test "a dot is circled" {
+  middle = Vector { x: 7.0, y: 9.0 }
+  way = trace_stroke(through([(7, 9), (7, 9)]))
+  expect way.all(waypoint => waypoint.place.distance_to(middle).is_near(4.0, 1e-9))
+}
+
+test "the longest possible stroke has a bounded number of waypoints" {
+  corners = List.filled_by(1000, i => if i % 2 == 0 { (-2000, -2000) } else { (2000, 2000) })
+  expect trace_stroke(through(corners)).size == 1501
+}
+
+test "time never runs backward along a stroke" (stroke: Stroke) {
+  way = trace_stroke(stroke)
+  expect way.size >= 2 and way[way.size - 1].time > 0.0
+  for i in 1..way.size { expect way[i].time >= way[i - 1].time }
+}
