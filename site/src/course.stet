@@ -1,0 +1,72 @@
+// The circuit that a stroke's birds fly, along the stroke and back through the gaps. A bird's place
+// on it is a *phase*, which is the seconds since it passed the start of the stroke.
+import ./gaps { Ink }
+import ./sharing { Effort }
+import ./stroke { Stroke }
+import ./tracing { Waypoint, cruising_speed, effort_of, length_of, trace_stroke }
+import ./vector { Vector }
+
+// Birds hurry back, so that most of them are on the stroke at any time.
+const return_speed = 330.0
+const return_acceleration = 700.0
+
+pub type Course {
+  pub readonly stroke: Stroke,
+  pub readonly effort: Effort,
+  // The phases at which the stroke ends, and at which the lap does.
+  pub readonly stroke_time: F64,
+  pub readonly lap_time: F64,
+  waypoints: List<Waypoint>,
+}
+
+// One course for each stroke, in the same order.
+pub fn plan_courses(strokes: [Stroke]) -> List<Course> {
+  claim result.size == strokes.size
+  claim every i in 0..strokes.size { result[i].stroke == strokes[i] }
+
+  traces = strokes.map(stroke => trace_stroke(stroke))
+  ink = Ink.of(traces)
+  List.filled_by(strokes.size, i => Course(strokes[i], traces[i], ink))
+}
+
+fn Course.new(stroke: Stroke, along: [Waypoint], ink: Ink) -> Course {
+  claim result.stroke == stroke
+
+  stroke_time = along[along.size - 1].time
+  back = hurried(ink.way_back(along), stroke_time)
+  Course {
+    stroke,
+    effort: effort_of(along),
+    stroke_time,
+    lap_time: back[back.size - 1].time,
+    waypoints: along + back,
+  }
+}
+
+// Times a way back, on which a bird speeds up as it leaves the stroke and slows to rejoin it.
+fn hurried(way: [Vector], start_time: F64) -> List<Waypoint> {
+  length = length_of(way)
+  var waypoints = List<Waypoint>(), time = start_time, covered = 0.0
+  for i in 1..way.size {
+    step = way[i - 1].distance_to(way[i])
+    run_up = min(covered, length - covered - step) + step / 2.0
+    speed = (cruising_speed * cruising_speed + 2.0 * return_acceleration * run_up).sqrt()
+    time += step / min(speed, return_speed)
+    covered += step
+    waypoints.push(Waypoint { place: way[i], time })
+  }
+
+  waypoints
+}
+
+pub fn Course.wrapped(self, phase: F64) -> F64 { phase.floor_mod(@lap_time) }
+
+pub fn Course.is_on_stroke(self, phase: F64) -> Bool { @wrapped(phase) <= @stroke_time }
+
+pub fn Course.place_at(self, phase: F64) -> Vector {
+  time = @wrapped(phase)
+  next = @waypoints.partition_point(waypoint => waypoint.time <= time)
+  before = @waypoints[next - 1]
+  after = @waypoints.get(next) else return before.place
+  before.place.toward(after.place, (time - before.time) / (after.time - before.time))
+}
