@@ -1,0 +1,77 @@
+import ./shapes { circle, line, through }
+
+fn fly_for(edit flock: Flock, seconds: Int) {
+  for _ in 0..seconds * 40 { flock.fly(0.025, Airspace {}) }
+}
+
+fn settled_on(strokes: [Stroke]) -> Flock {
+  require strokes.size <= max_strokes
+
+  var flock = Flock(Airspace {})
+  flock.follow(strokes)
+  fly_for(edit flock, 6)
+  flock
+}
+
+fn tracing(flock: Flock) -> List<Bird> {
+  var found = List<Bird>()
+  for i, bird in flock.birds {
+    if flock.activity_of(i) is :tracing { found.push(bird) }
+  }
+
+  found
+}
+
+test "birds cover a stroke evenly, flying the way that it was drawn" {
+  flock = settled_on([line(225, 50, -225, 50)])
+  expect flock.roster.crews == [34] and flock.roster.free_birds() == 566
+
+  birds = tracing(flock).filter(bird => bird.position.x.abs() < 200.0)
+  expect birds.all(bird => (bird.position.y - 50.0).abs() < 3.0 and bird.heading.x < -0.95)
+  places = birds.map(bird => bird.position.x).sorted()
+  expect places.size >= 20
+  for i in 1..places.size { expect 16.0 < places[i] - places[i - 1] < 21.0 }
+}
+
+test "birds hold a tight curve" {
+  flock = settled_on([circle(15.0)])
+  expect tracing(flock).size == flock.roster.crews[0]
+  expect tracing(flock).all(bird => bird.position.length().is_near(15.0, 2.5))
+}
+
+test "a stroke is manned from the nearer part of the flock" {
+  var flock = Flock(Airspace {})
+  flock.follow([line(300, 0, 400, 0)])
+  for i, duty in flock.roster.duties {
+    if duty is not :free {
+      expect flock.birds[i].position.distance_to(Vector { x: 350.0 }) < 160.0
+    }
+  }
+}
+
+test "birds stay with their stroke while it grows, and when an earlier one is rubbed out" {
+  (first, short, long) = (circle(50.0), line(0, 99, 90, 99), through([(0, 99), (90, 99), (300, 0)]))
+  var flock = settled_on([first, short])
+  before = copy flock.roster.duties
+  flock.follow([first, long])
+  flock.follow([long])
+  for i, duty in before {
+    if duty == :follows(1) { expect flock.roster.duties[i] == :follows(0) }
+  }
+}
+
+test "a cleared sky sends every bird back to the passing flock" {
+  var flock = settled_on([circle(200.0)])
+  flock.follow([])
+  fly_for(edit flock, 10)
+  for i, bird in flock.birds {
+    expect bird.position.distance_to(place_in_skein(i, flock.clock, Airspace {})) < 40.0
+  }
+}
+
+test "the fullest sky takes the whole flock, and leaves no stroke out" {
+  var flock = Flock(Airspace {})
+  flock.follow(List.filled_by(max_strokes, i => line(0, i, i * 13, i)))
+  fly_for(edit flock, 1)
+  expect flock.roster.free_birds() == 0 and flock.roster.crews.all(crew => crew >= 1)
+}
