@@ -20,3 +20,9 @@ pub fn Vector.direction(self) -> Vector {
   length = @length()
   if length < 1e-9 { Vector { x: 1.0 } } else { self * (1.0 / length) }
 }
+
+pub fn distance_to_segment(place: Vector, from: Vector, to: Vector) -> F64 {
+  along = to - from
+  part = (place - from).dot(along) / max(along.dot(along), 1e-9)
+  place.distance_to(from.toward(to, part.clamp(0.0, 1.0)))
+}

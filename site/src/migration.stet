@@ -1,0 +1,63 @@
+// A greeting, which is a drawing at each of several stops, and the stop that the flock is at.
+import json { Json }
+import ./places { Place }
+import ./sharing { max_strokes }
+import ./stroke { Stroke }
+
+pub type Drawing = List<Stroke> where it.size <= max_strokes
+
+pub data Stop { key place: Place, strokes: Drawing = [] }
+Stop is Json
+
+// No place is visited twice, so a stop is known by its place.
+pub type Migration { pub readonly stops: List<Stop>, pub readonly at: Size }
+  claim @at < @stops.size
+  claim are_distinct(@stops)
+
+Migration is Json
+
+fn are_distinct(stops: [Stop]) -> Bool {
+  every later in 0..stops.size {
+    every earlier in 0..later { stops[earlier].place != stops[later].place }
+  }
+}
+
+pub fn Migration.new() -> Migration { Migration { stops: [Stop { place: :greenland }], at: 0 } }
+
+// Returns none if there are no stops, or a place comes twice.
+pub fn Migration.of(take stops: List<Stop>) -> Migration? {
+  if stops.is_empty() or not are_distinct(stops) { return none }
+  Migration { stops, at: 0 }
+}
+
+pub fn Migration.stop(self) -> read Stop { @stops[@at] }
+
+pub fn Migration.is_blank(self) -> Bool { @stops.all(stop => stop.strokes.is_empty()) }
+
+// How many more strokes this stop can hold.
+pub fn Migration.room(self) -> Int { max_strokes - @stop().strokes.size }
+
+// Adds all of the strokes to this stop, or none of them if they don't fit.
+pub fn Migration.draw(edit self, strokes: [Stroke]) -> ignorable Bool {
+  claim result == (old @stops[@at].strokes.size + strokes.size <= max_strokes)
+  claim if result { @stops[@at].strokes == old @stops[@at].strokes + strokes }
+  claim if not result { identical(self, old self) }
+  claim changes_only_this_stop(old self, self)
+
+  if strokes.size > @room() { return false }
+  @stops[@at].strokes += strokes
+  true
+}
+
+// Removes the strokes of this stop that the test picks.
+pub fn Migration.rub_out(edit self, is_picked: pure fn(Stroke) -> Bool) {
+  claim changes_only_this_stop(old self, self)
+
+  @stops[@at].strokes = @stops[@at].strokes.filter(stroke => not is_picked(stroke))
+}
+
+spec fn changes_only_this_stop(before: Migration, after: Migration) -> Bool {
+  after.at == before.at
+    and after.stops.size == before.stops.size
+    and every i in 0..after.stops.size { i == after.at or after.stops[i] == before.stops[i] }
+}
