@@ -40,3 +40,17 @@ h1 {
   font-weight: 400;
   white-space: nowrap;
 }
+
+#paper {
+  position: relative;
+  cursor: crosshair;
+  touch-action: none;
+  user-select: none;
+}
+
+.tally {
+  margin: 0;
+  font-size: 0.8rem;
+  font-variant-numeric: tabular-nums;
+  color: rgb(255 255 255 / 0.72);
+}

@@ -1,9 +1,9 @@
-import test_tabs { open_tab, role, wait }
+import test_tabs { role }
+import ./visitor { open_page }
 
 with test_tabs
 
 test "the page opens on a passing flock" {
-  tab = open_tab("/")
-  wait(1s)
-  expect tab.is_visible(role(:img, "A flock of terns"))
+  tab = open_page()
+  expect tab.is_visible(role(:img, "600 terns flying free"))
 }

@@ -3,7 +3,9 @@ import browser
 import ./flock { Flock }
 import ./lens { Lens }
 import ./plumage { Plumage }
+import ./scene { Scene }
 import ./sprites { paint_sprites, poses, sprite_size }
+import ./stroke { Stroke }
 import ./vector { Vector }
 
 pub type Painter { pen: CanvasRenderingContext2D, sprites: OffscreenCanvas }
@@ -21,19 +23,35 @@ pub fn Painter.new(pen: CanvasRenderingContext2D) -> Painter {
   Painter { pen, sprites: paint_sprites() }
 }
 
-pub fn Painter.paint(self, flock: Flock, plumage: Plumage, projection: Projection) {
+pub fn Painter.paint(self, scene: Scene, strokes: [Stroke], projection: Projection) {
   @pen.reset_transform()
   @pen.clear_rect(0, 0, @pen.canvas.width, @pen.canvas.height)
   @pen.line_cap = :round
   @pen.line_join = :round
-  @paint_wakes(flock, plumage, projection)
-  @paint_birds(flock, plumage, projection)
+  if scene.guide > 0.0 { @paint_guide(strokes, scene.guide, projection) }
+  @paint_wakes(scene.flock, scene.plumage, projection)
+  @paint_birds(scene.flock, scene.plumage, projection)
   @pen.global_alpha = 1
 }
 
 fn Painter.use_sky_units(self, projection: Projection) {
   Projection { scale, origin } = projection
   @pen.set_transform(scale, 0, 0, scale, origin.x, origin.y)
+}
+
+// The strokes themselves, which show while someone is working on them.
+fn Painter.paint_guide(self, strokes: [Stroke], strength: F64, projection: Projection) {
+  @use_sky_units(projection)
+  @pen.begin_path()
+  for stroke in strokes {
+    // Starting a hair to one side gives a dot some length to paint.
+    @pen.move_to(F64(stroke.points[0].x) - 0.1, stroke.points[0].y)
+    for point in stroke.points { @pen.line_to(point.x, point.y) }
+  }
+
+  @pen.stroke_style = "rgb(255 214 170 / {0.55 * strength})"
+  @pen.line_width = 3
+  @pen.stroke()
 }
 
 // Each wake reaches about to the bird behind, which joins a row of birds into a line.

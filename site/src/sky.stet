@@ -1,52 +1,61 @@
 // The sky on the page, and the loop that keeps the flock flying in it.
 import browser
-import ./bird { Tick }
-import ./flock { Flock }
 import ./lens { Lens }
 import ./painter { Painter, Projection }
-import ./plumage { Plumage }
-import ./skein { Airspace }
+import ./scene { Scene }
+import ./sharing { flock_size }
+import ./studio
 import ./vector { Vector }
 
 // A hidden tab gets no frames. When it comes back, the birds go on from where they were.
 const longest_frame = 0.1
 
-pub view Sky() {
-  <canvas
-    id="birds"
-    role="img"
-    aria-label="A flock of terns"
-    on.mount={await animate(element)}
-  ></canvas>
-  <div id="paper"></div>
+// The flock changes on every frame, so it stays inside the loop, and only these are shared.
+pub var lens = Lens(Vector { x: 1280.0, y: 600.0 })
+var free_birds = flock_size
+var strokes_flown = 0
+
+live tally = if @strokes_flown == 0 {
+  "{@free_birds} terns flying free"
+} else {
+  "{flock_size - @free_birds} terns on {@strokes_flown.with_noun("stroke", "strokes")}, {@free_birds} flying free"
 }
+
+pub view Sky() {
+  <canvas id="birds" role="img" aria-label={@tally} on.mount={await animate(element)}></canvas>
+  <div
+    id="paper"
+    on.pointerdown={if event.button == 0 { studio.press(event.id, place_of(event)) }}
+    on.pointermove={studio.move(event.id, place_of(event))}
+    on.pointerup={studio.release(event.id)}
+    on.pointercancel={studio.release(event.id)}
+  ></div>
+}
+
+pub view Tally() {
+  <p class="tally" aria-hidden="true">{@tally}</p>
+}
+
+fn place_of(event: PointerEvent) -> Vector { @lens.to_sky(Vector { x: event.x, y: event.y }) }
 
 fn animate(canvas: HTMLCanvasElement) {
   painter = Painter(canvas.get_context("2d") else return)
+  @lens = Lens(measure_paper().1)
+  var scene = Scene(@lens)
   var last_frame = await Window.next_frame()
-  var flock = Flock(airspace(Lens(measure_paper().1)))
-  var plumage = Plumage(flock)
   loop {
     now = await Window.next_frame()
     seconds = min((now - last_frame) / 1000.0, longest_frame)
     last_frame = now
 
     (corner, size) = measure_paper()
-    lens = Lens(size)
-    fly_for(edit flock, seconds, airspace(lens))
-    plumage.update(flock, seconds)
-    painter.paint(flock, plumage, Projection(lens, corner, fit_to_window(canvas)))
+    @lens = Lens(size)
+    scene.advance(seconds, studio.strokes, @lens, studio.is_pressing)
+    @free_birds = scene.flock.roster.free_birds()
+    @strokes_flown = scene.flock.courses.size
+    painter.paint(scene, studio.strokes, Projection(@lens, corner, fit_to_window(canvas)))
   }
 }
-
-// A slow frame is flown as several ticks, so that birds still hold their curves.
-fn fly_for(edit flock: Flock, seconds: F64, airspace: Airspace) {
-  ticks = (seconds / 0.02).ceil()
-  tick = Tick.of(seconds / ticks) else return
-  for _ in 0..ticks.to_int_clamped() { flock.fly(tick, airspace) }
-}
-
-fn airspace(lens: Lens) -> Airspace { Airspace { middle: lens.middle, extent: lens.extent() } }
 
 // The paper's top left corner in the window, and its size.
 fn measure_paper() -> (Vector, Vector) {

@@ -1,0 +1,62 @@
+import test_tabs { wait }
+import ./visitor { drag_through, draw, open_page, painted_along, paper, tally }
+
+with test_tabs
+
+test "birds come to a stroke, just where it was drawn" {
+  tab = open_page()
+  draw(tab, [(200, 100), (600, 100)])
+  expect tally(tab) == "30 terns on 1 stroke, 570 flying free"
+
+  // By now the guide has faded, so only the birds can be showing the line.
+  wait(4s)
+  expect painted_along(tab, (230, 100), (590, 100)) == 10
+  expect painted_along(tab, (680, 100), (1200, 100)) == 0
+}
+
+test "birds peel off before the pen has lifted" {
+  tab = open_page()
+  drag_through(tab, [(200, 100), (300, 100)])
+  expect tally(tab) == "8 terns on 1 stroke, 592 flying free"
+  tab.point_at(paper(), 400.0, 100.0)
+  expect tally(tab) == "15 terns on 1 stroke, 585 flying free"
+}
+
+test "a tap gets birds of its own, and hovering gets none" {
+  tab = open_page()
+  draw(tab, [(200, 100)])
+  tab.point_at(paper(), 900.0, 300.0)
+  expect tally(tab) == "7 terns on 1 stroke, 593 flying free"
+}
+
+test "a stroke that leaves the paper stops at its edge" {
+  tab = open_page()
+  draw(tab, [(200, 500), (200, 700)])
+  expect tally(tab) == "8 terns on 1 stroke, 592 flying free"
+}
+
+test "a second finger doesn't disturb the first" {
+  tab = open_page()
+  tab.finger_down(paper(), 200.0, 100.0)
+  tab.finger_down(paper(), 900.0, 400.0, finger: 2)
+  tab.finger_move(paper(), 900.0, 200.0, finger: 2)
+  tab.finger_up(finger: 2)
+  tab.finger_move(paper(), 600.0, 100.0)
+  tab.finger_up()
+  expect tally(tab) == "30 terns on 1 stroke, 570 flying free"
+}
+
+test "an interrupted touch keeps what it drew, and the next one starts afresh" {
+  tab = open_page()
+  tab.finger_down(paper(), 200.0, 100.0)
+  tab.finger_move(paper(), 600.0, 100.0)
+  tab.cancel_touch()
+  draw(tab, [(200, 300), (300, 300)])
+  expect tally(tab) == "38 terns on 2 strokes, 562 flying free"
+}
+
+test "the right button doesn't draw" {
+  tab = open_page()
+  tab.right_click(paper())
+  expect tally(tab) == "600 terns flying free"
+}

@@ -1,0 +1,45 @@
+// What a visitor does and sees, for the page tests. In their window the paper is 1280 by 600, so a
+// pixel is one sky unit, and a straight stroke earns a bird for every 13.5 pixels or part of that.
+import test_tabs { BrowserTab, css, open_blank_tab, wait }
+
+const header_height = 60.0
+
+pub fn paper() -> Text { css("#paper") }
+
+pub fn open_page(address: Str = "/", browser: Str = "tab") -> BrowserTab {
+  tab = open_blank_tab(browser: browser)
+  tab.set_frame_rate(10)
+  tab.visit(address)
+  wait(200ms)
+  tab
+}
+
+// Presses at the first point and drags through the rest, without letting go.
+pub fn drag_through(tab: BrowserTab, points: [(Int, Int)]) {
+  for i, (x, y) in points {
+    tab.point_at(paper(), F64(x), F64(y))
+    if i == 0 { tab.pointer_down() }
+  }
+}
+
+pub fn draw(tab: BrowserTab, points: [(Int, Int)]) {
+  drag_through(tab, points)
+  tab.pointer_up()
+}
+
+pub fn tally(tab: BrowserTab) -> Text {
+  wait(300ms)
+  tab.texts(css(".tally")).join("")
+}
+
+// Of ten points along a line on the paper, how many have a bird or a wake painted on them.
+pub fn painted_along(tab: BrowserTab, from: (Int, Int), to: (Int, Int)) -> Int {
+  var painted = 0
+  for tenth in 0..10 {
+    x = from.0 + (to.0 - from.0) * tenth / 10
+    y = from.1 + (to.1 - from.1) * tenth / 10
+    if tab.color_at(css("#birds"), F64(x), F64(y) + header_height).a > 50 { painted += 1 }
+  }
+
+  painted
+}
