@@ -1,8 +1,10 @@
 // The sky on the page, and the loop that keeps the flock flying in it.
 import browser
+import ./backdrop { Backdrop }
 import ./lens { Lens }
 import ./painter { Painter, Projection }
 import ./scene { Scene }
+import ./scenery { Frame }
 import ./sharing { flock_size }
 import ./studio
 import ./vector { Vector }
@@ -22,7 +24,8 @@ live tally = if @strokes_flown == 0 {
 }
 
 pub view Sky() {
-  <canvas id="birds" role="img" aria-label={@tally} on.mount={await animate(element)}></canvas>
+  <canvas id="scenery" aria-hidden="true"></canvas>
+  <canvas id="birds" role="img" aria-label={@tally} on.mount={await animate()}></canvas>
   <div
     id="paper"
     on.pointerdown={if event.button == 0 { studio.press(event.id, place_of(event)) }}
@@ -38,8 +41,11 @@ pub view Tally() {
 
 fn place_of(event: PointerEvent) -> Vector { @lens.to_sky(Vector { x: event.x, y: event.y }) }
 
-fn animate(canvas: HTMLCanvasElement) {
-  painter = Painter(canvas.get_context("2d") else return)
+fn animate() {
+  scenery = document.element("canvas#scenery")
+  birds = document.element("canvas#birds")
+  var backdrop = Backdrop(scenery.get_context("2d") else return)
+  painter = Painter(birds.get_context("2d") else return)
   @lens = Lens(measure_paper().1)
   var scene = Scene(@lens)
   var last_frame = await Window.next_frame()
@@ -47,13 +53,22 @@ fn animate(canvas: HTMLCanvasElement) {
     now = await Window.next_frame()
     seconds = min((now - last_frame) / 1000.0, longest_frame)
     last_frame = now
-
     (corner, size) = measure_paper()
+    if seconds <= 0.0 or size.x < 1.0 { continue }
+
     @lens = Lens(size)
     scene.advance(seconds, studio.strokes, @lens, studio.is_pressing)
     @free_birds = scene.flock.roster.free_birds()
     @strokes_flown = scene.flock.courses.size
-    painter.paint(scene, studio.strokes, Projection(@lens, corner, fit_to_window(canvas)))
+
+    _ = fit_to_window(scenery)
+    whole = Vector { x: F64(scenery.client_width), y: F64(scenery.client_height) }
+    backdrop.show(
+      studio.migration.stop().place,
+      Frame { size: whole, horizon: corner.y + size.y },
+      seconds,
+    )
+    painter.paint(scene, studio.strokes, Projection(@lens, corner, fit_to_window(birds)))
   }
 }
 
