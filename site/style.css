@@ -54,3 +54,38 @@ h1 {
   font-variant-numeric: tabular-nums;
   color: rgb(255 255 255 / 0.72);
 }
+
+#paper.erasing { cursor: cell }
+
+main > footer {
+  display: grid;
+  grid-template:
+    "route route route" 1fr
+    "tally tools extras" auto / 1fr auto 1fr;
+  align-items: center;
+  gap: 0.25rem 1rem;
+  padding: 1rem 1.25rem 0.75rem;
+}
+
+.tally { grid-area: tally }
+
+.tools {
+  grid-area: tools;
+  display: flex;
+  gap: 2px;
+  padding: 4px;
+  border-radius: 999px;
+  background: rgb(255 255 255 / 0.09);
+}
+
+:is(main > header, main > footer) button { border-radius: 999px }
+
+:is(main > header, main > footer) button.ghost {
+  color: inherit;
+
+  &:hover:enabled { background: rgb(255 255 255 / 0.14) }
+  &:disabled { opacity: 0.35; background: none }
+  &[aria-pressed="true"]:enabled { color: #14203f; background: #fff }
+}
+
+.toasts { --toasts-inset: 4rem 1rem auto auto }

@@ -1,11 +1,17 @@
 import widgets/toasts
+import widgets/tooltips
 import ./sky { Sky, Tally }
+import ./tools { Tools, press_key }
 
 view Page() {
-  <main class="dark">
+  <main class="dark" on.keydown={press_key(event)}>
     <header><h1>"Written in Terns"</h1></header>
     <Sky/>
-    <footer><Tally/></footer>
+    <footer>
+      <Tools/>
+      <Tally/>
+    </footer>
     <toasts.ToastList/>
+    <tooltips.Tooltips/>
   </main>
 }

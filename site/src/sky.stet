@@ -28,6 +28,7 @@ pub view Sky() {
   <canvas id="birds" role="img" aria-label={@tally} on.mount={await animate()}></canvas>
   <div
     id="paper"
+    class.erasing={studio.tool is :eraser}
     on.pointerdown={if event.button == 0 { studio.press(event.id, place_of(event)) }}
     on.pointermove={studio.move(event.id, place_of(event))}
     on.pointerup={studio.release(event.id)}
@@ -57,7 +58,7 @@ fn animate() {
     if seconds <= 0.0 or size.x < 1.0 { continue }
 
     @lens = Lens(size)
-    scene.advance(seconds, studio.strokes, @lens, studio.is_pressing)
+    scene.advance(seconds, studio.strokes, @lens, studio.is_pressing or studio.tool is :eraser)
     @free_birds = scene.flock.roster.free_birds()
     @strokes_flown = scene.flock.courses.size
 

@@ -1,56 +1,90 @@
 // The migration that this person is drawing, and the gesture that they're in the middle of.
+import extra/undo
 import widgets/toasts
+import ./eraser { Sweep }
 import ./migration { Drawing, Migration }
 import ./pen { Pen }
 import ./sharing { max_strokes }
 import ./vector { Vector }
 
-// A gesture belongs to the pointer that began it, so a second finger or a palm is ignored.
-type Gesture = idle | drawing(pointer: Int, pen: Pen)
+pub type Tool = pen | eraser
+
+// In sky units.
+const eraser_radius = 16.0
+
+type Work = drawing(Pen) | erasing(at: Vector)
+
+// A gesture belongs to the pointer that began it, so a second finger or a palm is ignored. It works
+// on a draft, which replaces the migration as one step when the gesture ends.
+data Gesture { pointer: Int, work: Work, draft: Migration }
 
 pub var migration = Migration()
-var gesture = Gesture.idle
+var chosen_tool = Tool.pen
+var history = undo.History<Migration>.new(max_steps: 100)
+var gesture: Gesture? = none
 
-pub live is_pressing = @gesture is not :idle
+// An eraser is no use on an empty sky.
+pub live tool = if @migration.stop().strokes.is_empty() { Tool.pen } else { @chosen_tool }
+pub live is_pressing = @gesture is not none
+pub live can_undo = @history.can_undo()
+pub live can_redo = @history.can_redo()
 
 // What the flock should fly, which includes the stroke that's still under the pen.
-pub live strokes = with_pen_stroke(@migration, @gesture)
-
-fn with_pen_stroke(drawn: Migration, doing: Gesture) -> Drawing {
-  var preview = copy drawn
-  if doing is :drawing(_, pen) { preview.draw([pen.stroke()]) }
-  preview.stop().strokes
+pub live strokes: Drawing = if @gesture is some(gesture) {
+  gesture.outcome().stop().strokes
+} else {
+  @migration.stop().strokes
 }
+
+fn Gesture.outcome(self) -> Migration {
+  var outcome = copy @draft
+  if @work is :drawing(pen) { outcome.draw([pen.stroke()]) }
+  outcome
+}
+
+pub fn choose(chosen: Tool) { @chosen_tool = chosen }
 
 pub fn press(pointer: Int, place: Vector) {
   if @is_pressing { return }
-  if @migration.room() == 0 {
+  if @tool is :pen and @migration.room() == 0 {
     toasts.show("This sky is full, at {max_strokes} strokes.")
     return
   }
 
-  @gesture = :drawing(pointer, Pen(place))
+  @chosen_tool = @tool
+  work: Work = if @tool is :pen { :drawing(Pen(place)) } else { :erasing(place) }
+  @gesture = Gesture { pointer, work, draft: @migration }
+  move(pointer, place)
 }
 
 pub fn move(pointer: Int, place: Vector) {
-  if edit @gesture is :drawing(owner, pen) and owner == pointer {
-    pen.move_to(place)
-    if not pen.is_full() { return }
+  if @gesture?.pointer != pointer { return }
+  if edit @gesture is some(gesture) { gesture.move_to(place) }
 
-    // A very long scribble goes on as a second stroke.
+  // A very long scribble goes on as a second stroke.
+  if @gesture?.work is some(:drawing(pen)) and pen.is_full() {
     finish_gesture()
     press(pointer, place)
   }
 }
 
+fn Gesture.move_to(edit self, place: Vector) {
+  if edit @work is :drawing(pen) { pen.move_to(place) }
+  if @work is :erasing(from) {
+    sweep = Sweep { from, to: place, radius: eraser_radius }
+    @draft.rub_out(stroke => sweep.touches(stroke))
+    @work = :erasing(place)
+  }
+}
+
 pub fn release(pointer: Int) {
-  if @gesture is :drawing(owner, _) and owner == pointer { finish_gesture() }
+  if @gesture?.pointer == pointer { finish_gesture() }
 }
 
 // A gesture that's interrupted keeps what it has done so far.
 fn finish_gesture() {
-  if @gesture is :drawing(_, pen) { @migration.draw([pen.stroke()]) }
-  @gesture = :idle
+  ended = @gesture.take() else return
+  commit(ended.outcome())
 }
 
 // A button that's let go in another window is never reported.
@@ -59,4 +93,29 @@ task finish_when_window_is_left {
     await Window.wait_for(["blur"])
     finish_gesture()
   }
+}
+
+// Makes a change as one step that can be undone.
+fn change(make_change: pure fn(edit Migration)) {
+  finish_gesture()
+  var next = copy @migration
+  make_change(edit next)
+  commit(next)
+}
+
+fn commit(take next: Migration) {
+  if next == @migration { return }
+  @history.record(replace(edit @migration, next))
+}
+
+pub fn clear() { change((edit next) => next.rub_out(_ => true)) }
+
+pub fn step_back() {
+  finish_gesture()
+  @history.undo(edit @migration)
+}
+
+pub fn step_forward() {
+  finish_gesture()
+  @history.redo(edit @migration)
 }

@@ -1,0 +1,67 @@
+// The drawing tools, and their keys.
+import icons { Icon }
+import widgets/shortcuts { Command }
+import ./studio
+
+type Order = pen | eraser | undo | redo
+
+const commands: List<Command<Order>> = [
+  Command { id: :pen, label: "Pen", keys: "p" },
+  Command { id: :eraser, label: "Eraser", keys: "e" },
+  Command { id: :undo, label: "Undo", keys: "mod+z" },
+  Command { id: :redo, label: "Redo", keys: "mod+shift+z" },
+  Command { id: :redo, label: "Redo", keys: "mod+y" },
+]
+
+var listener = shortcuts.Listener()
+
+pub fn press_key(event: KeyEvent) {
+  order = @listener.press(event, commands) else return
+  match order {
+    :pen => studio.choose(:pen)
+    :eraser => studio.choose(:eraser)
+    :undo => studio.step_back()
+    :redo => studio.step_forward()
+  }
+}
+
+pub view Tools() {
+  <div class="tools" role="group" aria-label="Tools">
+    <ToolButton
+      label="Pen"
+      data-tip-keys="P"
+      aria-pressed={studio.tool is :pen}
+      on.click={studio.choose(:pen)}
+    >
+      <Icon name={icons.pen_line}/>
+    </ToolButton>
+    <ToolButton
+      label="Eraser"
+      data-tip-keys="E"
+      aria-pressed={studio.tool is :eraser}
+      disabled={studio.strokes.is_empty()}
+      on.click={studio.choose(:eraser)}
+    >
+      <Icon name={icons.eraser}/>
+    </ToolButton>
+    <ToolButton label="Undo" disabled={not studio.can_undo} on.click={studio.step_back()}>
+      <Icon name={icons.undo_2}/>
+    </ToolButton>
+    <ToolButton label="Redo" disabled={not studio.can_redo} on.click={studio.step_forward()}>
+      <Icon name={icons.redo_2}/>
+    </ToolButton>
+    <ToolButton
+      label="Clear this sky"
+      disabled={studio.strokes.is_empty()}
+      on.click={studio.clear()}
+    >
+      <Icon name={icons.wind}/>
+    </ToolButton>
+  </div>
+}
+
+pub view ToolButton(label: Str, children: view(), ...button) {
+  <button class="ghost icon" aria-label={label} data-tip={label} data-tip-side="top" ...>
+    children()
+  </button>
+}

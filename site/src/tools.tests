@@ -1,0 +1,64 @@
+import test_tabs { BrowserTab }
+import ./visitor { drag_through, draw, open_page, paper, tally }
+
+with test_tabs
+
+// These earn 30, 8 and 15 birds.
+fn with_three_strokes() -> BrowserTab {
+  tab = open_page()
+  draw(tab, [(200, 100), (600, 100)])
+  draw(tab, [(200, 200), (300, 200)])
+  draw(tab, [(200, 300), (400, 300)])
+  tab
+}
+
+test "an empty sky has nothing to erase, undo or clear" {
+  tab = open_page()
+  for label in ["Eraser", "Undo", "Redo", "Clear this sky"] { expect tab.is_disabled(label) }
+}
+
+test "one sweep of the eraser takes what it crosses, and is undone in one step" {
+  tab = with_three_strokes()
+  tab.click("Eraser")
+  draw(tab, [(250, 50), (250, 250)])
+  expect tally(tab) == "15 terns on 1 stroke, 585 flying free"
+  tab.click("Undo")
+  expect tally(tab) == "53 terns on 3 strokes, 547 flying free"
+}
+
+test "an eraser that misses leaves no step to undo" {
+  tab = with_three_strokes()
+  tab.press("e")
+  draw(tab, [(900, 50), (900, 250)])
+  tab.press("ctrl+z")
+  expect tally(tab) == "38 terns on 2 strokes, 562 flying free"
+  tab.press("ctrl+shift+z")
+  expect tally(tab) == "53 terns on 3 strokes, 547 flying free"
+}
+
+test "clearing frees the flock, and hands back the pen" {
+  tab = with_three_strokes()
+  tab.click("Eraser")
+  tab.click("Clear this sky")
+  expect tally(tab) == "600 terns flying free"
+  draw(tab, [(200, 200), (300, 200)])
+  draw(tab, [(200, 200), (300, 200)])
+  expect tally(tab) == "16 terns on 2 strokes, 584 flying free"
+}
+
+test "undo in the middle of a stroke takes back just that stroke" {
+  tab = with_three_strokes()
+  drag_through(tab, [(700, 400), (900, 400)])
+  tab.press("ctrl+z")
+  tab.point_at(paper(), 1000.0, 500.0)
+  tab.pointer_up()
+  expect tally(tab) == "53 terns on 3 strokes, 547 flying free"
+}
+
+test "a new stroke ends what could be redone" {
+  tab = with_three_strokes()
+  tab.click("Undo")
+  expect tab.is_enabled("Redo")
+  draw(tab, [(700, 400)])
+  expect tab.is_disabled("Redo")
+}
