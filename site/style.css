@@ -89,3 +89,55 @@ main > footer {
 }
 
 .toasts { --toasts-inset: 4rem 1rem auto auto }
+
+/* The route scrolls sideways when it's wider than the window. */
+.route {
+  grid-area: route;
+  display: flex;
+  align-items: center;
+  justify-content: safe center;
+  gap: 0.5rem;
+  min-width: 0;
+  padding: 3px;
+  overflow-x: auto;
+  scrollbar-width: none;
+
+  > * { flex: none }
+  ul { display: flex; flex-wrap: nowrap; gap: 0.25rem; margin: 0; padding: 0; list-style: none }
+  li { gap: 0; padding: 0; border: 0; background: none; box-shadow: none }
+}
+
+main > footer button.stop {
+  display: flex;
+  align-items: center;
+  gap: 0.55rem;
+  padding: 4px 0.7rem 4px 4px;
+  border-radius: 12px;
+  font-size: 0.85rem;
+  line-height: 1.25;
+  text-align: start;
+  white-space: nowrap;
+  color: rgb(255 255 255 / 0.78);
+
+  small { display: block; font-size: 0.72rem; color: inherit; opacity: 0.8 }
+  &:hover { background: rgb(255 255 255 / 0.08) }
+  &[aria-current] { color: #fff; background: rgb(255 255 255 / 0.15) }
+  &[aria-current] .thumbnail { outline: 1.5px solid #fff; outline-offset: -1px }
+}
+
+.thumbnail {
+  flex: none;
+  width: 56px;
+  height: 40px;
+  border-radius: 8px;
+  background: linear-gradient(var(--zenith), var(--horizon));
+
+  path {
+    fill: none;
+    stroke: #fff;
+    stroke-width: 1.2;
+    stroke-linecap: round;
+    stroke-linejoin: round;
+    vector-effect: non-scaling-stroke;
+  }
+}

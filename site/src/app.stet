@@ -1,5 +1,6 @@
 import widgets/toasts
 import widgets/tooltips
+import ./route { Route }
 import ./sky { Sky, Tally }
 import ./tools { Tools, press_key }
 
@@ -8,6 +9,7 @@ view Page() {
     <header><h1>"Written in Terns"</h1></header>
     <Sky/>
     <footer>
+      <Route/>
       <Tools/>
       <Tally/>
     </footer>

@@ -15,7 +15,7 @@ pub data Landform {
 // The sky's four colors run from the top down to the horizon. `glow` is its light's red, green and
 // blue, and `light_at` is a part of the window's width.
 pub data Landscape {
-  sky: List<Text>,
+  sky: List<Literal>,
   glow: Text,
   light: Light,
   light_at: F64,

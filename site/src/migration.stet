@@ -61,3 +61,46 @@ spec fn changes_only_this_stop(before: Migration, after: Migration) -> Bool {
     and after.stops.size == before.stops.size
     and every i in 0..after.stops.size { i == after.at or after.stops[i] == before.stops[i] }
 }
+
+pub fn Migration.visits(self, place: Place) -> Bool { @stops.any(stop => stop.place == place) }
+
+pub fn Migration.go_to(edit self, place: Place) {
+  claim @stops == old @stops
+
+  if @stops.find_where(stop => stop.place == place) is some(at) { @at = at }
+}
+
+// The first place after the last stop that isn't visited yet, or else the first one before it.
+pub fn Migration.next_place(self) -> Place? {
+  claim if result is some(place) { not @visits(place) }
+
+  last = @stops[@stops.size - 1].place
+  Place.all.first_where(place => Int(place) > Int(last) and not @visits(place))
+    else Place.all.first_where(place => not @visits(place))
+}
+
+// Adds an empty stop at the end, and goes there. It does nothing if every place is visited.
+pub fn Migration.add_stop(edit self) {
+  claim (old @stops).is_prefix_of(@stops)
+
+  place = @next_place() else return
+  @stops.push(Stop { place })
+  @at = @stops.size - 1
+}
+
+// Removes this stop, unless it's the only one.
+pub fn Migration.remove_stop(edit self) {
+  claim @stops == if old @stops.size == 1 { old @stops } else { (old @stops).without(old @at) }
+
+  if @stops.size == 1 { return }
+  _ = @stops.remove(@at)
+  @at = min(@at, @stops.size - 1)
+}
+
+// Moves this stop's drawing to another place, unless that has a stop already.
+pub fn Migration.relocate(edit self, place: Place) {
+  claim @stops[@at].strokes == old @stops[@at].strokes
+  claim changes_only_this_stop(old self, self)
+
+  if not @visits(place) { @stops[@at].place = place }
+}

@@ -20,3 +20,31 @@ test "a migration needs a stop, and visits no place twice" {
   expect Migration.of([]) is none
   expect Migration.of([Stop { place: :azores }, Stop { place: :azores }]) is none
 }
+
+fn route(migration: Migration) -> List<Place> { migration.stops.map(stop => stop.place) }
+
+test "new stops lead south, then fill in what was skipped, until every place is visited" {
+  var migration = Migration()
+  migration.relocate(:good_hope)
+  for _ in 0..2 { migration.add_stop() }
+  expect route(migration) == [:good_hope, :weddell, :greenland] and migration.at == 2
+  for _ in 0..9 { migration.add_stop() }
+  expect migration.stops.size == 8 and migration.next_place() is none
+}
+
+test "removing a stop goes to its neighbor, and the only stop stays" {
+  var migration = Migration()
+  for _ in 0..2 { migration.add_stop() }
+  migration.go_to(:iceland)
+  migration.remove_stop()
+  expect migration.stop().place == :farne
+  for _ in 0..2 { migration.remove_stop() }
+  expect route(migration) == [:greenland]
+}
+
+test "a stop can't move to a place that's taken" {
+  var migration = Migration()
+  migration.add_stop()
+  migration.relocate(:greenland)
+  expect route(migration) == [:greenland, :iceland]
+}

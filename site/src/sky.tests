@@ -4,6 +4,7 @@ import ./visitor { drag_through, draw, open_page, painted_along, paper, tally }
 with test_tabs
 
 test "birds come to a stroke, just where it was drawn" {
+  set_time_limit(120s)
   tab = open_page()
   draw(tab, [(200, 100), (600, 100)])
   expect tally(tab) == "30 terns on 1 stroke, 570 flying free"

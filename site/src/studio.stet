@@ -1,9 +1,11 @@
 // The migration that this person is drawing, and the gesture that they're in the middle of.
+import extra/sortable
 import extra/undo
 import widgets/toasts
 import ./eraser { Sweep }
 import ./migration { Drawing, Migration }
 import ./pen { Pen }
+import ./places { Place }
 import ./sharing { max_strokes }
 import ./vector { Vector }
 
@@ -47,7 +49,7 @@ pub fn choose(chosen: Tool) { @chosen_tool = chosen }
 pub fn press(pointer: Int, place: Vector) {
   if @is_pressing { return }
   if @tool is :pen and @migration.room() == 0 {
-    toasts.show("This sky is full, at {max_strokes} strokes.")
+    toasts.show("This sky is full, at {max_strokes} strokes. Add a stop to go on.")
     return
   }
 
@@ -109,6 +111,25 @@ fn commit(take next: Migration) {
 }
 
 pub fn clear() { change((edit next) => next.rub_out(_ => true)) }
+pub fn add_stop() { change((edit next) => next.add_stop()) }
+pub fn remove_stop() { change((edit next) => next.remove_stop()) }
+pub fn relocate(place: Place) { change((edit next) => next.relocate(place)) }
+
+pub fn reorder(moved: sortable.Move<Place>) {
+  change((edit next) => {
+    here = next.stop().place
+    var stops = copy next.stops
+    moved.apply(edit stops, stop => stop.place)
+    next = Migration.of(stops) else panic("a move neither drops nor repeats a stop")
+    next.go_to(here)
+  })
+}
+
+// Looking at another stop isn't a step to undo.
+pub fn go_to(place: Place) {
+  finish_gesture()
+  @migration.go_to(place)
+}
 
 pub fn step_back() {
   finish_gesture()

@@ -1,6 +1,7 @@
 // The drawing tools, and their keys.
 import icons { Icon }
 import widgets/shortcuts { Command }
+import ./route { StopMenu }
 import ./studio
 
 type Order = pen | eraser | undo | redo
@@ -57,6 +58,7 @@ pub view Tools() {
     >
       <Icon name={icons.wind}/>
     </ToolButton>
+    <StopMenu/>
   </div>
 }
 

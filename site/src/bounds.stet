@@ -1,0 +1,28 @@
+import ./stroke { Stroke }
+import ./vector { Vector }
+
+// An upright rectangle of the sky, from its top left corner to its bottom right.
+pub data Bounds { low: Vector, high: Vector }
+
+// The smallest that holds the strokes, or none if there aren't any.
+pub fn Bounds.of(strokes: [Stroke]) -> Bounds? {
+  var low = (try strokes.first()).points[0].place()
+  var high = low
+  for stroke in strokes {
+    for place in stroke.places() {
+      low = Vector { x: min(low.x, place.x), y: min(low.y, place.y) }
+      high = Vector { x: max(high.x, place.x), y: max(high.y, place.y) }
+    }
+  }
+
+  Bounds { low, high }
+}
+
+pub fn Bounds.middle(self) -> Vector { @low.toward(@high, 0.5) }
+pub fn Bounds.size(self) -> Vector { @high - @low }
+
+pub fn Bounds.grown(self, margin: F64) -> Bounds {
+  Bounds { low: @low - Vector { x: margin, y: margin }, high: @high + Vector { x: margin, y: margin } }
+}
+
+expect Bounds.of([]) is none

@@ -1,0 +1,106 @@
+// The row of stops on the sea, and what can be done to them.
+import icons { Icon }
+import extra/sortable { Sortable }
+import widgets/menus
+import ./bounds { Bounds }
+import ./landscapes { landscape_of }
+import ./migration { Stop }
+import ./places { Place }
+import ./stroke { Stroke }
+import ./studio
+
+pub view Route() {
+  <nav class="route" aria-label="Migration">
+    <Sortable
+      items={studio.migration.stops}
+      id={stop => stop.place}
+      name={stop => stop.place.title}
+      label="Stops"
+      flow={:across}
+      on.move={studio.reorder(value)}
+    >
+      view row(stop) {
+        <StopButton
+          stop={stop}
+          is_current={stop.place == studio.migration.stop().place}
+          on.click={studio.go_to(stop.place)}
+        />
+      }
+    </Sortable>
+    if studio.migration.next_place() is not none {
+      <button class="ghost add-stop" on.click={studio.add_stop()}>
+        <Icon name={icons.plus}/>
+        "Add a stop"
+      </button>
+    }
+  </nav>
+}
+
+pub view StopButton(stop: Stop, is_current: Bool, on.click) {
+  <button
+    class="plain stop"
+    aria-label={stop.place.title}
+    aria-current={if is_current { "step" } else { none }}
+    on.click={on.click()}
+  >
+    <Thumbnail stop={stop}/>
+    <span>{stop.place.title} <small>{stop.place.latitude}</small></span>
+  </button>
+}
+
+view Thumbnail(stop: Stop) {
+  live sky = landscape_of(stop.place).sky
+
+  <svg
+    class="thumbnail"
+    aria-hidden="true"
+    viewBox={view_box(stop.strokes)}
+    style.--zenith="{@sky[1]}"
+    style.--horizon="{@sky[2]}"
+  >
+    <path d={outline(stop.strokes)}/>
+  </svg>
+}
+
+fn view_box(strokes: [Stroke]) -> Text {
+  bounds = Bounds.of(strokes) else return "0 0 1 1"
+  box = bounds.grown(20.0 + 0.12 * max(bounds.size().x, bounds.size().y))
+  "{box.low.x} {box.low.y} {box.size().x} {box.size().y}"
+}
+
+// Each stroke starts with a line of no length, so that a dot shows too.
+fn outline(strokes: [Stroke]) -> Text {
+  var path = ""
+  for stroke in strokes {
+    path += "M{stroke.points[0].x} {stroke.points[0].y}"
+    for point in stroke.points { path += "L{point.x} {point.y}" }
+  }
+
+  path
+}
+
+pub view StopMenu() {
+  live here = studio.migration.stop().place
+
+  <menus.Menu
+    class="ghost icon"
+    aria-label="Change this stop"
+    data-tip="Change this stop"
+    data-tip-side="top"
+  >
+    view label() { <Icon name={icons.map_pin}/> }
+    for place in Place.all {
+      <menus.RadioItem
+        checked={place == @here}
+        disabled={place != @here and studio.migration.visits(place)}
+        on.click={studio.relocate(place)}
+      >
+        {place.title}
+      </menus.RadioItem>
+    }
+    <hr/>
+    <menus.MenuItem disabled={studio.migration.stops.size == 1} on.click={studio.remove_stop()}>
+      "Remove this stop"
+    </menus.MenuItem>
+  </menus.Menu>
+}
