@@ -1,0 +1,46 @@
+import ./shapes { circle, line }
+
+fn sheet(width: F64, height: F64) -> Bounds {
+  corner = Vector { x: width, y: height } * 0.5
+  Bounds { low: corner * -1.0, high: corner }
+}
+
+fn written(text: Str) -> List<Stroke> { lettering(text, sheet(1280.0, 600.0), []) }
+
+fn bounds(strokes: [Stroke]) -> Bounds { Bounds.of(strokes) else panic("something was written") }
+
+test "a short word is set at the largest size, in the middle, leaning right" {
+  expect written("i") == [line(14, -115, -14, 115)]
+}
+
+test "words go on one line in a wide sky, and on several in a tall one" {
+  expect bounds(written("see you soon")).size().x > 800.0
+  tall = bounds(lettering("see you soon", sheet(600.0, 1200.0), []))
+  expect tall.size().y > 500.0 and tall.size().x < 528.0
+}
+
+test "words keep clear of what's drawn" {
+  words = bounds(lettering("hello", sheet(1280.0, 600.0), [line(-600, -280, 600, 0)]))
+  expect words.low.y > 36.0 and words.high.y < 264.0
+}
+
+test "an accent is one more stroke, above its letter" {
+  accented = written("é")
+  expect accented[..2] == written("E") and bounds(accented[2..]).high.y < -115.0
+}
+
+test "a heart can be typed in three ways" {
+  expect written("<3") == written("♥") and written("❤\u{FE0F}") == written("♥")
+}
+
+test "what can't be written is refused" {
+  expect written("  ") fails Refusal.no_words
+  expect written("hi 鳥") fails Refusal.unknown('鳥')
+  expect lettering("hello", sheet(640.0, 600.0), [circle(280.0)]) fails Refusal.no_room
+}
+
+test "every character of the alphabet stays on the sheet" {
+  code = each(33..256)
+  strokes = written("{Char(u8(code))}") catch :unknown(_) { return }
+  expect bounds(strokes).low.y > -300.0 and bounds(strokes).high.y < 300.0
+}
