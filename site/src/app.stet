@@ -3,6 +3,7 @@ import widgets/tooltips
 import ./route { Route }
 import ./sky { Sky, Tally }
 import ./tools { Tools, press_key }
+import ./words { WordsDialog }
 
 view Page() {
   <main class="dark" on.keydown={press_key(event)}>
@@ -13,6 +14,7 @@ view Page() {
       <Tools/>
       <Tally/>
     </footer>
+    <WordsDialog/>
     <toasts.ToastList/>
     <tooltips.Tooltips/>
   </main>

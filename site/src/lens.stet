@@ -1,4 +1,5 @@
 // How the sky is fitted to the paper, which is the part of the window that can be drawn on.
+import ./bounds { Bounds }
 import ./vector { Vector }
 
 // Every window shows about this many square units of sky, so the flock suits a phone or a wall.
@@ -14,6 +15,9 @@ pub fn Lens.new(paper: Vector) -> Lens {
 
 // How far the paper reaches from its middle, in sky units.
 pub fn Lens.extent(self) -> Vector { @paper * (0.5 / @scale) }
+
+// The part of the sky that's on the paper.
+pub fn Lens.sheet(self) -> Bounds { Bounds { low: @middle - @extent(), high: @middle + @extent() } }
 
 // A pixel is measured from the paper's top left corner.
 pub fn Lens.to_pixel(self, place: Vector) -> Vector { (place - @middle) * @scale + @paper * 0.5 }

@@ -7,6 +7,7 @@ import ./migration { Drawing, Migration }
 import ./pen { Pen }
 import ./places { Place }
 import ./sharing { max_strokes }
+import ./stroke { Stroke }
 import ./vector { Vector }
 
 pub type Tool = pen | eraser
@@ -108,6 +109,14 @@ fn change(make_change: pure fn(edit Migration)) {
 fn commit(take next: Migration) {
   if next == @migration { return }
   @history.record(replace(edit @migration, next))
+}
+
+// Returns false, and adds none of them, if this stop hasn't room for them all.
+pub fn add_strokes(added: [Stroke]) -> Bool {
+  finish_gesture()
+  if added.size > @migration.room() { return false }
+  change((edit next) => next.draw(added))
+  true
 }
 
 pub fn clear() { change((edit next) => next.rub_out(_ => true)) }

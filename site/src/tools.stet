@@ -3,12 +3,14 @@ import icons { Icon }
 import widgets/shortcuts { Command }
 import ./route { StopMenu }
 import ./studio
+import ./words
 
-type Order = pen | eraser | undo | redo
+type Order = pen | eraser | words | undo | redo
 
 const commands: List<Command<Order>> = [
   Command { id: :pen, label: "Pen", keys: "p" },
   Command { id: :eraser, label: "Eraser", keys: "e" },
+  Command { id: :words, label: "Type words", keys: "t" },
   Command { id: :undo, label: "Undo", keys: "mod+z" },
   Command { id: :redo, label: "Redo", keys: "mod+shift+z" },
   Command { id: :redo, label: "Redo", keys: "mod+y" },
@@ -21,6 +23,7 @@ pub fn press_key(event: KeyEvent) {
   match order {
     :pen => studio.choose(:pen)
     :eraser => studio.choose(:eraser)
+    :words => words.open()
     :undo => studio.step_back()
     :redo => studio.step_forward()
   }
@@ -44,6 +47,9 @@ pub view Tools() {
       on.click={studio.choose(:eraser)}
     >
       <Icon name={icons.eraser}/>
+    </ToolButton>
+    <ToolButton label="Type words" data-tip-keys="T" on.click={words.open()}>
+      <Icon name={icons.type}/>
     </ToolButton>
     <ToolButton label="Undo" disabled={not studio.can_undo} on.click={studio.step_back()}>
       <Icon name={icons.undo_2}/>

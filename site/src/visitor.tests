@@ -43,3 +43,9 @@ pub fn painted_along(tab: BrowserTab, from: (Int, Int), to: (Int, Int)) -> Int {
 
   painted
 }
+
+pub fn write(tab: BrowserTab, words: Str) {
+  tab.click("Type words")
+  tab.type("Your words", words)
+  tab.click("Write it")
+}

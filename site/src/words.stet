@@ -1,0 +1,61 @@
+// The dialog for typing words, which is also how to use the page without a pointer.
+import widgets/dialog
+import ./lettering { Refusal, lettering }
+import ./sky
+import ./studio
+
+var is_open = false
+
+pub fn open() { @is_open = true }
+
+pub view WordsDialog() {
+  if @is_open {
+    <dialog.Dialog aria-label="Type words" on.close={@is_open = false}><WordsForm/></dialog.Dialog>
+  }
+}
+
+view WordsForm() {
+  var text = ""
+  var problem: Text? = none
+
+  fn write() {
+    strokes = lettering(@text, sky.lens.sheet(), studio.strokes) catch refusal {
+      @problem = explain(refusal)
+      return
+    }
+
+    if studio.add_strokes(strokes) { @is_open = false } else { @problem = explain(:no_room) }
+  }
+
+  <form on.submit={write()}>
+    <h2>"What should the terns spell?"</h2>
+    <label>
+      "Your words"
+      <input
+        autofocus
+        autocomplete="off"
+        maxlength="40"
+        placeholder="Happy birthday"
+        value={edit @text}
+        on.input={@problem = none}
+      />
+    </label>
+    if @problem is some(problem) {
+      <p class="danger" role="alert">{problem}</p>
+    } else {
+      <p class="muted">"A few words read best. Type <3 for a heart."</p>
+    }
+    <footer>
+      <button type="button" on.click={@is_open = false}>"Cancel"</button>
+      <button class="primary">"Write it"</button>
+    </footer>
+  </form>
+}
+
+fn explain(refusal: Refusal) -> Text {
+  match refusal {
+    :no_words => "Type a word or two first."
+    :unknown(character) => "The terns can't spell “{character}”, but you can draw it for them."
+    :no_room => "That won't fit in this sky. Try fewer words, or add a stop."
+  }
+}

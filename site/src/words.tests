@@ -1,0 +1,44 @@
+import test_tabs { role }
+import ./visitor { draw, open_page, tally, write }
+
+with test_tabs
+
+test "words can be written with the keys alone, and are undone in one step" {
+  tab = open_page()
+  tab.press("t")
+  tab.type("Your words", "ii")
+  tab.press("enter")
+
+  // Each I is a line of 232 units.
+  expect tally(tab) == "36 terns on 2 strokes, 564 flying free"
+  expect not tab.is_visible(role(:dialog))
+  tab.press("ctrl+z")
+  expect tally(tab) == "600 terns flying free"
+}
+
+test "words that can't be written are explained, and stay to be put right" {
+  tab = open_page()
+  write(tab, " ")
+  expect tab.texts(role(:alert)) == ["Type a word or two first."]
+  tab.type("Your words", "hi 鳥")
+  expect tab.count(role(:alert)) == 0
+  tab.click("Write it")
+  expect tab.texts(role(:alert)) == ["The terns can't spell “鳥”, but you can draw it for them."]
+  expect tab.value("Your words") == "hi 鳥" and tally(tab) == "600 terns flying free"
+}
+
+test "words never go over a drawing" {
+  tab = open_page()
+  draw(tab, [(20, 20), (1260, 580)])
+  write(tab, "hello")
+  expect tab.texts(role(:alert)) == ["That won't fit in this sky. Try fewer words, or add a stop."]
+}
+
+test "a canceled dialog writes nothing, and starts empty next time" {
+  tab = open_page()
+  tab.click("Type words")
+  tab.type("Your words", "pet")
+  tab.press("escape")
+  tab.click("Type words")
+  expect tab.value("Your words") == "" and tab.is_disabled("Undo")
+}
