@@ -22,7 +22,10 @@ pub fn Bounds.middle(self) -> Vector { @low.toward(@high, 0.5) }
 pub fn Bounds.size(self) -> Vector { @high - @low }
 
 pub fn Bounds.grown(self, margin: F64) -> Bounds {
-  Bounds { low: @low - Vector { x: margin, y: margin }, high: @high + Vector { x: margin, y: margin } }
+  Bounds {
+    low: @low - Vector { x: margin, y: margin },
+    high: @high + Vector { x: margin, y: margin },
+  }
 }
 
 expect Bounds.of([]) is none

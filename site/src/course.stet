@@ -8,7 +8,7 @@ import ./vector { Vector }
 
 // Birds hurry back, so that most of them are on the stroke at any time.
 const return_speed = 330.0
-const return_acceleration = 700.0
+const return_acceleration = 950.0
 
 pub type Course {
   pub readonly stroke: Stroke,

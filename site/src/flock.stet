@@ -3,7 +3,7 @@ import ./bird { Bird, Tick, is_flown }
 import ./course { Course, plan_courses }
 import ./roster { Roster, followers }
 import ./sharing { flock_size, max_strokes, share_out }
-import ./skein { Airspace, place_in_skein }
+import ./skein { Airspace, place_in_skein, trait_of }
 import ./spacing { openings, paces }
 import ./stroke { Stroke }
 import ./vector { Vector }
@@ -16,8 +16,14 @@ const top_speed_when_free = 260.0
 // A bird sets its velocity by where it will belong this many seconds from now.
 const foresight = 0.04
 
+// How far a bird may weave to either side of its stroke.
+const max_weave = 3.5
+
 // A bird that's further than this from its place is still on its way to the stroke.
 const arrival_distance = 22.0
+
+// A bird counts as tracing from this many seconds before it's back at the start of its stroke.
+const run_in = 0.08
 
 // `phases` has each bird's place on its course, which means nothing while it's free.
 pub type Flock {
@@ -165,7 +171,10 @@ fn Flock.wish_of(self, bird: Size, pace: F64, airspace: Airspace) -> Vector {
     :follows(stroke) => {
       now = @courses[stroke].place_at(@phases[bird])
       soon = @courses[stroke].place_at(@phases[bird] + foresight * pace)
-      chase(position, now, soon, keenness_on_duty)
+      stride = soon - now
+      aside =
+        stride.direction().turned_right() * (min(stride.length(), max_weave) * @weave_of(bird))
+      chase(position, now + aside, soon + aside, keenness_on_duty)
     }
     :free => {
       now = place_in_skein(bird, @clock, airspace)
@@ -174,6 +183,12 @@ fn Flock.wish_of(self, bird: Size, pace: F64, airspace: Airspace) -> Vector {
       wish.direction() * min(wish.length(), top_speed_when_free)
     }
   }
+}
+
+// Birds weave a little to either side, or they'd look like links in a chain. This is from -1 to 1,
+// and is scaled by the bird's stride, so that the file draws in where it slows for a bend.
+fn Flock.weave_of(self, bird: Size) -> F64 {
+  (F64(bird) * 2.4 + @clock * (0.6 + trait_of(bird, 8))).sin()
 }
 
 // The velocity that keeps up with a moving place, and closes on it.
@@ -190,5 +205,9 @@ pub fn Flock.activity_of(self, bird: Size) -> Activity {
     return :arriving
   }
 
-  if course.is_on_stroke(phase) { :tracing } else { :returning }
+  if course.is_on_stroke(phase) or course.is_on_stroke(phase + run_in) {
+    :tracing
+  } else {
+    :returning
+  }
 }

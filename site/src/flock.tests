@@ -24,13 +24,13 @@ fn tracing(flock: Flock) -> List<Bird> {
 
 test "birds cover a stroke evenly, flying the way that it was drawn" {
   flock = settled_on([line(225, 50, -225, 50)])
-  expect flock.roster.crews == [34] and flock.roster.free_birds() == 566
+  expect flock.roster.crews == [30] and flock.roster.free_birds() == 570
 
   birds = tracing(flock).filter(bird => bird.position.x.abs() < 200.0)
-  expect birds.all(bird => (bird.position.y - 50.0).abs() < 3.0 and bird.heading.x < -0.95)
+  expect birds.all(bird => (bird.position.y - 50.0).abs() < 4.0 and bird.heading.x < -0.95)
   places = birds.map(bird => bird.position.x).sorted()
   expect places.size >= 20
-  for i in 1..places.size { expect 16.0 < places[i] - places[i - 1] < 21.0 }
+  for i in 1..places.size { expect 18.0 < places[i] - places[i - 1] < 23.0 }
 }
 
 test "birds hold a tight curve" {

@@ -17,7 +17,9 @@ pub fn Lens.new(paper: Vector) -> Lens {
 pub fn Lens.extent(self) -> Vector { @paper * (0.5 / @scale) }
 
 // The part of the sky that's on the paper.
-pub fn Lens.sheet(self) -> Bounds { Bounds { low: @middle - @extent(), high: @middle + @extent() } }
+pub fn Lens.sheet(self) -> Bounds {
+  Bounds { low: @middle - @extent(), high: @middle + @extent() }
+}
 
 // A pixel is measured from the paper's top left corner.
 pub fn Lens.to_pixel(self, place: Vector) -> Vector { (place - @middle) * @scale + @paper * 0.5 }

@@ -64,8 +64,8 @@ fn Painter.paint_wakes(self, flock: Flock, plumage: Plumage, projection: Project
     for place in reverse look.wake { @pen.line_to(place.x, place.y) }
   }
 
-  @pen.stroke_style = "rgb(255 240 220 / 0.3)"
-  @pen.line_width = 2.4
+  @pen.stroke_style = "rgb(255 240 220 / 0.26)"
+  @pen.line_width = 2
   @pen.stroke()
 }
 

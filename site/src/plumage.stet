@@ -4,7 +4,7 @@ import ./skein { trait_of }
 import ./vector { Vector }
 
 // A wake joins this many of the places where a bird has been, which are this many seconds apart.
-const wake_length = 6
+const wake_length = 7
 const wake_interval = 0.05
 
 // Birds that are tracing fly near, so they're large and bright. The others keep their distance, so
@@ -47,9 +47,12 @@ fn aim_of(flock: Flock, bird: Size) -> (F64, F64) {
     :passing if flock.courses.is_empty() => (passing_wingspan(bird), 0.35 + 0.6 * nearness(bird))
     :passing => (passing_wingspan(bird) * 0.55, 0.22 + 0.25 * nearness(bird))
     :arriving => (17.0, 0.8)
-    :returning => (9.0, 0.24)
+    :returning => (11.0, 0.32)
     // Slow birds are in a tight spot, where long wings would blur the detail.
-    :tracing => ((9.0 + flock.birds[bird].speed * 0.17).clamp(13.0, 24.0), 1.0)
+    :tracing => {
+      wingspan = (8.0 + flock.birds[bird].speed * 0.18).clamp(13.0, 24.0)
+      (wingspan * (0.8 + 0.4 * trait_of(bird, 9)), 1.0)
+    }
   }
 }
 

@@ -3,7 +3,7 @@ import ./visitor { drag_through, draw, open_page, tally }
 
 with test_tabs
 
-// Greenland's stroke earns 30 birds, and Iceland's 8.
+// Greenland's stroke earns 27 birds, and Iceland's 9.
 fn with_two_stops() -> BrowserTab {
   tab = open_page()
   draw(tab, [(200, 100), (600, 100)])
@@ -18,10 +18,10 @@ fn current(tab: BrowserTab) -> Text { tab.name_of(css(".stop[aria-current]")) }
 test "each stop keeps its own drawing, and the flock reshapes between them" {
   tab = with_two_stops()
   expect stops(tab) == ["Greenland 74°N", "Iceland 65°N"] and current(tab) == "Iceland"
-  expect tally(tab) == "8 terns on 1 stroke, 592 flying free"
+  expect tally(tab) == "9 terns on 1 stroke, 591 flying free"
   expect tab.attribute(css("[aria-current] path"), "d") == "M-440 -100L-440 -100L-340 -100"
   tab.click("Greenland")
-  expect tally(tab) == "30 terns on 1 stroke, 570 flying free"
+  expect tally(tab) == "27 terns on 1 stroke, 573 flying free"
 }
 
 test "the scenery fades to the new stop's" {
@@ -38,7 +38,7 @@ test "a stop moves with its drawing, but not to a place that's taken" {
   expect tab.is_disabled(role(:menuitemradio, "Greenland"))
   tab.click(role(:menuitemradio, "Namibia"))
   expect stops(tab) == ["Greenland 74°N", "Namibia 23°S"]
-  expect tally(tab) == "8 terns on 1 stroke, 592 flying free"
+  expect tally(tab) == "9 terns on 1 stroke, 591 flying free"
 }
 
 test "a removed stop comes back with Undo" {
@@ -47,7 +47,7 @@ test "a removed stop comes back with Undo" {
   tab.click("Remove this stop")
   expect stops(tab) == ["Greenland 74°N"]
   tab.click("Undo")
-  expect current(tab) == "Iceland" and tally(tab) == "8 terns on 1 stroke, 592 flying free"
+  expect current(tab) == "Iceland" and tally(tab) == "9 terns on 1 stroke, 591 flying free"
 }
 
 test "Undo goes to the stop that it changes" {
@@ -68,9 +68,9 @@ test "a stroke that's under way stays at the stop where it began" {
   drag_through(tab, [(200, 300), (400, 300)])
   tab.press_in("Greenland", "enter")
   tab.pointer_up()
-  expect tally(tab) == "30 terns on 1 stroke, 570 flying free"
+  expect tally(tab) == "27 terns on 1 stroke, 573 flying free"
   tab.click("Iceland")
-  expect tally(tab) == "23 terns on 2 strokes, 577 flying free"
+  expect tally(tab) == "24 terns on 2 strokes, 576 flying free"
 }
 
 test "a migration can visit all eight places, and no more" {

@@ -5,11 +5,11 @@ pub const flock_size = 600
 // A sky holds fewer strokes than there are birds, so that none has to go without.
 pub const max_strokes = 150
 
-// How hard a stroke is to trace, as the milliseconds that a bird takes to fly along it.
+// How hard a stroke is to trace, in milliseconds of a bird's flight.
 pub type Effort = Int where 1 <= it <= 1_000_000_000
 
 // A stroke has all the birds that it needs once each of them has no more than this to cover.
-pub const effort_per_bird = 150
+pub const effort_per_bird = 180
 
 // Every stroke starts with one bird. Each further bird goes to the stroke whose birds are spread
 // thinnest, until they all have enough or the flock runs out. This is Adams's method, from

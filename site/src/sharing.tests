@@ -1,7 +1,7 @@
 expect share_out([]) == []
 
 test "a small drawing takes only the birds that it needs" {
-  expect share_out([1, 150, 151, 1500]) == [1, 1, 2, 10]
+  expect share_out([1, 180, 181, 1800]) == [1, 1, 2, 10]
 }
 
 test "a large drawing shares the whole flock in proportion" {

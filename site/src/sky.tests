@@ -7,7 +7,7 @@ test "birds come to a stroke, just where it was drawn" {
   set_time_limit(120s)
   tab = open_page()
   draw(tab, [(200, 100), (600, 100)])
-  expect tally(tab) == "30 terns on 1 stroke, 570 flying free"
+  expect tally(tab) == "27 terns on 1 stroke, 573 flying free"
 
   // By now the guide has faded, so only the birds can be showing the line.
   wait(4s)
@@ -18,7 +18,7 @@ test "birds come to a stroke, just where it was drawn" {
 test "birds peel off before the pen has lifted" {
   tab = open_page()
   drag_through(tab, [(200, 100), (300, 100)])
-  expect tally(tab) == "8 terns on 1 stroke, 592 flying free"
+  expect tally(tab) == "9 terns on 1 stroke, 591 flying free"
   tab.point_at(paper(), 400.0, 100.0)
   expect tally(tab) == "15 terns on 1 stroke, 585 flying free"
 }
@@ -27,13 +27,13 @@ test "a tap gets birds of its own, and hovering gets none" {
   tab = open_page()
   draw(tab, [(200, 100)])
   tab.point_at(paper(), 900.0, 300.0)
-  expect tally(tab) == "7 terns on 1 stroke, 593 flying free"
+  expect tally(tab) == "8 terns on 1 stroke, 592 flying free"
 }
 
 test "a stroke that leaves the paper stops at its edge" {
   tab = open_page()
   draw(tab, [(200, 500), (200, 700)])
-  expect tally(tab) == "8 terns on 1 stroke, 592 flying free"
+  expect tally(tab) == "9 terns on 1 stroke, 591 flying free"
 }
 
 test "a second finger doesn't disturb the first" {
@@ -44,7 +44,7 @@ test "a second finger doesn't disturb the first" {
   tab.finger_up(finger: 2)
   tab.finger_move(paper(), 600.0, 100.0)
   tab.finger_up()
-  expect tally(tab) == "30 terns on 1 stroke, 570 flying free"
+  expect tally(tab) == "27 terns on 1 stroke, 573 flying free"
 }
 
 test "an interrupted touch keeps what it drew, and the next one starts afresh" {
@@ -53,7 +53,7 @@ test "an interrupted touch keeps what it drew, and the next one starts afresh" {
   tab.finger_move(paper(), 600.0, 100.0)
   tab.cancel_touch()
   draw(tab, [(200, 300), (300, 300)])
-  expect tally(tab) == "38 terns on 2 strokes, 562 flying free"
+  expect tally(tab) == "36 terns on 2 strokes, 564 flying free"
 }
 
 test "the right button doesn't draw" {

@@ -3,7 +3,7 @@ import ./visitor { drag_through, draw, open_page, paper, tally }
 
 with test_tabs
 
-// These earn 30, 8 and 15 birds.
+// These earn 27, 9 and 15 birds.
 fn with_three_strokes() -> BrowserTab {
   tab = open_page()
   draw(tab, [(200, 100), (600, 100)])
@@ -23,7 +23,7 @@ test "one sweep of the eraser takes what it crosses, and is undone in one step" 
   draw(tab, [(250, 50), (250, 250)])
   expect tally(tab) == "15 terns on 1 stroke, 585 flying free"
   tab.click("Undo")
-  expect tally(tab) == "53 terns on 3 strokes, 547 flying free"
+  expect tally(tab) == "51 terns on 3 strokes, 549 flying free"
 }
 
 test "an eraser that misses leaves no step to undo" {
@@ -31,9 +31,9 @@ test "an eraser that misses leaves no step to undo" {
   tab.press("e")
   draw(tab, [(900, 50), (900, 250)])
   tab.press("ctrl+z")
-  expect tally(tab) == "38 terns on 2 strokes, 562 flying free"
+  expect tally(tab) == "36 terns on 2 strokes, 564 flying free"
   tab.press("ctrl+shift+z")
-  expect tally(tab) == "53 terns on 3 strokes, 547 flying free"
+  expect tally(tab) == "51 terns on 3 strokes, 549 flying free"
 }
 
 test "clearing frees the flock, and hands back the pen" {
@@ -43,7 +43,7 @@ test "clearing frees the flock, and hands back the pen" {
   expect tally(tab) == "600 terns flying free"
   draw(tab, [(200, 200), (300, 200)])
   draw(tab, [(200, 200), (300, 200)])
-  expect tally(tab) == "16 terns on 2 strokes, 584 flying free"
+  expect tally(tab) == "18 terns on 2 strokes, 582 flying free"
 }
 
 test "undo in the middle of a stroke takes back just that stroke" {
@@ -52,7 +52,7 @@ test "undo in the middle of a stroke takes back just that stroke" {
   tab.press("ctrl+z")
   tab.point_at(paper(), 1000.0, 500.0)
   tab.pointer_up()
-  expect tally(tab) == "53 terns on 3 strokes, 547 flying free"
+  expect tally(tab) == "51 terns on 3 strokes, 549 flying free"
 }
 
 test "a new stroke ends what could be redone" {

@@ -11,6 +11,9 @@ pub const cruising_speed = 90.0
 // Turning by one radian takes as long as flying this far.
 const bend_cost = 10.0
 
+// Every stroke earns this many seconds besides, which favors small details.
+const detail_bonus = 0.4
+
 const sample_gap = 3.0
 const max_samples = 1500
 const dot_radius = 4.0
@@ -28,7 +31,7 @@ pub fn trace_stroke(stroke: Stroke) -> List<Waypoint> {
 }
 
 pub fn effort_of(waypoints: [Waypoint]) -> Effort {
-  seconds = waypoints.last()?.time else 0.0
+  seconds = waypoints[waypoints.size - 1].time + detail_bonus
   (seconds * 1000.0).round().to_int_clamped(1, 1_000_000_000)
 }
 

@@ -2,22 +2,22 @@ import ./shapes { circle, line, through }
 
 fn effort(stroke: Stroke) -> Int { effort_of(trace_stroke(stroke)) }
 
-test "a straight stroke's effort follows its length" {
-  expect effort(line(0, 0, 90, 0)) == 1000
-  expect effort(line(0, 0, -540, 720)) == 10_000
+test "a straight stroke's effort is its flying time, and 400 ms for being a stroke" {
+  expect effort(line(0, 0, 90, 0)) == 1400
+  expect effort(line(0, 0, -540, 720)) == 10_400
 }
 
 test "a corner adds to the effort, whichever way it turns" {
   // A right angle is worth 16 units of line, or 175 ms, less the little that's cut off its corner.
   right = effort(through([(0, 0), (90, 0), (90, 90)]))
-  expect 2130 < right < 2175
+  expect 2530 < right < 2575
   expect effort(through([(0, 0), (90, 0), (90, -90)])) == right
 }
 
 test "a small circle earns more for its length than a large one" {
   // These are 628 and 126 units long, and each turn adds 63.
-  expect (effort(circle(100.0)) - 7680).abs() < 200
-  expect (effort(circle(20.0)) - 2090).abs() < 200
+  expect (effort(circle(100.0)) - 8080).abs() < 200
+  expect (effort(circle(20.0)) - 2490).abs() < 200
 }
 
 test "a bird is slower in a bend than on the straight" {

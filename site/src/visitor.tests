@@ -1,5 +1,5 @@
 // What a visitor does and sees, for the page tests. In their window the paper is 1280 by 600, so a
-// pixel is one sky unit, and a straight stroke earns a bird for every 13.5 pixels or part of that.
+// pixel is one sky unit, and a straight stroke earns (length + 36) / 16.2 birds, rounded up.
 import test_tabs { BrowserTab, css, open_blank_tab, wait }
 
 const header_height = 60.0
@@ -32,13 +32,19 @@ pub fn tally(tab: BrowserTab) -> Text {
   tab.texts(css(".tally")).join("")
 }
 
-// Of ten points along a line on the paper, how many have a bird or a wake painted on them.
+// Of ten points along a line on the paper, how many have a bird or a wake painted on them, or just
+// above or below, since birds weave.
 pub fn painted_along(tab: BrowserTab, from: (Int, Int), to: (Int, Int)) -> Int {
   var painted = 0
   for tenth in 0..10 {
     x = from.0 + (to.0 - from.0) * tenth / 10
     y = from.1 + (to.1 - from.1) * tenth / 10
-    if tab.color_at(css("#birds"), F64(x), F64(y) + header_height).a > 50 { painted += 1 }
+    for weave in [0.0, -2.0, 2.0, -4.0, 4.0] {
+      if tab.color_at(css("#birds"), F64(x), F64(y) + weave + header_height).a > 50 {
+        painted += 1
+        break
+      }
+    }
   }
 
   painted

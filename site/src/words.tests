@@ -10,7 +10,7 @@ test "words can be written with the keys alone, and are undone in one step" {
   tab.press("enter")
 
   // Each I is a line of 232 units.
-  expect tally(tab) == "36 terns on 2 strokes, 564 flying free"
+  expect tally(tab) == "34 terns on 2 strokes, 566 flying free"
   expect not tab.is_visible(role(:dialog))
   tab.press("ctrl+z")
   expect tally(tab) == "600 terns flying free"
