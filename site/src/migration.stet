@@ -14,7 +14,7 @@ pub type Migration { pub readonly stops: List<Stop>, pub readonly at: Size }
   claim @at < @stops.size
   claim are_distinct(@stops)
 
-Migration is Json
+pub Migration is Json
 
 fn are_distinct(stops: [Stop]) -> Bool {
   every later in 0..stops.size {

@@ -1,6 +1,7 @@
 // The sky on the page, and the loop that keeps the flock flying in it.
 import browser
 import ./backdrop { Backdrop }
+import ./camera { Camera }
 import ./lens { Lens }
 import ./painter { Painter, Projection }
 import ./scene { Scene }
@@ -47,8 +48,8 @@ fn animate() {
   birds = document.element("canvas#birds")
   var backdrop = Backdrop(scenery.get_context("2d") else return)
   painter = Painter(birds.get_context("2d") else return)
-  @lens = Lens(measure_paper().1)
-  var scene = Scene(@lens)
+  var camera = Camera(measure_paper().1, studio.strokes)
+  var scene = Scene(camera.lens)
   var last_frame = await Window.next_frame()
   loop {
     now = await Window.next_frame()
@@ -57,7 +58,9 @@ fn animate() {
     (corner, size) = measure_paper()
     if seconds <= 0.0 or size.x < 1.0 { continue }
 
-    @lens = Lens(size)
+    // The sky holds still under a gesture.
+    camera.follow(size, studio.strokes, if studio.is_pressing { 0.0 } else { seconds })
+    @lens = camera.lens
     scene.advance(seconds, studio.strokes, @lens, studio.is_pressing or studio.tool is :eraser)
     @free_birds = scene.flock.roster.free_birds()
     @strokes_flown = scene.flock.courses.size

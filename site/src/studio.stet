@@ -1,4 +1,5 @@
 // The migration that this person is drawing, and the gesture that they're in the middle of.
+import storage
 import extra/sortable
 import extra/undo
 import widgets/toasts
@@ -21,7 +22,9 @@ type Work = drawing(Pen) | erasing(at: Vector)
 // on a draft, which replaces the migration as one step when the gesture ends.
 data Gesture { pointer: Int, work: Work, draft: Migration }
 
-pub var migration = Migration()
+live saved = storage.slot("migration", Migration(), on.outside_change: adopt_saved())
+
+pub var migration = @saved.value
 var chosen_tool = Tool.pen
 var history = undo.History<Migration>.new(max_steps: 100)
 var gesture: Gesture? = none
@@ -109,6 +112,16 @@ fn change(make_change: pure fn(edit Migration)) {
 fn commit(take next: Migration) {
   if next == @migration { return }
   @history.record(replace(edit @migration, next))
+  @saved.set(@migration)
+}
+
+// Another tab has changed the migration. Undo is forgotten, since it would erase that tab's work.
+fn adopt_saved() {
+  here = @migration.stop().place
+  @migration = @saved.value
+  @migration.go_to(here)
+  @history.clear()
+  if edit @gesture is some(gesture) { gesture.draft = @migration }
 }
 
 // Returns false, and adds none of them, if this stop hasn't room for them all.
@@ -142,10 +155,10 @@ pub fn go_to(place: Place) {
 
 pub fn step_back() {
   finish_gesture()
-  @history.undo(edit @migration)
+  if @history.undo(edit @migration) { @saved.set(@migration) }
 }
 
 pub fn step_forward() {
   finish_gesture()
-  @history.redo(edit @migration)
+  if @history.redo(edit @migration) { @saved.set(@migration) }
 }

@@ -1,0 +1,44 @@
+// Keeps a drawing in view, even one that was made in a window of another shape.
+import ./bounds { Bounds }
+import ./lens { Lens }
+import ./stroke { Stroke }
+import ./vector { Vector }
+
+// The sky units that are left around a drawing that has to be fitted.
+const margin = 45.0
+
+// The lens glides toward the aim, since a cut would make every bird seem to jump.
+pub type Camera { pub readonly lens: Lens, aim: Lens }
+
+pub fn Camera.new(paper: Vector, strokes: [Stroke]) -> Camera {
+  aim = aim_at(Bounds.of(strokes), paper, Lens(paper))
+  Camera { lens: aim, aim }
+}
+
+pub fn Camera.follow(edit self, paper: Vector, strokes: [Stroke], seconds: F64) {
+  @aim = aim_at(Bounds.of(strokes), paper, @aim)
+  ease = 1.0 - (-3.0 * seconds).exp()
+  @lens = Lens {
+    paper,
+    middle: @lens.middle.toward(@aim.middle, ease),
+    scale: @lens.scale + (@aim.scale - @lens.scale) * ease,
+  }
+}
+
+// A view that still shows everything is kept, or it would creep out after each stroke near its
+// edge.
+fn aim_at(drawing: Bounds?, paper: Vector, current: Lens) -> Lens {
+  usual = Lens(paper)
+  bounds = drawing else return usual
+  if shows(usual, bounds) { return usual }
+  if current.paper == paper and shows(current, bounds) { return current }
+  size = bounds.grown(margin).size()
+  Lens {
+    paper,
+    middle: bounds.middle(),
+    scale: min(usual.scale, min(paper.x / size.x, paper.y / size.y)),
+  }
+}
+
+// A point at the very edge may have been rounded to just beyond it.
+fn shows(lens: Lens, bounds: Bounds) -> Bool { lens.sheet().grown(1.0).holds(bounds) }

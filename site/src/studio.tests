@@ -1,0 +1,68 @@
+import test_tabs { css, wait }
+import ./visitor { drag_through, draw, open_page, painted_along, tally }
+
+with test_tabs
+
+test "every stop is still there after a reload, and what was undone isn't" {
+  tab = open_page()
+  draw(tab, [(200, 100), (600, 100)])
+  tab.click("Add a stop")
+  draw(tab, [(200, 200), (300, 200)])
+  draw(tab, [(200, 300), (400, 300)])
+  tab.click("Undo")
+  tab.reload()
+  expect tally(tab) == "9 terns on 1 stroke, 591 flying free"
+  tab.click("Greenland")
+  expect tally(tab) == "27 terns on 1 stroke, 573 flying free"
+}
+
+test "two tabs that draw at once keep both strokes" {
+  first = open_page()
+  second = open_page()
+  draw(first, [(200, 100), (600, 100)])
+  drag_through(first, [(200, 200), (300, 200)])
+  draw(second, [(200, 300), (400, 300)])
+  wait(100ms)
+  expect first.is_disabled("Undo")
+  first.pointer_up()
+  expect tally(second) == "51 terns on 3 strokes, 549 flying free"
+}
+
+test "saved text that breaks the rules gives an empty sky" {
+  tab = open_page()
+  tab.store(
+    :local,
+    "migration",
+    `{"stops":[{"place":"azores","strokes":[]}],"at":3}`,
+    is_heard: false,
+  )
+  tab.reload()
+  expect tab.texts(css(".stop")) == ["Greenland 74°N"]
+}
+
+test "drawing goes on when nothing can be saved" {
+  tab = open_page()
+  tab.set_storage_full(true)
+  draw(tab, [(200, 100), (600, 100)])
+  expect tally(tab) == "27 terns on 1 stroke, 573 flying free"
+}
+
+test "a full sky says so, and takes no more strokes" {
+  tab = open_page()
+  dots = List.filled_by(150, i => `{"points":[{"y":0,"x":` + "{i * 8 - 600}" + "}]}").join(",")
+  tab.store(:local, "migration", `{"stops":[{"place":"azores","strokes":[` + dots + `]}],"at":0}`)
+  draw(tab, [(200, 100), (600, 100)])
+  expect tab.is_visible("This sky is full, at 150 strokes. Add a stop to go on.")
+  expect tally(tab) == "600 terns on 150 strokes, 0 flying free"
+}
+
+test "a drawing stays in view when the window narrows" {
+  set_time_limit(120s)
+  tab = open_page()
+  draw(tab, [(185, 100), (1095, 100)])
+  tab.resize(500, 800)
+  wait(5s)
+
+  // With its margins the stroke is 1000 units wide, so it's centered at half of its size.
+  expect painted_along(tab, (40, 300), (490, 300)) == 10
+}
