@@ -56,6 +56,7 @@ h1 {
 }
 
 #paper.erasing { cursor: cell }
+#paper.watching { cursor: default }
 
 main > footer {
   display: grid;

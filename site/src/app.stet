@@ -1,21 +1,46 @@
+import icons { Icon }
 import widgets/toasts
 import widgets/tooltips
+import ./player { Player }
 import ./route { Route }
+import ./show
 import ./sky { Sky, Tally }
+import ./studio
 import ./tools { Tools, press_key }
 import ./words { WordsDialog }
 
 view Page() {
-  <main class="dark" on.keydown={press_key(event)}>
-    <header><h1>"Written in Terns"</h1></header>
+  <main class="dark" on.keydown={if not show.is_on { press_key(event) } else if event.key == "Escape" { show.stop() }}>
+    <header>
+      <h1>"Written in Terns"</h1>
+      if show.is_on { <WatchingActions/> } else { <DrawingActions/> }
+    </header>
     <Sky/>
     <footer>
-      <Route/>
-      <Tools/>
+      if show.playing is some(migration) {
+        <Player migration={migration}/>
+      } else {
+        <Route/>
+        <Tools/>
+      }
       <Tally/>
     </footer>
     <WordsDialog/>
     <toasts.ToastList/>
     <tooltips.Tooltips/>
   </main>
+}
+
+view DrawingActions() {
+  <button class="ghost" disabled={studio.migration.is_blank()} on.click={show.play(studio.migration)}>
+    <Icon name={icons.play}/>
+    "Play"
+  </button>
+}
+
+view WatchingActions() {
+  <button class="primary" on.click={show.stop()}>
+    <Icon name={icons.pen_line}/>
+    "Back to drawing"
+  </button>
 }

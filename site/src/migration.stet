@@ -104,3 +104,11 @@ pub fn Migration.relocate(edit self, place: Place) {
 
   if not @visits(place) { @stops[@at].place = place }
 }
+
+// Goes to the next stop. After the last, the flock starts over.
+pub fn Migration.go_on(edit self) { @at = (@at + 1) % @stops.size }
+
+// The stops that are worth showing, from the first. Returns none if there aren't any.
+pub fn Migration.without_blanks(self) -> Migration? {
+  Migration.of(@stops.filter(stop => not stop.strokes.is_empty()))
+}

@@ -7,6 +7,7 @@ import ./painter { Painter, Projection }
 import ./scene { Scene }
 import ./scenery { Frame }
 import ./sharing { flock_size }
+import ./show
 import ./studio
 import ./vector { Vector }
 
@@ -17,6 +18,8 @@ const longest_frame = 0.1
 pub var lens = Lens(Vector { x: 1280.0, y: 600.0 })
 var free_birds = flock_size
 var strokes_flown = 0
+
+live shows_guide = not show.is_on and (studio.is_pressing or studio.tool is :eraser)
 
 live tally = if @strokes_flown == 0 {
   "{@free_birds} terns flying free"
@@ -30,7 +33,8 @@ pub view Sky() {
   <div
     id="paper"
     class.erasing={studio.tool is :eraser}
-    on.pointerdown={if event.button == 0 { studio.press(event.id, place_of(event)) }}
+    class.watching={show.is_on}
+    on.pointerdown={if event.button == 0 and not show.is_on { studio.press(event.id, place_of(event)) }}
     on.pointermove={studio.move(event.id, place_of(event))}
     on.pointerup={studio.release(event.id)}
     on.pointercancel={studio.release(event.id)}
@@ -48,7 +52,7 @@ fn animate() {
   birds = document.element("canvas#birds")
   var backdrop = Backdrop(scenery.get_context("2d") else return)
   painter = Painter(birds.get_context("2d") else return)
-  var camera = Camera(measure_paper().1, studio.strokes)
+  var camera = Camera(measure_paper().1, show.strokes)
   var scene = Scene(camera.lens)
   var last_frame = await Window.next_frame()
   loop {
@@ -59,20 +63,20 @@ fn animate() {
     if seconds <= 0.0 or size.x < 1.0 { continue }
 
     // The sky holds still under a gesture.
-    camera.follow(size, studio.strokes, if studio.is_pressing { 0.0 } else { seconds })
+    camera.follow(size, show.strokes, if studio.is_pressing { 0.0 } else { seconds })
     @lens = camera.lens
-    scene.advance(seconds, studio.strokes, @lens, studio.is_pressing or studio.tool is :eraser)
+    scene.advance(seconds, show.strokes, @lens, @shows_guide)
     @free_birds = scene.flock.roster.free_birds()
     @strokes_flown = scene.flock.courses.size
 
     _ = fit_to_window(scenery)
     whole = Vector { x: F64(scenery.client_width), y: F64(scenery.client_height) }
     backdrop.show(
-      studio.migration.stop().place,
+      show.place,
       Frame { size: whole, horizon: corner.y + size.y },
       seconds,
     )
-    painter.paint(scene, studio.strokes, Projection(@lens, corner, fit_to_window(birds)))
+    painter.paint(scene, show.strokes, Projection(@lens, corner, fit_to_window(birds)))
   }
 }
 

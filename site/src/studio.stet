@@ -88,7 +88,7 @@ pub fn release(pointer: Int) {
 }
 
 // A gesture that's interrupted keeps what it has done so far.
-fn finish_gesture() {
+pub fn finish_gesture() {
   ended = @gesture.take() else return
   commit(ended.outcome())
 }
