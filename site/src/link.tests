@@ -1,0 +1,53 @@
+import ./shapes { line, through }
+
+fn greeting() -> Migration {
+  Migration.of([
+    Stop { place: :azores, strokes: [line(10, -20, 15, -20)] },
+    Stop { place: :iceland, strokes: [through([(1, 2)])] },
+  ]) else panic("the places differ")
+}
+
+fn link_of(numbers: [Int]) -> Text {
+  var bytes = List<u8>()
+  for number in numbers { leb128.put_signed(edit bytes, number) }
+  codec.base64_url(bytes)
+}
+
+// Links that have been sent have to go on working, so the format and the places' order are fixed.
+test "the format is as it was" {
+  expect encode(greeting()) == link_of([1, 2, 3, 1, 2, 10, -20, 5, 0, 1, 1, 1, 1, 2])
+  expect decode("AQIDAQIKbAUAAQEBAQI") == greeting()
+  expect Place.all
+    == [:greenland, :iceland, :farne, :azores, :cape_verde, :namibia, :good_hope, :weddell]
+}
+
+test "any migration reads back the same" (stops: List<Stop>) {
+  migration = Migration.of(stops) else return
+  expect decode(encode(migration)) == migration
+}
+
+test "the longest steps read back the same" {
+  var migration = Migration()
+  migration.draw([through([(-2000, 2000), (2000, -2000), (-2000, 2000)])])
+  expect decode(encode(migration)) == migration
+}
+
+test "a link that's cut short is refused" {
+  whole = encode(greeting())
+  for size in 0..whole.size { expect decode(whole.first_bytes(size)) is none }
+}
+
+test "a link that breaks a rule is refused" {
+  expect decode(link_of([1, 1, 0, 1, 1, 2000, 0])) is not none
+  expect decode(link_of([1, 1, 0, 1, 1, 2001, 0])) is none
+  expect decode(link_of([2, 1, 0, 1, 1, 0, 0])) is none
+  expect decode(link_of([1, 1, 8, 1, 1, 0, 0])) is none
+  expect decode(link_of([1, 1, 0, 1, 0])) is none
+  expect decode(link_of([1, 2, 0, 0, 0, 0])) is none
+  expect decode(link_of([1, 1, 0, 1, 1, 0, 0, 0])) is none
+}
+
+test "no link panics" (numbers: List<Int>, text: Text) {
+  _ = decode(link_of([1, 1, 0] + numbers))
+  _ = decode(text)
+}
