@@ -2,6 +2,7 @@ import icons { Icon }
 import widgets/toasts
 import widgets/tooltips
 import ./player { Player }
+import ./post { SendButton, stop_watching }
 import ./route { Route }
 import ./show
 import ./sky { Sky, Tally }
@@ -10,7 +11,7 @@ import ./tools { Tools, press_key }
 import ./words { WordsDialog }
 
 view Page() {
-  <main class="dark" on.keydown={if not show.is_on { press_key(event) } else if event.key == "Escape" { show.stop() }}>
+  <main class="dark" on.keydown={if not show.is_on { press_key(event) } else if event.key == "Escape" { stop_watching() }}>
     <header>
       <h1>"Written in Terns"</h1>
       if show.is_on { <WatchingActions/> } else { <DrawingActions/> }
@@ -36,11 +37,12 @@ view DrawingActions() {
     <Icon name={icons.play}/>
     "Play"
   </button>
+  <SendButton/>
 }
 
 view WatchingActions() {
-  <button class="primary" on.click={show.stop()}>
+  <button class="primary" on.click={stop_watching()}>
     <Icon name={icons.pen_line}/>
-    "Back to drawing"
+    if show.is_received { "Write one back" } else { "Back to drawing" }
   </button>
 }

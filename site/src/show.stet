@@ -8,6 +8,9 @@ const seconds_at_each_stop = 9
 pub var playing: Migration? = none
 pub var is_paused = false
 
+// Whether it came from someone else, in a link.
+pub var is_received = false
+
 pub live is_on = @playing is not none
 
 pub live place = if @playing is some(playing) {
@@ -23,13 +26,17 @@ pub live strokes: Drawing = if @playing is some(playing) {
 }
 
 // Starts from the first stop, and passes over any that are empty.
-pub fn play(migration: Migration) {
+pub fn play(migration: Migration, received: Bool = false) {
   studio.finish_gesture()
   @playing = migration.without_blanks()
   @is_paused = false
+  @is_received = received
 }
 
-pub fn stop() { @playing = none }
+pub fn stop() {
+  @playing = none
+  @is_received = false
+}
 
 pub fn toggle_pause() { @is_paused = not @is_paused }
 

@@ -1,0 +1,76 @@
+import json
+import test_tabs { BrowserTab, css, role, wait }
+import ./migration { Stop }
+import ./shapes { line, through }
+import ./visitor { draw, open_page, painted_along, tally }
+
+with test_tabs
+
+fn address_of(stops: [Stop]) -> Text {
+  "/#{link.encode(Migration.of(stops) else panic("the places differ"))}"
+}
+
+fn from_namibia() -> Text {
+  address_of([Stop { place: :namibia, strokes: [line(0, 0, 400, 0)] }])
+}
+
+fn copy_link(tab: BrowserTab) -> Text {
+  tab.click("Send")
+  tab.click("Copy link")
+  tab.copied() else panic("nothing was copied")
+}
+
+test "there's nothing to send until something is drawn" { expect open_page().is_disabled("Send") }
+
+test "a friend who opens the link sees the same drawing, from its first stop" {
+  set_time_limit(120s)
+  sender = open_page()
+  draw(sender, [(200, 100), (600, 100)])
+  for _ in 0..2 { sender.click("Add a stop") }
+  draw(sender, [(200, 200), (300, 200)])
+  address = copy_link(sender)
+  expect sender.value("Link") == address and sender.is_visible("Copied. Paste it into a message.")
+  expect sender.has_text(role(:dialog), "fly your 2 stops.")
+  sender.close()
+
+  friend = open_page(address: "/#{address.cut('#').1 else ""}", browser: "friend")
+  expect friend.texts(css(".stop")) == ["Greenland 74°N", "Farne Islands 56°N"]
+  wait(5s)
+  expect painted_along(friend, (230, 100), (590, 100)) == 10
+}
+
+test "a greeting leaves one's own drawing alone, and Back returns to it" {
+  tab = open_page()
+  draw(tab, [(200, 200), (300, 200)])
+  tab.visit(from_namibia())
+  expect tally(tab) == "27 terns on 1 stroke, 573 flying free"
+  tab.click("Write one back")
+  expect tally(tab) == "9 terns on 1 stroke, 591 flying free"
+  tab.back()
+  expect tally(tab) == "27 terns on 1 stroke, 573 flying free"
+  tab.forward()
+  expect tally(tab) == "9 terns on 1 stroke, 591 flying free"
+  tab.reload()
+  expect tally(tab) == "9 terns on 1 stroke, 591 flying free"
+}
+
+test "a link that was cut short is explained, over a sky to draw on" {
+  tab = open_page(address: from_namibia().first_bytes(10))
+  expect tab.is_visible("This greeting's link is damaged. Ask for it to be sent again, in full.")
+  draw(tab, [(200, 200), (300, 200)])
+  expect tally(tab) == "9 terns on 1 stroke, 591 flying free"
+}
+
+test "only a long link comes with a warning" {
+  tab = open_page()
+  draw(tab, [(200, 200), (300, 200)])
+  tab.click("Send")
+  expect tab.count(css("dialog .warning")) == 0
+  tab.click("Close")
+
+  var scribbled = Migration()
+  scribbled.draw([through(List.filled_by(1000, i => (i % 2 * 300, i % 3 * 100)))])
+  tab.store(:local, "migration", json.encode(scribbled))
+  tab.click("Send")
+  expect tab.count(css("dialog .warning")) == 1
+}
