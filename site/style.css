@@ -33,6 +33,8 @@ main > header {
   padding: 0 1.25rem;
 }
 
+h1, h2 { font-family: var(--font-heading) }
+
 h1 {
   margin: 0 auto 0 0;
   font-size: 1.35rem;
@@ -142,3 +144,42 @@ main > footer button.stop {
     vector-effect: non-scaling-stroke;
   }
 }
+
+/* A stroke can begin on the invitation's words, so only its buttons take the pointer. */
+.invitation {
+  position: absolute;
+  inset: 12% 1.5rem auto;
+  display: grid;
+  justify-items: center;
+  gap: 0.75rem;
+  text-align: center;
+  pointer-events: none;
+  animation: appear 1.2s both;
+
+  h2 { margin: 0; font-size: clamp(2rem, 5vmin + 0.8rem, 3.6rem); font-style: italic; font-weight: 400; line-height: 1.1 }
+  p { margin: 0 0 0.5rem; font-size: 1.05rem; color: rgb(255 255 255 / 0.85) }
+  .row { justify-content: center }
+
+  button {
+    padding-inline: 1rem;
+    border: 1px solid rgb(255 255 255 / 0.4);
+    border-radius: 999px;
+    color: inherit;
+    background: rgb(16 28 64 / 0.45);
+    pointer-events: auto;
+
+    &:hover { background: rgb(255 255 255 / 0.18) }
+  }
+}
+
+@keyframes appear {
+  from { opacity: 0 }
+}
+
+/* Dialogs and menus are a piece of the night sky. */
+dialog, .floating-panel, .toast { color: #fff; background: #15203f; border-color: rgb(255 255 255 / 0.14) }
+dialog::backdrop { background: rgb(4 8 24 / 0.35) }
+dialog h2 { font-size: 1.5rem; font-style: italic; font-weight: 400 }
+dialog input, dialog button:not(.primary) { background: rgb(255 255 255 / 0.1) }
+dialog button { padding-inline: 1rem; border-radius: 999px }
+dialog [role="status"] { min-height: 1lh }

@@ -1,4 +1,5 @@
 // Capitals, digits and marks, each drawn in single strokes as a hand would.
+import ./notation { parse }
 import ./vector { Vector }
 
 // A letter runs from 0 at its top down to this, and from 0 on its left.
@@ -25,7 +26,6 @@ pub fn width_of(strokes: [List<Vector>]) -> F64 {
   width
 }
 
-// Strokes are parted by slashes. A point that's marked with ~ pulls the line toward it in a curve.
 table drawing_of(character: Char) -> Str? {
   'A'         => "0,10 3.5,0 7,10 / 1.2,6.8 5.8,6.8"
   'B'         => "0,10 0,0 2,0 ~5.2,0 ~5.2,4.7 1.5,4.7 ~6,4.7 ~6,10 2.5,10 0,10"
@@ -100,39 +100,4 @@ fn accented(character: Char) -> (Char, Accent)? {
   }
 
   none
-}
-
-data Knot { place: Vector, is_pull: Bool }
-
-fn parse(drawing: Str) -> List<List<Vector>> {
-  drawing.split('/')
-    .list()
-    .map(stroke => line_through(stroke.words().list().map(word => knot(word))))
-}
-
-fn knot(word: Str) -> Knot {
-  (x, y) = (word.strip_prefix("~") else word).cut(',')
-  Knot { place: Vector { x: number(x), y: number(y else "") }, is_pull: word.starts_with("~") }
-}
-
-fn number(digits: Str) -> F64 { digits.to_float() else panic("a glyph is mistyped") }
-
-// As in TrueType, the line passes halfway between two pulls in a row.
-fn line_through(knots: [Knot]) -> List<Vector> {
-  var line = List<Vector>()
-  for i, knot in knots {
-    if not knot.is_pull {
-      line.push(knot.place)
-      continue
-    }
-
-    (from, next) = (copy line[line.size - 1], knots[i + 1])
-    to = if next.is_pull { knot.place.toward(next.place, 0.5) } else { next.place }
-    for step in 1..=8 {
-      part = F64(step) / 8.0
-      line.push(from.toward(knot.place, part).toward(knot.place.toward(to, part), part))
-    }
-  }
-
-  line
 }

@@ -1,6 +1,7 @@
 import icons { Icon }
 import widgets/toasts
 import widgets/tooltips
+import ./invitation { Invitation }
 import ./player { Player }
 import ./post { SendButton, stop_watching }
 import ./route { Route }
@@ -11,29 +12,40 @@ import ./tools { Tools, press_key }
 import ./words { WordsDialog }
 
 view Page() {
-  <main class="dark" on.keydown={if not show.is_on { press_key(event) } else if event.key == "Escape" { stop_watching() }}>
+  <main
+    class="dark"
+    on.keydown={
+      if not show.is_on { press_key(event) } else if event.key == "Escape" { stop_watching() }
+    }
+  >
     <header>
       <h1>"Written in Terns"</h1>
       if show.is_on { <WatchingActions/> } else { <DrawingActions/> }
     </header>
-    <Sky/>
+    <Sky>
+      if not show.is_on and studio.strokes.is_empty() { <Invitation/> }
+    </Sky>
     <footer>
       if show.playing is some(migration) {
         <Player migration={migration}/>
       } else {
         <Route/>
         <Tools/>
+        <WordsDialog/>
       }
       <Tally/>
     </footer>
-    <WordsDialog/>
     <toasts.ToastList/>
     <tooltips.Tooltips/>
   </main>
 }
 
 view DrawingActions() {
-  <button class="ghost" disabled={studio.migration.is_blank()} on.click={show.play(studio.migration)}>
+  <button
+    class="ghost"
+    disabled={studio.migration.is_blank()}
+    on.click={show.play(studio.migration)}
+  >
     <Icon name={icons.play}/>
     "Play"
   </button>

@@ -22,7 +22,10 @@ pub fn Bounds.middle(self) -> Vector { @low.toward(@high, 0.5) }
 pub fn Bounds.size(self) -> Vector { @high - @low }
 
 pub fn Bounds.holds(self, other: Bounds) -> Bool {
-  @low.x <= other.low.x and @low.y <= other.low.y and other.high.x <= @high.x and other.high.y <= @high.y
+  @low.x <= other.low.x
+    and @low.y <= other.low.y
+    and other.high.x <= @high.x
+    and other.high.y <= @high.y
 }
 
 pub fn Bounds.grown(self, margin: F64) -> Bounds {

@@ -8,12 +8,19 @@ import ./tools { ToolButton }
 pub view Player(migration: Migration) {
   <nav class="route" aria-label="Migration">
     for stop in migration.stops {
-      <StopButton stop={stop} is_current={stop.place == show.place} on.click={show.go_to(stop.place)}/>
+      <StopButton
+        stop={stop}
+        is_current={stop.place == show.place}
+        on.click={show.go_to(stop.place)}
+      />
     }
   </nav>
   if migration.stops.size > 1 {
     <div class="tools">
-      <ToolButton label={if show.is_paused { "Fly on" } else { "Stay at this stop" }} on.click={show.toggle_pause()}>
+      <ToolButton
+        label={if show.is_paused { "Fly on" } else { "Stay at this stop" }}
+        on.click={show.toggle_pause()}
+      >
         <Icon name={if show.is_paused { icons.play } else { icons.pause }}/>
       </ToolButton>
     </div>

@@ -27,18 +27,22 @@ live tally = if @strokes_flown == 0 {
   "{flock_size - @free_birds} terns on {@strokes_flown.with_noun("stroke", "strokes")}, {@free_birds} flying free"
 }
 
-pub view Sky() {
+pub view Sky(children: view()) {
   <canvas id="scenery" aria-hidden="true"></canvas>
   <canvas id="birds" role="img" aria-label={@tally} on.mount={await animate()}></canvas>
   <div
     id="paper"
     class.erasing={studio.tool is :eraser}
     class.watching={show.is_on}
-    on.pointerdown={if event.button == 0 and not show.is_on { studio.press(event.id, place_of(event)) }}
+    on.pointerdown={
+      if event.button == 0 and not show.is_on { studio.press(event.id, place_of(event)) }
+    }
     on.pointermove={studio.move(event.id, place_of(event))}
     on.pointerup={studio.release(event.id)}
     on.pointercancel={studio.release(event.id)}
-  ></div>
+  >
+    children()
+  </div>
 }
 
 pub view Tally() {
@@ -71,11 +75,7 @@ fn animate() {
 
     _ = fit_to_window(scenery)
     whole = Vector { x: F64(scenery.client_width), y: F64(scenery.client_height) }
-    backdrop.show(
-      show.place,
-      Frame { size: whole, horizon: corner.y + size.y },
-      seconds,
-    )
+    backdrop.show(show.place, Frame { size: whole, horizon: corner.y + size.y }, seconds)
     painter.paint(scene, show.strokes, Projection(@lens, corner, fit_to_window(birds)))
   }
 }
