@@ -5,22 +5,9 @@ import ./roster { Roster, followers }
 import ./sharing { flock_size, max_strokes, share_out }
 import ./skein { Airspace, place_in_skein, trait_of }
 import ./spacing { openings, paces }
+import ./steering { arrival_distance, foresight, wish_on_duty, wish_when_free }
 import ./stroke { Stroke }
 import ./vector { Vector }
-
-// A bird makes up this many times its distance from where it belongs, in a second.
-const keenness_on_duty = 4.5
-const keenness_when_free = 0.8
-const top_speed_when_free = 260.0
-
-// A bird sets its velocity by where it will belong this many seconds from now.
-const foresight = 0.04
-
-// How far a bird may weave to either side of its stroke.
-const max_weave = 3.5
-
-// A bird that's further than this from its place is still on its way to the stroke.
-const arrival_distance = 22.0
 
 // A bird counts as tracing from this many seconds before it's back at the start of its stroke.
 const run_in = 0.08
@@ -171,29 +158,15 @@ fn Flock.wish_of(self, bird: Size, pace: F64, airspace: Airspace) -> Vector {
     :follows(stroke) => {
       now = @courses[stroke].place_at(@phases[bird])
       soon = @courses[stroke].place_at(@phases[bird] + foresight * pace)
-      stride = soon - now
-      aside =
-        stride.direction().turned_right() * (min(stride.length(), max_weave) * @weave_of(bird))
-      chase(position, now + aside, soon + aside, keenness_on_duty)
+      weave = (F64(bird) * 2.4 + @clock * (0.6 + trait_of(bird, 8))).sin()
+      wish_on_duty(position, now, soon, weave)
     }
     :free => {
       now = place_in_skein(bird, @clock, airspace)
       soon = place_in_skein(bird, @clock + foresight, airspace)
-      wish = chase(position, now, soon, keenness_when_free)
-      wish.direction() * min(wish.length(), top_speed_when_free)
+      wish_when_free(position, now, soon)
     }
   }
-}
-
-// Birds weave a little to either side, or they'd look like links in a chain. This is from -1 to 1,
-// and is scaled by the bird's stride, so that the file draws in where it slows for a bend.
-fn Flock.weave_of(self, bird: Size) -> F64 {
-  (F64(bird) * 2.4 + @clock * (0.6 + trait_of(bird, 8))).sin()
-}
-
-// The velocity that keeps up with a moving place, and closes on it.
-fn chase(position: Vector, now: Vector, soon: Vector, keenness: F64) -> Vector {
-  (soon - now) * (1.0 / foresight) + (now - position) * keenness
 }
 
 pub type Activity = passing | arriving | tracing | returning

@@ -75,3 +75,19 @@ test "the fullest sky takes the whole flock, and leaves no stroke out" {
   fly_for(edit flock, 1)
   expect flock.roster.free_birds() == 0 and flock.roster.crews.all(crew => crew >= 1)
 }
+
+test "the flock takes a few seconds to reshape itself, and no bird jumps or stops meanwhile" {
+  var flock = settled_on([line(-600, -250, -100, -250)])
+  flock.follow([circle(250.0), through([(0, 0)])])
+  for tick in 0..200 {
+    before = copy flock.birds
+    flock.fly(0.025, Airspace {})
+    for i, bird in flock.birds {
+      expect 0.44 < bird.position.distance_to(before[i].position) < 12.1
+    }
+
+    if tick == 20 { expect tracing(flock).size < flock.roster.crews.sum() / 2 }
+  }
+
+  expect tracing(flock).size == flock.roster.crews.sum()
+}

@@ -46,7 +46,7 @@ fn aim_of(flock: Flock, bird: Size) -> (F64, F64) {
   match flock.activity_of(bird) {
     :passing if flock.courses.is_empty() => (passing_wingspan(bird), 0.35 + 0.6 * nearness(bird))
     :passing => (passing_wingspan(bird) * 0.55, 0.22 + 0.25 * nearness(bird))
-    :arriving => (17.0, 0.8)
+    :arriving => (19.0, 0.85)
     :returning => (11.0, 0.32)
     // Slow birds are in a tight spot, where long wings would blur the detail.
     :tracing => {
