@@ -2,6 +2,7 @@ import icons { Icon }
 import widgets/toasts
 import widgets/tooltips
 import ./invitation { Invitation }
+import ./picture { PictureButton }
 import ./player { Player }
 import ./post { SendButton, stop_watching }
 import ./route { Route }
@@ -20,6 +21,7 @@ view Page() {
   >
     <header>
       <h1>"Written in Terns"</h1>
+      <PictureButton/>
       if show.is_on { <WatchingActions/> } else { <DrawingActions/> }
     </header>
     <Sky>

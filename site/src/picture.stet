@@ -1,0 +1,36 @@
+// Saving the sky as a picture.
+import browser
+import icons { Icon }
+import widgets/toasts
+import ./show
+
+pub view PictureButton() {
+  <button
+    class="ghost icon"
+    aria-label="Save a picture"
+    data-tip="Save a picture"
+    on.click={await save_picture()}
+  >
+    <Icon name={icons.camera}/>
+  </button>
+}
+
+fn save_picture() {
+  name = "Terns over {show.place.title}.png"
+  if await photograph() is some(png) {
+    Files.download(Files.from_bytes(name, "image/png", png))
+  } else {
+    toasts.show("This browser wouldn't make a picture.", kind: :error)
+  }
+}
+
+// The two canvases as one PNG, without the controls.
+fn photograph() -> List<u8>? {
+  birds = document.element("canvas#birds")
+  picture = OffscreenCanvas(birds.width, birds.height)
+  pen = try picture.get_context("2d")
+  pen.draw_image(document.element("canvas#scenery"), 0, 0)
+  pen.draw_image(birds, 0, 0)
+  png = await picture.convert_to_blob() catch _ { return none }
+  (await png.array_buffer() catch _ { return none }).list()
+}
