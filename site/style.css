@@ -12,7 +12,7 @@ main {
   position: fixed;
   inset: 0;
   display: grid;
-  grid-template: 3.75rem minmax(0, 1fr) 8.75rem / minmax(0, 1fr);
+  grid-template: 3.75rem minmax(0, 1fr) var(--sea-depth, 8.75rem) / minmax(0, 1fr);
   color: #fff;
   background: #16244a;
   isolation: isolate;
@@ -64,7 +64,7 @@ main > footer {
   display: grid;
   grid-template:
     "route route route" 1fr
-    "tally tools extras" auto / 1fr auto 1fr;
+    "tally tools ." auto / 1fr auto 1fr;
   align-items: center;
   gap: 0.25rem 1rem;
   padding: 1rem 1.25rem 0.75rem;
@@ -86,28 +86,37 @@ main > footer {
 :is(main > header, main > footer) button.ghost {
   color: inherit;
 
-  &:hover:enabled { background: rgb(255 255 255 / 0.14) }
+  &:hover:enabled, &[aria-expanded="true"] { background: rgb(255 255 255 / 0.14) }
   &:disabled { opacity: 0.35; background: none }
   &[aria-pressed="true"]:enabled { color: #14203f; background: #fff }
 }
 
 .toasts { --toasts-inset: 4rem 1rem auto auto }
 
-/* The route scrolls sideways when it's wider than the window. */
+/* The stops scroll sideways when they're wider than the window. */
 .route {
   grid-area: route;
   display: flex;
   align-items: center;
-  justify-content: safe center;
+  justify-content: center;
   gap: 0.5rem;
   min-width: 0;
-  padding: 3px;
-  overflow-x: auto;
-  scrollbar-width: none;
 
-  > * { flex: none }
-  ul { display: flex; flex-wrap: nowrap; gap: 0.25rem; margin: 0; padding: 0; list-style: none }
-  li { gap: 0; padding: 0; border: 0; background: none; box-shadow: none }
+  ul {
+    display: flex;
+    flex-wrap: nowrap;
+    gap: 0.25rem;
+    min-width: 0;
+    margin: 0;
+    padding: 3px;
+    overflow-x: auto;
+    scrollbar-width: thin;
+    scrollbar-color: rgb(255 255 255 / 0.3) transparent;
+    list-style: none;
+  }
+
+  > button { flex: none }
+  li { flex: none; gap: 0; padding: 0; border: 0; background: none; box-shadow: none }
 }
 
 main > footer button.stop {
@@ -153,11 +162,12 @@ main > footer button.stop {
   justify-items: center;
   gap: 0.75rem;
   text-align: center;
+  text-shadow: 0 1px 10px rgb(17 31 69 / 0.9);
   pointer-events: none;
   animation: appear 1.2s both;
 
   h2 { margin: 0; font-size: clamp(2rem, 5vmin + 0.8rem, 3.6rem); font-style: italic; font-weight: 400; line-height: 1.1 }
-  p { margin: 0 0 0.5rem; font-size: 1.05rem; color: rgb(255 255 255 / 0.85) }
+  p { margin: 0 0 0.5rem; font-size: 1.05rem; color: rgb(255 255 255 / 0.85); text-wrap: balance }
   .row { justify-content: center }
 
   button {
@@ -165,7 +175,7 @@ main > footer button.stop {
     border: 1px solid rgb(255 255 255 / 0.4);
     border-radius: 999px;
     color: inherit;
-    background: rgb(16 28 64 / 0.45);
+    background: rgb(16 28 64 / 0.7);
     pointer-events: auto;
 
     &:hover { background: rgb(255 255 255 / 0.18) }
@@ -177,9 +187,47 @@ main > footer button.stop {
 }
 
 /* Dialogs and menus are a piece of the night sky. */
-dialog, .floating-panel, .toast { color: #fff; background: #15203f; border-color: rgb(255 255 255 / 0.14) }
+main {
+  --popover: #15203f;
+  --accent: #2b3a66;
+}
+
+dialog { color: #fff; background: var(--popover); border-color: rgb(255 255 255 / 0.14) }
+.menu-caption { margin: 0.35rem 0.6rem; font-size: 0.78rem; opacity: 0.7 }
 dialog::backdrop { background: rgb(4 8 24 / 0.35) }
 dialog h2 { font-size: 1.5rem; font-style: italic; font-weight: 400 }
 dialog input, dialog button:not(.primary) { background: rgb(255 255 255 / 0.1) }
 dialog button { padding-inline: 1rem; border-radius: 999px }
 dialog [role="status"] { min-height: 1lh }
+
+/* On a phone, the tally goes under the tools. */
+@media (width < 46rem) {
+  main { --sea-depth: 10rem }
+  main > header { gap: 0.125rem; padding: 0 0.75rem }
+  h1 { font-size: clamp(0.95rem, 4.6vw, 1.35rem) }
+
+  main > footer {
+    grid-template: "route" 1fr "tools" auto "tally" auto / minmax(0, 1fr);
+    padding: 0.75rem 0.25rem 0.5rem;
+  }
+
+  /* Only the current stop is named, so that more of them fit. */
+  .stop:not([aria-current]) > span { display: none }
+  main > footer button.stop:not([aria-current]) { padding: 4px }
+  .route { gap: 0 }
+
+  .tools, .tally { justify-self: center }
+  .tools { gap: 0; max-width: 100% }
+  .tools button { flex-shrink: 1; min-width: 0 }
+}
+
+@media (width < 24rem) {
+  main > header button:not(.icon) svg { display: none }
+}
+
+/* On its side, a phone has room for only one row on the sea. */
+@media (height < 30rem) and (width >= 35rem) {
+  main { grid-template-rows: 3rem minmax(0, 1fr) 4.5rem }
+  main > footer { grid-template: "route tools" 1fr / minmax(0, 1fr) auto; padding: 0.5rem 0.75rem }
+  .tally { display: none }
+}

@@ -65,7 +65,9 @@ fn Painter.paint_wakes(self, flock: Flock, plumage: Plumage, projection: Project
   }
 
   @pen.stroke_style = "rgb(255 240 220 / 0.26)"
-  @pen.line_width = 2
+
+  // In a small window, a wake would otherwise be too thin to see.
+  @pen.line_width = max(2.0, 2.0 / projection.scale)
   @pen.stroke()
 }
 

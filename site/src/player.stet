@@ -7,13 +7,17 @@ import ./tools { ToolButton }
 
 pub view Player(migration: Migration) {
   <nav class="route" aria-label="Migration">
-    for stop in migration.stops {
-      <StopButton
-        stop={stop}
-        is_current={stop.place == show.place}
-        on.click={show.go_to(stop.place)}
-      />
-    }
+    <ul>
+      for stop in migration.stops {
+        <li>
+          <StopButton
+            stop={stop}
+            is_current={stop.place == show.place}
+            on.click={show.go_to(stop.place)}
+          />
+        </li>
+      }
+    </ul>
   </nav>
   if migration.stops.size > 1 {
     <div class="tools">

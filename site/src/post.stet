@@ -63,6 +63,7 @@ fn letter_for(migration: Migration) -> Letter? {
 
 view SendDialog(letter: Letter, on.close) {
   var notice = ""
+  live contents = if letter.stops == 1 { "drawing" } else { "{letter.stops} stops" }
 
   action copy_link() {
     skip if running
@@ -77,10 +78,10 @@ view SendDialog(letter: Letter, on.close) {
 
   <dialog.Dialog aria-label="Send this greeting" on.close={on.close()}>
     <div class="stack">
-      <h2>"Send it south"</h2>
+      <h2>"Send your greeting"</h2>
       <p class="muted">
-        "Whoever opens this link sees the flock fly your {letter.stops.with_noun("stop", "stops")}. "
-        "The drawing is inside the link, so nothing is uploaded."
+        "Whoever opens this link sees the flock fly your {@contents}. "
+        "It's all inside the link, so nothing is uploaded."
       </p>
       <input readonly aria-label="Link" value={letter.address}/>
       if letter.address.size > long_link {

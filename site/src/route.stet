@@ -6,8 +6,17 @@ import ./bounds { Bounds }
 import ./landscapes { landscape_of }
 import ./migration { Stop }
 import ./places { Place }
+import ./show
 import ./stroke { Stroke }
 import ./studio
+
+// A long route scrolls, so the stop that the flock is at has to be brought into view.
+task reveal_current_stop {
+  restart on show.place, show.is_on
+
+  await next_draw()
+  Window.scroll_into_view("stop-{show.place.name}")
+}
 
 pub view Route() {
   <nav class="route" aria-label="Migration">
@@ -28,7 +37,7 @@ pub view Route() {
       }
     </Sortable>
     if studio.migration.next_place() is not none {
-      <button class="ghost add-stop" on.click={studio.add_stop()}>
+      <button class="ghost" on.click={studio.add_stop()}>
         <Icon name={icons.plus}/>
         "Add a stop"
       </button>
@@ -38,6 +47,7 @@ pub view Route() {
 
 pub view StopButton(stop: Stop, is_current: Bool, on.click) {
   <button
+    id="stop-{stop.place.name}"
     class="plain stop"
     aria-label={stop.place.title}
     aria-current={if is_current { "step" } else { none }}
@@ -89,6 +99,7 @@ pub view StopMenu() {
     data-tip-side="top"
   >
     view label() { <Icon name={icons.map_pin}/> }
+    <p class="menu-caption" aria-hidden="true">"This stop is at"</p>
     for place in Place.all {
       <menus.RadioItem
         checked={place == @here}

@@ -43,12 +43,13 @@ fn fly_for(edit flock: Flock, seconds: F64, free_air: Airspace) {
   for _ in 0..ticks.to_int_clamped() { flock.fly(tick, free_air) }
 }
 
-// Free birds have the run of an empty sky. Under a drawing, they keep low over the sea.
+// Free birds have the run of an empty sky, below its invitation. Under a drawing, they keep low
+// over the sea.
 fn airspace(lens: Lens, is_drawn_on: Bool = false) -> Airspace {
   extent = lens.extent()
-  if not is_drawn_on { return Airspace { middle: lens.middle, extent } }
+  (drop, depth) = if is_drawn_on { (0.8, 0.3) } else { (0.2, 0.75) }
   Airspace {
-    middle: lens.middle + Vector { y: extent.y * 0.8 },
-    extent: Vector { x: extent.x, y: extent.y * 0.3 },
+    middle: lens.middle + Vector { y: extent.y * drop },
+    extent: Vector { x: extent.x, y: extent.y * depth },
   }
 }

@@ -63,6 +63,7 @@ test "a drawing stays in view when the window narrows" {
   tab.resize(500, 800)
   wait(5s)
 
-  // With its margins the stroke is 1000 units wide, so it's centered at half of its size.
-  expect painted_along(tab, (40, 300), (490, 300)) == 10
+  // With its margins the stroke is 1000 units wide, so it's centered at half of its size. A
+  // narrow window has a deeper sea, which leaves 580 pixels of paper.
+  expect painted_along(tab, (40, 290), (490, 290)) == 10
 }

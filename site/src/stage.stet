@@ -1,0 +1,58 @@
+// The two canvases, and where the paper lies over them.
+import browser
+import ./backdrop { Backdrop }
+import ./lens { Lens }
+import ./painter { Painter, Projection }
+import ./places { Place }
+import ./scene { Scene }
+import ./scenery { Frame }
+import ./stroke { Stroke }
+import ./vector { Vector }
+
+// The paper's top left corner in the window, and its size, in pixels.
+pub data Paper { corner: Vector, size: Vector }
+
+pub fn measure_paper() -> Paper {
+  box = document.element("div#paper").get_bounding_client_rect()
+  Paper { corner: Vector { x: box.x, y: box.y }, size: Vector { x: box.width, y: box.height } }
+}
+
+pub type Stage {
+  scenery: HTMLCanvasElement,
+  birds: HTMLCanvasElement,
+  backdrop: Backdrop,
+  painter: Painter,
+}
+
+// Returns none if the browser won't draw on a canvas.
+pub fn Stage.find() -> Stage? {
+  scenery = document.element("canvas#scenery")
+  birds = document.element("canvas#birds")
+  Stage {
+    scenery,
+    birds,
+    backdrop: Backdrop(try scenery.get_context("2d")),
+    painter: Painter(try birds.get_context("2d")),
+  }
+}
+
+pub fn Stage.paint_scenery(edit self, place: Place, paper: Paper, seconds: F64) {
+  fit_to_window(@scenery)
+  size = Vector { x: F64(@scenery.client_width), y: F64(@scenery.client_height) }
+  @backdrop.show(place, Frame { size, horizon: paper.corner.y + paper.size.y }, seconds)
+}
+
+pub fn Stage.paint_birds(self, scene: Scene, strokes: [Stroke], lens: Lens, paper: Paper) {
+  fit_to_window(@birds)
+  @painter.paint(scene, strokes, Projection(lens, paper.corner, density()))
+}
+
+// A canvas's pixels to one of the window's. More than two would cost time and barely show.
+fn density() -> F64 { min(window.device_pixel_ratio, 2.0) }
+
+fn fit_to_window(canvas: HTMLCanvasElement) {
+  width = (F64(canvas.client_width) * density()).round().to_int_clamped(1, 16_000)
+  height = (F64(canvas.client_height) * density()).round().to_int_clamped(1, 16_000)
+  if canvas.width != width { canvas.width = width }
+  if canvas.height != height { canvas.height = height }
+}
