@@ -41,6 +41,7 @@ pub view Sky(children: view()) {
     on.pointermove={studio.move(event.id, place_of(event))}
     on.pointerup={studio.release(event.id)}
     on.pointercancel={studio.release(event.id)}
+    on.contextmenu={if not event.touch { studio.finish_gesture() }}
   >
     children()
   </div>

@@ -61,3 +61,11 @@ test "the right button doesn't draw" {
   tab.right_click(paper())
   expect tally(tab) == "600 terns flying free"
 }
+
+test "a context menu ends a stroke, since it may swallow the release" {
+  tab = open_page()
+  drag_through(tab, [(200, 100), (300, 100)])
+  tab.fire_event(paper(), "contextmenu")
+  tab.point_at(paper(), 900.0, 100.0)
+  expect tally(tab) == "9 terns on 1 stroke, 591 flying free"
+}

@@ -3,24 +3,12 @@ import storage
 import extra/sortable
 import extra/undo
 import widgets/toasts
-import ./eraser { Sweep }
+import ./gesture { Gesture, Tool }
 import ./migration { Drawing, Migration }
-import ./pen { Pen }
 import ./places { Place }
 import ./sharing { max_strokes }
 import ./stroke { Stroke }
 import ./vector { Vector }
-
-pub type Tool = pen | eraser
-
-// In sky units.
-const eraser_radius = 16.0
-
-type Work = drawing(Pen) | erasing(at: Vector)
-
-// A gesture belongs to the pointer that began it, so a second finger or a palm is ignored. It works
-// on a draft, which replaces the migration as one step when the gesture ends.
-data Gesture { pointer: Int, work: Work, draft: Migration }
 
 live saved = storage.slot("migration", Migration(), on.outside_change: adopt_saved())
 
@@ -37,15 +25,9 @@ pub live can_redo = @history.can_redo()
 
 // What the flock should fly, which includes the stroke that's still under the pen.
 pub live strokes: Drawing = if @gesture is some(gesture) {
-  gesture.outcome().stop().strokes
+  gesture.strokes()
 } else {
   @migration.stop().strokes
-}
-
-fn Gesture.outcome(self) -> Migration {
-  var outcome = copy @draft
-  if @work is :drawing(pen) { outcome.draw([pen.stroke()]) }
-  outcome
 }
 
 pub fn choose(chosen: Tool) { @chosen_tool = chosen }
@@ -58,29 +40,12 @@ pub fn press(pointer: Int, place: Vector) {
   }
 
   @chosen_tool = @tool
-  work: Work = if @tool is :pen { :drawing(Pen(place)) } else { :erasing(place) }
-  @gesture = Gesture { pointer, work, draft: @migration }
-  move(pointer, place)
+  @gesture = Gesture(pointer, @tool, place, @migration)
 }
 
 pub fn move(pointer: Int, place: Vector) {
   if @gesture?.pointer != pointer { return }
   if edit @gesture is some(gesture) { gesture.move_to(place) }
-
-  // A very long scribble goes on as a second stroke.
-  if @gesture?.work is some(:drawing(pen)) and pen.is_full() {
-    finish_gesture()
-    press(pointer, place)
-  }
-}
-
-fn Gesture.move_to(edit self, place: Vector) {
-  if edit @work is :drawing(pen) { pen.move_to(place) }
-  if @work is :erasing(from) {
-    sweep = Sweep { from, to: place, radius: eraser_radius }
-    @draft.rub_out(stroke => sweep.touches(stroke))
-    @work = :erasing(place)
-  }
 }
 
 pub fn release(pointer: Int) {

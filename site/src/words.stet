@@ -6,7 +6,10 @@ import ./studio
 
 var is_open = false
 
-pub fn open() { @is_open = true }
+pub fn open() {
+  studio.finish_gesture()
+  @is_open = true
+}
 
 pub view WordsDialog() {
   if @is_open {

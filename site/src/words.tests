@@ -1,5 +1,5 @@
 import test_tabs { role }
-import ./visitor { draw, open_page, tally, write }
+import ./visitor { drag_through, draw, open_page, paper, tally, write }
 
 with test_tabs
 
@@ -41,4 +41,14 @@ test "a canceled dialog writes nothing, and starts empty next time" {
   tab.press("escape")
   tab.click("Type words")
   expect tab.value("Your words") == "" and tab.is_disabled("Undo")
+}
+
+test "opening the dialog in the middle of a stroke ends the stroke" {
+  tab = open_page()
+  drag_through(tab, [(200, 200), (300, 200)])
+  tab.press("t")
+  tab.press("escape")
+  tab.point_at(paper(), 900.0, 500.0)
+  tab.pointer_up()
+  expect tally(tab) == "9 terns on 1 stroke, 591 flying free" and tab.is_enabled("Undo")
 }
