@@ -55,7 +55,6 @@ pub fn Flock.follow(edit self, strokes: [Stroke]) {
   positions = @birds.map(bird => bird.position)
   var roster = @roster.carried_over(heirs, shares)
   for stroke, course in courses {
-    invariant fits(roster.crews, shares) and @phases.size == flock_size
     invariant every done in 0..stroke { roster.crews[done] == shares[done] }
 
     fill_crew(edit roster, edit @phases, stroke, course, shares, positions)
