@@ -78,3 +78,10 @@ test "a migration can visit all eight places, and no more" {
   for _ in 0..7 { tab.click("Add a stop") }
   expect current(tab) == "Weddell Sea" and not tab.is_visible("Add a stop")
 }
+
+test "the flock stays at its stop when another is dragged ahead of it" {
+  tab = with_two_stops()
+  tab.click("Greenland")
+  tab.drag("Iceland", "Greenland")
+  expect stops(tab) == ["Iceland 65°N", "Greenland 74°N"] and current(tab) == "Greenland"
+}

@@ -1,4 +1,4 @@
-import test_tabs { wait }
+import test_tabs { css, wait }
 import ./visitor { drag_through, draw, open_page, painted_along, paper, tally }
 
 with test_tabs
@@ -68,4 +68,24 @@ test "a context menu ends a stroke, since it may swallow the release" {
   tab.fire_event(paper(), "contextmenu")
   tab.point_at(paper(), 900.0, 100.0)
   expect tally(tab) == "9 terns on 1 stroke, 591 flying free"
+}
+
+test "the line shows under the pen before any bird can reach it" {
+  tab = open_page()
+  drag_through(tab, [(500, 20), (700, 20)])
+  wait(100ms)
+  expect painted_along(tab, (500, 20), (700, 20)) == 10
+}
+
+test "a stroke is painted with solid birds, and not just their faint wakes" {
+  set_time_limit(120s)
+  tab = open_page()
+  draw(tab, [(200, 100), (600, 100)])
+  wait(4s)
+  var solid = 0
+  for x in 300..360 by 2 {
+    if tab.color_at(css("#birds"), F64(x), 160.0).a > 200 { solid += 1 }
+  }
+
+  expect solid >= 3
 }
