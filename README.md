@@ -31,8 +31,8 @@ and doesn't rule out a panic.
 | Birds are recruited from nearby. | An opening is filled by a free bird, and no free bird is nearer to it. | Choosing the openings, and telling the recruiter where the birds are. |
 | No bird jumps or stops in midair. | In each tick every bird moves at between 18 and 480 units a second, to within 1%, however it's steered. Changing the drawing moves no bird. | That every frame is flown as ticks, and that the camera glides. |
 
-It's also proved that a migration visits no place twice, and that drawing, erasing or moving a stop
-changes no other stop.
+It's also proved that a migration visits no place twice, and that drawing on a stop, erasing from it
+or changing its place leaves the other stops alone.
 
 Everything else is only tested: gestures and their interruptions, undo, lettering, saving, two tabs
 at once, links and damaged links, playing, and the layout on a phone. Page tests read pixels back to
@@ -43,6 +43,7 @@ way a painted bird faces, and what's in a saved picture have no tests.
 
 - Birds on a stroke are large and bright. Those that are looping back or passing are small and dim,
   and the free ones keep low over the sea while there's a drawing.
+- Birds on a small or fiddly stroke are smaller, so that its detail shows.
 - A tap makes a dot, which birds circle. The eraser takes whole strokes.
 - Typed words are set in capitals, beside a drawing and never over it. The alphabet is Latin, with
   the common Western European accents, and any other character is refused by name.

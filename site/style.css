@@ -110,6 +110,7 @@ main > footer {
     margin: 0;
     padding: 3px;
     overflow-x: auto;
+    scroll-padding-inline: 2.5rem;
     scrollbar-width: thin;
     scrollbar-color: rgb(255 255 255 / 0.3) transparent;
     list-style: none;
@@ -199,6 +200,15 @@ dialog h2 { font-size: 1.5rem; font-style: italic; font-weight: 400 }
 dialog input, dialog button:not(.primary) { background: rgb(255 255 255 / 0.1) }
 dialog button { padding-inline: 1rem; border-radius: 999px }
 dialog [role="status"] { min-height: 1lh }
+
+/* On a long route only the current stop is named, so that they all fit. */
+@media (width < 90rem) {
+  .route:has(li:nth-child(7)) .stop:not([aria-current]) {
+    padding: 4px;
+
+    > span { display: none }
+  }
+}
 
 /* On a phone, the tally goes under the tools. */
 @media (width < 46rem) {

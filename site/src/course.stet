@@ -1,5 +1,6 @@
 // The circuit that a stroke's birds fly, along the stroke and back through the gaps. A bird's place
 // on it is a *phase*, which is the seconds since it passed the start of the stroke.
+import ./bounds { Bounds }
 import ./gaps { Ink }
 import ./sharing { Effort }
 import ./stroke { Stroke }
@@ -16,6 +17,8 @@ pub type Course {
   // The phases at which the stroke ends, and at which the lap does.
   pub readonly stroke_time: F64,
   pub readonly lap_time: F64,
+  // How much room its birds have, from 0.55 on a small or fiddly stroke to 1 on a bold one.
+  pub readonly boldness: F64,
   waypoints: List<Waypoint>,
 }
 
@@ -39,8 +42,15 @@ fn Course.new(stroke: Stroke, along: [Waypoint], ink: Ink) -> Course {
     effort: effort_of(along),
     stroke_time,
     lap_time: back[back.size - 1].time,
+    boldness: boldness_of(stroke, stroke_time),
     waypoints: along + back,
   }
+}
+
+fn boldness_of(stroke: Stroke, stroke_time: F64) -> F64 {
+  size = Bounds.of([stroke])?.size() else panic("a stroke has a point")
+  straightness = length_of(stroke.places()) / (stroke_time * cruising_speed)
+  min(max(size.x, size.y) / 160.0, straightness * 1.2).clamp(0.55, 1.0)
 }
 
 // Times a way back, on which a bird speeds up as it leaves the stroke and slows to rejoin it.

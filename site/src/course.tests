@@ -36,3 +36,8 @@ test "every course can be flown" (stroke: Stroke, tenths: u16) {
   phase = F64(tenths) / 10.0
   expect course.place_at(phase).distance_to(course.place_at(phase + 0.01)) <= 3.31
 }
+
+test "a long stroke is bold, and a small one isn't" {
+  courses = plan_courses([line(0, 0, 400, 0), line(0, 0, 120, 0), circle(15.0)])
+  expect courses.map(course => course.boldness) == [1.0, 0.75, 0.55]
+}

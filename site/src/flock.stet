@@ -158,7 +158,7 @@ fn Flock.wish_of(self, bird: Size, pace: F64, airspace: Airspace) -> Vector {
       now = @courses[stroke].place_at(@phases[bird])
       soon = @courses[stroke].place_at(@phases[bird] + foresight * pace)
       weave = (F64(bird) * 2.4 + @clock * (0.6 + trait_of(bird, 8))).sin()
-      wish_on_duty(position, now, soon, weave)
+      wish_on_duty(position, now, soon, weave * @courses[stroke].boldness)
     }
     :free => {
       now = place_in_skein(bird, @clock, airspace)
@@ -166,6 +166,10 @@ fn Flock.wish_of(self, bird: Size, pace: F64, airspace: Airspace) -> Vector {
       wish_when_free(position, now, soon)
     }
   }
+}
+
+pub fn Flock.boldness_of(self, bird: Size) -> F64 {
+  if @roster.duties[bird] is :follows(stroke) { @courses[stroke].boldness } else { 1.0 }
 }
 
 pub type Activity = passing | arriving | tracing | returning

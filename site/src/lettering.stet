@@ -12,7 +12,7 @@ const line_pitch = 15.0
 const slant = 0.12
 
 // These are in sky units. Birds can't fly a letter that's any smaller and leave it readable.
-const smallest_letter = 40.0
+const smallest_letter = 48.0
 const largest_letter = 230.0
 const margin = 36.0
 

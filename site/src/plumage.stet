@@ -47,10 +47,11 @@ fn aim_of(flock: Flock, bird: Size) -> (F64, F64) {
     :passing if flock.courses.is_empty() => (passing_wingspan(bird), 0.35 + 0.6 * nearness(bird))
     :passing => (passing_wingspan(bird) * 0.55, 0.22 + 0.25 * nearness(bird))
     :arriving => (19.0, 0.85)
-    :returning => (11.0, 0.32)
+    :returning => (11.0 * flock.boldness_of(bird), 0.32)
     // Slow birds are in a tight spot, where long wings would blur the detail.
     :tracing => {
-      wingspan = (8.0 + flock.birds[bird].speed * 0.18).clamp(13.0, 24.0)
+      roomy = (8.0 + flock.birds[bird].speed * 0.18).clamp(13.0, 24.0)
+      wingspan = max(roomy * flock.boldness_of(bird), 10.0)
       (wingspan * (0.8 + 0.4 * trait_of(bird, 9)), 1.0)
     }
   }
