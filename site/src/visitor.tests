@@ -14,6 +14,16 @@ pub fn open_page(address: Str = "/", browser: Str = "tab") -> BrowserTab {
   tab
 }
 
+// In a window of another size, a pixel isn't a sky unit. If `is_gliding`, it has only just been
+// resized from a laptop's, and the camera hasn't settled.
+pub fn open_window(width: Int, height: Int, is_gliding: Bool = false) -> BrowserTab {
+  tab = open_page()
+  tab.resize(width, height)
+  if not is_gliding { tab.reload() }
+  wait(400ms)
+  tab
+}
+
 // Presses at the first point and drags through the rest, without letting go.
 pub fn drag_through(tab: BrowserTab, points: [(Int, Int)]) {
   for i, (x, y) in points {
@@ -32,19 +42,23 @@ pub fn tally(tab: BrowserTab) -> Text {
   tab.texts(css(".tally")).join("")
 }
 
-// Of ten points along a line on the paper, how many have a bird or a wake painted on them, or just
-// above or below, since birds weave.
+// Whether a point on the paper has a bird or a wake painted on it, or just above or below, since
+// birds weave.
+pub fn is_painted(tab: BrowserTab, x: F64, y: F64) -> Bool {
+  for weave in [0.0, -2.0, 2.0, -4.0, 4.0] {
+    if tab.color_at(css("#birds"), x, y + weave + header_height).a > 50 { return true }
+  }
+
+  false
+}
+
+// Of ten points along a line on the paper, how many are painted.
 pub fn painted_along(tab: BrowserTab, from: (Int, Int), to: (Int, Int)) -> Int {
   var painted = 0
   for tenth in 0..10 {
     x = from.0 + (to.0 - from.0) * tenth / 10
     y = from.1 + (to.1 - from.1) * tenth / 10
-    for weave in [0.0, -2.0, 2.0, -4.0, 4.0] {
-      if tab.color_at(css("#birds"), F64(x), F64(y) + weave + header_height).a > 50 {
-        painted += 1
-        break
-      }
-    }
+    if is_painted(tab, F64(x), F64(y)) { painted += 1 }
   }
 
   painted

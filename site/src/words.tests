@@ -1,5 +1,14 @@
-import test_tabs { role }
-import ./visitor { drag_through, draw, open_page, paper, tally, write }
+import json
+import test_tabs { BrowserTab, role, wait }
+import ./camera { Camera }
+import ./lens { Lens }
+import ./migration { Migration }
+import ./shapes { line }
+import ./stroke { Stroke }
+import ./vector { Vector }
+import ./visitor {
+  drag_through, draw, is_painted, open_page, open_window, painted_along, paper, tally, write,
+}
 
 with test_tabs
 
@@ -51,4 +60,119 @@ test "opening the dialog in the middle of a stroke ends the stroke" {
   tab.point_at(paper(), 900.0, 500.0)
   tab.pointer_up()
   expect tally(tab) == "9 terns on 1 stroke, 591 flying free" and tab.is_enabled("Undo")
+}
+
+fn as_on_a_laptop(text: Str) -> List<Stroke> {
+  lettering(text, Lens(Vector { x: 1280.0, y: 600.0 }).sheet(), [])
+}
+
+fn saved_strokes(tab: BrowserTab) -> List<Stroke> {
+  json.decode<Migration>(tab.stored(:local, "migration") else "").stop().strokes
+}
+
+// Whether birds are on every one of the strokes, where a link to them would show them.
+fn shows(tab: BrowserTab, strokes: [Stroke]) -> Bool {
+  box = tab.bounding_box(paper())
+  lens = Camera(Vector { x: box.width, y: box.height }, strokes).lens
+  for stroke in strokes {
+    if not is_flown(tab, stroke.places().map(place => lens.to_pixel(place))) { return false }
+  }
+
+  true
+}
+
+// A short stroke has gaps between its few birds, so this looks at several points around its middle.
+fn is_flown(tab: BrowserTab, pixels: [Vector]) -> Bool {
+  for part in [0.5, 0.3, 0.7] {
+    along = F64(pixels.size - 1) * part
+    (before, after) = (along.floor().to_int_clamped(), along.ceil().to_int_clamped())
+    pixel = pixels[before].toward(pixels[after], along - along.floor())
+    if is_painted(tab, pixel.x, pixel.y) { return true }
+  }
+
+  false
+}
+
+test "a phone writes one long word, on one line" {
+  set_time_limit(120s)
+  (width, height) = each((390, 800), (360, 740), (430, 932))
+  tab = open_window(width, height)
+  write(tab, "Congratulations")
+  expect not tab.is_visible(role(:dialog)) and tally(tab).contains(" on 20 strokes")
+  expect saved_strokes(tab) == as_on_a_laptop("Congratulations")
+  wait(6s)
+  expect shows(tab, saved_strokes(tab))
+}
+
+test "the narrowest phone writes a long greeting whole" {
+  set_time_limit(120s)
+  tab = open_window(320, 600, is_gliding: each(false, true))
+  write(tab, "Congratulations Sam and Priya!")
+  expect tally(tab).contains(" on 38 strokes")
+  wait(6s)
+  expect shows(tab, saved_strokes(tab))
+}
+
+test "long words on a phone are undone in one step, and redone" {
+  set_time_limit(120s)
+  tab = open_window(390, 800, is_gliding: each(false, true))
+  write(tab, "Herzlichen Glückwunsch")
+  written = tally(tab)
+  expect written.contains(" on 33 strokes")
+  tab.click("Undo")
+  expect tally(tab) == "600 terns flying free" and tab.is_disabled("Undo")
+  tab.click("Redo")
+  expect tally(tab) == written
+}
+
+test "after a long word on a phone, the pen works where it touches, and a reload shows both" {
+  set_time_limit(120s)
+  tab = open_window(390, 800)
+  write(tab, "Congratulations")
+  wait(6s)
+  draw(tab, [(45, 110), (345, 110)])
+  expect tally(tab).contains(" on 21 strokes")
+  wait(5s)
+  expect painted_along(tab, (60, 110), (345, 110)) == 10
+
+  // A pixel is 3.3 sky units by now, and the word is in the middle of the paper, at (195, 290).
+  tab.reload()
+  wait(6s)
+  expect shows(tab, as_on_a_laptop("Congratulations") + [line(-499, -594, 499, -594)])
+}
+
+test "after a long word on a phone, the eraser takes just the letter that it touches" {
+  set_time_limit(120s)
+  tab = open_window(390, 800)
+  write(tab, "Congratulations")
+  wait(3s)
+  tab.click("Eraser")
+  draw(tab, [(15, 290)])
+  expect tally(tab).contains(" on 19 strokes")
+  expect saved_strokes(tab) == as_on_a_laptop("Congratulations")[1..]
+}
+
+test "a long word that's sent from a phone shows whole on a laptop" {
+  set_time_limit(120s)
+  sender = open_window(390, 800)
+  write(sender, "Congratulations")
+  sender.click("Send")
+  address = sender.value("Link")
+  sender.close()
+
+  friend = open_page(address: "/#{address.cut('#').1 else ""}", browser: "friend")
+  expect tally(friend).contains(" on 20 strokes")
+  wait(6s)
+  expect shows(friend, as_on_a_laptop("Congratulations"))
+}
+
+test "words that fit a phone's own sky are set to suit it" {
+  set_time_limit(120s)
+  (is_gliding, expected) = each(
+    (true, "222 terns on 26 strokes, 378 flying free"),
+    (false, "266 terns on 26 strokes, 334 flying free"),
+  )
+  tab = open_window(390, 800, is_gliding: is_gliding)
+  write(tab, "Happy anniversary")
+  expect tally(tab) == expected
 }
