@@ -1,8 +1,9 @@
 // The dialog for typing words, which is also how to use the page without a pointer.
 import widgets/dialog
-import ./lettering { Refusal, lettering }
+import ./lettering { Refusal }
 import ./sky
 import ./studio
+import ./typing { typed }
 
 var is_open = false
 
@@ -22,7 +23,7 @@ view WordsForm() {
   var problem: Text? = none
 
   fn write() {
-    strokes = lettering(@text, sky.lens.sheet(), studio.strokes) catch refusal {
+    strokes = typed(@text, sky.lens, studio.strokes) catch refusal {
       @problem = explain(refusal)
       return
     }

@@ -2,6 +2,7 @@ import json
 import test_tabs { BrowserTab, role, wait }
 import ./camera { Camera }
 import ./lens { Lens }
+import ./lettering { lettering }
 import ./migration { Migration }
 import ./shapes { line }
 import ./stroke { Stroke }

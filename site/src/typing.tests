@@ -1,0 +1,52 @@
+import random
+import ./camera { Camera }
+
+// A window of 320 by 340 has 120 pixels of paper between its controls.
+type Width = Int where 320 <= it <= 7680
+type Height = Int where 120 <= it <= 7680
+type WordSize = Int where 1 <= it <= 28
+
+data Greeting { first: WordSize, rest: List<WordSize>, seed: u32 }
+
+// Words of random letters, up to the 40 characters that the dialog takes.
+fn Greeting.text(self) -> Text {
+  letters = "A B E G H I J M O Q S T W Å Ë Ç ß 1 ! , ♥".words().list()
+  var rng = random.new(@seed), characters = List<Text>()
+  for size in [@first] + @rest {
+    for _ in 0..size { characters.push(letters[rng.below(letters.size)]) }
+    characters.push(" ")
+  }
+
+  characters.truncate(40)
+  characters.join("")
+}
+
+fn papers(width: Width, height: Height) -> List<Vector> {
+  [(width, height), (320, 120), (320, 380), (390, 580), (430, 712), (740, 220), (768, 824)]
+    .map(((x, y)) => Vector { x: F64(x), y: F64(y) })
+    .list()
+}
+
+// The camera lets a point be one sky unit over the edge, for rounding.
+fn is_in_view(strokes: [Stroke], lens: Lens) -> Bool {
+  strokes.flat_map(stroke => stroke.places()).map(place => lens.to_pixel(place)).all(pixel => {
+    -lens.scale <= pixel.x <= lens.paper.x + lens.scale
+      and -lens.scale <= pixel.y <= lens.paper.y + lens.scale
+  })
+}
+
+test "what a laptop takes, any window takes whole and in view" (
+  greeting: Greeting,
+  width: Width,
+  height: Height,
+) {
+  text = greeting.text()
+  on_laptop = typed(text, laptop, []) catch _ { return }
+  for paper in papers(width, height) {
+    strokes = typed(text, Lens(paper), [])
+    expect strokes.size == on_laptop.size and is_in_view(strokes, Camera(paper, strokes).lens)
+
+    // Words that suit this window are set for it, and the rest look just as they would in a link.
+    expect strokes == (lettering(text, Lens(paper).sheet(), []) catch _ { on_laptop })
+  }
+}
