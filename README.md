@@ -30,6 +30,7 @@ and doesn't rule out a panic.
 | Birds are shared by length and curvature. | Each stroke has just its share. A stroke of more effort never has fewer birds, and moving a bird wouldn't ease the thinnest stroke without leaving another as thin. A stroke has a bird for each 180 ms of effort, rounded up, unless the whole flock is taken. | Measuring the effort, which is the time to fly the stroke, slowing for its bends, plus a little for being a stroke at all. |
 | Birds are recruited from nearby. | An opening is filled by a free bird, and no free bird is nearer to it. | Choosing the openings, and telling the recruiter where the birds are. |
 | No bird jumps or stops in midair. | In each tick every bird moves at between 18 and 480 units a second, to within 1%, however it's steered. Changing the drawing moves no bird. | That every frame is flown as ticks, and that the camera glides. |
+| What can be typed on a laptop's empty sky can be typed on any empty sky. | Words that can be set on the paper of a 1280 by 800 window are taken by an empty sky of any shape. They're set to fit the view if they can be, and otherwise just as on that laptop. | Setting the letters, and that the camera then shows them all. |
 
 It's also proved that a migration visits no place twice, and that drawing on a stop, erasing from it
 or changing its place leaves the other stops alone.
@@ -47,6 +48,8 @@ way a painted bird faces, and what's in a saved picture have no tests.
 - A tap makes a dot, which birds circle. The eraser takes whole strokes.
 - Typed words are set in capitals, beside a drawing and never over it. The alphabet is Latin, with
   the common Western European accents, and any other character is refused by name.
+- A word is never split. Words that are too wide for a phone's empty sky are set as they would be on
+  a laptop, and the view draws back to show them.
 - A stop is played for nine seconds. Empty stops aren't played or sent.
 - Your migration is saved in the browser. A greeting that you open never replaces it. A change from
   another tab clears Undo.
@@ -63,7 +66,7 @@ It's all in site/src, with each file's tests beside it.
 |-|-|
 | The flock's rules | sharing, roster, bird, flock |
 | Where birds want to be | tracing, gaps, course, spacing, skein, steering |
-| Drawings | stroke, pen, eraser, gesture, migration, places, link, lettering, alphabet, notation, example |
+| Drawings | stroke, pen, eraser, gesture, migration, places, link, typing, lettering, alphabet, notation, example |
 | Painting | scene, camera, lens, plumage, sprites, painter, landscapes, scenery, backdrop, stage |
 | State and views | studio, show, sky, tools, route, player, words, post, picture, invitation, app |
 

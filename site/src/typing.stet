@@ -9,10 +9,18 @@ const laptop = Lens(Vector { x: 1280.0, y: 600.0 })
 
 // The strokes that some words add to a sky, which is being seen through this lens.
 pub fn typed(text: Str, lens: Lens, drawing: [Stroke]) -> List<Stroke> fails Refusal {
-  lettering(text, lens.sheet(), drawing)
-}
+  // Words that fit what's in view are set there.
+  claim if lettering(text, lens.sheet(), drawing) returns in_view { succeeds and result == in_view }
 
-// This holds whatever the window's shape, and wherever its camera happens to be.
-pub proof fn any_empty_sky_takes_what_a_laptops_does(text: Str, lens: Lens) {
-  claim if typed(text, laptop, []) succeeds { typed(text, lens, []) succeeds }
+  // An empty sky takes all that a laptop's does, whatever its shape and wherever its camera is.
+  claim if drawing.is_empty() and lettering(text, laptop.sheet(), []) returns on_laptop {
+    succeeds and (result == on_laptop or lettering(text, lens.sheet(), drawing) succeeds)
+  }
+
+  lettering(text, lens.sheet(), drawing) catch :no_room {
+    if not drawing.is_empty() { fail Refusal.no_room }
+
+    // The camera draws back to show these, as it would if they had come in a link.
+    lettering(text, laptop.sheet(), [])
+  }
 }
