@@ -44,6 +44,37 @@ test "words never go over a drawing" {
   expect tab.texts(role(:alert)) == ["That won't fit in this sky. Try fewer words, or add a stop."]
 }
 
+const too_long = "That's too long for the sky. Try fewer or shorter words."
+
+// The first is too wide. The second would fit, but has more strokes than a stop can hold.
+test "words that no sky would take are too long, with a drawing or without" {
+  set_time_limit(120s)
+  text = each("W".repeat(40), "Ë".repeat(19) + " " + "Ë".repeat(19))
+  tab = open_page()
+  write(tab, text)
+  expect tab.texts(role(:alert)) == [too_long]
+  expect tally(tab) == "600 terns flying free" and tab.stored(:local, "migration") is none
+  tab.click("Cancel")
+
+  write(tab, "Happy birthday")
+  write(tab, text)
+  expect tab.texts(role(:alert)) == [too_long]
+  expect tally(tab) == "422 terns on 23 strokes, 178 flying free"
+}
+
+test "words that only need a sky of their own are sent to a new stop" {
+  tab = open_page()
+  write(tab, "Happy birthday")
+  write(tab, "Love from Sam")
+  expect tab.texts(role(:alert)) == ["That won't fit in this sky. Try fewer words, or add a stop."]
+  expect tally(tab) == "422 terns on 23 strokes, 178 flying free"
+
+  // The refusal left no step to undo.
+  tab.click("Cancel")
+  tab.click("Undo")
+  expect tally(tab) == "600 terns flying free"
+}
+
 test "a canceled dialog writes nothing, and starts empty next time" {
   tab = open_page()
   tab.click("Type words")
