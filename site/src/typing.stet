@@ -1,6 +1,7 @@
 // Decides whether a sky takes typed words, and which sheet they're set on.
 import ./lens { Lens }
 import ./lettering { Refusal, lettering }
+import ./sharing { max_strokes }
 import ./stroke { Stroke }
 import ./vector { Vector }
 
@@ -17,10 +18,23 @@ pub fn typed(text: Str, lens: Lens, drawing: [Stroke]) -> List<Stroke> fails Ref
     succeeds and (result == on_laptop or lettering(text, lens.sheet(), drawing) succeeds)
   }
 
+  // The stop can hold what's returned, so there's no other refusal to explain.
+  claim if succeeds { drawing.size + result.size <= max_strokes }
+
+  // Another stop is suggested just when this one has a drawing, and an empty one would do.
+  claim if fails :no_room { not drawing.is_empty() and suits_empty_sky(text, lens.paper) }
+  claim if lettering(text, lens.sheet(), drawing) fails :no_room and not drawing.is_empty() {
+    if suits_empty_sky(text, lens.paper) { fails :no_room }
+  }
+
   lettering(text, lens.sheet(), drawing) catch :no_room {
     if not drawing.is_empty() { fail Refusal.no_room }
 
     // The camera draws back to show these, as it would if they had come in a link.
     lettering(text, laptop.sheet(), [])
   }
+}
+
+spec fn suits_empty_sky(text: Str, paper: Vector) -> Bool {
+  lettering(text, laptop.sheet(), []) succeeds or lettering(text, Lens(paper).sheet(), []) succeeds
 }

@@ -1,5 +1,6 @@
 import random
 import ./camera { Camera }
+import ./migration { Drawing, Migration }
 
 // A window of 320 by 340 has 120 pixels of paper between its controls.
 type Width = Int where 320 <= it <= 7680
@@ -48,5 +49,21 @@ test "what a laptop takes, any window takes whole and in view" (
 
     // Words that suit this window are set for it, and the rest look just as they would in a link.
     expect strokes == (lettering(text, Lens(paper).sheet(), []) catch _ { on_laptop })
+  }
+}
+
+test "a new stop is suggested just when it would take the words" (
+  greeting: Greeting,
+  drawing: Drawing,
+  width: Width,
+  height: Height,
+) {
+  text = greeting.text()
+  for paper in papers(width, height) {
+    lens = Camera(paper, drawing).lens
+    if typed(text, lens, drawing) succeeds { continue }
+    var new_stop = Migration()
+    would_help = new_stop.draw(typed(text, Lens(paper), [])) catch _ { false }
+    expect (typed(text, lens, drawing) fails :no_room) == would_help
   }
 }
