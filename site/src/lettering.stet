@@ -2,6 +2,7 @@
 import unicode
 import ./alphabet { glyph, letter_height, width_of }
 import ./bounds { Bounds }
+import ./sharing { max_strokes }
 import ./stroke { Point, Stroke }
 import ./vector { Vector }
 
@@ -16,10 +17,13 @@ const smallest_letter = 48.0
 const largest_letter = 230.0
 const margin = 36.0
 
-pub type Refusal = no_words | unknown(Char) | no_room
+// Words are `too_long` if there would be no room for them on an empty sky either.
+pub type Refusal = no_words | unknown(Char) | no_room | too_long
 
 // The strokes for some words, on a sheet that may have a drawing on it already.
 pub fn lettering(text: Str, sheet: Bounds, drawing: [Stroke]) -> List<Stroke> fails Refusal {
+  claim if succeeds { drawing.size + result.size <= max_strokes }
+
   // An emoji keyboard puts this invisible mark after a heart.
   capitals = unicode.upper(text).replace("\u{FE0F}", "").replace("<3", "♥")
   words = capitals.words().list().map(word => set_word(word))
@@ -35,7 +39,9 @@ pub fn lettering(text: Str, sheet: Bounds, drawing: [Stroke]) -> List<Stroke> fa
 
   chosen = best else fail Refusal.no_room
   if chosen.scale * letter_height < smallest_letter { fail Refusal.no_room }
-  chosen.strokes()
+  strokes = chosen.strokes()
+  if drawing.size + strokes.size > max_strokes { fail Refusal.no_room }
+  strokes
 }
 
 // A letter, a word or a line of words, in the alphabet's units.

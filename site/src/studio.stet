@@ -89,14 +89,7 @@ fn adopt_saved() {
   if edit @gesture is some(gesture) { gesture.draft = @migration }
 }
 
-// Returns false, and adds none of them, if this stop hasn't room for them all.
-pub fn add_strokes(added: [Stroke]) -> Bool {
-  finish_gesture()
-  if added.size > @migration.room() { return false }
-  change((edit next) => next.draw(added))
-  true
-}
-
+pub fn add_strokes(added: [Stroke]) { change((edit next) => next.draw(added)) }
 pub fn clear() { change((edit next) => next.rub_out(_ => true)) }
 pub fn add_stop() { change((edit next) => next.add_stop()) }
 pub fn remove_stop() { change((edit next) => next.remove_stop()) }

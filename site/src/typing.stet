@@ -28,10 +28,17 @@ pub fn typed(text: Str, lens: Lens, drawing: [Stroke]) -> List<Stroke> fails Ref
   }
 
   lettering(text, lens.sheet(), drawing) catch :no_room {
+    alone = on_empty_sky(text, lens.paper) else fail Refusal.too_long
     if not drawing.is_empty() { fail Refusal.no_room }
+    alone
+  }
+}
 
-    // The camera draws back to show these, as it would if they had come in a link.
-    lettering(text, laptop.sheet(), [])
+// The camera draws back to show a laptop's lettering, as it would if that had come in a link. A
+// window that's wider than a laptop's may take more, once its camera has settled.
+fn on_empty_sky(text: Str, paper: Vector) -> List<Stroke>? {
+  lettering(text, laptop.sheet(), []) catch _ {
+    lettering(text, Lens(paper).sheet(), []) catch _ { return none }
   }
 }
 

@@ -1,6 +1,7 @@
 import random
 import ./camera { Camera }
 import ./migration { Drawing, Migration }
+import ./shapes { line }
 
 // A window of 320 by 340 has 120 pixels of paper between its controls.
 type Width = Int where 320 <= it <= 7680
@@ -66,4 +67,19 @@ test "a new stop is suggested just when it would take the words" (
     would_help = new_stop.draw(typed(text, Lens(paper), [])) catch _ { false }
     expect (typed(text, lens, drawing) fails :no_room) == would_help
   }
+}
+
+test "a stop that's nearly full takes words up to its last stroke, and then suggests another" {
+  crowded = List.filled(148, line(-600, -280, -590, -280))
+  expect typed("ii", laptop, crowded).size == 2
+  expect typed("iii", laptop, crowded) fails :no_room
+}
+
+test "the advice goes by this window's empty sky, and not by how far its camera has drawn back" {
+  phone = Lens { paper: Vector { x: 390.0, y: 580.0 }, scale: 0.2 }
+  wide = Lens { paper: Vector { x: 2560.0, y: 300.0 }, scale: 0.8 }
+  scrawl = [line(-2000, -2000, 2000, 2000)]
+  expect typed("Congratulations", phone, scrawl) fails :no_room
+  expect typed("W".repeat(25), phone, scrawl) fails :too_long
+  expect typed("W".repeat(25), wide, scrawl) fails :no_room
 }

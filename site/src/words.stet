@@ -28,7 +28,8 @@ view WordsForm() {
       return
     }
 
-    if studio.add_strokes(strokes) { @is_open = false } else { @problem = explain(:no_room) }
+    studio.add_strokes(strokes)
+    @is_open = false
   }
 
   <form on.submit={write()}>
@@ -61,5 +62,6 @@ fn explain(refusal: Refusal) -> Text {
     :no_words => "Type a word or two first."
     :unknown(character) => "The terns can't spell “{character}”, but you can draw it for them."
     :no_room => "That won't fit in this sky. Try fewer words, or add a stop."
+    :too_long => "That's too long for the sky. Try fewer or shorter words."
   }
 }
