@@ -1,4 +1,5 @@
 import random
+import ./bounds { Bounds }
 import ./camera { Camera }
 import ./migration { Drawing, Migration }
 import ./shapes { line }
@@ -82,4 +83,11 @@ test "the advice goes by this window's empty sky, and not by how far its camera 
   expect typed("Congratulations", phone, scrawl) fails :no_room
   expect typed("W".repeat(25), phone, scrawl) fails :too_long
   expect typed("W".repeat(25), wide, scrawl) fails :no_room
+}
+
+test "words beside a very large drawing keep their shape, and keep off it" {
+  scrawl = [line(-2000, -2000, 2000, 2000)]
+  strokes = typed("Congratulations", Camera(Vector { x: 390.0, y: 580.0 }, scrawl).lens, scrawl)
+  words = Bounds.of(strokes) else panic("something was written")
+  expect words.low.y > 2036.0 and words.size().y >= 48.0
 }

@@ -208,3 +208,13 @@ test "words that fit a phone's own sky are set to suit it" {
   write(tab, "Happy anniversary")
   expect tally(tab) == expected
 }
+
+test "after a long word in a tall, narrow window, the pen still reaches the top of the sky" {
+  set_time_limit(120s)
+  tab = open_window(320, 1400)
+  write(tab, "Congratulations")
+  wait(3s)
+  drag_through(tab, [(40, 20), (280, 20)])
+  wait(200ms)
+  expect painted_along(tab, (50, 20), (280, 20)) == 10
+}
