@@ -2,6 +2,7 @@ import random
 import ./bounds { Bounds }
 import ./camera { Camera }
 import ./migration { Drawing, Migration }
+import ./pen { Pen }
 import ./shapes { line }
 
 // A window of 320 by 340 has 120 pixels of paper between its controls.
@@ -90,4 +91,42 @@ test "words beside a very large drawing keep their shape, and keep off it" {
   strokes = typed("Congratulations", Camera(Vector { x: 390.0, y: 580.0 }, scrawl).lens, scrawl)
   words = Bounds.of(strokes) else panic("something was written")
   expect words.low.y > 2036.0 and words.size().y >= 48.0
+}
+
+test "after any words, the pen reaches every corner of the paper" (
+  greeting: Greeting,
+  width: Width,
+  height: Height,
+) {
+  for paper in papers(width, height) {
+    strokes = typed(greeting.text(), Lens(paper), []) catch :too_long { continue }
+    lens = Camera(paper, strokes).lens
+    for corner in [Vector {}, paper] {
+      landed = lens.to_pixel(Pen(lens.to_sky(corner)).tip())
+      expect landed.distance_to(corner) <= lens.scale
+    }
+  }
+}
+
+test "words never land on a drawing, and are never squashed" (
+  greeting: Greeting,
+  drawing: Drawing,
+  width: Width,
+  height: Height,
+) {
+  drawn = Bounds.of(drawing) else return
+  for paper in papers(width, height) {
+    strokes = typed("I " + greeting.text(), Camera(paper, drawing).lens, drawing) catch _ {
+      continue
+    }
+
+    words = Bounds.of(strokes) else panic("something was written")
+    expect words.high.x < drawn.low.x
+      or drawn.high.x < words.low.x
+      or words.high.y < drawn.low.y
+      or drawn.high.y < words.low.y
+
+    // The first stroke is the I, and rounding its ends can take a unit off it.
+    expect strokes[0].points[1].y - strokes[0].points[0].y >= 47
+  }
 }
