@@ -36,10 +36,11 @@ and doesn't rule out a panic.
 It's also proved that a migration visits no place twice, and that drawing on a stop, erasing from it
 or changing its place leaves the other stops alone.
 
-Everything else is only tested: gestures and their interruptions, undo, lettering, saving, two tabs
-at once, links and damaged links, playing, and the layout on a phone. Page tests read pixels back to
-see that birds are painted where the stroke was drawn. The look of the birds and the scenery, which
-way a painted bird faces, and what's in a saved picture have no tests.
+Everything else is only tested: gestures and their interruptions, undo, lettering and that it keeps
+off a drawing, saving, two tabs at once, links and damaged links, playing, and the layout on a
+phone. Page tests read pixels back to see that birds are painted where the stroke was drawn. The
+look of the birds and the scenery, which way a painted bird faces, and what's in a saved picture
+have no tests.
 
 ## Other things that you might notice
 
@@ -55,7 +56,7 @@ way a painted bird faces, and what's in a saved picture have no tests.
 - Your migration is saved in the browser. A greeting that you open never replaces it. A change from
   another tab clears Undo.
 - A drawing from a window of another shape is fitted to yours. Resizing the window shifts the whole
-  sky with it.
+  sky with it. The sky ends 25,000 units from its middle, where the pen stops.
 - A hidden tab has no frames, so the flock waits there. With reduced motion, it flies at 40% of its
   usual pace.
 

@@ -1,4 +1,4 @@
-import ./stroke { Stroke }
+import ./stroke { Stroke, reach }
 import ./vector { Vector }
 
 // An upright rectangle of the sky, from its top left corner to its bottom right.
@@ -32,6 +32,15 @@ pub fn Bounds.grown(self, margin: F64) -> Bounds {
   Bounds {
     low: @low - Vector { x: margin, y: margin },
     high: @high + Vector { x: margin, y: margin },
+  }
+}
+
+// The part of this that a stroke can be drawn on.
+pub fn Bounds.within_reach(self) -> Bounds {
+  edge = F64(reach)
+  Bounds {
+    low: Vector { x: max(@low.x, -edge), y: max(@low.y, -edge) },
+    high: Vector { x: min(@high.x, edge), y: min(@high.y, edge) },
   }
 }
 

@@ -25,9 +25,9 @@ pub fn Ink.of(traces: [List<Waypoint>]) -> Ink {
 }
 
 fn cell_of(place: Vector) -> Int {
-  column = (place.x / cell_size).floor().to_int_clamped(-499, 499)
-  row = (place.y / cell_size).floor().to_int_clamped(-499, 499)
-  row * 1000 + column
+  column = (place.x / cell_size).floor().to_int_clamped(-4999, 4999)
+  row = (place.y / cell_size).floor().to_int_clamped(-4999, 4999)
+  row * 10_000 + column
 }
 
 // A place to pass through, and the direction to be going in there.

@@ -32,7 +32,7 @@ pub fn lettering(text: Str, sheet: Bounds, drawing: [Stroke]) -> List<Stroke> fa
   var best: Layout? = none
   for clearing in clearings(sheet, drawing) {
     for lines in wrappings(words) {
-      layout = Layout(lines, clearing.grown(-margin))
+      layout = Layout(lines, clearing.within_reach().grown(-margin))
       if layout.scale > (best?.scale else 0.0) { best = layout }
     }
   }

@@ -28,7 +28,7 @@ test "any migration reads back the same" (stops: List<Stop>) {
 
 test "the longest steps read back the same" {
   var migration = Migration()
-  migration.draw([through([(-2000, 2000), (2000, -2000), (-2000, 2000)])])
+  migration.draw([through([(-25_000, 25_000), (25_000, -25_000), (-25_000, 25_000)])])
   expect decode(encode(migration)) == migration
 }
 
@@ -38,8 +38,8 @@ test "a link that's cut short is refused" {
 }
 
 test "a link that breaks a rule is refused" {
-  expect decode(link_of([1, 1, 0, 1, 1, 2000, 0])) is not none
-  expect decode(link_of([1, 1, 0, 1, 1, 2001, 0])) is none
+  expect decode(link_of([1, 1, 0, 1, 1, 25_000, 0])) is not none
+  expect decode(link_of([1, 1, 0, 1, 1, 25_001, 0])) is none
   expect decode(link_of([2, 1, 0, 1, 1, 0, 0])) is none
   expect decode(link_of([1, 1, 8, 1, 1, 0, 0])) is none
   expect decode(link_of([1, 1, 0, 1, 0])) is none

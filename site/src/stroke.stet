@@ -2,8 +2,9 @@
 import json { Json }
 import ./vector { Vector }
 
-// No window shows more of the sky than this, on any side of the middle.
-pub const reach = 2000
+// How far a point can be, on any side of the middle. That's more than a window shows on any screen,
+// even a tall and narrow one whose view has drawn back to fit a long word.
+pub const reach = 25_000
 pub const max_points = 1000
 
 pub type Coordinate = Int where -reach <= it <= reach

@@ -39,7 +39,8 @@ test "a dot is circled" {
 }
 
 test "the longest possible stroke has a bounded number of waypoints" {
-  corners = List.filled_by(1000, i => if i % 2 == 0 { (-2000, -2000) } else { (2000, 2000) })
+  corners =
+    List.filled_by(1000, i => if i % 2 == 0 { (-25_000, -25_000) } else { (25_000, 25_000) })
   expect trace_stroke(through(corners)).size == 1501
 }
 

@@ -91,6 +91,10 @@ test "words beside a very large drawing keep their shape, and keep off it" {
   strokes = typed("Congratulations", Camera(Vector { x: 390.0, y: 580.0 }, scrawl).lens, scrawl)
   words = Bounds.of(strokes) else panic("something was written")
   expect words.low.y > 2036.0 and words.size().y >= 48.0
+
+  // The view has room around this one too, but that's all beyond the edge of the sky.
+  endless = [line(-25_000, -25_000, 25_000, 25_000)]
+  expect typed("Hi", Camera(Vector { x: 390.0, y: 580.0 }, endless).lens, endless) fails :no_room
 }
 
 test "after any words, the pen reaches every corner of the paper" (

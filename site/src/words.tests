@@ -214,7 +214,9 @@ test "after a long word in a tall, narrow window, the pen still reaches the top 
   tab = open_window(320, 1400)
   write(tab, "Congratulations")
   wait(3s)
-  drag_through(tab, [(40, 20), (280, 20)])
-  wait(200ms)
+  draw(tab, [(40, 20), (280, 20)])
+
+  // The free birds have a long way to come.
+  wait(12s)
   expect painted_along(tab, (50, 20), (280, 20)) == 10
 }
