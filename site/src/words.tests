@@ -220,3 +220,11 @@ test "after a long word in a tall, narrow window, the pen still reaches the top 
   wait(12s)
   expect painted_along(tab, (50, 20), (280, 20)) == 10
 }
+
+test "the smallest window writes a long greeting" {
+  set_time_limit(120s)
+  tab = open_window(320, 340)
+  write(tab, "Happy birthday to my dear granddaughter")
+  wait(6s)
+  expect saved_strokes(tab).size == 57 and shows(tab, saved_strokes(tab))
+}
