@@ -1,5 +1,5 @@
-import test_tabs { css, role }
-import ./visitor { drag_through, draw, open_page, tally }
+import test_tabs { css, open_blank_tab, role }
+import ./visitor { drag_through, draw, open_page, paper, tally }
 
 with test_tabs
 
@@ -33,4 +33,22 @@ test "the example plays, and leaves the sky empty afterward" {
   expect tally(tab).contains("on 10 strokes")
   tab.click("Back to drawing")
   expect tally(tab) == "600 terns flying free" and tab.is_disabled("Undo")
+}
+
+test "the invitation stays on the paper, and so off the controls, in a window of any shape" {
+  set_time_limit(120s)
+  tab = open_blank_tab()
+  if each(false, true) { tab.add_touch_screen() }
+  tab.set_frame_rate(2)
+  tab.visit("/")
+  var spills = List<(Int, Int)>()
+  for width in [320, 360, 430, 559, 560, 740, 1280] {
+    for height in [340, 400, 479, 480, 520, 560, 600] {
+      tab.resize(width, height)
+      (invitation, sky) = (tab.bounding_box(css(".invitation")), tab.bounding_box(paper()))
+      if invitation.y + invitation.height > sky.y + sky.height { spills.push((width, height)) }
+    }
+  }
+
+  expect spills == []
 }
