@@ -241,3 +241,14 @@ dialog [role="status"] { min-height: 1lh }
   main > footer { grid-template: "route tools" 1fr / minmax(0, 1fr) auto; padding: 0.5rem 0.75rem }
   .tally { display: none }
 }
+
+/* A window that's short and narrow has only a strip of sky, which the invitation has to keep to. */
+@media (height < 32rem) and (width < 35rem) {
+  .invitation {
+    inset-inline: 0.25rem;
+
+    h2 { font-size: 1.5rem }
+    p:has(+ .row) { display: none }
+    button { padding-inline: 0.6rem }
+  }
+}
