@@ -29,7 +29,7 @@ and doesn't rule out a panic.
 | Every stroke has at least one bird. | For every drawing that the flock is given. A stop can't hold more than 150 strokes, so there are always enough. | That the page gives the flock the drawing on the screen. |
 | Birds are shared by length and curvature. | Each stroke has just its share. A stroke of more effort never has fewer birds, and moving a bird wouldn't ease the thinnest stroke without leaving another as thin. A stroke has a bird for each 180 ms of effort, rounded up, unless the whole flock is taken. | Measuring the effort, which is the time to fly the stroke, slowing for its bends, plus a little for being a stroke at all. |
 | Birds are recruited from nearby. | An opening is filled by a free bird, and no free bird is nearer to it. | Choosing the openings, and telling the recruiter where the birds are. |
-| No bird jumps or stops in midair. | In each tick every bird moves at between 18 and 480 units a second, to within 1%, however it's steered. Changing the drawing moves no bird. | That every frame is flown as ticks, and that the camera glides. |
+| No bird jumps or stops in midair. | In each tick every bird moves at between 18 and 480 units a second, to within 1%, however it's steered. Changing the drawing moves no bird. | That every frame is flown as ticks, and that the camera glides, so that no bird jumps or stops on the screen either. A glide can make one look slower for a moment. |
 | What can be typed on a laptop's empty sky can be typed on any empty sky. | Words that can be set on the paper of a 1280 by 800 window are taken by an empty sky of any shape. They're set to fit the view if they can be, and otherwise just as on that laptop. | Setting the letters, and that the camera then shows them all. |
 | A refusal only suggests a new stop if that would help. | That advice is never given on an empty sky. Words that don't fit beside a drawing get it just when they can be set on an empty sky, this window's or a laptop's. Words that are taken never overfill a stop. | The messages, and that a refusal changes nothing. |
 

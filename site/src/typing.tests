@@ -1,8 +1,10 @@
 import random
+import ./bird { min_speed }
 import ./bounds { Bounds }
 import ./camera { Camera }
 import ./migration { Drawing, Migration }
 import ./pen { Pen }
+import ./scene { Scene }
 import ./shapes { line }
 
 // A window of 320 by 340 has 120 pixels of paper between its controls.
@@ -132,5 +134,30 @@ test "words never land on a drawing, and are never squashed" (
 
     // The first stroke is the I, and rounding its ends can take a unit off it.
     expect strokes[0].points[1].y - strokes[0].points[0].y >= 47
+  }
+}
+
+// A cut to the new view would move the outer birds by over a hundred pixels in a frame.
+test "no bird jumps or stops on a phone's screen when a long word is written and undone" {
+  set_time_limit(120s)
+  (phone, frame) = (Vector { x: 390.0, y: 580.0 }, 1.0 / 60.0)
+  word = typed("Congratulations", Lens(phone), [])
+  var camera = Camera(phone, []), scene = Scene(camera.lens)
+  var slow_frames = List.filled(scene.flock.birds.size, 0)
+  for drawing in [word, []] {
+    for _ in 0..180 {
+      before = scene.flock.birds.map(bird => camera.lens.to_pixel(bird.position))
+      camera.follow(phone, drawing, frame)
+      scene.advance(frame, drawing, camera.lens, false)
+      for i, bird in scene.flock.birds {
+        step = camera.lens.to_pixel(bird.position).distance_to(before[i])
+        expect 0.0 < step < 15.0
+
+        // The view's glide can offset much of a bird's own speed, but not for half a second.
+        is_slow = step < 0.5 * min_speed * frame * camera.lens.scale
+        slow_frames[i] = if is_slow { slow_frames[i] + 1 } else { 0 }
+        expect slow_frames[i] < 30
+      }
+    }
   }
 }
