@@ -45,6 +45,18 @@ pub fn Roster.carried_over(self, heirs: [Size?], shares: [Int]) -> Roster {
   claim result.crews.size == shares.size
   claim every stroke in 0..shares.size { result.crews[stroke] <= shares[stroke] }
 
+  // No bird is moved to another stroke, or taken on.
+  claim every bird in 0..flock_size {
+    if result.duties[bird] is :follows(stroke) { inherited(@duties[bird], heirs) == stroke }
+  }
+
+  // A bird only leaves a stroke that's still there if that has its whole share without it.
+  claim every bird in 0..flock_size {
+    if inherited(@duties[bird], heirs) is some(heir) and heir < shares.size {
+      result.duties[bird] == :follows(heir) or result.crews[heir] == shares[heir]
+    }
+  }
+
   var next = Roster(strokes: shares.size)
   for bird, duty in @duties {
     :follows(stroke) = duty else continue
@@ -53,6 +65,11 @@ pub fn Roster.carried_over(self, heirs: [Size?], shares: [Int]) -> Roster {
   }
 
   next
+}
+
+// The new number of the stroke that a duty was to, if that's still there.
+pub spec fn inherited(duty: Duty, heirs: [Size?]) -> Size? {
+  if duty is :follows(stroke) and stroke < heirs.size { heirs[stroke] } else { none }
 }
 
 // Puts the free bird that's nearest to an opening on that stroke, and returns its number.
