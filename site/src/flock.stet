@@ -1,7 +1,8 @@
 // The whole flock, and the drawing that it's flying.
 import ./bird { Bird, Tick, is_flown }
 import ./course { Course, plan_courses }
-import ./roster { Roster, followers }
+import ./heirs { heir_of, lives_on }
+import ./roster { Duty, Roster, followers }
 import ./sharing { flock_size, max_strokes, share_out }
 import ./skein { Airspace, place_in_skein, trait_of }
 import ./spacing { openings, paces }
@@ -49,54 +50,153 @@ pub fn Flock.follow(edit self, strokes: [Stroke]) {
   claim @is_following(strokes)
   claim identical(@birds, old @birds)
 
+  // A bird stays with a stroke that's still there, unless that has its whole share of the birds
+  // that were on it.
+  spec before = (old @courses).map(course => course.stroke)
+  claim every bird in 0..flock_size {
+    every now in 0..strokes.size {
+      if was_on((old @roster).duties[bird], before, strokes, now) {
+        any heir in 0..strokes.size {
+          was_on((old @roster).duties[bird], before, strokes, heir)
+            and (@roster.duties[bird] == :follows(heir)
+              or has_no_recruits(heir, @roster.duties, (old @roster).duties, before, strokes))
+        }
+      }
+    }
+  }
+
+  // Any other bird on a stroke is a recruit, and none that's left free is nearer to its place.
+  claim every bird in 0..flock_size {
+    if @roster.duties[bird] is :follows(now)
+        and @courses[now].place_at(@phases[bird]) returns place {
+      was_on((old @roster).duties[bird], before, strokes, now)
+        or is_nearest(bird, place, @roster.duties, @birds)
+    }
+  }
+
   courses = plan_courses(strokes)
   shares = share_out(courses.map(course => course.effort))
-  heirs = List.filled_by(@courses.size, i => heir_of(@courses[i].stroke, i, strokes))
-  positions = @birds.map(bird => bird.position)
+  flown = @courses.map(course => course.stroke)
+  heirs = List.filled_by(flown.size, was => heir_of(flown, was, strokes))
   var roster = @roster.carried_over(heirs, shares)
-  for stroke, course in courses {
-    invariant every done in 0..stroke { roster.crews[done] == shares[done] }
+  spec kept = roster
+  prove every bird in 0..flock_size {
+    if kept.duties[bird] is :follows(now) { was_on(@roster.duties[bird], before, strokes, now) }
+  }
 
-    fill_crew(edit roster, edit @phases, stroke, course, shares, positions)
+  fill_crews(edit roster, edit @phases, courses, shares, @birds)
+  prove every heir in 0..strokes.size {
+    if kept.crews[heir] == shares[heir] {
+      has_no_recruits(heir, roster.duties, @roster.duties, before, strokes)
+    }
   }
 
   (@roster, @courses) = (roster, courses)
 }
 
-// The number that a stroke has in a new drawing, where it may have moved up the list or grown.
-fn heir_of(stroke: Stroke, was_at: Size, strokes: [Stroke]) -> Size? {
-  if strokes.get(was_at) == stroke { return was_at }
-  if strokes.find(stroke) is some(at) { return at }
-  if (try strokes.get(was_at)).points[0] == stroke.points[0] { was_at } else { none }
+// Whether a duty in one drawing was to the stroke that has the number `now` in the next.
+spec fn was_on(duty: Duty, before: [Stroke], after: [Stroke], now: Int) -> Bool {
+  duty is :follows(was) and lives_on(before, was, after, now)
 }
 
-// Brings one stroke up to its share, by recruiting a bird for each of the widest gaps in its lap.
-fn fill_crew(
+// Whether every bird on a stroke was on it in the drawing before, too.
+spec fn has_no_recruits(
+  stroke: Int,
+  duties: [Duty],
+  earlier: [Duty],
+  before: [Stroke],
+  after: [Stroke],
+) -> Bool {
+  require duties.size == flock_size, earlier.size == flock_size
+
+  every bird in 0..flock_size {
+    if duties[bird] is :follows(now) and now == stroke { was_on(earlier[bird], before, after, now) }
+  }
+}
+
+// Whether no free bird is nearer to a place than this bird is.
+spec fn is_nearest(bird: Int, place: Vector, duties: [Duty], birds: [Bird]) -> Bool {
+  require 0 <= bird < flock_size, duties.size == flock_size, birds.size == flock_size
+
+  every other in 0..flock_size {
+    if duties[other] is :free {
+      not (place.distance_to(birds[other].position) < place.distance_to(birds[bird].position))
+    }
+  }
+}
+
+// Brings every stroke up to its share, by recruiting a bird for each of the widest gaps in its lap.
+fn fill_crews(
   edit roster: Roster,
   edit phases: List<F64>,
-  stroke: Size,
-  course: Course,
+  courses: [Course],
   shares: [Int],
-  positions: [Vector],
+  birds: [Bird],
 ) {
-  proved require stroke < shares.size and shares.sum() <= flock_size and fits(roster.crews, shares)
-  proved require phases.size == flock_size and positions.size == flock_size
-  claim roster.crews == (old roster.crews).with_item_at(stroke, shares[stroke])
-  claim phases.size == flock_size
+  proved require courses.size == shares.size and shares.sum() <= flock_size
+  proved require fits(roster.crews, shares)
+    and phases.size == flock_size
+    and birds.size == flock_size
+  claim roster.crews == shares and phases.size == flock_size
+  claim only_recruits(old roster, roster, phases, courses, shares, birds)
 
-  missing = shares[stroke] - roster.crews[stroke]
-  if missing == 0 { return }
+  positions = birds.map(bird => bird.position)
+  for stroke, course in courses {
+    invariant fits(roster.crews, shares) and phases.size == flock_size
+    invariant every done in 0..stroke { roster.crews[done] == shares[done] }
+    invariant every later in stroke..shares.size {
+      roster.crews[later] == (old roster).crews[later]
+    }
+
+    invariant only_recruits(old roster, roster, phases, courses, shares, birds)
+
+    spec crews = roster.crews
+    missing = shares[stroke] - roster.crews[stroke]
+    if missing == 0 { continue }
+    for i, phase in openings(phases_on(stroke, course, roster, phases), course.lap_time, missing) {
+      invariant roster.crews == crews.with_item_at(stroke, shares[stroke] - missing + i)
+      invariant phases.size == flock_size
+      invariant only_recruits(old roster, roster, phases, courses, shares, birds)
+
+      proof a_bird_is_left(roster.crews, shares, stroke)
+      phases[roster.recruit(stroke, course.place_at(phase), positions)] = phase
+    }
+  }
+}
+
+// Whether the only change to a roster is that free birds have joined strokes that were short, each
+// of them at a place to which no bird that's still free is nearer.
+spec fn only_recruits(
+  before: Roster,
+  after: Roster,
+  phases: [F64],
+  courses: [Course],
+  shares: [Int],
+  birds: [Bird],
+) -> Bool {
+  require phases.size == flock_size, birds.size == flock_size
+  require before.crews.size == shares.size,
+    after.crews.size == shares.size,
+    courses.size == shares.size
+
+  every bird in 0..flock_size {
+    after.duties[bird] == before.duties[bird]
+      or (before.duties[bird] is :free
+        and after.duties[bird] is :follows(stroke)
+        and before.crews[stroke] < shares[stroke]
+        and if courses[stroke].place_at(phases[bird]) returns place {
+          is_nearest(bird, place, after.duties, birds)
+        })
+  }
+}
+
+fn phases_on(stroke: Size, course: Course, roster: Roster, phases: [F64]) -> List<F64> {
   var taken = List<F64>()
   for bird, duty in roster.duties {
     if duty == :follows(stroke) { taken.push(course.wrapped(phases[bird])) }
   }
 
-  for i, phase in openings(taken, course.lap_time, missing) {
-    invariant roster.crews == (old roster.crews).with_item_at(stroke, shares[stroke] - missing + i)
-
-    proof a_bird_is_left(roster.crews, shares, stroke)
-    phases[roster.recruit(stroke, course.place_at(phase), positions)] = phase
-  }
+  taken
 }
 
 spec fn fits(crews: [Int], shares: [Int]) -> Bool {

@@ -91,3 +91,31 @@ test "the flock takes a few seconds to reshape itself, and no bird jumps or stop
 
   expect tracing(flock).size == flock.roster.crews.sum()
 }
+
+test "a stroke keeps its own birds when one that began at the same point is rubbed out" {
+  (rubbed, kept) = (line(0, 0, -400, 0), line(0, 0, 400, 0))
+  var flock = Flock(Airspace {})
+  flock.follow([rubbed, kept])
+  before = copy flock.roster.duties
+  flock.follow([kept])
+  for i, duty in before {
+    expect (duty == :follows(1)) == (flock.roster.duties[i] == :follows(0))
+  }
+}
+
+test "recruits fill the gap that opens when a stroke grows" {
+  var flock = settled_on([line(0, 0, 200, 0)])
+  before = copy flock.roster.duties
+  old_lap = flock.courses[0].lap_time
+  flock.follow([line(0, 0, 500, 0)])
+  recruits = List
+    .filled_by(flock_size, bird => bird)
+    .filter(bird => flock.roster.duties[bird] != before[bird])
+    .map(bird => flock.phases[bird])
+    .sorted()
+
+  // The crew goes from 15 to 34, and the first 15 are spread over the old lap.
+  expect recruits.size == 19
+  expect recruits.count(phase => phase > old_lap) >= 18
+  for i in 1..recruits.size { expect recruits[i] - recruits[i - 1] > 0.15 }
+}
