@@ -26,6 +26,9 @@ pub fn Migration.new() -> Migration { Migration { stops: [Stop { place: :greenla
 
 // Returns none if there are no stops, or a place comes twice.
 pub fn Migration.of(take stops: List<Stop>) -> Migration? {
+  claim (result is none) == (stops.is_empty() or not are_distinct(stops))
+  claim if result is some(migration) { migration.stops == stops and migration.at == 0 }
+
   if stops.is_empty() or not are_distinct(stops) { return none }
   Migration { stops, at: 0 }
 }
@@ -42,7 +45,7 @@ pub fn Migration.draw(edit self, strokes: [Stroke]) -> ignorable Bool {
   claim result == (old @stops[@at].strokes.size + strokes.size <= max_strokes)
   claim if result { @stops[@at].strokes == old @stops[@at].strokes + strokes }
   claim if not result { identical(self, old self) }
-  claim changes_only_this_stop(old self, self)
+  claim changes_only_this_stop(old self, self) and @stops[@at].place == old @stops[@at].place
 
   if strokes.size > @room() { return false }
   @stops[@at].strokes += strokes
@@ -51,7 +54,8 @@ pub fn Migration.draw(edit self, strokes: [Stroke]) -> ignorable Bool {
 
 // Removes the strokes of this stop that the test picks.
 pub fn Migration.rub_out(edit self, is_picked: pure fn(Stroke) -> Bool) {
-  claim changes_only_this_stop(old self, self)
+  claim @stops[@at].strokes == (old @stops[@at].strokes).filter(stroke => not is_picked(stroke))
+  claim changes_only_this_stop(old self, self) and @stops[@at].place == old @stops[@at].place
 
   @stops[@at].strokes = @stops[@at].strokes.filter(stroke => not is_picked(stroke))
 }
@@ -66,6 +70,7 @@ pub fn Migration.visits(self, place: Place) -> Bool { @stops.any(stop => stop.pl
 
 pub fn Migration.go_to(edit self, place: Place) {
   claim @stops == old @stops
+  claim if @visits(place) { @stops[@at].place == place } else { @at == old @at }
 
   if @stops.find_where(stop => stop.place == place) is some(at) { @at = at }
 }
@@ -100,6 +105,7 @@ pub fn Migration.remove_stop(edit self) {
 // Moves this stop's drawing to another place, unless that has a stop already.
 pub fn Migration.relocate(edit self, place: Place) {
   claim @stops[@at].strokes == old @stops[@at].strokes
+  claim @stops[@at].place == if (old self).visits(place) { old @stops[@at].place } else { place }
   claim changes_only_this_stop(old self, self)
 
   if not @visits(place) { @stops[@at].place = place }
@@ -110,5 +116,10 @@ pub fn Migration.go_on(edit self) { @at = (@at + 1) % @stops.size }
 
 // The stops that are worth showing, from the first. Returns none if there aren't any.
 pub fn Migration.without_blanks(self) -> Migration? {
+  claim (result is none) == @is_blank()
+  claim if result is some(shown) {
+    shown.stops == @stops.filter(stop => stop.strokes.size > 0) and shown.at == 0
+  }
+
   Migration.of(@stops.filter(stop => not stop.strokes.is_empty()))
 }
