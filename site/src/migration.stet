@@ -22,6 +22,12 @@ fn are_distinct(stops: [Stop]) -> Bool {
   }
 }
 
+pub proof fn fits_the_places(migration: Migration) {
+  claim migration.stops.size <= Place.all.size
+
+  pigeonhole_in_range(migration.stops, stop => Int(stop.place), 0, Place.all.size)
+}
+
 pub fn Migration.new() -> Migration { Migration { stops: [Stop { place: :greenland }], at: 0 } }
 
 // Returns none if there are no stops, or a place comes twice.
