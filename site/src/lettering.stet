@@ -2,6 +2,7 @@
 import unicode
 import ./alphabet { glyph, letter_height, width_of }
 import ./bounds { Bounds }
+import ./clearance { are_apart, keeps_off }
 import ./sharing { max_strokes }
 import ./stroke { Point, Stroke }
 import ./vector { Vector }
@@ -23,12 +24,21 @@ pub type Refusal = no_words | unknown(Char) | no_room | too_long
 // The strokes for some words, on a sheet that may have a drawing on it already.
 pub fn lettering(text: Str, sheet: Bounds, drawing: [Stroke]) -> List<Stroke> fails Refusal {
   claim if succeeds { drawing.size + result.size <= max_strokes }
+  claim if succeeds { are_apart(result, drawing) }
 
   // An emoji keyboard puts this invisible mark after a heart.
   capitals = unicode.upper(text).replace("\u{FE0F}", "").replace("<3", "♥")
   words = capitals.words().list().map(word => set_word(word))
   if words.is_empty() { fail Refusal.no_words }
 
+  strokes = laid_out(words, sheet, drawing) else fail Refusal.no_room
+  if drawing.size + strokes.size > max_strokes { fail Refusal.no_room }
+  if not keeps_off(strokes, drawing) { fail Refusal.no_room }
+  strokes
+}
+
+// The words at the largest size that any clearing allows, or none if that's too small to read.
+fn laid_out(words: [Run], sheet: Bounds, drawing: [Stroke]) -> List<Stroke>? {
   var best: Layout? = none
   for clearing in clearings(sheet, drawing) {
     for lines in wrappings(words) {
@@ -37,11 +47,8 @@ pub fn lettering(text: Str, sheet: Bounds, drawing: [Stroke]) -> List<Stroke> fa
     }
   }
 
-  chosen = best else fail Refusal.no_room
-  if chosen.scale * letter_height < smallest_letter { fail Refusal.no_room }
-  strokes = chosen.strokes()
-  if drawing.size + strokes.size > max_strokes { fail Refusal.no_room }
-  strokes
+  chosen = try best
+  if chosen.scale * letter_height < smallest_letter { none } else { chosen.strokes() }
 }
 
 // A letter, a word or a line of words, in the alphabet's units.

@@ -44,3 +44,18 @@ test "every character of the alphabet stays on the sheet" {
   strokes = written("{Char(u8(code))}") catch :unknown(_) { return }
   expect bounds(strokes).low.y > -300.0 and bounds(strokes).high.y < 300.0
 }
+
+// The last check refuses a letter that comes too near, which could hide a fault in the layout. Each
+// of these drawings leaves a clearing on just one side, which a letter fills to its margin.
+test "every character is taken on any side of a drawing" {
+  drawing = each(
+    line(-700, -700, 700, 283),
+    line(-700, -283, 700, 700),
+    line(-700, -700, 540, 700),
+    line(-540, -700, 700, 700),
+  )
+  for code in 33..256 {
+    alone = written("{Char(u8(code))}") catch :unknown(_) { continue }
+    expect lettering("{Char(u8(code))}", sheet(1400.0, 1400.0), [drawing]).size == alone.size
+  }
+}

@@ -1,4 +1,5 @@
 // Decides whether a sky takes typed words, and which sheet they're set on.
+import ./clearance { are_apart }
 import ./lens { Lens }
 import ./lettering { Refusal, lettering }
 import ./sharing { max_strokes }
@@ -17,6 +18,9 @@ pub fn typed(text: Str, lens: Lens, drawing: [Stroke]) -> List<Stroke> fails Ref
   claim if drawing.is_empty() and lettering(text, laptop.sheet(), []) returns on_laptop {
     succeeds and (result == on_laptop or lettering(text, lens.sheet(), drawing) succeeds)
   }
+
+  // Words never land on a drawing, whichever sheet they're set on.
+  claim if succeeds { are_apart(result, drawing) }
 
   // The stop can hold what's returned, so there's no other refusal to explain.
   claim if succeeds { drawing.size + result.size <= max_strokes }
