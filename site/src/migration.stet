@@ -22,10 +22,18 @@ fn are_distinct(stops: [Stop]) -> Bool {
   }
 }
 
+// There's at most a stop for each place, and with fewer, some place is left.
 pub proof fn fits_the_places(migration: Migration) {
   claim migration.stops.size <= Place.all.size
+  claim (migration.stops.size == Place.all.size) == every place: Place { migration.visits(place) }
 
   pigeonhole_in_range(migration.stops, stop => Int(stop.place), 0, Place.all.size)
+  if every place: Place { migration.visits(place) } {
+    visited = migration.stops.map(stop => stop.place)
+    prove every place: Place { visited.has(place) }
+    prove Place.all.all_distinct(place => place)
+    pigeonhole(Place.all, place => place, visited)
+  }
 }
 
 pub fn Migration.new() -> Migration { Migration { stops: [Stop { place: :greenland }], at: 0 } }
@@ -90,9 +98,21 @@ pub fn Migration.next_place(self) -> Place? {
     else Place.all.first_where(place => not @visits(place))
 }
 
+pub fn Migration.can_add_stop(self) -> Bool {
+  claim result == (@stops.size < Place.all.size)
+
+  proof fits_the_places(self)
+  @next_place() is not none
+}
+
 // Adds an empty stop at the end, and goes there. It does nothing if every place is visited.
 pub fn Migration.add_stop(edit self) {
   claim (old @stops).is_prefix_of(@stops)
+  claim if (old self).can_add_stop() {
+    @stops.size == old @stops.size + 1 and @at == old @stops.size and @stops[@at].strokes.is_empty()
+  } else {
+    identical(self, old self)
+  }
 
   place = @next_place() else return
   @stops.push(Stop { place })

@@ -36,7 +36,7 @@ pub view Route() {
         />
       }
     </Sortable>
-    if studio.migration.next_place() is not none {
+    if studio.migration.can_add_stop() {
       <button class="ghost" on.click={studio.add_stop()}>
         <Icon name={icons.plus}/>
         "Add a stop"

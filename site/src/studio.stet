@@ -35,7 +35,8 @@ pub fn choose(chosen: Tool) { @chosen_tool = chosen }
 pub fn press(pointer: Int, place: Vector) {
   if @is_pressing { return }
   if @tool is :pen and @migration.room() == 0 {
-    toasts.show("This sky is full, at {max_strokes} strokes. Add a stop to go on.")
+    remedy = if @migration.can_add_stop() { "Add a stop" } else { "Erase some" }
+    toasts.show("This sky is full, at {max_strokes} strokes. {remedy} to go on.")
     return
   }
 

@@ -1,4 +1,6 @@
+import json
 import test_tabs { css, wait }
+import ./shapes { through }
 import ./visitor { drag_through, draw, open_page, painted_along, tally }
 
 with test_tabs
@@ -54,6 +56,18 @@ test "a full sky says so, and takes no more strokes" {
   draw(tab, [(200, 100), (600, 100)])
   expect tab.is_visible("This sky is full, at 150 strokes. Add a stop to go on.")
   expect tally(tab) == "600 terns on 150 strokes, 0 flying free"
+}
+
+test "a full sky doesn't suggest a ninth stop" {
+  set_time_limit(120s)
+  var crowded = Migration()
+  for _ in 0..7 { crowded.add_stop() }
+  crowded.draw(List.filled_by(150, i => through([(i * 8 - 600, 0)])))
+  tab = open_page()
+  tab.store(:local, "migration", json.encode(crowded))
+  tab.reload()
+  draw(tab, [(200, 100), (600, 100)])
+  expect tab.is_visible("This sky is full, at 150 strokes. Erase some to go on.")
 }
 
 test "a drawing stays in view when the window narrows" {

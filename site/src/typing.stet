@@ -2,6 +2,8 @@
 import ./clearance { are_apart }
 import ./lens { Lens }
 import ./lettering { Refusal, lettering }
+import ./migration { Migration }
+import ./places { Place }
 import ./sharing { max_strokes }
 import ./stroke { Stroke }
 import ./vector { Vector }
@@ -9,32 +11,43 @@ import ./vector { Vector }
 // The paper of a window that's 1280 by 800.
 const laptop = Lens(Vector { x: 1280.0, y: 600.0 })
 
-// The strokes that some words add to a sky, which is being seen through this lens.
-pub fn typed(text: Str, lens: Lens, drawing: [Stroke]) -> List<Stroke> fails Refusal {
+// The strokes that some words add to a migration's stop, which is being seen through this lens.
+pub fn typed(text: Str, lens: Lens, migration: Migration) -> List<Stroke> fails Refusal {
+  spec drawn = migration.stop().strokes
+  spec has_spare_stop = migration.stops.size < Place.all.size
+
   // Words that fit what's in view are set there.
-  claim if lettering(text, lens.sheet(), drawing) returns in_view { succeeds and result == in_view }
+  claim if lettering(text, lens.sheet(), drawn) returns in_view { succeeds and result == in_view }
 
   // An empty sky takes all that a laptop's does, whatever its shape and wherever its camera is.
-  claim if drawing.is_empty() and lettering(text, laptop.sheet(), []) returns on_laptop {
-    succeeds and (result == on_laptop or lettering(text, lens.sheet(), drawing) succeeds)
+  claim if drawn.is_empty() and lettering(text, laptop.sheet(), []) returns on_laptop {
+    succeeds and (result == on_laptop or lettering(text, lens.sheet(), drawn) succeeds)
   }
 
   // Words never land on a drawing, whichever sheet they're set on.
-  claim if succeeds { are_apart(result, drawing) }
+  claim if succeeds { are_apart(result, drawn) }
 
   // The stop can hold what's returned, so there's no other refusal to explain.
-  claim if succeeds { drawing.size + result.size <= max_strokes }
+  claim if succeeds { drawn.size + result.size <= max_strokes }
 
-  // Another stop is suggested just when this one has a drawing, and an empty one would do.
-  claim if fails :no_room { not drawing.is_empty() and suits_empty_sky(text, lens.paper) }
-  claim if lettering(text, lens.sheet(), drawing) fails :no_room and not drawing.is_empty() {
-    if suits_empty_sky(text, lens.paper) { fails :no_room }
+  // A new stop is suggested just when this one has a drawing, an empty one would do, and there's
+  // one to spare.
+  spec needs_own_sky = not drawn.is_empty() and suits_empty_sky(text, lens.paper)
+  claim if fails :no_room { needs_own_sky and has_spare_stop }
+  claim if fails :no_room_or_stop { needs_own_sky and not has_spare_stop }
+  claim if lettering(text, lens.sheet(), drawn) fails :no_room and needs_own_sky {
+    if has_spare_stop { fails :no_room } else { fails :no_room_or_stop }
   }
 
+  // Whoever takes that advice isn't refused again, wherever the camera is by then.
+  claim if drawn.is_empty() and suits_empty_sky(text, lens.paper) { succeeds }
+
+  drawing = migration.stop().strokes
   lettering(text, lens.sheet(), drawing) catch :no_room {
     alone = on_empty_sky(text, lens.paper) else fail Refusal.too_long
-    if not drawing.is_empty() { fail Refusal.no_room }
-    alone
+    if drawing.is_empty() { return alone }
+    if migration.can_add_stop() { fail Refusal.no_room }
+    fail Refusal.no_room_or_stop
   }
 }
 

@@ -33,6 +33,14 @@ fn papers(width: Width, height: Height) -> List<Vector> {
     .list()
 }
 
+// The drawing is at the last of the stops.
+fn drawn_with(drawing: [Stroke], stops: Int = 1) -> Migration {
+  var migration = Migration()
+  for _ in 1..stops { migration.add_stop() }
+  migration.draw(drawing)
+  migration
+}
+
 // The camera lets a point be one sky unit over the edge, for rounding.
 fn is_in_view(strokes: [Stroke], lens: Lens) -> Bool {
   strokes.flat_map(stroke => stroke.places()).map(place => lens.to_pixel(place)).all(pixel => {
@@ -47,9 +55,9 @@ test "what a laptop takes, any window takes whole and in view" (
   height: Height,
 ) {
   text = greeting.text()
-  on_laptop = typed(text, laptop, []) catch _ { return }
+  on_laptop = typed(text, laptop, Migration()) catch _ { return }
   for paper in papers(width, height) {
-    strokes = typed(text, Lens(paper), [])
+    strokes = typed(text, Lens(paper), Migration())
     expect strokes.size == on_laptop.size and is_in_view(strokes, Camera(paper, strokes).lens)
 
     // Words that suit this window are set for it, and the rest look just as they would in a link.
@@ -66,37 +74,49 @@ test "a new stop is suggested just when it would take the words" (
   text = greeting.text()
   for paper in papers(width, height) {
     lens = Camera(paper, drawing).lens
-    if typed(text, lens, drawing) succeeds { continue }
+    if typed(text, lens, drawn_with(drawing)) succeeds { continue }
     var new_stop = Migration()
-    would_help = new_stop.draw(typed(text, Lens(paper), [])) catch _ { false }
-    expect (typed(text, lens, drawing) fails :no_room) == would_help
+    would_help = new_stop.draw(typed(text, Lens(paper), Migration())) catch _ { false }
+    expect (typed(text, lens, drawn_with(drawing)) fails :no_room) == would_help
   }
 }
 
 test "a stop that's nearly full takes words up to its last stroke, and then suggests another" {
   crowded = List.filled(148, line(-600, -280, -590, -280))
-  expect typed("ii", laptop, crowded).size == 2
-  expect typed("iii", laptop, crowded) fails :no_room
+  expect typed("ii", laptop, drawn_with(crowded)).size == 2
+  expect typed("iii", laptop, drawn_with(crowded)) fails :no_room
+}
+
+test "a new stop is suggested until the eighth is in use" {
+  scrawl = [line(-620, -280, 620, 280)]
+  expect typed("Hi", laptop, drawn_with(scrawl, stops: 7)) fails :no_room
+  expect typed("Hi", laptop, drawn_with(scrawl, stops: 8)) fails :no_room_or_stop
+  expect typed("W".repeat(40), laptop, drawn_with(scrawl, stops: 8)) fails :too_long
 }
 
 test "the advice goes by this window's empty sky, and not by how far its camera has drawn back" {
   phone = Lens { paper: Vector { x: 390.0, y: 580.0 }, scale: 0.2 }
   wide = Lens { paper: Vector { x: 2560.0, y: 300.0 }, scale: 0.8 }
   scrawl = [line(-2000, -2000, 2000, 2000)]
-  expect typed("Congratulations", phone, scrawl) fails :no_room
-  expect typed("W".repeat(25), phone, scrawl) fails :too_long
-  expect typed("W".repeat(25), wide, scrawl) fails :no_room
+  expect typed("Congratulations", phone, drawn_with(scrawl)) fails :no_room
+  expect typed("W".repeat(25), phone, drawn_with(scrawl)) fails :too_long
+  expect typed("W".repeat(25), wide, drawn_with(scrawl)) fails :no_room
 }
 
 test "words beside a very large drawing keep their shape, and keep off it" {
   scrawl = [line(-2000, -2000, 2000, 2000)]
-  strokes = typed("Congratulations", Camera(Vector { x: 390.0, y: 580.0 }, scrawl).lens, scrawl)
+  strokes =
+    typed("Congratulations", Camera(Vector { x: 390.0, y: 580.0 }, scrawl).lens, drawn_with(scrawl))
   words = Bounds.of(strokes) else panic("something was written")
   expect words.low.y > 2036.0 and words.size().y >= 48.0
 
   // The view has room around this one too, but that's all beyond the edge of the sky.
   endless = [line(-25_000, -25_000, 25_000, 25_000)]
-  expect typed("Hi", Camera(Vector { x: 390.0, y: 580.0 }, endless).lens, endless) fails :no_room
+  expect typed(
+    "Hi",
+    Camera(Vector { x: 390.0, y: 580.0 }, endless).lens,
+    drawn_with(endless),
+  ) fails :no_room
 }
 
 test "after any words, the pen reaches every corner of the paper" (
@@ -105,7 +125,7 @@ test "after any words, the pen reaches every corner of the paper" (
   height: Height,
 ) {
   for paper in papers(width, height) {
-    strokes = typed(greeting.text(), Lens(paper), []) catch :too_long { continue }
+    strokes = typed(greeting.text(), Lens(paper), Migration()) catch :too_long { continue }
     lens = Camera(paper, strokes).lens
     for corner in [Vector {}, paper] {
       landed = lens.to_pixel(Pen(lens.to_sky(corner)).tip())
@@ -122,7 +142,11 @@ test "words never land on a drawing, and are never squashed" (
 ) {
   drawn = Bounds.of(drawing) else return
   for paper in papers(width, height) {
-    strokes = typed("I " + greeting.text(), Camera(paper, drawing).lens, drawing) catch _ {
+    strokes = typed(
+      "I " + greeting.text(),
+      Camera(paper, drawing).lens,
+      drawn_with(drawing),
+    ) catch _ {
       continue
     }
 
@@ -141,7 +165,7 @@ test "words never land on a drawing, and are never squashed" (
 test "no bird jumps or stops on a phone's screen when a long word is written and undone" {
   set_time_limit(120s)
   (phone, frame) = (Vector { x: 390.0, y: 580.0 }, 1.0 / 60.0)
-  word = typed("Congratulations", Lens(phone), [])
+  word = typed("Congratulations", Lens(phone), Migration())
   var camera = Camera(phone, []), scene = Scene(camera.lens)
   var slow_frames = List.filled(scene.flock.birds.size, 0)
   for drawing in [word, []] {

@@ -75,6 +75,20 @@ test "words that only need a sky of their own are sent to a new stop" {
   expect tally(tab) == "600 terns flying free"
 }
 
+test "with all eight stops in use, a refusal suggests clearing the sky, and that works" {
+  set_time_limit(120s)
+  tab = open_page()
+  for _ in 0..7 { tab.click("Add a stop") }
+  write(tab, "Happy birthday")
+  write(tab, "Love from Sam")
+  expect tab.texts(role(:alert))
+    == ["That won't fit in this sky. Try fewer words, or clear it first."]
+  tab.click("Cancel")
+  tab.click("Clear this sky")
+  write(tab, "Love from Sam")
+  expect saved_strokes(tab) == as_on_a_laptop("Love from Sam")
+}
+
 test "a canceled dialog writes nothing, and starts empty next time" {
   tab = open_page()
   tab.click("Type words")
