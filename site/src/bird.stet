@@ -36,6 +36,14 @@ pub spec fn is_flown(from: Vector, to: Vector, seconds: Tick) -> Bool {
   least * least <= across * across + down * down <= most * most
 }
 
+// Whether a bird could go from one place to the other in this many ticks, flying in each of them.
+pub spec fn is_flown_in(from: Vector, to: Vector, ticks: Int, tick: Tick) -> Bool {
+  if ticks <= 0 { return identical(from, to) }
+  any via: Vector {
+    is_flown_in(from, via, ticks - 1, tick) and is_flown(via, to, tick)
+  }
+}
+
 // A new bird is flying to the right.
 pub fn Bird.new(position: Vector) -> Bird {
   Bird {

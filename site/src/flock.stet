@@ -220,7 +220,7 @@ pub fn Flock.fly(edit self, seconds: Tick, airspace: Airspace) {
     is_flown((old @birds)[i].position, @birds[i].position, seconds)
   }
 
-  claim identical(@roster, old @roster)
+  claim identical(@roster, old @roster) and identical(@courses, old @courses)
 
   pace = @paces()
   wishes = List.filled_by(flock_size, bird => @wish_of(bird, pace[bird], airspace))

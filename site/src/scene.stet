@@ -1,9 +1,10 @@
 // All that changes from one frame to the next. It knows nothing about the page.
-import ./bird { Tick }
+import ./bird { Tick, is_flown_in }
 import ./flock { Flock }
 import ./lens { Lens }
 import ./migration { Drawing }
 import ./plumage { Plumage }
+import ./sharing { flock_size }
 import ./skein { Airspace }
 import ./vector { Vector }
 
@@ -17,6 +18,7 @@ pub type Scene {
   pub readonly guide: F64 = 0.0,
   since_planning: F64 = replanning_interval,
 }
+  claim @since_planning >= 0.0
 
 pub fn Scene.new(lens: Lens) -> Scene {
   flock = Flock(airspace(lens, is_drawn_on: false))
@@ -25,6 +27,15 @@ pub fn Scene.new(lens: Lens) -> Scene {
 }
 
 pub fn Scene.advance(edit self, seconds: F64, drawing: Drawing, lens: Lens, shows_guide: Bool) {
+  // A shorter frame couldn't hold a tick, and in a longer one birds would seem to jump.
+  proved require 0.001 <= seconds <= 0.1
+  claim flies_through(old @flock, @flock, seconds)
+
+  // The flock is given this drawing, unless it was given another in the last 0.08 seconds.
+  claim @flock.is_following(drawing) or old @since_planning + seconds < 0.08
+  claim (@since_planning == 0.0 and @flock.is_following(drawing))
+    or identical(@since_planning, old @since_planning + seconds)
+
   @since_planning += seconds
   if @since_planning >= replanning_interval and not @flock.is_following(drawing) {
     @flock.follow(drawing)
@@ -36,11 +47,32 @@ pub fn Scene.advance(edit self, seconds: F64, drawing: Drawing, lens: Lens, show
   @guide = if shows_guide { 1.0 } else { max(@guide - seconds / 2.5, 0.0) }
 }
 
+// Whether no bird jumps or stops in a frame. It's cut into equal ticks, which take the whole of its
+// time, and every bird flies in each.
+pub spec fn flies_through(before: Flock, after: Flock, seconds: F64) -> Bool {
+  any ticks in 1..=5 {
+    Tick.of(seconds / F64(ticks)) is some(tick) and every i in 0..flock_size {
+      is_flown_in(before.birds[i].position, after.birds[i].position, ticks, tick)
+    }
+  }
+}
+
 // A slow frame is flown as several ticks, so that birds still hold their curves.
 fn fly_for(edit flock: Flock, seconds: F64, free_air: Airspace) {
-  ticks = (seconds / 0.02).ceil()
-  tick = Tick.of(seconds / ticks) else return
-  for _ in 0..ticks.to_int_clamped() { flock.fly(tick, free_air) }
+  proved require 0.001 <= seconds <= 0.1
+  claim flies_through(old flock, flock, seconds)
+  claim identical(flock.courses, old flock.courses)
+
+  ticks = (seconds / 0.02).ceil().to_int_clamped(1, 5)
+  tick = Tick.of(seconds / F64(ticks)) else panic("a frame can be cut into ticks")
+  for done in 0..ticks {
+    invariant identical(flock.courses, old flock.courses)
+    invariant every i in 0..flock_size {
+      is_flown_in((old flock).birds[i].position, flock.birds[i].position, done, tick)
+    }
+
+    flock.fly(tick, free_air)
+  }
 }
 
 // Free birds have the run of an empty sky, below its invitation. Under a drawing, they keep low

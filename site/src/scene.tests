@@ -9,7 +9,7 @@ test "every bird moves on every frame, and never far, whatever the frame rate" {
     before = copy scene.flock.birds
     scene.advance(seconds, if frame < 15 { [circle(200.0)] } else { [] }, laptop, false)
     for i, bird in scene.flock.birds {
-      expect 0.0 < bird.position.distance_to(before[i].position) <= 485.0 * seconds
+      expect 14.0 * seconds < bird.position.distance_to(before[i].position) <= 485.0 * seconds
     }
   }
 }

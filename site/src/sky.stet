@@ -62,7 +62,7 @@ fn animate() {
     now = await Window.next_frame()
     seconds = min((now - last_frame) / 1000.0, longest_frame)
     paper = measure_paper()
-    if seconds < shortest_frame or paper.size.x < 1.0 { continue }
+    if not (seconds >= shortest_frame) or paper.size.x < 1.0 { continue }
     last_frame = now
 
     // The sky holds still under a gesture.
