@@ -1,5 +1,5 @@
 // How one bird moves. Other files can only ask it to steer, so they can't make it jump or stop.
-import ./vector { Vector }
+import ./vector { Vector, limited }
 
 // Speeds are in sky units a second. On a laptop, a sky unit is about a pixel.
 pub const min_speed = 18.0
@@ -98,9 +98,4 @@ fn way_back(position: Vector) -> Vector? {
   }
 
   none
-}
-
-// Keeps a number within the limit on either side of zero. What isn't a number counts as zero.
-fn limited(number: F64, limit: F64) -> F64 {
-  if number.is_nan() { 0.0 } else { number.clamp(-limit, limit) }
 }

@@ -1,5 +1,6 @@
 // Keeps a drawing in view, even one that was made in a window of another shape.
 import ./bounds { Bounds }
+import ./glide { glided, is_glide }
 import ./lens { Lens }
 import ./stroke { Stroke }
 import ./vector { Vector }
@@ -16,13 +17,17 @@ pub fn Camera.new(paper: Vector, strokes: [Stroke]) -> Camera {
 }
 
 pub fn Camera.follow(edit self, paper: Vector, strokes: [Stroke], seconds: F64) {
+  claim is_glide(old @lens, @lens, seconds)
+
   @aim = aim_at(Bounds.of(strokes), paper, @aim)
-  ease = 1.0 - (-3.0 * seconds).exp()
-  @lens = Lens {
-    paper,
-    middle: @lens.middle.toward(@aim.middle, ease),
-    scale: @lens.scale + (@aim.scale - @lens.scale) * ease,
-  }
+  @lens = glided(Lens { ..@lens, paper }, @aim, seconds)
+}
+
+// The view holds still under a gesture, or the sky would slide away from the pen.
+pub fn Camera.hold(edit self, paper: Vector) {
+  claim identical(@lens, Lens { ..old @lens, paper })
+
+  @lens.paper = paper
 }
 
 // A view that still shows everything is kept, or it would creep out after each stroke near its

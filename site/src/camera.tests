@@ -34,3 +34,9 @@ test "any drawing is shown whole" (stroke: Stroke, is_phone: Bool) {
     expect -1.0 <= pixel.x <= lens.paper.x + 1.0 and -1.0 <= pixel.y <= lens.paper.y + 1.0
   }
 }
+
+test "the camera goes no faster to a drawing that's far off" {
+  var camera = Camera(laptop, [])
+  camera.follow(laptop, [line(1500, 0, 1600, 0)], 0.02)
+  expect camera.lens.to_pixel(Vector {}).distance_to(Vector { x: 640.0 - 19.2, y: 300.0 }) < 0.01
+}

@@ -1,6 +1,8 @@
 // All that changes from one frame to the next. It knows nothing about the page.
 import ./bird { Tick, is_flown_in }
+import ./camera { Camera }
 import ./flock { Flock }
+import ./glide { is_glide }
 import ./lens { Lens }
 import ./migration { Drawing }
 import ./plumage { Plumage }
@@ -13,6 +15,7 @@ const replanning_interval = 0.08
 
 // `guide` is how strongly the strokes themselves show, from 0 to 1.
 pub type Scene {
+  pub readonly camera: Camera,
   pub readonly flock: Flock,
   pub readonly plumage: Plumage,
   pub readonly guide: F64 = 0.0,
@@ -20,31 +23,50 @@ pub type Scene {
 }
   claim @since_planning >= 0.0
 
-pub fn Scene.new(lens: Lens) -> Scene {
-  flock = Flock(airspace(lens, is_drawn_on: false))
+pub fn Scene.new(paper: Vector, drawing: Drawing = []) -> Scene {
+  camera = Camera(paper, drawing)
+  flock = Flock(airspace(camera.lens, is_drawn_on: false))
   plumage = Plumage(flock)
-  Scene { flock, plumage }
+  Scene { camera, flock, plumage }
 }
 
-pub fn Scene.advance(edit self, seconds: F64, drawing: Drawing, lens: Lens, shows_guide: Bool) {
+// Goes on by a frame. `pace` slows the flock, and `is_held` keeps the camera still.
+pub fn Scene.advance(
+  edit self,
+  seconds: F64,
+  drawing: Drawing,
+  paper: Vector,
+  pace: F64 = 1.0,
+  is_held: Bool = false,
+  shows_guide: Bool = false,
+) {
   // A shorter frame couldn't hold a tick, and in a longer one birds would seem to jump.
-  proved require 0.001 <= seconds <= 0.1
-  claim flies_through(old @flock, @flock, seconds)
+  proved require seconds <= 0.1 and 0.001 <= seconds * pace <= 0.1
+
+  // A bird moves on the screen by its own flight and by the camera's glide, and neither is a jump.
+  claim flies_through(old @flock, @flock, seconds * pace)
+  claim if is_held {
+    identical(@camera.lens, Lens { ..old @camera.lens, paper })
+  } else {
+    is_glide(old @camera.lens, @camera.lens, seconds)
+  }
 
   // The flock is given this drawing, unless it was given another in the last 0.08 seconds.
-  claim @flock.is_following(drawing) or old @since_planning + seconds < 0.08
+  claim @flock.is_following(drawing) or old @since_planning + seconds * pace < 0.08
   claim (@since_planning == 0.0 and @flock.is_following(drawing))
-    or identical(@since_planning, old @since_planning + seconds)
+    or identical(@since_planning, old @since_planning + seconds * pace)
 
-  @since_planning += seconds
+  if is_held { @camera.hold(paper) } else { @camera.follow(paper, drawing, seconds) }
+  flight = seconds * pace
+  @since_planning += flight
   if @since_planning >= replanning_interval and not @flock.is_following(drawing) {
     @flock.follow(drawing)
     @since_planning = 0.0
   }
 
-  fly_for(edit @flock, seconds, airspace(lens, is_drawn_on: not drawing.is_empty()))
-  @plumage.update(@flock, seconds)
-  @guide = if shows_guide { 1.0 } else { max(@guide - seconds / 2.5, 0.0) }
+  fly_for(edit @flock, flight, airspace(@camera.lens, is_drawn_on: not drawing.is_empty()))
+  @plumage.update(@flock, flight)
+  @guide = if shows_guide { 1.0 } else { max(@guide - flight / 2.5, 0.0) }
 }
 
 // Whether no bird jumps or stops in a frame. It's cut into equal ticks, which take the whole of its

@@ -1,5 +1,4 @@
 // The sky on the page, and the loop that keeps the flock flying in it.
-import ./camera { Camera }
 import ./lens { Lens }
 import ./scene { Scene }
 import ./sharing { flock_size }
@@ -54,9 +53,11 @@ pub view Tally() {
 fn place_of(event: PointerEvent) -> Vector { @lens.to_sky(Vector { x: event.x, y: event.y }) }
 
 fn animate() {
+  // A new scene would put every bird back where it began.
+  claim Scene.new.calls.size <= 1
+
   var stage = Stage.find() else return
-  var camera = Camera(measure_paper().size, show.strokes)
-  var scene = Scene(camera.lens)
+  var scene = Scene(measure_paper().size, show.strokes)
   var last_frame = await Window.next_frame()
   loop {
     now = await Window.next_frame()
@@ -65,13 +66,11 @@ fn animate() {
     if not (seconds >= shortest_frame) or paper.size.x < 1.0 { continue }
     last_frame = now
 
-    // The sky holds still under a gesture.
-    camera.follow(paper.size, show.strokes, if studio.is_pressing { 0.0 } else { seconds })
-    scene.advance(seconds * pace(), show.strokes, camera.lens, @shows_guide)
+    scene.advance(seconds, show.strokes, paper.size, pace: pace(), is_held: studio.is_pressing, shows_guide: @shows_guide)
     stage.paint_scenery(show.place, paper, seconds)
-    stage.paint_birds(scene, show.strokes, camera.lens, paper)
+    stage.paint_birds(scene, show.strokes, paper)
 
-    @lens = camera.lens
+    @lens = scene.camera.lens
     @free_birds = scene.flock.roster.free_birds()
     @strokes_flown = scene.flock.courses.size
   }

@@ -1,7 +1,6 @@
 // The two canvases, and where the paper lies over them.
 import browser
 import ./backdrop { Backdrop }
-import ./lens { Lens }
 import ./painter { Painter, Projection }
 import ./places { Place }
 import ./scene { Scene }
@@ -42,9 +41,9 @@ pub fn Stage.paint_scenery(edit self, place: Place, paper: Paper, seconds: F64) 
   @backdrop.show(place, Frame { size, horizon: paper.corner.y + paper.size.y }, seconds)
 }
 
-pub fn Stage.paint_birds(self, scene: Scene, strokes: [Stroke], lens: Lens, paper: Paper) {
+pub fn Stage.paint_birds(self, scene: Scene, strokes: [Stroke], paper: Paper) {
   fit_to_window(@birds)
-  @painter.paint(scene, strokes, Projection(lens, paper.corner, density()))
+  @painter.paint(scene, strokes, Projection(scene.camera.lens, paper.corner, density()))
 }
 
 // A canvas's pixels to one of the window's. More than two would cost time and barely show.

@@ -166,19 +166,18 @@ test "no bird jumps or stops on a phone's screen when a long word is written and
   set_time_limit(120s)
   (phone, frame) = (Vector { x: 390.0, y: 580.0 }, 1.0 / 60.0)
   word = typed("Congratulations", Lens(phone), Migration())
-  var camera = Camera(phone, []), scene = Scene(camera.lens)
+  var scene = Scene(phone)
   var slow_frames = List.filled(scene.flock.birds.size, 0)
   for drawing in [word, []] {
     for _ in 0..180 {
-      before = scene.flock.birds.map(bird => camera.lens.to_pixel(bird.position))
-      camera.follow(phone, drawing, frame)
-      scene.advance(frame, drawing, camera.lens, false)
+      before = scene.flock.birds.map(bird => scene.camera.lens.to_pixel(bird.position))
+      scene.advance(frame, drawing, phone)
       for i, bird in scene.flock.birds {
-        step = camera.lens.to_pixel(bird.position).distance_to(before[i])
+        step = scene.camera.lens.to_pixel(bird.position).distance_to(before[i])
         expect 0.0 < step < 15.0
 
         // The view's glide can offset much of a bird's own speed, but not for half a second.
-        is_slow = step < 0.5 * min_speed * frame * camera.lens.scale
+        is_slow = step < 0.5 * min_speed * frame * scene.camera.lens.scale
         slow_frames[i] = if is_slow { slow_frames[i] + 1 } else { 0 }
         expect slow_frames[i] < 30
       }

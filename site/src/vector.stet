@@ -26,3 +26,8 @@ pub fn distance_to_segment(place: Vector, from: Vector, to: Vector) -> F64 {
   part = (place - from).dot(along) / max(along.dot(along), 1e-9)
   place.distance_to(from.toward(to, part.clamp(0.0, 1.0)))
 }
+
+// Keeps a number within the limit on either side of zero. What isn't a number counts as zero.
+pub fn limited(number: F64, limit: F64) -> F64 {
+  if number.is_nan() { 0.0 } else { number.clamp(-limit, limit) }
+}
