@@ -2,32 +2,39 @@
 import ./bounds { Bounds }
 import ./glide { glided, is_glide }
 import ./lens { Lens }
+import ./placement { Placement }
 import ./stroke { Stroke }
 import ./vector { Vector }
 
 // The sky units that are left around a drawing that has to be fitted.
 const margin = 45.0
 
-// The lens glides toward the aim, since a cut would make every bird seem to jump.
-pub type Camera { pub readonly lens: Lens, aim: Lens }
+// The flock's lens glides toward the aim, since a cut would make every bird seem to jump. The aim
+// is a view of the drawing, which the placement turns into a view of the flock.
+pub type Camera { pub readonly flock_lens: Lens, pub readonly placement: Placement, aim: Lens }
 
 pub fn Camera.new(paper: Vector, strokes: [Stroke]) -> Camera {
   aim = aim_at(Bounds.of(strokes), paper, Lens(paper))
-  Camera { lens: aim, aim }
+  placement = Placement.of(aim)
+  Camera { flock_lens: placement.flock_lens(aim), placement, aim }
 }
 
+// Where the drawing is on the paper, which is what the pen goes by.
+pub fn Camera.lens(self) -> Lens { @placement.drawing_lens(@flock_lens) }
+
 pub fn Camera.follow(edit self, paper: Vector, strokes: [Stroke], seconds: F64) {
-  claim is_glide(old @lens, @lens, seconds)
+  claim is_glide(old @flock_lens, @flock_lens, seconds)
 
   @aim = aim_at(Bounds.of(strokes), paper, @aim)
-  @lens = glided(Lens { ..@lens, paper }, @aim, seconds)
+  @placement = Placement.of(@aim)
+  @flock_lens = glided(Lens { ..@flock_lens, paper }, @placement.flock_lens(@aim), seconds)
 }
 
 // The view holds still under a gesture, or the sky would slide away from the pen.
 pub fn Camera.hold(edit self, paper: Vector) {
-  claim identical(@lens, Lens { ..old @lens, paper })
+  claim identical(self, Camera { ..old self, flock_lens: Lens { ..old @flock_lens, paper } })
 
-  @lens.paper = paper
+  @flock_lens.paper = paper
 }
 
 // A view that still shows everything is kept, or it would creep out after each stroke near its

@@ -2,6 +2,7 @@
 import browser
 import ./flock { Flock }
 import ./lens { Lens }
+import ./migration { Drawing }
 import ./plumage { Plumage }
 import ./scene { Scene }
 import ./sprites { paint_sprites, poses, sprite_size }
@@ -23,12 +24,15 @@ pub fn Painter.new(pen: CanvasRenderingContext2D) -> Painter {
   Painter { pen, sprites: paint_sprites() }
 }
 
-pub fn Painter.paint(self, scene: Scene, strokes: [Stroke], projection: Projection) {
+pub fn Painter.paint(self, scene: Scene, strokes: Drawing, projection: Projection) {
   @pen.reset_transform()
   @pen.clear_rect(0, 0, @pen.canvas.width, @pen.canvas.height)
   @pen.line_cap = :round
   @pen.line_join = :round
-  if scene.guide > 0.0 { @paint_guide(strokes, scene.guide, projection) }
+  if scene.guide > 0.0 {
+    @paint_guide(scene.camera.placement.flown(strokes), scene.guide, projection)
+  }
+
   @paint_wakes(scene.flock, scene.plumage, projection)
   @paint_birds(scene.flock, scene.plumage, projection)
   @pen.global_alpha = 1

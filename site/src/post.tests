@@ -54,6 +54,20 @@ test "a greeting leaves one's own drawing alone, and Back returns to it" {
   expect tally(tab) == "9 terns on 1 stroke, 591 flying free"
 }
 
+test "a drawing from the far corner of the sky is flown, and then the flock is there to write back" {
+  set_time_limit(120s)
+  cross = [line(24_000, 24_000, 24_400, 24_000), line(24_200, 23_800, 24_200, 24_200)]
+  tab = open_page(address: address_of([Stop { place: :namibia, strokes: cross }]))
+  wait(5s)
+  expect painted_along(tab, (470, 300), (830, 300)) == 10
+  tab.click("Write one back")
+  expect tally(tab) == "600 terns flying free"
+  draw(tab, [(200, 100), (600, 100)])
+  wait(5s)
+  expect painted_along(tab, (230, 100), (590, 100)) == 10
+  expect tab.stored(:local, "migration") is some(saved) and saved.contains(`{"x":-440,"y":-200}`)
+}
+
 test "a link that was cut short is explained, over a sky to draw on" {
   tab = open_page(address: from_namibia().first_bytes(10))
   expect tab.is_visible("This greeting's link is damaged. Ask for it to be sent again, in full.")

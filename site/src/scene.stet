@@ -25,7 +25,7 @@ pub type Scene {
 
 pub fn Scene.new(paper: Vector, drawing: Drawing = []) -> Scene {
   camera = Camera(paper, drawing)
-  flock = Flock(airspace(camera.lens, is_drawn_on: false))
+  flock = Flock(airspace(camera.flock_lens, is_drawn_on: false))
   plumage = Plumage(flock)
   Scene { camera, flock, plumage }
 }
@@ -46,25 +46,27 @@ pub fn Scene.advance(
   // A bird moves on the screen by its own flight and by the camera's glide, and neither is a jump.
   claim flies_through(old @flock, @flock, seconds * pace)
   claim if is_held {
-    identical(@camera.lens, Lens { ..old @camera.lens, paper })
+    identical(@camera.flock_lens, Lens { ..old @camera.flock_lens, paper })
   } else {
-    is_glide(old @camera.lens, @camera.lens, seconds)
+    is_glide(old @camera.flock_lens, @camera.flock_lens, seconds)
   }
 
   // The flock is given this drawing, unless it was given another in the last 0.08 seconds.
-  claim @flock.is_following(drawing) or old @since_planning + seconds * pace < 0.08
-  claim (@since_planning == 0.0 and @flock.is_following(drawing))
+  claim @flock.is_following(@camera.placement.flown(drawing))
+    or old @since_planning + seconds * pace < 0.08
+  claim (@since_planning == 0.0 and @flock.is_following(@camera.placement.flown(drawing)))
     or identical(@since_planning, old @since_planning + seconds * pace)
 
   if is_held { @camera.hold(paper) } else { @camera.follow(paper, drawing, seconds) }
+  flown = @camera.placement.flown(drawing)
   flight = seconds * pace
   @since_planning += flight
-  if @since_planning >= replanning_interval and not @flock.is_following(drawing) {
-    @flock.follow(drawing)
+  if @since_planning >= replanning_interval and not @flock.is_following(flown) {
+    @flock.follow(flown)
     @since_planning = 0.0
   }
 
-  fly_for(edit @flock, flight, airspace(@camera.lens, is_drawn_on: not drawing.is_empty()))
+  fly_for(edit @flock, flight, airspace(@camera.flock_lens, is_drawn_on: not drawing.is_empty()))
   @plumage.update(@flock, flight)
   @guide = if shows_guide { 1.0 } else { max(@guide - flight / 2.5, 0.0) }
 }

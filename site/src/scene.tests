@@ -1,4 +1,6 @@
-import ./shapes { circle }
+import ./bounds { Bounds }
+import ./shapes { circle, line, through }
+import ./stroke { Stroke }
 
 const laptop = Vector { x: 1280.0, y: 600.0 }
 
@@ -29,4 +31,85 @@ test "the guide fades once the pen has lifted" {
   expect scene.guide == 1.0
   for _ in 0..26 { scene.advance(0.1, [], laptop) }
   expect scene.guide == 0.0
+}
+
+fn run_for(edit scene: Scene, seconds: Int, drawing: Drawing) {
+  for _ in 0..seconds * 10 { scene.advance(0.1, drawing, scene.camera.flock_lens.paper) }
+}
+
+fn birds_in_view(scene: Scene) -> Int {
+  sheet = scene.camera.flock_lens.sheet()
+  scene.flock.birds.count(bird => sheet.holds(Bounds { low: bird.position, high: bird.position }))
+}
+
+type Width = Int where 320 <= it <= 7680
+type Height = Int where 120 <= it <= 7680
+
+fn paper_of(width: Width, height: Height) -> Vector { Vector { x: F64(width), y: F64(height) } }
+
+fn cross_at(x: Int, y: Int) -> Drawing {
+  [line(x - 100, y, x + 100, y), line(x, y - 100, x, y + 100)]
+}
+
+fn far_drawings() -> List<Drawing> {
+  [
+    cross_at(24_200, 24_000),
+    cross_at(-560, 560),
+    [line(-25_000, -25_000, 25_000, 25_000)],
+    [line(-25_000, -25_000, 25_000, -25_000), line(-25_000, 25_000, 25_000, 25_000)],
+    // These take the whole flock to the very ends of the view.
+    List.filled_by(
+      150,
+      i => through(List.filled_by(30, n => (i % 2 * 48_000 - 24_000, n % 2 * 900))),
+    ),
+    List.filled_by(
+      150,
+      i => through(List.filled_by(30, n => (n % 2 * 900, i % 2 * 48_000 - 24_000))),
+    ),
+  ]
+}
+
+// Part of the passing flock is always turning out of sight, so half of it is what's asked.
+test "the flock lines a far drawing in eight seconds, and is back in view eight after it's gone" {
+  set_time_limit(120s)
+  paper = each(laptop, paper_of(390, 580), paper_of(320, 1180))
+  for drawing in far_drawings() {
+    var scene = Scene(paper)
+    run_for(edit scene, 8, drawing)
+    for bird in 0..flock_size { expect scene.flock.activity_of(bird) is not :arriving }
+    run_for(edit scene, 12, drawing)
+    run_for(edit scene, 8, [])
+    expect birds_in_view(scene) >= 300
+  }
+}
+
+type FewStrokes = List<Stroke> where it.size <= 3
+
+test "the flock is back in eight seconds from any drawing, in any window" (
+  drawing: FewStrokes,
+  width: Width,
+  height: Height,
+) {
+  set_time_limit(120s)
+  var scene = Scene(paper_of(width, height), drawing)
+  run_for(edit scene, 6, drawing)
+  run_for(edit scene, 8, [])
+  expect birds_in_view(scene) >= 300
+}
+
+test "no bird jumps or stops on the screen as far drawings come and go" {
+  set_time_limit(120s)
+  (paper, frame) = (each(laptop, paper_of(390, 580)), 1.0 / 60.0)
+  var scene = Scene(paper)
+  for drawing in far_drawings()[..3] + [[]] {
+    for _ in 0..120 {
+      before = scene.flock.birds.map(bird => scene.camera.flock_lens.to_pixel(bird.position))
+      scene.advance(frame, drawing, paper)
+      for i, bird in scene.flock.birds {
+        if not (0.0 <= before[i].x <= paper.x and 0.0 <= before[i].y <= paper.y) { continue }
+        step = scene.camera.flock_lens.to_pixel(bird.position).distance_to(before[i])
+        expect 0.0 < step < 0.035 * paper.length()
+      }
+    }
+  }
 }

@@ -66,11 +66,18 @@ fn animate() {
     if not (seconds >= shortest_frame) or paper.size.x < 1.0 { continue }
     last_frame = now
 
-    scene.advance(seconds, show.strokes, paper.size, pace: pace(), is_held: studio.is_pressing, shows_guide: @shows_guide)
+    scene.advance(
+      seconds,
+      show.strokes,
+      paper.size,
+      pace: pace(),
+      is_held: studio.is_pressing,
+      shows_guide: @shows_guide,
+    )
     stage.paint_scenery(show.place, paper, seconds)
     stage.paint_birds(scene, show.strokes, paper)
 
-    @lens = scene.camera.lens
+    @lens = scene.camera.lens()
     @free_birds = scene.flock.roster.free_birds()
     @strokes_flown = scene.flock.courses.size
   }

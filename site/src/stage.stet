@@ -1,11 +1,11 @@
 // The two canvases, and where the paper lies over them.
 import browser
 import ./backdrop { Backdrop }
+import ./migration { Drawing }
 import ./painter { Painter, Projection }
 import ./places { Place }
 import ./scene { Scene }
 import ./scenery { Frame }
-import ./stroke { Stroke }
 import ./vector { Vector }
 
 // The paper's top left corner in the window, and its size, in pixels.
@@ -41,9 +41,9 @@ pub fn Stage.paint_scenery(edit self, place: Place, paper: Paper, seconds: F64) 
   @backdrop.show(place, Frame { size, horizon: paper.corner.y + paper.size.y }, seconds)
 }
 
-pub fn Stage.paint_birds(self, scene: Scene, strokes: [Stroke], paper: Paper) {
+pub fn Stage.paint_birds(self, scene: Scene, strokes: Drawing, paper: Paper) {
   fit_to_window(@birds)
-  @painter.paint(scene, strokes, Projection(scene.camera.lens, paper.corner, density()))
+  @painter.paint(scene, strokes, Projection(scene.camera.flock_lens, paper.corner, density()))
 }
 
 // A canvas's pixels to one of the window's. More than two would cost time and barely show.

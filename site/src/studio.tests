@@ -1,6 +1,6 @@
 import json
 import test_tabs { css, wait }
-import ./shapes { through }
+import ./shapes { line, through }
 import ./visitor { drag_through, draw, open_page, painted_along, tally }
 
 with test_tabs
@@ -68,6 +68,27 @@ test "a full sky doesn't suggest a ninth stop" {
   tab.reload()
   draw(tab, [(200, 100), (600, 100)])
   expect tab.is_visible("This sky is full, at 150 strokes. Erase some to go on.")
+}
+
+test "the pen and the eraser work where they touch on a drawing that's far off and vast" {
+  set_time_limit(120s)
+  var vast = Migration()
+  vast.draw([line(5000, 20_000, 24_000, 20_000)])
+  tab = open_page()
+  tab.store(:local, "migration", json.encode(vast))
+  tab.reload()
+  wait(200ms)
+  drag_through(tab, [(500, 100), (800, 100)])
+  wait(100ms)
+  expect painted_along(tab, (520, 100), (780, 100)) == 10
+  tab.pointer_up()
+
+  // The guide has faded by now, which leaves the birds.
+  wait(8s)
+  expect painted_along(tab, (520, 100), (780, 100)) == 10
+  tab.click("Eraser")
+  draw(tab, [(100, 280), (100, 320)])
+  expect tally(tab).contains(" on 1 stroke,")
 }
 
 test "a drawing stays in view when the window narrows" {

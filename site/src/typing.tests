@@ -58,7 +58,7 @@ test "what a laptop takes, any window takes whole and in view" (
   on_laptop = typed(text, laptop, Migration()) catch _ { return }
   for paper in papers(width, height) {
     strokes = typed(text, Lens(paper), Migration())
-    expect strokes.size == on_laptop.size and is_in_view(strokes, Camera(paper, strokes).lens)
+    expect strokes.size == on_laptop.size and is_in_view(strokes, Camera(paper, strokes).lens())
 
     // Words that suit this window are set for it, and the rest look just as they would in a link.
     expect strokes == (lettering(text, Lens(paper).sheet(), []) catch _ { on_laptop })
@@ -73,7 +73,7 @@ test "a new stop is suggested just when it would take the words" (
 ) {
   text = greeting.text()
   for paper in papers(width, height) {
-    lens = Camera(paper, drawing).lens
+    lens = Camera(paper, drawing).lens()
     if typed(text, lens, drawn_with(drawing)) succeeds { continue }
     var new_stop = Migration()
     would_help = new_stop.draw(typed(text, Lens(paper), Migration())) catch _ { false }
@@ -105,8 +105,11 @@ test "the advice goes by this window's empty sky, and not by how far its camera 
 
 test "words beside a very large drawing keep their shape, and keep off it" {
   scrawl = [line(-2000, -2000, 2000, 2000)]
-  strokes =
-    typed("Congratulations", Camera(Vector { x: 390.0, y: 580.0 }, scrawl).lens, drawn_with(scrawl))
+  strokes = typed(
+    "Congratulations",
+    Camera(Vector { x: 390.0, y: 580.0 }, scrawl).lens(),
+    drawn_with(scrawl),
+  )
   words = Bounds.of(strokes) else panic("something was written")
   expect words.low.y > 2036.0 and words.size().y >= 48.0
 
@@ -114,7 +117,7 @@ test "words beside a very large drawing keep their shape, and keep off it" {
   endless = [line(-25_000, -25_000, 25_000, 25_000)]
   expect typed(
     "Hi",
-    Camera(Vector { x: 390.0, y: 580.0 }, endless).lens,
+    Camera(Vector { x: 390.0, y: 580.0 }, endless).lens(),
     drawn_with(endless),
   ) fails :no_room
 }
@@ -126,7 +129,7 @@ test "after any words, the pen reaches every corner of the paper" (
 ) {
   for paper in papers(width, height) {
     strokes = typed(greeting.text(), Lens(paper), Migration()) catch :too_long { continue }
-    lens = Camera(paper, strokes).lens
+    lens = Camera(paper, strokes).lens()
     for corner in [Vector {}, paper] {
       landed = lens.to_pixel(Pen(lens.to_sky(corner)).tip())
       expect landed.distance_to(corner) <= lens.scale
@@ -144,7 +147,7 @@ test "words never land on a drawing, and are never squashed" (
   for paper in papers(width, height) {
     strokes = typed(
       "I " + greeting.text(),
-      Camera(paper, drawing).lens,
+      Camera(paper, drawing).lens(),
       drawn_with(drawing),
     ) catch _ {
       continue
@@ -170,14 +173,14 @@ test "no bird jumps or stops on a phone's screen when a long word is written and
   var slow_frames = List.filled(scene.flock.birds.size, 0)
   for drawing in [word, []] {
     for _ in 0..180 {
-      before = scene.flock.birds.map(bird => scene.camera.lens.to_pixel(bird.position))
+      before = scene.flock.birds.map(bird => scene.camera.flock_lens.to_pixel(bird.position))
       scene.advance(frame, drawing, phone)
       for i, bird in scene.flock.birds {
-        step = scene.camera.lens.to_pixel(bird.position).distance_to(before[i])
+        step = scene.camera.flock_lens.to_pixel(bird.position).distance_to(before[i])
         expect 0.0 < step < 15.0
 
         // The view's glide can offset much of a bird's own speed, but not for half a second.
-        is_slow = step < 0.5 * min_speed * frame * scene.camera.lens.scale
+        is_slow = step < 0.5 * min_speed * frame * scene.camera.flock_lens.scale
         slow_frames[i] = if is_slow { slow_frames[i] + 1 } else { 0 }
         expect slow_frames[i] < 30
       }

@@ -119,7 +119,7 @@ fn saved_strokes(tab: BrowserTab) -> List<Stroke> {
 // Whether birds are on every one of the strokes, where a link to them would show them.
 fn shows(tab: BrowserTab, strokes: [Stroke]) -> Bool {
   box = tab.bounding_box(paper())
-  lens = Camera(Vector { x: box.width, y: box.height }, strokes).lens
+  lens = Camera(Vector { x: box.width, y: box.height }, strokes).lens()
   for stroke in strokes {
     if not is_flown(tab, stroke.places().map(place => lens.to_pixel(place))) { return false }
   }
