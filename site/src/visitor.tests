@@ -1,6 +1,7 @@
 // What a visitor does and sees, for the page tests. In their window the paper is 1280 by 600, so a
 // pixel is one sky unit, and a straight stroke earns (length + 36) / 16.2 birds, rounded up.
-import test_tabs { BrowserTab, css, open_blank_tab, wait }
+import test_tabs { BrowserTab, becomes_true, css, open_blank_tab, wait }
+import ./bitmap { Bitmap }
 
 const header_height = 60.0
 
@@ -68,4 +69,12 @@ pub fn write(tab: BrowserTab, words: Str) {
   tab.click("Type words")
   tab.type("Your words", words)
   tab.click("Write it")
+}
+
+// A picture of the frame that's showing.
+pub fn take_picture(tab: BrowserTab) -> Bitmap {
+  saved = tab.downloads().size
+  tab.click("Save a picture")
+  expect becomes_true(5s, () => tab.downloads().size > saved)
+  Bitmap(tab.downloads()[saved].body)
 }
