@@ -27,7 +27,11 @@ pub fn Roster.new(strokes: Size = 0) -> Roster {
   Roster { duties: List.filled(flock_size, Duty.free), crews: List.filled(strokes, 0) }
 }
 
-pub fn Roster.free_birds(self) -> Int { flock_size - @crews.sum() }
+pub fn Roster.free_birds(self) -> Int {
+  claim result == @duties.count(duty => duty is :free)
+
+  flock_size - @crews.sum()
+}
 
 fn Roster.enlist(edit self, bird: Size, stroke: Size) {
   proved require bird < flock_size and @duties[bird] is :free and stroke < @crews.size

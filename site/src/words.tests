@@ -187,6 +187,19 @@ test "after a long word on a phone, the pen works where it touches, and a reload
   expect shows(tab, as_on_a_laptop("Congratulations") + [line(-499, -594, 499, -594)])
 }
 
+test "the sky holds still under the pen, even while the view is drawing back" {
+  set_time_limit(120s)
+  tab = open_window(390, 800)
+  write(tab, "Congratulations")
+  wait(200ms)
+  drag_through(tab, [(45, 110)])
+  wait(1s)
+  tab.point_at(paper(), 345.0, 110.0)
+  tab.pointer_up()
+  [start, end] = saved_strokes(tab)[20].points else panic("a line has two ends")
+  expect start.y == end.y and start.x == -end.x
+}
+
 test "after a long word on a phone, the eraser takes just the letter that it touches" {
   set_time_limit(120s)
   tab = open_window(390, 800)
