@@ -79,6 +79,8 @@ spec fn is_small_zoom(from: F64, to: F64, seconds: F64) -> Bool {
   0.0 <= to <= 2e3 and (to - from).abs() <= (1.501 * seconds + 1e-12) * from
 }
 
+// Along one axis, a place on the paper moves by the pan, and by the zoom times its distance from
+// the middle, which is at most half the paper.
 proof fn small_step_keeps_pace(
   middle: F64,
   next_middle: F64,
@@ -123,5 +125,4 @@ proof fn product_is_small(offset: F64, zoom: F64, scale: F64, part: F64, most: F
 
   prove offset.abs() * scale <= most + 1e-6 by { cases offset >= 0.0 }
   prove offset.abs() * zoom.abs() <= offset.abs() * scale * part + 1e-5
-  prove offset.abs() * scale * part <= part * most + 1e-5
 }

@@ -40,7 +40,6 @@ pub fn encode(migration: Migration) -> Text {
     leb128.put_signed(edit bytes, number)
   }
 
-  prove numbers == link_numbers(migration.stops) and bytes == varints(numbers)
   codec.base64_url(bytes)
 }
 
@@ -88,13 +87,13 @@ fn read_varints(bytes: [u8]) -> List<Int>? {
 
   var numbers = List<Int>(), at = 0
   while at < bytes.size {
-    invariant 0 <= at <= bytes.size
     invariant every written: List<Int> {
       if bytes == varints(written) {
         numbers.is_prefix_of(written) and bytes[at..] == varints(written[numbers.size..])
       }
     }
 
+    // What's left starts with the next number's varint, which reads back by itself.
     prove every written: List<Int> {
       if bytes == varints(written) { starts_with_first(bytes[at..], written[numbers.size..]) }
     } by {
@@ -121,6 +120,7 @@ fn Reader.number(edit self, least: Int, most: Int) -> Int? {
   if least <= number <= most { number } else { none }
 }
 
+// This and the two readers below each claim to undo the matching part of `encode`.
 fn Reader.migration(edit self) -> Migration? {
   proved require @at == 0
   claim every sent: Migration {

@@ -35,6 +35,7 @@ pub proof fn first_reads_back(numbers: [Int]) {
   require every n in numbers { Int.min_value() <= n <= Int.max_value() }
   claim if numbers.size > 0 { starts_with_first(varints(numbers), numbers) }
 
+  // The library's lemma does the work, once the first varint is split off.
   if numbers.size > 0 {
     prove varints(numbers) == leb128.signed_encoding(numbers[0]) + varints(numbers[1..])
     leb128.signed_reads_back(varints(numbers), numbers[0])

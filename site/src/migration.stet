@@ -31,7 +31,6 @@ pub proof fn fits_the_places(migration: Migration) {
   if every place: Place { migration.visits(place) } {
     visited = migration.stops.map(stop => stop.place)
     prove every place: Place { visited.has(place) }
-    prove Place.all.all_distinct(place => place)
     pigeonhole(Place.all, place => place, visited)
   }
 }

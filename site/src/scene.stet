@@ -90,7 +90,6 @@ fn fly_for(edit flock: Flock, seconds: F64, free_air: Airspace) {
   ticks = (seconds / 0.02).ceil().to_int_clamped(1, 5)
   tick = Tick.of(seconds / F64(ticks)) else panic("a frame can be cut into ticks")
   for done in 0..ticks {
-    invariant identical(flock.courses, old flock.courses)
     invariant every i in 0..flock_size {
       is_flown_in((old flock).birds[i].position, flock.birds[i].position, done, tick)
     }
