@@ -54,7 +54,7 @@ test "a greeting leaves one's own drawing alone, and Back returns to it" {
   expect tally(tab) == "9 terns on 1 stroke, 591 flying free"
 }
 
-test "a drawing from the far corner of the sky is flown, and then the flock is there to write back" {
+test "a drawing in the far corner of the sky is flown, and the flock is there to write back" {
   set_time_limit(120s)
   cross = [line(24_000, 24_000, 24_400, 24_000), line(24_200, 23_800, 24_200, 24_200)]
   tab = open_page(address: address_of([Stop { place: :namibia, strokes: cross }]))

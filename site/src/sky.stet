@@ -57,7 +57,7 @@ fn animate() {
   claim Scene.new.calls.size <= 1
 
   var stage = Stage.find() else return
-  var scene = Scene(measure_paper().size, show.strokes)
+  var scene = Scene(measure_paper().room(), show.strokes)
   var last_frame = await Window.next_frame()
   loop {
     now = await Window.next_frame()
@@ -69,7 +69,7 @@ fn animate() {
     scene.advance(
       seconds,
       show.strokes,
-      paper.size,
+      paper.room(),
       pace: pace(),
       is_held: studio.is_pressing,
       shows_guide: @shows_guide,

@@ -89,3 +89,15 @@ test "a stroke is painted with solid birds, and not just their faint wakes" {
 
   expect solid >= 3
 }
+
+test "after a window too short for any sky, the drawing shows once there's room" {
+  set_time_limit(120s)
+  tab = open_page()
+  draw(tab, [(200, 100), (600, 100)])
+  tab.resize(300, 150)
+  if each(true, false) { tab.reload() }
+  wait(10s)
+  tab.resize(1280, 800)
+  wait(6s)
+  expect painted_along(tab, (230, 100), (590, 100)) == 10
+}
