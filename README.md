@@ -17,30 +17,41 @@ It's written in Stet, whose pages are experimental. It has only been tried in Ch
     stet test           # runs the tests, which need Node 22.15 and Chromium
     stet release        # writes the site to site/dist
 
+## Open questions
+
+- With all eight stops in use, words that need a sky of their own are told "Try fewer words, or
+  clear it first", even if another stop is empty. Should that stop be suggested instead?
+- The spec doesn't say how soon the flock has to come back. It's taken to be eight seconds.
+
 ## The rules, and what's proved
 
 Distances are in sky units, which are about a pixel on a laptop. A proof is about calls that return,
-and doesn't rule out a panic.
+and doesn't rule out a panic, except in reading a link.
 
 | Rule | Proved | Only tested |
 |-|-|-|
-| The number of birds never changes. | A flock always has 600 birds. | The tally that the page shows. |
-| Each bird follows one stroke or flies free. | Each has exactly one duty, and never to a stroke that has gone. | That it really flies along that stroke, in the direction drawn, and loops back by the clearer side. That it stays with a stroke that grows. |
-| Every stroke has at least one bird. | For every drawing that the flock is given. A stop can't hold more than 150 strokes, so there are always enough. | That the page gives the flock the drawing on the screen. |
+| The number of birds never changes. | A flock always has 600 birds, and its count of the free ones is right. | The tally that the page shows. |
+| Each bird follows one stroke or flies free. | Each has exactly one duty, and never to a stroke that has gone. | That it really flies along that stroke, in the direction drawn, and loops back by the clearer side. That it's painted facing that way. |
+| Birds stay with a stroke that's still there. | When the flock is given a new drawing, a bird only leaves a stroke that's unchanged, or that's growing under the pen, if that has its whole share of the birds that were on it. Identical strokes count as one. | |
+| Every stroke has at least one bird. | For every drawing that the flock is given. A stop can't hold more than 150 strokes, so there are always enough. Each frame gives the flock the frame's drawing, unless it was given another in the last 0.08 seconds of flight. | That the page hands each frame the right drawing, that an ordinary one is flown just where it is, and that a far one keeps its shape when it's brought near. |
 | Birds are shared by length and curvature. | Each stroke has just its share. A stroke of more effort never has fewer birds, and moving a bird wouldn't ease the thinnest stroke without leaving another as thin. A stroke has a bird for each 180 ms of effort, rounded up, unless the whole flock is taken. | Measuring the effort, which is the time to fly the stroke, slowing for its bends, plus a little for being a stroke at all. |
-| Birds are recruited from nearby. | An opening is filled by a free bird, and no free bird is nearer to it. | Choosing the openings, and telling the recruiter where the birds are. |
-| No bird jumps or stops in midair. | In each tick every bird moves at between 18 and 480 units a second, to within 1%, however it's steered. Changing the drawing moves no bird. | That every frame is flown as ticks, and that the camera glides, so that no bird jumps or stops on the screen either. A glide can make one look slower for a moment. |
+| Birds are recruited from nearby. | When a drawing changes, no bird that's left free is nearer to a recruit's place on its stroke's lap than the recruit is. If none is left free, all that's proved is that the recruiter takes the nearest of the positions that it's given. | That the openings are in the widest gaps, and where a place on a lap is. |
+| No bird jumps or stops in midair. | Every frame is flown as one to five equal ticks. In each, every bird moves at between 18 and 480 units a second, to within 1%, however it's steered. Changing the drawing moves no bird, and the page's loop makes only one scene. | That the ticks of a slow frame don't cancel out. |
+| Nor does one on the screen. | The camera moves nothing that's on the paper faster than 1.7 widths or heights of the paper a second, and not at all while it's held. That leaves out a frame in which the window is resized, and scales below 0.001 or otherwise far beyond any screen's. | That no bird stands still on the screen, though a glide can make one look slower for a moment. That birds are painted where the camera says, that a gesture holds it, and that it gets where it's going. |
+| The flock is back in eight seconds. | | Eight seconds after any drawing has gone, however far off or vast it was, at least half of the flock is in view. That's at the usual pace, and not with reduced motion. |
+| Typed words never land on a drawing. | Words that are taken have a level or upright band of at least 10 units between them and the whole drawing. That holds because each layout is checked on every call, and refused if it's too near. | That the layout leaves that room, so that the check doesn't refuse good words. |
 | What can be typed on a laptop's empty sky can be typed on any empty sky. | Words that can be set on the paper of a 1280 by 800 window are taken by an empty sky of any shape. They're set to fit the view if they can be, and otherwise just as on that laptop. | Setting the letters, and that the camera then shows them all. |
-| A refusal only suggests a new stop if that would help. | That advice is never given on an empty sky. Words that don't fit beside a drawing get it just when they can be set on an empty sky, this window's or a laptop's. Words that are taken never overfill a stop. | The messages, and that a refusal changes nothing. |
+| A refusal only suggests a new stop if that would help. | Typed words never get that advice on an empty sky, or with all eight stops in use. Otherwise, those that don't fit beside a drawing get it just when they can be set on an empty sky, this window's or a laptop's. A stop can then be added, and it's empty and takes them. Words that are taken never overfill a stop. | The messages, the advice for a sky of 150 strokes, and that a refusal changes nothing. |
+| A link holds the whole greeting. | Any migration's link reads back as just the same stops, starting at the first. Leaving out the empty stops keeps all the others, in order. No link makes the reader panic. | That the page puts the link in the address and plays it, and that a damaged one is refused. |
+| The eraser takes whole strokes, and only those that it touches. | The strokes that are left are just those that weren't picked, in their order. | Which strokes a sweep touches. |
 
 It's also proved that a migration visits no place twice, and that drawing on a stop, erasing from it
 or changing its place leaves the other stops alone.
 
-Everything else is only tested: gestures and their interruptions, undo, lettering and that it keeps
-off a drawing, saving, two tabs at once, links and damaged links, playing, and the layout on a
-phone. Page tests read pixels back to see that birds are painted where the stroke was drawn. The
-look of the birds and the scenery, which way a painted bird faces, and what's in a saved picture
-have no tests.
+Everything else is only tested: gestures and their interruptions, undo, saving, two tabs at once,
+playing, and the layout on a phone. Page tests read pixels back to see that birds are painted where
+the stroke was drawn, and that a saved picture has them over the scenery, with none of the controls.
+How good the birds and the scenery look has no test.
 
 ## Other things that you might notice
 
@@ -57,6 +68,9 @@ have no tests.
   another tab clears Undo.
 - A drawing from a window of another shape is fitted to yours. Resizing the window shifts the whole
   sky with it. The sky ends 25,000 units from its middle, where the pen stops.
+- A drawing that's far from the middle is flown near it, and a vast one is flown smaller, with the
+  birds of that smaller drawing. It's in the same place on the screen, and is saved and sent as it
+  was drawn. If resizing or erasing changes how it's flown, its birds are shared out afresh.
 - A hidden tab has no frames, so the flock waits there. With reduced motion, it flies at 40% of its
   usual pace.
 
@@ -66,10 +80,10 @@ It's all in site/src, with each file's tests beside it.
 
 | For | Files |
 |-|-|
-| The flock's rules | sharing, roster, bird, flock |
+| The flock's rules | sharing, roster, heirs, bird, flock |
 | Where birds want to be | tracing, gaps, course, spacing, skein, steering |
-| Drawings | stroke, pen, eraser, gesture, migration, places, link, typing, lettering, alphabet, notation, example |
-| Painting | scene, camera, lens, plumage, sprites, painter, landscapes, scenery, backdrop, stage |
+| Drawings | stroke, pen, eraser, gesture, migration, places, link, link_format, typing, lettering, clearance, alphabet, notation, example |
+| Painting | scene, camera, glide, placement, lens, plumage, sprites, painter, landscapes, scenery, backdrop, stage |
 | State and views | studio, show, sky, tools, route, player, words, post, picture, invitation, app |
 
 The page uses Stet's look, icons, dialog, menus, toasts, tooltips and shortcuts, and extra/sortable
