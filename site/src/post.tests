@@ -68,6 +68,14 @@ test "a drawing in the far corner of the sky is flown, and the flock is there to
   expect tab.stored(:local, "migration") is some(saved) and saved.contains(`{"x":-440,"y":-200}`)
 }
 
+test "a link to a scribble of one unit is flown as a dot, and the flock flies on" {
+  speck = through(List.filled_by(7, i => (i % 2, i % 2)))
+  tab = open_page(address: address_of([Stop { place: :namibia, strokes: [speck] }]))
+  expect tally(tab) == "8 terns on 1 stroke, 592 flying free"
+  tab.click("Write one back")
+  expect tally(tab) == "600 terns flying free"
+}
+
 test "a link that was cut short is explained, over a sky to draw on" {
   tab = open_page(address: from_namibia().first_bytes(10))
   expect tab.is_visible("This greeting's link is damaged. Ask for it to be sent again, in full.")
