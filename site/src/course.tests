@@ -1,4 +1,4 @@
-import ./shapes { circle, line }
+import ./shapes { circle, line, through }
 
 fn way_back(course: Course) -> List<Vector> {
   length = course.lap_time - course.stroke_time
@@ -35,6 +35,22 @@ test "every course can be flown" (stroke: Stroke, tenths: u16) {
   course = plan_courses([stroke])[0]
   phase = F64(tenths) / 10.0
   expect course.place_at(phase).distance_to(course.place_at(phase + 0.01)) <= 3.31
+}
+
+// Generated strokes are too far-flung to retrace themselves, so this tries the small ones in turn.
+test "a stroke that goes over and over the same few points still has a lap to fly round" {
+  near = List.filled_by(9, i => (i % 3, i / 3))
+  for second in near {
+    for third in near {
+      for size in 2..40 {
+        for round in [[(0, 0), second].list(), [(0, 0), second, third].list()] {
+          course = plan_courses([through(List.filled_by(size, i => round[i % round.size]))])[0]
+          lap = List.filled_by(13, i => course.place_at(course.lap_time * F64(i) / 12.0))
+          expect course.lap_time > 0.04 and length_of(lap) > 1.0
+        }
+      }
+    }
+  }
 }
 
 test "a long stroke is bold, and a small one isn't" {

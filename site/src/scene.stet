@@ -43,6 +43,9 @@ pub fn Scene.advance(
   // A shorter frame couldn't hold a tick, and in a longer one birds would seem to jump.
   proved require seconds <= 0.1 and 0.001 <= seconds * pace <= 0.1
 
+  // A panic would end the page's loop, and leave every bird hanging in midair.
+  claim never panics
+
   // A bird moves on the screen by its own flight and by the camera's glide, and neither is a jump.
   claim flies_through(old @flock, @flock, seconds * pace)
   claim if is_held {
