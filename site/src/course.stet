@@ -21,6 +21,7 @@ pub type Course {
   pub readonly boldness: F64,
   waypoints: List<Waypoint>,
 }
+  claim @waypoints.size >= 2
 
 // One course for each stroke, in the same order.
 pub fn plan_courses(strokes: [Stroke]) -> List<Course> {
@@ -75,8 +76,8 @@ pub fn Course.is_on_stroke(self, phase: F64) -> Bool { @wrapped(phase) <= @strok
 
 pub fn Course.place_at(self, phase: F64) -> Vector {
   time = @wrapped(phase)
-  next = @waypoints.partition_point(waypoint => waypoint.time <= time)
-  before = @waypoints[next - 1]
-  after = @waypoints.get(next) else return before.place
+  reached = @waypoints[1..].partition_point(waypoint => waypoint.time <= time)
+  before = @waypoints[reached]
+  after = @waypoints.get(reached + 1) else return before.place
   before.place.toward(after.place, (time - before.time) / (after.time - before.time))
 }

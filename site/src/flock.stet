@@ -233,6 +233,8 @@ pub fn Flock.fly(edit self, seconds: Tick, airspace: Airspace) {
 fn Flock.paces(self) -> List<F64> {
   var crews = List.filled(@courses.size, List<Int>())
   for bird, duty in @roster.duties {
+    invariant every crew in crews { crew.all(member => 0 <= member < flock_size) }
+
     if duty is :follows(stroke) { crews[stroke].push(bird) }
   }
 
@@ -247,11 +249,15 @@ fn Flock.paces(self) -> List<F64> {
 }
 
 fn Flock.next_phase(self, bird: Size, progress: F64) -> F64 {
+  proved require bird < flock_size
+
   :follows(stroke) = @roster.duties[bird] else return 0.0
   @courses[stroke].wrapped(@phases[bird] + progress)
 }
 
 fn Flock.wish_of(self, bird: Size, pace: F64, airspace: Airspace) -> Vector {
+  proved require bird < flock_size
+
   position = @birds[bird].position
   match @roster.duties[bird] {
     :follows(stroke) => {

@@ -1,5 +1,6 @@
 // How each bird looks from one frame to the next. None of this affects where it flies.
 import ./flock { Flock }
+import ./sharing { flock_size }
 import ./skein { trait_of }
 import ./vector { Vector }
 
@@ -12,6 +13,7 @@ const wake_interval = 0.05
 pub data Look { wingspan: F64, opacity: F64, beat: F64, wake: List<Vector> = [] }
 
 pub type Plumage { pub readonly looks: List<Look>, since_wake: F64 = 0.0 }
+  claim @looks.size == flock_size
 
 pub fn Plumage.new(flock: Flock) -> Plumage {
   Plumage {

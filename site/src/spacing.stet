@@ -40,6 +40,8 @@ fn roomiest(widths: [F64], guests: [F64]) -> Int {
 // How fast each bird should go to even out the gaps, where 1 is the usual pace. The phases have to
 // be in order.
 pub fn paces(phases: [F64], lap_time: F64) -> List<F64> {
+  claim result.size == phases.size
+
   gap = lap_time / F64(phases.size)
   leads = List.filled_by(phases.size, i => phases[i] - gap * F64(i))
   var usual_lead = 0.0

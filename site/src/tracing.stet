@@ -21,13 +21,17 @@ const dot_radius = 4.0
 // A place on a bird's way, and the seconds that it takes to get there from the start.
 pub data Waypoint { place: Vector, time: F64 }
 
-// There are always at least two waypoints.
 pub fn trace_stroke(stroke: Stroke) -> List<Waypoint> {
+  claim result.size >= 2
+
   drawn = stroke.places()
   length = length_of(drawn)
   if length < 2.0 * dot_radius { return timed(ring_around(drawn[0])) }
   steps = (length / sample_gap).ceil().to_int_clamped(2, max_samples)
-  timed(smoothed(resampled(drawn, steps), passes: 3))
+  line = smoothed(resampled(drawn, steps), passes: 3)
+
+  // A scribble on one spot is smoothed to nothing, so it's a dot too.
+  timed(if length_of(line) < dot_radius { ring_around(drawn[0]) } else { line })
 }
 
 pub fn effort_of(waypoints: [Waypoint]) -> Effort {
@@ -79,6 +83,8 @@ fn smoothed(take places: List<Vector>, passes: Int = 1) -> List<Vector> {
 }
 
 fn timed(places: [Vector]) -> List<Waypoint> {
+  claim result.size == places.size
+
   var waypoints: List<Waypoint> = [Waypoint { place: places[0], time: 0.0 }], time = 0.0
   for i in 1..places.size {
     bend = (bend_at(places, i - 1) + bend_at(places, i)) / 2.0
