@@ -38,6 +38,13 @@ test "a dot is circled" {
   expect way.all(waypoint => waypoint.place.distance_to(middle).is_near(4.0, 1e-9))
 }
 
+test "a wide patch of shading is flown to its edges" {
+  // A hundred passes of 300 units, which take some ten seconds to draw.
+  shading = through(List.filled_by(101, i => (i % 2 * 300, i * 4)))
+  way = trace_stroke(shading)
+  expect way.any(waypoint => waypoint.place.x > 295.0)
+}
+
 test "the longest possible stroke has a bounded number of waypoints" {
   corners =
     List.filled_by(1000, i => if i % 2 == 0 { (-25_000, -25_000) } else { (25_000, 25_000) })
