@@ -1,4 +1,5 @@
 import ./shapes { circle, line, through }
+import ./vector { distance_to_segment }
 
 fn effort(stroke: Stroke) -> Int { effort_of(trace_stroke(stroke)) }
 
@@ -55,4 +56,20 @@ test "time never runs backward along a stroke" (stroke: Stroke) {
   way = trace_stroke(stroke)
   expect way.size >= 2 and way[way.size - 1].time > 0.0
   for i in 1..way.size { expect way[i].time >= way[i - 1].time }
+}
+
+test "the way keeps to the stroke, and goes to every part of it" (stroke: Stroke) {
+  (drawn, way) = (stroke.places(), trace_stroke(stroke))
+  for waypoint in way {
+    expect any i in 0..drawn.size {
+      distance_to_segment(waypoint.place, drawn[max(i - 1, 0)], drawn[i]) <= 5.0
+    }
+  }
+
+  // A very long stroke has 1500 steps, and a corner can fall halfway between two waypoints.
+  for corner in drawn {
+    expect way.any(
+      waypoint => waypoint.place.distance_to(corner) <= 7.0 + length_of(drawn) / 3000.0
+    )
+  }
 }
