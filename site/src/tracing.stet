@@ -28,7 +28,10 @@ pub fn trace_stroke(stroke: Stroke) -> List<Waypoint> {
   length = length_of(drawn)
   if length < 2.0 * dot_radius { return timed(ring_around(drawn[0])) }
   steps = (length / sample_gap).ceil().to_int_clamped(2, max_samples)
-  line = smoothed(resampled(drawn, steps), passes: 3)
+
+  // A very long stroke's samples are further apart, so they're pulled less, or it would shrink.
+  pull = 0.5 * min(sample_gap * F64(steps) / length, 1.0).powi(2)
+  line = smoothed(resampled(drawn, steps), pull, passes: 3)
 
   // A scribble on one spot is smoothed to nothing, so it's a dot too.
   timed(if length_of(line) < dot_radius { ring_around(drawn[0]) } else { line })
@@ -68,13 +71,14 @@ fn resampled(places: [Vector], steps: Int) -> List<Vector> {
 }
 
 // Takes the tremor out of a line, and rounds its corners enough to be flown. The ends stay put.
-fn smoothed(take places: List<Vector>, passes: Int = 1) -> List<Vector> {
+// Each pass moves the other places by `pull` of the way to the middle of their neighbors.
+fn smoothed(take places: List<Vector>, pull: F64, passes: Int = 1) -> List<Vector> {
   var line = places
   for _ in 0..passes {
     var before = line[0]
     for i in 1..line.size - 1 {
       here = copy line[i]
-      line[i] = here.toward(before.toward(line[i + 1], 0.5), 0.5)
+      line[i] = here.toward(before.toward(line[i + 1], 0.5), pull)
       before = here
     }
   }
