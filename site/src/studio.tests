@@ -30,6 +30,19 @@ test "two tabs that draw at once keep both strokes" {
   expect tally(second) == "51 terns on 3 strokes, 549 flying free"
 }
 
+test "a stroke that's been erased stays erased if another tab saves before the eraser lifts" {
+  first = open_page()
+  second = open_page()
+  draw(first, [(200, 100), (600, 100)])
+  draw(first, [(200, 200), (300, 200)])
+  first.click("Eraser")
+  drag_through(first, [(250, 50), (250, 120)])
+  draw(second, [(200, 300), (400, 300)])
+  wait(100ms)
+  first.pointer_up()
+  expect tally(second) == "24 terns on 2 strokes, 576 flying free"
+}
+
 test "saved text that breaks the rules gives an empty sky" {
   tab = open_page()
   tab.store(
