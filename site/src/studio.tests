@@ -1,7 +1,7 @@
 import json
 import test_tabs { css, wait }
 import ./shapes { line, through }
-import ./visitor { drag_through, draw, open_page, painted_along, tally }
+import ./visitor { drag_through, draw, open_page, painted_along, paper, tally }
 
 with test_tabs
 
@@ -41,6 +41,33 @@ test "a stroke that's been erased stays erased if another tab saves before the e
   wait(100ms)
   first.pointer_up()
   expect tally(second) == "24 terns on 2 strokes, 576 flying free"
+}
+
+// What's saved after a gesture, if another tab saves just before it or in the middle of it.
+fn saved_after(tool_name: Str, theirs: Migration, is_midway: Bool) -> Text? {
+  tab = open_page(browser: "{is_midway}")
+  draw(tab, [(200, 100), (600, 100)])
+  tab.click(tool_name)
+  if not is_midway { tab.store(:local, "migration", json.encode(theirs)) }
+  drag_through(tab, [(250, 50), (250, 120)])
+  if is_midway { tab.store(:local, "migration", json.encode(theirs)) }
+  tab.point_at(paper(), 100.0, 120.0)
+  tab.pointer_up()
+  stored = tab.stored(:local, "migration")
+  tab.close()
+  stored
+}
+
+test "a gesture does the same, whether another tab saves before it or in the middle of it" {
+  set_time_limit(120s)
+  tool_name = each("Pen", "Eraser")
+
+  // They keep the stroke that's there, but not in the same place in the list.
+  var theirs = Migration()
+  theirs.draw([line(0, 200, 100, 200), line(-440, -200, -40, -200)])
+  if each(true, false) { theirs.add_stop() } else { theirs.relocate(:azores) }
+  expected = saved_after(tool_name, theirs, false)
+  expect expected != json.encode(theirs) and saved_after(tool_name, theirs, true) == expected
 }
 
 test "saved text that breaks the rules gives an empty sky" {
