@@ -45,8 +45,9 @@ and doesn't rule out a panic, except in reading a link and in moving the flock o
 | A link holds the whole greeting. | Any migration's link reads back as just the same stops, starting at the first. Leaving out the empty stops keeps all the others, in order. No link makes the reader panic. | That the page puts the link in the address and plays it, and that a damaged one is refused. |
 | The eraser takes whole strokes, and only those that it touches. | The strokes that are left are just those that weren't picked, in their order. | Which strokes a sweep touches. |
 
-It's also proved that a migration visits no place twice, and that drawing on a stop, erasing from it
-or changing its place leaves the other stops alone.
+It's also proved that a migration visits no place twice, that drawing on a stop, erasing from it or
+changing its place leaves the other stops alone, and that a gesture leaves just the strokes that it
+was showing.
 
 Everything else is only tested: gestures and their interruptions, undo, saving, two tabs at once,
 playing, and the layout on a phone. Page tests read pixels back to see that birds are painted where
@@ -67,7 +68,7 @@ How good the birds and the scenery look has no test.
   a laptop, and the view draws back to show them.
 - A stop is played for nine seconds. Empty stops aren't played or sent.
 - Your migration is saved in the browser. A greeting that you open never replaces it. A change from
-  another tab clears Undo.
+  another tab clears Undo, and a gesture that's under way goes on over what that tab left.
 - A drawing from a window of another shape is fitted to yours. Resizing the window shifts the whole
   sky with it. The sky ends 25,000 units from its middle, where the pen stops.
 - A drawing that's far from the middle is flown near it, and a vast one is flown smaller, with the

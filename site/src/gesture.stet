@@ -2,6 +2,8 @@
 import ./eraser { Sweep }
 import ./migration { Drawing, Migration }
 import ./pen { Pen }
+import ./sharing { max_strokes }
+import ./stroke { Stroke }
 import ./vector { Vector }
 
 pub type Tool = pen | eraser
@@ -11,43 +13,59 @@ const eraser_radius = 16.0
 
 type Work = drawing(Pen) | erasing(at: Vector)
 
-// A gesture belongs to the pointer that began it, so a second finger or a palm is ignored. It works
-// on a draft, which replaces the migration as one step when the gesture ends.
-pub type Gesture { pub readonly pointer: Int, pub draft: Migration, work: Work }
+// A gesture belongs to the pointer that began it, so a second finger or a palm is ignored. It keeps
+// only what it has done, and no copy of the drawing, which another tab may change before it ends.
+pub type Gesture {
+  pub readonly pointer: Int,
+  work: Work,
+  finished: List<Stroke> = [],
+  erased: List<Stroke> = [],
+}
 
-pub fn Gesture.new(pointer: Int, tool: Tool, place: Vector, take draft: Migration) -> Gesture {
+pub fn Gesture.new(pointer: Int, tool: Tool, place: Vector, drawing: Drawing) -> Gesture {
   work: Work = if tool is :pen { :drawing(Pen(place)) } else { :erasing(place) }
-  var gesture = Gesture { pointer, draft, work }
-  gesture.move_to(place)
+  var gesture = Gesture { pointer, work }
+  gesture.move_to(place, drawing)
   gesture
 }
 
-pub fn Gesture.move_to(edit self, place: Vector) {
+pub fn Gesture.move_to(edit self, place: Vector, drawing: Drawing) {
   if edit @work is :drawing(pen) {
     pen.move_to(place)
 
     // A very long scribble goes on as a second stroke.
     if pen.is_full() {
-      @draft.draw([pen.stroke()])
+      @finished.push(pen.stroke())
       pen = Pen(place)
     }
   }
 
   if @work is :erasing(from) {
     sweep = Sweep { from, to: place, radius: eraser_radius }
-    @draft.rub_out(stroke => sweep.touches(stroke))
+    @erased += drawing.filter(stroke => not @erased.has(stroke) and sweep.touches(stroke))
     @work = :erasing(place)
   }
 }
 
-// The stop's strokes as they stand, with the one that's under the pen.
-pub fn Gesture.strokes(self) -> Drawing {
-  drawn = @draft.stop().strokes
-  if @work is :drawing(pen) and @draft.room() > 0 { drawn + [pen.stroke()] } else { drawn }
+// A drawing as it stands under this gesture, with the stroke that's still under the pen.
+pub fn Gesture.strokes(self, drawing: Drawing) -> Drawing {
+  kept = drawing.filter(stroke => not @erased.has(stroke))
+  kept + @drawn(max_strokes - kept.size)
 }
 
-pub fn Gesture.outcome(self) -> Migration {
-  var outcome = copy @draft
-  if @work is :drawing(pen) { outcome.draw([pen.stroke()]) }
+pub fn Gesture.outcome(self, migration: Migration) -> Migration {
+  // What's kept is just what was showing as the pointer lifted.
+  claim result.stop().strokes == @strokes(migration.stop().strokes)
+
+  var outcome = copy migration
+  outcome.rub_out(stroke => @erased.has(stroke))
+  outcome.draw(@drawn(outcome.room()))
   outcome
+}
+
+// The pen's strokes, or as many of them as there's room for.
+fn Gesture.drawn(self, room: Size) -> List<Stroke> {
+  :drawing(pen) = @work else return []
+  strokes = @finished + [pen.stroke()]
+  strokes[..min(room, strokes.size)]
 }

@@ -25,7 +25,7 @@ pub live can_redo = @history.can_redo()
 
 // What the flock should fly, which includes the stroke that's still under the pen.
 pub live strokes: Drawing = if @gesture is some(gesture) {
-  gesture.strokes()
+  gesture.strokes(@migration.stop().strokes)
 } else {
   @migration.stop().strokes
 }
@@ -41,12 +41,12 @@ pub fn press(pointer: Int, place: Vector) {
   }
 
   @chosen_tool = @tool
-  @gesture = Gesture(pointer, @tool, place, @migration)
+  @gesture = Gesture(pointer, @tool, place, @migration.stop().strokes)
 }
 
 pub fn move(pointer: Int, place: Vector) {
   if @gesture?.pointer != pointer { return }
-  if edit @gesture is some(gesture) { gesture.move_to(place) }
+  if edit @gesture is some(gesture) { gesture.move_to(place, @migration.stop().strokes) }
 }
 
 pub fn release(pointer: Int) {
@@ -56,7 +56,7 @@ pub fn release(pointer: Int) {
 // A gesture that's interrupted keeps what it has done so far.
 pub fn finish_gesture() {
   ended = @gesture.take() else return
-  commit(ended.outcome())
+  commit(ended.outcome(@migration))
 }
 
 // A button that's let go in another window is never reported.
@@ -87,7 +87,6 @@ fn adopt_saved() {
   @migration = @saved.value
   @migration.go_to(here)
   @history.clear()
-  if edit @gesture is some(gesture) { gesture.draft = @migration }
 }
 
 pub fn add_strokes(added: [Stroke]) { change((edit next) => next.draw(added)) }
