@@ -36,6 +36,14 @@ test "an eraser that misses leaves no step to undo" {
   expect tally(tab) == "51 terns on 3 strokes, 549 flying free"
 }
 
+test "an eraser that's dragged over the sea leaves the strokes above it alone" {
+  tab = open_page()
+  draw(tab, [(600, 390), (600, 590)])
+  tab.click("Eraser")
+  draw(tab, [(200, 500), (200, 700), (900, 700)])
+  expect tally(tab) == "15 terns on 1 stroke, 585 flying free"
+}
+
 test "clearing frees the flock, and hands back the pen" {
   tab = with_three_strokes()
   tab.click("Eraser")
