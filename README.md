@@ -61,7 +61,8 @@ How good the birds and the scenery look has no test.
 - Birds on a small or fiddly stroke are smaller, so that its detail shows.
 - A stroke is flown in at most 1500 steps, so a very long one can lose the tip of a corner, by up to
   a 3000th of its length.
-- A tap or a scribble on one spot makes a dot, which birds circle. The eraser takes whole strokes.
+- A tap or a scribble on one spot makes a dot, which birds circle. The eraser takes whole
+  strokes. A pen that leaves the paper draws along its edge, and an eraser goes where the pointer does.
 - Typed words are set in capitals, beside a drawing and never over it. The alphabet is Latin, with
   the common Western European accents, and any other character is refused by name.
 - A word is never split. Words that are too wide for a phone's empty sky are set as they would be on

@@ -28,6 +28,11 @@ pub fn Bounds.holds(self, other: Bounds) -> Bool {
     and other.high.y <= @high.y
 }
 
+// The place in this that's nearest to another, which may be outside it.
+pub fn Bounds.nearest(self, place: Vector) -> Vector {
+  Vector { x: place.x.clamp(@low.x, @high.x), y: place.y.clamp(@low.y, @high.y) }
+}
+
 pub fn Bounds.grown(self, margin: F64) -> Bounds {
   Bounds {
     low: @low - Vector { x: margin, y: margin },

@@ -1,4 +1,5 @@
 // One press of the pen or the eraser, from touching the sky to lifting off.
+import ./bounds { Bounds }
 import ./eraser { Sweep }
 import ./migration { Drawing, Migration }
 import ./pen { Pen }
@@ -22,21 +23,19 @@ pub type Gesture {
   erased: List<Stroke> = [],
 }
 
-pub fn Gesture.new(pointer: Int, tool: Tool, place: Vector, drawing: Drawing) -> Gesture {
-  work: Work = if tool is :pen { :drawing(Pen(place)) } else { :erasing(place) }
-  var gesture = Gesture { pointer, work }
-  gesture.move_to(place, drawing)
-  gesture
+pub fn Gesture.new(pointer: Int, tool: Tool, place: Vector) -> Gesture {
+  Gesture { pointer, work: if tool is :pen { :drawing(Pen(place)) } else { :erasing(place) } }
 }
 
-pub fn Gesture.move_to(edit self, place: Vector, drawing: Drawing) {
+// The pen stops at the edge of the sheet. The eraser doesn't, or it would take the strokes there.
+pub fn Gesture.move_to(edit self, place: Vector, sheet: Bounds, drawing: Drawing) {
   if edit @work is :drawing(pen) {
-    pen.move_to(place)
+    pen.move_to(sheet.nearest(place))
 
     // A very long scribble goes on as a second stroke.
     if pen.is_full() {
       @finished.push(pen.stroke())
-      pen = Pen(place)
+      pen = Pen(pen.tip())
     }
   }
 

@@ -24,8 +24,6 @@ pub fn Lens.sheet(self) -> Bounds {
 // A pixel is measured from the paper's top left corner.
 pub fn Lens.to_pixel(self, place: Vector) -> Vector { (place - @middle) * @scale + @paper * 0.5 }
 
-// A pixel that's off the paper counts as being at its edge.
 pub fn Lens.to_sky(self, pixel: Vector) -> Vector {
-  on_paper = Vector { x: pixel.x.clamp(0.0, @paper.x), y: pixel.y.clamp(0.0, @paper.y) }
-  (on_paper - @paper * 0.5) * (1.0 / @scale) + @middle
+  (pixel - @paper * 0.5) * (1.0 / @scale) + @middle
 }

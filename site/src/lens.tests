@@ -4,8 +4,3 @@ test "a paper of twice the size shows the same sky, twice as large" {
   expect lens.to_pixel(Vector { x: 10.0, y: -20.0 }) == Vector { x: 1300.0, y: 560.0 }
   expect lens.to_sky(Vector { x: 1300.0, y: 560.0 }) == Vector { x: 10.0, y: -20.0 }
 }
-
-test "a pixel off the paper is taken to be at its edge" {
-  lens = Lens(Vector { x: 1280.0, y: 600.0 })
-  expect lens.to_sky(Vector { x: -50.0, y: 9000.0 }) == Vector { x: -640.0, y: 300.0 }
-}

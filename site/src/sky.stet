@@ -35,9 +35,11 @@ pub view Sky(children: view()) {
     class.erasing={studio.tool is :eraser}
     class.watching={show.is_on}
     on.pointerdown={
-      if event.button == 0 and not show.is_on { studio.press(event.id, place_of(event)) }
+      if event.button == 0 and not show.is_on {
+        studio.press(event.id, place_of(event), @lens.sheet())
+      }
     }
-    on.pointermove={studio.move(event.id, place_of(event))}
+    on.pointermove={studio.move(event.id, place_of(event), @lens.sheet())}
     on.pointerup={studio.release(event.id)}
     on.pointercancel={studio.release(event.id)}
     on.contextmenu={if not event.touch { studio.finish_gesture() }}

@@ -3,6 +3,7 @@ import storage
 import extra/sortable
 import extra/undo
 import widgets/toasts
+import ./bounds { Bounds }
 import ./gesture { Gesture, Tool }
 import ./migration { Drawing, Migration }
 import ./places { Place }
@@ -32,7 +33,7 @@ pub live strokes: Drawing = if @gesture is some(gesture) {
 
 pub fn choose(chosen: Tool) { @chosen_tool = chosen }
 
-pub fn press(pointer: Int, place: Vector) {
+pub fn press(pointer: Int, place: Vector, sheet: Bounds) {
   if @is_pressing { return }
   if @tool is :pen and @migration.room() == 0 {
     remedy = if @migration.can_add_stop() { "Add a stop" } else { "Erase some" }
@@ -41,12 +42,13 @@ pub fn press(pointer: Int, place: Vector) {
   }
 
   @chosen_tool = @tool
-  @gesture = Gesture(pointer, @tool, place, @migration.stop().strokes)
+  @gesture = Gesture(pointer, @tool, place)
+  move(pointer, place, sheet)
 }
 
-pub fn move(pointer: Int, place: Vector) {
+pub fn move(pointer: Int, place: Vector, sheet: Bounds) {
   if @gesture?.pointer != pointer { return }
-  if edit @gesture is some(gesture) { gesture.move_to(place, @migration.stop().strokes) }
+  if edit @gesture is some(gesture) { gesture.move_to(place, sheet, @migration.stop().strokes) }
 }
 
 pub fn release(pointer: Int) {

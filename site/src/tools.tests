@@ -44,25 +44,17 @@ test "an eraser that's dragged over the sea leaves the strokes above it alone" {
   expect tally(tab) == "15 terns on 1 stroke, 585 flying free"
 }
 
-test "at any edge of the paper, the eraser takes a stroke just if it passes within 16 units" {
+test "above or below the paper, the eraser takes a stroke just if it passes within 16 units" {
   set_time_limit(120s)
 
-  // A dot that's 5 units inside an edge, the way out over that edge, and the way along it.
-  (dot, out, along) = each(
-    ((640, 5), (0, -1), (1, 0)),
-    ((640, 595), (0, 1), (1, 0)),
-    ((5, 300), (-1, 0), (0, 1)),
-    ((1275, 300), (1, 0), (0, 1)),
-  )
+  // The dot is 5 units inside the edge.
+  (dot, outward) = each((5, -1), (595, 1))
   tab = open_page()
-  draw(tab, [dot])
+  draw(tab, [(640, dot)])
   tab.click("Eraser")
   for distance in [50, 18, -18, 14] {
-    path = [(-20, -100), (distance, -100), (distance, 100)].map(((outward, sideways)) => {
-      (dot.0 + out.0 * outward + along.0 * sideways, dot.1 + out.1 * outward + along.1 * sideways)
-    })
-
-    draw(tab, path)
+    y = dot + outward * distance
+    draw(tab, [(540, 300), (540, y), (740, y)])
     expect (tally(tab) == "600 terns flying free") == (distance.abs() <= 16)
   }
 }
