@@ -2,7 +2,7 @@ import json
 import test_tabs { BrowserTab, css, role, wait }
 import ./migration { Stop }
 import ./shapes { line, through }
-import ./visitor { draw, open_page, painted_along, tally }
+import ./visitor { drag_through, draw, open_page, painted_along, tally }
 
 with test_tabs
 
@@ -37,6 +37,16 @@ test "a friend who opens the link sees the same drawing, from its first stop" {
   expect friend.texts(css(".stop")) == ["Greenland 74°N", "Farne Islands 56°N"]
   wait(5s)
   expect painted_along(friend, (230, 100), (590, 100)) == 10
+}
+
+test "a link has the stroke that was still under the pen when Send was pressed" {
+  tab = open_page()
+  draw(tab, [(200, 100), (600, 100)])
+  drag_through(tab, [(200, 200), (300, 200)])
+  tab.press_in("Send", "enter")
+  tab.pointer_up()
+  sent = link.decode(tab.value("Link").cut('#').1 else "")
+  expect sent?.stop().strokes == [line(-440, -200, -40, -200), line(-440, -100, -340, -100)]
 }
 
 test "a greeting leaves one's own drawing alone, and Back returns to it" {
