@@ -1,5 +1,5 @@
 import test_tabs { BrowserTab, css, open_blank_tab, role, wait }
-import ./visitor { draw, open_page, painted_along, tally, write }
+import ./visitor { drag_through, draw, open_page, painted_along, tally, write }
 
 with test_tabs
 
@@ -39,6 +39,34 @@ test "for someone who wants less motion, the sky changes more slowly" {
   // At the usual pace, birds would have lined the stroke by now.
   wait(2s)
   expect painted_along(tab, (520, 20), (880, 20)) < 5
+}
+
+// All that shows and is saved, once a button has been pressed during a stroke or just after it.
+fn after_pressing(button: Str, is_midway: Bool) -> (Text, Text?) {
+  tab = open_page(browser: "{button} {is_midway}")
+  draw(tab, [(200, 100), (600, 100)])
+  drag_through(tab, [(200, 200), (300, 200)])
+  if not is_midway { tab.pointer_up() }
+  tab.press_in(button, "enter")
+  if is_midway { tab.pointer_up() }
+  wait(300ms)
+  outcome = (tab.screen(), tab.stored(:local, "migration"))
+  tab.close()
+  outcome
+}
+
+test "every button does the same in the middle of a stroke as just after it" {
+  set_time_limit(300s)
+  tab = open_page()
+  draw(tab, [(200, 100), (600, 100)])
+  for row in ["main > header", ".route", ".tools"] {
+    expect tab.count(css("{row} > button")) > 0
+    for i in 1..=tab.count(css("{row} > button")) {
+      button = css("{row} > button:nth-of-type({i})")
+      if tab.is_disabled(button) { continue }
+      expect after_pressing(button, true) == after_pressing(button, false)
+    }
+  }
 }
 
 test "random use never breaks the page" {
