@@ -46,7 +46,7 @@ view DrawingActions() {
   <button
     class="ghost"
     disabled={studio.migration.is_blank()}
-    on.click={show.play(studio.migration)}
+    on.click={show.play(studio.finished_migration())}
   >
     <Icon name={icons.play}/>
     "Play"

@@ -42,30 +42,34 @@ test "for someone who wants less motion, the sky changes more slowly" {
 }
 
 // All that shows and is saved, once a button has been pressed during a stroke or just after it.
-fn after_pressing(button: Str, is_midway: Bool) -> (Text, Text?) {
-  tab = open_page(browser: "{button} {is_midway}")
+fn after_pressing(tab: BrowserTab, button: Str, is_midway: Bool) -> (Text, Text?) {
+  tab.store(:local, "migration", none, is_heard: false)
+  tab.reload()
+  wait(200ms)
   draw(tab, [(200, 100), (600, 100)])
   drag_through(tab, [(200, 200), (300, 200)])
   if not is_midway { tab.pointer_up() }
   tab.press_in(button, "enter")
   if is_midway { tab.pointer_up() }
   wait(300ms)
-  outcome = (tab.screen(), tab.stored(:local, "migration"))
-  tab.close()
-  outcome
+  (tab.screen(), tab.stored(:local, "migration"))
 }
 
 test "every button does the same in the middle of a stroke as just after it" {
   set_time_limit(300s)
   tab = open_page()
   draw(tab, [(200, 100), (600, 100)])
+  var buttons = List<Text>()
   for row in ["main > header", ".route", ".tools"] {
-    expect tab.count(css("{row} > button")) > 0
     for i in 1..=tab.count(css("{row} > button")) {
       button = css("{row} > button:nth-of-type({i})")
-      if tab.is_disabled(button) { continue }
-      expect after_pressing(button, true) == after_pressing(button, false)
+      if tab.is_enabled(button) { buttons.push(button) }
     }
+  }
+
+  expect buttons.size >= 10
+  for button in buttons {
+    expect after_pressing(tab, button, true) == after_pressing(tab, button, false)
   }
 }
 

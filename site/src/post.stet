@@ -45,7 +45,7 @@ pub view SendButton() {
   <button
     class="primary"
     disabled={studio.migration.is_blank()}
-    on.click={@letter = letter_for(studio.migration)}
+    on.click={@letter = letter_for(studio.finished_migration())}
   >
     <Icon name={icons.send}/>
     "Send"

@@ -61,6 +61,12 @@ pub fn finish_gesture() {
   commit(ended.outcome(@migration))
 }
 
+// The migration to play or send, with whatever was still under the pointer.
+pub fn finished_migration() -> Migration {
+  finish_gesture()
+  @migration
+}
+
 // A button that's let go in another window is never reported.
 task finish_when_window_is_left {
   loop {
