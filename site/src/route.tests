@@ -57,6 +57,14 @@ test "Undo goes to the stop that it changes" {
   expect current(tab) == "Iceland" and tally(tab) == "600 terns flying free"
 }
 
+test "Redo goes to the stop that it changes" {
+  tab = with_two_stops()
+  tab.click("Greenland")
+  tab.click("Undo")
+  tab.click("Redo")
+  expect current(tab) == "Iceland" and tally(tab) == "9 terns on 1 stroke, 591 flying free"
+}
+
 test "stops can be dragged into another order" {
   tab = with_two_stops()
   tab.drag("Iceland", "Greenland")
