@@ -1,5 +1,6 @@
 // What a visitor does and sees, for the page tests. In their window the paper is 1280 by 600, so a
 // pixel is one sky unit, and a straight stroke earns (length + 36) / 16.2 birds, rounded up.
+import random { Rng }
 import test_tabs { BrowserTab, becomes_true, css, open_blank_tab, wait }
 import ./bitmap { Bitmap }
 
@@ -77,4 +78,22 @@ pub fn take_picture(tab: BrowserTab) -> Bitmap {
   tab.click("Save a picture")
   expect becomes_true(5s, () => tab.downloads().size > saved)
   Bitmap(tab.downloads()[saved].body)
+}
+
+// Draws, visits a stop or presses one of these buttons, at random. Returns the button, if it was one.
+pub fn wander(tab: BrowserTab, buttons: [Str], edit dice: Rng) -> Text? {
+  choice = dice.below(buttons.size + 3)
+  if buttons.get(choice) is some(button) {
+    if not (tab.is_visible(button) and tab.is_enabled(button)) { return none }
+    tab.click(button)
+    return Text(button)
+  }
+
+  if choice == buttons.size {
+    draw(tab, [(100 + dice.below(1000), 500)])
+  } else {
+    tab.click(css(".route li:nth-of-type({1 + dice.below(tab.count(css(".stop")))}) .stop"))
+  }
+
+  none
 }
