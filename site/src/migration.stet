@@ -88,6 +88,18 @@ pub fn Migration.go_to(edit self, place: Place) {
   if @stops.find_where(stop => stop.place == place) is some(at) { @at = at }
 }
 
+// Goes to a stop that's new or has changed since an earlier version, if there is one.
+pub fn Migration.go_to_change(edit self, earlier: Migration) {
+  claim @stops == old @stops
+  claim if @stops.all(stop => earlier.stops.has(stop)) {
+    @at == old @at
+  } else {
+    not earlier.stops.has(@stops[@at])
+  }
+
+  if @stops.find_where(stop => not earlier.stops.has(stop)) is some(at) { @at = at }
+}
+
 // The first place after the last stop that isn't visited yet, or else the first one before it.
 pub fn Migration.next_place(self) -> Place? {
   claim if result is some(place) { not @visits(place) }

@@ -121,10 +121,19 @@ pub fn go_to(place: Place) {
 
 pub fn step_back() {
   finish_gesture()
-  if @history.undo(edit @migration) { @saved.set(@migration) }
+  before = copy @migration
+  if @history.undo(edit @migration) { show_and_save(before) }
 }
 
 pub fn step_forward() {
   finish_gesture()
-  if @history.redo(edit @migration) { @saved.set(@migration) }
+  before = copy @migration
+  if @history.redo(edit @migration) { show_and_save(before) }
+}
+
+// A version in the history is at whichever stop was being looked at, which may not be the one that
+// the step changes.
+fn show_and_save(before: Migration) {
+  @migration.go_to_change(before)
+  @saved.set(@migration)
 }
