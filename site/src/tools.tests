@@ -1,5 +1,5 @@
 import test_tabs { BrowserTab }
-import ./visitor { drag_through, draw, open_page, paper, tally }
+import ./visitor { drag_through, draw, open_page, paper, tally, write }
 
 with test_tabs
 
@@ -67,6 +67,16 @@ test "clearing frees the flock, and hands back the pen" {
   draw(tab, [(200, 200), (300, 200)])
   draw(tab, [(200, 200), (300, 200)])
   expect tally(tab) == "18 terns on 2 strokes, 582 flying free"
+}
+
+test "the pen that's handed back at a new stop is still in hand once words are typed" {
+  tab = with_three_strokes()
+  tab.click("Eraser")
+  tab.click("Add a stop")
+  expect tab.attribute("Pen", "aria-pressed") == "true"
+  write(tab, "i")
+  draw(tab, [(590, 300), (690, 300)])
+  expect tally(tab) == "26 terns on 2 strokes, 574 flying free"
 }
 
 test "undo in the middle of a stroke takes back just that stroke" {
