@@ -1,5 +1,6 @@
+import random
 import test_tabs { BrowserTab }
-import ./visitor { drag_through, draw, open_page, paper, tally, write }
+import ./visitor { drag_through, draw, open_page, paper, tally, wander, write }
 
 with test_tabs
 
@@ -77,6 +78,25 @@ test "the pen that's handed back at a new stop is still in hand once words are t
   write(tab, "i")
   draw(tab, [(590, 300), (690, 300)])
   expect tally(tab) == "26 terns on 2 strokes, 574 flying free"
+}
+
+test "the tool only changes when one is chosen, or to the pen on an empty sky" {
+  set_time_limit(180s)
+  var dice = random.new(each(1, 2)), is_erasing = false, handed_back = 0
+  tab = with_three_strokes()
+  tab.click("Add a stop")
+  for _ in 0..50 {
+    pressed = wander(tab, ["Eraser", "Eraser", "Undo", "Redo", "Clear this sky"], edit dice)
+    if pressed == "Eraser" { is_erasing = true }
+    if is_erasing and tab.is_disabled("Clear this sky") {
+      is_erasing = false
+      handed_back += 1
+    }
+
+    expect tab.attribute("Eraser", "aria-pressed") == "{is_erasing}"
+  }
+
+  expect handed_back > 0
 }
 
 test "undo in the middle of a stroke takes back just that stroke" {
