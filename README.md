@@ -67,7 +67,7 @@ How good the birds and the scenery look has no test.
   the common Western European accents, and any other character is refused by name.
 - A word is never split. Words that are too wide for a phone's empty sky are set as they would be on
   a laptop, and the view draws back to show them.
-- Undo and Redo go to the stop that they change.
+- Undo and Redo go to the stop that they change. An empty sky hands back the pen, which stays in hand.
 - A stop is played for nine seconds. Empty stops aren't played or sent.
 - Your migration is saved in the browser. A greeting that you open never replaces it. A change from
   another tab clears Undo, and a gesture that's under way goes on over what that tab left.

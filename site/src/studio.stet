@@ -14,12 +14,10 @@ import ./vector { Vector }
 live saved = storage.slot("migration", Migration(), on.outside_change: adopt_saved())
 
 pub var migration = @saved.value
-var chosen_tool = Tool.pen
+pub var tool = Tool.pen
 var history = undo.History<Migration>.new(max_steps: 100)
 var gesture: Gesture? = none
 
-// An eraser is no use on an empty sky.
-pub live tool = if @migration.stop().strokes.is_empty() { Tool.pen } else { @chosen_tool }
 pub live is_pressing = @gesture is not none
 pub live can_undo = @history.can_undo()
 pub live can_redo = @history.can_redo()
@@ -31,7 +29,14 @@ pub live strokes: Drawing = if @gesture is some(gesture) {
   @migration.stop().strokes
 }
 
-pub fn choose(chosen: Tool) { @chosen_tool = chosen }
+pub fn choose(chosen: Tool) { @tool = chosen }
+
+// An eraser is no use on an empty sky.
+task hand_back_the_pen {
+  run while @tool is :eraser and @strokes.is_empty()
+
+  @tool = :pen
+}
 
 pub fn press(pointer: Int, place: Vector, sheet: Bounds) {
   if @is_pressing { return }
@@ -41,7 +46,6 @@ pub fn press(pointer: Int, place: Vector, sheet: Bounds) {
     return
   }
 
-  @chosen_tool = @tool
   @gesture = Gesture(pointer, @tool, place)
   move(pointer, place, sheet)
 }
