@@ -93,6 +93,24 @@ test "a link that was cut short is explained, over a sky to draw on" {
   expect tally(tab) == "9 terns on 1 stroke, 591 flying free"
 }
 
+test "the notice of a damaged link goes when the whole link is opened" {
+  tab = open_page(address: from_namibia().first_bytes(10))
+  expect tab.has_text(css("main"), "damaged")
+  tab.visit(from_namibia())
+  expect tally(tab) == "27 terns on 1 stroke, 573 flying free"
+  expect not tab.has_text(css("main"), "damaged")
+}
+
+test "the dialog for words doesn't come back after Back has closed it" {
+  tab = open_page(address: from_namibia())
+  tab.click("Write one back")
+  tab.click("Type words")
+  expect tab.is_visible(role(:dialog))
+  tab.back()
+  tab.click("Write one back")
+  expect not tab.is_visible(role(:dialog))
+}
+
 test "only a long link comes with a warning" {
   tab = open_page()
   draw(tab, [(200, 200), (300, 200)])
