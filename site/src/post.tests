@@ -111,6 +111,30 @@ test "the dialog for words doesn't come back after Back has closed it" {
   expect not tab.is_visible(role(:dialog))
 }
 
+// All that shows at a greeting, and then on going back to one's own sky.
+fn there_and_back(tab: BrowserTab) -> (Text, Text) {
+  tab.visit(from_namibia())
+  wait(1s)
+  there = tab.screen()
+  tab.click("Write one back")
+  wait(1s)
+  (there, tab.screen())
+}
+
+test "a greeting, and the sky after it, look the same whatever was open before" {
+  set_time_limit(120s)
+  tab = open_page()
+  draw(tab, [(200, 200), (300, 200)])
+  expected = there_and_back(tab)
+  for button in ["Type words", "Send", "Change this stop", "Play"] {
+    tab.click(button)
+    expect there_and_back(tab) == expected
+  }
+
+  for size in [5, 10] { tab.visit(from_namibia().first_bytes(size)) }
+  expect there_and_back(tab) == expected
+}
+
 test "only a long link comes with a warning" {
   tab = open_page()
   draw(tab, [(200, 200), (300, 200)])
