@@ -23,8 +23,11 @@ task open_greeting {
     show.play(greeting, received: true)
   } else {
     show.stop()
-    toasts.show(
+
+    // A toast that's waited for goes when this task restarts, so it's never over another greeting.
+    _ = await toasts.show_with_button(
       "This greeting's link is damaged. Ask for it to be sent again, in full.",
+      "OK",
       kind: :error,
       duration: 0s,
     )

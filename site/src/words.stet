@@ -1,6 +1,7 @@
 // The dialog for typing words, which is also how to use the page without a pointer.
 import widgets/dialog
 import ./lettering { Refusal }
+import ./show
 import ./sky
 import ./studio
 import ./typing { typed }
@@ -10,6 +11,13 @@ var is_open = false
 pub fn open() {
   studio.finish_gesture()
   @is_open = true
+}
+
+// Back or a link can start a greeting while the dialog is open.
+task close_for_a_greeting {
+  run while show.is_on
+
+  @is_open = false
 }
 
 pub view WordsDialog() {
