@@ -19,6 +19,13 @@ test "drawing near the edge of a fitted view doesn't move it" {
   expect camera.lens() == before
 }
 
+test "a phone's drawing fills a laptop's paper, even after a stop that was much taller" {
+  // The first is what a phone shows once it has drawn back for a long word.
+  var camera = Camera(laptop, [line(0, -955, 0, 955)])
+  camera.follow(laptop, [line(0, -455, 0, 455)], 10.0)
+  expect camera.lens().scale.is_near(0.6, 1e-6)
+}
+
 test "the camera glides back when the sky is cleared" {
   var camera = Camera(phone, [line(-310, 10, 600, 30)])
   camera.follow(phone, [], 0.016)
