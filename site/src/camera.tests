@@ -42,6 +42,18 @@ test "any drawing is shown whole" (stroke: Stroke, is_phone: Bool) {
   }
 }
 
+test "any drawing is shown at nearly its own size, whatever was shown before" (
+  earlier: Stroke,
+  stroke: Stroke,
+  is_phone: Bool,
+) {
+  paper = if is_phone { phone } else { laptop }
+  var camera = Camera(paper, [earlier])
+  for _ in 0..100 { camera.follow(paper, [stroke], 0.1) }
+  expect camera.lens().scale >= 0.79 * Camera(paper, [stroke]).lens().scale
+  expect camera.lens().sheet().grown(2.0).holds(Bounds.of([stroke]) else panic("there's a stroke"))
+}
+
 test "the camera goes no faster to a drawing that's far off" {
   var camera = Camera(laptop, [])
   camera.follow(laptop, [line(700, 0, 800, 0)], 0.02)
