@@ -71,8 +71,9 @@ How good the birds and the scenery look has no test.
 - A stop is played for nine seconds. Empty stops aren't played or sent.
 - Your migration is saved in the browser. A greeting that you open never replaces it. A change from
   another tab clears Undo, and a gesture that's under way goes on over what that tab left.
-- A drawing from a window of another shape is fitted to yours. Resizing the window shifts the whole
-  sky with it. The sky ends 25,000 units from its middle, where the pen stops.
+- A drawing from a window of another shape is fitted to yours. The view then stays put while it
+  shows everything at four fifths of the best size or more. Resizing the window shifts the whole sky
+  with it. The sky ends 25,000 units from its middle, where the pen stops.
 - A drawing that's far from the middle is flown near it, and a vast one is flown smaller, with the
   birds of that smaller drawing. It's in the same place on the screen, and is saved and sent as it
   was drawn. If resizing or erasing changes how it's flown, its birds are shared out afresh.

@@ -9,6 +9,9 @@ import ./vector { Vector }
 // The sky units that are left around a drawing that has to be fitted.
 const margin = 45.0
 
+// A view is given up if it shows a drawing at less than this part of the size that would fit.
+const least_size = 0.8
+
 // The flock's lens glides toward the aim, since a cut would make every bird seem to jump. The aim
 // is a view of the drawing, which the placement turns into a view of the flock.
 pub type Camera { pub readonly flock_lens: Lens, pub readonly placement: Placement, aim: Lens }
@@ -38,18 +41,18 @@ pub fn Camera.hold(edit self, paper: Vector) {
 }
 
 // A view that still shows everything is kept, or it would creep out after each stroke near its
-// edge.
+// edge. But one that was fitted to a much larger drawing isn't.
 fn aim_at(drawing: Bounds?, paper: Vector, current: Lens) -> Lens {
   usual = Lens(paper)
   bounds = drawing else return usual
   if shows(usual, bounds) { return usual }
-  if current.paper == paper and shows(current, bounds) { return current }
   size = bounds.grown(margin).size()
-  Lens {
-    paper,
-    middle: bounds.middle(),
-    scale: min(usual.scale, min(paper.x / size.x, paper.y / size.y)),
+  scale = min(usual.scale, min(paper.x / size.x, paper.y / size.y))
+  if current.paper == paper and shows(current, bounds) and current.scale >= least_size * scale {
+    return current
   }
+
+  Lens { paper, middle: bounds.middle(), scale }
 }
 
 // A point at the very edge may have been rounded to just beyond it.
