@@ -29,6 +29,13 @@ test "an accent is one more stroke, above its letter" {
   expect accented[..2] == written("E") and bounds(accented[2..]).high.y < -115.0
 }
 
+test "pasted words are set as they look, however they're encoded" {
+  expect written("Cafe\u{301}") == written("Café")
+  expect written("Salut\u{A0}!") == written("Salut !")
+  expect written("Salut\u{202F}!") == written("Salut !")
+  expect written("\u{200E}Glück\u{AD}wunsch ♥\u{FE0E}") == written("Glückwunsch ♥")
+}
+
 test "a heart can be typed in three ways" {
   expect written("<3") == written("♥") and written("❤\u{FE0F}") == written("♥")
 }
