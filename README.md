@@ -64,7 +64,8 @@ How good the birds and the scenery look has no test.
 - A tap or a scribble on one spot makes a dot, which birds circle. The eraser takes whole
   strokes. A pen that leaves the paper draws along its edge, and an eraser goes where the pointer does.
 - Typed words are set in capitals, beside a drawing and never over it. The alphabet is Latin, with
-  the common Western European accents, and any other character is refused by name.
+  the common Western European accents, and any other character is refused by name. Invisible ones
+  are left out.
 - A word is never split. Words that are too wide for a phone's empty sky are set as they would be on
   a laptop, and the view draws back to show them.
 - Undo and Redo go to the stop that they change. An empty sky hands back the pen, which stays in hand.

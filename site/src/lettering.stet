@@ -27,15 +27,24 @@ pub fn lettering(text: Str, sheet: Bounds, drawing: [Stroke]) -> List<Stroke> fa
   claim if succeeds { drawing.size + result.size <= max_strokes }
   claim if succeeds { are_apart(result, drawing) }
 
-  // An emoji keyboard puts this invisible mark after a heart.
-  capitals = unicode.upper(text).replace("\u{FE0F}", "").replace("<3", "♥")
-  words = capitals.words().list().map(word => set_word(word))
+  capitals = unicode.upper(unicode.nfc(visible(text))).replace("<3", "♥")
+  words = unicode.words(capitals).map(word => set_word(word))
   if words.is_empty() { fail Refusal.no_words }
 
   strokes = laid_out(words, sheet, drawing) else fail Refusal.no_room
   if drawing.size + strokes.size > max_strokes { fail Refusal.no_room }
   if not keeps_off(strokes, drawing) { fail Refusal.no_room }
   strokes
+}
+
+// Pasted text can have invisible marks in it, and an emoji keyboard puts one after a heart.
+fn visible(text: Str) -> Text {
+  var kept = ""
+  for character in text.chars {
+    if not unicode.is_default_ignorable(character) { kept.push_char(character) }
+  }
+
+  kept
 }
 
 // The words at the largest size that any clearing allows, or none if that's too small to read.

@@ -46,8 +46,16 @@ test "what can't be written is refused" {
   expect lettering("hello", sheet(640.0, 600.0), [circle(280.0)]) fails Refusal.no_room
 }
 
+// These are two kinds of space, and the soft hyphen.
+const blanks = [133, 160, 173]
+
 test "every character of the alphabet stays on the sheet" {
   code = each(33..256)
+  if blanks.has(code) {
+    expect written("{Char(u8(code))}") fails Refusal.no_words
+    return
+  }
+
   strokes = written("{Char(u8(code))}") catch :unknown(_) { return }
   expect bounds(strokes).low.y > -300.0 and bounds(strokes).high.y < 300.0
 }
@@ -62,6 +70,7 @@ test "every character is taken on any side of a drawing" {
     line(-540, -700, 700, 700),
   )
   for code in 33..256 {
+    if blanks.has(code) { continue }
     alone = written("{Char(u8(code))}") catch :unknown(_) { continue }
     expect lettering("{Char(u8(code))}", sheet(1400.0, 1400.0), [drawing]).size == alone.size
   }
