@@ -26,6 +26,8 @@ pub fn Camera.new(paper: Vector, strokes: [Stroke]) -> Camera {
 pub fn Camera.lens(self) -> Lens { @placement.drawing_lens(@flock_lens) }
 
 pub fn Camera.follow(edit self, paper: Vector, strokes: [Stroke], seconds: F64) {
+  // With any other paper, every frame would pass for a resize, which a glide says nothing of.
+  claim identical(@flock_lens.paper, paper)
   claim is_glide(old @flock_lens, @flock_lens, seconds)
 
   @aim = aim_at(Bounds.of(strokes), paper, @aim)

@@ -48,6 +48,7 @@ pub fn Scene.advance(
 
   // A bird moves on the screen by its own flight and by the camera's glide, and neither is a jump.
   claim flies_through(old @flock, @flock, seconds * pace)
+  claim identical(@camera.flock_lens.paper, paper)
   claim if is_held {
     identical(@camera.flock_lens, Lens { ..old @camera.flock_lens, paper })
   } else {

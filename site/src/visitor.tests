@@ -80,7 +80,8 @@ pub fn take_picture(tab: BrowserTab) -> Bitmap {
   Bitmap(tab.downloads()[saved].body)
 }
 
-// Draws, visits a stop or presses one of these buttons, at random. Returns the button, if it was one.
+// Draws, visits a stop or presses one of these buttons, at random. Returns the button, if it was
+// one.
 pub fn wander(tab: BrowserTab, buttons: [Str], edit dice: Rng) -> Text? {
   choice = dice.below(buttons.size + 3)
   if buttons.get(choice) is some(button) {
