@@ -97,6 +97,7 @@ fn read_varints(bytes: [u8]) -> List<Int>? {
     prove every written: List<Int> {
       if bytes == varints(written) { starts_with_first(bytes[at..], written[numbers.size..]) }
     } by {
+      // This is where the library's lemma about one varint comes in.
       first_reads_back(written[numbers.size..])
     }
 
