@@ -22,6 +22,18 @@ It's written in Stet, whose pages are experimental. It has only been tried in Ch
 - With all eight stops in use, words that need a sky of their own are told "Try fewer words, or
   clear it first", even if another stop is empty. Should that stop be suggested instead?
 - The spec doesn't say how soon the flock has to come back. It's taken to be eight seconds.
+- Once all 600 birds are taken, a new stroke gets the ones that other strokes can spare, however far
+  off they are. Beside 40 long lines, a stroke at the left edge had all 12 from 800 to 1,200 units
+  away. Should it take its neighbors' birds instead, and have those replaced in turn? More birds
+  would then leave a stroke that's still there.
+- Resizing the window keeps the sky centered, so every bird shifts at once, by 140 pixels if it's
+  narrowed by 280. Is that a jump? The sky could stay put and then glide, off center meanwhile.
+- With the keys alone, you can type words, undo and clear, but not sketch or erase a single stroke.
+  Is that enough?
+- A stop is played for nine seconds even with reduced motion, when the example's last stop takes
+  seven to form on a phone. Should it be played for longer then?
+- A vast drawing gets the birds of its smaller copy, so that depends on the window. The sky's
+  diagonal has 186 on a laptop and 253 on a phone. Should it have those of its real length?
 
 ## The rules, and what's proved
 
@@ -49,26 +61,27 @@ It's also proved that a migration visits no place twice, that drawing on a stop,
 changing its place leaves the other stops alone, and that a gesture leaves just the strokes that it
 was showing.
 
-Everything else is only tested: gestures and their interruptions, undo, saving, two tabs at once,
-playing, and the layout on a phone. Page tests read pixels back to see that birds are painted where
-the stroke was drawn, and that a saved picture has them over the scenery, with none of the controls.
-How good the birds and the scenery look has no test.
+Everything else is only tested: what a gesture shows, its interruptions, undo, saving, two tabs at
+once, playing, and the layout on a phone. Page tests read pixels back to see that birds are painted
+where the stroke was drawn, and that a saved picture has them over the scenery, with none of the
+controls. How good the birds and the scenery look has no test.
 
 ## Other things that you might notice
 
 - Birds on a stroke are large and bright. Those that are looping back or passing are small and dim,
   and the free ones keep low over the sea while there's a drawing.
 - Birds on a small or fiddly stroke are smaller, so that its detail shows.
-- A stroke is flown in at most 1500 steps, so a very long one can lose the tip of a corner, by up to
-  a 3000th of its length.
-- A tap or a scribble on one spot makes a dot, which birds circle. The eraser takes whole
-  strokes. A pen that leaves the paper draws along its edge, and an eraser goes where the pointer does.
+- A stroke is flown in at most 1500 steps, so a very long one can lose the tip of a corner, by about
+  a 3000th of its length at most.
+- A tap or a scribble on one spot makes a dot, which birds circle.
+- A pen that leaves the paper draws along its edge. The eraser goes where the pointer does, and takes
+  whole strokes. An empty sky hands back the pen, which then stays in hand.
 - Typed words are set in capitals, beside a drawing and never over it. The alphabet is Latin, with
   the common Western European accents, and any other character is refused by name. Invisible ones
   are left out.
 - A word is never split. Words that are too wide for a phone's empty sky are set as they would be on
   a laptop, and the view draws back to show them.
-- Undo and Redo go to the stop that they change. An empty sky hands back the pen, which stays in hand.
+- Undo and Redo go to the stop that they change.
 - A stop is played for nine seconds. Empty stops aren't played or sent.
 - Your migration is saved in the browser. A greeting that you open never replaces it. A change from
   another tab clears Undo, and a gesture that's under way goes on over what that tab left.
