@@ -17,24 +17,6 @@ It's written in Stet, whose pages are experimental. It has only been tried in Ch
     stet test           # runs the tests, which need Node 22.15 and Chromium
     stet release        # writes the site to site/dist
 
-## Open questions
-
-- With all eight stops in use, words that need a sky of their own are told "Try fewer words, or
-  clear it first", even if another stop is empty. Should that stop be suggested instead?
-- The spec doesn't say how soon the flock has to come back. It's taken to be eight seconds.
-- Once all 600 birds are taken, a new stroke gets the ones that other strokes can spare, however far
-  off they are. Beside 40 long lines, a stroke at the left edge had all 12 from 800 to 1,200 units
-  away. Should it take its neighbors' birds instead, and have those replaced in turn? More birds
-  would then leave a stroke that's still there.
-- Resizing the window keeps the sky centered, so every bird shifts at once, by 140 pixels if it's
-  narrowed by 280. Is that a jump? The sky could stay put and then glide, off center meanwhile.
-- With the keys alone, you can type words, undo and clear, but not sketch or erase a single stroke.
-  Is that enough?
-- A stop is played for nine seconds even with reduced motion, when the example's last stop takes
-  seven to form on a phone. Should it be played for longer then?
-- A vast drawing gets the birds of its smaller copy, so that depends on the window. The sky's
-  diagonal has 186 on a laptop and 253 on a phone. Should it have those of its real length?
-
 ## The rules, and what's proved
 
 Distances are in sky units, which are about a pixel on a laptop. A proof is about calls that return,
@@ -50,7 +32,7 @@ and doesn't rule out a panic, except in reading a link and in moving the flock o
 | Birds are recruited from nearby. | When a drawing changes, no bird that's left free is nearer to a recruit's place on its stroke's lap than the recruit is. If none is left free, all that's proved is that the recruiter takes the nearest of the positions that it's given. | That the openings are in the widest gaps, and where a place on a lap is. |
 | No bird jumps or stops in midair. | Every frame is flown as one to five equal ticks. In each, every bird moves at between 18 and 480 units a second, to within 1%, however it's steered. Changing the drawing moves no bird, and the page's loop makes only one scene. No drawing makes the flock or the camera panic. | That the ticks of a slow frame don't cancel out, and that painting doesn't panic. |
 | Nor does one on the screen. | The camera moves nothing that's on the paper faster than 1.7 widths or heights of the paper a second, and not at all while it's held. That leaves out a frame in which the window is resized, and scales below 0.001 or otherwise far beyond any screen's. | That no bird stands still on the screen, though a glide can make one look slower for a moment. That birds are painted where the camera says, that a gesture holds it, and that it gets where it's going. |
-| The flock is back in eight seconds. | | Eight seconds after any drawing has gone, however far off or vast it was, at least half of the flock is in view. That's at the usual pace, and not with reduced motion. |
+| The flock is back in eight seconds. | | Eight seconds after any drawing has gone, however far off or vast it was, at least half of the flock is in view. With reduced motion it may take longer. |
 | Typed words never land on a drawing. | Words that are taken have a level or upright band of at least 10 units between them and the whole drawing. That holds because each layout is checked on every call, and refused if it's too near. | That the layout leaves that room, so that the check doesn't refuse good words. |
 | What can be typed on a laptop's empty sky can be typed on any empty sky. | Words that can be set on the paper of a 1280 by 800 window are taken by an empty sky of any shape. They're set to fit the view if they can be, and otherwise just as on that laptop. | Setting the letters, and that the camera then shows them all. |
 | A refusal only suggests a new stop if that would help. | Typed words never get that advice on an empty sky, or with all eight stops in use. Otherwise, those that don't fit beside a drawing get it just when they can be set on an empty sky, this window's or a laptop's. A stop can then be added, and it's empty and takes them. Words that are taken never overfill a stop. | The messages, the advice for a sky of 150 strokes, and that a refusal changes nothing. |
@@ -81,16 +63,22 @@ controls. How good the birds and the scenery look has no test.
   are left out.
 - A word is never split. Words that are too wide for a phone's empty sky are set as they would be on
   a laptop, and the view draws back to show them.
+- With the keys alone, you can type words, undo and clear, but not sketch or erase a single stroke.
 - Undo and Redo go to the stop that they change.
-- A stop is played for nine seconds. Empty stops aren't played or sent.
+- A stop is played for nine seconds, or for fifteen if reduced motion is on as it starts. After a
+  pause, it has that whole time again. Empty stops aren't played or sent.
+- When a sky has no room for words or for the pen, the refusal suggests adding a stop. With all eight
+  in use it suggests an empty one, and only if there's none, clearing or erasing.
 - Your migration is saved in the browser. A greeting that you open never replaces it. A change from
   another tab clears Undo, and a gesture that's under way goes on over what that tab left.
 - A drawing from a window of another shape is fitted to yours. The view then stays put while it
   shows everything at four fifths of the best size or more. Resizing the window shifts the whole sky
-  with it. The sky ends 25,000 units from its middle, where the pen stops.
+  with it, which doesn't count as a jump. The sky ends 25,000 units from its middle, where the pen
+  stops.
 - A drawing that's far from the middle is flown near it, and a vast one is flown smaller, with the
-  birds of that smaller drawing. It's in the same place on the screen, and is saved and sent as it
-  was drawn. If resizing or erasing changes how it's flown, its birds are shared out afresh.
+  birds of that smaller drawing, so its tally depends on the window. It's in the same place on the
+  screen, and is saved and sent as it was drawn. If resizing or erasing changes how it's flown, its
+  birds are shared out afresh.
 - A hidden tab has no frames, so the flock waits there. With reduced motion, it flies at 40% of its
   usual pace.
 
