@@ -119,3 +119,46 @@ test "recruits fill the gap that opens when a stroke grows" {
   expect recruits.count(phase => phase > old_lap) >= 18
   for i in 1..recruits.size { expect recruits[i] - recruits[i - 1] > 0.15 }
 }
+
+fn level_lines(count: Int) -> List<Stroke> {
+  List.filled_by(count, i => line(-500, 50 * i - 240, 500, 50 * i - 240))
+}
+
+// The birds that had a stroke, and now have another or none.
+fn leavers(before: Flock, after: Flock) -> List<Int> {
+  List.filled_by(flock_size, bird => bird).filter(bird => {
+    before.roster.duties[bird] is not :free
+      and after.roster.duties[bird] != before.roster.duties[bird]
+  })
+}
+
+test "on a busy sky, a new stroke's birds come from the near ends of the others" {
+  set_time_limit(120s)
+  (x, is_whole) = (each(-560, 560), each(true, false))
+  var flock = settled_on(level_lines(10))
+  expect flock.roster.free_birds() == 0
+
+  // The pen begins with a dot.
+  for length in (if is_whole { 200 } else { 0 })..=200 by 10 {
+    before = copy flock
+    flock.follow(level_lines(10) + [line(x, -100, x, length - 100)])
+    for bird in leavers(before, flock) {
+      if flock.roster.duties[bird] != :follows(10) { continue }
+      position = flock.birds[bird].position
+      expect position.distance_to(Vector { x: F64(x), y: position.y.clamp(-100.0, 100.0) }) <= 300.0
+    }
+
+    if is_whole { expect leavers(before, flock).size == 14 }
+    for _ in 0..4 { flock.fly(0.025, Airspace {}) }
+  }
+
+  expect flock.roster.crews[10] == 14
+}
+
+test "while there are enough free birds, none leaves its stroke for a new one" {
+  before = settled_on(level_lines(9))
+  var flock = copy before
+  flock.follow(level_lines(9) + [line(-560, -100, -560, 100)])
+  expect before.roster.free_birds() == 24 and flock.roster.free_birds() == 9
+  expect flock.roster.crews[9] == 15 and leavers(before, flock) == []
+}
