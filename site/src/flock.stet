@@ -70,7 +70,21 @@ pub fn Flock.follow(edit self, strokes: [Stroke]) {
     if @roster.duties[bird] is :follows(now)
         and @courses[now].place_at(@phases[bird]) returns place {
       was_on((old @roster).duties[bird], before, strokes, now)
-        or is_nearest(bird, place, @roster.duties, @birds)
+        or is_nearest(bird, place, :free, @roster.duties, @birds)
+    }
+  }
+
+  // A stroke that gives up a recruit keeps no bird that's nearer to the recruit's place.
+  claim every bird in 0..flock_size {
+    every giver in 0..strokes.size {
+      if was_on((old @roster).duties[bird], before, strokes, giver)
+          and @roster.duties[bird] is :follows(now)
+          and @courses[now].place_at(@phases[bird]) returns place {
+        any heir in 0..strokes.size {
+          was_on((old @roster).duties[bird], before, strokes, heir)
+            and (heir == now or is_nearest(bird, place, :follows(heir), @roster.duties, @birds))
+        }
+      }
     }
   }
 
@@ -114,12 +128,12 @@ spec fn has_no_recruits(
   }
 }
 
-// Whether no free bird is nearer to a place than this bird is.
-spec fn is_nearest(bird: Int, place: Vector, duties: [Duty], birds: [Bird]) -> Bool {
+// Whether no bird that has some duty is nearer to a place than this bird is.
+spec fn is_nearest(bird: Int, place: Vector, duty: Duty, duties: [Duty], birds: [Bird]) -> Bool {
   require 0 <= bird < flock_size, duties.size == flock_size, birds.size == flock_size
 
   every other in 0..flock_size {
-    if duties[other] is :free {
+    if duties[other] == duty {
       not (place.distance_to(birds[other].position) < place.distance_to(birds[bird].position))
     }
   }
@@ -185,7 +199,7 @@ spec fn only_recruits(
         and after.duties[bird] is :follows(stroke)
         and before.crews[stroke] < shares[stroke]
         and if courses[stroke].place_at(phases[bird]) returns place {
-          is_nearest(bird, place, after.duties, birds)
+          is_nearest(bird, place, :free, after.duties, birds)
         })
   }
 }

@@ -162,3 +162,39 @@ test "while there are enough free birds, none leaves its stroke for a new one" {
   expect before.roster.free_birds() == 24 and flock.roster.free_birds() == 9
   expect flock.roster.crews[9] == 15 and leavers(before, flock) == []
 }
+
+type Spot = Int where -600 <= it <= 600
+data Line { x1: Spot, y1: Spot, x2: Spot, y2: Spot }
+type FewLines = List<Line> where it.size <= 4
+
+test "a stroke gives up just the birds that it must, and keeps none nearer to where they go" (
+  added: FewLines,
+  first: Line,
+  is_full: Bool,
+) {
+  set_time_limit(120s)
+  var strokes = level_lines(if is_full { 10 } else { 9 })
+  var flock = Flock(Airspace {})
+  flock.follow(strokes)
+  for Line { x1, y1, x2, y2 } in [first] + added {
+    fly_for(edit flock, 1)
+    before = copy flock
+    strokes.push(line(x1, y1, x2, y2))
+    flock.follow(strokes)
+    gone = leavers(before, flock)
+    for stroke, crew in before.roster.crews {
+      expect gone.count(bird => before.roster.duties[bird] == :follows(stroke))
+        == max(crew - flock.roster.crews[stroke], 0)
+    }
+
+    for bird in gone {
+      :follows(now) = flock.roster.duties[bird] else continue
+      place = flock.courses[now].place_at(flock.phases[bird])
+      for other, duty in flock.roster.duties {
+        if duty != before.roster.duties[bird] { continue }
+        expect place.distance_to(flock.birds[other].position)
+          >= place.distance_to(flock.birds[bird].position)
+      }
+    }
+  }
+}
