@@ -92,16 +92,37 @@ pub fn Flock.follow(edit self, strokes: [Stroke]) {
   shares = share_out(courses.map(course => course.effort))
   flown = @courses.map(course => course.stroke)
   heirs = List.filled_by(flown.size, was => heir_of(flown, was, strokes))
-  var roster = @roster.carried_over(heirs, shares)
+  var roster = @roster.carried_over(heirs, strokes.size)
   spec kept = roster
   prove every bird in 0..flock_size {
-    if kept.duties[bird] is :follows(now) { was_on(@roster.duties[bird], before, strokes, now) }
+    if kept.duties[bird] is :follows(now) {
+      was_on(@roster.duties[bird], before, strokes, now)
+    } else {
+      every now in 0..strokes.size { not was_on(@roster.duties[bird], before, strokes, now) }
+    }
   }
 
+  // Strokes keep their extra birds until the recruits are chosen, so that it's the nearest that go.
   fill_crews(edit roster, edit @phases, courses, shares, @birds)
+  roster.release_extras(shares)
+  prove every bird in 0..flock_size {
+    if kept.duties[bird] is :follows(heir) and roster.duties[bird] != :follows(heir) {
+      kept.crews[heir] > shares[heir]
+    }
+  }
+
   prove every heir in 0..strokes.size {
-    if kept.crews[heir] == shares[heir] {
+    if kept.crews[heir] > shares[heir] {
       has_no_recruits(heir, roster.duties, @roster.duties, before, strokes)
+    }
+  }
+
+  prove every bird in 0..flock_size {
+    if roster.duties[bird] is :follows(now)
+        and roster.duties[bird] != kept.duties[bird]
+        and courses[now].place_at(@phases[bird]) returns place {
+      is_nearest(bird, place, :free, roster.duties, @birds)
+        and is_nearest(bird, place, kept.duties[bird], roster.duties, @birds)
     }
   }
 
@@ -148,38 +169,36 @@ fn fill_crews(
   birds: [Bird],
 ) {
   proved require courses.size == shares.size and shares.sum() <= flock_size
-  proved require fits(roster.crews, shares)
+  proved require every share in shares { share >= 0 }
+  proved require roster.crews.size == shares.size
     and phases.size == flock_size
     and birds.size == flock_size
-  claim roster.crews == shares and phases.size == flock_size
+  claim roster.crews.size == shares.size and phases.size == flock_size
+  claim every stroke in 0..shares.size { roster.crews[stroke] >= shares[stroke] }
   claim only_recruits(old roster, roster, phases, courses, shares, birds)
 
   positions = birds.map(bird => bird.position)
   for stroke, course in courses {
-    invariant fits(roster.crews, shares) and phases.size == flock_size
-    invariant every done in 0..stroke { roster.crews[done] == shares[done] }
-    invariant every later in stroke..shares.size {
-      roster.crews[later] == (old roster).crews[later]
-    }
-
+    invariant roster.crews.size == shares.size and phases.size == flock_size
+    invariant every done in 0..stroke { roster.crews[done] >= shares[done] }
     invariant only_recruits(old roster, roster, phases, courses, shares, birds)
 
-    spec crews = roster.crews
     missing = shares[stroke] - roster.crews[stroke]
-    if missing == 0 { continue }
+    if missing <= 0 { continue }
     for i, phase in openings(phases_on(stroke, course, roster, phases), course.lap_time, missing) {
-      invariant roster.crews == crews.with_item_at(stroke, shares[stroke] - missing + i)
-      invariant phases.size == flock_size
+      invariant roster.crews.size == shares.size and phases.size == flock_size
+      invariant roster.crews[stroke] == shares[stroke] - missing + i
+      invariant every done in 0..stroke { roster.crews[done] >= shares[done] }
       invariant only_recruits(old roster, roster, phases, courses, shares, birds)
 
-      proof a_bird_is_left(roster.crews, shares, stroke)
-      phases[roster.recruit(stroke, course.place_at(phase), positions)] = phase
+      phases[roster.recruit(stroke, course.place_at(phase), positions, shares)] = phase
     }
   }
 }
 
-// Whether the only change to a roster is that free birds have joined strokes that were short, each
-// of them at a place to which no bird that's still free is nearer.
+// Whether the only change to a roster is that spare birds have joined strokes that were short. No
+// crew has gone past its share, up or down. No bird is nearer to a recruit's place than the recruit
+// is, if it can still be spared or it's still on the stroke that the recruit left.
 spec fn only_recruits(
   before: Roster,
   after: Roster,
@@ -193,15 +212,24 @@ spec fn only_recruits(
     after.crews.size == shares.size,
     courses.size == shares.size
 
-  every bird in 0..flock_size {
-    after.duties[bird] == before.duties[bird]
-      or (before.duties[bird] is :free
-        and after.duties[bird] is :follows(stroke)
-        and before.crews[stroke] < shares[stroke]
-        and if courses[stroke].place_at(phases[bird]) returns place {
-          is_nearest(bird, place, :free, after.duties, birds)
-        })
+  every stroke in 0..shares.size {
+    before.crews[stroke] <= after.crews[stroke] <= shares[stroke]
+      or shares[stroke] <= after.crews[stroke] <= before.crews[stroke]
   }
+    and every bird in 0..flock_size {
+      after.duties[bird] == before.duties[bird]
+        or (before.can_spare(bird, shares)
+          and after.duties[bird] is :follows(stroke)
+          and before.crews[stroke] < shares[stroke]
+          and if courses[stroke].place_at(phases[bird]) returns place {
+            every other in 0..flock_size {
+              if after.can_spare(other, shares) or after.duties[other] == before.duties[bird] {
+                not (place.distance_to(birds[other].position)
+                  < place.distance_to(birds[bird].position))
+              }
+            }
+          })
+    }
 }
 
 fn phases_on(stroke: Size, course: Course, roster: Roster, phases: [F64]) -> List<F64> {
@@ -211,21 +239,6 @@ fn phases_on(stroke: Size, course: Course, roster: Roster, phases: [F64]) -> Lis
   }
 
   taken
-}
-
-spec fn fits(crews: [Int], shares: [Int]) -> Bool {
-  crews.size == shares.size and every i in 0..shares.size { crews[i] <= shares[i] }
-}
-
-// While any stroke is short of its share, fewer birds are on duty than were shared out.
-proof fn a_bird_is_left(crews: [Int], shares: [Int], short: Int) {
-  require fits(crews, shares)
-  claim crews.sum() <= shares.sum()
-  claim if 0 <= short < shares.size and crews[short] < shares[short] { crews.sum() < shares.sum() }
-
-  if shares.size > 0 {
-    a_bird_is_left(crews[..shares.size - 1], shares[..shares.size - 1], short)
-  }
 }
 
 // Moves every bird on by a tick.

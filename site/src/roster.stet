@@ -42,67 +42,134 @@ fn Roster.enlist(edit self, bird: Size, stroke: Size) {
   @crews[stroke] += 1
 }
 
+fn Roster.release(edit self, bird: Size) {
+  proved require bird < flock_size
+
+  if @duties[bird] is :follows(stroke) { @crews[stroke] -= 1 }
+  @duties[bird] = :free
+}
+
 // The roster for a drawing that has changed. `heirs` has the new number of each old stroke that's
-// still there. Its birds stay with it, as many as its share allows, and the others are set free.
-pub fn Roster.carried_over(self, heirs: [Size?], shares: [Int]) -> Roster {
-  proved require every share in shares { share >= 0 }
-  claim result.crews.size == shares.size
-  claim every stroke in 0..shares.size { result.crews[stroke] <= shares[stroke] }
-
-  // No bird is moved to another stroke, or taken on.
-  claim every bird in 0..flock_size {
-    if result.duties[bird] is :follows(stroke) { inherited(@duties[bird], heirs) == stroke }
+// still there. All of its birds stay with it, and the birds of one that has gone are set free.
+pub fn Roster.carried_over(self, heirs: [Size?], strokes: Size) -> Roster {
+  proved require every heir in heirs {
+    if heir is some(now) { now < strokes }
   }
 
-  // A bird only leaves a stroke that's still there if that has its whole share without it.
-  claim every bird in 0..flock_size {
-    if inherited(@duties[bird], heirs) is some(heir) and heir < shares.size {
-      result.duties[bird] == :follows(heir) or result.crews[heir] == shares[heir]
-    }
-  }
+  claim result.crews.size == strokes
+  claim every bird in 0..flock_size { result.duties[bird] == inherited(@duties[bird], heirs) }
 
-  var next = Roster(strokes: shares.size)
+  var next = Roster(strokes: strokes)
   for bird, duty in @duties {
     :follows(stroke) = duty else continue
-    some(some(heir)) = heirs.get(stroke) else continue
-    if heir < shares.size and next.crews[heir] < shares[heir] { next.enlist(bird, heir) }
+    if heirs.get(stroke) is some(some(heir)) { next.enlist(bird, heir) }
   }
 
   next
 }
 
-// The new number of the stroke that a duty was to, if that's still there.
-pub spec fn inherited(duty: Duty, heirs: [Size?]) -> Size? {
-  if duty is :follows(stroke) and stroke < heirs.size { heirs[stroke] } else { none }
+// What becomes of a duty when the drawing changes.
+pub spec fn inherited(duty: Duty, heirs: [Size?]) -> Duty {
+  if duty is :follows(stroke) and heirs.get(stroke) is some(some(heir)) {
+    :follows(heir)
+  } else {
+    :free
+  }
 }
 
-// Puts the free bird that's nearest to an opening on that stroke, and returns its number.
-pub fn Roster.recruit(edit self, stroke: Size, opening: Vector, positions: [Vector]) -> Size {
-  proved require stroke < @crews.size and @crews.sum() < flock_size
+// A bird can be spared if it's free, or if its stroke has more than its share.
+pub fn Roster.can_spare(self, bird: Size, shares: [Int]) -> Bool {
+  require bird < flock_size and shares.size == @crews.size
+
+  :follows(stroke) = @duties[bird] else return true
+  @crews[stroke] > shares[stroke]
+}
+
+// Of the birds that can be spared, puts the one that's nearest to an opening on that stroke, and
+// returns its number.
+pub fn Roster.recruit(
+  edit self,
+  stroke: Size,
+  opening: Vector,
+  positions: [Vector],
+  shares: [Int],
+) -> Size {
+  proved require shares.size == @crews.size and shares.sum() <= flock_size
+  proved require every share in shares { share >= 0 }
+  proved require stroke < @crews.size and @crews[stroke] < shares[stroke]
   proved require positions.size == flock_size
-  claim result < flock_size and (old @duties)[result] is :free
+  claim result < flock_size and (old self).can_spare(result, shares)
   claim every other in 0..flock_size {
-    if (old @duties)[other] is :free {
+    if (old self).can_spare(other, shares) {
       not (opening.distance_to(positions[other]) < opening.distance_to(positions[result]))
     }
   }
 
   claim @duties == (old @duties).with_item_at(result, Duty.follows(stroke))
-  claim @crews == (old @crews).with_item_at(stroke, (old @crews)[stroke] + 1)
+  claim @crews.size == shares.size and @crews[stroke] == (old @crews)[stroke] + 1
+  claim every other in 0..shares.size {
+    other == stroke
+      or @crews[other]
+        == (old @crews)[other] - if (old @duties)[result] == :follows(other) { 1 } else { 0 }
+  }
 
-  var nearest = @duties.find(:free) else panic("the crews don't add up to the flock")
+  var nearest = @first_spare(shares)
   var least = opening.distance_to(positions[nearest])
-  for bird, duty in @duties {
+  for bird in 0..flock_size {
+    invariant nearest < flock_size and @can_spare(nearest, shares)
     invariant identical(least, opening.distance_to(positions[nearest]))
     invariant every other in 0..bird {
-      if @duties[other] is :free { not (opening.distance_to(positions[other]) < least) }
+      if @can_spare(other, shares) { not (opening.distance_to(positions[other]) < least) }
     }
 
-    if duty is not :free { continue }
+    if not @can_spare(bird, shares) { continue }
     distance = opening.distance_to(positions[bird])
     if distance < least { (nearest, least) = (bird, distance) }
   }
 
+  @release(nearest)
   @enlist(nearest, stroke)
   nearest
+}
+
+fn Roster.first_spare(self, shares: [Int]) -> Size {
+  proved require shares.size == @crews.size and shares.sum() <= flock_size
+  proved require every share in shares { share >= 0 }
+  proved require any stroke in 0..shares.size { @crews[stroke] < shares[stroke] }
+  claim result < flock_size and @can_spare(result, shares)
+
+  for bird in 0..flock_size {
+    if @can_spare(bird, shares) { return bird }
+  }
+
+  panic("a stroke is only short of its share while some bird can be spared")
+}
+
+// Sets free the birds that a stroke has beyond its share.
+pub fn Roster.release_extras(edit self, shares: [Int]) {
+  proved require shares.size == @crews.size
+  proved require every stroke in 0..shares.size { 0 <= shares[stroke] <= @crews[stroke] }
+  claim @crews == shares
+  claim every bird in 0..flock_size {
+    @duties[bird] == (old @duties)[bird]
+      or (@duties[bird] is :free and (old self).can_spare(bird, shares))
+  }
+
+  for bird in reverse 0..flock_size {
+    invariant @crews.size == shares.size
+    invariant every stroke in 0..shares.size {
+      shares[stroke] <= @crews[stroke] <= (old @crews)[stroke]
+    }
+
+    invariant every done in bird..flock_size {
+      @duties[done] is :free or not @can_spare(done, shares)
+    }
+
+    invariant every other in 0..flock_size {
+      @duties[other] == (old @duties)[other]
+        or (@duties[other] is :free and (old self).can_spare(other, shares))
+    }
+
+    if @can_spare(bird, shares) { @release(bird) }
+  }
 }
