@@ -20,15 +20,24 @@ const times = (count, make) => Array.from({ length: count }, (_, i) => make(i));
 const strokes = (count, size, point) =>
   times(count, (i) => ({ points: times(size, (n) => point(i, n)) }));
 
-const wavy = (count) =>
+const wavy = (count, scale = 1) =>
   strokes(count, 101, (i, n) => {
     const x = 10 * n - 500;
-    return { x, y: Math.round(-250 + 3.4 * i + 12 * Math.sin(x / 40 + i)) };
+    return { x: x * scale, y: Math.round(-250 + 3.4 * i + 12 * Math.sin(x / 40 + i)) * scale };
   });
 
 const skies = {
   "10 wavy lines": wavy(10),
+  "149 short lines": strokes(149, 2, (i, n) => ({
+    x: (i % 15) * 70 - 520 + 50 * n,
+    y: Math.floor(i / 15) * 50 - 250,
+  })),
   "149 wavy lines": wavy(149),
+  "149 wavy lines, vast": wavy(149, 20),
+  "149 scribbles of 1000 points": strokes(149, 1000, (i, n) => ({
+    x: n - 500,
+    y: Math.round(-250 + 3.4 * i) + (n % 2) * 6,
+  })),
 };
 
 function serve() {

@@ -8,6 +8,7 @@ import ./migration { Drawing }
 import ./plumage { Plumage }
 import ./sharing { flock_size }
 import ./skein { Airspace }
+import ./tracing { trace_stroke }
 import ./vector { Vector }
 
 // Sharing out the flock takes a while, so a stroke that's growing isn't followed on every frame.
@@ -60,6 +61,10 @@ pub fn Scene.advance(
     or old @since_planning + seconds * pace < 0.08
   claim (@since_planning == 0.0 and @flock.is_following(@camera.placement.flown(drawing)))
     or identical(@since_planning, old @since_planning + seconds * pace)
+
+  // A stroke that's already being flown is never traced again.
+  spec known = (old @flock).courses.map(course => course.stroke)
+  claim before trace_stroke(stroke) { not known.has(stroke) }
 
   if is_held { @camera.hold(paper) } else { @camera.follow(paper, drawing, seconds) }
   flown = @camera.placement.flown(drawing)
