@@ -54,6 +54,8 @@ controls. How good the birds and the scenery look has no test.
   and the free ones keep low over the sea while there's a drawing.
 - On a busy sky, the shares decide which strokes give up birds, and each gives its nearest. So a
   recruit can still come from afar if the whole of its old stroke is far off.
+- A stroke gets its share as it grows, but the other strokes' birds keep their ways back until the
+  pen or the eraser lifts.
 - Birds on a small or fiddly stroke are smaller, so that its detail shows.
 - A stroke is flown in at most 1500 steps, so a very long one can lose the tip of a corner, by about
   a 3000th of its length at most.
@@ -91,7 +93,7 @@ It's all in site/src, with each file's tests beside it.
 | For | Files |
 |-|-|
 | The flock's rules | sharing, roster, heirs, bird, flock |
-| Where birds want to be | tracing, gaps, course, spacing, skein, steering |
+| Where birds want to be | tracing, gaps, course, chart, spacing, skein, steering |
 | Drawings | stroke, pen, eraser, gesture, migration, places, link, link_format, typing, lettering, clearance, alphabet, notation, example |
 | Painting | scene, camera, glide, placement, lens, plumage, sprites, painter, landscapes, scenery, backdrop, stage |
 | State and views | studio, show, sky, tools, route, player, words, post, picture, invitation, app |

@@ -19,21 +19,16 @@ pub type Course {
   pub readonly lap_time: F64,
   // How much room its birds have, from 0.55 on a small or fiddly stroke to 1 on a bold one.
   pub readonly boldness: F64,
+  // The way along the stroke, and the whole lap.
+  pub readonly along: List<Waypoint>,
   waypoints: List<Waypoint>,
 }
   claim @waypoints.size >= 2
+  // Courses are kept from one drawing to the next, but only a stroke itself decides its effort.
+  claim identical(@along, trace_stroke(@stroke)) and @effort == effort_of(@along)
 
-// One course for each stroke, in the same order.
-pub fn plan_courses(strokes: [Stroke]) -> List<Course> {
-  claim result.size == strokes.size
-  claim every i in 0..strokes.size { result[i].stroke == strokes[i] }
-
-  traces = strokes.map(stroke => trace_stroke(stroke))
-  ink = Ink.of(traces)
-  List.filled_by(strokes.size, i => Course(strokes[i], traces[i], ink))
-}
-
-fn Course.new(stroke: Stroke, along: [Waypoint], ink: Ink) -> Course {
+pub fn Course.new(stroke: Stroke, along: [Waypoint], ink: Ink) -> Course {
+  proved require identical(along, trace_stroke(stroke))
   claim result.stroke == stroke
 
   stroke_time = along[along.size - 1].time
@@ -44,6 +39,7 @@ fn Course.new(stroke: Stroke, along: [Waypoint], ink: Ink) -> Course {
     stroke_time,
     lap_time: back[back.size - 1].time,
     boldness: boldness_of(stroke, stroke_time),
+    along,
     waypoints: along + back,
   }
 }

@@ -1,4 +1,11 @@
+import ./chart { Chart }
 import ./shapes { circle, line, through }
+
+fn plan_courses(strokes: [Stroke]) -> List<Course> {
+  var chart = Chart()
+  chart.plan(strokes)
+  chart.courses
+}
 
 fn way_back(course: Course) -> List<Vector> {
   length = course.lap_time - course.stroke_time

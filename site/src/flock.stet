@@ -1,6 +1,7 @@
 // The whole flock, and the drawing that it's flying.
 import ./bird { Bird, Tick, is_flown }
-import ./course { Course, plan_courses }
+import ./chart { Chart }
+import ./course { Course }
 import ./heirs { heir_of, lives_on }
 import ./roster { Duty, Roster, followers }
 import ./sharing { flock_size, max_strokes, share_out }
@@ -17,42 +18,40 @@ const run_in = 0.08
 pub type Flock {
   pub readonly birds: List<Bird>,
   pub readonly roster: Roster,
-  pub readonly courses: List<Course>,
+  pub readonly chart: Chart,
   phases: List<F64>,
   clock: F64,
 }
   // The number of birds never changes.
   claim @birds.size == flock_size and @phases.size == flock_size
   // Each stroke has just its share of them, and so has at least one.
-  claim @courses.size <= max_strokes
-  claim @roster.crews == share_out(@courses.map(course => course.effort))
-  claim @roster.crews.size == @courses.size
-  claim every stroke in 0..@courses.size { followers(@roster.duties, stroke) >= 1 }
+  claim @chart.courses.size <= max_strokes
+  claim @roster.crews == share_out(@chart.courses.map(course => course.effort))
+  claim @roster.crews.size == @chart.courses.size
+  claim every stroke in 0..@chart.courses.size { followers(@roster.duties, stroke) >= 1 }
 
 pub fn Flock.new(airspace: Airspace) -> Flock {
   Flock {
     birds: List.filled_by(flock_size, bird => Bird(place_in_skein(bird, 0.0, airspace))),
     roster: Roster(),
-    courses: [],
+    chart: Chart(),
     phases: List.filled(flock_size, 0.0),
     clock: 0.0,
   }
 }
 
-pub fn Flock.is_following(self, strokes: [Stroke]) -> Bool {
-  @courses.size == strokes.size and every i in 0..strokes.size { @courses[i].stroke == strokes[i] }
-}
+pub fn Flock.is_following(self, strokes: [Stroke]) -> Bool { @chart.shows(strokes) }
 
 // Shares the flock out over a new drawing. That changes where birds are going, and never where they
-// are.
-pub fn Flock.follow(edit self, strokes: [Stroke]) {
+// are. A draft is for a drawing that's still under the pen or the eraser.
+pub fn Flock.follow(edit self, strokes: [Stroke], is_draft: Bool = false) {
   proved require strokes.size <= max_strokes
-  claim @is_following(strokes)
+  claim @is_following(strokes) and @chart.is_draft == is_draft
   claim identical(@birds, old @birds)
 
   // A bird stays with a stroke that's still there, unless that has its whole share of the birds
   // that were on it.
-  spec before = (old @courses).map(course => course.stroke)
+  spec before = (old @chart).courses.map(course => course.stroke)
   claim every bird in 0..flock_size {
     every now in 0..strokes.size {
       if was_on((old @roster).duties[bird], before, strokes, now) {
@@ -68,7 +67,7 @@ pub fn Flock.follow(edit self, strokes: [Stroke]) {
   // Any other bird on a stroke is a recruit, and none that's left free is nearer to its place.
   claim every bird in 0..flock_size {
     if @roster.duties[bird] is :follows(now)
-        and @courses[now].place_at(@phases[bird]) returns place {
+        and @chart.courses[now].place_at(@phases[bird]) returns place {
       was_on((old @roster).duties[bird], before, strokes, now)
         or is_nearest(bird, place, :free, @roster.duties, @birds)
     }
@@ -79,7 +78,7 @@ pub fn Flock.follow(edit self, strokes: [Stroke]) {
     every giver in 0..strokes.size {
       if was_on((old @roster).duties[bird], before, strokes, giver)
           and @roster.duties[bird] is :follows(now)
-          and @courses[now].place_at(@phases[bird]) returns place {
+          and @chart.courses[now].place_at(@phases[bird]) returns place {
         any heir in 0..strokes.size {
           was_on((old @roster).duties[bird], before, strokes, heir)
             and (heir == now or is_nearest(bird, place, :follows(heir), @roster.duties, @birds))
@@ -88,10 +87,11 @@ pub fn Flock.follow(edit self, strokes: [Stroke]) {
     }
   }
 
-  courses = plan_courses(strokes)
-  shares = share_out(courses.map(course => course.effort))
-  flown = @courses.map(course => course.stroke)
+  flown = @chart.courses.map(course => course.stroke)
   heirs = List.filled_by(flown.size, was => heir_of(flown, was, strokes))
+  if is_draft { @chart.draft(strokes) } else { @chart.plan(strokes) }
+  courses = @chart.courses
+  shares = share_out(courses.map(course => course.effort))
   var roster = @roster.carried_over(heirs, strokes.size)
   spec kept = roster
   prove every bird in 0..flock_size {
@@ -126,7 +126,7 @@ pub fn Flock.follow(edit self, strokes: [Stroke]) {
     }
   }
 
-  (@roster, @courses) = (roster, courses)
+  @roster = roster
 }
 
 // Whether a duty in one drawing was to the stroke that has the number `now` in the next.
@@ -247,7 +247,7 @@ pub fn Flock.fly(edit self, seconds: Tick, airspace: Airspace) {
     is_flown((old @birds)[i].position, @birds[i].position, seconds)
   }
 
-  claim identical(@roster, old @roster) and identical(@courses, old @courses)
+  claim identical(@roster, old @roster) and identical(@chart, old @chart)
 
   pace = @paces()
   wishes = List.filled_by(flock_size, bird => @wish_of(bird, pace[bird], airspace))
@@ -258,7 +258,7 @@ pub fn Flock.fly(edit self, seconds: Tick, airspace: Airspace) {
 
 // How fast each bird should go round its course, to keep its crew evenly spread.
 fn Flock.paces(self) -> List<F64> {
-  var crews = List.filled(@courses.size, List<Int>())
+  var crews = List.filled(@chart.courses.size, List<Int>())
   for bird, duty in @roster.duties {
     invariant every crew in crews { crew.all(member => 0 <= member < flock_size) }
 
@@ -268,7 +268,7 @@ fn Flock.paces(self) -> List<F64> {
   var pace = List.filled(flock_size, 1.0)
   for stroke, crew in crews {
     in_order = crew.sorted_by(bird => @phases[bird])
-    crew_paces = paces(in_order.map(bird => @phases[bird]), @courses[stroke].lap_time)
+    crew_paces = paces(in_order.map(bird => @phases[bird]), @chart.courses[stroke].lap_time)
     for i, bird in in_order { pace[bird] = crew_paces[i] }
   }
 
@@ -279,7 +279,7 @@ fn Flock.next_phase(self, bird: Size, progress: F64) -> F64 {
   proved require bird < flock_size
 
   :follows(stroke) = @roster.duties[bird] else return 0.0
-  @courses[stroke].wrapped(@phases[bird] + progress)
+  @chart.courses[stroke].wrapped(@phases[bird] + progress)
 }
 
 fn Flock.wish_of(self, bird: Size, pace: F64, airspace: Airspace) -> Vector {
@@ -288,10 +288,10 @@ fn Flock.wish_of(self, bird: Size, pace: F64, airspace: Airspace) -> Vector {
   position = @birds[bird].position
   match @roster.duties[bird] {
     :follows(stroke) => {
-      now = @courses[stroke].place_at(@phases[bird])
-      soon = @courses[stroke].place_at(@phases[bird] + foresight * pace)
+      now = @chart.courses[stroke].place_at(@phases[bird])
+      soon = @chart.courses[stroke].place_at(@phases[bird] + foresight * pace)
       weave = (F64(bird) * 2.4 + @clock * (0.6 + trait_of(bird, 8))).sin()
-      wish_on_duty(position, now, soon, weave * @courses[stroke].boldness)
+      wish_on_duty(position, now, soon, weave * @chart.courses[stroke].boldness)
     }
     :free => {
       now = place_in_skein(bird, @clock, airspace)
@@ -302,14 +302,14 @@ fn Flock.wish_of(self, bird: Size, pace: F64, airspace: Airspace) -> Vector {
 }
 
 pub fn Flock.boldness_of(self, bird: Size) -> F64 {
-  if @roster.duties[bird] is :follows(stroke) { @courses[stroke].boldness } else { 1.0 }
+  if @roster.duties[bird] is :follows(stroke) { @chart.courses[stroke].boldness } else { 1.0 }
 }
 
 pub type Activity = passing | arriving | tracing | returning
 
 pub fn Flock.activity_of(self, bird: Size) -> Activity {
   :follows(stroke) = @roster.duties[bird] else return :passing
-  (course, phase) = (@courses[stroke], @phases[bird])
+  (course, phase) = (@chart.courses[stroke], @phases[bird])
   if @birds[bird].position.distance_to(course.place_at(phase)) > arrival_distance {
     return :arriving
   }

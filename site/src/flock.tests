@@ -106,7 +106,7 @@ test "a stroke keeps its own birds when one that began at the same point is rubb
 test "recruits fill the gap that opens when a stroke grows" {
   var flock = settled_on([line(0, 0, 200, 0)])
   before = copy flock.roster.duties
-  old_lap = flock.courses[0].lap_time
+  old_lap = flock.chart.courses[0].lap_time
   flock.follow([line(0, 0, 500, 0)])
   recruits = List
     .filled_by(flock_size, bird => bird)
@@ -189,7 +189,7 @@ test "a stroke gives up just the birds that it must, and keeps none nearer to wh
 
     for bird in gone {
       :follows(now) = flock.roster.duties[bird] else continue
-      place = flock.courses[now].place_at(flock.phases[bird])
+      place = flock.chart.courses[now].place_at(flock.phases[bird])
       for other, duty in flock.roster.duties {
         if duty != before.roster.duties[bird] { continue }
         expect place.distance_to(flock.birds[other].position)

@@ -16,12 +16,13 @@ const steps_in_curve = 16
 pub type Ink { cells: Set<Int> }
 
 pub fn Ink.of(traces: [List<Waypoint>]) -> Ink {
-  var cells = Set<Int>()
-  for waypoints in traces {
-    for waypoint in waypoints { cells.add(cell_of(waypoint.place)) }
-  }
+  var ink = Ink { cells: Set() }
+  for waypoints in traces { ink.add(waypoints) }
+  ink
+}
 
-  Ink { cells }
+pub fn Ink.add(edit self, waypoints: [Waypoint]) {
+  for waypoint in waypoints { @cells.add(cell_of(waypoint.place)) }
 }
 
 fn cell_of(place: Vector) -> Int {

@@ -46,7 +46,8 @@ pub fn Plumage.update(edit self, flock: Flock, seconds: F64) {
 // The wingspan and the opacity that a bird is easing toward.
 fn aim_of(flock: Flock, bird: Size) -> (F64, F64) {
   match flock.activity_of(bird) {
-    :passing if flock.courses.is_empty() => (passing_wingspan(bird), 0.35 + 0.6 * nearness(bird))
+    :passing if flock.chart.courses.is_empty() =>
+      (passing_wingspan(bird), 0.35 + 0.6 * nearness(bird))
     :passing => (passing_wingspan(bird) * 0.55, 0.22 + 0.25 * nearness(bird))
     :arriving => (19.0, 0.85)
     :returning => (11.0 * flock.boldness_of(bird), 0.32)

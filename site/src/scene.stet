@@ -1,6 +1,7 @@
 // All that changes from one frame to the next. It knows nothing about the page.
 import ./bird { Tick, is_flown_in }
 import ./camera { Camera }
+import ./course { Course }
 import ./flock { Flock }
 import ./glide { is_glide }
 import ./lens { Lens }
@@ -31,7 +32,8 @@ pub fn Scene.new(paper: Vector, drawing: Drawing = []) -> Scene {
   Scene { camera, flock, plumage }
 }
 
-// Goes on by a frame. `pace` slows the flock, and `is_held` keeps the camera still.
+// Goes on by a frame. `pace` slows the flock. `is_held` says that a gesture is under way, which
+// keeps the camera still and the chart a draft.
 pub fn Scene.advance(
   edit self,
   seconds: F64,
@@ -62,16 +64,21 @@ pub fn Scene.advance(
   claim (@since_planning == 0.0 and @flock.is_following(@camera.placement.flown(drawing)))
     or identical(@since_planning, old @since_planning + seconds * pace)
 
-  // A stroke that's already being flown is never traced again.
-  spec known = (old @flock).courses.map(course => course.stroke)
+  // A stroke that's already being flown is never traced again, nor planned again during a gesture.
+  spec known = (old @flock).chart.courses.map(course => course.stroke)
   claim before trace_stroke(stroke) { not known.has(stroke) }
+  claim before Course.new(stroke, _, _) { not (is_held and known.has(stroke)) }
+
+  // A draft doesn't outlast its gesture by more than that wait.
+  claim is_held or not @flock.chart.is_draft or old @since_planning + seconds * pace < 0.08
 
   if is_held { @camera.hold(paper) } else { @camera.follow(paper, drawing, seconds) }
   flown = @camera.placement.flown(drawing)
   flight = seconds * pace
   @since_planning += flight
-  if @since_planning >= replanning_interval and not @flock.is_following(flown) {
-    @flock.follow(flown)
+  has_lifted = @flock.chart.is_draft and not is_held
+  if @since_planning >= replanning_interval and (has_lifted or not @flock.is_following(flown)) {
+    @flock.follow(flown, is_draft: is_held)
     @since_planning = 0.0
   }
 
@@ -94,7 +101,7 @@ pub spec fn flies_through(before: Flock, after: Flock, seconds: F64) -> Bool {
 fn fly_for(edit flock: Flock, seconds: F64, free_air: Airspace) {
   proved require 0.001 <= seconds <= 0.1
   claim flies_through(old flock, flock, seconds)
-  claim identical(flock.courses, old flock.courses)
+  claim identical(flock.chart, old flock.chart)
 
   ticks = (seconds / 0.02).ceil().to_int_clamped(1, 5)
   tick = Tick.of(seconds / F64(ticks)) else panic("a frame can be cut into ticks")

@@ -33,6 +33,27 @@ test "the guide fades once the pen has lifted" {
   expect scene.guide == 0.0
 }
 
+test "a stroke's way back makes room for a new stroke once the pen has lifted" {
+  first = line(-150, 0, 150, 0)
+  var scene = Scene(laptop)
+  scene.advance(0.1, [first], laptop)
+  alone = copy scene.flock.chart.courses[0]
+
+  // The pen goes just where the first stroke's birds fly back.
+  across = alone.place_at((alone.stroke_time + alone.lap_time) / 2.0).y.round().to_int_clamped()
+  drawing = [first, line(-150, across, 150, across)]
+  var fresh = Scene(laptop)
+  fresh.advance(0.1, drawing, laptop)
+  expect fresh.flock.chart.courses[0] != alone
+
+  scene.advance(0.1, drawing, laptop, is_held: true)
+  expect scene.flock.chart.courses[0] == alone
+  expect scene.flock.roster.crews == fresh.flock.roster.crews
+  duties = copy scene.flock.roster.duties
+  scene.advance(0.1, drawing, laptop)
+  expect scene.flock.chart == fresh.flock.chart and scene.flock.roster.duties == duties
+}
+
 fn run_for(edit scene: Scene, seconds: Int, drawing: Drawing) {
   for _ in 0..seconds * 10 { scene.advance(0.1, drawing, scene.camera.flock_lens.paper) }
 }

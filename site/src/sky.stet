@@ -81,7 +81,7 @@ fn animate() {
 
     @lens = scene.camera.lens()
     @free_birds = scene.flock.roster.free_birds()
-    @strokes_flown = scene.flock.courses.size
+    @strokes_flown = scene.flock.chart.courses.size
   }
 }
 
