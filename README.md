@@ -15,6 +15,7 @@ It's written in Stet, whose pages are experimental. It has only been tried in Ch
     stet run --watch    # serves it at http://127.0.0.1:8080
     stet prove          # proves the claims
     stet test           # runs the tests, which need Node 22.15 and Chromium
+    stet test --scripts # also times drawing on the built site
     stet release        # writes the site to site/dist
 
 ## The rules, and what's proved
@@ -47,6 +48,22 @@ Everything else is only tested: what a gesture shows, its interruptions, undo, s
 once, playing, and the layout on a phone. Page tests read pixels back to see that birds are painted
 where the stroke was drawn, and that a saved picture has them over the scenery, with none of the
 controls. How good the birds and the scenery look has no test.
+
+## What drawing costs
+
+Drawing is about as smooth on a full sky as on a nearly empty one, apart from a pause at each end of
+a stroke. These are milliseconds of processor time beyond that of watching, in Chromium with no GPU.
+The pen moves ten times a second, with a frame for each move.
+
+| Drawing beside | Ten seconds of drawing | Of that, the first press | Each lift |
+|-|-:|-:|-:|
+| 10 wavy lines of 101 points | 350 | 20 | 20 |
+| 149 of them | 400 | 50 | 50 |
+| 149 scribbles of 1000 points, which is the limit | 550 | 500 | 300 |
+
+A lift saves the drawing and plans every way back. The first press paints the guide, which is the
+faint line along each stroke. That's kept for later presses, but is painted again for another stop,
+after erasing or undoing, and on each frame in which the view moves while the guide shows.
 
 ## Other things that you might notice
 
@@ -95,7 +112,7 @@ It's all in site/src, with each file's tests beside it.
 | The flock's rules | sharing, roster, heirs, bird, flock |
 | Where birds want to be | tracing, gaps, course, chart, spacing, skein, steering |
 | Drawings | stroke, pen, eraser, gesture, migration, places, link, link_format, typing, lettering, clearance, alphabet, notation, example |
-| Painting | scene, camera, glide, placement, lens, plumage, sprites, painter, landscapes, scenery, backdrop, stage |
+| Painting | scene, camera, glide, placement, lens, plumage, sprites, guide, painter, landscapes, scenery, backdrop, stage |
 | State and views | studio, show, sky, tools, route, player, words, post, picture, invitation, app |
 
 The page uses Stet's look, icons, dialog, menus, toasts, tooltips and shortcuts, and extra/sortable

@@ -1,15 +1,15 @@
 // Paints the birds on a canvas that covers the window.
 import browser
 import ./flock { Flock }
+import ./guide { Guide }
 import ./lens { Lens }
 import ./migration { Drawing }
 import ./plumage { Plumage }
 import ./scene { Scene }
 import ./sprites { paint_sprites, poses, sprite_size }
-import ./stroke { Stroke }
 import ./vector { Vector }
 
-pub type Painter { pen: CanvasRenderingContext2D, sprites: OffscreenCanvas }
+pub type Painter { pen: CanvasRenderingContext2D, sprites: OffscreenCanvas, guide: Guide }
 
 // The canvas's pixels to a sky unit, and the pixel at which the sky's zero falls.
 pub data Projection { scale: F64, origin: Vector }
@@ -21,16 +21,16 @@ pub fn Projection.new(lens: Lens, corner: Vector, density: F64) -> Projection {
 }
 
 pub fn Painter.new(pen: CanvasRenderingContext2D) -> Painter {
-  Painter { pen, sprites: paint_sprites() }
+  Painter { pen, sprites: paint_sprites(), guide: Guide() }
 }
 
-pub fn Painter.paint(self, scene: Scene, strokes: Drawing, projection: Projection) {
+pub fn Painter.paint(edit self, scene: Scene, strokes: Drawing, projection: Projection) {
   @pen.reset_transform()
   @pen.clear_rect(0, 0, @pen.canvas.width, @pen.canvas.height)
   @pen.line_cap = :round
   @pen.line_join = :round
   if scene.guide > 0.0 {
-    @paint_guide(scene.camera.placement.flown(strokes), scene.guide, projection)
+    @guide.paint(@pen, strokes, scene.guide, scene.camera.placement, projection)
   }
 
   @paint_wakes(scene.flock, scene.plumage, projection)
@@ -38,29 +38,10 @@ pub fn Painter.paint(self, scene: Scene, strokes: Drawing, projection: Projectio
   @pen.global_alpha = 1
 }
 
-fn Painter.use_sky_units(self, projection: Projection) {
-  Projection { scale, origin } = projection
-  @pen.set_transform(scale, 0, 0, scale, origin.x, origin.y)
-}
-
-// The strokes themselves, which show while someone is working on them.
-fn Painter.paint_guide(self, strokes: [Stroke], strength: F64, projection: Projection) {
-  @use_sky_units(projection)
-  @pen.begin_path()
-  for stroke in strokes {
-    // Starting a hair to one side gives a dot some length to paint.
-    @pen.move_to(F64(stroke.points[0].x) - 0.1, stroke.points[0].y)
-    for point in stroke.points { @pen.line_to(point.x, point.y) }
-  }
-
-  @pen.stroke_style = "rgb(255 214 170 / {0.55 * strength})"
-  @pen.line_width = 3
-  @pen.stroke()
-}
-
 // Each wake reaches about to the bird behind, which joins a row of birds into a line.
 fn Painter.paint_wakes(self, flock: Flock, plumage: Plumage, projection: Projection) {
-  @use_sky_units(projection)
+  Projection { scale, origin } = projection
+  @pen.set_transform(scale, 0, 0, scale, origin.x, origin.y)
   @pen.begin_path()
   for i, look in plumage.looks {
     if look.wake.is_empty() { continue }
@@ -71,7 +52,7 @@ fn Painter.paint_wakes(self, flock: Flock, plumage: Plumage, projection: Project
   @pen.stroke_style = "rgb(255 240 220 / 0.26)"
 
   // In a small window, a wake would otherwise be too thin to see.
-  @pen.line_width = max(2.0, 2.0 / projection.scale)
+  @pen.line_width = max(2.0, 2.0 / scale)
   @pen.stroke()
 }
 

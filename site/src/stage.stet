@@ -45,7 +45,7 @@ pub fn Stage.paint_scenery(edit self, place: Place, paper: Paper, seconds: F64) 
   @backdrop.show(place, Frame { size, horizon: paper.corner.y + paper.size.y }, seconds)
 }
 
-pub fn Stage.paint_birds(self, scene: Scene, strokes: Drawing, paper: Paper) {
+pub fn Stage.paint_birds(edit self, scene: Scene, strokes: Drawing, paper: Paper) {
   fit_to_window(@birds)
   @painter.paint(scene, strokes, Projection(scene.camera.flock_lens, paper.corner, density()))
 }

@@ -1,0 +1,78 @@
+// Paints the strokes themselves, which show while someone is working on them.
+import browser
+import ./migration { Drawing }
+import ./painter { Projection }
+import ./placement { Placement }
+import ./stroke { Stroke }
+
+const color = "rgb(255 214 170)"
+const full_opacity = 0.55
+
+// All that decides which of a canvas's pixels a stroke covers.
+data View { placement: Placement, projection: Projection, width: Int, height: Int }
+
+// A full sky is slow to paint, so it's kept as a picture, along with what that was painted for.
+pub type Guide { picture: OffscreenCanvas, view: View? = none, strokes: List<Stroke> = [] }
+
+pub fn Guide.new() -> Guide { Guide { picture: OffscreenCanvas(1, 1) } }
+
+// The canvas has to be blank, since the last stroke rubs out whatever is under it.
+pub fn Guide.paint(
+  edit self,
+  pen: CanvasRenderingContext2D,
+  strokes: Drawing,
+  strength: F64,
+  placement: Placement,
+  projection: Projection,
+) {
+  // The last stroke may still be growing, so it's left out of the picture.
+  last = strokes.last() else return
+  view = View { placement, projection, width: pen.canvas.width, height: pen.canvas.height }
+  @keep(strokes[..strokes.size - 1], view)
+  pen.global_alpha = full_opacity * strength
+  pen.draw_image(@picture, 0, 0)
+
+  // Without the first coat, it would be brighter where it crosses the others.
+  outline = outline_of(last, view)
+  pen.stroke_style = color
+  pen.line_width = 3.0 * projection.scale
+  pen.global_composite_operation = :destination_out
+  pen.global_alpha = 1
+  pen.stroke(outline)
+  pen.global_composite_operation = :source_over
+  pen.global_alpha = full_opacity * strength
+  pen.stroke(outline)
+  pen.global_alpha = 1
+}
+
+// Brings the picture up to date, by only adding to it if that will do.
+fn Guide.keep(edit self, strokes: [Stroke], view: View) {
+  if @view != view or not strokes.starts_with(@strokes) {
+    // Setting a canvas's size wipes it.
+    @picture.width = view.width
+    @picture.height = view.height
+    (@view, @strokes) = (view, [])
+  }
+
+  pen = @picture.get_context("2d") else return
+  pen.stroke_style = color
+  pen.line_width = 3.0 * view.projection.scale
+  pen.line_cap = :round
+  pen.line_join = :round
+  for stroke in strokes[@strokes.size..] {
+    pen.stroke(outline_of(stroke, view))
+    @strokes.push(stroke)
+  }
+}
+
+// A stroke as a line through the canvas's pixels.
+fn outline_of(stroke: Stroke, view: View) -> Path2D {
+  Projection { scale, origin } = view.projection
+  pixels = view.placement.flown([stroke])[0].places().map(place => origin + place * scale)
+  outline = Path2D()
+
+  // Starting a hair to one side gives a dot some length to paint.
+  outline.move_to(pixels[0].x - 0.1 * scale, pixels[0].y)
+  for pixel in pixels { outline.line_to(pixel.x, pixel.y) }
+  outline
+}
