@@ -3,10 +3,14 @@ import ./migration { Drawing, Migration }
 import ./places { Place }
 import ./studio
 
-const seconds_at_each_stop = 9
+const usual_stay = 9
+
+// With reduced motion the flock is slower to form a drawing, so it stays for more seconds.
+const slow_stay = 15
 
 pub var playing: Migration? = none
 pub var is_paused = false
+var seconds_at_this_stop = usual_stay
 
 // Whether it came from someone else, in a link.
 pub var is_received = false
@@ -24,6 +28,8 @@ pub live strokes: Drawing = if @playing is some(playing) {
 } else {
   studio.strokes
 }
+
+pub fn is_motion_reduced() -> Bool { Window.matches_media("(prefers-reduced-motion: reduce)") }
 
 // Starts from the first stop, and passes over any that are empty.
 pub fn play(migration: Migration, received: Bool = false) {
@@ -44,12 +50,19 @@ pub fn go_to(chosen: Place) {
   if edit @playing is some(playing) { playing.go_to(chosen) }
 }
 
-task migrate {
-  run while @is_on and not @is_paused
+// The setting as a stop starts decides its length, even if it changes during a pause there.
+task time_the_stop {
   restart on @playing
 
+  @seconds_at_this_stop = if is_motion_reduced() { slow_stay } else { usual_stay }
+}
+
+task migrate {
+  run while @is_on and not @is_paused
+  restart on @playing, @seconds_at_this_stop
+
   // A hidden tab gets no frames, so a greeting waits until someone is looking at it.
-  for _ in 0..seconds_at_each_stop {
+  for _ in 0..@seconds_at_this_stop {
     _ = await Window.next_frame()
     await sleep(1s)
   }

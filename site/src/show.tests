@@ -1,5 +1,5 @@
 import test_tabs { BrowserTab, css, wait }
-import ./visitor { draw, open_page, tally }
+import ./visitor { draw, open_page, open_window, tally }
 
 with test_tabs
 
@@ -46,6 +46,49 @@ test "a paused migration stays at the stop that's chosen" {
   tab.click("Fly on")
   linger(tab, 15s)
   expect tally(tab) == at_greenland
+}
+
+fn current_stop(tab: BrowserTab) -> Text? {
+  tab.attribute(css(".stop[aria-current]"), "aria-label")
+}
+
+// Expects the flock to stay at one stop for the first of these times, and to be at the next by the
+// second.
+fn expect_move(tab: BrowserTab, from: Str, stays: Duration, to: Str, gone_by: Duration) {
+  wait(stays)
+  expect current_stop(tab) == from
+  wait(gone_by - stays)
+  expect current_stop(tab) == to
+}
+
+test "a stop is played for fifteen seconds with reduced motion, and otherwise for nine" {
+  set_time_limit(120s)
+  (is_reduced, stays, gone_by) = each((true, 14s, 17s), (false, 8s, 10s))
+  tab = open_window(390, 800)
+  tab.set_reduced_motion(is_reduced)
+  tab.click("Watch an example")
+  expect_move(tab, "Greenland", stays, "Azores", gone_by)
+}
+
+test "the setting at the start of a stop decides its length" {
+  set_time_limit(120s)
+  tab = playing_three_stops()
+  tab.set_reduced_motion(true)
+  expect_move(tab, "Greenland", 8s, "Farne Islands", 10s)
+  tab.set_reduced_motion(false)
+  expect_move(tab, "Farne Islands", 13s, "Greenland", 17s)
+}
+
+test "a stop that's chosen goes by the setting then, and has that whole time after a pause" {
+  set_time_limit(120s)
+  tab = playing_three_stops()
+  tab.set_reduced_motion(true)
+  tab.click("Farne Islands")
+  wait(4s)
+  tab.click("Stay at this stop")
+  tab.set_reduced_motion(false)
+  tab.click("Fly on")
+  expect_move(tab, "Farne Islands", 14s, "Greenland", 17s)
 }
 
 test "a migration waits while its tab is hidden" {

@@ -87,5 +87,5 @@ fn animate() {
 
 // Birds can't stop, so for someone who has asked for less motion, they fly slowly.
 fn pace() -> F64 {
-  if Window.matches_media("(prefers-reduced-motion: reduce)") { 0.4 } else { 1.0 }
+  if show.is_motion_reduced() { 0.4 } else { 1.0 }
 }
