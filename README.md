@@ -36,7 +36,7 @@ and doesn't rule out a panic, except in reading a link and in moving the flock o
 | The flock is back in eight seconds. | | Eight seconds after any drawing has gone, however far off or vast it was, at least half of the flock is in view. With reduced motion it may take longer. |
 | Typed words never land on a drawing. | Words that are taken have a level or upright band of at least 10 units between them and the whole drawing. That holds because each layout is checked on every call, and refused if it's too near. | That the layout leaves that room, so that the check doesn't refuse good words. |
 | What can be typed on a laptop's empty sky can be typed on any empty sky. | Words that can be set on the paper of a 1280 by 800 window are taken by an empty sky of any shape. They're set to fit the view if they can be, and otherwise just as on that laptop. | Setting the letters, and that the camera then shows them all. |
-| A refusal only suggests a new stop if that would help. | Typed words never get that advice on an empty sky, or with all eight stops in use. Otherwise, those that don't fit beside a drawing get it just when they can be set on an empty sky, this window's or a laptop's. A stop can then be added, and it's empty and takes them. Words that are taken never overfill a stop. | The messages, the advice for a sky of 150 strokes, and that a refusal changes nothing. |
+| A refusal only suggests another sky if that would help. | Typed words never get such advice on an empty sky. Those that don't fit beside a drawing get it just when they can be set on an empty sky, this window's or a laptop's, and any empty stop then takes them. The advice, for words or for the pen, is to add a stop just when one can be added. Otherwise it's to use an empty stop if there is one, and only if there isn't, to clear or erase. Words that are taken never overfill a stop. | The messages, that the pen is given that advice at 150 strokes, and that a refusal changes nothing. |
 | A link holds the whole greeting. | Any migration's link reads back as just the same stops, starting at the first. Leaving out the empty stops keeps all the others, in order. No link makes the reader panic. | That the page puts the link in the address and plays it, and that a damaged one is refused. |
 | The eraser takes whole strokes, and only those that it touches. | The strokes that are left are just those that weren't picked, in their order. | Which strokes a sweep touches. |
 
@@ -88,8 +88,8 @@ after erasing or undoing, and on each frame in which the view moves while the gu
 - Undo and Redo go to the stop that they change.
 - A stop is played for nine seconds, or for fifteen if reduced motion is on as it starts. After a
   pause, it has that whole time again. Empty stops aren't played or sent.
-- When a sky has no room for words or for the pen, the refusal suggests adding a stop. With all eight
-  in use it suggests an empty one, and only if there's none, clearing or erasing.
+- A refusal's "Try fewer words" is only something to try. A drawing that fills the view, or has 150
+  strokes, leaves no room for any, and then it's the rest of the advice that works.
 - Your migration is saved in the browser. A greeting that you open never replaces it. A change from
   another tab clears Undo, and a gesture that's under way goes on over what that tab left.
 - A drawing from a window of another shape is fitted to yours. The view then stays put while it

@@ -19,8 +19,14 @@ const largest_letter = 230.0
 const margin = 36.0
 
 // Words are `too_long` if there would be no room for them on an empty sky either. If there would,
-// but every stop is in use, that's `no_room_or_stop`.
-pub type Refusal = no_words | unknown(Char) | no_room | no_room_or_stop | too_long
+// but no stop can be added, that's `no_room_but_empty_stop` or, with none empty, `no_room_or_stop`.
+pub type Refusal =
+  | no_words
+  | unknown(Char)
+  | no_room
+  | no_room_but_empty_stop
+  | no_room_or_stop
+  | too_long
 
 // The strokes for some words, on a sheet that may have a drawing on it already.
 pub fn lettering(text: Str, sheet: Bounds, drawing: [Stroke]) -> List<Stroke> fails Refusal {

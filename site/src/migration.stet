@@ -116,6 +116,20 @@ pub fn Migration.can_add_stop(self) -> Bool {
   @next_place() is not none
 }
 
+// How to get room for more, when this stop has none.
+pub type Remedy = add_a_stop | use_an_empty_stop | give_up_strokes
+
+pub fn Migration.remedy(self) -> Remedy {
+  claim (result is :add_a_stop) == (@stops.size < Place.all.size)
+
+  // Nobody is sent to an empty stop that isn't there, or told to destroy a drawing needlessly.
+  claim if result is :use_an_empty_stop { any stop in @stops { stop.strokes.size == 0 } }
+  claim if result is :give_up_strokes { every stop in @stops { stop.strokes.size > 0 } }
+
+  if @can_add_stop() { return :add_a_stop }
+  if @stops.any(stop => stop.strokes.is_empty()) { :use_an_empty_stop } else { :give_up_strokes }
+}
+
 // Adds an empty stop at the end, and goes there. It does nothing if every place is visited.
 pub fn Migration.add_stop(edit self) {
   claim (old @stops).is_prefix_of(@stops)

@@ -41,7 +41,12 @@ task hand_back_the_pen {
 pub fn press(pointer: Int, place: Vector, sheet: Bounds) {
   if @is_pressing { return }
   if @tool is :pen and @migration.room() == 0 {
-    remedy = if @migration.can_add_stop() { "Add a stop" } else { "Erase some" }
+    remedy = match @migration.remedy() {
+      :add_a_stop => "Add a stop"
+      :use_an_empty_stop => "Use an empty stop"
+      :give_up_strokes => "Erase some"
+    }
+
     toasts.show("This sky is full, at {max_strokes} strokes. {remedy} to go on.")
     return
   }

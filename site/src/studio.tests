@@ -1,5 +1,5 @@
 import json
-import test_tabs { css, wait }
+import test_tabs { BrowserTab, css, wait }
 import ./shapes { line, through }
 import ./visitor { drag_through, draw, open_page, painted_along, paper, tally }
 
@@ -98,16 +98,42 @@ test "a full sky says so, and takes no more strokes" {
   expect tally(tab) == "600 terns on 150 strokes, 0 flying free"
 }
 
-test "a full sky doesn't suggest a ninth stop" {
-  set_time_limit(120s)
+// Eight stops, of which the last is full. The others have a dot each, except one that may be empty.
+fn open_crowded(empty: Place?) -> BrowserTab {
   var crowded = Migration()
-  for _ in 0..7 { crowded.add_stop() }
+  for _ in 0..7 {
+    if crowded.stop().place != empty { crowded.draw([through([(0, 0)])]) }
+    crowded.add_stop()
+  }
+
   crowded.draw(List.filled_by(150, i => through([(i * 8 - 600, 0)])))
   tab = open_page()
   tab.store(:local, "migration", json.encode(crowded))
   tab.reload()
+  tab
+}
+
+test "a full sky suggests an empty stop in place of a ninth, and that works" {
+  set_time_limit(120s)
+  tab = open_crowded(:iceland)
+  draw(tab, [(200, 100), (600, 100)])
+  expect tab.is_visible("This sky is full, at 150 strokes. Use an empty stop to go on.")
+  tab.click("Iceland")
+  draw(tab, [(200, 100), (600, 100)])
+  expect tally(tab) == "27 terns on 1 stroke, 573 flying free"
+}
+
+test "a full sky suggests erasing if no stop is empty either, and that works" {
+  set_time_limit(120s)
+  tab = open_crowded(none)
   draw(tab, [(200, 100), (600, 100)])
   expect tab.is_visible("This sky is full, at 150 strokes. Erase some to go on.")
+  tab.click("Eraser")
+  draw(tab, [(26, 300)])
+  expect tally(tab) == "600 terns on 149 strokes, 0 flying free"
+  tab.click("Pen")
+  draw(tab, [(200, 100), (600, 100)])
+  expect tally(tab) == "600 terns on 150 strokes, 0 flying free"
 }
 
 test "the pen and the eraser work where they touch on a drawing that's far off and vast" {

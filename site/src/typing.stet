@@ -15,6 +15,7 @@ const laptop = Lens(Vector { x: 1280.0, y: 600.0 })
 pub fn typed(text: Str, lens: Lens, migration: Migration) -> List<Stroke> fails Refusal {
   spec drawn = migration.stop().strokes
   spec has_spare_stop = migration.stops.size < Place.all.size
+  spec has_empty_stop = any stop in migration.stops { stop.strokes.is_empty() }
 
   // Words that fit what's in view are set there.
   claim if lettering(text, lens.sheet(), drawn) returns in_view { succeeds and result == in_view }
@@ -30,13 +31,20 @@ pub fn typed(text: Str, lens: Lens, migration: Migration) -> List<Stroke> fails 
   // The stop can hold what's returned, so there's no other refusal to explain.
   claim if succeeds { drawn.size + result.size <= max_strokes }
 
-  // A new stop is suggested just when this one has a drawing, an empty one would do, and there's
-  // one to spare.
+  // Another sky is suggested just when this one has a drawing and an empty one would do. That's a
+  // new stop if there's one to spare, or else one that's empty, and only then this one, cleared.
   spec needs_own_sky = not drawn.is_empty() and suits_empty_sky(text, lens.paper)
   claim if fails :no_room { needs_own_sky and has_spare_stop }
-  claim if fails :no_room_or_stop { needs_own_sky and not has_spare_stop }
+  claim if fails :no_room_but_empty_stop { needs_own_sky and not has_spare_stop and has_empty_stop }
+  claim if fails :no_room_or_stop { needs_own_sky and not has_spare_stop and not has_empty_stop }
   claim if lettering(text, lens.sheet(), drawn) fails :no_room and needs_own_sky {
-    if has_spare_stop { fails :no_room } else { fails :no_room_or_stop }
+    if has_spare_stop {
+      fails :no_room
+    } else if has_empty_stop {
+      fails :no_room_but_empty_stop
+    } else {
+      fails :no_room_or_stop
+    }
   }
 
   // Whoever takes that advice isn't refused again, wherever the camera is by then.
@@ -46,8 +54,11 @@ pub fn typed(text: Str, lens: Lens, migration: Migration) -> List<Stroke> fails 
   lettering(text, lens.sheet(), drawing) catch :no_room {
     alone = on_empty_sky(text, lens.paper) else fail Refusal.too_long
     if drawing.is_empty() { return alone }
-    if migration.can_add_stop() { fail Refusal.no_room }
-    fail Refusal.no_room_or_stop
+    match migration.remedy() {
+      :add_a_stop => fail Refusal.no_room
+      :use_an_empty_stop => fail Refusal.no_room_but_empty_stop
+      :give_up_strokes => fail Refusal.no_room_or_stop
+    }
   }
 }
 

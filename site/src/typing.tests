@@ -90,8 +90,27 @@ test "a stop that's nearly full takes words up to its last stroke, and then sugg
 test "a new stop is suggested until the eighth is in use" {
   scrawl = [line(-620, -280, 620, 280)]
   expect typed("Hi", laptop, drawn_with(scrawl, stops: 7)) fails :no_room
-  expect typed("Hi", laptop, drawn_with(scrawl, stops: 8)) fails :no_room_or_stop
+  expect typed("Hi", laptop, drawn_with(scrawl, stops: 8)) fails :no_room_but_empty_stop
   expect typed("W".repeat(40), laptop, drawn_with(scrawl, stops: 8)) fails :too_long
+}
+
+test "clearing is only suggested if none of the eight stops is empty, wherever that one is" {
+  (here, empty) = (each(Place.all), each(Place.all))
+  var migration = drawn_with([], stops: 8)
+  for place in Place.all {
+    migration.go_to(place)
+    if place == here or place != empty { migration.draw([line(-620, -280, 620, 280)]) }
+  }
+
+  migration.go_to(here)
+  expect typed("W".repeat(40), laptop, migration) fails :too_long
+  if here == empty {
+    expect typed("Hi", laptop, migration) fails :no_room_or_stop
+  } else {
+    expect typed("Hi", laptop, migration) fails :no_room_but_empty_stop
+    migration.go_to(empty)
+    expect typed("Hi", laptop, migration) succeeds
+  }
 }
 
 test "the advice goes by this window's empty sky, and not by how far its camera has drawn back" {

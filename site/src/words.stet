@@ -70,6 +70,7 @@ fn explain(refusal: Refusal) -> Text {
     :no_words => "Type a word or two first."
     :unknown(character) => "The terns can't spell “{character}”, but you can draw it for them."
     :no_room => "That won't fit in this sky. Try fewer words, or add a stop."
+    :no_room_but_empty_stop => "That won't fit in this sky. Try fewer words, or use an empty stop."
     :no_room_or_stop => "That won't fit in this sky. Try fewer words, or clear it first."
     :too_long => "That's too long for the sky. Try fewer or shorter words."
   }

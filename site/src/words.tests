@@ -75,12 +75,42 @@ test "words that only need a sky of their own are sent to a new stop" {
   expect tally(tab) == "600 terns flying free"
 }
 
-test "with all eight stops in use, a refusal suggests clearing the sky, and that works" {
-  set_time_limit(120s)
+// Has a second greeting refused at Greenland, after adding some stops, with or without a dot on
+// each.
+fn refused_with_more_stops(count: Int, are_dotted: Bool = false) -> BrowserTab {
   tab = open_page()
-  for _ in 0..7 { tab.click("Add a stop") }
   write(tab, "Happy birthday")
+  for _ in 0..count {
+    tab.click("Add a stop")
+    if are_dotted { draw(tab, [(200, 500)]) }
+  }
+
+  tab.click("Greenland")
   write(tab, "Love from Sam")
+  tab
+}
+
+test "while a stop can be added, a refusal suggests that, even if one is empty" {
+  tab = refused_with_more_stops(1)
+  expect tab.texts(role(:alert)) == ["That won't fit in this sky. Try fewer words, or add a stop."]
+}
+
+test "with all eight stops in use, a refusal suggests an empty one, and that works" {
+  set_time_limit(120s)
+  tab = refused_with_more_stops(7)
+  expect tab.texts(role(:alert))
+    == ["That won't fit in this sky. Try fewer words, or use an empty stop."]
+  expect tally(tab) == "422 terns on 23 strokes, 178 flying free"
+  tab.click("Cancel")
+  tab.click("Iceland")
+  wait(2s)
+  write(tab, "Love from Sam")
+  expect tally(tab) == "337 terns on 15 strokes, 263 flying free"
+}
+
+test "with a drawing at all eight stops, a refusal suggests clearing the sky, and that works" {
+  set_time_limit(120s)
+  tab = refused_with_more_stops(7, are_dotted: true)
   expect tab.texts(role(:alert))
     == ["That won't fit in this sky. Try fewer words, or clear it first."]
   tab.click("Cancel")
