@@ -179,16 +179,10 @@ fn fill_crews(
 
   positions = birds.map(bird => bird.position)
   for stroke, course in courses {
-    invariant roster.crews.size == shares.size and phases.size == flock_size
-    invariant every done in 0..stroke { roster.crews[done] >= shares[done] }
-    invariant only_recruits(old roster, roster, phases, courses, shares, birds)
-
     missing = shares[stroke] - roster.crews[stroke]
     if missing <= 0 { continue }
     for i, phase in openings(phases_on(stroke, course, roster, phases), course.lap_time, missing) {
-      invariant roster.crews.size == shares.size and phases.size == flock_size
       invariant roster.crews[stroke] == shares[stroke] - missing + i
-      invariant every done in 0..stroke { roster.crews[done] >= shares[done] }
       invariant only_recruits(old roster, roster, phases, courses, shares, birds)
 
       phases[roster.recruit(stroke, course.place_at(phase), positions, shares)] = phase

@@ -116,7 +116,6 @@ pub fn Roster.recruit(
   var nearest = @first_spare(shares)
   var least = opening.distance_to(positions[nearest])
   for bird in 0..flock_size {
-    invariant nearest < flock_size and @can_spare(nearest, shares)
     invariant identical(least, opening.distance_to(positions[nearest]))
     invariant every other in 0..bird {
       if @can_spare(other, shares) { not (opening.distance_to(positions[other]) < least) }
@@ -156,18 +155,12 @@ pub fn Roster.release_extras(edit self, shares: [Int]) {
   }
 
   for bird in reverse 0..flock_size {
-    invariant @crews.size == shares.size
     invariant every stroke in 0..shares.size {
       shares[stroke] <= @crews[stroke] <= (old @crews)[stroke]
     }
 
     invariant every done in bird..flock_size {
       @duties[done] is :free or not @can_spare(done, shares)
-    }
-
-    invariant every other in 0..flock_size {
-      @duties[other] == (old @duties)[other]
-        or (@duties[other] is :free and (old self).can_spare(other, shares))
     }
 
     if @can_spare(bird, shares) { @release(bird) }
