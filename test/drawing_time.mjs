@@ -164,7 +164,8 @@ async function measure(send, address, drawing) {
   };
 }
 
-const server = serve();
+// The server alone mustn't keep this waiting, if Chromium dies.
+const server = serve().unref();
 await once(server, "listening");
 const profile = mkdtempSync(join(tmpdir(), "terns-"));
 const { chromium, send } = launch(profile);
@@ -182,9 +183,9 @@ try {
 
 console.table(results);
 
-// Beyond what drawing adds to a nearly empty sky, a full one may cost half of what watching it does.
+// Beyond what drawing adds to a nearly empty sky, a full one may cost a fifth of what watching does.
 const usual = results["10 wavy lines"].addedByDrawing;
 const slow = Object.keys(results).filter(
-  (name) => results[name].addedByDrawing > usual + results[name].watching / 2,
+  (name) => results[name].addedByDrawing > usual + results[name].watching / 5,
 );
 assert.deepEqual(slow, [], "drawing stutters on these skies");
