@@ -29,8 +29,9 @@ and doesn't rule out a panic, except in reading a link and in moving the flock o
 | Each bird follows one stroke or flies free. | Each has exactly one duty, and never to a stroke that has gone. | That it really flies along that stroke, in the direction drawn, and loops back by the clearer side. That it's painted facing that way. |
 | Birds stay with a stroke that's still there. | When the flock is given a new drawing, a bird only leaves a stroke that's unchanged, or that's growing under the pen, if that has its whole share of the birds that were on it. Identical strokes count as one. | |
 | Every stroke has at least one bird. | For every drawing that the flock is given. A stop can't hold more than 150 strokes, so there are always enough. Each frame gives the flock the frame's drawing, unless it was given another in the last 0.08 seconds of flight. | That the page hands each frame the right drawing, that an ordinary one is flown just where it is, and that a far one keeps its shape when it's brought near. |
-| Birds are shared by length and curvature. | Each stroke has just its share. A stroke of more effort never has fewer birds, and moving a bird wouldn't ease the thinnest stroke without leaving another as thin. A stroke has a bird for each 180 ms of effort, rounded up, unless the whole flock is taken. | Measuring the effort, which is the time to fly the stroke, slowing for its bends, plus a little for being a stroke at all. |
-| Birds are recruited from nearby. | When a drawing changes, no bird that's left free is nearer to a recruit's place on its stroke's lap than the recruit is. Nor is any bird that's kept by the stroke that gave the recruit up. | That the openings are in the widest gaps, and where a place on a lap is. |
+| Birds are shared by length and curvature. | Each stroke has just its share, also while it's being drawn, and its effort depends on nothing but the stroke. A stroke of more effort never has fewer birds, and moving a bird wouldn't ease the thinnest stroke without leaving another as thin. A stroke has a bird for each 180 ms of effort, rounded up, unless the whole flock is taken. | Measuring the effort, which is the time to fly the stroke, slowing for its bends, plus a little for being a stroke at all. |
+| Birds are recruited from nearby. | When a drawing changes, no bird that's left free is nearer to a recruit's place on its stroke's lap than the recruit is. Nor is any bird that's kept by the stroke that gave the recruit up, though that leaves out strokes with an identical twin. | That the openings are in the widest gaps, and where a place on a lap is. |
+| Drawing is as smooth on a full sky. | A stroke that's being flown is never traced again, and during a gesture its course isn't planned again either. Afterward the whole drawing is planned, within 0.08 seconds of flight unless another gesture begins. | The time that drawing takes, that the ways back are then just what a fresh plan gives, and that the guide shows the right strokes. |
 | No bird jumps or stops in midair. | Every frame is flown as one to five equal ticks. In each, every bird moves at between 18 and 480 units a second, to within 1%, however it's steered. Changing the drawing moves no bird, and the page's loop makes only one scene. No drawing makes the flock or the camera panic. | That the ticks of a slow frame don't cancel out, and that painting doesn't panic. |
 | Nor does one on the screen. | The camera moves nothing that's on the paper faster than 1.7 widths or heights of the paper a second, and not at all while it's held. That leaves out a frame in which the window is resized, and scales below 0.001 or otherwise far beyond any screen's. | That no bird stands still on the screen, though a glide can make one look slower for a moment. That birds are painted where the camera says, that a gesture holds it, and that it gets where it's going. |
 | The flock is back in eight seconds. | | Eight seconds after any drawing has gone, however far off or vast it was, at least half of the flock is in view. With reduced motion it may take longer. |

@@ -123,8 +123,13 @@ pub fn Migration.remedy(self) -> Remedy {
   claim (result is :add_a_stop) == (@stops.size < Place.all.size)
 
   // Nobody is sent to an empty stop that isn't there, or told to destroy a drawing needlessly.
-  claim if result is :use_an_empty_stop { any stop in @stops { stop.strokes.size == 0 } }
-  claim if result is :give_up_strokes { every stop in @stops { stop.strokes.size > 0 } }
+  claim if result is :use_an_empty_stop {
+    any stop in @stops { stop.strokes.size == 0 }
+  }
+
+  claim if result is :give_up_strokes {
+    every stop in @stops { stop.strokes.size > 0 }
+  }
 
   if @can_add_stop() { return :add_a_stop }
   if @stops.any(stop => stop.strokes.is_empty()) { :use_an_empty_stop } else { :give_up_strokes }
