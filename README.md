@@ -5,6 +5,7 @@ sending someone a greeting.
 
 - **Draw** with a mouse, a pen or a finger, or **type** a few words. The keys are P for the pen, E
   for the eraser, T to type, and Ctrl+Z and Ctrl+Shift+Z to undo and redo.
+- **Arrange** (A) selects strokes, to move, resize, copy or delete them.
 - **Add a stop** for another drawing. There are eight places from Greenland to the Weddell Sea, each
   with its own sky. Drag stops to reorder them, and use the pin to move or remove one.
 - **Play** flies the stops in turn. **Send** gives a link that holds the whole greeting, so there's
@@ -18,10 +19,33 @@ It's written in Stet, whose pages are experimental. It has only been tried in Ch
     stet test --scripts # also times drawing on the built site
     stet release        # writes the site to site/dist
 
+## Arranging
+
+Distances are in sky units, which are about a pixel on a laptop.
+
+| To | Do this | Limits |
+|-|-|-|
+| Select | Tap a stroke, drag a box from clear sky, or use Select all (Ctrl+A). | A tap takes the nearest stroke within 16 units, and the later on a tie. A box takes those that are wholly inside it. |
+| Move | Drag inside the frame, or from a stroke outside it. The arrow keys go 10 units. | At the paper's edge, the selection slides along whole. |
+| Resize | Drag a handle, which leaves the opposite corner in place. Smaller (-) and Larger (+ or =) go by 4/5 and 5/4, about the middle. | It keeps its proportions and never flips. It grows until it meets the paper's edge, though Larger first shifts it inward, and shrinks until its longer side is 24 units. |
+| Copy | Duplicate puts a copy 20 units right and 20 down. Copy to a new stop leaves it where it was. Both select the copy. | A sky holds 150 strokes, and a migration eight stops. |
+| Delete | Use the button, Delete or Backspace. | |
+
+- Each drag, key or button that changes the drawing is one step to undo. Selecting isn't one.
+- Escape, Undo, Redo, typing words, playing, a change from another tab, and choosing another tool or
+  stop drop the selection. Sending, reordering the stops, changing this one's place, and words that
+  are refused or canceled don't.
+- Escape or another tab's change abandons a drag. Any other interruption keeps what it has done.
+- A press is a tap until it has gone 3 pixels, or 8 for a finger. A box selects when it's let go.
+- Rounding never builds up while a selection lasts, even through a copy. Once it's dropped, the
+  strokes are just their rounded points.
+- The paper is what's in view, and its edge is the nearest whole unit, as it is for the pen. A
+  selection that's partly out of view, as the view glides, can come in but goes no further out.
+
 ## The rules, and what's proved
 
-Distances are in sky units, which are about a pixel on a laptop. A proof is about calls that return,
-and doesn't rule out a panic, except in reading a link and in moving the flock on by a frame.
+A proof is about calls that return, and doesn't rule out a panic, except in reading a link and in
+moving the flock on by a frame.
 
 | Rule | Proved | Only tested |
 |-|-|-|
@@ -85,7 +109,8 @@ after erasing or undoing, and on each frame in which the view moves while the gu
   are left out.
 - A word is never split. Words that are too wide for a phone's empty sky are set as they would be on
   a laptop, and the view draws back to show them.
-- With the keys alone, you can type words, undo and clear, but not sketch or erase a single stroke.
+- With the keys alone, you can type words, arrange the whole drawing, undo and clear, but not sketch,
+  or erase or select a single stroke.
 - Undo and Redo go to the stop that they change.
 - A stop is played for nine seconds, or for fifteen if reduced motion is on as it starts. After a
   pause, it has that whole time again. Empty stops aren't played or sent.
