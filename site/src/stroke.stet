@@ -25,3 +25,16 @@ pub fn Point.nearest(place: Vector) -> Point {
 pub fn Point.place(self) -> Vector { Vector { x: F64(@x), y: F64(@y) } }
 
 pub fn Stroke.places(self) -> List<Vector> { @points.map(point => point.place()) }
+
+// The way from its first point to each of them, which is the same wherever the stroke is.
+pub fn Stroke.shape(self) -> List<Vector> {
+  first = @points[0]
+  @points.map(point => Vector { x: F64(point.x - first.x), y: F64(point.y - first.y) })
+}
+
+// Whether every point has gone just this far, and that's the only change.
+pub spec fn is_shifted(before: Stroke, after: Stroke, right: Int, down: Int) -> Bool {
+  after.points.size == before.points.size and every i in 0..before.points.size {
+    after.points[i].x == before.points[i].x + right and after.points[i].y == before.points[i].y + down
+  }
+}

@@ -2,7 +2,7 @@
 // effort, so it earns birds for both its length and its curvature, and they gather where it bends.
 import math { tau }
 import ./sharing { Effort }
-import ./stroke { Stroke }
+import ./stroke { Stroke, is_shifted }
 import ./vector { Vector }
 
 // The speed along a straight line, in sky units a second.
@@ -21,10 +21,20 @@ const dot_radius = 4.0
 // A place on a bird's way, and the seconds that it takes to get there from the start.
 pub data Waypoint { place: Vector, time: F64 }
 
+// A stroke is traced from its own first point, and then put in place. Otherwise the rounding of
+// floats would give it another effort when it's moved.
 pub fn trace_stroke(stroke: Stroke) -> List<Waypoint> {
   claim result.size >= 2
 
-  drawn = stroke.places()
+  start = stroke.points[0].place()
+  trace_shape(stroke.shape())
+    .map(waypoint => Waypoint { ..waypoint, place: start + waypoint.place })
+}
+
+fn trace_shape(drawn: [Vector]) -> List<Waypoint> {
+  proved require drawn.size >= 1
+  claim result.size >= 2
+
   length = length_of(drawn)
   if length < 2.0 * dot_radius { return timed(ring_around(drawn[0])) }
   steps = (length / sample_gap).ceil().to_int_clamped(2, max_samples)
@@ -40,6 +50,12 @@ pub fn trace_stroke(stroke: Stroke) -> List<Waypoint> {
 pub fn effort_of(waypoints: [Waypoint]) -> Effort {
   seconds = waypoints[waypoints.size - 1].time + detail_bonus
   (seconds * 1000.0).round().to_int_clamped(1, 1_000_000_000)
+}
+
+// Shares go by efforts alone, so a move changes none.
+pub proof fn a_move_keeps_the_effort(stroke: Stroke, moved: Stroke, right: Int, down: Int) {
+  require is_shifted(stroke, moved, right, down)
+  claim effort_of(trace_stroke(moved)) == effort_of(trace_stroke(stroke))
 }
 
 pub fn length_of(places: [Vector]) -> F64 {

@@ -73,3 +73,13 @@ test "the way keeps to the stroke, and goes to every part of it" (stroke: Stroke
     )
   }
 }
+
+test "a stroke's effort is the same wherever it is, even if it turns straight back" {
+  (x, y) = each((10, 0), (-613, 287), (24_000, -24_000))
+  for width in 1..60 {
+    for height in [0, 7, 40] {
+      expect effort(through([(x, y), (x + width, y + height), (x, y)]))
+        == effort(through([(0, 0), (width, height), (0, 0)]))
+    }
+  }
+}
