@@ -2,7 +2,7 @@
 import ./bird { Bird, Tick, is_flown }
 import ./chart { Chart }
 import ./course { Course }
-import ./heirs { heir_of, lives_on }
+import ./heirs { as_moved, heir_of, lives_on }
 import ./roster { Duty, Roster, followers }
 import ./sharing { flock_size, max_strokes, share_out }
 import ./skein { Airspace, place_in_skein, trait_of }
@@ -43,15 +43,16 @@ pub fn Flock.new(airspace: Airspace) -> Flock {
 pub fn Flock.is_following(self, strokes: [Stroke]) -> Bool { @chart.shows(strokes) }
 
 // Shares the flock out over a new drawing. That changes where birds are going, and never where they
-// are. A draft is for a drawing that's still under the pen or the eraser.
-pub fn Flock.follow(edit self, strokes: [Stroke], is_draft: Bool = false) {
+// are. A draft is for a drawing that's still under a gesture. `moves` has the new number of each
+// old stroke that's known to be there still, though it may have been moved or resized.
+pub fn Flock.follow(edit self, strokes: [Stroke], is_draft: Bool = false, moves: [Size?] = []) {
   proved require strokes.size <= max_strokes
   claim @is_following(strokes) and @chart.is_draft == is_draft
   claim identical(@birds, old @birds)
 
   // A bird stays with a stroke that's still there, unless that has its whole share of the birds
   // that were on it.
-  spec before = (old @chart).courses.map(course => course.stroke)
+  spec before = as_moved((old @chart).courses.map(course => course.stroke), moves, strokes)
   claim every bird in 0..flock_size {
     every now in 0..strokes.size {
       if was_on((old @roster).duties[bird], before, strokes, now) {
@@ -61,6 +62,16 @@ pub fn Flock.follow(edit self, strokes: [Stroke], is_draft: Bool = false) {
               or has_no_recruits(heir, @roster.duties, (old @roster).duties, before, strokes))
         }
       }
+    }
+  }
+
+  // When strokes are only moved or resized, a bird leaves one only if its share has shrunk, and
+  // joins one only if its share has grown. That holds for identical strokes too.
+  spec is_rearranged = before.size == strokes.size
+    and every stroke in 0..strokes.size { moves.get(stroke) is some(some(now)) and now == stroke }
+  claim every bird in 0..flock_size {
+    if is_rearranged and @roster.duties[bird] != (old @roster).duties[bird] {
+      is_called_for(bird, old @roster, @roster)
     }
   }
 
@@ -87,7 +98,7 @@ pub fn Flock.follow(edit self, strokes: [Stroke], is_draft: Bool = false) {
     }
   }
 
-  flown = @chart.courses.map(course => course.stroke)
+  flown = as_moved(@chart.courses.map(course => course.stroke), moves, strokes)
   heirs = List.filled_by(flown.size, was => heir_of(flown, was, strokes))
   if is_draft { @chart.draft(strokes) } else { @chart.plan(strokes) }
   courses = @chart.courses
@@ -132,6 +143,14 @@ pub fn Flock.follow(edit self, strokes: [Stroke], is_draft: Bool = false) {
 // Whether a duty in one drawing was to the stroke that has the number `now` in the next.
 spec fn was_on(duty: Duty, before: [Stroke], after: [Stroke], now: Int) -> Bool {
   duty is :follows(was) and lives_on(before, was, after, now)
+}
+
+// Whether a bird's old stroke, if it had one, now has fewer birds, and its new one has more.
+spec fn is_called_for(bird: Int, before: Roster, after: Roster) -> Bool {
+  require 0 <= bird < flock_size, before.crews.size == after.crews.size
+
+  (if before.duties[bird] is :follows(was) { after.crews[was] < before.crews[was] })
+    and (if after.duties[bird] is :follows(now) { after.crews[now] > before.crews[now] })
 }
 
 // Whether every bird on a stroke was on it in the drawing before, too.

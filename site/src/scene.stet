@@ -15,13 +15,15 @@ import ./vector { Vector }
 // Sharing out the flock takes a while, so a stroke that's growing isn't followed on every frame.
 const replanning_interval = 0.08
 
-// `guide` is how strongly the strokes themselves show, from 0 to 1.
+// `guide` is how strongly the strokes themselves show, from 0 to 1. `tags` are those of the drawing
+// that the flock was last given.
 pub type Scene {
   pub readonly camera: Camera,
   pub readonly flock: Flock,
   pub readonly plumage: Plumage,
   pub readonly guide: F64 = 0.0,
   since_planning: F64 = replanning_interval,
+  tags: List<Int> = [],
 }
   claim @since_planning >= 0.0
 
@@ -33,7 +35,7 @@ pub fn Scene.new(paper: Vector, drawing: Drawing = []) -> Scene {
 }
 
 // Goes on by a frame. `pace` slows the flock. `is_held` says that a gesture is under way, which
-// keeps the camera still and the chart a draft.
+// keeps the camera still and the chart a draft. A stroke that keeps its tag keeps its birds.
 pub fn Scene.advance(
   edit self,
   seconds: F64,
@@ -42,6 +44,7 @@ pub fn Scene.advance(
   pace: F64 = 1.0,
   is_held: Bool = false,
   shows_guide: Bool = false,
+  tags: [Int] = [],
 ) {
   // A shorter frame couldn't hold a tick, and in a longer one birds would seem to jump.
   proved require seconds <= 0.1 and 0.001 <= seconds * pace <= 0.1
@@ -72,14 +75,22 @@ pub fn Scene.advance(
   // A draft doesn't outlast its gesture by more than that wait.
   claim is_held or not @flock.chart.is_draft or old @since_planning + seconds * pace < 0.08
 
+  placement = copy @camera.placement
   if is_held { @camera.hold(paper) } else { @camera.follow(paper, drawing, seconds) }
+
+  // A drawing that's now flown elsewhere may be far from its birds, so it's shared out afresh.
+  if @camera.placement != placement { @tags = [] }
   flown = @camera.placement.flown(drawing)
   flight = seconds * pace
   @since_planning += flight
   has_lifted = @flock.chart.is_draft and not is_held
-  if @since_planning >= replanning_interval and (has_lifted or not @flock.is_following(flown)) {
-    @flock.follow(flown, is_draft: is_held)
-    @since_planning = 0.0
+  if @since_planning >= replanning_interval {
+    if has_lifted or not @flock.is_following(flown) {
+      @flock.follow(flown, is_draft: is_held, moves: @tags.map(tag => tags.find(tag)))
+      @since_planning = 0.0
+    }
+
+    @tags = tags
   }
 
   fly_for(edit @flock, flight, airspace(@camera.flock_lens, is_drawn_on: not drawing.is_empty()))

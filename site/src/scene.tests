@@ -54,6 +54,71 @@ test "a stroke's way back makes room for a new stroke once the pen has lifted" {
   expect scene.flock.chart == fresh.flock.chart and scene.flock.roster.duties == duties
 }
 
+fn crew_of(scene: Scene, stroke: Size) -> List<Int> {
+  List
+    .filled_by(flock_size, bird => bird)
+    .filter(bird => scene.flock.roster.duties[bird] == :follows(stroke))
+}
+
+test "a stroke that's moved keeps its birds, which fly after it, and recruits as it's enlarged" {
+  second = line(-100, 100, 100, 100)
+  var scene = Scene(laptop)
+  for _ in 0..30 {
+    scene.advance(0.1, [line(-200, 0, 200, 0), second], laptop, tags: [0, 1])
+  }
+
+  crews = (crew_of(scene, 0), crew_of(scene, 1))
+  expect crews.0.size == 27 and crews.1.size == 15
+
+  is_held = each(true, false)
+  for _ in 0..50 {
+    scene.advance(0.1, [line(240, -50, 640, -50), second], laptop, is_held: is_held, tags: [0, 1])
+  }
+
+  expect (crew_of(scene, 0), crew_of(scene, 1)) == crews
+  expect crews.0.all(bird => scene.flock.activity_of(bird) is not :arriving)
+  scene.advance(0.1, [line(140, -50, 640, -50), second], laptop, tags: [0, 1])
+  expect crew_of(scene, 0).size == 34 and crews.0.all(bird => crew_of(scene, 0).has(bird))
+  expect crew_of(scene, 1) == crews.1
+}
+
+test "a stroke that's shrunk only lets birds go" {
+  var scene = Scene(laptop)
+  scene.advance(0.1, [line(-160, -120, 160, 120)], laptop, tags: [0])
+  for (x, y, birds) in [(160, 120, 27), (0, 0, 15), (-136, -102, 5)] {
+    crew = crew_of(scene, 0)
+    scene.advance(0.1, [line(-160, -120, x, y)], laptop, tags: [0])
+    expect crew_of(scene, 0).size == birds and crew_of(scene, 0).all(bird => crew.has(bird))
+  }
+}
+
+test "a stroke that's moved over its twin comes away with its own birds" {
+  var scene = Scene(laptop)
+  scene.advance(0.1, [line(0, 0, 200, 0), line(0, 10, 200, 10)], laptop, tags: [0, 1])
+  duties = copy scene.flock.roster.duties
+  for y in [10, 200] {
+    scene.advance(0.1, [line(0, y, 200, y), line(0, 10, 200, 10)], laptop, tags: [0, 1])
+    expect scene.flock.roster.duties == duties
+  }
+}
+
+test "a moved stroke keeps its birds though an earlier one goes in the same frame" {
+  var scene = Scene(laptop)
+  scene.advance(0.1, [circle(50.0), line(-500, 0, -300, 0)], laptop, tags: [0, 1])
+  crew = crew_of(scene, 1)
+  scene.advance(0.1, [line(300, 0, 500, 0)], laptop, tags: [1])
+  expect crew_of(scene, 0) == crew
+}
+
+test "a drawing that comes back from being played keeps its birds when it's moved" {
+  var scene = Scene(laptop)
+  scene.advance(0.1, [line(-500, 0, -300, 0)], laptop)
+  scene.advance(0.1, [line(-500, 0, -300, 0)], laptop, tags: [0])
+  crew = crew_of(scene, 0)
+  scene.advance(0.1, [line(300, 0, 500, 0)], laptop, tags: [0])
+  expect crew_of(scene, 0) == crew
+}
+
 fn run_for(edit scene: Scene, seconds: Int, drawing: Drawing) {
   for _ in 0..seconds * 10 { scene.advance(0.1, drawing, scene.camera.flock_lens.paper) }
 }

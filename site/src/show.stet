@@ -29,6 +29,8 @@ pub live strokes: Drawing = if @playing is some(playing) {
   studio.strokes
 }
 
+pub live stroke_tags: List<Int> = if @is_on { [] } else { studio.stroke_tags }
+
 pub fn is_motion_reduced() -> Bool { Window.matches_media("(prefers-reduced-motion: reduce)") }
 
 // Starts from the first stop, and passes over any that are empty.

@@ -75,6 +75,7 @@ fn animate() {
       pace: pace(),
       is_held: studio.is_pressing,
       shows_guide: @shows_guide,
+      tags: show.stroke_tags,
     )
     stage.paint_scenery(show.place, paper, seconds)
     stage.paint_birds(scene, show.strokes, paper)

@@ -35,6 +35,7 @@ pub fn Stroke.shape(self) -> List<Vector> {
 // Whether every point has gone just this far, and that's the only change.
 pub spec fn is_shifted(before: Stroke, after: Stroke, right: Int, down: Int) -> Bool {
   after.points.size == before.points.size and every i in 0..before.points.size {
-    after.points[i].x == before.points[i].x + right and after.points[i].y == before.points[i].y + down
+    after.points[i].x == before.points[i].x + right
+      and after.points[i].y == before.points[i].y + down
   }
 }

@@ -9,6 +9,7 @@ import ./migration { Drawing, Migration }
 import ./places { Place }
 import ./sharing { max_strokes }
 import ./stroke { Stroke }
+import ./tags { Tags }
 import ./vector { Vector }
 
 live saved = storage.slot("migration", Migration(), on.outside_change: adopt_saved())
@@ -17,6 +18,7 @@ pub var migration = @saved.value
 pub var tool = Tool.pen
 var history = undo.History<Migration>.new(max_steps: 100)
 var gesture: Gesture? = none
+var stop_tags = Tags(@migration.stop())
 
 pub live is_pressing = @gesture is not none
 pub live can_undo = @history.can_undo()
@@ -28,6 +30,9 @@ pub live strokes: Drawing = if @gesture is some(gesture) {
 } else {
   @migration.stop().strokes
 }
+
+// The tags of those strokes. Under a gesture they wouldn't line up, and no stroke is being moved.
+pub live stroke_tags: List<Int> = if @gesture is none { @stop_tags.numbers } else { [] }
 
 pub fn choose(chosen: Tool) { @tool = chosen }
 
@@ -94,15 +99,21 @@ fn change(make_change: pure fn(edit Migration)) {
 
 fn commit(take next: Migration) {
   if next == @migration { return }
-  @history.record(replace(edit @migration, next))
+  @history.record(turn_to(next))
   @saved.set(@migration)
+}
+
+// Every change to the migration comes through here. Returns the one that it was.
+fn turn_to(take next: Migration) -> ignorable Migration {
+  @stop_tags.carry_over(@migration.stop(), next.stop())
+  replace(edit @migration, next)
 }
 
 // Another tab has changed the migration. Undo is forgotten, since it would erase that tab's work.
 fn adopt_saved() {
-  here = @migration.stop().place
-  @migration = @saved.value
-  @migration.go_to(here)
+  var next = copy @saved.value
+  next.go_to(@migration.stop().place)
+  turn_to(next)
   @history.clear()
 }
 
@@ -125,24 +136,27 @@ pub fn reorder(moved: sortable.Move<Place>) {
 // Looking at another stop isn't a step to undo.
 pub fn go_to(place: Place) {
   finish_gesture()
-  @migration.go_to(place)
+  var next = copy @migration
+  next.go_to(place)
+  turn_to(next)
 }
 
 pub fn step_back() {
   finish_gesture()
-  before = copy @migration
-  if @history.undo(edit @migration) { show_and_save(before) }
+  var next = copy @migration
+  if @history.undo(edit next) { show_and_save(next) }
 }
 
 pub fn step_forward() {
   finish_gesture()
-  before = copy @migration
-  if @history.redo(edit @migration) { show_and_save(before) }
+  var next = copy @migration
+  if @history.redo(edit next) { show_and_save(next) }
 }
 
 // A version in the history is at whichever stop was being looked at, which may not be the one that
 // the step changes.
-fn show_and_save(before: Migration) {
-  @migration.go_to_change(before)
+fn show_and_save(take next: Migration) {
+  next.go_to_change(@migration)
+  turn_to(next)
   @saved.set(@migration)
 }
