@@ -1,6 +1,6 @@
 // What a pen leaves between touching the sky and lifting off.
 import json { Json }
-import ./vector { Vector }
+import ./vector { Vector, distance_to_segment }
 
 // How far a point can be, on any side of the middle. That's more than a window shows on any screen,
 // even a tall and narrow one whose view has drawn back to fit a long word.
@@ -25,6 +25,15 @@ pub fn Point.nearest(place: Vector) -> Point {
 pub fn Point.place(self) -> Vector { Vector { x: F64(@x), y: F64(@y) } }
 
 pub fn Stroke.places(self) -> List<Vector> { @points.map(point => point.place()) }
+
+pub fn Stroke.distance_to(self, place: Vector) -> F64 {
+  var least = F64.infinity()
+  for i, point in @points {
+    least = min(least, distance_to_segment(place, @points[max(i - 1, 0)].place(), point.place()))
+  }
+
+  least
+}
 
 // The way from its first point to each of them, which is the same wherever the stroke is.
 pub fn Stroke.shape(self) -> List<Vector> {
