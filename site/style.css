@@ -64,7 +64,7 @@ main > footer {
   display: grid;
   grid-template:
     "route route route" 1fr
-    "tally tools ." auto / 1fr auto 1fr;
+    "tally tools selection" auto / 1fr auto 1fr;
   align-items: center;
   gap: 0.25rem 1rem;
   padding: 1rem 1.25rem 0.75rem;
@@ -79,6 +79,15 @@ main > footer {
   padding: 4px;
   border-radius: 999px;
   background: rgb(255 255 255 / 0.09);
+}
+
+.selection-tools {
+  grid-area: selection;
+  display: flex;
+  align-items: center;
+
+  button { flex: none }
+  p { margin: 0 0 0 0.5rem; font-size: 0.8rem; line-height: 1.15; font-variant-numeric: tabular-nums }
 }
 
 :is(main > header, main > footer) button { border-radius: 999px }

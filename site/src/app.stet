@@ -1,6 +1,7 @@
 import icons { Icon }
 import widgets/toasts
 import widgets/tooltips
+import ./arranging { SelectionTools }
 import ./invitation { Invitation }
 import ./picture { PictureButton }
 import ./player { Player }
@@ -33,6 +34,7 @@ view Page() {
       } else {
         <Route/>
         <Tools/>
+        if studio.tool is :arrange { <SelectionTools/> }
         <WordsDialog/>
       }
       <Tally/>

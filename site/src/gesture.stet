@@ -7,7 +7,7 @@ import ./sharing { max_strokes }
 import ./stroke { Stroke }
 import ./vector { Vector }
 
-pub type Tool = pen | eraser
+pub type Tool = pen | eraser | arrange
 
 // In sky units.
 const eraser_radius = 16.0
@@ -24,6 +24,8 @@ pub type Gesture {
 }
 
 pub fn Gesture.new(pointer: Int, tool: Tool, place: Vector) -> Gesture {
+  require tool is not :arrange
+
   Gesture { pointer, work: if tool is :pen { :drawing(Pen(place)) } else { :erasing(place) } }
 }
 

@@ -73,6 +73,14 @@ pub fn Migration.rub_out(edit self, is_picked: pure fn(Stroke) -> Bool) {
   @stops[@at].strokes = @stops[@at].strokes.filter(stroke => not is_picked(stroke))
 }
 
+// Gives this stop another drawing in place of its own.
+pub fn Migration.redraw(edit self, take drawing: Drawing) {
+  claim @stops[@at].strokes == drawing
+  claim changes_only_this_stop(old self, self) and @stops[@at].place == old @stops[@at].place
+
+  @stops[@at].strokes = drawing
+}
+
 spec fn changes_only_this_stop(before: Migration, after: Migration) -> Bool {
   after.at == before.at
     and after.stops.size == before.stops.size

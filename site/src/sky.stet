@@ -18,7 +18,7 @@ pub var lens = Lens(Vector { x: 1280.0, y: 600.0 })
 var free_birds = flock_size
 var strokes_flown = 0
 
-live shows_guide = not show.is_on and (studio.is_pressing or studio.tool is :eraser)
+live shows_guide = not show.is_on and (studio.is_pressing or studio.tool is not :pen)
 
 live tally = if @strokes_flown == 0 {
   "{@free_birds} terns flying free"

@@ -1,12 +1,16 @@
-// The migration that this person is drawing, and the gesture that they're in the middle of.
+// The migration that this person is drawing, what they've selected, and the gesture that they're in
+// the middle of.
 import storage
 import extra/sortable
 import extra/undo
 import widgets/toasts
+import ./area { Area }
 import ./bounds { Bounds }
 import ./gesture { Gesture, Tool }
 import ./migration { Drawing, Migration }
 import ./places { Place }
+import ./pose { Adjustment }
+import ./selection { Selection }
 import ./sharing { max_strokes }
 import ./stroke { Stroke }
 import ./tags { Tags }
@@ -16,6 +20,7 @@ live saved = storage.slot("migration", Migration(), on.outside_change: adopt_sav
 
 pub var migration = @saved.value
 pub var tool = Tool.pen
+pub var selection: Selection? = none
 var history = undo.History<Migration>.new(max_steps: 100)
 var gesture: Gesture? = none
 var stop_tags = Tags(@migration.stop())
@@ -34,17 +39,20 @@ pub live strokes: Drawing = if @gesture is some(gesture) {
 // The tags of those strokes. Under a gesture they wouldn't line up, and no stroke is being moved.
 pub live stroke_tags: List<Int> = if @gesture is none { @stop_tags.numbers } else { [] }
 
-pub fn choose(chosen: Tool) { @tool = chosen }
+pub fn choose(chosen: Tool) {
+  if @tool is :arrange and chosen is not :arrange { deselect() }
+  @tool = chosen
+}
 
-// An eraser is no use on an empty sky.
+// The other tools are no use on an empty sky.
 task hand_back_the_pen {
-  run while @tool is :eraser and @strokes.is_empty()
+  run while @tool is not :pen and @strokes.is_empty()
 
   @tool = :pen
 }
 
 pub fn press(pointer: Int, place: Vector, sheet: Bounds) {
-  if @is_pressing { return }
+  if @is_pressing or @tool is :arrange { return }
   if @tool is :pen and @migration.room() == 0 {
     remedy = match @migration.remedy() {
       :add_a_stop => "Add a stop"
@@ -97,14 +105,24 @@ fn change(make_change: pure fn(edit Migration)) {
   commit(next)
 }
 
+// A change that leaves this stop's drawing alone leaves its strokes selected, too.
+fn change_route(make_change: pure fn(edit Migration)) {
+  finish_gesture()
+  kept = @selection.take()
+  change(make_change)
+  @selection = kept
+}
+
 fn commit(take next: Migration) {
   if next == @migration { return }
   @history.record(turn_to(next))
   @saved.set(@migration)
 }
 
-// Every change to the migration comes through here. Returns the one that it was.
+// Every change to the migration comes through here, so no selection outlasts its drawing. Returns
+// the migration as it was.
 fn turn_to(take next: Migration) -> ignorable Migration {
+  @selection = none
   @stop_tags.carry_over(@migration.stop(), next.stop())
   replace(edit @migration, next)
 }
@@ -121,10 +139,10 @@ pub fn add_strokes(added: [Stroke]) { change((edit next) => next.draw(added)) }
 pub fn clear() { change((edit next) => next.rub_out(_ => true)) }
 pub fn add_stop() { change((edit next) => next.add_stop()) }
 pub fn remove_stop() { change((edit next) => next.remove_stop()) }
-pub fn relocate(place: Place) { change((edit next) => next.relocate(place)) }
+pub fn relocate(place: Place) { change_route((edit next) => next.relocate(place)) }
 
 pub fn reorder(moved: sortable.Move<Place>) {
-  change((edit next) => {
+  change_route((edit next) => {
     here = next.stop().place
     var stops = copy next.stops
     moved.apply(edit stops, stop => stop.place)
@@ -136,19 +154,74 @@ pub fn reorder(moved: sortable.Move<Place>) {
 // Looking at another stop isn't a step to undo.
 pub fn go_to(place: Place) {
   finish_gesture()
+  if place == @migration.stop().place { return }
   var next = copy @migration
   next.go_to(place)
   turn_to(next)
 }
 
-pub fn step_back() {
+pub fn select_all() {
   finish_gesture()
+  strokes_here = @migration.stop().strokes
+
+  // Selecting them afresh would forget the detail of strokes that have been shrunk.
+  if @selection?.count() != strokes_here.size { @selection = Selection.all(strokes_here) }
+}
+
+pub fn deselect() {
+  finish_gesture()
+  @selection = none
+}
+
+// Takes a selection's drawing for this stop's, as one step that can be undone.
+fn commit_selection(take next: Selection) {
+  change((edit changed) => changed.redraw(next.drawing()))
+  @selection = next
+}
+
+pub fn adjust(adjustment: Adjustment, sheet: Bounds) {
+  finish_gesture()
+  selected = @selection else return
+  commit_selection(selected.adjusted(adjustment, Area.nearest(sheet)))
+}
+
+pub fn duplicate(sheet: Bounds) {
+  finish_gesture()
+  selected = @selection else return
+  if selected.duplicated(Area.nearest(sheet)) is some(doubled) {
+    commit_selection(doubled)
+  } else {
+    total = @migration.stop().strokes.size + selected.count()
+    toasts.show("A sky holds {max_strokes} strokes, and that would make {total}.")
+  }
+}
+
+pub fn copy_to_new_stop() {
+  finish_gesture()
+  if not @migration.can_add_stop() { return }
+  alone = @selection?.alone() else return
+  change((edit next) => {
+    next.add_stop()
+    next.redraw(alone.drawing())
+  })
+
+  @selection = alone
+}
+
+pub fn delete_selection() {
+  finish_gesture()
+  others = @selection?.others() else return
+  change((edit next) => next.redraw(others))
+}
+
+pub fn step_back() {
+  deselect()
   var next = copy @migration
   if @history.undo(edit next) { show_and_save(next) }
 }
 
 pub fn step_forward() {
-  finish_gesture()
+  deselect()
   var next = copy @migration
   if @history.redo(edit next) { show_and_save(next) }
 }

@@ -1,15 +1,17 @@
 // The drawing tools, and their keys.
 import icons { Icon }
 import widgets/shortcuts { Command }
+import ./arranging
 import ./route { StopMenu }
 import ./studio
 import ./words
 
-type Order = pen | eraser | words | undo | redo
+type Order = pen | eraser | arrange | words | undo | redo
 
 const commands: List<Command<Order>> = [
   Command { id: :pen, label: "Pen", keys: "p" },
   Command { id: :eraser, label: "Eraser", keys: "e" },
+  Command { id: :arrange, label: "Arrange", keys: "a" },
   Command { id: :words, label: "Type words", keys: "t" },
   Command { id: :undo, label: "Undo", keys: "mod+z" },
   Command { id: :redo, label: "Redo", keys: "mod+shift+z" },
@@ -19,10 +21,12 @@ const commands: List<Command<Order>> = [
 var listener = shortcuts.Listener()
 
 pub fn press_key(event: KeyEvent) {
+  if studio.tool is :arrange { arranging.press_key(event) }
   order = @listener.press(event, commands) else return
   match order {
     :pen => studio.choose(:pen)
     :eraser => studio.choose(:eraser)
+    :arrange => studio.choose(:arrange)
     :words => words.open()
     :undo => studio.step_back()
     :redo => studio.step_forward()
@@ -47,6 +51,15 @@ pub view Tools() {
       on.click={studio.choose(:eraser)}
     >
       <Icon name={icons.eraser}/>
+    </ToolButton>
+    <ToolButton
+      label="Arrange"
+      data-tip-keys="A"
+      aria-pressed={studio.tool is :arrange}
+      disabled={studio.strokes.is_empty()}
+      on.click={studio.choose(:arrange)}
+    >
+      <Icon name={icons.move}/>
     </ToolButton>
     <ToolButton label="Type words" data-tip-keys="T" on.click={words.open()}>
       <Icon name={icons.type}/>

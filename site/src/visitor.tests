@@ -1,8 +1,10 @@
 // What a visitor does and sees, for the page tests. In their window the paper is 1280 by 600, so a
 // pixel is one sky unit, and a straight stroke earns (length + 36) / 16.2 birds, rounded up.
+import json
 import random { Rng }
 import test_tabs { BrowserTab, becomes_true, css, open_blank_tab, wait }
 import ./bitmap { Bitmap }
+import ./migration { Drawing, Migration }
 
 const header_height = 60.0
 
@@ -70,6 +72,29 @@ pub fn write(tab: BrowserTab, words: Str) {
   tab.click("Type words")
   tab.type("Your words", words)
   tab.click("Write it")
+}
+
+// The page with a drawing that was saved earlier, so there's nothing to undo, and Arrange in hand.
+pub fn open_arranging(drawing: Drawing) -> BrowserTab {
+  var migration = Migration()
+  migration.draw(drawing)
+  tab = open_page()
+  tab.store(:local, "migration", json.encode(migration))
+  tab.press("a")
+  wait(200ms)
+  tab
+}
+
+pub fn saved_migration(tab: BrowserTab) -> Migration {
+  text = tab.stored(:local, "migration") else panic("a migration should have been saved")
+  json.try_decode<Migration>(text) else panic("what's saved should be a migration")
+}
+
+pub fn saved_strokes(tab: BrowserTab) -> Drawing { saved_migration(tab).stop().strokes }
+
+// What the page tells a screen reader about the selection, if Arrange is in hand.
+pub fn selection_status(tab: BrowserTab) -> Text {
+  tab.texts(css(".selection-tools [role=status]")).join("")
 }
 
 // A picture of the frame that's showing.
