@@ -59,6 +59,26 @@ h1 {
 
 #paper.erasing { cursor: cell }
 #paper.watching { cursor: default }
+#selected.unused { visibility: hidden }
+
+.frame {
+  position: absolute;
+  border: 1px solid rgb(255 255 255 / 0.85);
+  cursor: move;
+}
+
+.handle {
+  position: absolute;
+  width: 12px;
+  height: 12px;
+  margin: -6px;
+  border: 1px solid #14203f;
+  border-radius: 3px;
+  background: #fff;
+  cursor: nwse-resize;
+
+  &.rising { cursor: nesw-resize }
+}
 
 main > footer {
   display: grid;

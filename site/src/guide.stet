@@ -8,8 +8,11 @@ import ./stroke { Stroke }
 const color = "rgb(255 214 170)"
 const full_opacity = 0.55
 
+// In sky units.
+pub const line_width = 3.0
+
 // All that decides which of a canvas's pixels a stroke covers.
-data View { placement: Placement, projection: Projection, width: Int, height: Int }
+pub data View { placement: Placement, projection: Projection, width: Int, height: Int }
 
 // A full sky is slow to paint, so it's kept as a picture, along with what that was painted for.
 pub type Guide { picture: OffscreenCanvas, view: View? = none, strokes: List<Stroke> = [] }
@@ -35,7 +38,7 @@ pub fn Guide.paint(
   // Without the first coat, it would be brighter where it crosses the others.
   outline = outline_of(last, view)
   pen.stroke_style = color
-  pen.line_width = 3.0 * projection.scale
+  pen.line_width = line_width * projection.scale
   pen.global_composite_operation = :destination_out
   pen.global_alpha = 1
   pen.stroke(outline)
@@ -56,7 +59,7 @@ fn Guide.keep(edit self, strokes: [Stroke], view: View) {
 
   pen = @picture.get_context("2d") else return
   pen.stroke_style = color
-  pen.line_width = 3.0 * view.projection.scale
+  pen.line_width = line_width * view.projection.scale
   pen.line_cap = :round
   pen.line_join = :round
   for stroke in strokes[@strokes.size..] {
@@ -65,8 +68,18 @@ fn Guide.keep(edit self, strokes: [Stroke], view: View) {
   }
 }
 
+// Gives the strokes on a canvas the look of a guide, whatever they were painted in.
+pub fn recolor_as_guide(pen: OffscreenCanvasRenderingContext2D) {
+  pen.save()
+  pen.global_composite_operation = :source_in
+  pen.global_alpha = full_opacity
+  pen.fill_style = color
+  pen.fill_rect(0, 0, pen.canvas.width, pen.canvas.height)
+  pen.restore()
+}
+
 // A stroke as a line through the canvas's pixels.
-fn outline_of(stroke: Stroke, view: View) -> Path2D {
+pub fn outline_of(stroke: Stroke, view: View) -> Path2D {
   Projection { scale, origin } = view.projection
   pixels = view.placement.flown([stroke])[0].places().map(place => origin + place * scale)
   outline = Path2D()

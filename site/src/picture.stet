@@ -2,6 +2,7 @@
 import browser
 import icons { Icon }
 import widgets/toasts
+import ./guide { recolor_as_guide }
 import ./show
 
 pub view PictureButton() {
@@ -24,13 +25,16 @@ fn save_picture() {
   }
 }
 
-// The two canvases as one PNG, without the controls.
+// The canvases as one PNG, without the controls or any sign of what's selected.
 fn photograph() -> List<u8>? {
   birds = document.element("canvas#birds")
   picture = OffscreenCanvas(birds.width, birds.height)
   pen = try picture.get_context("2d")
-  pen.draw_image(document.element("canvas#scenery"), 0, 0)
+  pen.draw_image(document.element("canvas#selected"), 0, 0)
+  recolor_as_guide(pen)
   pen.draw_image(birds, 0, 0)
+  pen.global_composite_operation = :destination_over
+  pen.draw_image(document.element("canvas#scenery"), 0, 0)
   png = await picture.convert_to_blob() catch _ { return none }
   (await png.array_buffer() catch _ { return none }).list()
 }

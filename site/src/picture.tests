@@ -1,5 +1,6 @@
 import test_tabs { TestColor, css, wait }
-import ./visitor { draw, open_page, take_picture }
+import ./shapes { line }
+import ./visitor { draw, open_arranging, open_page, take_picture }
 
 with test_tabs
 
@@ -57,5 +58,25 @@ test "a picture has the birds over the scenery, just as they're shown, and none 
     // Blending rounds each channel a little.
     expect saved.a == 255
     for channel, value in [saved.r, saved.g, saved.b] { expect (value - shown[channel]).abs() <= 2 }
+  }
+}
+
+test "a picture shows no frame or handles, and a selected stroke looks like any other" {
+  set_time_limit(120s)
+  tab = open_arranging([line(-440, -270, -40, -270)])
+  tab.set_reduced_motion(true)
+  plain = take_picture(tab)
+  tab.press("ctrl+a")
+  wait(100ms)
+  expect tab.is_visible(css(".frame"))
+  selected = take_picture(tab)
+  expect selected.color_at(400, 90).r > selected.color_at(400, 80).r + 50
+
+  // This takes in the left end of the frame, which no bird has reached yet.
+  for x in 180..220 {
+    for y in 55..125 {
+      (one, other) = (plain.color_at(x, y), selected.color_at(x, y))
+      for gap in [one.r - other.r, one.g - other.g, one.b - other.b] { expect gap.abs() <= 2 }
+    }
   }
 }

@@ -1,5 +1,8 @@
 // The sky on the page, and the loop that keeps the flock flying in it.
+import ./frame { Frame }
 import ./lens { Lens }
+import ./migration { Drawing }
+import ./pose { Corner }
 import ./scene { Scene }
 import ./sharing { flock_size }
 import ./show
@@ -20,6 +23,9 @@ var strokes_flown = 0
 
 live shows_guide = not show.is_on and (studio.is_pressing or studio.tool is not :pen)
 
+live selected_strokes: Drawing = studio.selection?.part_of(studio.strokes) else []
+live other_strokes: Drawing = studio.selection?.others() else show.strokes
+
 live tally = if @strokes_flown == 0 {
   "{@free_birds} terns flying free"
 } else {
@@ -29,6 +35,7 @@ live tally = if @strokes_flown == 0 {
 
 pub view Sky(children: view()) {
   <canvas id="scenery" aria-hidden="true"></canvas>
+  <canvas id="selected" aria-hidden="true" class.unused={studio.selection is none}></canvas>
   <canvas id="birds" role="img" aria-label={@tally} on.mount={await animate()}></canvas>
   <div
     id="paper"
@@ -45,7 +52,27 @@ pub view Sky(children: view()) {
     on.contextmenu={if not event.touch { studio.finish_gesture() }}
   >
     children()
+    if studio.selection is some(selection) { <SelectionFrame frame={Frame(selection.area(), @lens)}/> }
   </div>
+}
+
+// This isn't painted on a canvas, so it's never in a saved picture.
+view SelectionFrame(frame: Frame) {
+  <div
+    class="frame"
+    style.left="{frame.box.low.x}px"
+    style.top="{frame.box.low.y}px"
+    style.width="{frame.box.size().x}px"
+    style.height="{frame.box.size().y}px"
+  ></div>
+  for corner in Corner.all {
+    <div
+      class="handle"
+      class.rising={corner.is_left != corner.is_top}
+      style.left="{frame.handle(corner).x}px"
+      style.top="{frame.handle(corner).y}px"
+    ></div>
+  }
 }
 
 pub view Tally() {
@@ -78,7 +105,8 @@ fn animate() {
       tags: show.stroke_tags,
     )
     stage.paint_scenery(show.place, paper, seconds)
-    stage.paint_birds(scene, show.strokes, paper)
+    stage.paint_selected(scene, @selected_strokes, paper)
+    stage.paint_birds(scene, @other_strokes, paper)
 
     @lens = scene.camera.lens()
     @free_birds = scene.flock.roster.free_birds()

@@ -1,6 +1,7 @@
-// The two canvases, and where the paper lies over them.
+// The canvases, and where the paper lies over them.
 import browser
 import ./backdrop { Backdrop }
+import ./highlight { Highlight }
 import ./migration { Drawing }
 import ./painter { Painter, Projection }
 import ./places { Place }
@@ -22,19 +23,24 @@ pub fn measure_paper() -> Paper {
 
 pub type Stage {
   scenery: HTMLCanvasElement,
+  selected: HTMLCanvasElement,
   birds: HTMLCanvasElement,
   backdrop: Backdrop,
+  highlight: Highlight,
   painter: Painter,
 }
 
 // Returns none if the browser won't draw on a canvas.
 pub fn Stage.find() -> Stage? {
   scenery = document.element("canvas#scenery")
+  selected = document.element("canvas#selected")
   birds = document.element("canvas#birds")
   Stage {
     scenery,
+    selected,
     birds,
     backdrop: Backdrop(try scenery.get_context("2d")),
+    highlight: Highlight(try selected.get_context("2d")),
     painter: Painter(try birds.get_context("2d")),
   }
 }
@@ -48,6 +54,12 @@ pub fn Stage.paint_scenery(edit self, place: Place, paper: Paper, seconds: F64) 
 pub fn Stage.paint_birds(edit self, scene: Scene, strokes: Drawing, paper: Paper) {
   fit_to_window(@birds)
   @painter.paint(scene, strokes, Projection(scene.camera.flock_lens, paper.corner, density()))
+}
+
+pub fn Stage.paint_selected(edit self, scene: Scene, strokes: Drawing, paper: Paper) {
+  fit_to_window(@selected)
+  projection = Projection(scene.camera.flock_lens, paper.corner, density())
+  @highlight.paint(strokes, scene.camera.placement, projection)
 }
 
 // A canvas's pixels to one of the window's. More than two would cost time and barely show.
