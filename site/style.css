@@ -58,13 +58,19 @@ h1 {
 }
 
 #paper.erasing { cursor: cell }
-#paper.watching { cursor: default }
+#paper.arranging, #paper.watching { cursor: default }
 #selected.unused { visibility: hidden }
 
 .frame {
   position: absolute;
   border: 1px solid rgb(255 255 255 / 0.85);
   cursor: move;
+}
+
+.box {
+  position: absolute;
+  border: 1px dashed rgb(255 255 255 / 0.85);
+  background: rgb(255 255 255 / 0.08);
 }
 
 .handle {

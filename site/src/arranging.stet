@@ -35,7 +35,7 @@ pub fn press_key(event: KeyEvent) {
   order = @listener.press(event, commands) else return
   match order {
     :select_all => studio.select_all()
-    :escape => studio.deselect()
+    :escape => studio.abandon_selection()
     :delete => studio.delete_selection()
     :adjust(adjustment) => adjust(adjustment)
   }

@@ -9,16 +9,21 @@ import ./vector { Vector }
 const padding = 8.0
 const handle_radius = 6.0
 
+// How far from a handle's middle it can be taken hold of.
+const mouse_reach = 12.0
+const finger_reach = 22.0
+
 // A finger has to fit between the handles.
 const least_side = 44.0
+
+pub type Grip = body | handle(Corner)
 
 pub type Frame { pub readonly box: Bounds, paper: Bounds }
 
 // A frame keeps to the paper, where its handles can be reached.
 pub fn Frame.new(area: Area, lens: Lens) -> Frame {
   paper = Bounds { low: Vector {}, high: lens.paper }
-  tight = Bounds { low: lens.to_pixel(area.bounds().low), high: lens.to_pixel(area.bounds().high) }
-  padded = tight.grown(padding)
+  padded = lens.to_pixels(area.bounds()).grown(padding)
   shown = Bounds { low: paper.nearest(padded.low), high: paper.nearest(padded.high) }
   half = Vector { x: max(shown.size().x, least_side), y: max(shown.size().y, least_side) } * 0.5
   middle = paper.grown(-least_side / 2.0).nearest(shown.middle())
@@ -29,4 +34,13 @@ pub fn Frame.handle(self, corner: Corner) -> Vector {
   x = if corner.is_left { @box.low.x } else { @box.high.x }
   y = if corner.is_top { @box.low.y } else { @box.high.y }
   @paper.grown(-handle_radius).nearest(Vector { x, y })
+}
+
+// What a press takes hold of, if anything. No handle reaches more than halfway to the middle, so a
+// small selection can still be moved.
+pub fn Frame.grip_at(self, pixel: Vector, is_finger: Bool) -> Grip? {
+  reach = min(if is_finger { finger_reach } else { mouse_reach }, pixel.distance_to(@box.middle()))
+  nearest = try Corner.all.min_by(corner => pixel.distance_to(@handle(corner)).ordered_bits())
+  if pixel.distance_to(@handle(nearest)) < reach { return :handle(nearest) }
+  if @box.nearest(pixel) == pixel { :body } else { none }
 }

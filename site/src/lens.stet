@@ -24,6 +24,10 @@ pub fn Lens.sheet(self) -> Bounds {
 // A pixel is measured from the paper's top left corner.
 pub fn Lens.to_pixel(self, place: Vector) -> Vector { (place - @middle) * @scale + @paper * 0.5 }
 
+pub fn Lens.to_pixels(self, bounds: Bounds) -> Bounds {
+  Bounds { low: @to_pixel(bounds.low), high: @to_pixel(bounds.high) }
+}
+
 pub fn Lens.to_sky(self, pixel: Vector) -> Vector {
   (pixel - @paper * 0.5) * (1.0 / @scale) + @middle
 }

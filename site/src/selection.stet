@@ -54,6 +54,11 @@ pub fn Selection.at(drawing: Drawing, tap: Vector) -> Selection? {
 
 pub fn Selection.count(self) -> Size { @pieces.count(piece => piece.is_selected) }
 
+// The places of the selected strokes in the drawing's order.
+pub fn Selection.numbers(self) -> List<Int> {
+  List.filled_by(@pieces.size, i => i).filter(i => @pieces[i].is_selected)
+}
+
 pub fn Selection.area(self) -> Area { @pose.area() }
 
 // The whole drawing, as it now stands.
@@ -69,7 +74,7 @@ fn Selection.placed(self, stroke: Stroke) -> Stroke {
 pub fn Selection.part_of(self, drawing: Drawing) -> Drawing {
   require drawing.size == @pieces.size
 
-  List.filled_by(drawing.size, i => i).filter(i => @pieces[i].is_selected).map(i => drawing[i])
+  @numbers().map(i => drawing[i])
 }
 
 // The strokes that aren't selected.

@@ -1,4 +1,6 @@
 // The sky on the page, and the loop that keeps the flock flying in it.
+import ./bounds { Bounds }
+import ./drag { Press }
 import ./frame { Frame }
 import ./lens { Lens }
 import ./migration { Drawing }
@@ -40,31 +42,27 @@ pub view Sky(children: view()) {
   <div
     id="paper"
     class.erasing={studio.tool is :eraser}
+    class.arranging={studio.tool is :arrange}
     class.watching={show.is_on}
-    on.pointerdown={
-      if event.button == 0 and not show.is_on {
-        studio.press(event.id, place_of(event), @lens.sheet())
-      }
-    }
+    on.pointerdown={if event.button == 0 and not show.is_on { press(event) }}
     on.pointermove={studio.move(event.id, place_of(event), @lens.sheet())}
     on.pointerup={studio.release(event.id)}
-    on.pointercancel={studio.release(event.id)}
+    on.pointercancel={studio.interrupt(event.id)}
     on.contextmenu={if not event.touch { studio.finish_gesture() }}
   >
     children()
-    if studio.selection is some(selection) { <SelectionFrame frame={Frame(selection.area(), @lens)}/> }
+    if studio.box is some(box) {
+      <Rectangle class="box" pixels={@lens.to_pixels(box.bounds())}/>
+    }
+    if studio.selection is some(selection) {
+      <SelectionFrame frame={Frame(selection.area(), @lens)}/>
+    }
   </div>
 }
 
 // This isn't painted on a canvas, so it's never in a saved picture.
 view SelectionFrame(frame: Frame) {
-  <div
-    class="frame"
-    style.left="{frame.box.low.x}px"
-    style.top="{frame.box.low.y}px"
-    style.width="{frame.box.size().x}px"
-    style.height="{frame.box.size().y}px"
-  ></div>
+  <Rectangle class="frame" pixels={frame.box}/>
   for corner in Corner.all {
     <div
       class="handle"
@@ -75,8 +73,27 @@ view SelectionFrame(frame: Frame) {
   }
 }
 
+view Rectangle(pixels: Bounds, ...div) {
+  <div
+    style.left="{pixels.low.x}px"
+    style.top="{pixels.low.y}px"
+    style.width="{pixels.size().x}px"
+    style.height="{pixels.size().y}px"
+    ...
+  ></div>
+}
+
 pub view Tally() {
   <p class="tally" aria-hidden="true">{@tally}</p>
+}
+
+fn press(event: PointerEvent) {
+  if studio.tool is :arrange {
+    pixel = Vector { x: event.x, y: event.y }
+    studio.grab(Press { pointer: event.id, pixel, is_finger: event.touch }, @lens)
+  } else {
+    studio.press(event.id, place_of(event), @lens.sheet())
+  }
 }
 
 fn place_of(event: PointerEvent) -> Vector { @lens.to_sky(Vector { x: event.x, y: event.y }) }

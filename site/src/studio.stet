@@ -6,7 +6,9 @@ import extra/undo
 import widgets/toasts
 import ./area { Area }
 import ./bounds { Bounds }
+import ./drag { Drag, Press }
 import ./gesture { Gesture, Tool }
+import ./lens { Lens }
 import ./migration { Drawing, Migration }
 import ./places { Place }
 import ./pose { Adjustment }
@@ -23,9 +25,14 @@ pub var tool = Tool.pen
 pub var selection: Selection? = none
 var history = undo.History<Migration>.new(max_steps: 100)
 var gesture: Gesture? = none
+var drag: Drag? = none
 var stop_tags = Tags(@migration.stop())
 
-pub live is_pressing = @gesture is not none
+// The drawing as a drag has changed it so far. The migration doesn't change until the drop.
+var dragged: Drawing? = none
+
+pub live is_pressing = @gesture is not none or @drag is not none
+pub live box = @drag?.box()
 pub live can_undo = @history.can_undo()
 pub live can_redo = @history.can_redo()
 
@@ -33,7 +40,7 @@ pub live can_redo = @history.can_redo()
 pub live strokes: Drawing = if @gesture is some(gesture) {
   gesture.strokes(@migration.stop().strokes)
 } else {
-  @migration.stop().strokes
+  @dragged else @migration.stop().strokes
 }
 
 // The tags of those strokes. Under a gesture they wouldn't line up, and no stroke is being moved.
@@ -52,7 +59,7 @@ task hand_back_the_pen {
 }
 
 pub fn press(pointer: Int, place: Vector, sheet: Bounds) {
-  if @is_pressing or @tool is :arrange { return }
+  if @is_pressing { return }
   if @tool is :pen and @migration.room() == 0 {
     remedy = match @migration.remedy() {
       :add_a_stop => "Add a stop"
@@ -68,19 +75,56 @@ pub fn press(pointer: Int, place: Vector, sheet: Bounds) {
   move(pointer, place, sheet)
 }
 
+// A press with Arrange in hand.
+pub fn grab(pressed: Press, lens: Lens) {
+  if @is_pressing { return }
+  begun = Drag(pressed, lens, @migration.stop().strokes, @selection)
+  @selection = begun.selection(Area.nearest(lens.sheet()))
+  @drag = begun
+}
+
 pub fn move(pointer: Int, place: Vector, sheet: Bounds) {
+  if @drag?.pointer == pointer { drag_to(place, sheet) }
   if @gesture?.pointer != pointer { return }
   if edit @gesture is some(gesture) { gesture.move_to(place, sheet, @migration.stop().strokes) }
 }
 
+fn drag_to(place: Vector, sheet: Bounds) {
+  if edit @drag is some(drag) {
+    drag.move_to(place)
+    @selection = drag.selection(Area.nearest(sheet))
+    @dragged = @selection?.drawing()
+  }
+}
+
 pub fn release(pointer: Int) {
-  if @gesture?.pointer == pointer { finish_gesture() }
+  if @drag is some(drag) and drag.pointer == pointer and drag.is_tap {
+    select(Selection.at(@migration.stop().strokes, drag.from))
+  }
+
+  interrupt(pointer)
+}
+
+pub fn interrupt(pointer: Int) {
+  if @gesture?.pointer == pointer or @drag?.pointer == pointer { finish_gesture() }
 }
 
 // A gesture that's interrupted keeps what it has done so far.
 pub fn finish_gesture() {
-  ended = @gesture.take() else return
-  commit(ended.outcome(@migration))
+  if @gesture.take() is some(ended) { commit(ended.outcome(@migration)) }
+  if end_drag() is some(ended) and not ended.is_tap {
+    if ended.box() is some(area) {
+      select(Selection.inside(@migration.stop().strokes, area))
+    } else if @selection.take() is some(dropped) {
+      commit_selection(dropped)
+    }
+  }
+}
+
+// Ends any drag, without keeping what it has done.
+fn end_drag() -> ignorable Drag? {
+  @dragged = none
+  @drag.take()
 }
 
 // The migration to play or send, with whatever was still under the pointer.
@@ -129,6 +173,7 @@ fn turn_to(take next: Migration) -> ignorable Migration {
 
 // Another tab has changed the migration. Undo is forgotten, since it would erase that tab's work.
 fn adopt_saved() {
+  abandon_selection()
   var next = copy @saved.value
   next.go_to(@migration.stop().place)
   turn_to(next)
@@ -160,12 +205,20 @@ pub fn go_to(place: Place) {
   turn_to(next)
 }
 
+// Selecting the same strokes afresh would forget the detail of any that have been shrunk.
+fn select(take next: Selection?) {
+  if next?.numbers() != @selection?.numbers() { @selection = next }
+}
+
 pub fn select_all() {
   finish_gesture()
-  strokes_here = @migration.stop().strokes
+  select(Selection.all(@migration.stop().strokes))
+}
 
-  // Selecting them afresh would forget the detail of strokes that have been shrunk.
-  if @selection?.count() != strokes_here.size { @selection = Selection.all(strokes_here) }
+// Drops the selection, and puts back whatever is being dragged.
+pub fn abandon_selection() {
+  end_drag()
+  @selection = none
 }
 
 pub fn deselect() {
