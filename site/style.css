@@ -245,6 +245,30 @@ dialog [role="status"] { min-height: 1lh }
   }
 }
 
+/* With no room beside the tools, Arrange's buttons get a row, and the stops shrink to leave it. */
+@media (width < 70rem) {
+  main > footer:has(.selection-tools) {
+    grid-template:
+      "route route route" minmax(0, 1fr)
+      "selection selection selection" auto
+      "tally tools ." auto / 1fr auto 1fr;
+    row-gap: 0;
+    padding-top: 0;
+
+    .route ul { min-height: 0; padding-block: 2px }
+    .route button { height: 2rem; min-height: 0 }
+    .thumbnail { width: 34px; height: 24px }
+    .stop small { display: none }
+  }
+
+  .selection-tools {
+    justify-self: center;
+
+    button { width: 2.375rem; min-width: 0; height: 2.25rem; min-height: 0 }
+    p { width: 4.5rem; margin-left: 0.25rem }
+  }
+}
+
 /* On a phone, the tally goes under the tools. */
 @media (width < 46rem) {
   main { --sea-depth: 10rem }
@@ -254,6 +278,11 @@ dialog [role="status"] { min-height: 1lh }
   main > footer {
     grid-template: "route" 1fr "tools" auto "tally" auto / minmax(0, 1fr);
     padding: 0.75rem 0.25rem 0.5rem;
+  }
+
+  main > footer:has(.selection-tools) {
+    grid-template: "route" minmax(0, 1fr) "selection" auto "tools" auto "tally" auto / minmax(0, 1fr);
+    row-gap: 2px;
   }
 
   /* Only the current stop is named, so that more of them fit. */
@@ -275,6 +304,17 @@ dialog [role="status"] { min-height: 1lh }
   main { grid-template-rows: 3rem minmax(0, 1fr) 4.5rem }
   main > footer { grid-template: "route tools" 1fr / minmax(0, 1fr) auto; padding: 0.5rem 0.75rem }
   .tally { display: none }
+  .tools > button { width: 2.375rem; min-width: 0 }
+
+  /* Arrange's buttons have to share that row's height with the tools. */
+  main > footer:has(.selection-tools) {
+    grid-template: "route selection" 1fr "route tools" 1fr / minmax(0, 1fr) auto;
+    row-gap: 0;
+    padding-block: 0;
+
+    .tools { padding: 0 }
+    :is(.tools, .selection-tools) > button { height: 2.125rem; min-height: 0 }
+  }
 }
 
 /* A window that's short and narrow has only a strip of sky, which the invitation has to keep to. */

@@ -1,5 +1,8 @@
-import test_tabs { BrowserTab, css, open_blank_tab, role, wait }
-import ./visitor { drag_through, draw, open_page, painted_along, tally, write }
+import test_tabs { BoundingBox, BrowserTab, css, open_blank_tab, role, wait }
+import ./bounds { Bounds }
+import ./visitor {
+  drag_through, draw, open_page, painted_along, paper, saved_strokes, tally, write,
+}
 
 with test_tabs
 
@@ -13,14 +16,19 @@ fn fits(tab: BrowserTab, target: Str, width: Int, height: Int) -> Bool {
   box.x >= 0.0 and box.x + box.width <= F64(width) and box.y + box.height <= F64(height)
 }
 
-test "the controls and the current stop fit a phone, upright or on its side" {
-  set_time_limit(120s)
-  (width, height) = each((320, 600), (390, 800), (740, 340))
+fn open_touch_screen(width: Int, height: Int) -> BrowserTab {
   tab = open_blank_tab()
   tab.add_touch_screen()
   tab.set_frame_rate(10)
   tab.resize(width, height)
   tab.visit("/")
+  tab
+}
+
+test "the controls and the current stop fit a phone, upright or on its side" {
+  set_time_limit(120s)
+  (width, height) = each((320, 600), (390, 800), (740, 340))
+  tab = open_touch_screen(width, height)
   for _ in 0..5 { tab.click("Add a stop") }
   write(tab, "hi")
   for label in ["Pen", "Change this stop", "Send", "Namibia", "Add a stop"] {
@@ -28,6 +36,54 @@ test "the controls and the current stop fit a phone, upright or on its side" {
   }
 
   expect not tab.overflows_horizontally(css("main > header"))
+}
+
+test "Arrange's buttons fit on the sea, and leave the paper as it was" {
+  set_time_limit(120s)
+  (width, height) = each((320, 568), (568, 320), (740, 700), (1120, 600))
+  tab = open_touch_screen(width, height)
+  write(tab, "Hi")
+  var taken = [tab.bounding_box(paper())].list()
+  tab.click("Arrange")
+  tab.click("Select all")
+  expect tab.bounding_box(paper()) == taken[0]
+  added = ["Select all", "Smaller", "Larger", "Duplicate", "Copy to a new stop", "Delete"]
+  for label in added[..]
+      + [css(".selection-tools p"), css(".tools"), css(".route ul"), "Add a stop"] {
+    box = tab.bounding_box(label)
+    expect fits(tab, label, width, height) and min(box.width, box.height) >= 24.0
+    expect not taken.any(other => other.overlaps(box))
+    taken.push(box)
+  }
+}
+
+fn saved_bounds(tab: BrowserTab) -> Bounds {
+  Bounds.of(saved_strokes(tab)) else panic("there should be a drawing")
+}
+
+// Puts a finger on the middle of something, and drags it 30 pixels right and 30 down.
+fn push(tab: BrowserTab, box: BoundingBox) {
+  (x, y) = (box.x + box.width / 2.0, box.y + box.height / 2.0)
+  tab.finger_down(css("main"), x, y)
+  tab.finger_move(css("main"), x + 30.0, y + 30.0)
+  tab.finger_up()
+}
+
+test "on a phone, a finger can both move and resize the smallest selection" {
+  set_time_limit(120s)
+  tab = open_touch_screen(320, 568)
+  wait(200ms)
+  write(tab, "Hi")
+  for label in ["Arrange", "Select all"] + List.filled(14, "Smaller") { tab.tap(label) }
+  small = saved_bounds(tab)
+  expect max(small.size().x, small.size().y) == 24.0
+
+  // The paper is 320 by 348, so 30 pixels are 79 units.
+  push(tab, tab.bounding_box(css(".frame")))
+  moved = saved_bounds(tab)
+  expect moved.size() == small.size() and moved.low == small.grown(-79.0).low
+  push(tab, tab.bounding_boxes(css(".handle"))[3])
+  expect saved_bounds(tab).low == moved.low and saved_bounds(tab).size().x > 90.0
 }
 
 test "for someone who wants less motion, the sky changes more slowly" {
