@@ -16,6 +16,7 @@ main {
   color: #fff;
   background: #16244a;
   isolation: isolate;
+  overflow: clip;
 }
 
 main > canvas {
@@ -59,11 +60,14 @@ h1 {
 
 #paper.erasing { cursor: cell }
 #paper.arranging, #paper.watching { cursor: default }
+#selected { transform-origin: 0 0; will-change: transform }
 #selected.unused { visibility: hidden }
 
 .frame {
   position: absolute;
-  border: 1px solid rgb(255 255 255 / 0.85);
+  outline: 1px solid rgb(255 255 255 / 0.85);
+  outline-offset: -1px;
+  will-change: translate;
   cursor: move;
 }
 

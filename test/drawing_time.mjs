@@ -1,8 +1,8 @@
 #!/usr/bin/env node
-// Drawing on a full sky has to be about as smooth as on a nearly empty one. A page test's clock is
-// simulated, so this runs the built site in Chromium. It goes by processor time, and compares one
-// sky with another, so that a slow or busy machine gives the same verdict. Its argument is the
-// frames a second, which are few by default, to save time.
+// Drawing or dragging on a full sky has to be about as smooth as drawing on a nearly empty one. A
+// page test's clock is simulated, so this runs the built site in Chromium. It goes by processor
+// time, and compares one sky with another, so that a slow or busy machine gives the same verdict.
+// Its arguments are the frames a second, which are few by default, to save time, and which trials.
 import assert from "node:assert/strict";
 import { spawn } from "node:child_process";
 import { once } from "node:events";
@@ -39,6 +39,31 @@ const skies = {
     y: Math.round(-250 + 3.4 * i) + (n % 2) * 6,
   })),
 };
+
+// The buttons that come before each gesture, and where its pointer is at each move.
+const gestures = {
+  drawing: { buttons: [], path: (move) => [200 + 8 * move, 585 + 4 * Math.sin(move / 3)] },
+  "moving one": { buttons: ["Arrange"], path: (move) => [635 + move, 300 + move / 3] },
+  "moving all": {
+    buttons: ["Arrange", "Select all"],
+    path: (move, frame) => [frame.x + 300 + move, frame.y - headerHeight + 30 + move / 3],
+  },
+  "resizing all": {
+    buttons: ["Arrange", "Select all"],
+    path: (move, frame) => [frame.x + 4 * move, frame.y - headerHeight + 2 * move],
+  },
+};
+
+const trials = {
+  drawing: Object.keys(skies).map((sky) => ["drawing", sky]),
+  dragging: [
+    ["drawing", "10 wavy lines"],
+    ["moving all", "149 short lines"],
+    ["resizing all", "149 wavy lines"],
+    ["moving one", "149 scribbles of 1000 points"],
+    ["moving all", "149 scribbles of 1000 points"],
+  ],
+}[process.argv[3] ?? "drawing"];
 
 function serve() {
   const types = { ".html": "text/html", ".js": "text/javascript", ".svg": "image/svg+xml" };
@@ -107,10 +132,14 @@ async function openPage(send, address, drawing) {
   const { sessionId } = await send("Target.attachToTarget", { targetId, flatten: true });
   const tab = (method, params) => send(method, params, sessionId);
   const run = async (expression) =>
-    (await tab("Runtime.evaluate", { expression, awaitPromise: true })).result.value;
+    (await tab("Runtime.evaluate", { expression, awaitPromise: true, returnByValue: true }))
+      .result.value;
   const page = {
     pass: (seconds) => run(`window.pass?.(${seconds})`),
     tally: () => run(`document.querySelector(".tally")?.textContent`),
+    saved: () => run(`localStorage.getItem("migration")`),
+    frame: () => run(`document.querySelector(".frame")?.getBoundingClientRect().toJSON()`),
+    click: (label) => run(`document.querySelector('[aria-label="${label}"]').click()`),
     point: (type, x, y) =>
       tab("Input.dispatchMouseEvent", { type, x, y: y + headerHeight, button: "left" }),
     clock: async () => {
@@ -133,19 +162,25 @@ async function openPage(send, address, drawing) {
   return page;
 }
 
-// The milliseconds that go into watching a sky for ten seconds, and into drawing below its strokes.
+// The milliseconds that go into watching a sky for ten seconds, and into a gesture that's as long.
 // The two pages run side by side, so that whatever else the machine is doing slows them alike.
-async function measure(send, address, drawing) {
+async function measure(send, address, gesture, drawing) {
   const pages = await Promise.all(times(2, () => openPage(send, address, drawing)));
   const drawn = pages[1];
-  const tally = `600 terns on ${drawing.length + 1} strokes, 0 flying free`;
+  const count = drawing.length + (gesture === "drawing" ? 1 : 0);
+  const tally = `600 terns on ${count} strokes, 0 flying free`;
   const clocks = () => Promise.all(pages.map((page) => page.clock()));
+  const pass = () => Promise.all(pages.map((page) => page.pass(0.1)));
+  const { buttons, path } = gestures[gesture];
   const step = async (type, move) => {
-    await drawn.point(type, 200 + 8 * move, 585 + 4 * Math.sin(move / 3));
-    await Promise.all(pages.map((page) => page.pass(0.1)));
+    await drawn.point(type, ...path(move, frame));
+    await pass();
     assert.equal(await drawn.tally(), tally);
   };
 
+  const idle = await clocks();
+  for (const button of buttons) await drawn.click(button).then(pass);
+  const frame = await drawn.frame();
   const start = await clocks();
   await step("mousePressed", 0);
   const pressed = await clocks();
@@ -153,12 +188,14 @@ async function measure(send, address, drawing) {
   const end = await clocks();
   await step("mouseReleased", moves - 1);
   const lifted = await clocks();
+  assert.ok((await drawn.saved()) !== (await pages[0].saved()), `${gesture} changed nothing`);
   await Promise.all(pages.map((page) => page.close()));
 
   const added = (from, to) => to[1] - from[1] - (to[0] - from[0]);
   return {
     watching: end[0] - start[0],
-    addedByDrawing: added(start, end),
+    addedByButtons: added(idle, start),
+    addedByGesture: added(start, end),
     ofThatByPressing: added(start, pressed),
     addedByLifting: added(end, lifted),
   };
@@ -171,8 +208,9 @@ const profile = mkdtempSync(join(tmpdir(), "terns-"));
 const { chromium, send } = launch(profile);
 const results = {};
 try {
-  for (const [name, drawing] of Object.entries(skies)) {
-    results[name] = await measure(send, `http://127.0.0.1:${server.address().port}/`, drawing);
+  const address = `http://127.0.0.1:${server.address().port}/`;
+  for (const [gesture, sky] of trials) {
+    results[`${gesture}: ${sky}`] = await measure(send, address, gesture, skies[sky]);
   }
 } finally {
   server.close();
@@ -184,8 +222,8 @@ try {
 console.table(results);
 
 // Beyond what drawing adds to a nearly empty sky, a full one may cost a fifth of what watching does.
-const usual = results["10 wavy lines"].addedByDrawing;
+const usual = results["drawing: 10 wavy lines"].addedByGesture;
 const slow = Object.keys(results).filter(
-  (name) => results[name].addedByDrawing > usual + results[name].watching / 5,
+  (name) => results[name].addedByGesture > usual + results[name].watching / 5,
 );
-assert.deepEqual(slow, [], "drawing stutters on these skies");
+assert.deepEqual(slow, [], "these gestures stutter");

@@ -45,6 +45,11 @@ pub fn Area.holds(self, stroke: Stroke) -> Bool { stroke.points.all(point => @ha
 
 pub fn Area.longer_side(self) -> Int { max(@x.length(), @y.length()) }
 
+// How many times as large this is as an area of the same shape.
+pub fn Area.growth_from(self, earlier: Area) -> F64 {
+  F64(max(@longer_side(), 1)) / F64(max(earlier.longer_side(), 1))
+}
+
 pub fn Area.bounds(self) -> Bounds {
   Bounds {
     low: Point { x: @x.low, y: @y.low }.place(),

@@ -2,6 +2,7 @@
 import ./area { Area }
 import ./frame { Frame, Grip }
 import ./lens { Lens }
+import ./load { Load }
 import ./migration { Drawing }
 import ./selection { Selection }
 import ./stroke { Point }
@@ -17,7 +18,7 @@ fn Press.slack(self) -> F64 {
 
 // What a press took hold of, as it was then. Each move starts again from that, so a selection that
 // has met an edge or a limit comes back under the pointer.
-data Hold { selection: Selection, grip: Grip }
+data Hold { selection: Selection, grip: Grip, load: Load }
 
 // A drag that has no hold is making a box. Its places and its slack are in sky units.
 pub type Drag {
@@ -36,17 +37,18 @@ pub fn Drag.new(press: Press, lens: Lens, drawing: Drawing, selection: Selection
     from,
     to: from,
     slack: press.slack() / lens.scale,
-    hold: hold_on_frame(press, lens, selection) else hold_on_stroke(drawing, from),
+    hold: hold_at(press, lens, drawing, selection),
   }
 }
 
-fn hold_on_frame(press: Press, lens: Lens, selected: Selection?) -> Hold? {
-  selection = try selected
-  Hold { selection, grip: try Frame(selection.area(), lens).grip_at(press.pixel, press.is_finger) }
-}
+fn hold_at(press: Press, lens: Lens, drawing: Drawing, selected: Selection?) -> Hold? {
+  if selected is some(selection)
+      and Frame(selection.area(), lens).grip_at(press.pixel, press.is_finger) is some(grip) {
+    return Hold { selection, grip, load: Load(selection, drawing, lens) }
+  }
 
-fn hold_on_stroke(drawing: Drawing, place: Vector) -> Hold? {
-  Hold { selection: try Selection.at(drawing, place), grip: :body }
+  touched = try Selection.at(drawing, lens.to_sky(press.pixel))
+  Hold { selection: touched, grip: :body, load: Load(touched, drawing, lens) }
 }
 
 pub fn Drag.move_to(edit self, place: Vector) {
@@ -64,6 +66,13 @@ pub fn Drag.selection(self, paper: Area) -> Selection? {
     :body => hold.selection.adjusted(:shift(right, down), paper)
     :handle(corner) => hold.selection.adjusted(:pull(corner, right, down), paper)
   }
+}
+
+// Whether what it holds is little enough to work out and plan for at each move, when it covers this
+// area. If not, its birds wait for the drop.
+pub fn Drag.is_light(self, area: Area) -> Bool {
+  hold = @hold else return false
+  hold.load.is_light(area.growth_from(hold.selection.area()))
 }
 
 pub fn Drag.box(self) -> Area? {

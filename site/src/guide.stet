@@ -27,20 +27,24 @@ pub fn Guide.paint(
   strength: F64,
   placement: Placement,
   projection: Projection,
+  is_settled: Bool,
 ) {
-  // The last stroke may still be growing, so it's left out of the picture.
   last = strokes.last() else return
   view = View { placement, projection, width: pen.canvas.width, height: pen.canvas.height }
-  @keep(strokes[..strokes.size - 1], view)
+
+  // The last stroke is left out of the picture if it may still be growing, unless it's in already.
+  is_whole = is_settled or @strokes == strokes
+  @keep(if is_whole { strokes[..] } else { strokes[..strokes.size - 1] }, view)
   pen.global_alpha = full_opacity * strength
   pen.draw_image(@picture, 0, 0)
+  pen.global_alpha = 1
+  if is_whole { return }
 
   // Without the first coat, it would be brighter where it crosses the others.
   outline = outline_of(last, view)
   pen.stroke_style = color
   pen.line_width = line_width * projection.scale
   pen.global_composite_operation = :destination_out
-  pen.global_alpha = 1
   pen.stroke(outline)
   pen.global_composite_operation = :source_over
   pen.global_alpha = full_opacity * strength

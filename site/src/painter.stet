@@ -24,13 +24,20 @@ pub fn Painter.new(pen: CanvasRenderingContext2D) -> Painter {
   Painter { pen, sprites: paint_sprites(), guide: Guide() }
 }
 
-pub fn Painter.paint(edit self, scene: Scene, strokes: Drawing, projection: Projection) {
+// `is_settled` says that none of the strokes is under the pen.
+pub fn Painter.paint(
+  edit self,
+  scene: Scene,
+  strokes: Drawing,
+  projection: Projection,
+  is_settled: Bool = false,
+) {
   @pen.reset_transform()
   @pen.clear_rect(0, 0, @pen.canvas.width, @pen.canvas.height)
   @pen.line_cap = :round
   @pen.line_join = :round
   if scene.guide > 0.0 {
-    @guide.paint(@pen, strokes, scene.guide, scene.camera.placement, projection)
+    @guide.paint(@pen, strokes, scene.guide, scene.camera.placement, projection, is_settled)
   }
 
   @paint_wakes(scene.flock, scene.plumage, projection)

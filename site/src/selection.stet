@@ -70,13 +70,6 @@ fn Selection.placed(self, stroke: Stroke) -> Stroke {
   Stroke { points: stroke.points.map(point => @pose.placed(point)) }
 }
 
-// The selected strokes of its drawing, as that is now or was earlier.
-pub fn Selection.part_of(self, drawing: Drawing) -> Drawing {
-  require drawing.size == @pieces.size
-
-  @numbers().map(i => drawing[i])
-}
-
 // The strokes that aren't selected.
 pub fn Selection.others(self) -> Drawing {
   @pieces.filter(piece => not piece.is_selected).map(piece => piece.stroke)

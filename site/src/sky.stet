@@ -25,8 +25,14 @@ var strokes_flown = 0
 
 live shows_guide = not show.is_on and (studio.is_pressing or studio.tool is not :pen)
 
-live selected_strokes: Drawing = studio.selection?.part_of(studio.strokes) else []
-live other_strokes: Drawing = studio.selection?.others() else show.strokes
+// The selection changes at each move of a drag, but its numbers don't, so the rest go by those.
+live selected_numbers = studio.selection?.numbers() else []
+live selected_strokes: Drawing = @selected_numbers.map(number => show.strokes[number])
+
+live other_strokes: Drawing = List
+  .filled_by(show.strokes.size, number => number)
+  .filter(number => not @selected_numbers.has(number))
+  .map(number => show.strokes[number])
 
 live tally = if @strokes_flown == 0 {
   "{@free_birds} terns flying free"
@@ -52,7 +58,7 @@ pub view Sky(children: view()) {
   >
     children()
     if studio.box is some(box) {
-      <Rectangle class="box" pixels={@lens.to_pixels(box.bounds())}/>
+      <Rectangle class="box" pixels={@lens.to_pixels(box.bounds())}></Rectangle>
     }
     if studio.selection is some(selection) {
       <SelectionFrame frame={Frame(selection.area(), @lens)}/>
@@ -62,25 +68,28 @@ pub view Sky(children: view()) {
 
 // This isn't painted on a canvas, so it's never in a saved picture.
 view SelectionFrame(frame: Frame) {
-  <Rectangle class="frame" pixels={frame.box}/>
-  for corner in Corner.all {
-    <div
-      class="handle"
-      class.rising={corner.is_left != corner.is_top}
-      style.left="{frame.handle(corner).x}px"
-      style.top="{frame.handle(corner).y}px"
-    ></div>
-  }
+  <Rectangle class="frame" pixels={frame.box}>
+    for corner in Corner.all {
+      at = frame.handle(corner) - frame.box.low
+      <div
+        class="handle"
+        class.rising={corner.is_left != corner.is_top}
+        style.left="{at.x}px"
+        style.top="{at.y}px"
+      ></div>
+    }
+  </Rectangle>
 }
 
-view Rectangle(pixels: Bounds, ...div) {
+view Rectangle(pixels: Bounds, children: view(), ...div) {
   <div
-    style.left="{pixels.low.x}px"
-    style.top="{pixels.low.y}px"
+    style.translate="{pixels.low.x}px {pixels.low.y}px"
     style.width="{pixels.size().x}px"
     style.height="{pixels.size().y}px"
     ...
-  ></div>
+  >
+    children()
+  </div>
 }
 
 pub view Tally() {
@@ -122,8 +131,8 @@ fn animate() {
       tags: show.stroke_tags,
     )
     stage.paint_scenery(show.place, paper, seconds)
-    stage.paint_selected(scene, @selected_strokes, paper)
-    stage.paint_birds(scene, @other_strokes, paper)
+    stage.paint_selected(scene, @selected_strokes, studio.selection?.area(), paper)
+    stage.paint_birds(scene, @other_strokes, paper, is_settled: studio.tool is :arrange)
 
     @lens = scene.camera.lens()
     @free_birds = scene.flock.roster.free_birds()

@@ -1,5 +1,6 @@
 // The canvases, and where the paper lies over them.
 import browser
+import ./area { Area }
 import ./backdrop { Backdrop }
 import ./highlight { Highlight }
 import ./migration { Drawing }
@@ -51,15 +52,24 @@ pub fn Stage.paint_scenery(edit self, place: Place, paper: Paper, seconds: F64) 
   @backdrop.show(place, Frame { size, horizon: paper.corner.y + paper.size.y }, seconds)
 }
 
-pub fn Stage.paint_birds(edit self, scene: Scene, strokes: Drawing, paper: Paper) {
+pub fn Stage.paint_birds(
+  edit self,
+  scene: Scene,
+  strokes: Drawing,
+  paper: Paper,
+  is_settled: Bool = false,
+) {
   fit_to_window(@birds)
-  @painter.paint(scene, strokes, Projection(scene.camera.flock_lens, paper.corner, density()))
+  projection = Projection(scene.camera.flock_lens, paper.corner, density())
+  @painter.paint(scene, strokes, projection, is_settled: is_settled)
 }
 
-pub fn Stage.paint_selected(edit self, scene: Scene, strokes: Drawing, paper: Paper) {
+// `area` is where the selection is, which its strokes may not have caught up with.
+pub fn Stage.paint_selected(edit self, scene: Scene, strokes: Drawing, area: Area?, paper: Paper) {
   fit_to_window(@selected)
   projection = Projection(scene.camera.flock_lens, paper.corner, density())
   @highlight.paint(strokes, scene.camera.placement, projection)
+  @highlight.stretch_over(area, scene.camera.lens(), paper.corner)
 }
 
 // A canvas's pixels to one of the window's. More than two would cost time and barely show.

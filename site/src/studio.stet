@@ -28,7 +28,8 @@ var gesture: Gesture? = none
 var drag: Drag? = none
 var stop_tags = Tags(@migration.stop())
 
-// The drawing as a drag has changed it so far. The migration doesn't change until the drop.
+// The drawing as a drag has changed it, as far as the flock can keep up. The migration doesn't
+// change until the drop.
 var dragged: Drawing? = none
 
 pub live is_pressing = @gesture is not none or @drag is not none
@@ -93,7 +94,7 @@ fn drag_to(place: Vector, sheet: Bounds) {
   if edit @drag is some(drag) {
     drag.move_to(place)
     @selection = drag.selection(Area.nearest(sheet))
-    @dragged = @selection?.drawing()
+    if @selection is some(held) and drag.is_light(held.area()) { @dragged = held.drawing() }
   }
 }
 

@@ -12,7 +12,7 @@ pub const cruising_speed = 90.0
 const bend_cost = 10.0
 
 // Every stroke earns this many seconds besides, which favors small details.
-const detail_bonus = 0.4
+pub const detail_bonus = 0.4
 
 const sample_gap = 3.0
 const max_samples = 1500
