@@ -27,6 +27,9 @@ pub fn Area.nearest(bounds: Bounds) -> Area {
 // The smallest that holds a stroke.
 pub fn Area.of(stroke: Stroke) -> Area {
   claim result.holds(stroke)
+  claim every other: Area {
+    if other.holds(stroke) { other.encloses(result) }
+  }
 
   var area = Area.between(stroke.points[0], stroke.points[0])
   for point in stroke.points { area = area.joined(Area.between(point, point)) }
@@ -42,6 +45,13 @@ pub fn Area.has(self, point: Point) -> Bool {
 }
 
 pub fn Area.holds(self, stroke: Stroke) -> Bool { stroke.points.all(point => @has(point)) }
+
+pub spec fn Area.encloses(self, other: Area) -> Bool {
+  @x.low <= other.x.low
+    and other.x.high <= @x.high
+    and @y.low <= other.y.low
+    and other.y.high <= @y.high
+}
 
 pub fn Area.longer_side(self) -> Int { max(@x.length(), @y.length()) }
 

@@ -113,6 +113,19 @@ pub fn Flock.follow(edit self, strokes: [Stroke], is_draft: Bool = false, moves:
     }
   }
 
+  prove if is_rearranged {
+    every was in 0..strokes.size { heirs[was] is some(now) and now == was }
+  }
+
+  prove if is_rearranged {
+    every bird in 0..flock_size { kept.duties[bird] == @roster.duties[bird] }
+  }
+
+  prove if is_rearranged { identical(kept.duties, @roster.duties) }
+  prove if is_rearranged {
+    every stroke in 0..strokes.size { kept.crews[stroke] == @roster.crews[stroke] }
+  }
+
   // Strokes keep their extra birds until the recruits are chosen, so that it's the nearest that go.
   fill_crews(edit roster, edit @phases, courses, shares, @birds)
   roster.release_extras(shares)
@@ -120,6 +133,10 @@ pub fn Flock.follow(edit self, strokes: [Stroke], is_draft: Bool = false, moves:
     if kept.duties[bird] is :follows(heir) and roster.duties[bird] != :follows(heir) {
       kept.crews[heir] > shares[heir]
     }
+  }
+
+  prove every bird in 0..flock_size {
+    if roster.duties[bird] != kept.duties[bird] { is_called_for(bird, kept, roster) }
   }
 
   prove every heir in 0..strokes.size {

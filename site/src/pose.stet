@@ -10,6 +10,7 @@ const fine = 1_000_000
 const least_side = 24
 
 const max_size = 2 * reach * fine
+const whole_sky = Span { low: -reach, high: reach }
 
 pub table Corner | is_left: Bool | is_top: Bool {
   top_left       | true          | true
@@ -35,9 +36,32 @@ data Axis { source: Span, start: Int }
 
 // Both directions have the same scale, which is never negative, so nothing is squashed or flipped.
 pub type Pose { x: Axis, y: Axis, scale: Scale }
+  claim @x.keeps_to(@scale, whole_sky) and @y.keeps_to(@scale, whole_sky)
+
+// Whether an original point is among those that the pose was made for.
+pub spec fn Pose.covers(self, point: Point) -> Bool {
+  @x.source.low <= point.x <= @x.source.high and @y.source.low <= point.y <= @y.source.high
+}
+
+// Whether a point is within half a unit, each way, of just where the scale puts its original.
+pub spec fn Pose.is_true_to(self, original: Point, point: Point) -> Bool {
+  @x.is_true_to(original.x, point.x, @scale) and @y.is_true_to(original.y, point.y, @scale)
+}
+
+spec fn Axis.is_true_to(self, original: Int, placed: Int, scale: Scale) -> Bool {
+  error = (placed * fine - @start) * scale.side - (original - @source.low) * scale.size
+  -(fine / 2 + 1) * scale.side <= error <= (fine / 2 + 1) * scale.side
+}
 
 // Strokes that cover this area, just as they are.
 pub fn Pose.new(source: Area) -> Pose {
+  claim every point: Point { result.covers(point) == source.has(point) }
+  claim every point: Point {
+    if result.covers(point) { result.placed(point) == point }
+  }
+
+  claim result.area() == source
+
   side = max(source.longer_side(), 1)
   Pose {
     x: Axis { source: source.x, start: source.x.low * fine },
@@ -48,6 +72,9 @@ pub fn Pose.new(source: Area) -> Pose {
 
 // Where an original point is now.
 pub fn Pose.placed(self, point: Point) -> Point {
+  proved require @covers(point)
+  claim @is_true_to(point, result) and @area().has(result)
+
   Point { x: @x.placed(point.x, @scale), y: @y.placed(point.y, @scale) }
 }
 
@@ -55,6 +82,30 @@ pub fn Pose.placed(self, point: Point) -> Point {
 pub fn Pose.area(self) -> Area { Area { x: @x.span(@scale), y: @y.span(@scale) } }
 
 pub fn Pose.adjusted(self, adjustment: Adjustment, paper: Area) -> Pose {
+  claim every point: Point { result.covers(point) == @covers(point) }
+
+  // Nothing is pushed off the paper, or further off than it was.
+  claim paper.joined(@area()).encloses(result.area())
+
+  // A move takes every point equally far, which is as far as was asked unless an edge stops it.
+  claim if adjustment is :shift(right, down) {
+    every point: Point {
+      if @covers(point) and result.covers(point) {
+        result.placed(point).x == @placed(point).x + slide(right, @area().x, paper.x)
+          and result.placed(point).y == @placed(point).y + slide(down, @area().y, paper.y)
+      }
+    }
+  }
+
+  // A handle leaves the opposite corner in place.
+  claim if adjustment is :pull(corner, _, _) {
+    other_end(result.area().x, corner.is_left) == other_end(@area().x, corner.is_left)
+      and other_end(result.area().y, corner.is_top) == other_end(@area().y, corner.is_top)
+  }
+
+  // Shrinking stops at 24 units, and anything smaller doesn't shrink.
+  claim result.scale.size >= min(@scale.size, 24 * fine)
+
   // What's over the edge already, as the view glides, isn't jerked in.
   room = paper.joined(@area())
   match adjustment {
@@ -69,7 +120,31 @@ pub fn Pose.adjusted(self, adjustment: Adjustment, paper: Area) -> Pose {
   }
 }
 
+spec fn slide(distance: Int, span: Span, paper: Span) -> Int {
+  if distance < 0 {
+    max(distance, min(paper.low - span.low, 0))
+  } else {
+    min(distance, max(paper.high - span.high, 0))
+  }
+}
+
+spec fn other_end(span: Span, is_low_end: Bool) -> Int {
+  if is_low_end { span.high } else { span.low }
+}
+
+spec fn Pose.keeps_to(self, room: Area) -> Bool {
+  @x.keeps_to(@scale, room.x) and @y.keeps_to(@scale, room.y)
+}
+
+// Whether both of its ends round to places in a span.
+spec fn Axis.keeps_to(self, scale: Scale, room: Span) -> Bool {
+  room.low * fine <= @start + fine / 2 and @start + @length(scale) < room.high * fine + fine / 2
+}
+
 fn Pose.about_middle(self, wanted: Int, room: Area) -> Pose {
+  proved require @keeps_to(room)
+  claim result.keeps_to(room)
+
   scale = @allowed(wanted, room.x.length() * fine, room.y.length() * fine)
   if scale == @scale { return self }
   Pose {
@@ -80,6 +155,9 @@ fn Pose.about_middle(self, wanted: Int, room: Area) -> Pose {
 }
 
 fn Pose.by_corner(self, corner: Corner, wanted: Int, room: Area) -> Pose {
+  proved require @keeps_to(room)
+  claim result.keeps_to(room)
+
   width = @x.room_to_grow(corner.is_left, @scale, room.x)
   height = @y.room_to_grow(corner.is_top, @scale, room.y)
   scale = @allowed(wanted, width, height)
@@ -102,6 +180,13 @@ fn Pose.size_when_pulled(self, corner: Corner, right: Int, down: Int) -> Int {
 // The scale that's nearest to a wanted size, of those that neither shrink the strokes too far nor
 // grow them past this width or height. All three are in fine units.
 fn Pose.allowed(self, wanted: Int, width: Int, height: Int) -> Scale {
+  claim result.side == @scale.side and result.size >= min(@scale.size, 24 * fine)
+  claim if result.size <= @scale.size {
+    @x.length(result) <= @x.length(@scale) and @y.length(result) <= @y.length(@scale)
+  } else {
+    @x.length(result) <= max(width, 0) and @y.length(result) <= max(height, 0)
+  }
+
   Scale { side, size } = @scale
   least = if @area().longer_side() <= least_side { size } else { min(size, least_side * fine) }
   most = max(size, min(@x.size_to_fill(width, side), @y.size_to_fill(height, side)))

@@ -16,15 +16,44 @@ data Piece { stroke: Stroke, is_selected: Bool }
 // done since. So a selection has to be dropped if the drawing changes in any other way.
 pub type Selection { pieces: List<Piece>, pose: Pose }
   claim @pieces.size <= max_strokes
+  claim every piece in @pieces {
+    if piece.is_selected { piece.stroke.points.all(point => @pose.covers(point)) }
+  }
 
 // The strokes whose numbers the test picks, or none if there aren't any.
 fn Selection.of(drawing: Drawing, is_picked: pure fn(Size) -> Bool) -> Selection? {
+  // Selecting changes nothing.
+  claim if result is some(selection) { selection.drawing() == drawing }
+
+  // A selection starts on the paper if its drawing is there.
+  claim every paper: Area {
+    if result is some(selection) and drawing.all(stroke => paper.holds(stroke)) {
+      paper.encloses(selection.area())
+    }
+  }
+
   pieces =
     List.filled_by(drawing.size, i => Piece { stroke: drawing[i], is_selected: is_picked(i) })
-  Selection { pieces, pose: Pose(try area_of(pieces)) }
+  picked = Selection { pieces, pose: Pose(try area_of(pieces)) }
+  prove every piece in picked.pieces {
+    if piece.is_selected { picked.placed(piece.stroke) == piece.stroke }
+  }
+
+  prove every i in 0..drawing.size { picked.drawing()[i] == drawing[i] }
+  picked
 }
 
 fn area_of(pieces: [Piece]) -> Area? {
+  claim if result is some(found) {
+    pieces.all(piece => not piece.is_selected or found.holds(piece.stroke))
+  }
+
+  claim every paper: Area {
+    if result is some(found) and pieces.all(piece => paper.holds(piece.stroke)) {
+      paper.encloses(found)
+    }
+  }
+
   var area = Area.of((try pieces.first_where(piece => piece.is_selected)).stroke)
   for piece in pieces {
     if piece.is_selected { area = area.joined(Area.of(piece.stroke)) }
@@ -63,10 +92,30 @@ pub fn Selection.area(self) -> Area { @pose.area() }
 
 // The whole drawing, as it now stands.
 pub fn Selection.drawing(self) -> Drawing {
+  // Whatever has been done, each stroke is in its place in the order, and only the selected have
+  // changed. Those have their first shape and direction, point for point.
+  claim result.size == @pieces.size
+  claim every i in 0..@pieces.size {
+    if @pieces[i].is_selected {
+      @is_true_to(@pieces[i].stroke, result[i]) and @area().holds(result[i])
+    } else {
+      result[i] == @pieces[i].stroke
+    }
+  }
+
   @pieces.map(piece => if piece.is_selected { @placed(piece.stroke) } else { piece.stroke })
 }
 
+spec fn Selection.is_true_to(self, original: Stroke, stroke: Stroke) -> Bool {
+  stroke.points.size == original.points.size
+    and every i in 0..stroke.points.size { @pose.is_true_to(original.points[i], stroke.points[i]) }
+}
+
 fn Selection.placed(self, stroke: Stroke) -> Stroke {
+  proved require stroke.points.all(point => @pose.covers(point))
+  claim @is_true_to(stroke, result) and @area().holds(result)
+  claim if stroke.points.all(point => @pose.placed(point) == point) { result == stroke }
+
   Stroke { points: stroke.points.map(point => @pose.placed(point)) }
 }
 
@@ -76,11 +125,22 @@ pub fn Selection.others(self) -> Drawing {
 }
 
 pub fn Selection.adjusted(self, adjustment: Adjustment, paper: Area) -> Selection {
+  claim identical(result.pieces, @pieces)
+  claim if paper.encloses(@area()) { paper.encloses(result.area()) }
+
   Selection { ..self, pose: @pose.adjusted(adjustment, paper) }
 }
 
 // A copy that's added to the drawing and selected, or none if the sky can't hold it.
 pub fn Selection.duplicated(self, paper: Area) -> Selection? {
+  claim (result is none) == (@pieces.size + @count() > 150)
+  claim if result is some(doubled) {
+    doubled.pieces.size == @pieces.size + @count()
+      and every i in 0..@pieces.size { doubled.drawing()[i] == @drawing()[i] }
+  }
+
+  claim if result is some(doubled) and paper.encloses(@area()) { paper.encloses(doubled.area()) }
+
   if @pieces.size + @count() > max_strokes { return none }
   settled = @drawing().map(stroke => Piece { stroke, is_selected: false })
   Selection {
