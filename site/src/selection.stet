@@ -34,13 +34,14 @@ fn Selection.of(drawing: Drawing, is_picked: pure fn(Size) -> Bool) -> Selection
 
   pieces =
     List.filled_by(drawing.size, i => Piece { stroke: drawing[i], is_selected: is_picked(i) })
-  picked = Selection { pieces, pose: Pose(try area_of(pieces)) }
-  prove every piece in picked.pieces {
-    if piece.is_selected { picked.placed(piece.stroke) == piece.stroke }
+  area = try area_of(pieces)
+
+  // No area that holds these strokes is smaller, so it's inside any paper that they're on.
+  prove every paper: Area {
+    if drawing.all(stroke => paper.holds(stroke)) { paper.encloses(area) }
   }
 
-  prove every i in 0..drawing.size { picked.drawing()[i] == drawing[i] }
-  picked
+  Selection { pieces, pose: Pose(area) }
 }
 
 fn area_of(pieces: [Piece]) -> Area? {
@@ -101,6 +102,10 @@ pub fn Selection.drawing(self) -> Drawing {
     } else {
       result[i] == @pieces[i].stroke
     }
+  }
+
+  claim every i in 0..@pieces.size {
+    if @pieces[i].is_selected { result[i] == @placed(@pieces[i].stroke) }
   }
 
   @pieces.map(piece => if piece.is_selected { @placed(piece.stroke) } else { piece.stroke })
