@@ -66,6 +66,42 @@ test "a drag from a stroke moves it as far as the edge, in one step" {
   expect saved_strokes(tab) == two_lines() and tab.is_disabled("Undo")
 }
 
+// Of the places along a level line, how many have a bird on them. The guide alone is fainter.
+fn birds_along(tab: BrowserTab, left: Int, y: Int) -> Int {
+  var found = 0
+  for x in left..left + 90 by 3 {
+    if tab.color_at(css("#birds"), F64(x + 640), F64(y + 360)).a > 230 { found += 1 }
+  }
+
+  found
+}
+
+test "a stroke that's moved among the free birds waits for its own, as it does after a redo" {
+  set_time_limit(120s)
+  tab = open_arranging([line(-600, -280, -400, -280)])
+  wait(5s)
+  drag(tab, [(-500, -280), (400, 240)])
+  if each(false, true) {
+    tab.press("ctrl+z")
+    wait(200ms)
+    tab.press("ctrl+y")
+  }
+
+  wait(1500ms)
+  expect birds_along(tab, 350, 240) == 0
+  wait(6s)
+  expect birds_along(tab, 350, 240) >= 3
+}
+
+test "choosing Arrange in the middle of a stroke ends the stroke" {
+  tab = open_page()
+  hold(tab, [(-200, 0), (200, 0)])
+  tab.press("a")
+  tab.point_at(paper(), 1000.0, 500.0)
+  tab.pointer_up()
+  expect saved_strokes(tab) == [two_lines()[0]] and selection_status(tab) == "Nothing selected"
+}
+
 test "a drag from clear sky inside the frame moves the whole selection" {
   tab = open_arranging(two_lines())
   tab.press("ctrl+a")

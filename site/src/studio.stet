@@ -48,7 +48,7 @@ pub live strokes: Drawing = if @gesture is some(gesture) {
 pub live stroke_tags: List<Int> = if @gesture is none { @stop_tags.numbers } else { [] }
 
 pub fn choose(chosen: Tool) {
-  if @tool is :arrange and chosen is not :arrange { deselect() }
+  if (@tool is :arrange) != (chosen is :arrange) { deselect() }
   @tool = chosen
 }
 
