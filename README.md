@@ -16,7 +16,7 @@ It's written in Stet, whose pages are experimental. It has only been tried in Ch
     stet run --watch    # serves it at http://127.0.0.1:8080
     stet prove          # proves the claims
     stet test           # runs the tests, which need Node 22.15 and Chromium
-    stet test --scripts # also times drawing on the built site
+    stet test --scripts # also times drawing and dragging on the built site
     stet release        # writes the site to site/dist
 
 ## Arranging
@@ -39,6 +39,10 @@ Distances are in sky units, which are about a pixel on a laptop.
 - A press is a tap until it has gone 3 pixels, or 8 for a finger. A box selects when it's let go.
 - Rounding never builds up while a selection lasts, even through a copy. Once it's dropped, the
   strokes are just their rounded points.
+- Birds fly after a stroke as it's dragged, and when that's undone. They wait for the drop while the
+  drawing's length alone would take the whole flock, or if the selection has over 5000 points.
+- A frame is at least 44 pixels each way, so that a finger fits between its handles. In a saved
+  picture there's no frame, and selected strokes look like the rest of the guide.
 - The paper is what's in view, and its edge is the nearest whole unit, as it is for the pen. A
   selection that's partly out of view, as the view glides, can come in but goes no further out.
 
@@ -51,7 +55,7 @@ moving the flock on by a frame.
 |-|-|-|
 | The number of birds never changes. | A flock always has 600 birds, and its count of the free ones is right. | The tally that the page shows. |
 | Each bird follows one stroke or flies free. | Each has exactly one duty, and never to a stroke that has gone. | That it really flies along that stroke, in the direction drawn, and loops back by the clearer side. That it's painted facing that way. |
-| Birds stay with a stroke that's still there. | When the flock is given a new drawing, a bird only leaves a stroke that's unchanged, or that's growing under the pen, if that has its whole share of the birds that were on it. Identical strokes count as one. | |
+| Birds stay with a stroke that's still there. | When the flock is given a new drawing, a bird only leaves a stroke that's unchanged, that's growing under the pen, or that it's told has moved, if that has its whole share of the birds that were on it. Identical strokes count as one. When it's told that strokes have only been moved or resized, a bird leaves one only if its share has shrunk, and joins one only if its share has grown, even among identical ones. | That the page tells it truly which stroke is which. |
 | Every stroke has at least one bird. | For every drawing that the flock is given. A stop can't hold more than 150 strokes, so there are always enough. Each frame gives the flock the frame's drawing, unless it was given another in the last 0.08 seconds of flight. | That the page hands each frame the right drawing, that an ordinary one is flown just where it is, and that a far one keeps its shape when it's brought near. |
 | Birds are shared by length and curvature. | Each stroke has just its share, also while it's being drawn, and its effort depends on nothing but the stroke. A stroke of more effort never has fewer birds, and moving a bird wouldn't ease the thinnest stroke without leaving another as thin. A stroke has a bird for each 180 ms of effort, rounded up, unless the whole flock is taken. | Measuring the effort, which is the time to fly the stroke, slowing for its bends, plus a little for being a stroke at all. |
 | Birds are recruited from nearby. | When a drawing changes, no bird that's left free is nearer to a recruit's place on its stroke's lap than the recruit is. Nor is any bird that's kept by the stroke that gave the recruit up, though that leaves out strokes with an identical twin. | That the openings are in the widest gaps, and where a place on a lap is. |
@@ -64,17 +68,21 @@ moving the flock on by a frame.
 | A refusal only suggests another sky if that would help. | Typed words never get such advice on an empty sky. Those that don't fit beside a drawing get it just when they can be set on an empty sky, this window's or a laptop's, and any empty stop then takes them. The advice, for words or for the pen, is to add a stop just when one can be added. Otherwise it's to use an empty stop if there is one, and only if there isn't, to clear or erase. Words that are taken never overfill a stop. | The messages, that the pen is given that advice at 150 strokes, and that a refusal changes nothing. |
 | A link holds the whole greeting. | Any migration's link reads back as just the same stops, starting at the first. Leaving out the empty stops keeps all the others, in order. No link makes the reader panic. | That the page puts the link in the address and plays it, and that a damaged one is refused. |
 | The eraser takes whole strokes, and only those that it touches. | The strokes that are left are just those that weren't picked, in their order. | Which strokes a sweep touches. |
+| Moving and resizing keep shape, direction and order, and change nothing else. | Selecting changes no stroke. After any number of moves and resizes, each stroke has its place in the order, and those that aren't selected are unchanged. Each point of the rest is within half a unit, each way, of where one shift and one positive scale put its original. A handle leaves the opposite corner in place, and no step takes the longer side below 24 units before rounding, or shrinks one that's shorter. | Which strokes a tap or a box selects, how much a resize scales by and about which middle, and that the page saves the result. |
+| Nothing is pushed off the paper. | If a drawing is on the paper, so is any selection from it, after any moves, resizes and duplicating. | That the page gives the paper that's in view. |
+| A move changes no share. | A move takes every selected point equally far, which is as far as was asked unless an edge stops it. A stroke that's shifted like that has the same effort. | The shares themselves. A vast drawing's can change, since it's rounded again to be flown smaller. |
+| Duplicating never overfills a sky. | It's refused just when it would pass 150 strokes. Otherwise it adds as many as were selected, and changes none that were there. | Where the copy goes, the message, deleting, and copying to a new stop. |
 
 It's also proved that a migration visits no place twice, that drawing on a stop, erasing from it or
 changing its place leaves the other stops alone, and that a gesture leaves just the strokes that it
 was showing.
 
-Everything else is only tested: what a gesture shows, its interruptions, undo, saving, two tabs at
-once, playing, and the layout on a phone. Page tests read pixels back to see that birds are painted
-where the stroke was drawn, and that a saved picture has them over the scenery, with none of the
-controls. How good the birds and the scenery look has no test.
+Everything else is only tested: what a gesture or a drag shows, its interruptions, undo, saving, two
+tabs at once, playing, and the layout on a phone. Page tests read pixels back to see that birds are
+painted where the stroke was drawn, and that a saved picture has them over the scenery, with no frame
+or controls. How good the birds and the scenery look has no test.
 
-## What drawing costs
+## What drawing and dragging cost
 
 Drawing is about as smooth on a full sky as on a nearly empty one, apart from a pause at each end of
 a stroke. These are milliseconds of processor time beyond that of watching, in Chromium with no GPU.
@@ -89,6 +97,18 @@ The pen moves ten times a second, with a frame for each move.
 A lift saves the drawing and plans every way back. The first press paints the guide, which is the
 faint line along each stroke. That's kept for later presses, but is painted again for another stop,
 after erasing or undoing, and on each frame in which the view moves while the guide shows.
+
+Dragging costs about the same, measured in the same way, but its pauses are longer at the limit.
+
+| Dragging | Choosing Arrange, and any Select all | Ten seconds of dragging | Of that, the press | The drop |
+|-|-:|-:|-:|-:|
+| All of 149 short lines | 30 | 300 | 10 | 20 |
+| A handle of all 149 wavy lines | 80 | 300 | 10 | 60 |
+| One of 149 scribbles, at the limit | 400 | 500 | 400 | 200 |
+| All of those | 800 | 100 | 10 | 600 |
+
+Selecting other strokes paints the guide again. A key or a button costs about as much as a drop. With
+everything selected at the limit, each step to undo also holds 4 MB, so a full hundred take 400 MB.
 
 ## Other things that you might notice
 
@@ -135,13 +155,15 @@ It's all in site/src, with each file's tests beside it.
 
 | For | Files |
 |-|-|
-| The flock's rules | sharing, roster, heirs, bird, flock |
+| The flock's rules | sharing, roster, heirs, tags, bird, flock |
 | Where birds want to be | tracing, gaps, course, chart, spacing, skein, steering |
 | Drawings | stroke, pen, eraser, gesture, migration, places, link, link_format, typing, lettering, clearance, alphabet, notation, example |
-| Painting | scene, camera, glide, placement, lens, plumage, sprites, guide, painter, landscapes, scenery, backdrop, stage |
-| State and views | studio, show, sky, tools, route, player, words, post, picture, invitation, app |
+| Arranging | area, pose, selection, frame, drag, load |
+| Painting | scene, camera, glide, placement, lens, plumage, sprites, guide, highlight, painter, landscapes, scenery, backdrop, stage |
+| State and views | studio, show, sky, tools, arranging, route, player, words, post, picture, invitation, app |
 
 The page uses Stet's look, icons, dialog, menus, toasts, tooltips and shortcuts, and extra/sortable
-and extra/undo. It leaves out two parts that might seem to fit. widgets/tabs is for switching between
-panels, and the stops share one sky and have to be dragged. extra/zoomable is for panning and zooming
-by hand, and here a drag draws.
+and extra/undo. It leaves out three parts that might seem to fit. widgets/tabs is for switching
+between panels, and the stops share one sky and have to be dragged. extra/zoomable is for panning and
+zooming by hand, and here a drag draws. extra/gestures tells a tap from a drag, but makes a pinch of
+a second finger, which here has to be ignored.
