@@ -44,13 +44,22 @@ pub spec fn is_flown_in(from: Vector, to: Vector, ticks: Int, tick: Tick) -> Boo
   }
 }
 
-// A new bird is flying to the right.
-pub fn Bird.new(position: Vector) -> Bird {
+// A new bird comes as near to this velocity as a bird can.
+pub fn Bird.new(position: Vector, velocity: Vector = Vector { x: 100.0 }) -> Bird {
   Bird {
     position: Vector { x: limited(position.x, edge), y: limited(position.y, edge) },
-    heading: Vector { x: 1.0 },
-    speed: 100.0,
+    heading: heading_of(velocity),
+    speed: max(limited(velocity.length(), max_speed), min_speed),
   }
+}
+
+// Unlike a vector's direction, this has a length of one whatever it's given.
+fn heading_of(velocity: Vector) -> Vector {
+  claim is_unit(result)
+
+  (x, y) = (limited(velocity.x, 1e6), limited(velocity.y, 1e6))
+  length = (x * x + y * y).sqrt()
+  if length < 0.001 { Vector { x: 1.0 } } else { Vector { x: x / length, y: y / length } }
 }
 
 pub fn Bird.velocity(self) -> Vector { @heading * @speed }

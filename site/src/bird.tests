@@ -4,6 +4,17 @@ fn after(take bird: Bird, wish: Vector, ticks: Int) -> Bird {
   flying
 }
 
+test "a new bird has the velocity that it's given, as far as a bird can" {
+  (given, flown) = each(
+    (Vector { x: -60.0, y: 80.0 }, Vector { x: -60.0, y: 80.0 }),
+    (Vector { y: -1.0 }, Vector { y: -18.0 }),
+    (Vector { x: 3000.0, y: 4000.0 }, Vector { x: 288.0, y: 384.0 }),
+    (Vector {}, Vector { x: 18.0 }),
+    (Vector { x: F64.nan() }, Vector { x: 18.0 }),
+  )
+  expect Bird(Vector {}, velocity: given).velocity().distance_to(flown) < 0.01
+}
+
 test "a bird soon has the velocity that it wishes for" {
   wish = Vector { x: -60.0, y: 80.0 }
   expect after(Bird(Vector {}), wish, 25).velocity().distance_to(wish) < 0.01

@@ -40,6 +40,21 @@ pub fn Flock.new(airspace: Airspace) -> Flock {
   }
 }
 
+// A flock that has no gathering to do, since each bird starts out where it belongs.
+pub fn Flock.formed(strokes: [Stroke], airspace: Airspace) -> Flock {
+  proved require strokes.size <= max_strokes
+  claim result.is_following(strokes) and not result.chart.is_draft
+
+  var flock = Flock(airspace)
+  flock.follow(strokes)
+  flock.birds = List.filled_by(flock_size, bird => {
+    (now, soon) = flock.places_of(bird, 1.0, airspace)
+    Bird(now, velocity: (soon - now) * (1.0 / foresight))
+  })
+
+  flock
+}
+
 pub fn Flock.is_following(self, strokes: [Stroke]) -> Bool { @chart.shows(strokes) }
 
 // Shares the flock out over a new drawing. That changes where birds are going, and never where they
@@ -316,18 +331,21 @@ fn Flock.wish_of(self, bird: Size, pace: F64, airspace: Airspace) -> Vector {
   proved require bird < flock_size
 
   position = @birds[bird].position
-  match @roster.duties[bird] {
-    :follows(stroke) => {
-      now = @chart.courses[stroke].place_at(@phases[bird])
-      soon = @chart.courses[stroke].place_at(@phases[bird] + foresight * pace)
-      weave = (F64(bird) * 2.4 + @clock * (0.6 + trait_of(bird, 8))).sin()
-      wish_on_duty(position, now, soon, weave * @chart.courses[stroke].boldness)
-    }
-    :free => {
-      now = place_in_skein(bird, @clock, airspace)
-      soon = place_in_skein(bird, @clock + foresight, airspace)
-      wish_when_free(position, now, soon)
-    }
+  (now, soon) = @places_of(bird, pace, airspace)
+  :follows(stroke) = @roster.duties[bird] else return wish_when_free(position, now, soon)
+  weave = (F64(bird) * 2.4 + @clock * (0.6 + trait_of(bird, 8))).sin()
+  wish_on_duty(position, now, soon, weave * @chart.courses[stroke].boldness)
+}
+
+// Where a bird belongs now, and where it will belong soon.
+fn Flock.places_of(self, bird: Size, pace: F64, airspace: Airspace) -> (Vector, Vector) {
+  proved require bird < flock_size
+
+  if @roster.duties[bird] is :follows(stroke) {
+    course = @chart.courses[stroke]
+    (course.place_at(@phases[bird]), course.place_at(@phases[bird] + foresight * pace))
+  } else {
+    (place_in_skein(bird, @clock, airspace), place_in_skein(bird, @clock + foresight, airspace))
   }
 }
 

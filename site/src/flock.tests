@@ -1,3 +1,4 @@
+import ./bird { min_speed }
 import ./shapes { circle, line, through }
 
 fn fly_for(edit flock: Flock, seconds: Int) {
@@ -31,6 +32,34 @@ test "birds cover a stroke evenly, flying the way that it was drawn" {
   places = birds.map(bird => bird.position.x).sorted()
   expect places.size >= 20
   for i in 1..places.size { expect 18.0 < places[i] - places[i - 1] < 23.0 }
+}
+
+test "a formed flock starts out evenly spread over a stroke and its way back" {
+  flock = Flock.formed([line(225, 50, -225, 50)], Airspace {})
+  expect flock.roster.crews == [30]
+
+  // A lap takes 6.8 seconds, of which five are on the stroke. The last bird is about to leave it.
+  birds = tracing(flock).sorted_by(bird => -bird.position.x)
+  expect birds.size == 23 and birds[0].position == Vector { x: 225.0, y: 50.0 }
+  expect birds[..22].all(bird => bird.velocity().distance_to(Vector { x: -90.0 }) < 0.01)
+  for i in 1..birds.size {
+    expect 20.0 < birds[i - 1].position.x - birds[i].position.x < 21.0
+  }
+
+  activities = List.filled_by(flock_size, bird => flock.activity_of(bird))
+  expect activities.count(activity => activity is :returning) == 7
+}
+
+test "every bird of a formed flock is already flying as it wishes to" {
+  formed = Flock.formed([line(225, 50, -225, 50), circle(100.0)], Airspace {})
+  for i, bird in formed.birds {
+    // Where the passing flock turns, a bird can wish to go slower than it may.
+    wish = formed.wish_of(i, 1.0, Airspace {})
+    possible = wish.direction() * max(wish.length(), min_speed)
+
+    // The rest of its wish is to weave.
+    expect possible.distance_to(bird.velocity()) < 0.2 * bird.speed
+  }
 }
 
 test "birds hold a tight curve" {
