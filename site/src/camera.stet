@@ -17,7 +17,15 @@ const least_size = 0.8
 pub type Camera { pub readonly flock_lens: Lens, pub readonly placement: Placement, aim: Lens }
 
 pub fn Camera.new(paper: Vector, strokes: [Stroke]) -> Camera {
-  aim = aim_at(Bounds.of(strokes), paper, Lens(paper))
+  Camera.at(aim_at(Bounds.of(strokes), paper, Lens(paper)))
+}
+
+// The camera as it would end up if it followed a drawing.
+pub fn Camera.settled(self, paper: Vector, strokes: [Stroke]) -> Camera {
+  Camera.at(aim_at(Bounds.of(strokes), paper, @aim))
+}
+
+fn Camera.at(aim: Lens) -> Camera {
   placement = Placement.of(aim)
   Camera { flock_lens: placement.flock_lens(aim), placement, aim }
 }

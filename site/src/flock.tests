@@ -227,3 +227,30 @@ test "a stroke gives up just the birds that it must, and keeps none nearer to wh
     }
   }
 }
+
+// The furthest that a bird on a stroke gets from its place, in a second with reduced motion.
+fn widest_swing(take start: Flock) -> F64 {
+  var flock = start, widest = 0.0
+  for _ in 0..20 {
+    flock.fly(0.02, Airspace {})
+    for i, duty in flock.roster.duties {
+      :follows(stroke) = duty else continue
+      place = flock.chart.courses[stroke].place_at(flock.phases[i])
+      widest = max(widest, place.distance_to(flock.birds[i].position))
+    }
+  }
+
+  widest
+}
+
+// A way back can turn more tightly than a bird, which at 330 units and 16 radians a second wheels
+// in a circle 41 units across. A short dash's does, however long its birds have been there.
+test "in its first second, no bird of a formed flock is more than a wheel out of place" (
+  lines: FewLines,
+) {
+  strokes = lines.map(drawn => line(drawn.x1, drawn.y1, drawn.x2, drawn.y2))
+  dashes = [line(0, 0, 8, 2), line(0, 0, 0, 10), line(0, 24, 0, 12), line(3, 1, 2, 9)]
+  for drawing in [strokes] + dashes.map(dash => List.filled(1, dash)) {
+    expect widest_swing(Flock.formed(drawing, Airspace {})) < arrival_distance + 41.0
+  }
+}

@@ -15,10 +15,11 @@ pub data Look { wingspan: F64, opacity: F64, beat: F64, wake: List<Vector> = [] 
 pub type Plumage { pub readonly looks: List<Look>, since_wake: F64 = 0.0 }
   claim @looks.size == flock_size
 
+// Birds start at their proper size, and fade in.
 pub fn Plumage.new(flock: Flock) -> Plumage {
   Plumage {
     looks: List.filled_by(flock.birds.size, bird => {
-      Look { wingspan: passing_wingspan(bird), opacity: 0.0, beat: trait_of(bird, 5) }
+      Look { wingspan: aim_of(flock, bird).0, opacity: 0.0, beat: trait_of(bird, 5) }
     }),
   }
 }

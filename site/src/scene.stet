@@ -34,6 +34,19 @@ pub fn Scene.new(paper: Vector, drawing: Drawing = []) -> Scene {
   Scene { camera, flock, plumage }
 }
 
+// Starts with a drawing already written, just where the flock would have gathered on it. This puts
+// every bird somewhere else, so it's only for a scene that hasn't been seen yet.
+pub fn Scene.skip_gathering(edit self, drawing: Drawing, paper: Vector) {
+  claim if drawing.is_empty() { identical(self, old self) }
+  claim drawing.is_empty() or @flock.is_following(@camera.placement.flown(drawing))
+
+  if drawing.is_empty() { return }
+  @camera = @camera.settled(paper, drawing)
+  free_air = airspace(@camera.flock_lens, is_drawn_on: true)
+  @flock = Flock.formed(@camera.placement.flown(drawing), free_air)
+  @plumage = Plumage(@flock)
+}
+
 // Goes on by a frame. `pace` slows the flock. `is_held` says that a gesture is under way, which
 // keeps the camera still and the chart a draft. A stroke that keeps its tag keeps its birds.
 pub fn Scene.advance(

@@ -1,5 +1,5 @@
 import ./bounds { Bounds }
-import ./shapes { circle, line, through }
+import ./shapes { circle, happy_birthday, line, through }
 import ./stroke { Stroke }
 
 const laptop = Vector { x: 1280.0, y: 600.0 }
@@ -198,4 +198,75 @@ test "no bird jumps or stops on the screen as far drawings come and go" {
       }
     }
   }
+}
+
+fn birds_arriving(scene: Scene) -> Int {
+  List.filled_by(flock_size, bird => scene.flock.activity_of(bird)).count(it => it is :arriving)
+}
+
+// Opens a drawing on a page that was made for one's own, and watches it for a second with reduced
+// motion. Returns how often a bird was out of place after the start.
+fn watch_opening(drawing: Drawing, paper: Vector, own: Drawing, frames: Int = 10) -> Int {
+  var gathering = Scene(paper, own), scene = Scene(paper, own), strays = 0
+  gathering.advance(0.1, drawing, paper)
+  scene.skip_gathering(drawing, paper)
+  expect birds_arriving(scene) == 0
+  lens = copy scene.camera.flock_lens
+  for _ in 0..frames {
+    scene.advance(1.0 / F64(frames), drawing, paper, pace: 0.4)
+    expect scene.flock.roster.crews == gathering.flock.roster.crews
+    expect scene.camera.flock_lens == lens
+    strays += birds_arriving(scene)
+  }
+
+  expect Bounds.of(drawing) is some(bounds) and scene.camera.lens().sheet().grown(1.0).holds(bounds)
+  for i, look in scene.plumage.looks {
+    // The free birds are faint, and in the lowest quarter of the view.
+    if scene.flock.roster.duties[i] is :free {
+      expect lens.to_pixel(scene.flock.birds[i].position).y > 0.75 * paper.y and look.opacity < 0.5
+    }
+  }
+
+  strays
+}
+
+test "a drawing that opens written has no bird on its way, and the crews that would have gathered" {
+  set_time_limit(120s)
+  paper = each(laptop, paper_of(390, 580), paper_of(320, 1180))
+  for drawing in [happy_birthday(), [through([(0, 0)]), circle(15.0)]] + far_drawings() {
+    expect watch_opening(drawing, paper, cross_at(-9000, 0), frames: 60) == 0
+  }
+}
+
+// A link with no strokes is refused as damaged.
+test "any drawing opens written, in any window, whatever is saved" (
+  first: Stroke,
+  rest: FewStrokes,
+  own: FewStrokes,
+  width: Width,
+  height: Height,
+) {
+  set_time_limit(120s)
+
+  // Any flock swings wide on a very tight way back, so flock.tests has the limit on straying.
+  _ = watch_opening([first] + rest, paper_of(width, height), own)
+}
+
+// The camera keeps the view of the larger one, which decides how much smaller the other is flown.
+test "a vast greeting that opens written has the crews that it would gather after a vaster drawing" {
+  expect watch_opening([line(-18_000, 0, 18_000, 0)], laptop, [line(-20_000, 0, 20_000, 0)]) == 0
+}
+
+test "birds that open on a way back are small from the start, and all of them fade in" {
+  var scene = Scene(laptop)
+  scene.skip_gathering([line(-200, 0, 200, 0)], laptop)
+  returning = crew_of(scene, 0).filter(bird => scene.flock.activity_of(bird) is :returning)
+  expect returning.size >= 5 and returning.all(bird => scene.plumage.looks[bird].wingspan == 11.0)
+  expect scene.plumage.looks.all(look => look.opacity == 0.0)
+}
+
+test "an empty sky has no gathering to skip" {
+  var scene = Scene(laptop)
+  scene.skip_gathering([], laptop)
+  expect scene == Scene(laptop)
 }

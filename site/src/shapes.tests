@@ -1,5 +1,8 @@
 // Strokes for the other tests to draw.
 import math { tau }
+import ./lens { Lens }
+import ./lettering { lettering }
+import ./migration { Drawing }
 import ./stroke { Point, Stroke }
 import ./vector { Vector }
 
@@ -14,4 +17,10 @@ pub fn circle(radius: F64) -> Stroke {
   Stroke {
     points: List.filled_by(33, i => Point.nearest(Vector.at_angle(tau * F64(i) / 32.0) * radius)),
   }
+}
+
+// As it's typed on a laptop.
+pub fn happy_birthday() -> Drawing {
+  lettering("Happy birthday", Lens(Vector { x: 1280.0, y: 600.0 }).sheet(), [])
+    catch _ { panic("it fits a laptop's sky") }
 }
