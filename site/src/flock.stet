@@ -45,7 +45,8 @@ pub fn Flock.formed(strokes: [Stroke], airspace: Airspace) -> Flock {
   proved require strokes.size <= max_strokes
   claim result.is_following(strokes) and not result.chart.is_draft
 
-  var flock = Flock(airspace)
+  // They're recruited from one spot. Taking the nearest would leave only those out of sight free.
+  var flock = Flock(Airspace { extent: Vector {} })
   flock.follow(strokes)
   flock.birds = List.filled_by(flock_size, bird => {
     (now, soon) = flock.places_of(bird, 1.0, airspace)

@@ -2,13 +2,9 @@ import json
 import test_tabs { BrowserTab, css, role, wait }
 import ./migration { Stop }
 import ./shapes { line, through }
-import ./visitor { drag_through, draw, open_page, painted_along, tally }
+import ./visitor { address_of, drag_through, draw, open_page, painted_along, tally }
 
 with test_tabs
-
-fn address_of(stops: [Stop]) -> Text {
-  "/#{link.encode(Migration.of(stops) else panic("the places differ"))}"
-}
 
 fn from_namibia() -> Text {
   address_of([Stop { place: :namibia, strokes: [line(0, 0, 400, 0)] }])

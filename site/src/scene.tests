@@ -257,6 +257,20 @@ test "a vast greeting that opens written has the crews that it would gather afte
   expect watch_opening([line(-18_000, 0, 18_000, 0)], laptop, [line(-20_000, 0, 20_000, 0)]) == 0
 }
 
+test "the free birds of a greeting that opens written are passing all along the sea" {
+  var scene = Scene(laptop)
+  scene.skip_gathering(happy_birthday(), laptop)
+  var quarters = [0; 4]
+  for i, bird in scene.flock.birds {
+    x = scene.camera.flock_lens.to_pixel(bird.position).x
+    if scene.flock.roster.duties[i] is :free and 0.0 <= x < laptop.x {
+      quarters[(x / 320.0).floor().to_int_clamped()] += 1
+    }
+  }
+
+  expect quarters.all(birds => birds >= 10)
+}
+
 test "birds that open on a way back are small from the start, and all of them fade in" {
   var scene = Scene(laptop)
   scene.skip_gathering([line(-200, 0, 200, 0)], laptop)

@@ -111,9 +111,16 @@ fn animate() {
   // A new scene would put every bird back where it began.
   claim Scene.new.calls.size <= 1
 
+  // Skipping the gathering would make them jump too, if they'd been seen.
+  claim before Scene.skip_gathering(_, _, _) {
+    Scene.advance never called and Stage.paint_birds never called
+  }
+
+  claim before Scene.skip_gathering(_, _, _) { last show.is_motion_reduced returned true }
+
   var stage = Stage.find() else return
   var scene = Scene(measure_paper().room(), show.strokes)
-  var last_frame = await Window.next_frame()
+  var last_frame = await Window.next_frame(), is_first_frame = true
   loop {
     now = await Window.next_frame()
     seconds = min((now - last_frame) / 1000.0, longest_frame)
@@ -121,6 +128,12 @@ fn animate() {
     if not (seconds >= shortest_frame) or paper.size.x < 1.0 { continue }
     last_frame = now
 
+    // This waits for a frame, since a link hasn't been read yet when the scene is made.
+    if is_first_frame and show.is_motion_reduced() {
+      scene.skip_gathering(show.strokes, paper.room())
+    }
+
+    is_first_frame = false
     scene.advance(
       seconds,
       show.strokes,

@@ -4,11 +4,16 @@ import json
 import random { Rng }
 import test_tabs { BrowserTab, becomes_true, css, open_blank_tab, wait }
 import ./bitmap { Bitmap }
-import ./migration { Drawing, Migration }
+import ./link
+import ./migration { Drawing, Migration, Stop }
 
-const header_height = 60.0
+pub const header_height = 60.0
 
 pub fn paper() -> Text { css("#paper") }
+
+pub fn address_of(stops: [Stop]) -> Text {
+  "/#{link.encode(Migration.of(stops) else panic("the places differ"))}"
+}
 
 pub fn open_page(address: Str = "/", browser: Str = "tab") -> BrowserTab {
   tab = open_blank_tab(browser: browser)
