@@ -93,8 +93,9 @@ function takeOverFrames(migration, frameRate) {
   };
 }
 
-// Opens the page on a drawing, in a process of its own.
-export async function openPage(send, address, drawing, { frameRate = 10 } = {}) {
+// Opens the page with a drawing saved, in a process of its own, and watches it for a second.
+export async function openPage(send, address, drawing, options = {}) {
+  const { frameRate = 10, motion = "no-preference" } = options;
   const { browserContextId } = await send("Target.createBrowserContext");
   const { targetId } = await send("Target.createTarget", { url: "about:blank", browserContextId });
   const { sessionId } = await send("Target.attachToTarget", { targetId, flatten: true });
@@ -103,6 +104,7 @@ export async function openPage(send, address, drawing, { frameRate = 10 } = {}) 
     (await tab("Runtime.evaluate", { expression, awaitPromise: true, returnByValue: true }))
       .result.value;
   const page = {
+    run,
     pass: (seconds) => run(`window.pass?.(${seconds})`),
     tally: () => run(`document.querySelector(".tally")?.textContent`),
     saved: () => run(`localStorage.getItem("migration")`),
@@ -124,8 +126,12 @@ export async function openPage(send, address, drawing, { frameRate = 10 } = {}) 
   await tab("Performance.enable");
   await tab("Page.addScriptToEvaluateOnNewDocument", { source });
   await tab("Emulation.setDeviceMetricsOverride", size);
+  await tab("Emulation.setEmulatedMedia", {
+    features: [{ name: "prefers-reduced-motion", value: motion }],
+  });
   await tab("Page.navigate", { url: address });
   while (!(await page.tally())?.includes("strokes")) await page.pass(0.1);
+  page.firstFrame = await page.clock();
   await page.pass(1);
   return page;
 }
