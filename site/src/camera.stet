@@ -37,6 +37,7 @@ pub fn Camera.follow(edit self, paper: Vector, strokes: [Stroke], seconds: F64) 
   // With any other paper, every frame would pass for a resize, which a glide says nothing of.
   claim identical(@flock_lens.paper, paper)
   claim is_glide(old @flock_lens, @flock_lens, seconds)
+  claim identical(@placement, (old self).settled(paper, strokes).placement)
 
   @aim = aim_at(Bounds.of(strokes), paper, @aim)
   @placement = Placement.of(@aim)

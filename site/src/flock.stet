@@ -58,6 +58,12 @@ pub fn Flock.formed(strokes: [Stroke], airspace: Airspace) -> Flock {
 
 pub fn Flock.is_following(self, strokes: [Stroke]) -> Bool { @chart.shows(strokes) }
 
+// It makes no difference to the crews how a flock came to its drawing.
+pub proof fn crews_go_by_the_strokes(one: Flock, other: Flock, strokes: [Stroke]) {
+  require one.is_following(strokes) and other.is_following(strokes)
+  claim one.roster.crews == other.roster.crews
+}
+
 // Shares the flock out over a new drawing. That changes where birds are going, and never where they
 // are. A draft is for a drawing that's still under a gesture. `moves` has the new number of each
 // old stroke that's known to be there still, though it may have been moved or resized.

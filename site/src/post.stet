@@ -16,6 +16,8 @@ const long_link = 4000
 task open_greeting {
   restart on router.url
 
+  claim never uses Storage.set except [studio.finish_gesture]
+
   code = router.fragment()
   if code.is_empty() {
     if show.is_received { show.stop() }

@@ -2,7 +2,7 @@
 import ./bird { Tick, is_flown_in }
 import ./camera { Camera }
 import ./course { Course }
-import ./flock { Flock }
+import ./flock { Flock, crews_go_by_the_strokes }
 import ./glide { is_glide }
 import ./lens { Lens }
 import ./migration { Drawing }
@@ -28,6 +28,9 @@ pub type Scene {
   claim @since_planning >= 0.0
 
 pub fn Scene.new(paper: Vector, drawing: Drawing = []) -> Scene {
+  // Its first frame doesn't have to wait to follow a drawing.
+  claim identical(result.since_planning, replanning_interval)
+
   camera = Camera(paper, drawing)
   flock = Flock(airspace(camera.flock_lens, is_drawn_on: false))
   plumage = Plumage(flock)
@@ -38,6 +41,7 @@ pub fn Scene.new(paper: Vector, drawing: Drawing = []) -> Scene {
 // every bird somewhere else, so it's only for a scene that hasn't been seen yet.
 pub fn Scene.skip_gathering(edit self, drawing: Drawing, paper: Vector) {
   claim if drawing.is_empty() { identical(self, old self) }
+  claim drawing.is_empty() or identical(@camera, (old @camera).settled(paper, drawing))
   claim drawing.is_empty() or @flock.is_following(@camera.placement.flown(drawing))
 
   if drawing.is_empty() { return }
@@ -45,6 +49,29 @@ pub fn Scene.skip_gathering(edit self, drawing: Drawing, paper: Vector) {
   free_air = airspace(@camera.flock_lens, is_drawn_on: true)
   @flock = Flock.formed(@camera.placement.flown(drawing), free_air)
   @plumage = Plumage(@flock)
+}
+
+// A drawing that opens written has as many birds on each stroke as one that gathers. This is only
+// here for its claim. `own` is the drawing that the page had before it read its link.
+pub fn opened_both_ways(
+  first_paper: Vector,
+  own: Drawing,
+  paper: Vector,
+  drawing: Drawing,
+  seconds: F64,
+) -> (Scene, Scene) {
+  proved require not drawing.is_empty() and 0.001 <= seconds <= 0.1
+  claim result.0.flock.roster.crews == result.1.flock.roster.crews
+
+  var written = Scene(first_paper, own), gathering = Scene(first_paper, own)
+  written.skip_gathering(drawing, paper)
+  gathering.advance(seconds, drawing, paper)
+  proof crews_go_by_the_strokes(
+    written.flock,
+    gathering.flock,
+    written.camera.placement.flown(drawing),
+  )
+  (written, gathering)
 }
 
 // Goes on by a frame. `pace` slows the flock. `is_held` says that a gesture is under way, which
@@ -73,6 +100,9 @@ pub fn Scene.advance(
   } else {
     is_glide(old @camera.flock_lens, @camera.flock_lens, seconds)
   }
+
+  // However far the view has to glide, the drawing is flown where it will be in the end.
+  claim is_held or identical(@camera.placement, (old @camera).settled(paper, drawing).placement)
 
   // The flock is given this drawing, unless it was given another in the last 0.08 seconds.
   claim @flock.is_following(@camera.placement.flown(drawing))

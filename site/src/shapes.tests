@@ -21,6 +21,7 @@ pub fn circle(radius: F64) -> Stroke {
 
 // As it's typed on a laptop.
 pub fn happy_birthday() -> Drawing {
-  lettering("Happy birthday", Lens(Vector { x: 1280.0, y: 600.0 }).sheet(), [])
-    catch _ { panic("it fits a laptop's sky") }
+  lettering("Happy birthday", Lens(Vector { x: 1280.0, y: 600.0 }).sheet(), []) catch _ {
+    panic("it fits a laptop's sky")
+  }
 }

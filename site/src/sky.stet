@@ -122,6 +122,10 @@ fn animate() {
   var scene = Scene(measure_paper().room(), show.strokes)
   var last_frame = await Window.next_frame(), is_first_frame = true
   loop {
+    invariant if is_first_frame {
+      Scene.advance never called and Stage.paint_birds never called
+    }
+
     now = await Window.next_frame()
     seconds = min((now - last_frame) / 1000.0, longest_frame)
     paper = measure_paper()

@@ -112,6 +112,9 @@ pub fn interrupt(pointer: Int) {
 
 // A gesture that's interrupted keeps what it has done so far.
 pub fn finish_gesture() {
+  // So opening a greeting can only save what its owner was in the middle of doing.
+  claim if old @gesture is none and old @drag is none { commit never called }
+
   if @gesture.take() is some(ended) { commit(ended.outcome(@migration)) }
   if end_drag() is some(ended) and not ended.is_tap {
     if ended.box() is some(area) {
