@@ -16,6 +16,7 @@ const long_link = 4000
 task open_greeting {
   restart on router.url
 
+  // All that it can save is a stroke or a drag that it interrupts.
   claim never uses Storage.set except [studio.finish_gesture]
 
   code = router.fragment()

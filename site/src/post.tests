@@ -2,7 +2,9 @@ import json
 import test_tabs { BrowserTab, css, role, wait }
 import ./migration { Stop }
 import ./shapes { line, through }
-import ./visitor { address_of, drag_through, draw, open_page, painted_along, tally }
+import ./visitor {
+  address_of, drag_through, draw, open_page, painted_along, saved_migration, tally,
+}
 
 with test_tabs
 
@@ -58,6 +60,16 @@ test "a greeting leaves one's own drawing alone, and Back returns to it" {
   expect tally(tab) == "9 terns on 1 stroke, 591 flying free"
   tab.reload()
   expect tally(tab) == "9 terns on 1 stroke, 591 flying free"
+}
+
+test "a greeting that interrupts a stroke saves that stroke, and nothing of its own" {
+  tab = open_page()
+  drag_through(tab, [(200, 200), (300, 200)])
+  tab.visit(from_namibia())
+  tab.pointer_up()
+  expect tally(tab) == "27 terns on 1 stroke, 573 flying free"
+  expect saved_migration(tab).stops
+    == [Stop { place: :greenland, strokes: [line(-440, -100, -340, -100)] }]
 }
 
 test "a drawing in the far corner of the sky is flown, and the flock is there to write back" {

@@ -40,6 +40,7 @@ pub fn Scene.new(paper: Vector, drawing: Drawing = []) -> Scene {
 // Starts with a drawing already written, just where the flock would have gathered on it. This puts
 // every bird somewhere else, so it's only for a scene that hasn't been seen yet.
 pub fn Scene.skip_gathering(edit self, drawing: Drawing, paper: Vector) {
+  claim never panics
   claim if drawing.is_empty() { identical(self, old self) }
   claim drawing.is_empty() or identical(@camera, (old @camera).settled(paper, drawing))
   claim drawing.is_empty() or @flock.is_following(@camera.placement.flown(drawing))
