@@ -16,7 +16,7 @@ It's written in Stet, whose pages are experimental. It has only been tried in Ch
     stet run --watch    # serves it at http://127.0.0.1:8080
     stet prove          # proves the claims
     stet test           # runs the tests, which need Node 22.15 and Chromium
-    stet test --scripts # also times drawing and dragging on the built site
+    stet test --scripts # also times opening, drawing and dragging on the built site
     stet release        # writes the site to site/dist
 
 ## An open question
@@ -38,7 +38,9 @@ second. That's a greeting's first stop, or else your own saved drawing.
 - It goes by the setting, the window and the address when the sky is first painted, which for a tab
   that's opened in the background is when it's first looked at.
 - After that, birds fly to every drawing, as they do with reduced motion off.
-- Opening a greeting never changes your own saved migration.
+- Opening a greeting never changes your own saved migration. If it interrupts a stroke or a drag,
+  that's kept, as it is after any other interruption.
+- It adds about 5 ms of processor time to opening the page, which takes 130 to 500 on a full sky.
 
 ## Arranging
 
@@ -69,8 +71,8 @@ Distances are in sky units, which are about a pixel on a laptop.
 
 ## The rules, and what's proved
 
-A proof is about calls that return, and doesn't rule out a panic, except in reading a link and in
-moving the flock on by a frame.
+A proof is about calls that return, and doesn't rule out a panic, except in reading a link, in
+skipping the gathering and in moving the flock on by a frame.
 
 | Rule | Proved | Only tested |
 |-|-|-|
@@ -81,8 +83,10 @@ moving the flock on by a frame.
 | Birds are shared by length and curvature. | Each stroke has just its share, also while it's being drawn, and its effort depends on nothing but the stroke. A stroke of more effort never has fewer birds, and moving a bird wouldn't ease the thinnest stroke without leaving another as thin. A stroke has a bird for each 180 ms of effort, rounded up, unless the whole flock is taken. | Measuring the effort, which is the time to fly the stroke, slowing for its bends, plus a little for being a stroke at all. |
 | Birds are recruited from nearby. | When a drawing changes, no bird that's left free is nearer to a recruit's place on its stroke's lap than the recruit is. Nor is any bird that's kept by the stroke that gave the recruit up, though that leaves out strokes with an identical twin. | That the openings are in the widest gaps, and where a place on a lap is. |
 | Drawing is as smooth on a full sky. | A stroke that's being flown is never traced again, and during a gesture its course isn't planned again either. Afterward the whole drawing is planned, within 0.08 seconds of flight unless another gesture begins. | The time that drawing takes, that the ways back are then just what a fresh plan gives, and that the guide shows the right strokes. |
-| No bird jumps or stops in midair. | Every frame is flown as one to five equal ticks. In each, every bird moves at between 18 and 480 units a second, to within 1%, however it's steered. Changing the drawing moves no bird, and the page's loop makes only one scene. No drawing makes the flock or the camera panic. | That the ticks of a slow frame don't cancel out, and that painting doesn't panic. |
+| No bird jumps or stops in midair. | Every frame is flown as one to five equal ticks. In each, every bird moves at between 18 and 480 units a second, to within 1%, however it's steered. Changing the drawing moves no bird. The page's loop makes only one scene, and never skips the gathering once it has flown or painted a bird. No drawing makes the flock or the camera panic. | That the ticks of a slow frame don't cancel out, and that painting doesn't panic. |
 | Nor does one on the screen. | The camera moves nothing that's on the paper faster than 1.7 widths or heights of the paper a second, and not at all while it's held. That leaves out a frame in which the window is resized, and scales below 0.001 or otherwise far beyond any screen's. | That no bird stands still on the screen, though a glide can make one look slower for a moment. That birds are painted where the camera says, that a gesture holds it, and that it gets where it's going. |
+| With reduced motion, the page opens already written. | Whatever is saved, and in any window, each stroke starts with as many birds as it has on the first frame of a gathering. The gathering is never skipped with reduced motion off, and skipping it leaves an empty sky alone. | That it's skipped with reduced motion on. That birds start in their places and facing their way, that the view holds still, that it can be read in a second, and the time that opening takes. |
+| Opening a greeting never changes your saved migration. | The only way that opening a link can save anything is by ending a gesture, which saves nothing unless a stroke or a drag was under way. | That only what that gesture did is saved, and that nothing is while the greeting plays. |
 | The flock is back in eight seconds. | | Eight seconds after any drawing has gone, however far off or vast it was, at least half of the flock is in view. With reduced motion it may take longer. |
 | Typed words never land on a drawing. | Words that are taken have a level or upright band of at least 10 units between them and the whole drawing. That holds because each layout is checked on every call, and refused if it's too near. | That the layout leaves that room, so that the check doesn't refuse good words. |
 | What can be typed on a laptop's empty sky can be typed on any empty sky. | Words that can be set on the paper of a 1280 by 800 window are taken by an empty sky of any shape. They're set to fit the view if they can be, and otherwise just as on that laptop. | Setting the letters, and that the camera then shows them all. |
@@ -142,6 +146,8 @@ everything selected at the limit, each step to undo also holds 4 MB, so a full h
 - Birds on a small or fiddly stroke are smaller, so that its detail shows.
 - A stroke is flown in at most 1500 steps, so a very long one can lose the tip of a corner, by about
   a 3000th of its length at most.
+- On a very tight way back, such as that of a dash ten units long, birds swing wide by up to some 70
+  units.
 - A tap or a scribble on one spot makes a dot, which birds circle.
 - A pen that leaves the paper draws along its edge. The eraser goes where the pointer does, and takes
   whole strokes. An empty sky hands back the pen, which then stays in hand.
