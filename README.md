@@ -71,30 +71,37 @@ Distances are in sky units, which are about a pixel on a laptop.
 
 ## The rules, and what's proved
 
-A proof is about calls that return, and doesn't rule out a panic, except in reading a link, in
-skipping the gathering and in moving the flock on by a frame.
+Two gaps are shared by all of these rules:
+
+- The proofs are mostly about the code that decides things. That the page gives that code the right
+  drawing, window and settings, and then shows and saves its answer, is only tested.
+- A proof doesn't rule out a panic, except in reading a link, in skipping the gathering, and in moving
+  the flock and the camera on by a frame.
+
+A stroke's *effort* is the time to fly it, slowing for its bends, plus a little for being a stroke at
+all. Its *share* is the number of birds that this earns it.
 
 | Rule | Proved | Only tested |
 |-|-|-|
-| The number of birds never changes. | A flock always has 600 birds, and its count of the free ones is right. | The tally that the page shows. |
-| Each bird follows one stroke or flies free. | Each has exactly one duty, and never to a stroke that has gone. | That it really flies along that stroke, in the direction drawn, and loops back by the clearer side. That it's painted facing that way. |
-| Birds stay with a stroke that's still there. | When the flock is given a new drawing, a bird only leaves a stroke that's unchanged, that's growing under the pen, or that it's told has moved, if that has its whole share of the birds that were on it. Identical strokes count as one. When it's told that strokes have only been moved or resized, a bird leaves one only if its share has shrunk, and joins one only if its share has grown, even among identical ones. | That the page tells it truly which stroke is which. |
-| Every stroke has at least one bird. | For every drawing that the flock is given. A stop can't hold more than 150 strokes, so there are always enough. Each frame gives the flock the frame's drawing, unless it was given another in the last 0.08 seconds of flight. | That the page hands each frame the right drawing, that an ordinary one is flown just where it is, and that a far one keeps its shape when it's brought near. |
-| Birds are shared by length and curvature. | Each stroke has just its share, also while it's being drawn, and its effort depends on nothing but the stroke. A stroke of more effort never has fewer birds, and moving a bird wouldn't ease the thinnest stroke without leaving another as thin. A stroke has a bird for each 180 ms of effort, rounded up, unless the whole flock is taken. | Measuring the effort, which is the time to fly the stroke, slowing for its bends, plus a little for being a stroke at all. |
-| Birds are recruited from nearby. | When a drawing changes, no bird that's left free is nearer to a recruit's place on its stroke's lap than the recruit is. Nor is any bird that's kept by the stroke that gave the recruit up, though that leaves out strokes with an identical twin. | That the openings are in the widest gaps, and where a place on a lap is. |
-| Drawing is as smooth on a full sky. | A stroke that's being flown is never traced again, and during a gesture its course isn't planned again either. Afterward the whole drawing is planned, within 0.08 seconds of flight unless another gesture begins. | The time that drawing takes, that the ways back are then just what a fresh plan gives, and that the guide shows the right strokes. |
-| No bird jumps or stops in midair. | Every frame is flown as one to five equal ticks. In each, every bird moves at between 18 and 480 units a second, to within 1%, however it's steered. Changing the drawing moves no bird. The page's loop makes only one scene, and never skips the gathering once it has flown or painted a bird. No drawing makes the flock or the camera panic. | That the ticks of a slow frame don't cancel out, and that painting doesn't panic. |
-| Nor does one on the screen. | The camera moves nothing that's on the paper faster than 1.7 widths or heights of the paper a second, and not at all while it's held. That leaves out a frame in which the window is resized, and scales below 0.001 or otherwise far beyond any screen's. | That no bird stands still on the screen, though a glide can make one look slower for a moment. That birds are painted where the camera says, that a gesture holds it, and that it gets where it's going. |
-| With reduced motion, the page opens already written. | Whatever is saved, and in any window, each stroke starts with as many birds as it has on the first frame of a gathering. The gathering is never skipped with reduced motion off, and skipping it leaves an empty sky alone. | That it's skipped with reduced motion on. That birds start in their places and facing their way, that the view holds still, that it can be read in a second, and the time that opening takes. |
-| Opening a greeting never changes your saved migration. | The only way that opening a link can save anything is by ending a gesture, which saves nothing unless a stroke or a drag was under way. | That only what that gesture did is saved, and that nothing is while the greeting plays. |
+| The number of birds never changes. | A flock always has 600 birds, and its count of the free ones is right. | |
+| Each bird follows one stroke or flies free. | Each is either free or assigned to just one stroke, and never to one that has gone. | That it really flies along that stroke, in the direction drawn, and loops back by the clearer side. That it's painted facing that way. |
+| Birds stay with a stroke that's still there. | A stroke that's unchanged, growing under the pen or moved only gives up birds that are beyond its share. Identical strokes count as one there. When strokes are only moved or resized, a bird leaves one only if its share has shrunk, and joins one only if its share has grown, even among identical ones. | Telling which stroke is which after a move. |
+| Every stroke has at least one bird. | Every stroke is assigned one, since a stop can't hold more than 150 strokes. The flock takes up a changed drawing within 0.08 seconds of flight. | That an ordinary drawing is flown just where it is, and that a far one keeps its shape when it's brought near. |
+| Birds are shared by length and curvature. | Each stroke has just its share, also while it's being drawn, and its effort depends on nothing but the stroke. The share is a bird for each 180 ms of effort, rounded up, unless the whole flock is taken. A stroke of more effort never has fewer birds, and moving a bird wouldn't ease the thinnest stroke without leaving another as thin. | Measuring the effort. That a stroke's birds are spread along all of it, which can take over half a minute on a very long one (bug 1 in REVIEWS.md). |
+| Birds are recruited from nearby. | No bird that's left free is nearer to a recruit's new place than the recruit is. Nor is any bird that stays on the stroke that the recruit left, unless that stroke has an identical twin. | Choosing that place, in the widest gap between the stroke's birds. |
+| Drawing is as smooth on a full sky. | A stroke that's being flown is never measured again, and its way back isn't planned again during a gesture. That pause in planning ends within 0.08 seconds of flight after the gesture, unless another begins. | The time that drawing takes, that the ways back are then just what a fresh plan gives, and that the guide shows the right strokes. |
+| No bird jumps or stops in midair. | Birds fly in short ticks. In each, every bird moves at between 18 and 480 units a second of flight, to within 1%, however it's steered. A frame takes no bird further than that speed allows, and changing the drawing moves none. The page never starts the flock afresh once it has flown or painted a bird. | That each frame leaves every bird somewhere new, since its ticks could cancel out. That the page keeps painting frames. |
+| Nor does one on the screen. | The camera carries no bird that's on the paper faster than 1.7 widths or heights of the paper a second, and doesn't move while it's held. That leaves out a frame in which the window is resized, and scales far beyond any screen's. | That no bird stands still on the screen, though a glide can make one look slower for a moment. That a gesture holds the camera, and that it gets where it's going. |
+| With reduced motion, the page opens already written. | Whatever is saved, and in any window, each stroke starts with as many birds as it would have if they gathered. Skipping the gathering leaves an empty sky alone, and is only done if the page has read the setting as on. | Reading the setting, and that the gathering is skipped when it's on. That birds start in their places and facing their way, that the view holds still, that it can be read in a second, and the time that opening takes. |
+| Opening a greeting never changes your saved migration. | Only a small part: the code that opens a link saves nothing itself, apart from its call to end any stroke or drag that's under way. | The rule itself. That includes that ending a stroke or a drag saves only what that did, that the greeting never takes the place of your own migration, and that nothing is saved while it plays. |
 | The flock is back in eight seconds. | | Eight seconds after any drawing has gone, however far off or vast it was, at least half of the flock is in view. With reduced motion it may take longer. |
 | Typed words never land on a drawing. | Words that are taken have a level or upright band of at least 10 units between them and the whole drawing. That holds because each layout is checked on every call, and refused if it's too near. | That the layout leaves that room, so that the check doesn't refuse good words. |
 | What can be typed on a laptop's empty sky can be typed on any empty sky. | Words that can be set on the paper of a 1280 by 800 window are taken by an empty sky of any shape. They're set to fit the view if they can be, and otherwise just as on that laptop. | Setting the letters, and that the camera then shows them all. |
-| A refusal only suggests another sky if that would help. | Typed words never get such advice on an empty sky. Those that don't fit beside a drawing get it just when they can be set on an empty sky, this window's or a laptop's, and any empty stop then takes them. The advice, for words or for the pen, is to add a stop just when one can be added. Otherwise it's to use an empty stop if there is one, and only if there isn't, to clear or erase. Words that are taken never overfill a stop. | The messages, that the pen is given that advice at 150 strokes, and that a refusal changes nothing. |
-| A link holds the whole greeting. | Any migration's link reads back as just the same stops, starting at the first. Leaving out the empty stops keeps all the others, in order. No link makes the reader panic. | That the page puts the link in the address and plays it, and that a damaged one is refused. |
+| A refusal only suggests another sky if that would help. | Words get that advice just when they don't fit beside a drawing and would fit an empty sky, this window's or a laptop's. Any empty stop then takes them. The advice is to add a stop if one can be added, or else to use an empty one, and only if there's none, to clear or erase. Words that are taken never overfill a stop. | The messages, that the pen is given the same advice at 150 strokes, and that a refusal changes nothing. |
+| A link holds the whole greeting. | Any migration's link reads back as just the same stops, starting at the first. Leaving out the empty stops keeps all the others, in order. No link makes the reader panic. | That a link that's cut short is refused. One with a wrong character may be played as another drawing (bug 2 in REVIEWS.md), and the very largest are too long for a browser to open. |
 | The eraser takes whole strokes, and only those that it touches. | The strokes that are left are just those that weren't picked, in their order. | Which strokes a sweep touches. |
-| Moving and resizing keep shape, direction and order, and change nothing else. | Selecting changes no stroke. After any number of moves and resizes, each stroke has its place in the order, and those that aren't selected are unchanged. Each point of the rest is within half a unit, each way, of where one shift and one positive scale put its original. A handle leaves the opposite corner in place, and no step takes the longer side below 24 units before rounding, or shrinks one that's shorter. | Which strokes a tap or a box selects, how much a resize scales by and about which middle, and that the page saves the result. |
-| Nothing is pushed off the paper. | If a drawing is on the paper, so is any selection from it, after any moves, resizes and duplicating. | That the page gives the paper that's in view. |
+| Moving and resizing keep shape, direction and order, and change nothing else. | Selecting changes no stroke. Moving and resizing keep the strokes in order, and leave alone those that aren't selected. However often one selection is moved and resized, each point is within half a unit, each way, of an exact moved and scaled copy of what was selected. A new selection starts from the rounded points, so detail that was lost in shrinking stays lost. A handle leaves the opposite corner in place. | Which strokes a tap or a box selects, how much a resize scales by and about which middle, and that shrinking stops when the longer side is 24 units. |
+| Nothing is pushed off the paper. | If a drawing is on the paper, so is any selection from it, after any moves, resizes and duplicating. | |
 | A move changes no share. | A move takes every selected point equally far, which is as far as was asked unless an edge stops it. A stroke that's shifted like that has the same effort. | The shares themselves. A vast drawing's can change, since it's rounded again to be flown smaller. |
 | Duplicating never overfills a sky. | It's refused just when it would pass 150 strokes. Otherwise it adds as many as were selected, and changes none that were there. | Where the copy goes, the message, deleting, and copying to a new stop. |
 
