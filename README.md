@@ -19,14 +19,6 @@ It's written in Stet, whose pages are experimental. It has only been tried in Ch
     stet test --scripts # also times opening, drawing and dragging on the built site
     stet release        # writes the site to site/dist
 
-## An open question
-
-Should a link that's opened in a tab where the flock is already flying be written at once too, with
-reduced motion? That happens if it's pasted over the page's own address, or reached by Back or
-Forward. It was asked for "whenever a greeting's link is opened", but there the birds would have to
-jump, and the spec says that none does. So they gather, as they did. If a flock that fades out and
-then in again elsewhere isn't a jump, it could be done that way.
-
 ## Opening with reduced motion
 
 With reduced motion on, the page opens with its drawing already written, and it can be read within a
@@ -37,7 +29,9 @@ second. That's a greeting's first stop, or else your own saved drawing.
 - Each stroke has just as many birds as it would have had if they'd gathered.
 - It goes by the setting, the window and the address when the sky is first painted, which for a tab
   that's opened in the background is when it's first looked at.
-- After that, birds fly to every drawing, as they do with reduced motion off.
+- After that, birds fly to every drawing, as they do with reduced motion off. So a link that's opened
+  in a tab whose flock is already flying gathers, whether it's pasted over the page's own address or
+  reached by Back or Forward. Fading out and then in elsewhere would be a jump.
 - Opening a greeting never changes your own saved migration. If it interrupts a stroke or a drag,
   that's kept, as it is after any other interruption.
 - It adds about 5 ms of processor time to opening the page, which takes 130 to 500 on a full sky.
