@@ -19,6 +19,11 @@ pub fn circle(radius: F64) -> Stroke {
   }
 }
 
+// Level rows that are drawn to and fro as one stroke, starting at the top left.
+pub fn rows(count: Size, left: Int, top: Int, width: Int, apart: Int) -> Stroke {
+  through(List.filled_by(2 * count, i => (left + (i + 1) / 2 % 2 * width, top + i / 2 * apart)))
+}
+
 // As it's typed on a laptop.
 pub fn happy_birthday() -> Drawing {
   lettering("Happy birthday", Lens(Vector { x: 1280.0, y: 600.0 }).sheet(), []) catch _ {

@@ -1,0 +1,88 @@
+// Whether birds really fly along all of a stroke. These go only by where the birds are.
+import ./lens { Lens }
+import ./lettering { lettering }
+import ./migration { Drawing }
+import ./pen { Pen }
+import ./scene { Scene }
+import ./selection { Selection }
+import ./area { Area }
+import ./shapes { rows }
+import ./stroke { Stroke }
+import ./vector { Vector }
+
+const laptop = Vector { x: 1280.0, y: 600.0 }
+
+// Places all along a stroke, which are this far apart at most.
+fn places_along(stroke: Stroke, apart: F64) -> List<Vector> {
+  corners = stroke.places()
+  var places = corners[..1].list()
+  for i in 1..corners.size {
+    steps = (corners[i - 1].distance_to(corners[i]) / apart).ceil().to_int_clamped()
+    for step in 1..=steps {
+      places.push(corners[i - 1].toward(corners[i], F64(step) / F64(steps)))
+    }
+  }
+
+  places
+}
+
+// The part of a stroke that has no bird within 24 units.
+fn bare_part(scene: Scene, stroke: Stroke) -> F64 {
+  places = places_along(stroke, 10.0)
+  bare = places.count(place => {
+    scene.flock.birds.all(bird => bird.position.distance_to(place) > 24.0)
+  })
+
+  F64(bare) / F64(places.size)
+}
+
+// Strokes keep their tags, as they do when they're only moved, resized or added to.
+fn watch(edit scene: Scene, seconds: Int, drawing: Drawing, pace: F64 = 1.0) {
+  tags = List.filled_by(drawing.size, i => i)
+  for _ in 0..seconds * 10 { scene.advance(0.1, drawing, laptop, pace: pace, tags: tags) }
+}
+
+fn wide_rows(count: Size) -> Stroke { rows(count, -550, -275, 1100, 50) }
+
+test "a long stroke is lined soon after the pen lifts, and stays so" {
+  set_time_limit(120s)
+  (pace, waits) = each((1.0, [5, 5, 20].list()), (0.4, [15, 15].list()))
+  path = places_along(wide_rows(12), 69.0)
+  var scene = Scene(laptop), pen = Pen(path[0])
+
+  // That's 200 frames, which take 20 seconds.
+  for place in path {
+    pen.move_to(place)
+    scene.advance(0.1, [pen.stroke()], laptop, pace: pace, is_held: true)
+  }
+
+  expect scene.flock.roster.crews == [600]
+  for seconds in waits {
+    watch(edit scene, seconds, [pen.stroke()], pace: pace)
+    expect bare_part(scene, pen.stroke()) <= 0.02
+  }
+}
+
+test "a long stroke is lined five seconds after it's made larger" {
+  set_time_limit(120s)
+  half = rows(12, -275, -137, 550, 25)
+  var scene = Scene(laptop), selection = Selection.all([half]) else panic("there's a stroke")
+  watch(edit scene, 6, [half])
+  for _ in 0..3 {
+    selection = selection.adjusted(:larger, Area.nearest(Lens(laptop).sheet()))
+    scene.advance(0.1, selection.drawing(), laptop, tags: [0])
+  }
+
+  watch(edit scene, 5, selection.drawing())
+  expect bare_part(scene, selection.drawing()[0]) <= 0.02
+}
+
+test "a long stroke is lined five seconds after words beside it take some of its birds" {
+  set_time_limit(120s)
+  var scene = Scene(laptop), drawing: Drawing = [wide_rows(8)]
+  watch(edit scene, 6, drawing)
+  drawing += lettering("Love, Sam", Lens(laptop).sheet(), drawing)
+  watch(edit scene, 5, drawing)
+  expect scene.flock.roster.crews.size == 11 and scene.flock.roster.free_birds() == 0
+  expect bare_part(scene, drawing[0]) <= 0.02
+}
