@@ -1,13 +1,15 @@
 // Whether birds really fly along all of a stroke. These go only by where the birds are.
+import ./area { Area }
 import ./lens { Lens }
 import ./lettering { lettering }
 import ./migration { Drawing }
 import ./pen { Pen }
 import ./scene { Scene }
 import ./selection { Selection }
-import ./area { Area }
 import ./shapes { rows }
+import ./sharing { flock_size }
 import ./stroke { Stroke }
+import ./tracing { cruising_speed }
 import ./vector { Vector }
 
 const laptop = Vector { x: 1280.0, y: 600.0 }
@@ -85,4 +87,58 @@ test "a long stroke is lined five seconds after words beside it take some of its
   watch(edit scene, 5, drawing)
   expect scene.flock.roster.crews.size == 11 and scene.flock.roster.free_birds() == 0
   expect bare_part(scene, drawing[0]) <= 0.02
+}
+
+type Rows = Int where 1 <= it <= 12
+type Width = Int where 100 <= it <= 1100
+type Which = Int where 0 <= it <= 3
+
+// Strokes are rows, which are long enough to take the whole flock.
+type Change = add(Rows, Width) | lengthen(Rows) | widen(Which, Width) | erase(Which)
+type FewChanges = List<Change> where it.size <= 3
+
+fn changed(sizes: [(Rows, Width)], change: Change) -> List<(Rows, Width)> {
+  var next = sizes.list()
+  match change {
+    :add(count, width) => next.push((count, width))
+    :lengthen(count) => if edit next.last() is some(last) { last.0 = max(last.0, count) }
+    :widen(which, width) => if edit next.get(which) is some(size) { size.1 = width }
+    :erase(which) => if which < next.size { _ = next.remove(which) }
+  }
+
+  next
+}
+
+// How far a part of a stroke can be from all of the birds that follow it.
+fn widest_hole(scene: Scene, stroke: Size) -> F64 {
+  crew = List
+    .filled_by(flock_size, bird => bird)
+    .filter(bird => scene.flock.roster.duties[bird] == :follows(stroke))
+    .map(bird => scene.flock.birds[bird].position)
+  var widest = 0.0
+  for place in places_along(scene.flock.chart.courses[stroke].stroke, 10.0) {
+    var nearest = F64.infinity()
+    for position in crew { nearest = min(nearest, position.distance_to(place)) }
+    widest = max(widest, nearest)
+  }
+
+  widest
+}
+
+test "five seconds after any change, no stroke has a hole that an even spread wouldn't" (
+  first: Change,
+  changes: FewChanges,
+) {
+  set_time_limit(120s)
+  var scene = Scene(laptop), sizes = List<(Rows, Width)>()
+  for change in [Change.add(9, 1000), first] + changes {
+    sizes = changed(sizes, change)
+    drawing: Drawing =
+      List.filled_by(sizes.size, i => rows(sizes[i].0, -550, 7 * i - 290, sizes[i].1, 50))
+    watch(edit scene, 5, drawing)
+    for stroke, course in scene.flock.chart.courses {
+      apart = cruising_speed * course.lap_time / F64(scene.flock.roster.crews[stroke])
+      expect widest_hole(scene, stroke) <= max(apart, 24.0)
+    }
+  }
 }
