@@ -81,8 +81,8 @@ all. Its *share* is the number of birds that this earns it.
 | Each bird follows one stroke or flies free. | Each is either free or assigned to just one stroke, and never to one that has gone. | That it really flies along that stroke, in the direction drawn, and loops back by the clearer side. That it's painted facing that way. |
 | Birds stay with a stroke that's still there. | A stroke that's unchanged, growing under the pen or moved only gives up birds that are beyond its share. Identical strokes count as one there. When strokes are only moved or resized, a bird leaves one only if its share has shrunk, and joins one only if its share has grown, even among identical ones. | Telling which stroke is which after a move. |
 | Every stroke has at least one bird. | Every stroke is assigned one, since a stop can't hold more than 150 strokes. The flock takes up a changed drawing within 0.08 seconds of flight. | That an ordinary drawing is flown just where it is, and that a far one keeps its shape when it's brought near. |
-| Birds are shared by length and curvature. | Each stroke has just its share, also while it's being drawn, and its effort depends on nothing but the stroke. The share is a bird for each 180 ms of effort, rounded up, unless the whole flock is taken. A stroke of more effort never has fewer birds, and moving a bird wouldn't ease the thinnest stroke without leaving another as thin. | Measuring the effort. That a stroke's birds are spread along all of it, which can take over half a minute on a very long one (bug 1 in REVIEWS.md). |
-| Birds are recruited from nearby. | No bird that's left free is nearer to a recruit's new place than the recruit is. Nor is any bird that stays on the stroke that the recruit left, unless that stroke has an identical twin. | Choosing that place, in the widest gap between the stroke's birds. |
+| Birds are shared by length and curvature. | Each stroke has just its share, also while it's being drawn, and its effort depends on nothing but the stroke. The share is a bird for each 180 ms of effort, rounded up, unless the whole flock is taken. A stroke of more effort never has fewer birds, and moving a bird wouldn't ease the thinnest stroke without leaving another as thin. | Measuring the effort. That a stroke's birds are spread along all of it five seconds after any change, or fifteen with reduced motion, and stay so. |
+| Birds are recruited from nearby. | No bird that's left free is nearer to a recruit's new place than the recruit is. Nor is any bird that stays on the stroke that the recruit left, unless that stroke has an identical twin. | Choosing that place, in a gap between the stroke's birds. |
 | Drawing is as smooth on a full sky. | A stroke that's being flown is never measured again, and its way back isn't planned again during a gesture. That pause in planning ends within 0.08 seconds of flight after the gesture, unless another begins. | The time that drawing takes, that the ways back are then just what a fresh plan gives, and that the guide shows the right strokes. |
 | No bird jumps or stops in midair. | Birds fly in short ticks. In each, every bird moves at between 18 and 480 units a second of flight, to within 1%, however it's steered. A frame takes no bird further than that speed allows, and changing the drawing moves none. The page never starts the flock afresh once it has flown or painted a bird. | That each frame leaves every bird somewhere new, since its ticks could cancel out. That the page keeps painting frames. |
 | Nor does one on the screen. | The camera carries no bird that's on the paper faster than 1.7 widths or heights of the paper a second, and doesn't move while it's held. That leaves out a frame in which the window is resized, and scales far beyond any screen's. | That no bird stands still on the screen, though a glide can make one look slower for a moment. That a gesture holds the camera, and that it gets where it's going. |
@@ -142,6 +142,8 @@ everything selected at the limit, each step to undo also holds 4 MB, so a full h
   and the free ones keep low over the sea while there's a drawing.
 - On a busy sky, the shares decide which strokes give up birds, and each gives its nearest. So a
   recruit can still come from afar if the whole of its old stroke is far off.
+- A stroke's birds even out their gaps by flying faster or slower. When a change leaves a hole that's
+  too wide for that, a few of them cut across to it from where they're crowded.
 - A stroke gets its share as it grows, but the other strokes' birds keep their ways back until the
   pen or the eraser lifts.
 - Birds on a small or fiddly stroke are smaller, so that its detail shows.

@@ -6,7 +6,7 @@ import ./heirs { as_moved, heir_of, lives_on }
 import ./roster { Duty, Roster, followers }
 import ./sharing { flock_size, max_strokes, share_out }
 import ./skein { Airspace, place_in_skein, trait_of }
-import ./spacing { openings, paces }
+import ./spacing { evened, openings, paces }
 import ./steering { arrival_distance, foresight, wish_on_duty, wish_when_free }
 import ./stroke { Stroke }
 import ./vector { Vector }
@@ -127,6 +127,7 @@ pub fn Flock.follow(edit self, strokes: [Stroke], is_draft: Bool = false, moves:
   shares = share_out(courses.map(course => course.effort))
   var roster = @roster.carried_over(heirs, strokes.size)
   spec kept = roster
+  kept_crews = copy roster.crews
   prove every bird in 0..flock_size {
     if kept.duties[bird] is :follows(now) {
       was_on(@roster.duties[bird], before, strokes, now)
@@ -151,6 +152,7 @@ pub fn Flock.follow(edit self, strokes: [Stroke], is_draft: Bool = false, moves:
   // Strokes keep their extra birds until the recruits are chosen, so that it's the nearest that go.
   fill_crews(edit roster, edit @phases, courses, shares, @birds)
   roster.release_extras(shares)
+  spread_the_rest(roster, edit @phases, courses, kept_crews)
   prove every bird in 0..flock_size {
     if kept.duties[bird] is :follows(heir) and roster.duties[bird] != :follows(heir) {
       kept.crews[heir] > shares[heir]
@@ -237,11 +239,23 @@ fn fill_crews(
 
   positions = birds.map(bird => bird.position)
   for stroke, course in courses {
+    invariant only_recruits(old roster, roster, phases, courses, shares, birds)
+    invariant every bird in 0..flock_size {
+      if roster.duties[bird] is :follows(later) and later >= stroke {
+        roster.duties[bird] == (old roster).duties[bird]
+      }
+    }
+
     missing = shares[stroke] - roster.crews[stroke]
     if missing <= 0 { continue }
-    for i, phase in openings(phases_on(stroke, course, roster, phases), course.lap_time, missing) {
+    for i, phase in spread_crew(stroke, course, roster, edit phases, missing) {
       invariant roster.crews[stroke] == shares[stroke] - missing + i
       invariant only_recruits(old roster, roster, phases, courses, shares, birds)
+      invariant every bird in 0..flock_size {
+        if roster.duties[bird] is :follows(later) and later > stroke {
+          roster.duties[bird] == (old roster).duties[bird]
+        }
+      }
 
       phases[roster.recruit(stroke, course.place_at(phase), positions, shares)] = phase
     }
@@ -284,13 +298,44 @@ spec fn only_recruits(
     }
 }
 
-fn phases_on(stroke: Size, course: Course, roster: Roster, phases: [F64]) -> List<F64> {
-  var taken = List<F64>()
-  for bird, duty in roster.duties {
-    if duty == :follows(stroke) { taken.push(course.wrapped(phases[bird])) }
+// A stroke that took no recruits may still have lost birds, or changed its length.
+fn spread_the_rest(roster: Roster, edit phases: List<F64>, courses: [Course], kept_crews: [Int]) {
+  proved require roster.crews.size == courses.size and kept_crews.size == courses.size
+  proved require phases.size == flock_size
+  claim phases.size == flock_size
+  claim every bird in 0..flock_size {
+    if roster.duties[bird] is :follows(stroke) and roster.crews[stroke] > kept_crews[stroke] {
+      identical(phases[bird], (old phases)[bird])
+    }
   }
 
-  taken
+  for stroke, course in courses {
+    if roster.crews[stroke] <= kept_crews[stroke] {
+      _ = spread_crew(stroke, course, roster, edit phases, 0)
+    }
+  }
+}
+
+// Spreads a stroke's birds round its lap, leaving room for some that are missing. Returns the
+// phases at which those should join.
+fn spread_crew(
+  stroke: Size,
+  course: Course,
+  roster: Roster,
+  edit phases: List<F64>,
+  missing: Size,
+) -> List<F64> {
+  proved require phases.size == flock_size
+  claim result.size == missing and phases.size == flock_size
+  claim every bird in 0..flock_size {
+    roster.duties[bird] == :follows(stroke) or identical(phases[bird], (old phases)[bird])
+  }
+
+  crew = roster.crew_of(stroke)
+  taken = crew.map(bird => course.wrapped(phases[bird]))
+  spread = evened(taken + openings(taken, course.lap_time, missing), course.lap_time)
+  for i, bird in crew { phases[bird] = spread[i] }
+  spread[crew.size..]
 }
 
 // Moves every bird on by a tick.

@@ -33,6 +33,18 @@ pub fn Roster.free_birds(self) -> Int {
   flock_size - @crews.sum()
 }
 
+// The birds that follow a stroke.
+pub fn Roster.crew_of(self, stroke: Size) -> List<Int> {
+  claim every bird in result { 0 <= bird < flock_size and @duties[bird] == :follows(stroke) }
+
+  var crew = List<Int>()
+  for bird, duty in @duties {
+    if duty is :follows(followed) and followed == stroke { crew.push(bird) }
+  }
+
+  crew
+}
+
 fn Roster.enlist(edit self, bird: Size, stroke: Size) {
   proved require bird < flock_size and @duties[bird] is :free and stroke < @crews.size
   claim @duties == (old @duties).with_item_at(bird, Duty.follows(stroke))
