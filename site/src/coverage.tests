@@ -1,15 +1,15 @@
 // Whether birds really fly along all of a stroke. These go only by where the birds are.
 import ./area { Area }
+import ./bird { Bird }
 import ./lens { Lens }
 import ./lettering { lettering }
 import ./migration { Drawing }
 import ./pen { Pen }
 import ./scene { Scene }
 import ./selection { Selection }
-import ./shapes { rows }
-import ./sharing { flock_size }
+import ./shapes { line, rows }
 import ./stroke { Stroke }
-import ./tracing { cruising_speed }
+import ./tracing { cruising_speed, trace_stroke }
 import ./vector { Vector }
 
 const laptop = Vector { x: 1280.0, y: 600.0 }
@@ -109,16 +109,17 @@ fn changed(sizes: [(Rows, Width)], change: Change) -> List<(Rows, Width)> {
   next
 }
 
+fn crew_of(scene: Scene, stroke: Size) -> List<Bird> {
+  scene.flock.roster.crew_of(stroke).map(bird => scene.flock.birds[bird])
+}
+
 // How far a part of a stroke can be from all of the birds that follow it.
 fn widest_hole(scene: Scene, stroke: Size) -> F64 {
-  crew = List
-    .filled_by(flock_size, bird => bird)
-    .filter(bird => scene.flock.roster.duties[bird] == :follows(stroke))
-    .map(bird => scene.flock.birds[bird].position)
+  crew = crew_of(scene, stroke)
   var widest = 0.0
   for place in places_along(scene.flock.chart.courses[stroke].stroke, 10.0) {
     var nearest = F64.infinity()
-    for position in crew { nearest = min(nearest, position.distance_to(place)) }
+    for bird in crew { nearest = min(nearest, bird.position.distance_to(place)) }
     widest = max(widest, nearest)
   }
 
@@ -141,4 +142,46 @@ test "five seconds after any change, no stroke has a hole that an even spread wo
       expect widest_hole(scene, stroke) <= max(apart, 24.0)
     }
   }
+}
+
+// What's seen of a stroke in a while, once its birds have had eight seconds to gather. `visited` is
+// the part of the frames with a bird within 5 units of it. `missed` has the places on it that no
+// bird passes so near, going the way that it was drawn.
+data Sighting { visited: F64, missed: List<Vector> }
+
+fn sightings(drawing: Drawing, seconds: Int, frame_rate: Int, pace: F64 = 1.0) -> List<Sighting> {
+  var scene = Scene(laptop), visits = List.filled(drawing.size, 0)
+  var unseen = drawing.map(stroke => steps_of(stroke))
+  watch(edit scene, 8, drawing)
+  for _ in 0..seconds * frame_rate {
+    scene.advance(1.0 / F64(frame_rate), drawing, laptop, pace: pace)
+    for i, stroke in drawing {
+      crew = crew_of(scene, i)
+      if crew.any(bird => stroke.distance_to(bird.position) <= 5.0) { visits[i] += 1 }
+      unseen[i].retain(((from, to)) => not crew.any(bird => is_flying(bird, from, to)))
+    }
+  }
+
+  List.filled_by(drawing.size, i => {
+    Sighting {
+      visited: F64(visits[i]) / F64(seconds * frame_rate),
+      missed: unseen[i].map(step => step.0),
+    }
+  })
+}
+
+// Each short step of a stroke, from one end to the other.
+fn steps_of(stroke: Stroke) -> List<(Vector, Vector)> {
+  along = trace_stroke(stroke).map(waypoint => waypoint.place)
+  List.filled_by(along.size - 1, i => (along[i], along[i + 1])).filter(((from, to)) => from != to)
+}
+
+fn is_flying(bird: Bird, from: Vector, to: Vector) -> Bool {
+  max(bird.position.distance_to(from), bird.position.distance_to(to)) <= 5.0
+    and bird.heading.dot((to - from).direction()) > 0.7
+}
+
+test "birds fly along a dash of 20 units, from end to end" {
+  seen = sightings([line(-340, -110, -320, -110)], 20, each(10, 60))[0]
+  expect seen.visited >= 0.75 and seen.missed == []
 }
