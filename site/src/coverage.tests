@@ -1,4 +1,5 @@
 // Whether birds really fly along all of a stroke. These go only by where the birds are.
+import math { tau }
 import ./area { Area }
 import ./bird { Bird }
 import ./lens { Lens }
@@ -7,8 +8,8 @@ import ./migration { Drawing }
 import ./pen { Pen }
 import ./scene { Scene }
 import ./selection { Selection }
-import ./shapes { line, rows }
-import ./stroke { Stroke }
+import ./shapes { line, rows, through }
+import ./stroke { Point, Stroke }
 import ./tracing { cruising_speed, trace_stroke }
 import ./vector { Vector }
 
@@ -184,4 +185,48 @@ fn is_flying(bird: Bird, from: Vector, to: Vector) -> Bool {
 test "birds fly along a dash of 20 units, from end to end" {
   seen = sightings([line(-340, -110, -320, -110)], 20, each(10, 60))[0]
   expect seen.visited >= 0.75 and seen.missed == []
+}
+
+test "birds fly along a dash of any length from 12 to 40, at any slant" {
+  set_time_limit(120s)
+  (frame_rate, pace) = each((30, 1.0), (60, 0.4))
+  for slant in 0..24 {
+    way = Vector.at_angle(tau * F64(slant) / 24.0)
+    dashes: Drawing = List.filled_by(29, i => {
+      from = Point { x: i % 8 * 143 - 530 + slant, y: i / 8 * 131 - 220 + slant }
+      Stroke { points: [from, Point.nearest(from.place() + way * F64(12 + i))] }
+    })
+
+    for seen in sightings(dashes, 4, frame_rate, pace: pace) {
+      expect seen.visited >= 0.75 and seen.missed == []
+    }
+  }
+}
+
+test "birds fly the whole of a stroke that ends where it began, or very near" {
+  for corners in [
+    [(0, 0), (0, 25), (0, 0)].list(),
+    [(0, 0), (11, 19), (0, 0)].list(),
+    [(0, 0), (9, -39), (0, 2)].list(),
+    [(0, 0), (50, 0), (25, 40), (0, 0)].list(),
+  ] {
+    expect sightings([through(corners)], 3, 40)[0].missed == []
+  }
+}
+
+type Step = Int where -20 <= it <= 20
+type Steps = List<(Step, Step)> where it.size <= 3
+type Zoom = Int where 1 <= it <= 7
+
+test "birds fly the whole of any stroke, the way that it was drawn" (
+  first: (Step, Step),
+  rest: Steps,
+  zoom: Zoom,
+  is_closed: Bool,
+) {
+  set_time_limit(120s)
+  var corners = [(0, 0)].list()
+  for (x, y) in [first] + rest { corners.push((x * zoom, y * zoom)) }
+  if is_closed { corners.push((0, 0)) }
+  expect sightings([through(corners)], 3, 40)[0].missed == []
 }
