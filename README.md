@@ -78,7 +78,7 @@ all. Its *share* is the number of birds that this earns it.
 | Rule | Proved | Only tested |
 |-|-|-|
 | The number of birds never changes. | A flock always has 600 birds, and its count of the free ones is right. | |
-| Each bird follows one stroke or flies free. | Each is either free or assigned to just one stroke, and never to one that has gone. | That it really flies along that stroke, in the direction drawn, and loops back by the clearer side. That it's painted facing that way. |
+| Each bird follows one stroke or flies free. | Each is either free or assigned to just one stroke, and never to one that has gone. | That it really flies along the whole of that stroke, however short, in the direction drawn, and loops back by the clearer side. That it's painted facing that way. |
 | Birds stay with a stroke that's still there. | A stroke that's unchanged, growing under the pen or moved only gives up birds that are beyond its share. Identical strokes count as one there. When strokes are only moved or resized, a bird leaves one only if its share has shrunk, and joins one only if its share has grown, even among identical ones. | Telling which stroke is which after a move. |
 | Every stroke has at least one bird. | Every stroke is assigned one, since a stop can't hold more than 150 strokes. The flock takes up a changed drawing within 0.08 seconds of flight. | That an ordinary drawing is flown just where it is, and that a far one keeps its shape when it's brought near. |
 | Birds are shared by length and curvature. | Each stroke has just its share, also while it's being drawn, and its effort depends on nothing but the stroke. The share is a bird for each 180 ms of effort, rounded up, unless the whole flock is taken. A stroke of more effort never has fewer birds, and moving a bird wouldn't ease the thinnest stroke without leaving another as thin. | Measuring the effort. That a stroke's birds are spread along all of it five seconds after any change, or fifteen with reduced motion, and stay so. |
@@ -149,9 +149,9 @@ everything selected at the limit, each step to undo also holds 4 MB, so a full h
 - Birds on a small or fiddly stroke are smaller, so that its detail shows.
 - A stroke is flown in at most 1500 steps, so a very long one can lose the tip of a corner, by about
   a 3000th of its length at most.
-- On a very tight way back, such as that of a dash ten units long, birds swing wide by up to some 70
-  units.
-- A tap or a scribble on one spot makes a dot, which birds circle.
+- Birds slow for the tight bends of a way back, and loop to one side of a dash rather than double back
+  over it. A stroke that ends where it began has no way back, unless it turns right round there.
+- A tap, a scribble on one spot or a stroke of under 8 units makes a dot, which birds circle.
 - A pen that leaves the paper draws along its edge. The eraser goes where the pointer does, and takes
   whole strokes. An empty sky hands back the pen, which then stays in hand.
 - Typed words are set in capitals, beside a drawing and never over it. The alphabet is Latin, with

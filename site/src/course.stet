@@ -1,7 +1,8 @@
 // The circuit that a stroke's birds fly, along the stroke and back through the gaps. A bird's place
 // on it is a *phase*, which is the seconds since it passed the start of the stroke.
+import ./bird { min_speed }
 import ./bounds { Bounds }
-import ./gaps { Ink }
+import ./gaps { Ink, radius_at }
 import ./sharing { Effort }
 import ./stroke { Stroke }
 import ./tracing { Waypoint, cruising_speed, effort_of, length_of, trace_stroke }
@@ -10,6 +11,9 @@ import ./vector { Vector }
 // Birds hurry back, so that most of them are on the stroke at any time.
 const return_speed = 330.0
 const return_acceleration = 950.0
+
+// The radians a second that a way back asks a bird to turn by, which leaves it some to spare.
+const return_turn = 12.0
 
 pub type Course {
   pub readonly stroke: Stroke,
@@ -33,6 +37,7 @@ pub fn Course.new(stroke: Stroke, along: [Waypoint], ink: Ink) -> Course {
 
   stroke_time = along[along.size - 1].time
   back = hurried(ink.way_back(along), stroke_time)
+  prove back.size >= 1
   Course {
     stroke,
     effort: effort_of(along),
@@ -50,20 +55,46 @@ fn boldness_of(stroke: Stroke, stroke_time: F64) -> F64 {
   min(max(size.x, size.y) / 160.0, straightness * 1.2).clamp(0.55, 1.0)
 }
 
-// Times a way back, on which a bird speeds up as it leaves the stroke and slows to rejoin it.
+// Times a way back, on which a bird speeds up as it leaves the stroke, and slows for each tight
+// bend and to rejoin the stroke.
 fn hurried(way: [Vector], start_time: F64) -> List<Waypoint> {
-  length = length_of(way)
+  proved require way.size >= 2
+  claim result.size >= 1
+
+  bottlenecks = bottlenecks_of(way)
   var waypoints = List<Waypoint>(), time = start_time, covered = 0.0
   for i in 1..way.size {
     step = way[i - 1].distance_to(way[i])
-    run_up = min(covered, length - covered - step) + step / 2.0
-    speed = (cruising_speed * cruising_speed + 2.0 * return_acceleration * run_up).sqrt()
-    time += step / min(speed, return_speed)
+    var speed = return_speed
+    for slow in bottlenecks {
+      run_up = (covered + step / 2.0 - slow.distance).abs()
+      speed = min(speed, (slow.speed * slow.speed + 2.0 * return_acceleration * run_up).sqrt())
+    }
+
+    time += step / speed
     covered += step
     waypoints.push(Waypoint { place: way[i], time })
   }
 
   waypoints
+}
+
+// How far along a way back a bird has to go slowly, and its speed there.
+data Bottleneck { distance: F64, speed: F64 }
+
+fn bottlenecks_of(way: [Vector]) -> List<Bottleneck> {
+  var found: List<Bottleneck> = [
+    Bottleneck { distance: 0.0, speed: cruising_speed },
+    Bottleneck { distance: length_of(way), speed: cruising_speed },
+  ]
+  var distance = 0.0
+  for i in 1..way.size - 1 {
+    distance += way[i - 1].distance_to(way[i])
+    speed = max(radius_at(way, i) * return_turn, min_speed)
+    if speed < return_speed { found.push(Bottleneck { distance, speed }) }
+  }
+
+  found
 }
 
 pub fn Course.wrapped(self, phase: F64) -> F64 { phase.floor_mod(@lap_time) }

@@ -7,7 +7,7 @@ import ./roster { Duty, Roster, followers }
 import ./sharing { flock_size, max_strokes, share_out }
 import ./skein { Airspace, place_in_skein, trait_of }
 import ./spacing { evened, openings, paces }
-import ./steering { arrival_distance, foresight, wish_on_duty, wish_when_free }
+import ./steering { arrival_distance, foresight, slowed_to_turn, wish_on_duty, wish_when_free }
 import ./stroke { Stroke }
 import ./vector { Vector }
 
@@ -386,7 +386,10 @@ fn Flock.wish_of(self, bird: Size, pace: F64, airspace: Airspace) -> Vector {
   (now, soon) = @places_of(bird, pace, airspace)
   :follows(stroke) = @roster.duties[bird] else return wish_when_free(position, now, soon)
   weave = (F64(bird) * 2.4 + @clock * (0.6 + trait_of(bird, 8))).sin()
-  wish_on_duty(position, now, soon, weave * @chart.courses[stroke].boldness)
+  course = @chart.courses[stroke]
+  wish = wish_on_duty(position, now, soon, weave * course.boldness)
+  is_in_line = course.is_on_stroke(@phases[bird]) and position.distance_to(now) <= arrival_distance
+  if is_in_line { slowed_to_turn(wish, @birds[bird].heading) } else { wish }
 }
 
 // Where a bird belongs now, and where it will belong soon.

@@ -30,7 +30,7 @@ test "birds cover a stroke evenly, flying the way that it was drawn" {
   birds = tracing(flock).filter(bird => bird.position.x.abs() < 200.0)
   expect birds.all(bird => (bird.position.y - 50.0).abs() < 4.0 and bird.heading.x < -0.95)
   places = birds.map(bird => bird.position.x).sorted()
-  expect places.size >= 20
+  expect places.size >= 19
   for i in 1..places.size { expect 18.0 < places[i] - places[i - 1] < 23.0 }
 }
 
@@ -38,16 +38,16 @@ test "a formed flock starts out evenly spread over a stroke and its way back" {
   flock = Flock.formed([line(225, 50, -225, 50)], Airspace {})
   expect flock.roster.crews == [30]
 
-  // A lap takes 6.8 seconds, of which five are on the stroke. The last bird is about to leave it.
+  // A lap takes seven seconds, of which five are on the stroke.
   birds = tracing(flock).sorted_by(bird => -bird.position.x)
-  expect birds.size == 23 and birds[0].position == Vector { x: 225.0, y: 50.0 }
-  expect birds[..22].all(bird => bird.velocity().distance_to(Vector { x: -90.0 }) < 0.01)
+  expect birds.size == 22 and birds[0].position == Vector { x: 225.0, y: 50.0 }
+  expect birds.all(bird => bird.velocity().distance_to(Vector { x: -90.0 }) < 0.01)
   for i in 1..birds.size {
-    expect 20.0 < birds[i - 1].position.x - birds[i].position.x < 21.0
+    expect 20.5 < birds[i - 1].position.x - birds[i].position.x < 21.5
   }
 
   activities = List.filled_by(flock_size, bird => flock.activity_of(bird))
-  expect activities.count(activity => activity is :returning) == 7
+  expect activities.count(activity => activity is :returning) == 8
 }
 
 test "every bird of a formed flock is already flying as it wishes to" {
@@ -243,14 +243,10 @@ fn widest_swing(take start: Flock) -> F64 {
   widest
 }
 
-// A way back can turn more tightly than a bird, which at 330 units and 16 radians a second wheels
-// in a circle 41 units across. A short dash's does, however long its birds have been there.
-test "in its first second, no bird of a formed flock is more than a wheel out of place" (
-  lines: FewLines,
-) {
+test "in its first second, no bird of a formed flock is out of place" (lines: FewLines) {
   strokes = lines.map(drawn => line(drawn.x1, drawn.y1, drawn.x2, drawn.y2))
   dashes = [line(0, 0, 8, 2), line(0, 0, 0, 10), line(0, 24, 0, 12), line(3, 1, 2, 9)]
   for drawing in [strokes] + dashes.map(dash => List.filled(1, dash)) {
-    expect widest_swing(Flock.formed(drawing, Airspace {})) < arrival_distance + 41.0
+    expect widest_swing(Flock.formed(drawing, Airspace {})) < arrival_distance
   }
 }

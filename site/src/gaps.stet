@@ -1,11 +1,16 @@
 // Finds a way from the end of a stroke back to its start, through the gaps in the drawing.
-import ./tracing { Waypoint, length_of }
+import ./tracing { Waypoint, bend_at, length_of }
 import ./vector { Vector }
 
 const cell_size = 14.0
 
 // Flying over ink counts as flying this many times as far.
 const crossing_cost = 7.0
+
+// A way that bends more tightly than this radius doubles back on itself, which no bird can do. It
+// counts as this much further, so that it's only taken if they all do.
+const least_radius = 1.5
+const doubling_cost = 1e6
 
 // How far a way back may swing out to each side, as a part of the stroke's span.
 const swings = [0.2, -0.2, 0.45, -0.45, 0.8, -0.8]
@@ -36,11 +41,20 @@ data Gate { place: Vector, heading: Vector }
 
 // Of a few smooth loops from the last waypoint to the first, the one that's shortest and clearest.
 pub fn Ink.way_back(self, waypoints: [Waypoint]) -> List<Vector> {
+  claim result.size >= 2
+
   (first, last) = (waypoints[0].place, waypoints[waypoints.size - 1].place)
   from = Gate { place: last, heading: (last - waypoints[waypoints.size - 2].place).direction() }
   to = Gate { place: first, heading: (waypoints[1].place - first).direction() }
 
   var best = curve(from, to), best_cost = @cost_of(best)
+
+  // A closed stroke needs no way back, unless its birds would have to turn round on the spot.
+  if first.distance_to(last) < 0.5 {
+    if from.heading.dot(to.heading) > -0.7 { return best }
+    best_cost = doubling_cost
+  }
+
   for swing in swings {
     way = loop_between(from, to, swing)
     cost = @cost_of(way)
@@ -52,7 +66,15 @@ pub fn Ink.way_back(self, waypoints: [Waypoint]) -> List<Vector> {
 
 fn Ink.cost_of(self, way: [Vector]) -> F64 {
   crossings = way.count(place => @cells.has(cell_of(place)))
-  length_of(way) * (1.0 + (crossing_cost - 1.0) * F64(crossings) / F64(way.size))
+  cost = length_of(way) * (1.0 + (crossing_cost - 1.0) * F64(crossings) / F64(way.size))
+  doubles_back = any at in 1..way.size - 1 { radius_at(way, at) < least_radius }
+  if doubles_back { cost + doubling_cost } else { cost }
+}
+
+// The radius of a way's bend at one of its points, which is infinite where it's straight.
+pub fn radius_at(way: [Vector], at: Int) -> F64 {
+  bend = bend_at(way, at)
+  if bend > 0.0 { length_of(way[at - 1..=at + 1]) / 2.0 / bend } else { F64.infinity() }
 }
 
 fn loop_between(from: Gate, to: Gate, swing: F64) -> List<Vector> {

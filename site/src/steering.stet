@@ -20,6 +20,11 @@ pub fn wish_on_duty(position: Vector, now: Vector, soon: Vector, weave: F64) -> 
   stride * (1.0 / foresight) + closing_velocity(now + aside - position)
 }
 
+// A bird that's facing the wrong way slows to turn, or it would swing wide of its stroke.
+pub fn slowed_to_turn(wish: Vector, heading: Vector) -> Vector {
+  wish * max(wish.direction().dot(heading), 0.1)
+}
+
 // Up close, a bird corrects itself briskly. From afar it takes its time and comes round in an arc,
 // so that the flock is seen to swirl from one picture into the next.
 fn closing_velocity(gap: Vector) -> Vector {

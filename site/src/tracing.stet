@@ -116,7 +116,11 @@ fn timed(places: [Vector]) -> List<Waypoint> {
 }
 
 // The radians by which a line turns at one of its points, to either side.
-fn bend_at(places: [Vector], at: Int) -> F64 {
-  if at == 0 or at == places.size - 1 { return 0.0 }
-  (places[at] - places[at - 1]).angle_to(places[at + 1] - places[at]).abs()
+pub fn bend_at(places: [Vector], at: Int) -> F64 {
+  here = places[at]
+  if at == 0 or places[at - 1] == here { return 0.0 }
+
+  // Where a line turns straight back, two of its points can coincide.
+  next = places[at + 1..].first_where(place => place != here) else return 0.0
+  (here - places[at - 1]).angle_to(next - here).abs()
 }
