@@ -52,9 +52,9 @@ pub fn tally(tab: BrowserTab) -> Text {
 }
 
 // Whether a point on the paper has a bird or a wake painted on it, or just above or below, since
-// birds weave.
+// birds weave. A wake can have just one pixel at its full strength, so none is skipped.
 pub fn is_painted(tab: BrowserTab, x: F64, y: F64) -> Bool {
-  for weave in [0.0, -2.0, 2.0, -4.0, 4.0] {
+  for weave in [0.0, -2.0, 2.0, -4.0, 4.0, -1.0, 1.0, -3.0, 3.0] {
     if tab.color_at(css("#birds"), x, y + weave + header_height).a > 50 { return true }
   }
 
