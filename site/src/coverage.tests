@@ -42,7 +42,8 @@ fn bare_part(scene: Scene, stroke: Stroke) -> F64 {
 // Strokes keep their tags, as they do when they're only moved, resized or added to.
 fn watch(edit scene: Scene, seconds: Int, drawing: Drawing, pace: F64 = 1.0) {
   tags = List.filled_by(drawing.size, i => i)
-  for _ in 0..seconds * 10 { scene.advance(0.1, drawing, laptop, pace: pace, tags: tags) }
+  paper = copy scene.camera.flock_lens.paper
+  for _ in 0..seconds * 10 { scene.advance(0.1, drawing, paper, pace: pace, tags: tags) }
 }
 
 fn wide_rows(count: Size) -> Stroke { rows(count, -550, -275, 1100, 50) }
@@ -88,6 +89,17 @@ test "a long stroke is lined five seconds after words beside it take some of its
   watch(edit scene, 5, drawing)
   expect scene.flock.roster.crews.size == 11 and scene.flock.roster.free_birds() == 0
   expect bare_part(scene, drawing[0]) <= 0.02
+}
+
+test "birds cross a phone's view in five seconds, even once it has drawn back for a long word" {
+  set_time_limit(120s)
+  phone = Vector { x: 390.0, y: 580.0 }
+  var scene = Scene(phone)
+  var drawing: Drawing = lettering("Congratulations", Lens(laptop).sheet(), [])
+  watch(edit scene, each(6, 7, 12), drawing)
+  drawing.push(line(-499, -594, 499, -594))
+  watch(edit scene, 5, drawing)
+  for bird in 0..scene.flock.birds.size { expect scene.flock.activity_of(bird) is not :arriving }
 }
 
 type Rows = Int where 1 <= it <= 12

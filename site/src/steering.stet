@@ -26,11 +26,12 @@ pub fn slowed_to_turn(wish: Vector, heading: Vector) -> Vector {
 }
 
 // Up close, a bird corrects itself briskly. From afar it takes its time and comes round in an arc,
-// so that the flock is seen to swirl from one picture into the next.
+// so that the flock is seen to swirl from one picture into the next. One that has the whole sky to
+// cross has no time for that.
 fn closing_velocity(gap: Vector) -> Vector {
   distance = gap.length()
-  swirl = ((distance - arrival_distance) / 120.0).clamp(0.0, 0.6)
-  (gap + gap.turned_right() * swirl).direction() * min(4.5 * distance, 17.0 * distance.sqrt())
+  swirl = (min(distance - arrival_distance, 800.0 - distance) / 120.0).clamp(0.0, 0.6)
+  (gap + gap.turned_right() * swirl).direction() * min(4.5 * distance, 19.0 * distance.sqrt())
 }
 
 pub fn wish_when_free(position: Vector, now: Vector, soon: Vector) -> Vector {
