@@ -1,4 +1,5 @@
-// Runs the built site in Chromium, for the scripts that time it. A page test's clock is simulated.
+// Runs the built site in Chromium, for the scripts that time it or reset its graphics. A page
+// test's clock is simulated, and its canvases can't be lost.
 import { spawn } from "node:child_process";
 import { once } from "node:events";
 import { mkdtempSync, readFileSync, rmSync } from "node:fs";
@@ -46,9 +47,20 @@ function serve() {
   }).listen(0, "127.0.0.1");
 }
 
+// These put canvases in the GPU's process, even on a machine that has no GPU.
+const gpuFlags = [
+  "--enable-gpu",
+  "--enable-gpu-rasterization",
+  "--enable-unsafe-swiftshader",
+  "--ignore-gpu-blocklist",
+  "--use-angle=swiftshader",
+  "--use-gl=angle",
+];
+
 // Returns the process, and a function that sends it a command of the DevTools protocol.
-function launch(profile) {
-  const flags = ["--headless", "--disable-gpu", "--remote-debugging-pipe"];
+function launch(profile, hasGpu) {
+  const flags = ["--headless", "--remote-debugging-pipe"];
+  flags.push(...(hasGpu ? gpuFlags : ["--disable-gpu"]));
   if (process.env.STET_NO_BROWSER_SANDBOX === "1") flags.push("--no-sandbox");
   const chromium = spawn(
     process.env.CHROME_PATH ?? "chromium",
@@ -95,7 +107,7 @@ function takeOverFrames(migration, frameRate) {
 
 // Opens the page with a drawing saved, in a process of its own, and watches it for a second.
 export async function openPage(send, address, drawing, options = {}) {
-  const { frameRate = 10, motion = "no-preference" } = options;
+  const { frameRate = 10, motion = "no-preference", prelude = "" } = options;
   const { browserContextId } = await send("Target.createBrowserContext");
   const { targetId } = await send("Target.createTarget", { url: "about:blank", browserContextId });
   const { sessionId } = await send("Target.attachToTarget", { targetId, flatten: true });
@@ -120,7 +132,7 @@ export async function openPage(send, address, drawing, options = {}) {
   };
 
   const migration = { stops: [{ place: "greenland", strokes: drawing }], at: 0 };
-  const source = `(${takeOverFrames})(${JSON.stringify(migration)}, ${frameRate})`;
+  const source = `(${takeOverFrames})(${JSON.stringify(migration)}, ${frameRate}); ${prelude}`;
   const size = { width: 1280, height: 800, deviceScaleFactor: 1, mobile: false };
   await tab("Page.enable");
   await tab("Performance.enable");
@@ -130,19 +142,20 @@ export async function openPage(send, address, drawing, options = {}) {
     features: [{ name: "prefers-reduced-motion", value: motion }],
   });
   await tab("Page.navigate", { url: address });
-  while (!(await page.tally())?.includes("strokes")) await page.pass(0.1);
+  const ready = drawing.length > 0 ? "strokes" : "terns";
+  while (!(await page.tally())?.includes(ready)) await page.pass(0.1);
   page.firstFrame = await page.clock();
   await page.pass(1);
   return page;
 }
 
 // Does some work with a browser, and the address of the site.
-export async function withBrowser(work) {
+export async function withBrowser(work, { hasGpu = false } = {}) {
   // The server alone mustn't keep this waiting, if Chromium dies.
   const server = serve().unref();
   await once(server, "listening");
   const profile = mkdtempSync(join(tmpdir(), "terns-"));
-  const { chromium, send } = launch(profile);
+  const { chromium, send } = launch(profile, hasGpu);
   try {
     await work(send, `http://127.0.0.1:${server.address().port}/`);
   } finally {
