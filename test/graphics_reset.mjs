@@ -9,6 +9,21 @@ function spy() {
   window.restored = 0;
   addEventListener("contextrestored", () => restored++, true);
 
+  // The page's own canvases, and every picture that's copied onto them in a frame.
+  window.canvasesInUse = async () => {
+    const found = new Set(document.querySelectorAll("canvas"));
+    const { prototype } = CanvasRenderingContext2D;
+    const { drawImage } = prototype;
+    prototype.drawImage = function (picture, ...rest) {
+      found.add(picture);
+      drawImage.call(this, picture, ...rest);
+    };
+    await pass(0.1);
+    prototype.drawImage = drawImage;
+    window.inUse = [...found];
+    return inUse.length;
+  };
+
   let giveBlob;
   const realUrl = URL.createObjectURL;
   URL.createObjectURL = (blob) => (giveBlob(blob), realUrl(blob));
@@ -70,7 +85,28 @@ async function crash(send, page) {
   }
 }
 
-// Each does something with a page, and calls `reset` wherever the graphics are to be lost.
+// A browser may lose and restore any one canvas without the others. It can't be made to, so this
+// wipes one and sends its events.
+function wipe(page, number) {
+  return page.run(`{
+    const canvas = inUse[${number}];
+    canvas.dispatchEvent(new Event("contextlost"));
+    canvas.getContext("2d").reset();
+    canvas.dispatchEvent(new Event("contextrestored"));
+  }`);
+}
+
+// This leaves the new scenery with a second still to fade in.
+async function changePlace(page, place) {
+  await page.click("Change this stop");
+  await page.pass(0.1);
+  await page.run(`[...document.querySelectorAll("[role=menu] button")]
+    .find((button) => button.textContent.includes("${place}")).click()`);
+  await page.pass(0.6);
+}
+
+// Each does something with a page, and calls `reset` wherever the graphics are to be lost, with a
+// number if it's just one canvas.
 const trials = {
   async "selected words, twice"(page, reset) {
     await write(page, "Happy birthday");
@@ -82,16 +118,27 @@ const trials = {
     await reset();
     assert.equal(await page.tally(), "600 terns flying free");
   },
+
+  async "each canvas alone, and then all"(page, reset) {
+    await write(page, "Hi");
+    await press(page, "Arrange", "Select all", "Duplicate");
+    for (let number = 0, count = 1; number <= count; number++) {
+      await changePlace(page, number % 2 ? "Namibia" : "Iceland");
+      count = await page.run("canvasesInUse()");
+      assert.ok(count >= 6);
+      await reset(number < count ? number : undefined);
+    }
+  },
 };
 
 // What the page shows a second after each reset, or after each would have come.
-async function watch(trial, lose) {
+async function watch(trial, isShaken) {
   const looks = [];
   const work = async (send, address) => {
     await send("Browser.setDownloadBehavior", { behavior: "deny" });
     const page = await openPage(send, address, [], { prelude: `(${spy})()` });
-    await trial(page, async (...which) => {
-      await lose(send, page, ...which);
+    await trial(page, async (number) => {
+      if (isShaken) await (number === undefined ? crash(send, page) : wipe(page, number));
       await page.pass(1);
       looks.push(await page.run("look()"));
     });
@@ -104,7 +151,7 @@ async function watch(trial, lose) {
 
 const faults = [];
 for (const [name, trial] of Object.entries(trials)) {
-  const [calm, shaken] = await Promise.all([watch(trial, () => {}), watch(trial, crash)]);
+  const [calm, shaken] = await Promise.all([watch(trial, false), watch(trial, true)]);
   for (const [reset, { text, painted }] of calm.entries()) {
     assert.equal(shaken[reset].text, text);
     assert.ok(Math.max(...painted.birds) > 10 && Math.max(...painted.scenery) > 250);

@@ -142,8 +142,10 @@ export async function openPage(send, address, drawing, options = {}) {
     features: [{ name: "prefers-reduced-motion", value: motion }],
   });
   await tab("Page.navigate", { url: address });
-  const ready = drawing.length > 0 ? "strokes" : "terns";
-  while (!(await page.tally())?.includes(ready)) await page.pass(0.1);
+
+  // No frame passes until the page has loaded, so that it always gets the same ones.
+  while (!(await page.tally())) await new Promise((resolve) => setTimeout(resolve, 10));
+  while (drawing.length > 0 && !(await page.tally()).includes("strokes")) await page.pass(0.1);
   page.firstFrame = await page.clock();
   await page.pass(1);
   return page;
