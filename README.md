@@ -16,7 +16,7 @@ It's written in Stet, whose pages are experimental. It has only been tried in Ch
     stet run --watch    # serves it at http://127.0.0.1:8080
     stet prove          # proves the claims
     stet test           # runs the tests, which need Node 22.15 and Chromium
-    stet test --scripts # also times opening, drawing and dragging on the built site
+    stet test --scripts # also times the built site, and resets its graphics
     stet release        # writes the site to site/dist
 
 ## Opening with reduced motion
@@ -106,7 +106,8 @@ was showing.
 Everything else is only tested: what a gesture or a drag shows, its interruptions, undo, saving, two
 tabs at once, playing, and the layout on a phone. Page tests read pixels back to see that birds are
 painted where the stroke was drawn, and that a saved picture has them over the scenery, with no frame
-or controls. How good the birds and the scenery look has no test.
+or controls. A script crashes Chromium's GPU process, and compares the page and a saved picture with a
+run that had no crash. How good the birds and the scenery look has no test.
 
 ## What drawing and dragging cost
 
@@ -176,6 +177,8 @@ everything selected at the limit, each step to undo also holds 4 MB, so a full h
   birds of that smaller drawing, so its tally depends on the window. It's in the same place on the
   screen, and is saved and sent as it was drawn. If resizing or erasing changes how it's flown, its
   birds are shared out afresh.
+- If the browser's graphics are reset, everything is painted again on the first frame after they're
+  restored. The drawing, the selection and Undo are kept.
 - A hidden tab has no frames, so the flock waits there. With reduced motion, it flies at 40% of its
   usual pace.
 
@@ -189,7 +192,7 @@ It's all in site/src, with each file's tests beside it.
 | Where birds want to be | tracing, gaps, course, chart, spacing, skein, steering |
 | Drawings | stroke, pen, eraser, gesture, migration, places, link, link_format, typing, lettering, clearance, alphabet, notation, example |
 | Arranging | area, pose, selection, frame, drag, load |
-| Painting | scene, camera, glide, placement, lens, plumage, sprites, guide, highlight, painter, landscapes, scenery, backdrop, stage |
+| Painting | scene, camera, glide, placement, lens, plumage, sprites, guide, highlight, painter, landscapes, scenery, backdrop, resets, stage |
 | State and views | studio, show, sky, tools, arranging, route, player, words, post, picture, invitation, app |
 
 The page uses Stet's look, icons, dialog, menus, toasts, tooltips and shortcuts, and extra/sortable

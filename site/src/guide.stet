@@ -3,6 +3,7 @@ import browser
 import ./migration { Drawing }
 import ./painter { Projection }
 import ./placement { Placement }
+import ./resets { kept_canvas }
 import ./stroke { Stroke }
 
 const color = "rgb(255 214 170)"
@@ -17,7 +18,7 @@ pub data View { placement: Placement, projection: Projection, width: Int, height
 // A full sky is slow to paint, so it's kept as a picture, along with what that was painted for.
 pub type Guide { picture: OffscreenCanvas, view: View? = none, strokes: List<Stroke> = [] }
 
-pub fn Guide.new() -> Guide { Guide { picture: OffscreenCanvas(1, 1) } }
+pub fn Guide.new() -> Guide { Guide { picture: kept_canvas(1, 1) } }
 
 // The canvas has to be blank, since the last stroke rubs out whatever is under it.
 pub fn Guide.paint(

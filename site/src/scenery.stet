@@ -10,15 +10,10 @@ pub data Frame { size: Vector, horizon: F64 }
 
 type Easel { pen: OffscreenCanvasRenderingContext2D, frame: Frame, landscape: Landscape }
 
-pub fn paint_scenery(
-  landscape: Landscape,
-  frame: Frame,
-  width: Int,
-  height: Int,
-) -> OffscreenCanvas {
-  picture = OffscreenCanvas(width, height)
-  pen = picture.get_context("2d") else return picture
-  pen.scale(F64(width) / frame.size.x, F64(height) / frame.size.y)
+// The picture has to be blank.
+pub fn paint_scenery(picture: OffscreenCanvas, landscape: Landscape, frame: Frame) {
+  pen = picture.get_context("2d") else return
+  pen.scale(F64(picture.width) / frame.size.x, F64(picture.height) / frame.size.y)
   easel = Easel { pen, frame, landscape }
 
   // With a fixed seed, the stars stay put when the picture is painted again.
@@ -29,7 +24,6 @@ pub fn paint_scenery(
   easel.paint_clouds(edit dice)
   easel.paint_sea(edit dice)
   for landform in landscape.land { easel.paint_landform(landform) }
-  picture
 }
 
 // Things on the horizon are smaller in a small window.

@@ -119,6 +119,7 @@ fn animate() {
   claim before Scene.skip_gathering(_, _, _) { last show.is_motion_reduced returned true }
 
   var stage = Stage.find() else return
+  stage.listen_for_resets()
   var scene = Scene(measure_paper().room(), show.strokes)
   var last_frame = await Window.next_frame(), is_first_frame = true
   loop {
@@ -147,6 +148,7 @@ fn animate() {
       shows_guide: @shows_guide,
       tags: show.stroke_tags,
     )
+    if stage.is_stale() and Stage.find() is some(fresh) { stage = fresh }
     stage.paint_scenery(show.place, paper, seconds)
     stage.paint_selected(scene, @selected_strokes, studio.selection?.area(), paper)
     stage.paint_birds(scene, @other_strokes, paper, is_settled: studio.tool is :arrange)

@@ -6,6 +6,7 @@ import ./highlight { Highlight }
 import ./migration { Drawing }
 import ./painter { Painter, Projection }
 import ./places { Place }
+import ./resets
 import ./scene { Scene }
 import ./scenery { Frame }
 import ./vector { Vector }
@@ -29,6 +30,7 @@ pub type Stage {
   backdrop: Backdrop,
   highlight: Highlight,
   painter: Painter,
+  resets_before: Int,
 }
 
 // Returns none if the browser won't draw on a canvas.
@@ -43,8 +45,16 @@ pub fn Stage.find() -> Stage? {
     backdrop: Backdrop(try scenery.get_context("2d")),
     highlight: Highlight(try selected.get_context("2d")),
     painter: Painter(try birds.get_context("2d")),
+    resets_before: resets.count,
   }
 }
+
+pub fn Stage.listen_for_resets(self) {
+  for canvas in [@scenery, @selected, @birds] { canvas.on_contextrestored(_ => resets.note()) }
+}
+
+// Whether any of its pictures may have been wiped. A new stage paints them all afresh.
+pub fn Stage.is_stale(self) -> Bool { @resets_before != resets.count }
 
 pub fn Stage.paint_scenery(edit self, place: Place, paper: Paper, seconds: F64) {
   fit_to_window(@scenery)
