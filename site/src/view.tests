@@ -1,6 +1,6 @@
 // Where the drawing is on the screen, once some of it has been moved or resized.
 import test_tabs { BoundingBox, BrowserTab, css, wait }
-import ./visitor { draw, open_window, write }
+import ./visitor { draw, header_height, open_window, write }
 
 with test_tabs
 
@@ -38,4 +38,117 @@ test "on a phone, each Smaller makes a word smaller, and leaves room to draw" {
   draw(tab, [(45, 480), (345, 480)])
   wait(4s)
   expect frame_of_word(tab) == word
+}
+
+// Each of these leaves the view at rest, or sets it gliding in or out.
+fn stir_the_view(tab: BrowserTab, way: Str) {
+  match way {
+    "rest" => {}
+    "out" => tab.resize(320, 800)
+    "in" => tab.resize(900, 800)
+    else => {
+      tab.click("Add a stop")
+      write(tab, "Hi")
+      for label in ["Arrange", "Select all"] { tab.click(label) }
+    }
+  }
+}
+
+test "whatever the view was doing, nothing grows on the screen in any frame after Smaller" {
+  set_time_limit(120s)
+  tab = congratulations()
+  stir_the_view(tab, each("rest", "out", "in", "another stop"))
+  wait(200ms)
+  for _ in 0..3 {
+    var width = frame(tab).width
+    tab.click("Smaller")
+    expect frame(tab).width < width
+    for _ in 0..6 {
+      width = frame(tab).width
+      wait(100ms)
+      expect frame(tab).width <= width
+    }
+  }
+}
+
+// Shrinks the word to about half. The view would zoom in on that, if it were free to.
+fn halve(tab: BrowserTab, by_handle: Bool = false) {
+  if by_handle {
+    handle = tab.bounding_boxes(css(".handle"))[3]
+    y = (handle.y - header_height).to_int_clamped() + 6
+    draw(tab, [(handle.x.to_int_clamped() + 6, y), (200, y)])
+  } else {
+    for _ in 0..3 { tab.click("Smaller") }
+  }
+
+  wait(100ms)
+}
+
+test "the view stays through all else that's done at that stop" {
+  set_time_limit(120s)
+  tab = congratulations()
+  halve(tab, by_handle: each(false, true))
+  word = frame(tab)
+  for step in ["escape", "draw", "erase", "Undo", "Undo", "Redo", "Undo", "place", "Undo", "Send"] {
+    match step {
+      "escape" => tab.press(step)
+      "draw" | "erase" => {
+        tab.click(if step == "draw" { "Pen" } else { "Eraser" })
+        draw(tab, [(100, 480), (200, 480)])
+      }
+      "place" => for label in ["Change this stop", "Namibia"] { tab.click(label) }
+      "Send" => for label in ["Send", "Close"] { tab.click(label) }
+      else => tab.click(step)
+    }
+
+    wait(500ms)
+    expect frame_of_word(tab) == word
+  }
+}
+
+test "a move keeps the view too" {
+  set_time_limit(120s)
+  tab = congratulations()
+  tab.click("Pen")
+  draw(tab, [(195, 480)])
+  tab.press("a")
+  draw(tab, [(195, 480), (195, 500)])
+
+  // Without the word, the dot would be shown in an empty sky's view.
+  _ = frame_of_word(tab)
+  tab.click("Delete")
+  wait(2s)
+  tab.click("Select all")
+  dot = frame(tab)
+  expect (dot.x + dot.width / 2.0).is_near(195.0, 1.0)
+  expect (dot.y + dot.height / 2.0).is_near(header_height + 500.0, 1.0)
+}
+
+test "the view is free again after a reload, another stop, playing, a resize or an empty sky" {
+  set_time_limit(120s)
+  tab = congratulations()
+  halve(tab)
+  small = frame(tab).width
+  match each("reload", "stop", "play", "resize", "clear") {
+    "reload" => tab.reload()
+    "stop" => for label in ["Add a stop", "Greenland"] { tab.click(label) }
+    "play" => for label in ["Play", "Back to drawing"] { tab.click(label) }
+    "resize" => tab.resize(390, 790)
+    else => for label in ["Clear this sky", "Undo"] { tab.click(label) }
+  }
+
+  wait(2s)
+  expect frame_of_word(tab).width > 1.5 * small
+}
+
+test "a view that's kept still draws back for what Undo brings back" {
+  set_time_limit(120s)
+  tab = congratulations()
+  halve(tab)
+  tab.resize(390, 790)
+  wait(3s)
+  tab.press("up")
+  for _ in 0..4 { tab.click("Undo") }
+  wait(4s)
+  expect frame_of_word(tab).width.is_near(379.0, 2.0)
 }
