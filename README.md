@@ -60,6 +60,10 @@ Distances are in sky units, which are about a pixel on a laptop.
   drawing's length alone would take the whole flock, or if the selection has over 5000 points.
 - A frame is at least 44 pixels each way, so that a finger fits between its handles. In a saved
   picture there's no frame, and selected strokes look like the rest of the guide.
+- Once a selection has been moved or resized, the view stays just where it is, even if it was gliding.
+  That lasts until you reload, go to another stop, play, resize the window or empty the sky. It still
+  draws back to show anything that would be out of view. Duplicating, or a key that changes nothing,
+  doesn't start this, and changing this stop's place doesn't end it.
 - The paper is what's in view, and its edge is the nearest whole unit, as it is for the pen. A
   selection that's partly out of view, as the view glides, can come in but goes no further out.
 
@@ -86,6 +90,7 @@ all. Its *share* is the number of birds that this earns it.
 | Drawing is as smooth on a full sky. | A stroke that's being flown is never measured again, and its way back isn't planned again during a gesture. That pause in planning ends within 0.08 seconds of flight after the gesture, unless another begins. | The time that drawing takes, that the ways back are then just what a fresh plan gives, and that the guide shows the right strokes. |
 | No bird jumps or stops in midair. | Birds fly in short ticks. In each, every bird moves at between 18 and 480 units a second of flight, to within 1%, however it's steered. A frame takes no bird further than that speed allows, and changing the drawing moves none. The page never starts the flock afresh once it has flown or painted a bird. | That each frame leaves every bird somewhere new, since its ticks could cancel out. That the page keeps painting frames. |
 | Nor does one on the screen. | The camera carries no bird that's on the paper faster than 1.7 widths or heights of the paper a second, and doesn't move while it's held. That leaves out a frame in which the window is resized, and scales far beyond any screen's. | That no bird stands still on the screen, though a glide can make one look slower for a moment. That a gesture holds the camera, and that it gets where it's going. |
+| Smaller never makes anything larger on the screen. | While the view is being kept, no frame zooms in or flies the drawing at a larger scale. | That a move or a resize starts keeping it, and what ends that. That it holds still, and draws back for what's out of view. That Smaller shrinks the selection. |
 | With reduced motion, the page opens already written. | Whatever is saved, and in any window, each stroke starts with as many birds as it would have if they gathered. Skipping the gathering leaves an empty sky alone, and is only done if the page has read the setting as on. | Reading the setting, and that the gathering is skipped when it's on. That birds start in their places and facing their way, that the view holds still, that it can be read in a second, and the time that opening takes. |
 | Opening a greeting never changes your saved migration. | Only a small part: the code that opens a link saves nothing itself, apart from its call to end any stroke or drag that's under way. | The rule itself. That includes that ending a stroke or a drag saves only what that did, that the greeting never takes the place of your own migration, and that nothing is saved while it plays. |
 | The flock is back in eight seconds. | | Eight seconds after any drawing has gone, however far off or vast it was, at least half of the flock is in view. With reduced motion it may take longer. |
@@ -170,7 +175,8 @@ everything selected at the limit, each step to undo also holds 4 MB, so a full h
 - Your migration is saved in the browser. A greeting that you open never replaces it. A change from
   another tab clears Undo, and a gesture that's under way goes on over what that tab left.
 - A drawing from a window of another shape is fitted to yours. The view then stays put while it
-  shows everything at four fifths of the best size or more. Resizing the window shifts the whole sky
+  shows everything at four fifths of the best size or more, or at any size once you've arranged it.
+  Resizing the window shifts the whole sky
   with it, which doesn't count as a jump. The sky ends 25,000 units from its middle, where the pen
   stops.
 - A drawing that's far from the middle is flown near it, and a vast one is flown smaller, with the

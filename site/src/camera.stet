@@ -14,7 +14,12 @@ const least_size = 0.8
 
 // The flock's lens glides toward the aim, since a cut would make every bird seem to jump. The aim
 // is a view of the drawing, which the placement turns into a view of the flock.
-pub type Camera { pub readonly flock_lens: Lens, pub readonly placement: Placement, aim: Lens }
+pub type Camera {
+  pub readonly flock_lens: Lens,
+  pub readonly placement: Placement,
+  aim: Lens,
+  is_staying: Bool = false,
+}
 
 pub fn Camera.new(paper: Vector, strokes: [Stroke]) -> Camera {
   Camera.at(aim_at(Bounds.of(strokes), paper, Lens(paper)))
@@ -40,8 +45,32 @@ pub fn Camera.follow(edit self, paper: Vector, strokes: [Stroke], seconds: F64) 
   claim identical(@placement, (old self).settled(paper, strokes).placement)
 
   @aim = aim_at(Bounds.of(strokes), paper, @aim)
+  @is_staying = false
   @placement = Placement.of(@aim)
   @flock_lens = glided(Lens { ..@flock_lens, paper }, @placement.flock_lens(@aim), seconds)
+}
+
+// Stays just where it is, even if it was gliding, and only draws back to show what's out of view.
+pub fn Camera.stay(edit self, paper: Vector, strokes: [Stroke], seconds: F64) {
+  claim identical(@flock_lens.paper, paper)
+  claim is_glide(old @flock_lens, @flock_lens, seconds)
+  claim if 0.0 <= seconds <= 0.1 { not magnifies(old self, self) }
+
+  @hold(paper)
+  if not @is_staying or @aim.paper != paper { (@aim, @is_staying) = (@lens(), true) }
+  if Bounds.of(strokes) is some(bounds) and not shows(@aim, bounds) {
+    @aim = fitted(bounds, @lens())
+    placement = Placement.of(@aim)
+    @placement = Placement { ..placement, shrink: min(placement.shrink, @placement.shrink) }
+  }
+
+  @flock_lens = glided(@flock_lens, @placement.flock_lens(@aim), seconds, may_zoom_in: false)
+}
+
+// Whether a drawing could have grown on the screen, by a zoom or by being flown larger.
+pub spec fn magnifies(before: Camera, after: Camera) -> Bool {
+  0.0 < before.flock_lens.scale < after.flock_lens.scale
+    or before.placement.shrink < after.placement.shrink
 }
 
 // The view holds still under a gesture, or the sky would slide away from the pen.
@@ -57,13 +86,21 @@ fn aim_at(drawing: Bounds?, paper: Vector, current: Lens) -> Lens {
   usual = Lens(paper)
   bounds = drawing else return usual
   if shows(usual, bounds) { return usual }
-  size = bounds.grown(margin).size()
-  scale = min(usual.scale, min(paper.x / size.x, paper.y / size.y))
-  if current.paper == paper and shows(current, bounds) and current.scale >= least_size * scale {
+  best = fitted(bounds, usual)
+  if current.paper == paper
+      and shows(current, bounds)
+      and current.scale >= least_size * best.scale {
     return current
   }
 
-  Lens { paper, middle: bounds.middle(), scale }
+  best
+}
+
+// Centers a lens on a drawing, and draws it back as far as that needs.
+fn fitted(bounds: Bounds, lens: Lens) -> Lens {
+  size = bounds.grown(margin).size()
+  scale = min(lens.scale, min(lens.paper.x / size.x, lens.paper.y / size.y))
+  Lens { ..lens, middle: bounds.middle(), scale }
 }
 
 // A point at the very edge may have been rounded to just beyond it.

@@ -59,3 +59,30 @@ test "the camera goes no faster to a drawing that's far off" {
   camera.follow(laptop, [line(700, 0, 800, 0)], 0.02)
   expect camera.lens().to_pixel(Vector {}).distance_to(Vector { x: 640.0 - 19.2, y: 300.0 }) < 0.01
 }
+
+test "a camera that stays never shows a drawing larger, and comes to show all of it" (
+  earlier: Stroke,
+  arranged: Stroke,
+  later: Stroke,
+  frames: u8,
+  is_phone: Bool,
+) {
+  paper = if is_phone { phone } else { laptop }
+  var camera = Camera(paper, [earlier])
+  for _ in 0..frames % 20 { camera.follow(paper, [arranged], 0.1) }
+  for stroke in [arranged, later] {
+    bounds = Bounds.of([stroke]) else panic("there's a stroke")
+    start = camera.lens()
+    for _ in 0..120 {
+      scale = camera.lens().scale
+      camera.stay(paper, [stroke], 0.1)
+      expect camera.lens().scale <= scale
+    }
+
+    expect camera.lens().sheet().grown(2.0).holds(bounds)
+    if start.sheet().holds(bounds) {
+      expect camera.lens().middle.distance_to(start.middle) < 0.01
+      expect camera.lens().scale.is_near(start.scale, 1e-6)
+    }
+  }
+}

@@ -198,7 +198,7 @@ test "undo in the middle of a drag takes back just that drag" {
   expect saved_strokes(tab)[0] == line(-200, -200, 200, -200)
 }
 
-test "the view holds still while a drawing that it was fitted to is shrunk" {
+test "the view holds still while a drawing that it was fitted to is shrunk, and afterward" {
   set_time_limit(120s)
   tab = open_arranging([line(-1000, -400, 1000, 400)])
   wait(4s)
@@ -210,5 +210,5 @@ test "the view holds still while a drawing that it was fitted to is shrunk" {
   expect held.width < 500.0 and tab.bounding_box(css(".frame")) == held
   tab.pointer_up()
   wait(1s)
-  expect tab.bounding_box(css(".frame")).width > held.width + 50.0
+  expect tab.bounding_box(css(".frame")) == held
 }

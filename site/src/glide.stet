@@ -8,19 +8,21 @@ import ./vector { Vector, limited }
 const max_glide = 1.5
 
 // The lens a frame later, having eased toward its aim.
-pub fn glided(lens: Lens, aim: Lens, seconds: F64) -> Lens {
+pub fn glided(lens: Lens, aim: Lens, seconds: F64, may_zoom_in: Bool = true) -> Lens {
   claim is_glide(lens, result, seconds)
   claim identical(result.paper, lens.paper)
+  claim if not may_zoom_in and 0.0 <= seconds <= 0.1 { not (0.0 < lens.scale < result.scale) }
 
   ease = 1.0 - (-3.0 * seconds).exp()
   pan = (aim.middle - lens.middle) * ease
+  zoom = (aim.scale - lens.scale) * ease
   next = Lens {
     paper: lens.paper,
     middle: Vector {
       x: panned(lens.middle.x, pan.x, lens.scale, lens.paper.x, seconds),
       y: panned(lens.middle.y, pan.y, lens.scale, lens.paper.y, seconds),
     },
-    scale: zoomed(lens.scale, (aim.scale - lens.scale) * ease, seconds),
+    scale: zoomed(lens.scale, if may_zoom_in { zoom } else { min(zoom, 0.0) }, seconds),
   }
 
   proof small_step_keeps_pace(

@@ -108,6 +108,12 @@ pub fn Migration.go_to_change(edit self, earlier: Migration) {
   if @stops.find_where(stop => not earlier.stops.has(stop)) is some(at) { @at = at }
 }
 
+// Whether it's at the stop that an earlier version was, though that may have changed its place.
+pub fn Migration.is_at_same_stop(self, earlier: Migration) -> Bool {
+  if @visits(earlier.stop().place) { return @stop().place == earlier.stop().place }
+  @at == earlier.at and @stops.size == earlier.stops.size
+}
+
 // The first place after the last stop that isn't visited yet, or else the first one before it.
 pub fn Migration.next_place(self) -> Place? {
   claim if result is some(place) { not @visits(place) }

@@ -48,3 +48,15 @@ test "a stop can't move to a place that's taken" {
   migration.relocate(:greenland)
   expect route(migration) == [:greenland, :iceland]
 }
+
+test "a stop is the same one when its place changes, but not when it's removed or left" {
+  var first = Migration()
+  first.add_stop()
+  first.go_to(:greenland)
+  var relocated = copy first, removed = copy first, left = copy first
+  relocated.relocate(:azores)
+  removed.remove_stop()
+  left.go_on()
+  expect first.is_at_same_stop(first) and relocated.is_at_same_stop(first)
+  expect not removed.is_at_same_stop(first) and not left.is_at_same_stop(first)
+}

@@ -1,6 +1,6 @@
 // All that changes from one frame to the next. It knows nothing about the page.
 import ./bird { Tick, is_flown_in }
-import ./camera { Camera }
+import ./camera { Camera, magnifies }
 import ./course { Course }
 import ./flock { Flock, crews_go_by_the_strokes }
 import ./glide { is_glide }
@@ -76,7 +76,8 @@ pub fn opened_both_ways(
 }
 
 // Goes on by a frame. `pace` slows the flock. `is_held` says that a gesture is under way, which
-// keeps the camera still and the chart a draft. A stroke that keeps its tag keeps its birds.
+// keeps the camera still and the chart a draft. `keeps_view` says that the camera should only move
+// to show what's out of view. A stroke that keeps its tag keeps its birds.
 pub fn Scene.advance(
   edit self,
   seconds: F64,
@@ -84,11 +85,12 @@ pub fn Scene.advance(
   paper: Vector,
   pace: F64 = 1.0,
   is_held: Bool = false,
+  keeps_view: Bool = false,
   shows_guide: Bool = false,
   tags: [Int] = [],
 ) {
   // A shorter frame couldn't hold a tick, and in a longer one birds would seem to jump.
-  proved require seconds <= 0.1 and 0.001 <= seconds * pace <= 0.1
+  proved require 0.0 <= seconds <= 0.1 and 0.001 <= seconds * pace <= 0.1
 
   // A panic would end the page's loop, and leave every bird hanging in midair.
   claim never panics
@@ -103,7 +105,12 @@ pub fn Scene.advance(
   }
 
   // However far the view has to glide, the drawing is flown where it will be in the end.
-  claim is_held or identical(@camera.placement, (old @camera).settled(paper, drawing).placement)
+  claim is_held
+    or keeps_view
+    or identical(@camera.placement, (old @camera).settled(paper, drawing).placement)
+
+  // Nothing grows on the screen while the view is kept.
+  claim if keeps_view { not magnifies(old @camera, @camera) }
 
   // The flock is given this drawing, unless it was given another in the last 0.08 seconds.
   claim @flock.is_following(@camera.placement.flown(drawing))
@@ -120,13 +127,20 @@ pub fn Scene.advance(
   claim is_held or not @flock.chart.is_draft or old @since_planning + seconds * pace < 0.08
 
   placement = copy @camera.placement
-  if is_held { @camera.hold(paper) } else { @camera.follow(paper, drawing, seconds) }
+  if is_held {
+    @camera.hold(paper)
+  } else if keeps_view {
+    @camera.stay(paper, drawing, seconds)
+  } else {
+    @camera.follow(paper, drawing, seconds)
+  }
 
   // A drawing that's now flown elsewhere may be far from its birds, so it's shared out afresh.
   if @camera.placement != placement { @tags = [] }
   flown = @camera.placement.flown(drawing)
   flight = seconds * pace
   @since_planning += flight
+  prove @since_planning >= 0.0
   has_lifted = @flock.chart.is_draft and not is_held
   if @since_planning >= replanning_interval {
     if has_lifted or not @flock.is_following(flown) {

@@ -36,6 +36,7 @@ pub fn is_motion_reduced() -> Bool { Window.matches_media("(prefers-reduced-moti
 // Starts from the first stop, and passes over any that are empty.
 pub fn play(migration: Migration, received: Bool = false) {
   studio.deselect()
+  studio.free_the_view()
   @playing = migration.without_blanks()
   @is_paused = false
   @is_received = received

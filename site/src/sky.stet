@@ -139,12 +139,14 @@ fn animate() {
     }
 
     is_first_frame = false
+    if paper.room() != scene.camera.flock_lens.paper { studio.free_the_view() }
     scene.advance(
       seconds,
       show.strokes,
       paper.room(),
       pace: pace(),
       is_held: studio.is_pressing,
+      keeps_view: studio.keeps_view,
       shows_guide: @shows_guide,
       tags: show.stroke_tags,
     )

@@ -32,6 +32,10 @@ var stop_tags = Tags(@migration.stop())
 // change until the drop.
 var dragged: Drawing? = none
 
+// Whoever moves or resizes strokes is laying out what's in view, so from then on the view stays
+// put.
+pub var keeps_view = false
+
 pub live is_pressing = @gesture is not none or @drag is not none
 pub live box = @drag?.box()
 pub live can_undo = @history.can_undo()
@@ -120,7 +124,7 @@ pub fn finish_gesture() {
     if ended.box() is some(area) {
       select(Selection.inside(@migration.stop().strokes, area))
     } else if @selection.take() is some(dropped) {
-      commit_selection(dropped)
+      commit_arrangement(dropped)
     }
   }
 }
@@ -172,6 +176,7 @@ fn commit(take next: Migration) {
 fn turn_to(take next: Migration) -> ignorable Migration {
   @selection = none
   @stop_tags.carry_over(@migration.stop(), next.stop())
+  if next.stop().strokes.is_empty() or not next.is_at_same_stop(@migration) { free_the_view() }
   replace(edit @migration, next)
 }
 
@@ -236,10 +241,19 @@ fn commit_selection(take next: Selection) {
   @selection = next
 }
 
+// The same, for a selection that may have been moved or resized.
+fn commit_arrangement(take next: Selection) {
+  before = copy @migration.stop().strokes
+  commit_selection(next)
+  if @migration.stop().strokes != before { @keeps_view = true }
+}
+
+pub fn free_the_view() { @keeps_view = false }
+
 pub fn adjust(adjustment: Adjustment, sheet: Bounds) {
   finish_gesture()
   selected = @selection else return
-  commit_selection(selected.adjusted(adjustment, Area.nearest(sheet)))
+  commit_arrangement(selected.adjusted(adjustment, Area.nearest(sheet)))
 }
 
 pub fn duplicate(sheet: Bounds) {
