@@ -101,6 +101,26 @@ test "a link that was cut short is explained, over a sky to draw on" {
   expect tally(tab) == "9 terns on 1 stroke, 591 flying free"
 }
 
+test "a link with one wrong character is explained too, and isn't played" {
+  tab = open_page()
+  draw(tab, [(440, 300), (840, 300)])
+  sent = "/#{copy_link(tab).cut('#').1 else ""}"
+  friend = open_page(address: sent, browser: "friend")
+  expect tally(friend) == "27 terns on 1 stroke, 573 flying free"
+
+  // These characters have the line's length.
+  friend.visit(sent.replace("CQAw", "CQaw"))
+  expect tally(friend) == "600 terns flying free"
+  expect friend.is_visible("This greeting's link is damaged. Ask for it to be sent again, in full.")
+}
+
+test "a link that was sent before they had checks still opens, unless it's cut short" {
+  tab = open_page(address: "/#AQEAAQK4fgCQAwA")
+  expect tally(tab) == "27 terns on 1 stroke, 573 flying free"
+  tab.visit("/#AQEAAQK4fgCQ")
+  expect tally(tab) == "600 terns flying free" and tab.has_text(css("main"), "damaged")
+}
+
 test "the notice of a damaged link goes when the whole link is opened" {
   tab = open_page(address: from_namibia().first_bytes(10))
   expect tab.has_text(css("main"), "damaged")
