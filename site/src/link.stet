@@ -19,6 +19,13 @@ pub proof fn reads_back(sent: Migration) {
   claim decode(encode(sent)) is some(opened) and opened.stops == sent.stops and opened.at == 0
 }
 
+// With any one character wrong, a link never opens as another greeting.
+pub proof fn is_never_mistaken(sent: Migration, received: Str, at: Int, wrong: u8) {
+  require 0 <= at < encode(sent).size
+    and received.bytes == encode(sent).bytes.with_item_at(at, wrong)
+  claim if decode(received) is some(opened) { opened.stops == sent.stops }
+}
+
 pub fn encode(migration: Migration) -> Text {
   claim any written: List<Int> {
     written == link_numbers(migration.stops)

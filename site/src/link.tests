@@ -1,4 +1,4 @@
-import ./shapes { line, through }
+import ./shapes { happy_birthday, line, through }
 
 fn greeting() -> Migration {
   Migration.of([
@@ -35,6 +35,21 @@ test "the longest steps read back the same" {
 test "a link that's cut short is refused" {
   whole = encode(greeting())
   for size in 0..whole.size { expect decode(whole.first_bytes(size)) is none }
+}
+
+const link_characters = "ABCDEFGHIJKLMNOPQRSTUVWXYZabcdefghijklmnopqrstuvwxyz0123456789-_"
+
+test "a link with any one character changed is refused, or opens as the same greeting" {
+  set_time_limit(120s)
+  var sent = Migration()
+  sent.draw(each([line(-200, 0, 200, 0)].list(), happy_birthday()))
+  whole = encode(sent)
+  for at in 0..whole.size {
+    for wrong in link_characters.chars {
+      opened = decode("{whole[..at]}{wrong}{whole[at + 1..]}")
+      expect opened is none or opened == sent
+    }
+  }
 }
 
 test "a link that breaks a rule is refused" {
