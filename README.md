@@ -97,7 +97,8 @@ all. Its *share* is the number of birds that this earns it.
 | Typed words never land on a drawing. | Words that are taken have a level or upright band of at least 10 units between them and the whole drawing. That holds because each layout is checked on every call, and refused if it's too near. | That the layout leaves that room, so that the check doesn't refuse good words. |
 | What can be typed on a laptop's empty sky can be typed on any empty sky. | Words that can be set on the paper of a 1280 by 800 window are taken by an empty sky of any shape. They're set to fit the view if they can be, and otherwise just as on that laptop. | Setting the letters, and that the camera then shows them all. |
 | A refusal only suggests another sky if that would help. | Words get that advice just when they don't fit beside a drawing and would fit an empty sky, this window's or a laptop's. Any empty stop then takes them. The advice is to add a stop if one can be added, or else to use an empty one, and only if there's none, to clear or erase. Words that are taken never overfill a stop. | The messages, that the pen is given the same advice at 150 strokes, and that a refusal changes nothing. |
-| A link holds the whole greeting. | Any migration's link reads back as just the same stops, starting at the first. Leaving out the empty stops keeps all the others, in order. No link makes the reader panic. | That a link that's cut short is refused. One with a wrong character may be played as another drawing (bug 2 in REVIEWS.md), and the very largest are too long for a browser to open. |
+| A link holds the whole greeting. | Any migration's link reads back as just the same stops, starting at the first. Leaving out the empty stops keeps all the others, in order. No link makes the reader panic. | That a link that's cut short is refused, and that older links still open. The very largest are too long for a browser to open. |
+| A new link with one wrong character never plays another greeting. | With any one byte after the # changed, a newly made link is refused or reads back as just the same stops. Links that were made before they began with `v2` have no checksum, so they can't be checked, and one with a wrong character may still play another drawing. | That the page then says that the link is damaged. Characters that aren't ASCII, or that a browser reads specially, such as %. |
 | The eraser takes whole strokes, and only those that it touches. | The strokes that are left are just those that weren't picked, in their order. | Which strokes a sweep touches. |
 | Moving and resizing keep shape, direction and order, and change nothing else. | Selecting changes no stroke. Moving and resizing keep the strokes in order, and leave alone those that aren't selected. However often one selection is moved and resized, each point is within half a unit, each way, of an exact moved and scaled copy of what was selected. A new selection starts from the rounded points, so detail that was lost in shrinking stays lost. A handle leaves the opposite corner in place. | Which strokes a tap or a box selects, how much a resize scales by and about which middle, and that shrinking stops when the longer side is 24 units. |
 | Nothing is pushed off the paper. | If a drawing is on the paper, so is any selection from it, after any moves, resizes and duplicating. | |
@@ -172,6 +173,7 @@ everything selected at the limit, each step to undo also holds 4 MB, so a full h
   pause, it has that whole time again. Empty stops aren't played or sent.
 - A refusal's "Try fewer words" is only something to try. A drawing that fills the view, or has 150
   strokes, leaves no room for any, and then it's the rest of the advice that works.
+- A link starts with ten characters that show whether the rest has been altered.
 - Your migration is saved in the browser. A greeting that you open never replaces it. A change from
   another tab clears Undo, and a gesture that's under way goes on over what that tab left.
 - A drawing from a window of another shape is fitted to yours. The view then stays put while it
@@ -196,7 +198,7 @@ It's all in site/src, with each file's tests beside it.
 |-|-|
 | The flock's rules | sharing, roster, heirs, tags, bird, flock |
 | Where birds want to be | tracing, gaps, course, chart, spacing, skein, steering |
-| Drawings | stroke, pen, eraser, gesture, migration, places, link, link_format, typing, lettering, clearance, alphabet, notation, example |
+| Drawings | stroke, pen, eraser, gesture, migration, places, link, link_format, seal, typing, lettering, clearance, alphabet, notation, example |
 | Arranging | area, pose, selection, frame, drag, load |
 | Painting | scene, camera, glide, placement, lens, plumage, sprites, guide, highlight, painter, landscapes, scenery, backdrop, resets, stage |
 | State and views | studio, show, sky, tools, arranging, route, player, words, post, picture, invitation, app |

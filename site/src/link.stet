@@ -1,7 +1,8 @@
 // A migration as the text after the # in a link, so that sending one needs no server.
 //
-// That's base64 of a row of varints: the version, and then the stops. Each list starts with its
-// size, so a link that was cut short is noticed, and each point is a step from the one before.
+// That's a seal, and then base64 of a row of varints: the version, and then the stops. Each list
+// starts with its size, so a link that was cut short is noticed, even an old one that has no seal.
+// Each point is a step from the one before.
 import codec
 import leb128
 import ./link_format {
@@ -9,6 +10,7 @@ import ./link_format {
 }
 import ./migration { Migration, Stop, fits_the_places }
 import ./places { Place }
+import ./seal { sealed, shows_any_change, unsealed }
 import ./sharing { max_strokes }
 import ./stroke { Coordinate, Point, Stroke, max_points, reach }
 
@@ -24,9 +26,13 @@ pub proof fn is_never_mistaken(sent: Migration, received: Str, at: Int, wrong: u
   require 0 <= at < encode(sent).size
     and received.bytes == encode(sent).bytes.with_item_at(at, wrong)
   claim if decode(received) is some(opened) { opened.stops == sent.stops }
+
+  shows_any_change(greeting_of(sent), received.bytes, at, wrong)
 }
 
-pub fn encode(migration: Migration) -> Text {
+pub fn encode(migration: Migration) -> Text { sealed(greeting_of(migration)) }
+
+fn greeting_of(migration: Migration) -> Text {
   claim any written: List<Int> {
     written == link_numbers(migration.stops)
       and codec.from_base64(result) is some(bytes)
@@ -83,7 +89,7 @@ fn steps_of(stroke: Stroke) -> List<Int> {
 pub fn decode(text: Str) -> Migration? {
   claim never panics
 
-  var reader = Reader { numbers: try read_varints(try codec.from_base64(text)) }
+  var reader = Reader { numbers: try read_varints(try codec.from_base64(try unsealed(text))) }
   reader.migration()
 }
 

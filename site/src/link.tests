@@ -15,7 +15,8 @@ fn link_of(numbers: [Int]) -> Text {
 
 // Links that have been sent have to go on working, so the format and the places' order are fixed.
 test "the format is as it was" {
-  expect encode(greeting()) == link_of([1, 2, 3, 1, 2, 10, -20, 5, 0, 1, 1, 1, 1, 2])
+  expect encode(greeting()) == "v2b2a673fa" + link_of([1, 2, 3, 1, 2, 10, -20, 5, 0, 1, 1, 1, 1, 2])
+  expect decode("v2b2a673faAQIDAQIKbAUAAQEBAQI") == greeting()
   expect decode("AQIDAQIKbAUAAQEBAQI") == greeting()
   expect Place.all
     == [:greenland, :iceland, :farne, :azores, :cape_verde, :namibia, :good_hope, :weddell]
@@ -26,6 +27,11 @@ test "any migration reads back the same" (stops: List<Stop>) {
   expect decode(encode(migration)) == migration
 }
 
+test "any link from before there were seals reads back the same" (stops: List<Stop>) {
+  migration = Migration.of(stops) else return
+  expect decode(greeting_of(migration)) == migration
+}
+
 test "the longest steps read back the same" {
   var migration = Migration()
   migration.draw([through([(-25_000, 25_000), (25_000, -25_000), (-25_000, 25_000)])])
@@ -33,7 +39,7 @@ test "the longest steps read back the same" {
 }
 
 test "a link that's cut short is refused" {
-  whole = encode(greeting())
+  whole = each(encode(greeting()), greeting_of(greeting()))
   for size in 0..whole.size { expect decode(whole.first_bytes(size)) is none }
 }
 
@@ -56,6 +62,7 @@ test "a link that breaks a rule is refused" {
   expect decode(link_of([1, 1, 0, 1, 1, 25_000, 0])) is not none
   expect decode(link_of([1, 1, 0, 1, 1, 25_001, 0])) is none
   expect decode(link_of([2, 1, 0, 1, 1, 0, 0])) is none
+  expect decode(sealed(link_of([2, 1, 0, 1, 1, 0, 0]))) is none
   expect decode(link_of([1, 1, 8, 1, 1, 0, 0])) is none
   expect decode(link_of([1, 1, 0, 1, 0])) is none
   expect decode(link_of([1, 2, 0, 0, 0, 0])) is none

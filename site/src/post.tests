@@ -114,6 +114,19 @@ test "a link with one wrong character is explained too, and isn't played" {
   expect friend.is_visible("This greeting's link is damaged. Ask for it to be sent again, in full.")
 }
 
+test "a link is called damaged even if its wrong character means something in an address" {
+  set_time_limit(120s)
+  (tab, whole) = (open_page(), from_namibia())
+  for wrong in ["%", "#", "?", "/", "=", " ", "é"] {
+    for at in [2, 3, 4, 8, 14, whole.size - 1] {
+      tab.visit("{whole[..at]}{wrong}{whole[at + 1..]}")
+      expect tab.has_text(css("main"), "damaged")
+      tab.visit(whole)
+      expect not tab.has_text(css("main"), "damaged")
+    }
+  }
+}
+
 test "a link that was sent before they had checks still opens, unless it's cut short" {
   tab = open_page(address: "/#AQEAAQK4fgCQAwA")
   expect tally(tab) == "27 terns on 1 stroke, 573 flying free"
