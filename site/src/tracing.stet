@@ -59,6 +59,8 @@ pub proof fn a_move_keeps_the_effort(stroke: Stroke, moved: Stroke, right: Int, 
 }
 
 pub fn length_of(places: [Vector]) -> F64 {
+  claim places.size >= 2 or result == 0.0
+
   var length = 0.0
   for i in 1..places.size { length += places[i - 1].distance_to(places[i]) }
   length
