@@ -29,9 +29,9 @@ second. That's a greeting's first stop, or else your own saved drawing.
 - Each stroke has just as many birds as it would have had if they'd gathered.
 - It goes by the setting, the window and the address when the sky is first painted, which for a tab
   that's opened in the background is when it's first looked at.
-- After that, birds fly to every drawing, as they do with reduced motion off. So a link that's opened
-  in a tab whose flock is already flying gathers, whether it's pasted over the page's own address or
-  reached by Back or Forward. Fading out and then in elsewhere would be a jump.
+- After that, birds fly to every drawing, as they do with reduced motion off. So a link that's
+  opened in a tab whose flock is already flying gathers, whether it's pasted over the page's own
+  address or reached by Back or Forward. Fading out and then in elsewhere would be a jump.
 - Opening a greeting never changes your own saved migration. If it interrupts a stroke or a drag,
   that's kept, as it is after any other interruption.
 - It adds about 5 ms of processor time to opening the page, which takes 130 to 500 on a full sky.
@@ -60,10 +60,10 @@ Distances are in sky units, which are about a pixel on a laptop.
   drawing's length alone would take the whole flock, or if the selection has over 5000 points.
 - A frame is at least 44 pixels each way, so that a finger fits between its handles. In a saved
   picture there's no frame, and selected strokes look like the rest of the guide.
-- Once a selection has been moved or resized, the view stays just where it is, even if it was gliding.
-  That lasts until you reload, go to another stop, play, resize the window or empty the sky. It still
-  draws back to show anything that would be out of view. Duplicating, or a key that changes nothing,
-  doesn't start this, and changing this stop's place doesn't end it.
+- Once a selection has been moved or resized, the view stays just where it is, even if it was
+  gliding. That lasts until you reload, go to another stop, play, resize the window or empty the
+  sky. It still draws back to show anything that would be out of view. Duplicating, or a key that
+  changes nothing, doesn't start this, and changing this stop's place doesn't end it.
 - The paper is what's in view, and its edge is the nearest whole unit, as it is for the pen. A
   selection that's partly out of view, as the view glides, can come in but goes no further out.
 
@@ -111,9 +111,9 @@ was showing.
 
 Everything else is only tested: what a gesture or a drag shows, its interruptions, undo, saving, two
 tabs at once, playing, and the layout on a phone. Page tests read pixels back to see that birds are
-painted where the stroke was drawn, and that a saved picture has them over the scenery, with no frame
-or controls. A script crashes Chromium's GPU process, and compares the page and a saved picture with a
-run that had no crash. How good the birds and the scenery look has no test.
+painted where the stroke was drawn, and that a saved picture has them over the scenery, with no
+frame or controls. A script crashes Chromium's GPU process, and compares the page and a saved
+picture with a run that had no crash. How good the birds and the scenery look has no test.
 
 ## What drawing and dragging cost
 
@@ -150,7 +150,8 @@ everything selected at the limit, each step to undo also holds 4 MB, so a full h
 - On a busy sky, the shares decide which strokes give up birds, and each gives its nearest. So a
   recruit can still come from afar if the whole of its old stroke is far off.
 - A stroke's birds even out their gaps by flying faster or slower. When a change leaves a hole that's
-  too wide for that, a few of them cut across to it from where they're crowded.
+  too wide for that, a few of them cut across to it from where they're crowded. Birds have a top
+  speed, so on a vast drawing the last of them can take over five seconds, as after a reload.
 - A stroke gets its share as it grows, but the other strokes' birds keep their ways back until the
   pen or the eraser lifts.
 - Birds on a small or fiddly stroke are smaller, so that its detail shows.
@@ -178,9 +179,8 @@ everything selected at the limit, each step to undo also holds 4 MB, so a full h
   another tab clears Undo, and a gesture that's under way goes on over what that tab left.
 - A drawing from a window of another shape is fitted to yours. The view then stays put while it
   shows everything at four fifths of the best size or more, or at any size once you've arranged it.
-  Resizing the window shifts the whole sky
-  with it, which doesn't count as a jump. The sky ends 25,000 units from its middle, where the pen
-  stops.
+  Resizing the window shifts the whole sky with it, which doesn't count as a jump. The sky ends
+  25,000 units from its middle, where the pen stops.
 - A drawing that's far from the middle is flown near it, and a vast one is flown smaller, with the
   birds of that smaller drawing, so its tally depends on the window. It's in the same place on the
   screen, and is saved and sent as it was drawn. If resizing or erasing changes how it's flown, its

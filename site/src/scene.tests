@@ -248,7 +248,8 @@ test "any drawing opens written, in any window, whatever is saved" (
 ) {
   set_time_limit(120s)
 
-  // Any flock swings wide on a very tight way back, so flock.tests has the limit on straying.
+  // Birds can swing wide at the corners of a vast way back, so flock.tests has the limit on
+  // straying.
   _ = watch_opening([first] + rest, paper_of(width, height), own)
 }
 

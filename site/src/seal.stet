@@ -36,6 +36,8 @@ pub proof fn shows_any_change(greeting: Str, received: [u8], at: Int, byte: u8) 
 
   if at >= seal_size {
     prove received[seal_size..] == greeting.bytes.with_item_at(at - seal_size, byte)
+
+    // A CRC shows any change to one byte, so the greeting no longer matches its seal.
     crc.crc32_shows_change(0, greeting.bytes, at - seal_size, byte)
   }
 }
