@@ -2,7 +2,7 @@
 // A second after the browser restores its graphics, the page has to be just as it would have been if
 // they'd never been lost. Its frames are counted out, so each trial is run both ways and compared.
 import assert from "node:assert/strict";
-import { openPage, withBrowser } from "./harness.mjs";
+import { openPage, withBrowser, write } from "./harness.mjs";
 
 // This runs in the page, before its own script.
 function spy() {
@@ -56,19 +56,6 @@ function spy() {
     for (const canvas of document.querySelectorAll("canvas")) painted[canvas.id] = squares(canvas);
     return { text: document.body.innerText, painted };
   };
-}
-
-async function write(page, words) {
-  await page.click("Type words");
-  await page.pass(0.1);
-  await page.run(`{
-    const field = document.querySelector("dialog input");
-    field.value = ${JSON.stringify(words)};
-    field.dispatchEvent(new Event("input", { bubbles: true }));
-  }`);
-  await page.pass(0.1);
-  await page.run(`document.querySelector("dialog .primary").click()`);
-  await page.pass(0.1);
 }
 
 async function press(page, ...buttons) {

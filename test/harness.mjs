@@ -1,5 +1,5 @@
-// Runs the built site in Chromium, for the scripts that time it or reset its graphics. A page
-// test's clock is simulated, and its canvases can't be lost.
+// Runs the built site in Chromium, for what a page test can't do. There the clock is simulated, the
+// clipboard always works, and neither the canvases nor the window's focus can be lost.
 import { spawn } from "node:child_process";
 import { once } from "node:events";
 import { mkdtempSync, readFileSync, rmSync } from "node:fs";
@@ -149,6 +149,19 @@ export async function openPage(send, address, drawing, options = {}) {
   page.firstFrame = await page.clock();
   await page.pass(1);
   return page;
+}
+
+export async function write(page, words) {
+  await page.click("Type words");
+  await page.pass(0.1);
+  await page.run(`{
+    const field = document.querySelector("dialog input");
+    field.value = ${JSON.stringify(words)};
+    field.dispatchEvent(new Event("input", { bubbles: true }));
+  }`);
+  await page.pass(0.1);
+  await page.run(`document.querySelector("dialog .primary").click()`);
+  await page.pass(0.1);
 }
 
 // Does some work with a browser, and the address of the site.

@@ -188,3 +188,15 @@ test "keys in a dialog, a menu or the row of stops leave the selection alone" {
   expect saved_strokes(tab) == [line(0, 0, 160, 0)]
   expect selection_status(tab) == "1 stroke selected"
 }
+
+test "Undo keeps a hundred steps, and each repeat of a held key is one" {
+  set_time_limit(120s)
+  tab = with_all_selected([line(-600, 0, -500, 0)])
+  tab.key_down("right")
+  for _ in 1..103 { tab.key_repeat("right") }
+  tab.key_up("right")
+  expect saved_strokes(tab) == [line(430, 0, 530, 0)]
+  for _ in 0..99 { tab.press("ctrl+z") }
+  tab.click("Undo")
+  expect saved_strokes(tab) == [line(-570, 0, -470, 0)] and tab.is_disabled("Undo")
+}

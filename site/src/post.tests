@@ -3,7 +3,7 @@ import test_tabs { BrowserTab, css, role, wait }
 import ./migration { Stop }
 import ./shapes { line, through }
 import ./visitor {
-  address_of, drag_through, draw, open_page, painted_along, saved_migration, tally,
+  address_of, drag_through, draw, open_page, painted_along, saved_migration, tally, write,
 }
 
 with test_tabs
@@ -188,4 +188,20 @@ test "only a long link comes with a warning" {
   tab.store(:local, "migration", json.encode(scribbled))
   tab.click("Send")
   expect tab.count(css("dialog .warning")) == 1
+}
+
+test "a whole link that has no strokes is called damaged, and nothing is saved" {
+  tab = open_page(address: "/#AQEAAA")
+  expect tab.is_visible("This greeting's link is damaged. Ask for it to be sent again, in full.")
+  expect tally(tab) == "600 terns flying free" and tab.stored(:local, "migration") is none
+}
+
+test "the example in README.md runs as it's shown" {
+  fragment = "#v29941e83fAQEABAKkf41_ZOYBAjONf2TmAQKWfwCPAQAC-ACNf2TmAQ"
+  sender = open_page()
+  write(sender, "Hi")
+  expect tally(sender) == "63 terns on 4 strokes, 537 flying free"
+  expect copy_link(sender).ends_with(fragment)
+  friend = open_page(address: "/{fragment}", browser: "friend")
+  expect tally(friend) == "63 terns on 4 strokes, 537 flying free"
 }

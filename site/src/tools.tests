@@ -1,6 +1,9 @@
 import random
 import test_tabs { BrowserTab }
-import ./visitor { drag_through, draw, open_page, paper, tally, wander, write }
+import ./shapes { line }
+import ./visitor {
+  drag_through, draw, open_arranging, open_page, paper, saved_strokes, tally, wander, write,
+}
 
 with test_tabs
 
@@ -114,4 +117,26 @@ test "a new stroke ends what could be redone" {
   expect tab.is_enabled("Redo")
   draw(tab, [(700, 400)])
   expect tab.is_disabled("Redo")
+}
+
+test "neither the eraser's key nor Escape ends a stroke that's under the pen" {
+  tab = open_page()
+  drag_through(tab, [(200, 200), (300, 200)])
+  for key in ["e", "escape"] { tab.press(key) }
+  tab.point_at(paper(), 600.0, 200.0)
+  tab.pointer_up()
+  expect saved_strokes(tab) == [line(-440, -100, -40, -100)]
+  expect tally(tab) == "27 terns on 1 stroke, 573 flying free"
+  expect tab.attribute("Eraser", "aria-pressed") == "true"
+}
+
+test "one tap of the eraser takes two identical strokes, and one Undo brings both back" {
+  twins = List.filled(2, line(-100, 0, 100, 0))
+  tab = open_arranging(twins)
+  expect tally(tab) == "30 terns on 2 strokes, 570 flying free"
+  tab.click("Eraser")
+  draw(tab, [(640, 300)])
+  expect saved_strokes(tab) == [] and tab.attribute("Pen", "aria-pressed") == "true"
+  tab.click("Undo")
+  expect saved_strokes(tab) == twins
 }

@@ -1,6 +1,7 @@
 // Where the drawing is on the screen, once some of it has been moved or resized.
 import test_tabs { BoundingBox, BrowserTab, css, wait }
-import ./visitor { draw, header_height, open_window, write }
+import ./shapes { line }
+import ./visitor { draw, header_height, open_arranging, open_window, write }
 
 with test_tabs
 
@@ -151,4 +152,23 @@ test "a view that's kept still draws back for what Undo brings back" {
   for _ in 0..4 { tab.click("Undo") }
   wait(4s)
   expect frame_of_word(tab).width.is_near(379.0, 2.0)
+}
+
+test "an arrow key keeps the view, but duplicating and deleting leave it free to come in" {
+  set_time_limit(120s)
+  (is_moved, width) = each((false, 216.0), (true, 138.0))
+  tab = open_arranging([line(-1000, 0, 1000, 0), line(-100, 200, 100, 200)])
+  wait(5s)
+  draw(tab, [(640, 239)])
+  if is_moved {
+    tab.press("up")
+  } else {
+    for label in ["Duplicate", "Delete"] { tab.click(label) }
+    draw(tab, [(640, 239)])
+  }
+
+  tab.click("Delete")
+  wait(5s)
+  tab.click("Select all")
+  expect frame(tab).width.round() == width
 }

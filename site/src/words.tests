@@ -285,3 +285,12 @@ test "the smallest window writes a long greeting" {
   wait(6s)
   expect saved_strokes(tab).size == 57 and shows(tab, saved_strokes(tab))
 }
+
+test "words are cut at 40 characters" {
+  tab = open_page()
+  tab.click("Type words")
+  tab.type("Your words", "Happy birthday to the best grandma in the world")
+  expect tab.value("Your words") == "Happy birthday to the best grandma in th"
+  tab.click("Write it")
+  expect tally(tab) == "600 terns on 56 strokes, 0 flying free"
+}
