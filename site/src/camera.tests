@@ -1,21 +1,22 @@
 import ./shapes { line }
+import ./windows { laptop }
 
-const laptop = Vector { x: 1280.0, y: 600.0 }
-const phone = Vector { x: 400.0, y: 600.0 }
+// This is about a phone's, but gives round numbers.
+const narrow = Vector { x: 400.0, y: 600.0 }
 
 test "a drawing that reaches the edges doesn't move the camera" {
   expect Camera(laptop, [line(-640, -300, 640, 300)]).lens() == Lens(laptop)
 }
 
 test "a wide drawing is fitted to a phone" {
-  lens = Camera(phone, [line(-310, 10, 600, 30)]).lens()
-  expect lens == Lens { paper: phone, middle: Vector { x: 145.0, y: 20.0 }, scale: 0.4 }
+  lens = Camera(narrow, [line(-310, 10, 600, 30)]).lens()
+  expect lens == Lens { paper: narrow, middle: Vector { x: 145.0, y: 20.0 }, scale: 0.4 }
 }
 
 test "drawing near the edge of a fitted view doesn't move it" {
-  var camera = Camera(phone, [line(-310, 10, 600, 30)])
+  var camera = Camera(narrow, [line(-310, 10, 600, 30)])
   before = camera.lens()
-  camera.follow(phone, [line(-310, 10, 600, 30), line(640, 0, 640, 700)], 10.0)
+  camera.follow(narrow, [line(-310, 10, 600, 30), line(640, 0, 640, 700)], 10.0)
   expect camera.lens() == before
 }
 
@@ -27,15 +28,15 @@ test "a phone's drawing fills a laptop's paper, even after a stop that was much 
 }
 
 test "the camera glides back when the sky is cleared" {
-  var camera = Camera(phone, [line(-310, 10, 600, 30)])
-  camera.follow(phone, [], 0.016)
+  var camera = Camera(narrow, [line(-310, 10, 600, 30)])
+  camera.follow(narrow, [], 0.016)
   expect 135.0 < camera.lens().middle.x < 145.0
-  camera.follow(phone, [], 10.0)
+  camera.follow(narrow, [], 10.0)
   expect camera.lens().middle.length() < 0.01
 }
 
-test "any drawing is shown whole" (stroke: Stroke, is_phone: Bool) {
-  lens = Camera(if is_phone { phone } else { laptop }, [stroke]).lens()
+test "any drawing is shown whole" (stroke: Stroke, is_narrow: Bool) {
+  lens = Camera(if is_narrow { narrow } else { laptop }, [stroke]).lens()
   for place in stroke.places() {
     pixel = lens.to_pixel(place)
     expect -1.0 <= pixel.x <= lens.paper.x + 1.0 and -1.0 <= pixel.y <= lens.paper.y + 1.0
@@ -45,9 +46,9 @@ test "any drawing is shown whole" (stroke: Stroke, is_phone: Bool) {
 test "any drawing is shown at nearly its own size, whatever was shown before" (
   earlier: Stroke,
   stroke: Stroke,
-  is_phone: Bool,
+  is_narrow: Bool,
 ) {
-  paper = if is_phone { phone } else { laptop }
+  paper = if is_narrow { narrow } else { laptop }
   var camera = Camera(paper, [earlier])
   for _ in 0..100 { camera.follow(paper, [stroke], 0.1) }
   expect camera.lens().scale >= 0.79 * Camera(paper, [stroke]).lens().scale
@@ -65,9 +66,9 @@ test "a camera that stays never shows a drawing larger, and comes to show all of
   arranged: Stroke,
   later: Stroke,
   frames: u8,
-  is_phone: Bool,
+  is_narrow: Bool,
 ) {
-  paper = if is_phone { phone } else { laptop }
+  paper = if is_narrow { narrow } else { laptop }
   var camera = Camera(paper, [earlier])
   for _ in 0..frames % 20 { camera.follow(paper, [arranged], 0.1) }
   for stroke in [arranged, later] {

@@ -8,12 +8,12 @@ import ./migration { Drawing }
 import ./pen { Pen }
 import ./scene { Scene }
 import ./selection { Selection }
-import ./shapes { line, rows, through }
+import ./shapes { as_on_a_laptop, line, rows, through }
 import ./stroke { Point, Stroke }
 import ./tracing { cruising_speed, trace_stroke }
 import ./vector { Vector }
-
-const laptop = Vector { x: 1280.0, y: 600.0 }
+import ./watcher { watch }
+import ./windows { laptop, phone }
 
 // Places all along a stroke, which are this far apart at most.
 fn places_along(stroke: Stroke, apart: F64) -> List<Vector> {
@@ -37,13 +37,6 @@ fn bare_part(scene: Scene, stroke: Stroke) -> F64 {
   })
 
   F64(bare) / F64(places.size)
-}
-
-// Strokes keep their tags, as they do when they're only moved, resized or added to.
-fn watch(edit scene: Scene, seconds: Int, drawing: Drawing, pace: F64 = 1.0) {
-  tags = List.filled_by(drawing.size, i => i)
-  paper = copy scene.camera.flock_lens.paper
-  for _ in 0..seconds * 10 { scene.advance(0.1, drawing, paper, pace: pace, tags: tags) }
 }
 
 fn wide_rows(count: Size) -> Stroke { rows(count, -550, -275, 1100, 50) }
@@ -93,9 +86,8 @@ test "a long stroke is lined five seconds after words beside it take some of its
 
 test "birds cross a phone's view in five seconds, even once it has drawn back for a long word" {
   set_time_limit(120s)
-  phone = Vector { x: 390.0, y: 580.0 }
   var scene = Scene(phone)
-  var drawing: Drawing = lettering("Congratulations", Lens(laptop).sheet(), [])
+  var drawing = as_on_a_laptop("Congratulations")
   watch(edit scene, each(6, 7, 12), drawing)
   drawing.push(line(-499, -594, 499, -594))
   watch(edit scene, 5, drawing)
@@ -103,14 +95,14 @@ test "birds cross a phone's view in five seconds, even once it has drawn back fo
 }
 
 type Rows = Int where 1 <= it <= 12
-type Width = Int where 100 <= it <= 1100
+type RowLength = Int where 100 <= it <= 1100
 type Which = Int where 0 <= it <= 3
 
 // Strokes are rows, which are long enough to take the whole flock.
-type Change = add(Rows, Width) | lengthen(Rows) | widen(Which, Width) | erase(Which)
+type Change = add(Rows, RowLength) | lengthen(Rows) | widen(Which, RowLength) | erase(Which)
 type FewChanges = List<Change> where it.size <= 3
 
-fn changed(sizes: [(Rows, Width)], change: Change) -> List<(Rows, Width)> {
+fn changed(sizes: [(Rows, RowLength)], change: Change) -> List<(Rows, RowLength)> {
   var next = sizes.list()
   match change {
     :add(count, width) => next.push((count, width))
@@ -122,13 +114,13 @@ fn changed(sizes: [(Rows, Width)], change: Change) -> List<(Rows, Width)> {
   next
 }
 
-fn crew_of(scene: Scene, stroke: Size) -> List<Bird> {
+fn birds_on(scene: Scene, stroke: Size) -> List<Bird> {
   scene.flock.roster.crew_of(stroke).map(bird => scene.flock.birds[bird])
 }
 
 // How far a part of a stroke can be from all of the birds that follow it.
 fn widest_hole(scene: Scene, stroke: Size) -> F64 {
-  crew = crew_of(scene, stroke)
+  crew = birds_on(scene, stroke)
   var widest = 0.0
   for place in places_along(scene.flock.chart.courses[stroke].stroke, 10.0) {
     var nearest = F64.infinity()
@@ -144,7 +136,7 @@ test "five seconds after any change, no stroke has a hole that an even spread wo
   changes: FewChanges,
 ) {
   set_time_limit(120s)
-  var scene = Scene(laptop), sizes = List<(Rows, Width)>()
+  var scene = Scene(laptop), sizes = List<(Rows, RowLength)>()
   for change in [Change.add(9, 1000), first] + changes {
     sizes = changed(sizes, change)
     drawing: Drawing =
@@ -169,7 +161,7 @@ fn sightings(drawing: Drawing, seconds: Int, frame_rate: Int, pace: F64 = 1.0) -
   for _ in 0..seconds * frame_rate {
     scene.advance(1.0 / F64(frame_rate), drawing, laptop, pace: pace)
     for i, stroke in drawing {
-      crew = crew_of(scene, i)
+      crew = birds_on(scene, i)
       if crew.any(bird => stroke.distance_to(bird.position) <= 5.0) { visits[i] += 1 }
       unseen[i].retain(((from, to)) => not crew.any(bird => is_flying(bird, from, to)))
     }

@@ -1,6 +1,6 @@
 import json
 import test_tabs { BrowserTab, css, wait }
-import ./shapes { line }
+import ./shapes { line, two_lines }
 import ./visitor {
   drag_through, open_arranging, open_page, paper, saved_migration, saved_strokes, selection_status,
   tally,
@@ -17,8 +17,6 @@ fn drag(tab: BrowserTab, points: [(Int, Int)]) {
   hold(tab, points)
   tab.pointer_up()
 }
-
-fn two_lines() -> Drawing { [line(-200, 0, 200, 0), line(-100, 100, 100, 100)] }
 
 fn selected_strokes(tab: BrowserTab) -> Drawing {
   before = saved_strokes(tab)

@@ -1,7 +1,8 @@
 import ./shapes { line }
+import ./windows { laptop }
 
 fn frame_of(left: Int, top: Int, right: Int, bottom: Int) -> Frame {
-  Frame(Area.of(line(left, top, right, bottom)), Lens(Vector { x: 1280.0, y: 600.0 }))
+  Frame(Area.of(line(left, top, right, bottom)), Lens(laptop))
 }
 
 fn pixel(x: Int, y: Int) -> Vector { Vector { x: F64(x), y: F64(y) } }

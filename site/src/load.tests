@@ -1,9 +1,9 @@
 import ./shapes { line, through }
-import ./vector { Vector }
+import ./windows { laptop }
 
 fn load_of(drawing: Drawing) -> Load {
   selection = Selection.all(drawing) else panic("there should be strokes to select")
-  Load(selection, drawing, Lens(Vector { x: 1280.0, y: 600.0 }))
+  Load(selection, drawing, Lens(laptop))
 }
 
 test "birds wait for the drop once the drawing would take the whole flock" {

@@ -9,10 +9,10 @@ import ./stroke { Stroke }
 import ./tracing { trace_stroke }
 import ./vector { Vector }
 import ./visitor { address_of, header_height, tally }
+import ./windows { laptop, phone }
 
 with test_tabs
 
-const laptop = Vector { x: 1280.0, y: 600.0 }
 const birthday_tally = "422 terns on 23 strokes, 178 flying free"
 const line_tally = "27 terns on 1 stroke, 573 flying free"
 
@@ -72,7 +72,7 @@ fn strokes_written(tab: BrowserTab, drawing: Drawing, paper: Vector = laptop) ->
 
 test "with reduced motion, a greeting can be read a second after it's opened" {
   set_time_limit(120s)
-  (width, paper) = each((1280, laptop), (390, Vector { x: 390.0, y: 580.0 }))
+  (width, paper) = each((1280, laptop), (390, phone))
   tab = new_tab()
   tab.resize(width, 800)
   tab.visit(link_to(happy_birthday()))
@@ -189,7 +189,7 @@ test "a tab that's opened in the background is written for the window that it's 
   tab.visit(link_to(happy_birthday()))
   tab.show()
   wait(1s)
-  expect strokes_written(tab, happy_birthday(), paper: Vector { x: 390.0, y: 580.0 }) == 23
+  expect strokes_written(tab, happy_birthday(), paper: phone) == 23
 }
 
 // They'd have to jump to be there at once.

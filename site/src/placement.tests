@@ -1,11 +1,6 @@
 import ./camera { Camera }
 import ./shapes { line }
-
-type Width = Int where 320 <= it <= 7680
-type Height = Int where 120 <= it <= 7680
-
-const laptop = Vector { x: 1280.0, y: 600.0 }
-const phone = Vector { x: 390.0, y: 580.0 }
+import ./windows { Height, Width, laptop, phone, size_of }
 
 test "a laptop's drawing on a phone, or a phone's on a laptop, is flown just where it is" {
   expect Camera(phone, [line(-640, -300, 640, 300)]).placement == Placement {}
@@ -30,7 +25,7 @@ test "any drawing is flown near at hand, and shows just where the pen would find
   width: Width,
   height: Height,
 ) {
-  paper = Vector { x: F64(width), y: F64(height) }
+  paper = size_of(width, height)
   camera = Camera(paper, drawing)
   expect Lens(paper).sheet().grown(1602.0).holds(camera.flock_lens.sheet())
   for i, stroke in camera.placement.flown(drawing) {

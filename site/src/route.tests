@@ -1,8 +1,6 @@
-import json
 import random
 import test_tabs { BrowserTab, css, role, wait }
-import ./migration { Migration }
-import ./visitor { drag_through, draw, open_page, tally, wander }
+import ./visitor { drag_through, draw, open_page, saved_migration, tally, wander }
 
 with test_tabs
 
@@ -68,18 +66,14 @@ test "Redo goes to the stop that it changes" {
   expect current(tab) == "Iceland" and tally(tab) == "9 terns on 1 stroke, 591 flying free"
 }
 
-fn saved_stops(tab: BrowserTab) -> List<Stop> {
-  json.decode<Migration>(tab.stored(:local, "migration") else "").stops
-}
-
 test "no button changes a stop that's out of sight" {
   set_time_limit(180s)
   var dice = random.new(each(1, 2)), changes = 0
   tab = with_two_stops()
   for _ in 0..50 {
-    before = saved_stops(tab)
+    before = saved_migration(tab).stops
     _ = wander(tab, ["Undo", "Undo", "Redo", "Redo", "Clear this sky", "Add a stop"], edit dice)
-    for stop in saved_stops(tab).filter(stop => not before.has(stop)) {
+    for stop in saved_migration(tab).stops.filter(stop => not before.has(stop)) {
       expect current(tab) == stop.place.title
       changes += 1
     }

@@ -1,8 +1,8 @@
 import ./bounds { Bounds }
 import ./shapes { circle, happy_birthday, line, through }
 import ./stroke { Stroke }
-
-const laptop = Vector { x: 1280.0, y: 600.0 }
+import ./watcher { watch }
+import ./windows { Height, Width, laptop, phone, size_of, tall_phone }
 
 test "every bird moves on every frame, and never far, whatever the frame rate" {
   seconds = each(0.0012, 0.007, 0.0167, 0.021, 0.1)
@@ -54,12 +54,6 @@ test "a stroke's way back makes room for a new stroke once the pen has lifted" {
   expect scene.flock.chart == fresh.flock.chart and scene.flock.roster.duties == duties
 }
 
-fn crew_of(scene: Scene, stroke: Size) -> List<Int> {
-  List
-    .filled_by(flock_size, bird => bird)
-    .filter(bird => scene.flock.roster.duties[bird] == :follows(stroke))
-}
-
 test "a stroke that's moved keeps its birds, which fly after it, and recruits as it's enlarged" {
   second = line(-100, 100, 100, 100)
   var scene = Scene(laptop)
@@ -67,7 +61,7 @@ test "a stroke that's moved keeps its birds, which fly after it, and recruits as
     scene.advance(0.1, [line(-200, 0, 200, 0), second], laptop, tags: [0, 1])
   }
 
-  crews = (crew_of(scene, 0), crew_of(scene, 1))
+  crews = (scene.flock.roster.crew_of(0), scene.flock.roster.crew_of(1))
   expect crews.0.size == 27 and crews.1.size == 15
 
   is_held = each(true, false)
@@ -75,20 +69,22 @@ test "a stroke that's moved keeps its birds, which fly after it, and recruits as
     scene.advance(0.1, [line(240, -50, 640, -50), second], laptop, is_held: is_held, tags: [0, 1])
   }
 
-  expect (crew_of(scene, 0), crew_of(scene, 1)) == crews
+  expect (scene.flock.roster.crew_of(0), scene.flock.roster.crew_of(1)) == crews
   expect crews.0.all(bird => scene.flock.activity_of(bird) is not :arriving)
   scene.advance(0.1, [line(140, -50, 640, -50), second], laptop, tags: [0, 1])
-  expect crew_of(scene, 0).size == 34 and crews.0.all(bird => crew_of(scene, 0).has(bird))
-  expect crew_of(scene, 1) == crews.1
+  expect scene.flock.roster.crew_of(0).size == 34
+    and crews.0.all(bird => scene.flock.roster.crew_of(0).has(bird))
+  expect scene.flock.roster.crew_of(1) == crews.1
 }
 
 test "a stroke that's shrunk only lets birds go" {
   var scene = Scene(laptop)
   scene.advance(0.1, [line(-160, -120, 160, 120)], laptop, tags: [0])
   for (x, y, birds) in [(160, 120, 27), (0, 0, 15), (-136, -102, 5)] {
-    crew = crew_of(scene, 0)
+    crew = scene.flock.roster.crew_of(0)
     scene.advance(0.1, [line(-160, -120, x, y)], laptop, tags: [0])
-    expect crew_of(scene, 0).size == birds and crew_of(scene, 0).all(bird => crew.has(bird))
+    expect scene.flock.roster.crew_of(0).size == birds
+      and scene.flock.roster.crew_of(0).all(bird => crew.has(bird))
   }
 }
 
@@ -105,33 +101,24 @@ test "a stroke that's moved over its twin comes away with its own birds" {
 test "a moved stroke keeps its birds though an earlier one goes in the same frame" {
   var scene = Scene(laptop)
   scene.advance(0.1, [circle(50.0), line(-500, 0, -300, 0)], laptop, tags: [0, 1])
-  crew = crew_of(scene, 1)
+  crew = scene.flock.roster.crew_of(1)
   scene.advance(0.1, [line(300, 0, 500, 0)], laptop, tags: [1])
-  expect crew_of(scene, 0) == crew
+  expect scene.flock.roster.crew_of(0) == crew
 }
 
 test "a drawing that comes back from being played keeps its birds when it's moved" {
   var scene = Scene(laptop)
   scene.advance(0.1, [line(-500, 0, -300, 0)], laptop)
   scene.advance(0.1, [line(-500, 0, -300, 0)], laptop, tags: [0])
-  crew = crew_of(scene, 0)
+  crew = scene.flock.roster.crew_of(0)
   scene.advance(0.1, [line(300, 0, 500, 0)], laptop, tags: [0])
-  expect crew_of(scene, 0) == crew
-}
-
-fn run_for(edit scene: Scene, seconds: Int, drawing: Drawing) {
-  for _ in 0..seconds * 10 { scene.advance(0.1, drawing, scene.camera.flock_lens.paper) }
+  expect scene.flock.roster.crew_of(0) == crew
 }
 
 fn birds_in_view(scene: Scene) -> Int {
   sheet = scene.camera.flock_lens.sheet()
   scene.flock.birds.count(bird => sheet.holds(Bounds { low: bird.position, high: bird.position }))
 }
-
-type Width = Int where 320 <= it <= 7680
-type Height = Int where 120 <= it <= 7680
-
-fn paper_of(width: Width, height: Height) -> Vector { Vector { x: F64(width), y: F64(height) } }
 
 fn cross_at(x: Int, y: Int) -> Drawing {
   [line(x - 100, y, x + 100, y), line(x, y - 100, x, y + 100)]
@@ -158,13 +145,13 @@ fn far_drawings() -> List<Drawing> {
 // Part of the passing flock is always turning out of sight, so half of it is what's asked.
 test "the flock lines a far drawing in eight seconds, and is back in view eight after it's gone" {
   set_time_limit(120s)
-  paper = each(laptop, paper_of(390, 580), paper_of(320, 1180))
+  paper = each(laptop, phone, tall_phone)
   for drawing in far_drawings() {
     var scene = Scene(paper)
-    run_for(edit scene, 8, drawing)
+    watch(edit scene, 8, drawing)
     for bird in 0..flock_size { expect scene.flock.activity_of(bird) is not :arriving }
-    run_for(edit scene, 12, drawing)
-    run_for(edit scene, 8, [])
+    watch(edit scene, 12, drawing)
+    watch(edit scene, 8, [])
     expect birds_in_view(scene) >= 300
   }
 }
@@ -177,15 +164,15 @@ test "the flock is back in eight seconds from any drawing, in any window" (
   height: Height,
 ) {
   set_time_limit(120s)
-  var scene = Scene(paper_of(width, height), drawing)
-  run_for(edit scene, 6, drawing)
-  run_for(edit scene, 8, [])
+  var scene = Scene(size_of(width, height), drawing)
+  watch(edit scene, 6, drawing)
+  watch(edit scene, 8, [])
   expect birds_in_view(scene) >= 300
 }
 
 test "no bird jumps or stops on the screen as far drawings come and go" {
   set_time_limit(120s)
-  (paper, frame) = (each(laptop, paper_of(390, 580)), 1.0 / 60.0)
+  (paper, frame) = (each(laptop, phone), 1.0 / 60.0)
   var scene = Scene(paper)
   for drawing in far_drawings()[..3] + [[]] {
     for _ in 0..120 {
@@ -232,7 +219,7 @@ fn watch_opening(drawing: Drawing, paper: Vector, own: Drawing, frames: Int = 10
 
 test "a drawing that opens written has no bird on its way, and the crews that would have gathered" {
   set_time_limit(120s)
-  paper = each(laptop, paper_of(390, 580), paper_of(320, 1180))
+  paper = each(laptop, phone, tall_phone)
   for drawing in [happy_birthday(), [through([(0, 0)]), circle(15.0)]] + far_drawings() {
     expect watch_opening(drawing, paper, cross_at(-9000, 0), frames: 60) == 0
   }
@@ -250,7 +237,7 @@ test "any drawing opens written, in any window, whatever is saved" (
 
   // Birds can swing wide at the corners of a vast way back, so flock.tests has the limit on
   // straying.
-  _ = watch_opening([first] + rest, paper_of(width, height), own)
+  _ = watch_opening([first] + rest, size_of(width, height), own)
 }
 
 // The camera keeps the view of the larger one, which decides how much smaller the other is flown.
@@ -275,7 +262,8 @@ test "the free birds of a greeting that opens written are passing all along the 
 test "birds that open on a way back are small from the start, and all of them fade in" {
   var scene = Scene(laptop)
   scene.skip_gathering([line(-200, 0, 200, 0)], laptop)
-  returning = crew_of(scene, 0).filter(bird => scene.flock.activity_of(bird) is :returning)
+  returning =
+    scene.flock.roster.crew_of(0).filter(bird => scene.flock.activity_of(bird) is :returning)
   expect returning.size >= 5 and returning.all(bird => scene.plumage.looks[bird].wingspan == 11.0)
   expect scene.plumage.looks.all(look => look.opacity == 0.0)
 }

@@ -1,11 +1,8 @@
-import ./lettering { lettering }
 import ./pose { Corner }
-import ./shapes { line, through }
+import ./shapes { happy_birthday, line, through, two_lines }
 import ./stroke { Point }
 
 fn paper() -> Area { Area.of(line(-640, -300, 640, 300)) }
-
-fn two_lines() -> Drawing { [line(-200, 0, 200, 0), line(-100, 100, 100, 100)] }
 
 fn all_of(drawing: Drawing) -> Selection {
   Selection.all(drawing) else panic("there should be strokes to select")
@@ -39,7 +36,7 @@ test "a box takes the strokes that are wholly inside it" {
 }
 
 test "words that are made smaller ten times, and then larger, are just as they were" {
-  words: Drawing = lettering("Happy birthday", paper().bounds(), [])
+  words = happy_birthday()
   var selection = all_of(words)
   for _ in 0..10 { selection = selection.adjusted(:smaller, paper()) }
   expect selection.area().longer_side() < 130

@@ -5,6 +5,7 @@ import ./lettering { lettering }
 import ./migration { Drawing }
 import ./stroke { Point, Stroke }
 import ./vector { Vector }
+import ./windows { laptop }
 
 pub fn through(corners: [(Int, Int)]) -> Stroke {
   Stroke { points: corners.map(((x, y)) => Point { x, y }) }
@@ -24,9 +25,11 @@ pub fn rows(count: Size, left: Int, top: Int, width: Int, apart: Int) -> Stroke 
   through(List.filled_by(2 * count, i => (left + (i + 1) / 2 % 2 * width, top + i / 2 * apart)))
 }
 
-// As it's typed on a laptop.
-pub fn happy_birthday() -> Drawing {
-  lettering("Happy birthday", Lens(Vector { x: 1280.0, y: 600.0 }).sheet(), []) catch _ {
-    panic("it fits a laptop's sky")
-  }
+pub fn two_lines() -> Drawing { [line(-200, 0, 200, 0), line(-100, 100, 100, 100)] }
+
+// Words as they're typed on a laptop's empty sky.
+pub fn as_on_a_laptop(text: Str) -> Drawing {
+  lettering(text, Lens(laptop).sheet(), []) catch _ { panic("they should fit a laptop's sky") }
 }
+
+pub fn happy_birthday() -> Drawing { as_on_a_laptop("Happy birthday") }

@@ -6,10 +6,8 @@ import ./migration { Drawing, Migration }
 import ./pen { Pen }
 import ./scene { Scene }
 import ./shapes { line }
+import ./windows { Height, Width, phone, size_of }
 
-// A window of 320 by 340 has 120 pixels of paper between its controls.
-type Width = Int where 320 <= it <= 7680
-type Height = Int where 120 <= it <= 7680
 type WordSize = Int where 1 <= it <= 28
 
 data Greeting { first: WordSize, rest: List<WordSize>, seed: u32 }
@@ -29,7 +27,7 @@ fn Greeting.text(self) -> Text {
 
 fn papers(width: Width, height: Height) -> List<Vector> {
   [(width, height), (320, 120), (320, 380), (390, 580), (430, 712), (740, 220), (768, 824)]
-    .map(((x, y)) => Vector { x: F64(x), y: F64(y) })
+    .map(((x, y)) => size_of(x, y))
     .list()
 }
 
@@ -114,31 +112,23 @@ test "clearing is only suggested if none of the eight stops is empty, wherever t
 }
 
 test "the advice goes by this window's empty sky, and not by how far its camera has drawn back" {
-  phone = Lens { paper: Vector { x: 390.0, y: 580.0 }, scale: 0.2 }
+  drawn_back = Lens { paper: phone, scale: 0.2 }
   wide = Lens { paper: Vector { x: 2560.0, y: 300.0 }, scale: 0.8 }
   scrawl = [line(-2000, -2000, 2000, 2000)]
-  expect typed("Congratulations", phone, drawn_with(scrawl)) fails :no_room
-  expect typed("W".repeat(25), phone, drawn_with(scrawl)) fails :too_long
+  expect typed("Congratulations", drawn_back, drawn_with(scrawl)) fails :no_room
+  expect typed("W".repeat(25), drawn_back, drawn_with(scrawl)) fails :too_long
   expect typed("W".repeat(25), wide, drawn_with(scrawl)) fails :no_room
 }
 
 test "words beside a very large drawing keep their shape, and keep off it" {
   scrawl = [line(-2000, -2000, 2000, 2000)]
-  strokes = typed(
-    "Congratulations",
-    Camera(Vector { x: 390.0, y: 580.0 }, scrawl).lens(),
-    drawn_with(scrawl),
-  )
+  strokes = typed("Congratulations", Camera(phone, scrawl).lens(), drawn_with(scrawl))
   words = Bounds.of(strokes) else panic("something was written")
   expect words.low.y > 2036.0 and words.size().y >= 48.0
 
   // The view has room around this one too, but that's all beyond the edge of the sky.
   endless = [line(-25_000, -25_000, 25_000, 25_000)]
-  expect typed(
-    "Hi",
-    Camera(Vector { x: 390.0, y: 580.0 }, endless).lens(),
-    drawn_with(endless),
-  ) fails :no_room
+  expect typed("Hi", Camera(phone, endless).lens(), drawn_with(endless)) fails :no_room
 }
 
 test "after any words, the pen reaches every corner of the paper" (
@@ -186,7 +176,7 @@ test "words never land on a drawing, and are never squashed" (
 // A cut to the new view would move the outer birds by over a hundred pixels in a frame.
 test "no bird jumps or stops on a phone's screen when a long word is written and undone" {
   set_time_limit(120s)
-  (phone, frame) = (Vector { x: 390.0, y: 580.0 }, 1.0 / 60.0)
+  frame = 1.0 / 60.0
   word = typed("Congratulations", Lens(phone), Migration())
   var scene = Scene(phone)
   var slow_frames = List.filled(scene.flock.birds.size, 0)

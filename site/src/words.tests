@@ -1,14 +1,11 @@
-import json
 import test_tabs { BrowserTab, role, wait }
 import ./camera { Camera }
-import ./lens { Lens }
-import ./lettering { lettering }
-import ./migration { Migration }
-import ./shapes { line }
+import ./shapes { as_on_a_laptop, line }
 import ./stroke { Stroke }
 import ./vector { Vector }
 import ./visitor {
-  drag_through, draw, is_painted, open_page, open_window, painted_along, paper, tally, write,
+  drag_through, draw, is_painted, open_page, open_window, painted_along, paper, saved_strokes,
+  tally, write,
 }
 
 with test_tabs
@@ -136,14 +133,6 @@ test "opening the dialog in the middle of a stroke ends the stroke" {
   tab.point_at(paper(), 900.0, 500.0)
   tab.pointer_up()
   expect tally(tab) == "9 terns on 1 stroke, 591 flying free" and tab.is_enabled("Undo")
-}
-
-fn as_on_a_laptop(text: Str) -> List<Stroke> {
-  lettering(text, Lens(Vector { x: 1280.0, y: 600.0 }).sheet(), [])
-}
-
-fn saved_strokes(tab: BrowserTab) -> List<Stroke> {
-  json.decode<Migration>(tab.stored(:local, "migration") else "").stop().strokes
 }
 
 // Whether birds are on every one of the strokes, where a link to them would show them.
