@@ -1,7 +1,8 @@
 import test_tabs { BoundingBox, BrowserTab, css, open_blank_tab, role, wait }
 import ./bounds { Bounds }
 import ./visitor {
-  drag_through, draw, open_page, painted_along, paper, saved_strokes, tally, write,
+  drag_through, draw, open_page, painted_along, paper, reload_with, saved_strokes, saved_text,
+  tally, write,
 }
 
 with test_tabs
@@ -99,8 +100,7 @@ test "for someone who wants less motion, the sky changes more slowly" {
 
 // All that shows and is saved, once a button has been pressed during a stroke or just after it.
 fn after_pressing(tab: BrowserTab, button: Str, is_midway: Bool) -> (Text, Text?) {
-  tab.store(:local, "migration", none, is_heard: false)
-  tab.reload()
+  reload_with(tab, none)
   wait(200ms)
   draw(tab, [(200, 100), (600, 100)])
   drag_through(tab, [(200, 200), (300, 200)])
@@ -108,7 +108,7 @@ fn after_pressing(tab: BrowserTab, button: Str, is_midway: Bool) -> (Text, Text?
   tab.press_in(button, "enter")
   if is_midway { tab.pointer_up() }
   wait(300ms)
-  (tab.screen(), tab.stored(:local, "migration"))
+  (tab.screen(), saved_text(tab))
 }
 
 test "every button does the same in the middle of a stroke as just after it" {

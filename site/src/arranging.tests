@@ -1,11 +1,11 @@
-import json
 import test_tabs { BrowserTab, css }
 import ./area { Area }
 import ./link
 import ./migration { Drawing }
 import ./shapes { line, through }
 import ./visitor {
-  draw, open_arranging, open_page, saved_migration, saved_strokes, selection_status, tally, write,
+  draw, open_arranging, open_page, save, saved_migration, saved_strokes, selection_status, tally,
+  write,
 }
 
 with test_tabs
@@ -158,7 +158,7 @@ test "Escape, undo, redo, playing, another tool or stop, and another tab drop th
       "tab" => {
         var theirs = saved_migration(tab)
         theirs.relocate(:azores)
-        tab.store(:local, "migration", json.encode(theirs))
+        save(tab, theirs)
       }
       else => tab.click(way)
     }

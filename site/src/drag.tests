@@ -1,9 +1,8 @@
-import json
 import test_tabs { BrowserTab, css, wait }
 import ./shapes { line, two_lines }
 import ./visitor {
-  drag_through, open_arranging, open_page, paper, saved_migration, saved_strokes, selection_status,
-  tally,
+  drag_through, open_arranging, open_page, paper, save, saved_migration, saved_strokes,
+  selection_status, tally,
 }
 
 with test_tabs
@@ -149,7 +148,7 @@ test "Escape or a change from another tab abandons a drag" {
     tab.press("escape")
   } else {
     expected.redraw([two_lines()[1]])
-    tab.store(:local, "migration", json.encode(expected))
+    save(tab, expected)
   }
 
   tab.point_at(paper(), 1000.0, 500.0)

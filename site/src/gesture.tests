@@ -1,4 +1,4 @@
-import ./shapes { line }
+import ./shapes { line, migration_with }
 import ./stroke { Point }
 
 const sheet = Bounds { low: Vector { x: -1200.0, y: -300.0 }, high: Vector { x: 1200.0, y: 300.0 } }
@@ -21,15 +21,13 @@ test "a scribble that's too long for one stroke goes on as a second, from the sa
 }
 
 test "all of a long scribble is kept, on a drawing that has changed under it" {
-  var changed = Migration()
-  changed.draw([line(0, 0, 9, 9)])
+  changed = migration_with([line(0, 0, 9, 9)])
   expect long_scribble().outcome(changed).stop().strokes
     == [line(0, 0, 9, 9)] + long_scribble().strokes([])
 }
 
 test "a long scribble stops when it has filled the sky" {
-  var crowded = Migration()
-  crowded.draw(List.filled(149, line(0, 0, 9, 9)))
+  crowded = migration_with(List.filled(149, line(0, 0, 9, 9)))
   shown = long_scribble().strokes(crowded.stop().strokes)
   expect shown.size == 150 and long_scribble().outcome(crowded).stop().strokes == shown
 }

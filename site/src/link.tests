@@ -1,4 +1,4 @@
-import ./shapes { happy_birthday, line, through }
+import ./shapes { happy_birthday, line, migration_with, through }
 
 fn greeting() -> Migration {
   Migration.of([
@@ -33,8 +33,7 @@ test "any link from before there were seals reads back the same" (stops: List<St
 }
 
 test "the longest steps read back the same" {
-  var migration = Migration()
-  migration.draw([through([(-25_000, 25_000), (25_000, -25_000), (-25_000, 25_000)])])
+  migration = migration_with([through([(-25_000, 25_000), (25_000, -25_000), (-25_000, 25_000)])])
   expect decode(encode(migration)) == migration
 }
 
@@ -47,8 +46,7 @@ const link_characters = "ABCDEFGHIJKLMNOPQRSTUVWXYZabcdefghijklmnopqrstuvwxyz012
 
 test "a link with any one character changed is refused, or opens as the same greeting" {
   set_time_limit(120s)
-  var sent = Migration()
-  sent.draw(each([line(-200, 0, 200, 0)].list(), happy_birthday()))
+  sent = migration_with(each([line(-200, 0, 200, 0)].list(), happy_birthday()))
   whole = encode(sent)
   for at in 0..whole.size {
     for wrong in link_characters.chars {

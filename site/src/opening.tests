@@ -4,11 +4,11 @@ import test_tabs { BrowserTab, css, open_blank_tab, wait }
 import ./camera { Camera }
 import ./lens { Lens }
 import ./migration { Drawing, Migration, Stop }
-import ./shapes { happy_birthday, line }
+import ./shapes { happy_birthday, line, migration_with }
 import ./stroke { Stroke }
 import ./tracing { trace_stroke }
 import ./vector { Vector }
-import ./visitor { address_of, header_height, tally }
+import ./visitor { address_of, header_height, save, saved_text, tally }
 import ./windows { laptop, phone }
 
 with test_tabs
@@ -20,18 +20,12 @@ fn long_line() -> Drawing { [line(-200, 0, 200, 0)] }
 
 fn link_to(strokes: Drawing) -> Text { address_of([Stop { place: :greenland, strokes }]) }
 
-fn as_saved(strokes: Drawing) -> Text {
-  var migration = Migration()
-  migration.draw(strokes)
-  json.encode(migration)
-}
-
 // A tab that has no page yet, in a browser that has this drawing saved, if it has any strokes.
 fn new_tab(is_reduced: Bool = true, saved: Drawing = []) -> BrowserTab {
   tab = open_blank_tab()
   tab.set_frame_rate(10)
   tab.set_reduced_motion(is_reduced)
-  if not saved.is_empty() { tab.store(:local, "migration", as_saved(saved)) }
+  if not saved.is_empty() { save(tab, migration_with(saved)) }
   tab
 }
 
@@ -141,7 +135,7 @@ test "one's own drawing opens written too, with nothing to undo" {
   wait(1s)
   expect painted_on_long_line(tab) == 20
   expect tally(tab) == line_tally and tab.is_disabled("Undo")
-  expect tab.stored(:local, "migration") == as_saved(long_line())
+  expect saved_text(tab) == json.encode(migration_with(long_line()))
 }
 
 test "a greeting opens written in place of one's own drawing, which is never seen and stays saved" {
@@ -156,7 +150,7 @@ test "a greeting opens written in place of one's own drawing, which is never see
 
   expect strokes_written(tab, happy_birthday()) == 23
   expect tally(tab) == birthday_tally
-  expect tab.stored(:local, "migration") == as_saved(long_line())
+  expect saved_text(tab) == json.encode(migration_with(long_line()))
   tab.click("Write one back")
   expect tally(tab) == line_tally and tab.is_disabled("Undo")
 }
@@ -175,7 +169,7 @@ test "with reduced motion off, a greeting's terns still peel off from the passin
 test "a damaged link is explained over an empty sky, and nothing is saved" {
   tab = new_tab()
   tab.visit(link_to(long_line()).first_bytes(10))
-  expect tally(tab) == "600 terns flying free" and tab.stored(:local, "migration") is none
+  expect tally(tab) == "600 terns flying free" and saved_text(tab) is none
   expect tab.is_visible("This greeting's link is damaged. Ask for it to be sent again, in full.")
 }
 

@@ -1,9 +1,9 @@
-import json
 import test_tabs { BrowserTab, css, role, wait }
 import ./migration { Stop }
-import ./shapes { line, through }
+import ./shapes { line, migration_with, through }
 import ./visitor {
-  address_of, drag_through, draw, open_page, painted_along, saved_migration, tally, write,
+  address_of, drag_through, draw, open_page, painted_along, save, saved_migration, saved_text,
+  tally, write,
 }
 
 with test_tabs
@@ -83,7 +83,7 @@ test "a drawing in the far corner of the sky is flown, and the flock is there to
   draw(tab, [(200, 100), (600, 100)])
   wait(5s)
   expect painted_along(tab, (230, 100), (590, 100)) == 10
-  expect tab.stored(:local, "migration") is some(saved) and saved.contains(`{"x":-440,"y":-200}`)
+  expect saved_text(tab) is some(saved) and saved.contains(`{"x":-440,"y":-200}`)
 }
 
 test "a link to a scribble of one unit is flown as a dot, and the flock flies on" {
@@ -183,9 +183,8 @@ test "only a long link comes with a warning" {
   expect tab.count(css("dialog .warning")) == 0
   tab.click("Close")
 
-  var scribbled = Migration()
-  scribbled.draw([through(List.filled_by(1000, i => (i % 2 * 300, i % 3 * 100)))])
-  tab.store(:local, "migration", json.encode(scribbled))
+  scribble = through(List.filled_by(1000, i => (i % 2 * 300, i % 3 * 100)))
+  save(tab, migration_with([scribble]))
   tab.click("Send")
   expect tab.count(css("dialog .warning")) == 1
 }
@@ -193,7 +192,7 @@ test "only a long link comes with a warning" {
 test "a whole link that has no strokes is called damaged, and nothing is saved" {
   tab = open_page(address: "/#AQEAAA")
   expect tab.is_visible("This greeting's link is damaged. Ask for it to be sent again, in full.")
-  expect tally(tab) == "600 terns flying free" and tab.stored(:local, "migration") is none
+  expect tally(tab) == "600 terns flying free" and saved_text(tab) is none
 }
 
 test "the example in README.md runs as it's shown" {

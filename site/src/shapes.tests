@@ -2,7 +2,7 @@
 import math { tau }
 import ./lens { Lens }
 import ./lettering { lettering }
-import ./migration { Drawing }
+import ./migration { Drawing, Migration }
 import ./stroke { Point, Stroke }
 import ./vector { Vector }
 import ./windows { laptop }
@@ -33,3 +33,10 @@ pub fn as_on_a_laptop(text: Str) -> Drawing {
 }
 
 pub fn happy_birthday() -> Drawing { as_on_a_laptop("Happy birthday") }
+
+// A migration that has this drawing at its only stop.
+pub fn migration_with(drawing: [Stroke]) -> Migration {
+  var migration = Migration()
+  migration.draw(drawing)
+  migration
+}

@@ -1,7 +1,9 @@
 import json
 import test_tabs { BrowserTab, css, wait }
-import ./shapes { line, through }
-import ./visitor { drag_through, draw, open_page, painted_along, paper, tally }
+import ./shapes { line, migration_with, through }
+import ./visitor {
+  drag_through, draw, open_page, painted_along, paper, reload_with, save, saved_text, tally,
+}
 
 with test_tabs
 
@@ -48,12 +50,12 @@ fn saved_after(tool_name: Str, theirs: Migration, is_midway: Bool) -> Text? {
   tab = open_page(browser: "{is_midway}")
   draw(tab, [(200, 100), (600, 100)])
   tab.click(tool_name)
-  if not is_midway { tab.store(:local, "migration", json.encode(theirs)) }
+  if not is_midway { save(tab, theirs) }
   drag_through(tab, [(250, 50), (250, 120)])
-  if is_midway { tab.store(:local, "migration", json.encode(theirs)) }
+  if is_midway { save(tab, theirs) }
   tab.point_at(paper(), 100.0, 120.0)
   tab.pointer_up()
-  stored = tab.stored(:local, "migration")
+  stored = saved_text(tab)
   tab.close()
   stored
 }
@@ -63,8 +65,7 @@ test "a gesture does the same, whether another tab saves before it or in the mid
   tool_name = each("Pen", "Eraser")
 
   // They keep the stroke that's there, but not in the same place in the list.
-  var theirs = Migration()
-  theirs.draw([line(0, 200, 100, 200), line(-440, -200, -40, -200)])
+  var theirs = migration_with([line(0, 200, 100, 200), line(-440, -200, -40, -200)])
   if each(true, false) { theirs.add_stop() } else { theirs.relocate(:azores) }
   expected = saved_after(tool_name, theirs, false)
   expect expected != json.encode(theirs) and saved_after(tool_name, theirs, true) == expected
@@ -72,14 +73,16 @@ test "a gesture does the same, whether another tab saves before it or in the mid
 
 test "saved text that breaks the rules gives an empty sky" {
   tab = open_page()
-  tab.store(
-    :local,
-    "migration",
-    `{"stops":[{"place":"azores","strokes":[]}],"at":3}`,
-    is_heard: false,
-  )
-  tab.reload()
+  reload_with(tab, `{"stops":[{"place":"azores","strokes":[]}],"at":3}`)
   expect tab.texts(css(".stop")) == ["Greenland 74°N"]
+}
+
+// What people have saved has to go on opening, so this text isn't made by today's code.
+test "the saved format is as it was" {
+  tab = open_page()
+  reload_with(tab, `{"stops":[{"place":"azores","strokes":[{"points":[{"y":0,"x":8}]}]}],"at":0}`)
+  expect tab.texts(css(".stop")) == ["Azores 38°N"]
+  expect tab.attribute(css(".stop path"), "d") == "M8 0L8 0"
 }
 
 test "drawing goes on when nothing can be saved" {
@@ -89,10 +92,11 @@ test "drawing goes on when nothing can be saved" {
   expect tally(tab) == "27 terns on 1 stroke, 573 flying free"
 }
 
+fn full_sky() -> Drawing { List.filled_by(150, i => through([(i * 8 - 600, 0)])) }
+
 test "a full sky says so, and takes no more strokes" {
   tab = open_page()
-  dots = List.filled_by(150, i => `{"points":[{"y":0,"x":` + "{i * 8 - 600}" + "}]}").join(",")
-  tab.store(:local, "migration", `{"stops":[{"place":"azores","strokes":[` + dots + `]}],"at":0}`)
+  save(tab, migration_with(full_sky()))
   draw(tab, [(200, 100), (600, 100)])
   expect tab.is_visible("This sky is full, at 150 strokes. Add a stop to go on.")
   expect tally(tab) == "600 terns on 150 strokes, 0 flying free"
@@ -106,9 +110,9 @@ fn open_crowded(empty: Place?) -> BrowserTab {
     crowded.add_stop()
   }
 
-  crowded.draw(List.filled_by(150, i => through([(i * 8 - 600, 0)])))
+  crowded.draw(full_sky())
   tab = open_page()
-  tab.store(:local, "migration", json.encode(crowded))
+  save(tab, crowded)
   tab.reload()
   tab
 }
@@ -138,10 +142,8 @@ test "a full sky suggests erasing if no stop is empty either, and that works" {
 
 test "the pen and the eraser work where they touch on a drawing that's far off and vast" {
   set_time_limit(120s)
-  var vast = Migration()
-  vast.draw([line(5000, 20_000, 24_000, 20_000)])
   tab = open_page()
-  tab.store(:local, "migration", json.encode(vast))
+  save(tab, migration_with([line(5000, 20_000, 24_000, 20_000)]))
   tab.reload()
   wait(200ms)
   drag_through(tab, [(500, 100), (800, 100)])

@@ -6,6 +6,7 @@ import test_tabs { BrowserTab, becomes_true, css, open_blank_tab, wait }
 import ./bitmap { Bitmap }
 import ./link
 import ./migration { Drawing, Migration, Stop }
+import ./shapes { migration_with }
 
 pub const header_height = 60.0
 
@@ -81,17 +82,28 @@ pub fn write(tab: BrowserTab, words: Str) {
 
 // The page with a drawing that was saved earlier, so there's nothing to undo, and Arrange in hand.
 pub fn open_arranging(drawing: Drawing) -> BrowserTab {
-  var migration = Migration()
-  migration.draw(drawing)
   tab = open_page()
-  tab.store(:local, "migration", json.encode(migration))
+  save(tab, migration_with(drawing))
   tab.press("a")
   wait(200ms)
   tab
 }
 
+// Saves a migration in the browser. A page that's open hears of it, as it would from another tab.
+pub fn save(tab: BrowserTab, migration: Migration) {
+  tab.store(:local, "migration", json.encode(migration))
+}
+
+// Loads the page again, with any text or none as all that's saved.
+pub fn reload_with(tab: BrowserTab, text: Str?) {
+  tab.store(:local, "migration", text, is_heard: false)
+  tab.reload()
+}
+
+pub fn saved_text(tab: BrowserTab) -> Text? { tab.stored(:local, "migration") }
+
 pub fn saved_migration(tab: BrowserTab) -> Migration {
-  text = tab.stored(:local, "migration") else panic("a migration should have been saved")
+  text = saved_text(tab) else panic("a migration should have been saved")
   json.try_decode<Migration>(text) else panic("what's saved should be a migration")
 }
 

@@ -5,7 +5,7 @@ import ./stroke { Stroke }
 import ./vector { Vector }
 import ./visitor {
   drag_through, draw, is_painted, open_page, open_window, painted_along, paper, saved_strokes,
-  tally, write,
+  saved_text, tally, write,
 }
 
 with test_tabs
@@ -50,7 +50,7 @@ test "words that no sky would take are too long, with a drawing or without" {
   tab = open_page()
   write(tab, text)
   expect tab.texts(role(:alert)) == [too_long]
-  expect tally(tab) == "600 terns flying free" and tab.stored(:local, "migration") is none
+  expect tally(tab) == "600 terns flying free" and saved_text(tab) is none
   tab.click("Cancel")
 
   write(tab, "Happy birthday")
