@@ -1,8 +1,8 @@
 import test_tabs { BoundingBox, BrowserTab, css, open_blank_tab, role, wait }
 import ./bounds { Bounds }
+import ./pixels { painted_along }
 import ./visitor {
-  drag_through, draw, open_page, painted_along, paper, reload_with, saved_strokes, saved_text,
-  tally, write,
+  drag_through, draw, open_page, paper, reload_with, saved_strokes, saved_text, tally, write,
 }
 
 with test_tabs

@@ -1,4 +1,5 @@
 import test_tabs { BrowserTab, css, wait }
+import ./pixels { painted_along }
 import ./shapes { line, two_lines }
 import ./visitor {
   drag_through, open_arranging, open_page, paper, save, saved_migration, saved_strokes,
@@ -63,16 +64,6 @@ test "a drag from a stroke moves it as far as the edge, in one step" {
   expect saved_strokes(tab) == two_lines() and tab.is_disabled("Undo")
 }
 
-// Of the places along a level line, how many have a bird on them. The guide alone is fainter.
-fn birds_along(tab: BrowserTab, left: Int, y: Int) -> Int {
-  var found = 0
-  for x in left..left + 90 by 3 {
-    if tab.color_at(css("#birds"), F64(x + 640), F64(y + 360)).a > 230 { found += 1 }
-  }
-
-  found
-}
-
 test "a stroke that's moved among the free birds waits for its own, as it does after a redo" {
   set_time_limit(120s)
   tab = open_arranging([line(-600, -280, -400, -280)])
@@ -85,9 +76,9 @@ test "a stroke that's moved among the free birds waits for its own, as it does a
   }
 
   wait(1500ms)
-  expect birds_along(tab, 350, 240) == 0
+  expect painted_along(tab, (990, 540), (1080, 540), mark: :bird, places: 30) == 0
   wait(6s)
-  expect birds_along(tab, 350, 240) >= 3
+  expect painted_along(tab, (990, 540), (1080, 540), mark: :bird, places: 30) >= 3
 }
 
 test "choosing Arrange in the middle of a stroke ends the stroke" {

@@ -4,6 +4,7 @@ import test_tabs { BrowserTab, css, open_blank_tab, wait }
 import ./camera { Camera }
 import ./lens { Lens }
 import ./migration { Drawing, Migration, Stop }
+import ./pixels { painted_on }
 import ./shapes { happy_birthday, line, migration_with }
 import ./stroke { Stroke }
 import ./tracing { trace_stroke }
@@ -29,28 +30,8 @@ fn new_tab(is_reduced: Bool = true, saved: Drawing = []) -> BrowserTab {
   tab
 }
 
-// Of some places spread along a stroke, how many have a bird or a wake on them or just to one side.
-// A lone wake is thin, and has an opacity of only 33 where it falls between pixels.
-fn places_painted(tab: BrowserTab, stroke: Stroke, lens: Lens, places: Int) -> Int {
-  along = trace_stroke(stroke)
-  var painted = 0
-  for number in 1..=places {
-    at = along.size * number / (places + 1)
-    aside = (along[at].place - along[at - 1].place).direction().turned_right()
-    for weave in -4..=4 {
-      pixel = lens.to_pixel(along[at].place + aside * F64(weave))
-      if tab.color_at(css("#birds"), pixel.x, pixel.y + header_height).a > 30 {
-        painted += 1
-        break
-      }
-    }
-  }
-
-  painted
-}
-
 fn painted_on_long_line(tab: BrowserTab) -> Int {
-  places_painted(tab, long_line()[0], Lens(laptop), 20)
+  painted_on(tab, long_line()[0], Lens(laptop), 20)
 }
 
 // How many of a drawing's strokes are painted at each of three places along them.
@@ -58,7 +39,7 @@ fn strokes_written(tab: BrowserTab, drawing: Drawing, paper: Vector = laptop) ->
   lens = Camera(paper, drawing).lens()
   var written = 0
   for stroke in drawing {
-    if places_painted(tab, stroke, lens, 3) == 3 { written += 1 }
+    if painted_on(tab, stroke, lens, 3) == 3 { written += 1 }
   }
 
   written

@@ -1,9 +1,9 @@
 import test_tabs { BrowserTab, css, role, wait }
 import ./migration { Stop }
+import ./pixels { painted_along }
 import ./shapes { line, migration_with, through }
 import ./visitor {
-  address_of, drag_through, draw, open_page, painted_along, save, saved_migration, saved_text,
-  tally, write,
+  address_of, drag_through, draw, open_page, save, saved_migration, saved_text, tally, write,
 }
 
 with test_tabs

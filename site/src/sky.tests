@@ -1,5 +1,6 @@
 import test_tabs { css, wait }
-import ./visitor { drag_through, draw, open_page, painted_along, paper, tally }
+import ./pixels { painted_along }
+import ./visitor { drag_through, draw, open_page, paper, tally }
 
 with test_tabs
 

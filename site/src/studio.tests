@@ -1,9 +1,8 @@
 import json
 import test_tabs { BrowserTab, css, wait }
+import ./pixels { painted_along }
 import ./shapes { line, migration_with, through }
-import ./visitor {
-  drag_through, draw, open_page, painted_along, paper, reload_with, save, saved_text, tally,
-}
+import ./visitor { drag_through, draw, open_page, paper, reload_with, save, saved_text, tally }
 
 with test_tabs
 

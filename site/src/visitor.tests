@@ -52,28 +52,6 @@ pub fn tally(tab: BrowserTab) -> Text {
   tab.texts(css(".tally")).join("")
 }
 
-// Whether a point on the paper has a bird or a wake painted on it, or just above or below, since
-// birds weave. A wake can have just one pixel at its full strength, so none is skipped.
-pub fn is_painted(tab: BrowserTab, x: F64, y: F64) -> Bool {
-  for weave in [0.0, -2.0, 2.0, -4.0, 4.0, -1.0, 1.0, -3.0, 3.0] {
-    if tab.color_at(css("#birds"), x, y + weave + header_height).a > 50 { return true }
-  }
-
-  false
-}
-
-// Of ten points along a line on the paper, how many are painted.
-pub fn painted_along(tab: BrowserTab, from: (Int, Int), to: (Int, Int)) -> Int {
-  var painted = 0
-  for tenth in 0..10 {
-    x = from.0 + (to.0 - from.0) * tenth / 10
-    y = from.1 + (to.1 - from.1) * tenth / 10
-    if is_painted(tab, F64(x), F64(y)) { painted += 1 }
-  }
-
-  painted
-}
-
 pub fn write(tab: BrowserTab, words: Str) {
   tab.click("Type words")
   tab.type("Your words", words)

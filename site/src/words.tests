@@ -1,11 +1,11 @@
 import test_tabs { BrowserTab, role, wait }
 import ./camera { Camera }
+import ./pixels { is_painted, painted_along }
 import ./shapes { as_on_a_laptop, line }
 import ./stroke { Stroke }
 import ./vector { Vector }
 import ./visitor {
-  drag_through, draw, is_painted, open_page, open_window, painted_along, paper, saved_strokes,
-  saved_text, tally, write,
+  drag_through, draw, open_page, open_window, paper, saved_strokes, saved_text, tally, write,
 }
 
 with test_tabs
@@ -152,7 +152,7 @@ fn is_flown(tab: BrowserTab, pixels: [Vector]) -> Bool {
     along = F64(pixels.size - 1) * part
     (before, after) = (along.floor().to_int_clamped(), along.ceil().to_int_clamped())
     pixel = pixels[before].toward(pixels[after], along - along.floor())
-    if is_painted(tab, pixel.x, pixel.y) { return true }
+    if is_painted(tab, pixel) { return true }
   }
 
   false
