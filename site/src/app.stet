@@ -2,6 +2,7 @@ import icons { Icon }
 import widgets/toasts
 import widgets/tooltips
 import ./arranging { SelectionTools }
+import ./hand
 import ./invitation { Invitation }
 import ./picture { PictureButton }
 import ./player { Player }
@@ -34,7 +35,7 @@ view Page() {
       } else {
         <Route/>
         <Tools/>
-        if studio.tool is :arrange { <SelectionTools/> }
+        if hand.tool is :arrange { <SelectionTools/> }
         <WordsDialog/>
       }
       <Tally/>

@@ -2,6 +2,7 @@
 import browser
 import icons { Icon }
 import widgets/shortcuts { Command }
+import ./hand
 import ./pose { Adjustment }
 import ./sky
 import ./studio
@@ -35,7 +36,7 @@ pub fn press_key(event: KeyEvent) {
   order = @listener.press(event, commands) else return
   match order {
     :select_all => studio.select_all()
-    :escape => studio.abandon_selection()
+    :escape => hand.abandon_selection()
     :delete => studio.delete_selection()
     :adjust(adjustment) => adjust(adjustment)
   }
@@ -44,7 +45,7 @@ pub fn press_key(event: KeyEvent) {
 fn adjust(adjustment: Adjustment) { studio.adjust(adjustment, sky.lens.sheet()) }
 
 pub view SelectionTools() {
-  live count = studio.selection?.count() else 0
+  live count = hand.selection?.count() else 0
 
   <div class="selection-tools" role="group" aria-label="Selection">
     <ToolButton label="Select all" data-tip-keys="Ctrl+A" on.click={studio.select_all()}>

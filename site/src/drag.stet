@@ -1,4 +1,4 @@
-// One press of the Arrange tool, from touching the sky to lifting off.
+// What a press of the Arrange tool does.
 import ./area { Area }
 import ./frame { Frame, Grip }
 import ./lens { Lens }
@@ -9,10 +9,10 @@ import ./stroke { Point }
 import ./vector { Vector }
 
 // Where on the paper a pointer came down.
-pub data Press { pointer: Int, pixel: Vector, is_finger: Bool }
+pub data Contact { pointer: Int, pixel: Vector, is_finger: Bool }
 
 // The pixels that a press can stray by, and still be a tap.
-fn Press.slack(self) -> F64 {
+fn Contact.slack(self) -> F64 {
   if @is_finger { 8.0 } else { 3.0 }
 }
 
@@ -22,7 +22,10 @@ data Hold { selection: Selection, grip: Grip, load: Load }
 
 // A drag that has no hold is making a box. Its places and its slack are in sky units.
 pub type Drag {
-  pub readonly pointer: Int,
+  // What it holds, as that now stands.
+  pub readonly selection: Selection?,
+  // The drawing as it has changed it, as far as the flock can keep up.
+  pub readonly flown: Drawing? = none,
   pub readonly from: Vector,
   pub readonly is_tap: Bool = true,
   to: Vector,
@@ -30,49 +33,42 @@ pub type Drag {
   hold: Hold?,
 }
 
-pub fn Drag.new(press: Press, lens: Lens, drawing: Drawing, selection: Selection?) -> Drag {
-  from = lens.to_sky(press.pixel)
-  Drag {
-    pointer: press.pointer,
-    from,
-    to: from,
-    slack: press.slack() / lens.scale,
-    hold: hold_at(press, lens, drawing, selection),
-  }
+pub fn Drag.new(contact: Contact, lens: Lens, drawing: Drawing, selection: Selection?) -> Drag {
+  from = lens.to_sky(contact.pixel)
+  hold = hold_at(contact, lens, drawing, selection)
+  Drag { selection: hold?.selection, from, to: from, slack: contact.slack() / lens.scale, hold }
 }
 
-fn hold_at(press: Press, lens: Lens, drawing: Drawing, selected: Selection?) -> Hold? {
+fn hold_at(contact: Contact, lens: Lens, drawing: Drawing, selected: Selection?) -> Hold? {
   if selected is some(selection)
-      and Frame(selection.area(), lens).grip_at(press.pixel, press.is_finger) is some(grip) {
+      and Frame(selection.area(), lens).grip_at(contact.pixel, contact.is_finger) is some(grip) {
     return Hold { selection, grip, load: Load(selection, drawing, lens) }
   }
 
-  touched = try Selection.at(drawing, lens.to_sky(press.pixel))
+  touched = try Selection.at(drawing, lens.to_sky(contact.pixel))
   Hold { selection: touched, grip: :body, load: Load(touched, drawing, lens) }
 }
 
-pub fn Drag.move_to(edit self, place: Vector) {
+pub fn Drag.move_to(edit self, place: Vector, paper: Area) {
   @to = place
   if @from.distance_to(place) >= @slack { @is_tap = false }
-}
+  hold = @hold else return
+  moved = if @is_tap { hold.selection } else { hold.dragged(@to - @from, paper) }
 
-// What it holds, as that now stands.
-pub fn Drag.selection(self, paper: Area) -> Selection? {
-  hold = try @hold
-  if @is_tap { return hold.selection }
-  way = @to - @from
-  (right, down) = (way.x.round().to_int_clamped(), way.y.round().to_int_clamped())
-  match hold.grip {
-    :body => hold.selection.adjusted(:shift(right, down), paper)
-    :handle(corner) => hold.selection.adjusted(:pull(corner, right, down), paper)
+  // If it's too much to work out and plan for at each move, its birds wait for the drop.
+  if hold.load.is_light(moved.area().growth_from(hold.selection.area())) {
+    @flown = moved.drawing()
   }
+
+  @selection = moved
 }
 
-// Whether what it holds is little enough to work out and plan for at each move, when it covers this
-// area. If not, its birds wait for the drop.
-pub fn Drag.is_light(self, area: Area) -> Bool {
-  hold = @hold else return false
-  hold.load.is_light(area.growth_from(hold.selection.area()))
+fn Hold.dragged(self, way: Vector, paper: Area) -> Selection {
+  (right, down) = (way.x.round().to_int_clamped(), way.y.round().to_int_clamped())
+  match @grip {
+    :body => @selection.adjusted(:shift(right, down), paper)
+    :handle(corner) => @selection.adjusted(:pull(corner, right, down), paper)
+  }
 }
 
 pub fn Drag.box(self) -> Area? {

@@ -1,4 +1,4 @@
-// One press of the pen or the eraser, from touching the sky to lifting off.
+// What a press of the pen or the eraser does.
 import ./bounds { Bounds }
 import ./eraser { Sweep }
 import ./migration { Drawing, Migration }
@@ -7,31 +7,21 @@ import ./sharing { max_strokes }
 import ./stroke { Stroke }
 import ./vector { Vector }
 
-pub type Tool = pen | eraser | arrange
-
 // In sky units.
 const eraser_radius = 16.0
 
-type Work = drawing(Pen) | erasing(at: Vector)
+type Tip = drawing(Pen) | erasing(at: Vector)
 
-// A gesture belongs to the pointer that began it, so a second finger or a palm is ignored. It keeps
-// only what it has done, and no copy of the drawing, which another tab may change before it ends.
-pub type Gesture {
-  pub readonly pointer: Int,
-  work: Work,
-  finished: List<Stroke> = [],
-  erased: List<Stroke> = [],
-}
+// A gesture keeps only what it has done, and no copy of the drawing, which another tab may change
+// before it ends.
+pub type Gesture { tip: Tip, finished: List<Stroke> = [], erased: List<Stroke> = [] }
 
-pub fn Gesture.new(pointer: Int, tool: Tool, place: Vector) -> Gesture {
-  require tool is not :arrange
-
-  Gesture { pointer, work: if tool is :pen { :drawing(Pen(place)) } else { :erasing(place) } }
-}
+pub fn Gesture.of_pen(place: Vector) -> Gesture { Gesture { tip: :drawing(Pen(place)) } }
+pub fn Gesture.of_eraser(place: Vector) -> Gesture { Gesture { tip: :erasing(place) } }
 
 // The pen stops at the edge of the sheet. The eraser doesn't, or it would take the strokes there.
 pub fn Gesture.move_to(edit self, place: Vector, sheet: Bounds, drawing: Drawing) {
-  if edit @work is :drawing(pen) {
+  if edit @tip is :drawing(pen) {
     pen.move_to(sheet.nearest(place))
 
     // A very long scribble goes on as a second stroke.
@@ -41,10 +31,10 @@ pub fn Gesture.move_to(edit self, place: Vector, sheet: Bounds, drawing: Drawing
     }
   }
 
-  if @work is :erasing(from) {
+  if @tip is :erasing(from) {
     sweep = Sweep { from, to: place, radius: eraser_radius }
     @erased += drawing.filter(stroke => not @erased.has(stroke) and sweep.touches(stroke))
-    @work = :erasing(place)
+    @tip = :erasing(place)
   }
 }
 
@@ -66,7 +56,7 @@ pub fn Gesture.outcome(self, migration: Migration) -> Migration {
 
 // The pen's strokes, or as many of them as there's room for.
 fn Gesture.drawn(self, room: Size) -> List<Stroke> {
-  :drawing(pen) = @work else return []
+  :drawing(pen) = @tip else return []
   strokes = @finished + [pen.stroke()]
   strokes[..min(room, strokes.size)]
 }

@@ -4,7 +4,7 @@ import ./stroke { Point }
 const sheet = Bounds { low: Vector { x: -1200.0, y: -300.0 }, high: Vector { x: 1200.0, y: 300.0 } }
 
 fn long_scribble() -> Gesture {
-  var gesture = Gesture(1, :pen, Vector {})
+  var gesture = Gesture.of_pen(Vector {})
   for i in 1..1010 {
     gesture.move_to(Vector { x: F64(i), y: F64(i % 2 * 100) }, sheet, [])
   }
@@ -34,7 +34,7 @@ test "a long scribble stops when it has filled the sky" {
 
 test "a tap of the eraser takes a stroke" {
   drawing: Drawing = [line(-50, 0, 50, 0), line(-50, 40, 50, 40)]
-  var gesture = Gesture(1, :eraser, Vector { y: 10.0 })
+  var gesture = Gesture.of_eraser(Vector { y: 10.0 })
   gesture.move_to(Vector { y: 10.0 }, sheet, drawing)
   expect gesture.strokes(drawing) == [line(-50, 40, 50, 40)]
 }
@@ -42,13 +42,13 @@ test "a tap of the eraser takes a stroke" {
 test "an eraser takes what's under the pointer, on the sheet or off it" (x: i16, y: i16) {
   place = Vector { x: F64(x), y: F64(y) }
   drawing: Drawing = [Stroke { points: [Point.nearest(sheet.nearest(place))] }]
-  var gesture = Gesture(1, :eraser, place)
+  var gesture = Gesture.of_eraser(place)
   gesture.move_to(place, sheet, drawing)
   expect gesture.strokes(drawing).is_empty() == (place.distance_to(sheet.nearest(place)) <= 16.0)
 }
 
 test "a pen that's off the sheet is taken to be at its edge" {
-  var gesture = Gesture(1, :pen, Vector {})
+  var gesture = Gesture.of_pen(Vector {})
   gesture.move_to(Vector { x: -1250.0, y: 9000.0 }, sheet, [])
   expect gesture.strokes([]) == [line(0, 0, -1200, 300)]
 }

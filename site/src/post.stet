@@ -17,7 +17,7 @@ task open_greeting {
   restart on router.url
 
   // All that it can save is a stroke or a drag that it interrupts.
-  claim never uses Storage.set except [studio.finish_gesture]
+  claim never uses Storage.set except [studio.finish_press]
 
   code = router.fragment()
   if code.is_empty() {

@@ -1,7 +1,8 @@
 // The sky on the page, and the loop that keeps the flock flying in it.
 import ./bounds { Bounds }
-import ./drag { Press }
+import ./drag { Contact }
 import ./frame { Frame }
+import ./hand
 import ./lens { Lens }
 import ./migration { Drawing }
 import ./pose { Corner }
@@ -23,10 +24,10 @@ pub var lens = Lens(Vector { x: 1280.0, y: 600.0 })
 var free_birds = flock_size
 var strokes_flown = 0
 
-live shows_guide = not show.is_on and (studio.is_pressing or studio.tool is not :pen)
+live shows_guide = not show.is_on and (hand.is_pressing or hand.tool is not :pen)
 
 // The selection changes at each move of a drag, but its numbers don't, so the rest go by those.
-live selected_numbers = studio.selection?.numbers() else []
+live selected_numbers = hand.selection?.numbers() else []
 live selected_strokes: Drawing = @selected_numbers.map(number => show.strokes[number])
 
 live other_strokes: Drawing = List
@@ -43,24 +44,24 @@ live tally = if @strokes_flown == 0 {
 
 pub view Sky(children: view()) {
   <canvas id="scenery" aria-hidden="true"></canvas>
-  <canvas id="selected" aria-hidden="true" class.unused={studio.selection is none}></canvas>
+  <canvas id="selected" aria-hidden="true" class.unused={hand.selection is none}></canvas>
   <canvas id="birds" role="img" aria-label={@tally} on.mount={await animate()}></canvas>
   <div
     id="paper"
-    class.erasing={studio.tool is :eraser}
-    class.arranging={studio.tool is :arrange}
+    class.erasing={hand.tool is :eraser}
+    class.arranging={hand.tool is :arrange}
     class.watching={show.is_on}
     on.pointerdown={if event.button == 0 and not show.is_on { press(event) }}
-    on.pointermove={studio.move(event.id, place_of(event), @lens.sheet())}
+    on.pointermove={studio.move(event.id, pixel_of(event), @lens)}
     on.pointerup={studio.release(event.id)}
     on.pointercancel={studio.interrupt(event.id)}
-    on.contextmenu={if not event.touch { studio.finish_gesture() }}
+    on.contextmenu={if not event.touch { studio.finish_press() }}
   >
     children()
-    if studio.box is some(box) {
+    if hand.box is some(box) {
       <Rectangle class="box" pixels={@lens.to_pixels(box.bounds())}></Rectangle>
     }
-    if studio.selection is some(selection) {
+    if hand.selection is some(selection) {
       <SelectionFrame frame={Frame(selection.area(), @lens)}/>
     }
   </div>
@@ -97,15 +98,10 @@ pub view Tally() {
 }
 
 fn press(event: PointerEvent) {
-  if studio.tool is :arrange {
-    pixel = Vector { x: event.x, y: event.y }
-    studio.grab(Press { pointer: event.id, pixel, is_finger: event.touch }, @lens)
-  } else {
-    studio.press(event.id, place_of(event), @lens.sheet())
-  }
+  studio.press(Contact { pointer: event.id, pixel: pixel_of(event), is_finger: event.touch }, @lens)
 }
 
-fn place_of(event: PointerEvent) -> Vector { @lens.to_sky(Vector { x: event.x, y: event.y }) }
+fn pixel_of(event: PointerEvent) -> Vector { Vector { x: event.x, y: event.y } }
 
 fn animate() {
   // A new scene would put every bird back where it began.
@@ -145,15 +141,15 @@ fn animate() {
       show.strokes,
       paper.room(),
       pace: pace(),
-      is_held: studio.is_pressing,
+      is_held: hand.is_pressing,
       keeps_view: studio.keeps_view,
       shows_guide: @shows_guide,
       tags: show.stroke_tags,
     )
     if stage.is_stale() and Stage.find() is some(fresh) { stage = fresh }
     stage.paint_scenery(show.place, paper, seconds)
-    stage.paint_selected(scene, @selected_strokes, studio.selection?.area(), paper)
-    stage.paint_birds(scene, @other_strokes, paper, is_settled: studio.tool is :arrange)
+    stage.paint_selected(scene, @selected_strokes, hand.selection?.area(), paper)
+    stage.paint_birds(scene, @other_strokes, paper, is_settled: hand.tool is :arrange)
 
     @lens = scene.camera.lens()
     @free_birds = scene.flock.roster.free_birds()

@@ -1,17 +1,17 @@
-// The migration that this person is drawing, what they've selected, and the gesture that they're in
-// the middle of.
+// The migration that this person is drawing, and what their presses and commands do to it.
 import storage
 import extra/sortable
 import extra/undo
 import widgets/toasts
 import ./area { Area }
 import ./bounds { Bounds }
-import ./drag { Drag, Press }
-import ./gesture { Gesture, Tool }
+import ./drag { Contact, Drag }
+import ./hand
 import ./lens { Lens }
 import ./migration { Drawing, Migration }
 import ./places { Place }
 import ./pose { Adjustment }
+import ./press { Tool }
 import ./selection { Selection }
 import ./sharing { max_strokes }
 import ./stroke { Stroke }
@@ -21,51 +21,45 @@ import ./vector { Vector }
 live saved = storage.slot("migration", Migration(), on.outside_change: adopt_saved())
 
 pub var migration = @saved.value
-pub var tool = Tool.pen
-pub var selection: Selection? = none
 var history = undo.History<Migration>.new(max_steps: 100)
-var gesture: Gesture? = none
-var drag: Drag? = none
 var stop_tags = Tags(@migration.stop())
-
-// The drawing as a drag has changed it, as far as the flock can keep up. The migration doesn't
-// change until the drop.
-var dragged: Drawing? = none
 
 // Whoever moves or resizes strokes is laying out what's in view, so from then on the view stays
 // put.
 pub var keeps_view = false
 
-pub live is_pressing = @gesture is not none or @drag is not none
-pub live box = @drag?.box()
 pub live can_undo = @history.can_undo()
 pub live can_redo = @history.can_redo()
 
 // What the flock should fly, which includes the stroke that's still under the pen.
-pub live strokes: Drawing = if @gesture is some(gesture) {
-  gesture.strokes(@migration.stop().strokes)
+pub live strokes: Drawing = if hand.press is some(press) {
+  press.strokes(@migration.stop().strokes)
 } else {
-  @dragged else @migration.stop().strokes
+  @migration.stop().strokes
 }
 
 // The tags of those strokes. Under a gesture they wouldn't line up, and no stroke is being moved.
-pub live stroke_tags: List<Int> = if @gesture is none { @stop_tags.numbers } else { [] }
+pub live stroke_tags: List<Int> = if hand.press?.work is some(:gesture(_)) {
+  []
+} else {
+  @stop_tags.numbers
+}
 
 pub fn choose(chosen: Tool) {
-  if (@tool is :arrange) != (chosen is :arrange) { deselect() }
-  @tool = chosen
+  if (hand.tool is :arrange) != (chosen is :arrange) { deselect() }
+  hand.take_up(chosen)
 }
 
 // The other tools are no use on an empty sky.
 task hand_back_the_pen {
-  run while @tool is not :pen and @strokes.is_empty()
+  run while hand.tool is not :pen and @strokes.is_empty()
 
-  @tool = :pen
+  hand.take_up(:pen)
 }
 
-pub fn press(pointer: Int, place: Vector, sheet: Bounds) {
-  if @is_pressing { return }
-  if @tool is :pen and @migration.room() == 0 {
+pub fn press(contact: Contact, lens: Lens) {
+  if hand.is_pressing { return }
+  if hand.tool is :pen and @migration.room() == 0 {
     remedy = match @migration.remedy() {
       :add_a_stop => "Add a stop"
       :use_an_empty_stop => "Use an empty stop"
@@ -76,68 +70,51 @@ pub fn press(pointer: Int, place: Vector, sheet: Bounds) {
     return
   }
 
-  @gesture = Gesture(pointer, @tool, place)
-  move(pointer, place, sheet)
+  hand.begin(contact, lens, @migration.stop().strokes)
 }
 
-// A press with Arrange in hand.
-pub fn grab(pressed: Press, lens: Lens) {
-  if @is_pressing { return }
-  begun = Drag(pressed, lens, @migration.stop().strokes, @selection)
-  @selection = begun.selection(Area.nearest(lens.sheet()))
-  @drag = begun
+pub fn move(pointer: Int, pixel: Vector, lens: Lens) {
+  hand.move(pointer, pixel, lens, @migration.stop().strokes)
 }
 
-pub fn move(pointer: Int, place: Vector, sheet: Bounds) {
-  if @drag?.pointer == pointer { drag_to(place, sheet) }
-  if @gesture?.pointer != pointer { return }
-  if edit @gesture is some(gesture) { gesture.move_to(place, sheet, @migration.stop().strokes) }
-}
-
-fn drag_to(place: Vector, sheet: Bounds) {
-  if edit @drag is some(drag) {
-    drag.move_to(place)
-    @selection = drag.selection(Area.nearest(sheet))
-    if @selection is some(held) and drag.is_light(held.area()) { @dragged = held.drawing() }
-  }
-}
-
+// Only a tap that's let go selects, and not one that's interrupted.
 pub fn release(pointer: Int) {
-  if @drag is some(drag) and drag.pointer == pointer and drag.is_tap {
-    select(Selection.at(@migration.stop().strokes, drag.from))
+  if hand.press?.pointer != pointer { return }
+  if hand.press?.work is some(:drag(drag)) and drag.is_tap {
+    hand.select(Selection.at(@migration.stop().strokes, drag.from))
   }
 
-  interrupt(pointer)
+  finish_press()
 }
 
 pub fn interrupt(pointer: Int) {
-  if @gesture?.pointer == pointer or @drag?.pointer == pointer { finish_gesture() }
+  if hand.press?.pointer == pointer { finish_press() }
 }
 
-// A gesture that's interrupted keeps what it has done so far.
-pub fn finish_gesture() {
+// Ends any press. One that's interrupted keeps what it has done so far.
+pub fn finish_press() {
   // So opening a greeting can only save what its owner was in the middle of doing.
-  claim if old @gesture is none and old @drag is none { commit never called }
+  claim if old hand.press is none { commit never called }
 
-  if @gesture.take() is some(ended) { commit(ended.outcome(@migration)) }
-  if end_drag() is some(ended) and not ended.is_tap {
-    if ended.box() is some(area) {
-      select(Selection.inside(@migration.stop().strokes, area))
-    } else if @selection.take() is some(dropped) {
-      commit_arrangement(dropped)
-    }
+  ended = hand.let_go() else return
+  match ended.work {
+    :gesture(gesture) => commit(gesture.outcome(@migration))
+    :drag(drag) => finish_drag(drag)
   }
 }
 
-// Ends any drag, without keeping what it has done.
-fn end_drag() -> ignorable Drag? {
-  @dragged = none
-  @drag.take()
+fn finish_drag(drag: Drag) {
+  if drag.is_tap { return }
+  if drag.box() is some(area) {
+    hand.select(Selection.inside(@migration.stop().strokes, area))
+  }
+
+  if drag.selection is some(dropped) { commit_arrangement(dropped) }
 }
 
 // The migration to play or send, with whatever was still under the pointer.
 pub fn finished_migration() -> Migration {
-  finish_gesture()
+  finish_press()
   @migration
 }
 
@@ -145,13 +122,13 @@ pub fn finished_migration() -> Migration {
 task finish_when_window_is_left {
   loop {
     await Window.wait_for(["blur"])
-    finish_gesture()
+    finish_press()
   }
 }
 
 // Makes a change as one step that can be undone.
 fn change(make_change: pure fn(edit Migration)) {
-  finish_gesture()
+  finish_press()
   var next = copy @migration
   make_change(edit next)
   commit(next)
@@ -159,10 +136,10 @@ fn change(make_change: pure fn(edit Migration)) {
 
 // A change that leaves this stop's drawing alone leaves its strokes selected, too.
 fn change_route(make_change: pure fn(edit Migration)) {
-  finish_gesture()
-  kept = @selection.take()
+  finish_press()
+  kept = copy hand.selection
   change(make_change)
-  @selection = kept
+  hand.hold(kept)
 }
 
 fn commit(take next: Migration) {
@@ -174,7 +151,7 @@ fn commit(take next: Migration) {
 // Every change to the migration comes through here, so no selection outlasts its drawing. Returns
 // the migration as it was.
 fn turn_to(take next: Migration) -> ignorable Migration {
-  @selection = none
+  hand.hold(none)
   @stop_tags.carry_over(@migration.stop(), next.stop())
   if next.stop().strokes.is_empty() or not next.is_at_same_stop(@migration) { free_the_view() }
   replace(edit @migration, next)
@@ -182,7 +159,7 @@ fn turn_to(take next: Migration) -> ignorable Migration {
 
 // Another tab has changed the migration. Undo is forgotten, since it would erase that tab's work.
 fn adopt_saved() {
-  abandon_selection()
+  hand.abandon_selection()
   var next = copy @saved.value
   next.go_to(@migration.stop().place)
   turn_to(next)
@@ -207,38 +184,27 @@ pub fn reorder(moved: sortable.Move<Place>) {
 
 // Looking at another stop isn't a step to undo.
 pub fn go_to(place: Place) {
-  finish_gesture()
+  finish_press()
   if place == @migration.stop().place { return }
   var next = copy @migration
   next.go_to(place)
   turn_to(next)
 }
 
-// Selecting the same strokes afresh would forget the detail of any that have been shrunk.
-fn select(take next: Selection?) {
-  if next?.numbers() != @selection?.numbers() { @selection = next }
-}
-
 pub fn select_all() {
-  finish_gesture()
-  select(Selection.all(@migration.stop().strokes))
-}
-
-// Drops the selection, and puts back whatever is being dragged.
-pub fn abandon_selection() {
-  end_drag()
-  @selection = none
+  finish_press()
+  hand.select(Selection.all(@migration.stop().strokes))
 }
 
 pub fn deselect() {
-  finish_gesture()
-  @selection = none
+  finish_press()
+  hand.hold(none)
 }
 
 // Takes a selection's drawing for this stop's, as one step that can be undone.
 fn commit_selection(take next: Selection) {
   change((edit changed) => changed.redraw(next.drawing()))
-  @selection = next
+  hand.hold(next)
 }
 
 // The same, for a selection that may have been moved or resized.
@@ -251,14 +217,14 @@ fn commit_arrangement(take next: Selection) {
 pub fn free_the_view() { @keeps_view = false }
 
 pub fn adjust(adjustment: Adjustment, sheet: Bounds) {
-  finish_gesture()
-  selected = @selection else return
+  finish_press()
+  selected = hand.selection else return
   commit_arrangement(selected.adjusted(adjustment, Area.nearest(sheet)))
 }
 
 pub fn duplicate(sheet: Bounds) {
-  finish_gesture()
-  selected = @selection else return
+  finish_press()
+  selected = hand.selection else return
   if selected.duplicated(Area.nearest(sheet)) is some(doubled) {
     commit_selection(doubled)
   } else {
@@ -268,20 +234,20 @@ pub fn duplicate(sheet: Bounds) {
 }
 
 pub fn copy_to_new_stop() {
-  finish_gesture()
+  finish_press()
   if not @migration.can_add_stop() { return }
-  alone = @selection?.alone() else return
+  alone = hand.selection?.alone() else return
   change((edit next) => {
     next.add_stop()
     next.redraw(alone.drawing())
   })
 
-  @selection = alone
+  hand.hold(alone)
 }
 
 pub fn delete_selection() {
-  finish_gesture()
-  others = @selection?.others() else return
+  finish_press()
+  others = hand.selection?.others() else return
   change((edit next) => next.redraw(others))
 }
 

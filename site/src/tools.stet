@@ -2,6 +2,7 @@
 import icons { Icon }
 import widgets/shortcuts { Command }
 import ./arranging
+import ./hand
 import ./route { StopMenu }
 import ./studio
 import ./words
@@ -21,7 +22,7 @@ const commands: List<Command<Order>> = [
 var listener = shortcuts.Listener()
 
 pub fn press_key(event: KeyEvent) {
-  if studio.tool is :arrange { arranging.press_key(event) }
+  if hand.tool is :arrange { arranging.press_key(event) }
   order = @listener.press(event, commands) else return
   match order {
     :pen => studio.choose(:pen)
@@ -38,7 +39,7 @@ pub view Tools() {
     <ToolButton
       label="Pen"
       data-tip-keys="P"
-      aria-pressed={studio.tool is :pen}
+      aria-pressed={hand.tool is :pen}
       on.click={studio.choose(:pen)}
     >
       <Icon name={icons.pen_line}/>
@@ -46,7 +47,7 @@ pub view Tools() {
     <ToolButton
       label="Eraser"
       data-tip-keys="E"
-      aria-pressed={studio.tool is :eraser}
+      aria-pressed={hand.tool is :eraser}
       disabled={studio.strokes.is_empty()}
       on.click={studio.choose(:eraser)}
     >
@@ -55,7 +56,7 @@ pub view Tools() {
     <ToolButton
       label="Arrange"
       data-tip-keys="A"
-      aria-pressed={studio.tool is :arrange}
+      aria-pressed={hand.tool is :arrange}
       disabled={studio.strokes.is_empty()}
       on.click={studio.choose(:arrange)}
     >

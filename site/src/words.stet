@@ -9,7 +9,7 @@ import ./typing { typed }
 var is_open = false
 
 pub fn open() {
-  studio.finish_gesture()
+  studio.finish_press()
   @is_open = true
 }
 
