@@ -4,6 +4,7 @@ import widgets/tooltips
 import ./arranging { SelectionTools }
 import ./hand
 import ./invitation { Invitation }
+import ./logbook
 import ./picture { PictureButton }
 import ./player { Player }
 import ./post { SendButton, stop_watching }
@@ -48,7 +49,7 @@ view Page() {
 view DrawingActions() {
   <button
     class="ghost"
-    disabled={studio.migration.is_blank()}
+    disabled={logbook.migration.is_blank()}
     on.click={show.play(studio.finished_migration())}
   >
     <Icon name={icons.play}/>

@@ -1,9 +1,14 @@
-// The buttons and keys that come with the Arrange tool.
+// What can be done to a selection, and the buttons and keys for that, which come with Arrange.
 import browser
 import icons { Icon }
 import widgets/shortcuts { Command }
+import widgets/toasts
+import ./area { Area }
 import ./hand
+import ./logbook
 import ./pose { Adjustment }
+import ./selection { Selection }
+import ./sharing { max_strokes }
 import ./sky
 import ./studio
 import ./tools { ToolButton }
@@ -35,20 +40,52 @@ pub fn press_key(event: KeyEvent) {
   if document.active_element?.closest("[role=menu]") is not none { return }
   order = @listener.press(event, commands) else return
   match order {
-    :select_all => studio.select_all()
+    :select_all => select_all()
     :escape => hand.abandon_selection()
-    :delete => studio.delete_selection()
+    :delete => delete_selection()
     :adjust(adjustment) => adjust(adjustment)
   }
 }
 
-fn adjust(adjustment: Adjustment) { studio.adjust(adjustment, sky.lens.sheet()) }
+fn select_all() {
+  studio.finish_press()
+  hand.select(Selection.all(logbook.drawing))
+}
+
+fn adjust(adjustment: Adjustment) {
+  selected = studio.finished_selection() else return
+  studio.put_down(selected.adjusted(adjustment, Area.nearest(sky.lens.sheet())))
+}
+
+fn duplicate() {
+  selected = studio.finished_selection() else return
+  if selected.duplicated(Area.nearest(sky.lens.sheet())) is some(doubled) {
+    studio.change((edit next) => next.redraw(doubled.drawing()), selecting: doubled)
+  } else {
+    total = logbook.drawing.size + selected.count()
+    toasts.show("A sky holds {max_strokes} strokes, and that would make {total}.")
+  }
+}
+
+fn copy_to_new_stop() {
+  alone = studio.finished_selection()?.alone() else return
+  if not logbook.migration.can_add_stop() { return }
+  studio.change((edit next) => {
+    next.add_stop()
+    next.redraw(alone.drawing())
+  }, selecting: alone)
+}
+
+fn delete_selection() {
+  others = studio.finished_selection()?.others() else return
+  studio.change((edit next) => next.redraw(others))
+}
 
 pub view SelectionTools() {
   live count = hand.selection?.count() else 0
 
   <div class="selection-tools" role="group" aria-label="Selection">
-    <ToolButton label="Select all" data-tip-keys="Ctrl+A" on.click={studio.select_all()}>
+    <ToolButton label="Select all" data-tip-keys="Ctrl+A" on.click={select_all()}>
       <Icon name={icons.square_dashed}/>
     </ToolButton>
     <ToolButton
@@ -62,17 +99,13 @@ pub view SelectionTools() {
     <ToolButton label="Larger" data-tip-keys="+" disabled={@count == 0} on.click={adjust(:larger)}>
       <Icon name={icons.maximize_2}/>
     </ToolButton>
-    <ToolButton
-      label="Duplicate"
-      disabled={@count == 0}
-      on.click={studio.duplicate(sky.lens.sheet())}
-    >
+    <ToolButton label="Duplicate" disabled={@count == 0} on.click={duplicate()}>
       <Icon name={icons.copy_plus}/>
     </ToolButton>
     <ToolButton
       label="Copy to a new stop"
-      disabled={@count == 0 or not studio.migration.can_add_stop()}
-      on.click={studio.copy_to_new_stop()}
+      disabled={@count == 0 or not logbook.migration.can_add_stop()}
+      on.click={copy_to_new_stop()}
     >
       <Icon name={icons.map_pin_plus}/>
     </ToolButton>
@@ -80,7 +113,7 @@ pub view SelectionTools() {
       label="Delete"
       data-tip-keys="Del"
       disabled={@count == 0}
-      on.click={studio.delete_selection()}
+      on.click={delete_selection()}
     >
       <Icon name={icons.trash_2}/>
     </ToolButton>

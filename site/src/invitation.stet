@@ -1,5 +1,6 @@
 // What an empty sky says.
 import ./example { example }
+import ./logbook
 import ./show
 import ./sky
 import ./studio
@@ -7,7 +8,7 @@ import ./words
 
 pub view Invitation() {
   <div class="invitation">
-    if studio.migration.is_blank() {
+    if logbook.migration.is_blank() {
       <h2>"Write something on the sky"</h2>
       <p>"Draw anywhere, and the terns will peel off to fly along it."</p>
 
@@ -17,7 +18,7 @@ pub view Invitation() {
         <button on.click={show.play(example(sky.lens.sheet()))}>"Watch an example"</button>
       </div>
     } else {
-      <h2>{studio.migration.stop().place.title}</h2>
+      <h2>{logbook.migration.stop().place.title}</h2>
       <p>"Draw what the flock should become here."</p>
     }
   </div>

@@ -5,6 +5,7 @@ import router
 import widgets/dialog
 import widgets/toasts
 import ./link
+import ./logbook
 import ./migration { Migration }
 import ./show
 import ./studio
@@ -50,7 +51,7 @@ pub view SendButton() {
 
   <button
     class="primary"
-    disabled={studio.migration.is_blank()}
+    disabled={logbook.migration.is_blank()}
     on.click={@letter = letter_for(studio.finished_migration())}
   >
     <Icon name={icons.send}/>

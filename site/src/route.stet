@@ -1,10 +1,11 @@
 // The row of stops on the sea, and what can be done to them.
 import icons { Icon }
-import extra/sortable { Sortable }
+import extra/sortable { Move, Sortable }
 import widgets/menus
 import ./bounds { Bounds }
 import ./landscapes { landscape_of }
-import ./migration { Stop }
+import ./logbook
+import ./migration { Migration, Stop }
 import ./places { Place }
 import ./show
 import ./stroke { Stroke }
@@ -18,26 +19,49 @@ task reveal_current_stop {
   Window.scroll_into_view("stop-{show.place.name}")
 }
 
+fn add_stop() { studio.change((edit next) => next.add_stop()) }
+fn remove_stop() { studio.change((edit next) => next.remove_stop()) }
+
+// This and reordering leave this stop's drawing alone, so they leave its strokes selected, too.
+fn relocate(place: Place) {
+  studio.change((edit next) => next.relocate(place), selecting: studio.finished_selection())
+}
+
+fn reorder(moved: Move<Place>) {
+  studio.change(
+    (edit next) => next = reordered(next, moved),
+    selecting: studio.finished_selection(),
+  )
+}
+
+fn reordered(migration: Migration, moved: Move<Place>) -> Migration {
+  var stops = copy migration.stops
+  moved.apply(edit stops, stop => stop.place)
+  var next = Migration.of(stops) else panic("a move neither drops nor repeats a stop")
+  next.go_to(migration.stop().place)
+  next
+}
+
 pub view Route() {
   <nav class="route" aria-label="Migration">
     <Sortable
-      items={studio.migration.stops}
+      items={logbook.migration.stops}
       id={stop => stop.place}
       name={stop => stop.place.title}
       label="Stops"
       flow={:across}
-      on.move={studio.reorder(value)}
+      on.move={reorder(value)}
     >
       view row(stop) {
         <StopButton
           stop={stop}
-          is_current={stop.place == studio.migration.stop().place}
+          is_current={stop.place == logbook.migration.stop().place}
           on.click={studio.go_to(stop.place)}
         />
       }
     </Sortable>
-    if studio.migration.can_add_stop() {
-      <button class="ghost" on.click={studio.add_stop()}>
+    if logbook.migration.can_add_stop() {
+      <button class="ghost" on.click={add_stop()}>
         <Icon name={icons.plus}/>
         "Add a stop"
       </button>
@@ -90,7 +114,7 @@ fn outline(strokes: [Stroke]) -> Text {
 }
 
 pub view StopMenu() {
-  live here = studio.migration.stop().place
+  live here = logbook.migration.stop().place
 
   <menus.Menu
     class="ghost icon"
@@ -103,14 +127,14 @@ pub view StopMenu() {
     for place in Place.all {
       <menus.RadioItem
         checked={place == @here}
-        disabled={place != @here and studio.migration.visits(place)}
-        on.click={studio.relocate(place)}
+        disabled={place != @here and logbook.migration.visits(place)}
+        on.click={relocate(place)}
       >
         {place.title}
       </menus.RadioItem>
     }
     <hr/>
-    <menus.MenuItem disabled={studio.migration.stops.size == 1} on.click={studio.remove_stop()}>
+    <menus.MenuItem disabled={logbook.migration.stops.size == 1} on.click={remove_stop()}>
       "Remove this stop"
     </menus.MenuItem>
   </menus.Menu>

@@ -1,4 +1,5 @@
 // A migration that's being watched, and so what the sky should show.
+import ./logbook
 import ./migration { Drawing, Migration }
 import ./places { Place }
 import ./studio
@@ -20,7 +21,7 @@ pub live is_on = @playing is not none
 pub live place = if @playing is some(playing) {
   playing.stop().place
 } else {
-  studio.migration.stop().place
+  logbook.migration.stop().place
 }
 
 pub live strokes: Drawing = if @playing is some(playing) {
@@ -36,7 +37,7 @@ pub fn is_motion_reduced() -> Bool { Window.matches_media("(prefers-reduced-moti
 // Starts from the first stop, and passes over any that are empty.
 pub fn play(migration: Migration, received: Bool = false) {
   studio.deselect()
-  studio.free_the_view()
+  logbook.free_the_view()
   @playing = migration.without_blanks()
   @is_paused = false
   @is_received = received

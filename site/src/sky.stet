@@ -4,6 +4,7 @@ import ./drag { Contact }
 import ./frame { Frame }
 import ./hand
 import ./lens { Lens }
+import ./logbook
 import ./migration { Drawing }
 import ./pose { Corner }
 import ./scene { Scene }
@@ -135,14 +136,14 @@ fn animate() {
     }
 
     is_first_frame = false
-    if paper.room() != scene.camera.flock_lens.paper { studio.free_the_view() }
+    if paper.room() != scene.camera.flock_lens.paper { logbook.free_the_view() }
     scene.advance(
       seconds,
       show.strokes,
       paper.room(),
       pace: pace(),
       is_held: hand.is_pressing,
-      keeps_view: studio.keeps_view,
+      keeps_view: logbook.keeps_view,
       shows_guide: @shows_guide,
       tags: show.stroke_tags,
     )

@@ -3,6 +3,7 @@ import icons { Icon }
 import widgets/shortcuts { Command }
 import ./arranging
 import ./hand
+import ./logbook
 import ./route { StopMenu }
 import ./studio
 import ./words
@@ -29,10 +30,12 @@ pub fn press_key(event: KeyEvent) {
     :eraser => studio.choose(:eraser)
     :arrange => studio.choose(:arrange)
     :words => words.open()
-    :undo => studio.step_back()
-    :redo => studio.step_forward()
+    :undo => studio.step(:back)
+    :redo => studio.step(:forward)
   }
 }
+
+fn clear() { studio.change((edit next) => next.rub_out(_ => true)) }
 
 pub view Tools() {
   <div class="tools" role="group" aria-label="Tools">
@@ -65,17 +68,13 @@ pub view Tools() {
     <ToolButton label="Type words" data-tip-keys="T" on.click={words.open()}>
       <Icon name={icons.type}/>
     </ToolButton>
-    <ToolButton label="Undo" disabled={not studio.can_undo} on.click={studio.step_back()}>
+    <ToolButton label="Undo" disabled={not logbook.can_undo} on.click={studio.step(:back)}>
       <Icon name={icons.undo_2}/>
     </ToolButton>
-    <ToolButton label="Redo" disabled={not studio.can_redo} on.click={studio.step_forward()}>
+    <ToolButton label="Redo" disabled={not logbook.can_redo} on.click={studio.step(:forward)}>
       <Icon name={icons.redo_2}/>
     </ToolButton>
-    <ToolButton
-      label="Clear this sky"
-      disabled={studio.strokes.is_empty()}
-      on.click={studio.clear()}
-    >
+    <ToolButton label="Clear this sky" disabled={studio.strokes.is_empty()} on.click={clear()}>
       <Icon name={icons.wind}/>
     </ToolButton>
     <StopMenu/>

@@ -1,6 +1,7 @@
 // The dialog for typing words, which is also how to use the page without a pointer.
 import widgets/dialog
 import ./lettering { Refusal }
+import ./logbook
 import ./show
 import ./sky
 import ./studio
@@ -31,12 +32,12 @@ view WordsForm() {
   var problem: Text? = none
 
   fn write() {
-    strokes = typed(@text, sky.lens, studio.migration) catch refusal {
+    strokes = typed(@text, sky.lens, logbook.migration) catch refusal {
       @problem = explain(refusal)
       return
     }
 
-    studio.add_strokes(strokes)
+    studio.change((edit next) => next.draw(strokes))
     @is_open = false
   }
 
