@@ -13,12 +13,13 @@ const margin = 45.0
 const least_size = 0.8
 
 // The flock's lens glides toward the aim, since a cut would make every bird seem to jump. The aim
-// is a view of the drawing, which the placement turns into a view of the flock.
+// is a view of the drawing, which the placement turns into a view of the flock. `is_drawing_back`
+// says that the aim was set by `stay`, to show something that was out of view.
 pub type Camera {
   pub readonly flock_lens: Lens,
   pub readonly placement: Placement,
   aim: Lens,
-  is_staying: Bool = false,
+  is_drawing_back: Bool = false,
 }
 
 pub fn Camera.new(paper: Vector, strokes: [Stroke]) -> Camera {
@@ -38,33 +39,46 @@ fn Camera.at(aim: Lens) -> Camera {
 // Where the drawing is on the paper, which is what the pen goes by.
 pub fn Camera.lens(self) -> Lens { @placement.drawing_lens(@flock_lens) }
 
-pub fn Camera.follow(edit self, paper: Vector, strokes: [Stroke], seconds: F64) {
+pub type Mode = follow | stay | hold
+
+// Goes on by a frame.
+pub fn Camera.advance(edit self, mode: Mode, paper: Vector, strokes: [Stroke], seconds: F64) {
+  match mode {
+    :follow => @follow(paper, strokes, seconds)
+    :stay => @stay(paper, strokes, seconds)
+    :hold => @hold(paper)
+  }
+}
+
+fn Camera.follow(edit self, paper: Vector, strokes: [Stroke], seconds: F64) {
   // With any other paper, every frame would pass for a resize, which a glide says nothing of.
   claim identical(@flock_lens.paper, paper)
   claim is_glide(old @flock_lens, @flock_lens, seconds)
   claim identical(@placement, (old self).settled(paper, strokes).placement)
 
   @aim = aim_at(Bounds.of(strokes), paper, @aim)
-  @is_staying = false
+  @is_drawing_back = false
   @placement = Placement.of(@aim)
   @flock_lens = glided(Lens { ..@flock_lens, paper }, @placement.flock_lens(@aim), seconds)
 }
 
 // Stays just where it is, even if it was gliding, and only draws back to show what's out of view.
-pub fn Camera.stay(edit self, paper: Vector, strokes: [Stroke], seconds: F64) {
+fn Camera.stay(edit self, paper: Vector, strokes: [Stroke], seconds: F64) {
   claim identical(@flock_lens.paper, paper)
   claim is_glide(old @flock_lens, @flock_lens, seconds)
   claim if 0.0 <= seconds <= 0.1 { not magnifies(old self, self) }
 
   @hold(paper)
-  if not @is_staying or @aim.paper != paper { (@aim, @is_staying) = (@lens(), true) }
+  if not @is_drawing_back or @aim.paper != paper { (@aim, @is_drawing_back) = (@lens(), false) }
   if Bounds.of(strokes) is some(bounds) and not shows(@aim, bounds) {
-    @aim = fitted(bounds, @lens())
+    (@aim, @is_drawing_back) = (fitted(bounds, @lens()), true)
     placement = Placement.of(@aim)
     @placement = Placement { ..placement, shrink: min(placement.shrink, @placement.shrink) }
   }
 
-  @flock_lens = glided(@flock_lens, @placement.flock_lens(@aim), seconds, may_zoom_in: false)
+  if @is_drawing_back {
+    @flock_lens = glided(@flock_lens, @placement.flock_lens(@aim), seconds, may_zoom_in: false)
+  }
 }
 
 // Whether a drawing could have grown on the screen, by a zoom or by being flown larger.
@@ -74,7 +88,7 @@ pub spec fn magnifies(before: Camera, after: Camera) -> Bool {
 }
 
 // The view holds still under a gesture, or the sky would slide away from the pen.
-pub fn Camera.hold(edit self, paper: Vector) {
+fn Camera.hold(edit self, paper: Vector) {
   claim identical(self, Camera { ..old self, flock_lens: Lens { ..old @flock_lens, paper } })
 
   @flock_lens.paper = paper

@@ -50,7 +50,7 @@ test "a long stroke is lined soon after the pen lifts, and stays so" {
   // That's 200 frames, which take 20 seconds.
   for place in path {
     pen.move_to(place)
-    scene.advance(0.1, [pen.stroke()], laptop, pace: pace, is_held: true)
+    scene.advance(0.1, [pen.stroke()], laptop, pace: pace, mode: :hold, is_draft: true)
   }
 
   expect scene.flock.roster.crews == [600]

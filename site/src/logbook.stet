@@ -1,6 +1,7 @@
 // The migration that this person is drawing, which is saved at each change and can be undone.
 import storage
 import extra/undo
+import ./framing
 import ./hand
 import ./migration { Drawing, Migration }
 import ./places { Place }
@@ -12,13 +13,6 @@ live saved = storage.slot("migration", Migration(), on.outside_change: adopt_sav
 pub var migration = @saved.value
 pub var tags = Tags(@migration.stop())
 var history = undo.History<Migration>.new(max_steps: 100)
-
-// Whoever moves or resizes strokes is laying out what's in view, so from then on the view stays
-// put.
-pub var keeps_view = false
-
-pub fn keep_the_view() { @keeps_view = true }
-pub fn free_the_view() { @keeps_view = false }
 
 pub live drawing: Drawing = @migration.stop().strokes
 pub live can_undo = @history.can_undo()
@@ -78,6 +72,6 @@ fn adopt_saved() {
 fn turn_to(take next: Migration, take selecting: Selection? = none) -> ignorable Migration {
   hand.hold(selecting)
   @tags.carry_over(@migration.stop(), next.stop())
-  if next.stop().strokes.is_empty() or not next.is_at_same_stop(@migration) { free_the_view() }
+  framing.note_turn(@migration, next)
   replace(edit @migration, next)
 }

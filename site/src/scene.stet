@@ -1,6 +1,6 @@
 // All that changes from one frame to the next. It knows nothing about the page.
 import ./bird { Tick, is_flown_in }
-import ./camera { Camera, magnifies }
+import ./camera { Camera, Mode, magnifies }
 import ./course { Course }
 import ./flock { Flock, crews_go_by_the_strokes }
 import ./glide { is_glide }
@@ -75,17 +75,16 @@ pub fn opened_both_ways(
   (written, gathering)
 }
 
-// Goes on by a frame. `pace` slows the flock. `is_held` says that a gesture is under way, which
-// keeps the camera still and the chart a draft. `keeps_view` says that the camera should only move
-// to show what's out of view. A stroke that keeps its tag keeps its birds.
+// Goes on by a frame. `pace` slows the flock, and `mode` is the camera's. `is_draft` says that the
+// drawing is still under a press. A stroke that keeps its tag keeps its birds.
 pub fn Scene.advance(
   edit self,
   seconds: F64,
   drawing: Drawing,
   paper: Vector,
   pace: F64 = 1.0,
-  is_held: Bool = false,
-  keeps_view: Bool = false,
+  mode: Mode = :follow,
+  is_draft: Bool = false,
   shows_guide: Bool = false,
   tags: [Int] = [],
 ) {
@@ -98,19 +97,19 @@ pub fn Scene.advance(
   // A bird moves on the screen by its own flight and by the camera's glide, and neither is a jump.
   claim flies_through(old @flock, @flock, seconds * pace)
   claim identical(@camera.flock_lens.paper, paper)
-  claim if is_held {
+  claim if mode is :hold {
     identical(@camera.flock_lens, Lens { ..old @camera.flock_lens, paper })
   } else {
     is_glide(old @camera.flock_lens, @camera.flock_lens, seconds)
   }
 
   // However far the view has to glide, the drawing is flown where it will be in the end.
-  claim is_held
-    or keeps_view
-    or identical(@camera.placement, (old @camera).settled(paper, drawing).placement)
+  claim if mode is :follow {
+    identical(@camera.placement, (old @camera).settled(paper, drawing).placement)
+  }
 
-  // Nothing grows on the screen while the view is kept.
-  claim if keeps_view { not magnifies(old @camera, @camera) }
+  // Nothing grows on the screen while the view is kept or held.
+  claim if mode is not :follow { not magnifies(old @camera, @camera) }
 
   // The flock is given this drawing, unless it was given another in the last 0.08 seconds.
   claim @flock.is_following(@camera.placement.flown(drawing))
@@ -121,19 +120,13 @@ pub fn Scene.advance(
   // A stroke that's already being flown is never traced again, nor planned again during a gesture.
   spec known = (old @flock).chart.courses.map(course => course.stroke)
   claim before trace_stroke(stroke) { not known.has(stroke) }
-  claim before Course.new(stroke, _, _) { not (is_held and known.has(stroke)) }
+  claim before Course.new(stroke, _, _) { not (is_draft and known.has(stroke)) }
 
   // A draft doesn't outlast its gesture by more than that wait.
-  claim is_held or not @flock.chart.is_draft or old @since_planning + seconds * pace < 0.08
+  claim is_draft or not @flock.chart.is_draft or old @since_planning + seconds * pace < 0.08
 
   placement = copy @camera.placement
-  if is_held {
-    @camera.hold(paper)
-  } else if keeps_view {
-    @camera.stay(paper, drawing, seconds)
-  } else {
-    @camera.follow(paper, drawing, seconds)
-  }
+  @camera.advance(mode, paper, drawing, seconds)
 
   // A drawing that's now flown elsewhere may be far from its birds, so it's shared out afresh.
   if @camera.placement != placement { @tags = [] }
@@ -141,10 +134,10 @@ pub fn Scene.advance(
   flight = seconds * pace
   @since_planning += flight
   prove @since_planning >= 0.0
-  has_lifted = @flock.chart.is_draft and not is_held
+  has_lifted = @flock.chart.is_draft and not is_draft
   if @since_planning >= replanning_interval {
     if has_lifted or not @flock.is_following(flown) {
-      @flock.follow(flown, is_draft: is_held, moves: @tags.map(tag => tags.find(tag)))
+      @flock.follow(flown, is_draft: is_draft, moves: @tags.map(tag => tags.find(tag)))
       @since_planning = 0.0
     }
 

@@ -46,7 +46,7 @@ test "a stroke's way back makes room for a new stroke once the pen has lifted" {
   fresh.advance(0.1, drawing, laptop)
   expect fresh.flock.chart.courses[0] != alone
 
-  scene.advance(0.1, drawing, laptop, is_held: true)
+  scene.advance(0.1, drawing, laptop, mode: :hold, is_draft: true)
   expect scene.flock.chart.courses[0] == alone
   expect scene.flock.roster.crews == fresh.flock.roster.crews
   duties = copy scene.flock.roster.duties
@@ -64,9 +64,16 @@ test "a stroke that's moved keeps its birds, which fly after it, and recruits as
   crews = (scene.flock.roster.crew_of(0), scene.flock.roster.crew_of(1))
   expect crews.0.size == 27 and crews.1.size == 15
 
-  is_held = each(true, false)
+  (mode, is_draft) = each((Mode.hold, true), (Mode.follow, false))
   for _ in 0..50 {
-    scene.advance(0.1, [line(240, -50, 640, -50), second], laptop, is_held: is_held, tags: [0, 1])
+    scene.advance(
+      0.1,
+      [line(240, -50, 640, -50), second],
+      laptop,
+      mode: mode,
+      is_draft: is_draft,
+      tags: [0, 1],
+    )
   }
 
   expect (scene.flock.roster.crew_of(0), scene.flock.roster.crew_of(1)) == crews

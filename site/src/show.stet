@@ -1,4 +1,5 @@
 // A migration that's being watched, and so what the sky should show.
+import ./framing
 import ./logbook
 import ./migration { Drawing, Migration }
 import ./places { Place }
@@ -37,7 +38,7 @@ pub fn is_motion_reduced() -> Bool { Window.matches_media("(prefers-reduced-moti
 // Starts from the first stop, and passes over any that are empty.
 pub fn play(migration: Migration, received: Bool = false) {
   studio.deselect()
-  logbook.free_the_view()
+  framing.note_playing()
   @playing = migration.without_blanks()
   @is_paused = false
   @is_received = received

@@ -2,6 +2,7 @@
 import ./bounds { Bounds }
 import ./drag { Contact }
 import ./frame { Frame }
+import ./framing
 import ./hand
 import ./lens { Lens }
 import ./logbook
@@ -136,14 +137,13 @@ fn animate() {
     }
 
     is_first_frame = false
-    if paper.room() != scene.camera.flock_lens.paper { logbook.free_the_view() }
     scene.advance(
       seconds,
       show.strokes,
       paper.room(),
       pace: pace(),
-      is_held: hand.is_pressing,
-      keeps_view: logbook.keeps_view,
+      mode: framing.next_mode(scene.camera, paper.room()),
+      is_draft: hand.is_pressing,
       shows_guide: @shows_guide,
       tags: show.stroke_tags,
     )

@@ -3,6 +3,7 @@
 // commands call `change`, or `put_down` if they move or resize a selection.
 import widgets/toasts
 import ./drag { Contact, Drag }
+import ./framing
 import ./hand
 import ./lens { Lens }
 import ./logbook { Direction }
@@ -125,7 +126,7 @@ pub fn change(make_change: pure fn(edit Migration), take selecting: Selection? =
 pub fn put_down(take moved: Selection) {
   var next = copy logbook.migration
   next.redraw(moved.drawing())
-  if logbook.commit(next, selecting: moved) { logbook.keep_the_view() }
+  if logbook.commit(next, selecting: moved) { framing.note_arrangement() }
 }
 
 pub fn go_to(place: Place) {
