@@ -6,30 +6,25 @@ import ./flock { Flock, crews_go_by_the_strokes }
 import ./glide { is_glide }
 import ./lens { Lens }
 import ./migration { Drawing }
+import ./planner { Planner, replanning_interval }
 import ./plumage { Plumage }
 import ./sharing { flock_size }
 import ./skein { Airspace }
 import ./tracing { trace_stroke }
 import ./vector { Vector }
 
-// Sharing out the flock takes a while, so a stroke that's growing isn't followed on every frame.
-const replanning_interval = 0.08
-
-// `guide` is how strongly the strokes themselves show, from 0 to 1. `tags` are those of the drawing
-// that the flock was last given.
+// `guide` is how strongly the strokes themselves show, from 0 to 1.
 pub type Scene {
   pub readonly camera: Camera,
   pub readonly flock: Flock,
   pub readonly plumage: Plumage,
   pub readonly guide: F64 = 0.0,
-  since_planning: F64 = replanning_interval,
-  tags: List<Int> = [],
+  planner: Planner = Planner(),
 }
-  claim @since_planning >= 0.0
 
 pub fn Scene.new(paper: Vector, drawing: Drawing = []) -> Scene {
   // Its first frame doesn't have to wait to follow a drawing.
-  claim identical(result.since_planning, replanning_interval)
+  claim identical(result.planner.since_planning, replanning_interval)
 
   camera = Camera(paper, drawing)
   flock = Flock(airspace(camera.flock_lens, is_drawn_on: false))
@@ -85,7 +80,6 @@ pub fn Scene.advance(
   pace: F64 = 1.0,
   mode: Mode = :follow,
   is_draft: Bool = false,
-  shows_guide: Bool = false,
   tags: [Int] = [],
 ) {
   // A shorter frame couldn't hold a tick, and in a longer one birds would seem to jump.
@@ -113,9 +107,9 @@ pub fn Scene.advance(
 
   // The flock is given this drawing, unless it was given another in the last 0.08 seconds.
   claim @flock.is_following(@camera.placement.flown(drawing))
-    or old @since_planning + seconds * pace < 0.08
-  claim (@since_planning == 0.0 and @flock.is_following(@camera.placement.flown(drawing)))
-    or identical(@since_planning, old @since_planning + seconds * pace)
+    or old @planner.since_planning + seconds * pace < 0.08
+  claim (@planner.since_planning == 0.0 and @flock.is_following(@camera.placement.flown(drawing)))
+    or identical(@planner.since_planning, old @planner.since_planning + seconds * pace)
 
   // A stroke that's already being flown is never traced again, nor planned again during a gesture.
   spec known = (old @flock).chart.courses.map(course => course.stroke)
@@ -123,30 +117,22 @@ pub fn Scene.advance(
   claim before Course.new(stroke, _, _) { not (is_draft and known.has(stroke)) }
 
   // A draft doesn't outlast its gesture by more than that wait.
-  claim is_draft or not @flock.chart.is_draft or old @since_planning + seconds * pace < 0.08
+  claim is_draft or not @flock.chart.is_draft or old @planner.since_planning + seconds * pace < 0.08
 
   placement = copy @camera.placement
   @camera.advance(mode, paper, drawing, seconds)
 
   // A drawing that's now flown elsewhere may be far from its birds, so it's shared out afresh.
-  if @camera.placement != placement { @tags = [] }
-  flown = @camera.placement.flown(drawing)
+  if @camera.placement != placement { @planner.forget_tags() }
   flight = seconds * pace
-  @since_planning += flight
-  prove @since_planning >= 0.0
-  has_lifted = @flock.chart.is_draft and not is_draft
-  if @since_planning >= replanning_interval {
-    if has_lifted or not @flock.is_following(flown) {
-      @flock.follow(flown, is_draft: is_draft, moves: @tags.map(tag => tags.find(tag)))
-      @since_planning = 0.0
-    }
-
-    @tags = tags
-  }
-
+  @planner.advance(edit @flock, flight, @camera.placement.flown(drawing), tags, is_draft)
   fly_for(edit @flock, flight, airspace(@camera.flock_lens, is_drawn_on: not drawing.is_empty()))
   @plumage.update(@flock, flight)
-  @guide = if shows_guide { 1.0 } else { max(@guide - flight / 2.5, 0.0) }
+}
+
+// The guide shows at once, and fades over some seconds of flight when it's no longer wanted.
+pub fn Scene.fade_guide(edit self, flight: F64, is_wanted: Bool) {
+  @guide = if is_wanted { 1.0 } else { max(@guide - flight / 2.5, 0.0) }
 }
 
 // Whether no bird jumps or stops in a frame. It's cut into equal ticks, which take the whole of its

@@ -27,9 +27,9 @@ test "birds on a stroke stand out from those that are passing" {
 
 test "the guide fades once the pen has lifted" {
   var scene = Scene(laptop)
-  scene.advance(0.1, [], laptop, shows_guide: true)
+  scene.fade_guide(0.1, true)
   expect scene.guide == 1.0
-  for _ in 0..26 { scene.advance(0.1, [], laptop) }
+  for _ in 0..26 { scene.fade_guide(0.1, false) }
   expect scene.guide == 0.0
 }
 

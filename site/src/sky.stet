@@ -144,9 +144,9 @@ fn animate() {
       pace: pace(),
       mode: framing.next_mode(scene.camera, paper.room()),
       is_draft: hand.is_pressing,
-      shows_guide: @shows_guide,
       tags: show.stroke_tags,
     )
+    scene.fade_guide(seconds * pace(), @shows_guide)
     if stage.is_stale() and Stage.find() is some(fresh) { stage = fresh }
     stage.paint_scenery(show.place, paper, seconds)
     stage.paint_selected(scene, @selected_strokes, hand.selection?.area(), paper)
