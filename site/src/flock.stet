@@ -1,12 +1,15 @@
 // The whole flock, and the drawing that it's flying.
 import ./bird { Bird, Tick, is_flown }
 import ./chart { Chart }
-import ./course { Course }
-import ./heirs { as_moved, heir_of, lives_on }
-import ./roster { Duty, Roster, followers }
+import ./crew_rules {
+  birds_stay, changes_are_called_for, free_birds_are_further, is_rearranged, kept_birds_are_further,
+}
+import ./heirs { as_moved }
+import ./muster { handed_on, muster }
+import ./roster { Roster, followers }
 import ./sharing { flock_size, max_strokes, share_out }
 import ./skein { Airspace, place_in_skein, trait_of }
-import ./spacing { evened, openings, paces }
+import ./spacing { paces }
 import ./steering { arrival_distance, foresight, slowed_to_turn, wish_on_duty, wish_when_free }
 import ./stroke { Stroke }
 import ./vector { Vector }
@@ -72,270 +75,20 @@ pub fn Flock.follow(edit self, strokes: [Stroke], is_draft: Bool = false, moves:
   claim @is_following(strokes) and @chart.is_draft == is_draft
   claim identical(@birds, old @birds)
 
-  // A bird stays with a stroke that's still there, unless that has its whole share of the birds
-  // that were on it.
+  // Birds stay where they can, and recruits come from nearby.
   spec before = as_moved((old @chart).courses.map(course => course.stroke), moves, strokes)
-  claim every bird in 0..flock_size {
-    every now in 0..strokes.size {
-      if was_on((old @roster).duties[bird], before, strokes, now) {
-        any heir in 0..strokes.size {
-          was_on((old @roster).duties[bird], before, strokes, heir)
-            and (@roster.duties[bird] == :follows(heir)
-              or has_no_recruits(heir, @roster.duties, (old @roster).duties, before, strokes))
-        }
-      }
-    }
-  }
-
-  // When strokes are only moved or resized, a bird leaves one only if its share has shrunk, and
-  // joins one only if its share has grown. That holds for identical strokes too.
-  spec is_rearranged = before.size == strokes.size
-    and every stroke in 0..strokes.size { moves.get(stroke) is some(some(now)) and now == stroke }
-  claim every bird in 0..flock_size {
-    if is_rearranged and @roster.duties[bird] != (old @roster).duties[bird] {
-      is_called_for(bird, old @roster, @roster)
-    }
-  }
-
-  // Any other bird on a stroke is a recruit, and none that's left free is nearer to its place.
-  claim every bird in 0..flock_size {
-    if @roster.duties[bird] is :follows(now)
-        and @chart.courses[now].place_at(@phases[bird]) returns place {
-      was_on((old @roster).duties[bird], before, strokes, now)
-        or is_nearest(bird, place, :free, @roster.duties, @birds)
-    }
-  }
-
-  // A stroke that gives up a recruit keeps no bird that's nearer to the recruit's place.
-  claim every bird in 0..flock_size {
-    every giver in 0..strokes.size {
-      if was_on((old @roster).duties[bird], before, strokes, giver)
-          and @roster.duties[bird] is :follows(now)
-          and @chart.courses[now].place_at(@phases[bird]) returns place {
-        any heir in 0..strokes.size {
-          was_on((old @roster).duties[bird], before, strokes, heir)
-            and (heir == now or is_nearest(bird, place, :follows(heir), @roster.duties, @birds))
-        }
-      }
-    }
-  }
+  spec earlier = old @roster
+  claim birds_stay(earlier, @roster, before, strokes)
+  claim free_birds_are_further(earlier, @roster, before, strokes, @chart.courses, @phases, @birds)
+  claim kept_birds_are_further(earlier, @roster, before, strokes, @chart.courses, @phases, @birds)
+  claim if is_rearranged(before, moves, strokes) { changes_are_called_for(earlier, @roster) }
 
   flown = as_moved(@chart.courses.map(course => course.stroke), moves, strokes)
-  heirs = List.filled_by(flown.size, was => heir_of(flown, was, strokes))
+  var roster = handed_on(@roster, flown, strokes)
   if is_draft { @chart.draft(strokes) } else { @chart.plan(strokes) }
-  courses = @chart.courses
-  shares = share_out(courses.map(course => course.effort))
-  var roster = @roster.carried_over(heirs, strokes.size)
-  spec kept = roster
-  kept_crews = copy roster.crews
-  prove every bird in 0..flock_size {
-    if kept.duties[bird] is :follows(now) {
-      was_on(@roster.duties[bird], before, strokes, now)
-    } else {
-      every now in 0..strokes.size { not was_on(@roster.duties[bird], before, strokes, now) }
-    }
-  }
-
-  prove if is_rearranged {
-    every was in 0..strokes.size { heirs[was] is some(now) and now == was }
-  }
-
-  prove if is_rearranged {
-    every bird in 0..flock_size { kept.duties[bird] == @roster.duties[bird] }
-  }
-
-  prove if is_rearranged { identical(kept.duties, @roster.duties) }
-  prove if is_rearranged {
-    every stroke in 0..strokes.size { kept.crews[stroke] == @roster.crews[stroke] }
-  }
-
-  // Strokes keep their extra birds until the recruits are chosen, so that it's the nearest that go.
-  fill_crews(edit roster, edit @phases, courses, shares, @birds)
-  roster.release_extras(shares)
-  spread_the_rest(roster, edit @phases, courses, kept_crews)
-  prove every bird in 0..flock_size {
-    if kept.duties[bird] is :follows(heir) and roster.duties[bird] != :follows(heir) {
-      kept.crews[heir] > shares[heir]
-    }
-  }
-
-  prove every bird in 0..flock_size {
-    if roster.duties[bird] != kept.duties[bird] { is_called_for(bird, kept, roster) }
-  }
-
-  prove every heir in 0..strokes.size {
-    if kept.crews[heir] > shares[heir] {
-      has_no_recruits(heir, roster.duties, @roster.duties, before, strokes)
-    }
-  }
-
-  prove every bird in 0..flock_size {
-    if roster.duties[bird] is :follows(now)
-        and roster.duties[bird] != kept.duties[bird]
-        and courses[now].place_at(@phases[bird]) returns place {
-      is_nearest(bird, place, :free, roster.duties, @birds)
-        and is_nearest(bird, place, kept.duties[bird], roster.duties, @birds)
-    }
-  }
-
+  shares = share_out(@chart.courses.map(course => course.effort))
+  muster(edit roster, edit @phases, @chart.courses, shares, @birds)
   @roster = roster
-}
-
-// Whether a duty in one drawing was to the stroke that has the number `now` in the next.
-spec fn was_on(duty: Duty, before: [Stroke], after: [Stroke], now: Int) -> Bool {
-  duty is :follows(was) and lives_on(before, was, after, now)
-}
-
-// Whether a bird's old stroke, if it had one, now has fewer birds, and its new one has more.
-spec fn is_called_for(bird: Int, before: Roster, after: Roster) -> Bool {
-  require 0 <= bird < flock_size, before.crews.size == after.crews.size
-
-  (if before.duties[bird] is :follows(was) { after.crews[was] < before.crews[was] })
-    and (if after.duties[bird] is :follows(now) { after.crews[now] > before.crews[now] })
-}
-
-// Whether every bird on a stroke was on it in the drawing before, too.
-spec fn has_no_recruits(
-  stroke: Int,
-  duties: [Duty],
-  earlier: [Duty],
-  before: [Stroke],
-  after: [Stroke],
-) -> Bool {
-  require duties.size == flock_size, earlier.size == flock_size
-
-  every bird in 0..flock_size {
-    if duties[bird] is :follows(now) and now == stroke { was_on(earlier[bird], before, after, now) }
-  }
-}
-
-// Whether no bird that has some duty is nearer to a place than this bird is.
-spec fn is_nearest(bird: Int, place: Vector, duty: Duty, duties: [Duty], birds: [Bird]) -> Bool {
-  require 0 <= bird < flock_size, duties.size == flock_size, birds.size == flock_size
-
-  every other in 0..flock_size {
-    if duties[other] == duty {
-      not (place.distance_to(birds[other].position) < place.distance_to(birds[bird].position))
-    }
-  }
-}
-
-// Brings every stroke up to its share, by recruiting a bird for each of the widest gaps in its lap.
-fn fill_crews(
-  edit roster: Roster,
-  edit phases: List<F64>,
-  courses: [Course],
-  shares: [Int],
-  birds: [Bird],
-) {
-  proved require courses.size == shares.size and shares.sum() <= flock_size
-  proved require every share in shares { share >= 0 }
-  proved require roster.crews.size == shares.size
-    and phases.size == flock_size
-    and birds.size == flock_size
-  claim roster.crews.size == shares.size and phases.size == flock_size
-  claim every stroke in 0..shares.size { roster.crews[stroke] >= shares[stroke] }
-  claim only_recruits(old roster, roster, phases, courses, shares, birds)
-
-  positions = birds.map(bird => bird.position)
-  for stroke, course in courses {
-    invariant only_recruits(old roster, roster, phases, courses, shares, birds)
-    invariant every bird in 0..flock_size {
-      if roster.duties[bird] is :follows(later) and later >= stroke {
-        roster.duties[bird] == (old roster).duties[bird]
-      }
-    }
-
-    missing = shares[stroke] - roster.crews[stroke]
-    if missing <= 0 { continue }
-    for i, phase in spread_crew(stroke, course, roster, edit phases, missing) {
-      invariant roster.crews[stroke] == shares[stroke] - missing + i
-      invariant only_recruits(old roster, roster, phases, courses, shares, birds)
-      invariant every bird in 0..flock_size {
-        if roster.duties[bird] is :follows(later) and later > stroke {
-          roster.duties[bird] == (old roster).duties[bird]
-        }
-      }
-
-      phases[roster.recruit(stroke, course.place_at(phase), positions, shares)] = phase
-    }
-  }
-}
-
-// Whether the only change to a roster is that spare birds have joined strokes that were short. No
-// crew has gone past its share, up or down. No bird is nearer to a recruit's place than the recruit
-// is, if it can still be spared or it's still on the stroke that the recruit left.
-spec fn only_recruits(
-  before: Roster,
-  after: Roster,
-  phases: [F64],
-  courses: [Course],
-  shares: [Int],
-  birds: [Bird],
-) -> Bool {
-  require phases.size == flock_size, birds.size == flock_size
-  require before.crews.size == shares.size,
-    after.crews.size == shares.size,
-    courses.size == shares.size
-
-  every stroke in 0..shares.size {
-    before.crews[stroke] <= after.crews[stroke] <= shares[stroke]
-      or shares[stroke] <= after.crews[stroke] <= before.crews[stroke]
-  }
-    and every bird in 0..flock_size {
-      after.duties[bird] == before.duties[bird]
-        or (before.can_spare(bird, shares)
-          and after.duties[bird] is :follows(stroke)
-          and before.crews[stroke] < shares[stroke]
-          and if courses[stroke].place_at(phases[bird]) returns place {
-            every other in 0..flock_size {
-              if after.can_spare(other, shares) or after.duties[other] == before.duties[bird] {
-                not (place.distance_to(birds[other].position)
-                  < place.distance_to(birds[bird].position))
-              }
-            }
-          })
-    }
-}
-
-// A stroke that took no recruits may still have lost birds, or changed its length.
-fn spread_the_rest(roster: Roster, edit phases: List<F64>, courses: [Course], kept_crews: [Int]) {
-  proved require roster.crews.size == courses.size and kept_crews.size == courses.size
-  proved require phases.size == flock_size
-  claim phases.size == flock_size
-  claim every bird in 0..flock_size {
-    if roster.duties[bird] is :follows(stroke) and roster.crews[stroke] > kept_crews[stroke] {
-      identical(phases[bird], (old phases)[bird])
-    }
-  }
-
-  for stroke, course in courses {
-    if roster.crews[stroke] <= kept_crews[stroke] {
-      _ = spread_crew(stroke, course, roster, edit phases, 0)
-    }
-  }
-}
-
-// Spreads a stroke's birds round its lap, leaving room for some that are missing. Returns the
-// phases at which those should join.
-fn spread_crew(
-  stroke: Size,
-  course: Course,
-  roster: Roster,
-  edit phases: List<F64>,
-  missing: Size,
-) -> List<F64> {
-  proved require phases.size == flock_size
-  claim result.size == missing and phases.size == flock_size
-  claim every bird in 0..flock_size {
-    roster.duties[bird] == :follows(stroke) or identical(phases[bird], (old phases)[bird])
-  }
-
-  crew = roster.crew_of(stroke)
-  taken = crew.map(bird => course.wrapped(phases[bird]))
-  spread = evened(taken + openings(taken, course.lap_time, missing), course.lap_time)
-  for i, bird in crew { phases[bird] = spread[i] }
-  spread[crew.size..]
 }
 
 // Moves every bird on by a tick.
