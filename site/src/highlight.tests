@@ -1,6 +1,6 @@
 import test_tabs { BoundingBox, TestColor, css, wait }
 import ./shapes { line }
-import ./visitor { drag_through, open_arranging, paper }
+import ./visitor { drag_through, open_arranging }
 
 with test_tabs
 

@@ -3,11 +3,9 @@ import json
 import test_tabs { BrowserTab, css, open_blank_tab, wait }
 import ./camera { Camera }
 import ./lens { Lens }
-import ./migration { Drawing, Migration, Stop }
+import ./migration { Drawing, Stop }
 import ./pixels { painted_on }
 import ./shapes { happy_birthday, line, migration_with }
-import ./stroke { Stroke }
-import ./tracing { trace_stroke }
 import ./vector { Vector }
 import ./visitor { address_of, header_height, save, saved_text, tally }
 import ./windows { laptop, phone }

@@ -12,7 +12,6 @@ import ./places { Place }
 import ./press { Tool }
 import ./selection { Selection }
 import ./sharing { max_strokes }
-import ./tags { Tags }
 import ./vector { Vector }
 
 // What the flock should fly, which includes the stroke that's still under the pen.
