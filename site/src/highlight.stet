@@ -2,44 +2,34 @@
 import browser
 import ./area { Area }
 import ./bounds { Bounds }
-import ./guide { View, line_width, outline_of }
+import ./layer { Layer }
 import ./lens { Lens }
-import ./migration { Drawing }
-import ./painter { Projection }
-import ./placement { Placement }
+import ./linework { paint_lines }
+import ./projection { Projection }
+import ./stroke { Stroke }
 import ./vector { Vector }
 
 const color = "rgb(90 240 255)"
 
-// The canvas is only painted again when its strokes or their view change.
-pub type Highlight {
-  pen: CanvasRenderingContext2D,
-  view: View? = none,
-  strokes: Drawing = [],
-  painted: Area? = none,
+pub type Highlight { layer: Layer<Projection, Stroke>, painted_area: Area? = none }
+
+pub fn Highlight.on(canvas: HTMLCanvasElement) -> Highlight? {
+  Highlight { layer: try Layer.on<Projection, Stroke>(canvas) }
 }
 
-pub fn Highlight.new(pen: CanvasRenderingContext2D) -> Highlight { Highlight { pen } }
-
-pub fn Highlight.paint(edit self, strokes: Drawing, placement: Placement, projection: Projection) {
-  view = View { placement, projection, width: @pen.canvas.width, height: @pen.canvas.height }
-  if @view == view and @strokes == strokes { return }
-  (@view, @strokes) = (view, strokes)
-  @painted = Bounds.of(strokes).map(bounds => Area.nearest(bounds))
-  @pen.clear_rect(0, 0, view.width, view.height)
-  @pen.stroke_style = color
-  @pen.line_width = line_width * projection.scale
-  @pen.line_cap = :round
-  @pen.line_join = :round
-  for stroke in strokes { @pen.stroke(outline_of(stroke, view)) }
+pub fn Highlight.paint(edit self, strokes: [Stroke], projection: Projection) {
+  missing = @layer.catch_up(projection, strokes)
+  if missing.is_empty() { return }
+  paint_lines(@layer.pen, missing, color, projection)
+  @painted_area = Bounds.of(strokes).map(bounds => Area.nearest(bounds))
 }
 
 // Strokes that wait for the drop still have to follow the pointer, so the whole canvas does that.
 // `corner` is where the paper begins in the window.
 pub fn Highlight.stretch_over(self, area: Area?, lens: Lens, corner: Vector) {
-  (some(from), some(to)) = (@painted, area) else return
+  (some(from), some(to)) = (@painted_area, area) else return
   scale = to.growth_from(from)
   shift =
     corner + lens.to_pixel(to.bounds().low) - (corner + lens.to_pixel(from.bounds().low)) * scale
-  @pen.canvas.style.transform = "translate({shift.x}px, {shift.y}px) scale({scale})"
+  @layer.pen.canvas.style.transform = "translate({shift.x}px, {shift.y}px) scale({scale})"
 }

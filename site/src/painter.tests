@@ -1,5 +1,6 @@
 import test_tabs { wait }
 import ./bitmap { Bitmap }
+import ./vector { Vector }
 import ./visitor { draw, open_page, take_picture }
 
 with test_tabs

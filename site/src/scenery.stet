@@ -8,12 +8,11 @@ import ./vector { Vector }
 // The window's size, and how far down it the sea begins.
 pub data Frame { size: Vector, horizon: F64 }
 
-type Easel { pen: OffscreenCanvasRenderingContext2D, frame: Frame, landscape: Landscape }
+type Easel { pen: CanvasRenderingContext2D, frame: Frame, landscape: Landscape }
 
-// The picture has to be blank.
-pub fn paint_scenery(picture: OffscreenCanvas, landscape: Landscape, frame: Frame) {
-  pen = picture.get_context("2d") else return
-  pen.scale(F64(picture.width) / frame.size.x, F64(picture.height) / frame.size.y)
+// The canvas has to be blank.
+pub fn paint_scenery(pen: CanvasRenderingContext2D, landscape: Landscape, frame: Frame) {
+  pen.scale(F64(pen.canvas.width) / frame.size.x, F64(pen.canvas.height) / frame.size.y)
   easel = Easel { pen, frame, landscape }
 
   // With a fixed seed, the stars stay put when the picture is painted again.

@@ -11,7 +11,7 @@ import ./pose { Corner }
 import ./scene { Scene }
 import ./sharing { flock_size }
 import ./show
-import ./stage { Stage, measure_paper }
+import ./stage { Stage, Subject, measure_paper }
 import ./studio
 import ./vector { Vector }
 
@@ -36,6 +36,14 @@ live other_strokes: Drawing = List
   .filled_by(show.strokes.size, number => number)
   .filter(number => not @selected_numbers.has(number))
   .map(number => show.strokes[number])
+
+live subject = Subject {
+  place: show.place,
+  unselected: @other_strokes,
+  last_may_grow: hand.tool is not :arrange,
+  selected: @selected_strokes,
+  selected_area: hand.selection?.area(),
+}
 
 live tally = if @strokes_flown == 0 {
   "{@free_birds} terns flying free"
@@ -111,7 +119,7 @@ fn animate() {
 
   // Skipping the gathering would make them jump too, if they'd been seen.
   claim before Scene.skip_gathering(_, _, _) {
-    Scene.advance never called and Stage.paint_birds never called
+    Scene.advance never called and Stage.paint never called
   }
 
   claim before Scene.skip_gathering(_, _, _) { last show.is_motion_reduced returned true }
@@ -121,9 +129,7 @@ fn animate() {
   var scene = Scene(measure_paper().room(), show.strokes)
   var last_frame = await Window.next_frame(), is_first_frame = true
   loop {
-    invariant if is_first_frame {
-      Scene.advance never called and Stage.paint_birds never called
-    }
+    invariant if is_first_frame { Scene.advance never called and Stage.paint never called }
 
     now = await Window.next_frame()
     seconds = min((now - last_frame) / 1000.0, longest_frame)
@@ -148,9 +154,7 @@ fn animate() {
     )
     scene.fade_guide(seconds * pace(), @shows_guide)
     if stage.is_stale() and Stage.find() is some(fresh) { stage = fresh }
-    stage.paint_scenery(show.place, paper, seconds)
-    stage.paint_selected(scene, @selected_strokes, hand.selection?.area(), paper)
-    stage.paint_birds(scene, @other_strokes, paper, is_settled: hand.tool is :arrange)
+    stage.paint(scene, @subject, paper, seconds)
 
     @lens = scene.camera.lens()
     @free_birds = scene.flock.roster.free_birds()

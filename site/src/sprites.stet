@@ -1,7 +1,7 @@
 // Pictures of an Arctic tern from above, facing right, at each stage of a wingbeat.
 import browser
 import math { tau }
-import ./resets { kept_canvas }
+import ./resets
 
 pub const poses = 16
 
@@ -10,7 +10,8 @@ pub const sprite_size = 64.0
 
 // The pictures, side by side.
 pub fn paint_sprites() -> OffscreenCanvas {
-  sheet = kept_canvas(poses * 64, 64)
+  sheet = OffscreenCanvas(poses * 64, 64)
+  sheet.on_contextrestored(_ => resets.note())
   pen = sheet.get_context("2d") else return sheet
   for pose in 0..poses {
     half = sprite_size / 2.0

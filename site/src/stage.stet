@@ -2,13 +2,14 @@
 import browser
 import ./area { Area }
 import ./backdrop { Backdrop }
+import ./guide { Guide }
 import ./highlight { Highlight }
-import ./migration { Drawing }
-import ./painter { Painter, Projection }
+import ./painter { Painter }
 import ./places { Place }
+import ./projection { Projection }
 import ./resets
 import ./scene { Scene }
-import ./scenery { Frame }
+import ./stroke { Stroke }
 import ./vector { Vector }
 
 // The paper's top left corner in the window, and its size, in pixels.
@@ -23,12 +24,22 @@ pub fn measure_paper() -> Paper {
   Paper { corner: Vector { x: box.x, y: box.y }, size: Vector { x: box.width, y: box.height } }
 }
 
+// What's to be painted besides the birds.
+pub data Subject {
+  place: Place,
+  unselected: [Stroke],
+  // Whether the last of those could still be under the pen.
+  last_may_grow: Bool,
+  selected: [Stroke],
+  // Where the selection is, which its strokes may not have caught up with.
+  selected_area: Area?,
+}
+
 pub type Stage {
-  scenery: HTMLCanvasElement,
-  selected: HTMLCanvasElement,
-  birds: HTMLCanvasElement,
+  canvases: List<HTMLCanvasElement>,
   backdrop: Backdrop,
   highlight: Highlight,
+  guide: Guide,
   painter: Painter,
   resets_before: Int,
 }
@@ -39,47 +50,37 @@ pub fn Stage.find() -> Stage? {
   selected = document.element("canvas#selected")
   birds = document.element("canvas#birds")
   Stage {
-    scenery,
-    selected,
-    birds,
-    backdrop: Backdrop(try scenery.get_context("2d")),
-    highlight: Highlight(try selected.get_context("2d")),
-    painter: Painter(try birds.get_context("2d")),
+    canvases: [scenery, selected, birds],
+    backdrop: try Backdrop.on(scenery),
+    highlight: try Highlight.on(selected),
+    guide: try Guide.on(birds),
+    painter: try Painter.on(birds),
     resets_before: resets.count,
   }
 }
 
 pub fn Stage.listen_for_resets(self) {
-  for canvas in [@scenery, @selected, @birds] { canvas.on_contextrestored(_ => resets.note()) }
+  for canvas in @canvases { canvas.on_contextrestored(_ => resets.note()) }
 }
 
 // Whether any of its pictures may have been wiped. A new stage paints them all afresh.
 pub fn Stage.is_stale(self) -> Bool { @resets_before != resets.count }
 
-pub fn Stage.paint_scenery(edit self, place: Place, paper: Paper, seconds: F64) {
-  fit_to_window(@scenery)
-  size = Vector { x: F64(@scenery.client_width), y: F64(@scenery.client_height) }
-  @backdrop.show(place, Frame { size, horizon: paper.corner.y + paper.size.y }, seconds)
-}
+pub fn Stage.paint(edit self, scene: Scene, subject: Subject, paper: Paper, seconds: F64) {
+  for canvas in @canvases { fit_to_window(canvas) }
+  @backdrop.show(subject.place, paper.corner.y + paper.size.y, seconds)
 
-pub fn Stage.paint_birds(
-  edit self,
-  scene: Scene,
-  strokes: Drawing,
-  paper: Paper,
-  is_settled: Bool = false,
-) {
-  fit_to_window(@birds)
-  projection = Projection(scene.camera.flock_lens, paper.corner, density())
-  @painter.paint(scene, strokes, projection, is_settled: is_settled)
-}
+  projection = Projection(scene.camera, paper.corner, density())
+  @highlight.paint(subject.selected, projection)
+  @highlight.stretch_over(subject.selected_area, scene.camera.lens(), paper.corner)
 
-// `area` is where the selection is, which its strokes may not have caught up with.
-pub fn Stage.paint_selected(edit self, scene: Scene, strokes: Drawing, area: Area?, paper: Paper) {
-  fit_to_window(@selected)
-  projection = Projection(scene.camera.flock_lens, paper.corner, density())
-  @highlight.paint(strokes, scene.camera.placement, projection)
-  @highlight.stretch_over(area, scene.camera.lens(), paper.corner)
+  // The guide is on the birds' canvas, under them.
+  @painter.wipe()
+  if scene.guide > 0.0 {
+    @guide.paint(subject.unselected, subject.last_may_grow, scene.guide, projection)
+  }
+
+  @painter.paint(scene.flock, scene.plumage, projection)
 }
 
 // A canvas's pixels to one of the window's. More than two would cost time and barely show.
