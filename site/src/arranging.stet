@@ -3,7 +3,6 @@ import browser
 import icons { Icon }
 import widgets/shortcuts { Command }
 import widgets/toasts
-import ./area { Area }
 import ./hand
 import ./logbook
 import ./pose { Adjustment }
@@ -54,12 +53,12 @@ fn select_all() {
 
 fn adjust(adjustment: Adjustment) {
   selected = studio.finished_selection() else return
-  studio.put_down(selected.adjusted(adjustment, Area.nearest(sky.lens.sheet())))
+  studio.put_down(selected.adjusted(adjustment, sky.lens.limits()))
 }
 
 fn duplicate() {
   selected = studio.finished_selection() else return
-  if selected.duplicated(Area.nearest(sky.lens.sheet())) is some(doubled) {
+  if selected.duplicated(sky.lens.limits()) is some(doubled) {
     studio.change((edit next) => next.redraw(doubled.drawing()), selecting: doubled)
   } else {
     total = logbook.drawing.size + selected.count()

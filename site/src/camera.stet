@@ -22,13 +22,13 @@ pub type Camera {
   is_drawing_back: Bool = false,
 }
 
-pub fn Camera.new(paper: Vector, strokes: [Stroke]) -> Camera {
-  Camera.at(aim_at(Bounds.of(strokes), paper, Lens(paper)))
+pub fn Camera.new(paper_size: Vector, strokes: [Stroke]) -> Camera {
+  Camera.at(aim_at(Bounds.of(strokes), paper_size, Lens(paper_size)))
 }
 
 // The camera as it would end up if it followed a drawing.
-pub fn Camera.settled(self, paper: Vector, strokes: [Stroke]) -> Camera {
-  Camera.at(aim_at(Bounds.of(strokes), paper, @aim))
+pub fn Camera.settled(self, paper_size: Vector, strokes: [Stroke]) -> Camera {
+  Camera.at(aim_at(Bounds.of(strokes), paper_size, @aim))
 }
 
 fn Camera.at(aim: Lens) -> Camera {
@@ -42,34 +42,37 @@ pub fn Camera.lens(self) -> Lens { @placement.drawing_lens(@flock_lens) }
 pub type Mode = follow | stay | hold
 
 // Goes on by a frame.
-pub fn Camera.advance(edit self, mode: Mode, paper: Vector, strokes: [Stroke], seconds: F64) {
+pub fn Camera.advance(edit self, mode: Mode, paper_size: Vector, strokes: [Stroke], seconds: F64) {
   match mode {
-    :follow => @follow(paper, strokes, seconds)
-    :stay => @stay(paper, strokes, seconds)
-    :hold => @hold(paper)
+    :follow => @follow(paper_size, strokes, seconds)
+    :stay => @stay(paper_size, strokes, seconds)
+    :hold => @hold(paper_size)
   }
 }
 
-fn Camera.follow(edit self, paper: Vector, strokes: [Stroke], seconds: F64) {
+fn Camera.follow(edit self, paper_size: Vector, strokes: [Stroke], seconds: F64) {
   // With any other paper, every frame would pass for a resize, which a glide says nothing of.
-  claim identical(@flock_lens.paper, paper)
+  claim identical(@flock_lens.paper_size, paper_size)
   claim is_glide(old @flock_lens, @flock_lens, seconds)
-  claim identical(@placement, (old self).settled(paper, strokes).placement)
+  claim identical(@placement, (old self).settled(paper_size, strokes).placement)
 
-  @aim = aim_at(Bounds.of(strokes), paper, @aim)
+  @aim = aim_at(Bounds.of(strokes), paper_size, @aim)
   @is_drawing_back = false
   @placement = Placement.of(@aim)
-  @flock_lens = glided(Lens { ..@flock_lens, paper }, @placement.flock_lens(@aim), seconds)
+  @flock_lens = glided(Lens { ..@flock_lens, paper_size }, @placement.flock_lens(@aim), seconds)
 }
 
 // Stays just where it is, even if it was gliding, and only draws back to show what's out of view.
-fn Camera.stay(edit self, paper: Vector, strokes: [Stroke], seconds: F64) {
-  claim identical(@flock_lens.paper, paper)
+fn Camera.stay(edit self, paper_size: Vector, strokes: [Stroke], seconds: F64) {
+  claim identical(@flock_lens.paper_size, paper_size)
   claim is_glide(old @flock_lens, @flock_lens, seconds)
   claim if 0.0 <= seconds <= 0.1 { not magnifies(old self, self) }
 
-  @hold(paper)
-  if not @is_drawing_back or @aim.paper != paper { (@aim, @is_drawing_back) = (@lens(), false) }
+  @hold(paper_size)
+  if not @is_drawing_back or @aim.paper_size != paper_size {
+    (@aim, @is_drawing_back) = (@lens(), false)
+  }
+
   if Bounds.of(strokes) is some(bounds) and not shows(@aim, bounds) {
     (@aim, @is_drawing_back) = (fitted(bounds, @lens()), true)
     placement = Placement.of(@aim)
@@ -88,20 +91,20 @@ pub spec fn magnifies(before: Camera, after: Camera) -> Bool {
 }
 
 // The view holds still under a gesture, or the sky would slide away from the pen.
-fn Camera.hold(edit self, paper: Vector) {
-  claim identical(self, Camera { ..old self, flock_lens: Lens { ..old @flock_lens, paper } })
+fn Camera.hold(edit self, paper_size: Vector) {
+  claim identical(self, Camera { ..old self, flock_lens: Lens { ..old @flock_lens, paper_size } })
 
-  @flock_lens.paper = paper
+  @flock_lens.paper_size = paper_size
 }
 
 // A view that still shows everything is kept, or it would creep out after each stroke near its
 // edge. But one that was fitted to a much larger drawing isn't.
-fn aim_at(drawing: Bounds?, paper: Vector, current: Lens) -> Lens {
-  usual = Lens(paper)
+fn aim_at(drawing: Bounds?, paper_size: Vector, current: Lens) -> Lens {
+  usual = Lens(paper_size)
   bounds = drawing else return usual
   if shows(usual, bounds) { return usual }
   best = fitted(bounds, usual)
-  if current.paper == paper
+  if current.paper_size == paper_size
       and shows(current, bounds)
       and current.scale >= least_size * best.scale {
     return current
@@ -113,9 +116,9 @@ fn aim_at(drawing: Bounds?, paper: Vector, current: Lens) -> Lens {
 // Centers a lens on a drawing, and draws it back as far as that needs.
 fn fitted(bounds: Bounds, lens: Lens) -> Lens {
   size = bounds.grown(margin).size()
-  scale = min(lens.scale, min(lens.paper.x / size.x, lens.paper.y / size.y))
+  scale = min(lens.scale, min(lens.paper_size.x / size.x, lens.paper_size.y / size.y))
   Lens { ..lens, middle: bounds.middle(), scale }
 }
 
 // A point at the very edge may have been rounded to just beyond it.
-fn shows(lens: Lens, bounds: Bounds) -> Bool { lens.sheet().grown(1.0).holds(bounds) }
+fn shows(lens: Lens, bounds: Bounds) -> Bool { lens.in_view().grown(1.0).holds(bounds) }

@@ -10,7 +10,7 @@ test "a drawing that reaches the edges doesn't move the camera" {
 
 test "a wide drawing is fitted to a phone" {
   lens = Camera(narrow, [line(-310, 10, 600, 30)]).lens()
-  expect lens == Lens { paper: narrow, middle: Vector { x: 145.0, y: 20.0 }, scale: 0.4 }
+  expect lens == Lens { paper_size: narrow, middle: Vector { x: 145.0, y: 20.0 }, scale: 0.4 }
 }
 
 test "drawing near the edge of a fitted view doesn't move it" {
@@ -39,7 +39,7 @@ test "any drawing is shown whole" (stroke: Stroke, is_narrow: Bool) {
   lens = Camera(if is_narrow { narrow } else { laptop }, [stroke]).lens()
   for place in stroke.places() {
     pixel = lens.to_pixel(place)
-    expect -1.0 <= pixel.x <= lens.paper.x + 1.0 and -1.0 <= pixel.y <= lens.paper.y + 1.0
+    expect -1.0 <= pixel.x <= lens.paper_size.x + 1.0 and -1.0 <= pixel.y <= lens.paper_size.y + 1.0
   }
 }
 
@@ -48,11 +48,14 @@ test "any drawing is shown at nearly its own size, whatever was shown before" (
   stroke: Stroke,
   is_narrow: Bool,
 ) {
-  paper = if is_narrow { narrow } else { laptop }
-  var camera = Camera(paper, [earlier])
-  for _ in 0..100 { camera.follow(paper, [stroke], 0.1) }
-  expect camera.lens().scale >= 0.79 * Camera(paper, [stroke]).lens().scale
-  expect camera.lens().sheet().grown(2.0).holds(Bounds.of([stroke]) else panic("there's a stroke"))
+  paper_size = if is_narrow { narrow } else { laptop }
+  var camera = Camera(paper_size, [earlier])
+  for _ in 0..100 { camera.follow(paper_size, [stroke], 0.1) }
+  expect camera.lens().scale >= 0.79 * Camera(paper_size, [stroke]).lens().scale
+  expect camera.lens()
+    .in_view()
+    .grown(2.0)
+    .holds(Bounds.of([stroke]) else panic("there's a stroke"))
 }
 
 test "the camera goes no faster to a drawing that's far off" {
@@ -68,20 +71,20 @@ test "a camera that stays never shows a drawing larger, and comes to show all of
   frames: u8,
   is_narrow: Bool,
 ) {
-  paper = if is_narrow { narrow } else { laptop }
-  var camera = Camera(paper, [earlier])
-  for _ in 0..frames % 20 { camera.follow(paper, [arranged], 0.1) }
+  paper_size = if is_narrow { narrow } else { laptop }
+  var camera = Camera(paper_size, [earlier])
+  for _ in 0..frames % 20 { camera.follow(paper_size, [arranged], 0.1) }
   for stroke in [arranged, later] {
     bounds = Bounds.of([stroke]) else panic("there's a stroke")
     start = camera.lens()
     for _ in 0..120 {
       scale = camera.lens().scale
-      camera.stay(paper, [stroke], 0.1)
+      camera.stay(paper_size, [stroke], 0.1)
       expect camera.lens().scale <= scale
     }
 
-    expect camera.lens().sheet().grown(2.0).holds(bounds)
-    if start.sheet().holds(bounds) {
+    expect camera.lens().in_view().grown(2.0).holds(bounds)
+    if start.in_view().holds(bounds) {
       expect camera.lens().middle.distance_to(start.middle) < 0.01
       expect camera.lens().scale.is_near(start.scale, 1e-6)
     }

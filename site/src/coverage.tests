@@ -1,6 +1,5 @@
 // Whether birds really fly along all of a stroke. These go only by where the birds are.
 import math { tau }
-import ./area { Area }
 import ./bird { Bird }
 import ./lens { Lens }
 import ./lettering { lettering }
@@ -66,7 +65,7 @@ test "a long stroke is lined five seconds after it's made larger" {
   var scene = Scene(laptop), selection = Selection.all([half]) else panic("there's a stroke")
   watch(edit scene, 6, [half])
   for _ in 0..3 {
-    selection = selection.adjusted(:larger, Area.nearest(Lens(laptop).sheet()))
+    selection = selection.adjusted(:larger, Lens(laptop).limits())
     scene.advance(0.1, selection.drawing(), laptop, tags: [0])
   }
 
@@ -78,7 +77,7 @@ test "a long stroke is lined five seconds after words beside it take some of its
   set_time_limit(120s)
   var scene = Scene(laptop), drawing: Drawing = [wide_rows(8)]
   watch(edit scene, 6, drawing)
-  drawing += lettering("Love, Sam", Lens(laptop).sheet(), drawing)
+  drawing += lettering("Love, Sam", Lens(laptop).in_view(), drawing)
   watch(edit scene, 5, drawing)
   expect scene.flock.roster.crews.size == 11 and scene.flock.roster.free_birds() == 0
   expect bare_part(scene, drawing[0]) <= 0.02

@@ -49,11 +49,11 @@ fn hold_at(contact: Contact, lens: Lens, drawing: Drawing, selected: Selection?)
   Hold { selection: touched, grip: :body, load: Load(touched, drawing, lens) }
 }
 
-pub fn Drag.move_to(edit self, place: Vector, paper: Area) {
+pub fn Drag.move_to(edit self, place: Vector, limits: Area) {
   @to = place
   if @from.distance_to(place) >= @slack { @is_tap = false }
   hold = @hold else return
-  moved = if @is_tap { hold.selection } else { hold.dragged(@to - @from, paper) }
+  moved = if @is_tap { hold.selection } else { hold.dragged(@to - @from, limits) }
 
   // If it's too much to work out and plan for at each move, its birds wait for the drop.
   if hold.load.is_light(moved.area().growth_from(hold.selection.area())) {
@@ -63,11 +63,11 @@ pub fn Drag.move_to(edit self, place: Vector, paper: Area) {
   @selection = moved
 }
 
-fn Hold.dragged(self, way: Vector, paper: Area) -> Selection {
+fn Hold.dragged(self, way: Vector, limits: Area) -> Selection {
   (right, down) = (way.x.round().to_int_clamped(), way.y.round().to_int_clamped())
   match @grip {
-    :body => @selection.adjusted(:shift(right, down), paper)
-    :handle(corner) => @selection.adjusted(:pull(corner, right, down), paper)
+    :body => @selection.adjusted(:shift(right, down), limits)
+    :handle(corner) => @selection.adjusted(:pull(corner, right, down), limits)
   }
 }
 

@@ -20,13 +20,13 @@ const boat = """
   40,28 40,2 ~32,19 22,28 40,28 / -4,39 ~1,42 6,37 ~11,42 16,39 / 70,39 ~75,42 80,37 ~85,42 90,39
   """
 
-// The words are set to suit the sheet, whether that's wide or tall.
-pub fn example(sheet: Bounds) -> Migration {
+// The words are set to suit what's in view, whether that's wide or tall.
+pub fn example(in_view: Bounds) -> Migration {
   var migration = Migration()
-  migration.draw(words("Hello!", sheet))
+  migration.draw(words("Hello!", in_view))
   visit(edit migration, :azores, sketch(whale))
   visit(edit migration, :cape_verde, sketch(boat))
-  visit(edit migration, :weddell, words("Wish you were here", sheet))
+  visit(edit migration, :weddell, words("Wish you were here", in_view))
   migration
 }
 
@@ -37,8 +37,8 @@ fn visit(edit migration: Migration, place: Place, strokes: [Stroke]) {
 }
 
 // In a sliver of a window the words are left out, and playing passes over their stops.
-fn words(text: Str, sheet: Bounds) -> List<Stroke> {
-  lettering(text, sheet, []) catch _ { [] }
+fn words(text: Str, in_view: Bounds) -> List<Stroke> {
+  lettering(text, in_view, []) catch _ { [] }
 }
 
 fn sketch(drawing: Str) -> List<Stroke> {

@@ -18,22 +18,23 @@ const least_side = 44.0
 
 pub type Grip = body | handle(Corner)
 
-pub type Frame { pub readonly box: Bounds, paper: Bounds }
+// `paper_box` is the whole of the paper.
+pub type Frame { pub readonly box: Bounds, paper_box: Bounds }
 
 // A frame keeps to the paper, where its handles can be reached.
 pub fn Frame.new(area: Area, lens: Lens) -> Frame {
-  paper = Bounds { low: Vector {}, high: lens.paper }
+  paper_box = Bounds { low: Vector {}, high: lens.paper_size }
   padded = lens.to_pixels(area.bounds()).grown(padding)
-  shown = Bounds { low: paper.nearest(padded.low), high: paper.nearest(padded.high) }
+  shown = Bounds { low: paper_box.nearest(padded.low), high: paper_box.nearest(padded.high) }
   half = Vector { x: max(shown.size().x, least_side), y: max(shown.size().y, least_side) } * 0.5
-  middle = paper.grown(-least_side / 2.0).nearest(shown.middle())
-  Frame { box: Bounds { low: middle - half, high: middle + half }, paper }
+  middle = paper_box.grown(-least_side / 2.0).nearest(shown.middle())
+  Frame { box: Bounds { low: middle - half, high: middle + half }, paper_box }
 }
 
 pub fn Frame.handle(self, corner: Corner) -> Vector {
   x = if corner.is_left { @box.low.x } else { @box.high.x }
   y = if corner.is_top { @box.low.y } else { @box.high.y }
-  @paper.grown(-handle_radius).nearest(Vector { x, y })
+  @paper_box.grown(-handle_radius).nearest(Vector { x, y })
 }
 
 // What a press takes hold of, if anything. No handle reaches more than halfway to the middle, so a

@@ -20,7 +20,7 @@ pub fn note_playing() { @is_kept = false }
 
 // The mode for a camera's next frame. A kept view was laid out on the paper that the camera last
 // had, so it ends if the window has been resized since.
-pub fn next_mode(camera: Camera, paper: Vector) -> Mode {
-  if paper != camera.flock_lens.paper { @is_kept = false }
+pub fn next_mode(camera: Camera, paper_size: Vector) -> Mode {
+  if paper_size != camera.flock_lens.paper_size { @is_kept = false }
   if hand.is_pressing { :hold } else if @is_kept { :stay } else { :follow }
 }

@@ -19,10 +19,10 @@ pub type Gesture { tip: Tip, finished: List<Stroke> = [], erased: List<Stroke> =
 pub fn Gesture.of_pen(place: Vector) -> Gesture { Gesture { tip: :drawing(Pen(place)) } }
 pub fn Gesture.of_eraser(place: Vector) -> Gesture { Gesture { tip: :erasing(place) } }
 
-// The pen stops at the edge of the sheet. The eraser doesn't, or it would take the strokes there.
-pub fn Gesture.move_to(edit self, place: Vector, sheet: Bounds, drawing: Drawing) {
+// The pen stops at the edge of the paper. The eraser doesn't, or it would take the strokes there.
+pub fn Gesture.move_to(edit self, place: Vector, in_view: Bounds, drawing: Drawing) {
   if edit @tip is :drawing(pen) {
-    pen.move_to(sheet.nearest(place))
+    pen.move_to(in_view.nearest(place))
 
     // A very long scribble goes on as a second stroke.
     if pen.is_full() {

@@ -10,26 +10,26 @@ const max_glide = 1.5
 // The lens a frame later, having eased toward its aim.
 pub fn glided(lens: Lens, aim: Lens, seconds: F64, may_zoom_in: Bool = true) -> Lens {
   claim is_glide(lens, result, seconds)
-  claim identical(result.paper, lens.paper)
+  claim identical(result.paper_size, lens.paper_size)
   claim if not may_zoom_in and 0.0 <= seconds <= 0.1 { not (0.0 < lens.scale < result.scale) }
 
   ease = 1.0 - (-3.0 * seconds).exp()
   pan = (aim.middle - lens.middle) * ease
   zoom = (aim.scale - lens.scale) * ease
   next = Lens {
-    paper: lens.paper,
+    paper_size: lens.paper_size,
     middle: Vector {
-      x: panned(lens.middle.x, pan.x, lens.scale, lens.paper.x, seconds),
-      y: panned(lens.middle.y, pan.y, lens.scale, lens.paper.y, seconds),
+      x: panned(lens.middle.x, pan.x, lens.scale, lens.paper_size.x, seconds),
+      y: panned(lens.middle.y, pan.y, lens.scale, lens.paper_size.y, seconds),
     },
     scale: zoomed(lens.scale, if may_zoom_in { zoom } else { min(zoom, 0.0) }, seconds),
   }
 
   proof small_step_keeps_pace(
-    lens.middle.x, next.middle.x, lens.scale, next.scale, lens.paper.x, seconds,
+    lens.middle.x, next.middle.x, lens.scale, next.scale, lens.paper_size.x, seconds,
   )
   proof small_step_keeps_pace(
-    lens.middle.y, next.middle.y, lens.scale, next.scale, lens.paper.y, seconds,
+    lens.middle.y, next.middle.y, lens.scale, next.scale, lens.paper_size.y, seconds,
   )
   next
 }
@@ -51,13 +51,13 @@ fn zoomed(scale: F64, wish: F64, seconds: F64) -> F64 {
 // Whether a change of lens moves nothing that's on the paper faster than 1.7 papers a second,
 // across or down. This says nothing of a frame in which the window is resized.
 pub spec fn is_glide(before: Lens, after: Lens, seconds: F64) -> Bool {
-  if identical(after.paper, before.paper)
-      and is_ordinary(before.middle.x, before.scale, before.paper.x, seconds)
-      and is_ordinary(before.middle.y, before.scale, before.paper.y, seconds) {
+  if identical(after.paper_size, before.paper_size)
+      and is_ordinary(before.middle.x, before.scale, before.paper_size.x, seconds)
+      and is_ordinary(before.middle.y, before.scale, before.paper_size.y, seconds) {
     every place: Vector {
       (from, to) = (before.to_pixel(place), after.to_pixel(place))
-      keeps_pace(place.x, from.x, to.x, before.paper.x, seconds)
-        and keeps_pace(place.y, from.y, to.y, before.paper.y, seconds)
+      keeps_pace(place.x, from.x, to.x, before.paper_size.x, seconds)
+        and keeps_pace(place.y, from.y, to.y, before.paper_size.y, seconds)
     }
   }
 }

@@ -15,7 +15,7 @@ pub view Invitation() {
       // A press on one of these isn't the start of a stroke.
       <div class="row" on.pointerdown={event.stop_propagation()}>
         <button on.click={words.open()}>"Type a greeting"</button>
-        <button on.click={show.play(example(sky.lens.sheet()))}>"Watch an example"</button>
+        <button on.click={show.play(example(sky.lens.in_view()))}>"Watch an example"</button>
       </div>
     } else {
       <h2>{logbook.migration.stop().place.title}</h2>

@@ -28,8 +28,8 @@ pub type Refusal =
   | no_room_or_stop
   | too_long
 
-// The strokes for some words, on a sheet that may have a drawing on it already.
-pub fn lettering(text: Str, sheet: Bounds, drawing: [Stroke]) -> List<Stroke> fails Refusal {
+// The strokes for some words, in a part of the sky that may have a drawing already.
+pub fn lettering(text: Str, in_view: Bounds, drawing: [Stroke]) -> List<Stroke> fails Refusal {
   claim if succeeds { drawing.size + result.size <= max_strokes }
   claim if succeeds { are_apart(result, drawing) }
 
@@ -37,7 +37,7 @@ pub fn lettering(text: Str, sheet: Bounds, drawing: [Stroke]) -> List<Stroke> fa
   words = unicode.words(capitals).map(word => set_word(word))
   if words.is_empty() { fail Refusal.no_words }
 
-  strokes = laid_out(words, sheet, drawing) else fail Refusal.no_room
+  strokes = laid_out(words, in_view, drawing) else fail Refusal.no_room
   if drawing.size + strokes.size > max_strokes { fail Refusal.no_room }
   if not keeps_off(strokes, drawing) { fail Refusal.no_room }
   strokes
@@ -54,9 +54,9 @@ fn visible(text: Str) -> Text {
 }
 
 // The words at the largest size that any clearing allows, or none if that's too small to read.
-fn laid_out(words: [Run], sheet: Bounds, drawing: [Stroke]) -> List<Stroke>? {
+fn laid_out(words: [Run], in_view: Bounds, drawing: [Stroke]) -> List<Stroke>? {
   var best: Layout? = none
-  for clearing in clearings(sheet, drawing) {
+  for clearing in clearings(in_view, drawing) {
     for lines in wrappings(words) {
       layout = Layout(lines, clearing.within_reach().grown(-margin))
       if layout.scale > (best?.scale else 0.0) { best = layout }
@@ -106,14 +106,14 @@ fn wrapped(words: [Run], max_width: F64) -> List<Run> {
   lines + [line]
 }
 
-// The parts of a sheet that are above, below and to each side of its drawing.
-fn clearings(sheet: Bounds, drawing: [Stroke]) -> List<Bounds> {
-  taken = Bounds.of(drawing) else return [sheet]
+// The parts of what's in view that are above, below and to each side of a drawing.
+fn clearings(in_view: Bounds, drawing: [Stroke]) -> List<Bounds> {
+  taken = Bounds.of(drawing) else return [in_view]
   [
-    Bounds { ..sheet, low: Vector { ..sheet.low, y: taken.high.y } },
-    Bounds { ..sheet, high: Vector { ..sheet.high, y: taken.low.y } },
-    Bounds { ..sheet, low: Vector { ..sheet.low, x: taken.high.x } },
-    Bounds { ..sheet, high: Vector { ..sheet.high, x: taken.low.x } },
+    Bounds { ..in_view, low: Vector { ..in_view.low, y: taken.high.y } },
+    Bounds { ..in_view, high: Vector { ..in_view.high, y: taken.low.y } },
+    Bounds { ..in_view, low: Vector { ..in_view.low, x: taken.high.x } },
+    Bounds { ..in_view, high: Vector { ..in_view.high, x: taken.low.x } },
   ]
 }
 

@@ -1,11 +1,11 @@
 import ./shapes { circle, line }
 
-fn sheet(width: F64, height: F64) -> Bounds {
+fn sky_of(width: F64, height: F64) -> Bounds {
   corner = Vector { x: width, y: height } * 0.5
   Bounds { low: corner * -1.0, high: corner }
 }
 
-fn written(text: Str) -> List<Stroke> { lettering(text, sheet(1280.0, 600.0), []) }
+fn written(text: Str) -> List<Stroke> { lettering(text, sky_of(1280.0, 600.0), []) }
 
 fn bounds(strokes: [Stroke]) -> Bounds { Bounds.of(strokes) else panic("something was written") }
 
@@ -15,12 +15,12 @@ test "a short word is set at the largest size, in the middle, leaning right" {
 
 test "words go on one line in a wide sky, and on several in a tall one" {
   expect bounds(written("see you soon")).size().x > 800.0
-  tall = bounds(lettering("see you soon", sheet(600.0, 1200.0), []))
+  tall = bounds(lettering("see you soon", sky_of(600.0, 1200.0), []))
   expect tall.size().y > 500.0 and tall.size().x < 528.0
 }
 
 test "words keep clear of what's drawn" {
-  words = bounds(lettering("hello", sheet(1280.0, 600.0), [line(-600, -280, 600, 0)]))
+  words = bounds(lettering("hello", sky_of(1280.0, 600.0), [line(-600, -280, 600, 0)]))
   expect words.low.y > 36.0 and words.high.y < 264.0
 }
 
@@ -43,13 +43,13 @@ test "a heart can be typed in three ways" {
 test "what can't be written is refused" {
   expect written("  ") fails Refusal.no_words
   expect written("hi 鳥") fails Refusal.unknown('鳥')
-  expect lettering("hello", sheet(640.0, 600.0), [circle(280.0)]) fails Refusal.no_room
+  expect lettering("hello", sky_of(640.0, 600.0), [circle(280.0)]) fails Refusal.no_room
 }
 
 // These are two kinds of space, and the soft hyphen.
 const blanks = [133, 160, 173]
 
-test "every character of the alphabet stays on the sheet" {
+test "every character of the alphabet stays in view" {
   code = each(33..256)
   if blanks.has(code) {
     expect written("{Char(u8(code))}") fails Refusal.no_words
@@ -72,6 +72,6 @@ test "every character is taken on any side of a drawing" {
   for code in 33..256 {
     if blanks.has(code) { continue }
     alone = written("{Char(u8(code))}") catch :unknown(_) { continue }
-    expect lettering("{Char(u8(code))}", sheet(1400.0, 1400.0), [drawing]).size == alone.size
+    expect lettering("{Char(u8(code))}", sky_of(1400.0, 1400.0), [drawing]).size == alone.size
   }
 }

@@ -33,8 +33,8 @@ fn painted_on_long_line(tab: BrowserTab) -> Int {
 }
 
 // How many of a drawing's strokes are painted at each of three places along them.
-fn strokes_written(tab: BrowserTab, drawing: Drawing, paper: Vector = laptop) -> Int {
-  lens = Camera(paper, drawing).lens()
+fn strokes_written(tab: BrowserTab, drawing: Drawing, paper_size: Vector = laptop) -> Int {
+  lens = Camera(paper_size, drawing).lens()
   var written = 0
   for stroke in drawing {
     if painted_on(tab, stroke, lens, 3) == 3 { written += 1 }
@@ -45,12 +45,12 @@ fn strokes_written(tab: BrowserTab, drawing: Drawing, paper: Vector = laptop) ->
 
 test "with reduced motion, a greeting can be read a second after it's opened" {
   set_time_limit(120s)
-  (width, paper) = each((1280, laptop), (390, phone))
+  (width, paper_size) = each((1280, laptop), (390, phone))
   tab = new_tab()
   tab.resize(width, 800)
   tab.visit(link_to(happy_birthday()))
   wait(1s)
-  expect strokes_written(tab, happy_birthday(), paper: paper) == 23
+  expect strokes_written(tab, happy_birthday(), paper_size: paper_size) == 23
   expect tally(tab) == birthday_tally
 }
 
@@ -162,7 +162,7 @@ test "a tab that's opened in the background is written for the window that it's 
   tab.visit(link_to(happy_birthday()))
   tab.show()
   wait(1s)
-  expect strokes_written(tab, happy_birthday(), paper: phone) == 23
+  expect strokes_written(tab, happy_birthday(), paper_size: phone) == 23
 }
 
 // They'd have to jump to be there at once.

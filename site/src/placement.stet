@@ -15,8 +15,8 @@ pub data Placement { origin: Vector = Vector {}, shrink: F64 = 1.0 }
 
 // For a drawing that's to be seen through this lens. An ordinary one is flown just where it is.
 pub fn Placement.of(aim: Lens) -> Placement {
-  home = Lens(aim.paper).sheet().grown(leash)
-  if home.holds(aim.sheet()) and aim.middle.length() <= leash / 2.0 { return Placement {} }
+  home = Lens(aim.paper_size).in_view().grown(leash)
+  if home.holds(aim.in_view()) and aim.middle.length() <= leash / 2.0 { return Placement {} }
   Placement {
     origin: Point.nearest(aim.middle).place(),
     shrink: min(min(home.high.x / aim.extent().x, home.high.y / aim.extent().y), 1.0),

@@ -25,9 +25,9 @@ test "any drawing is flown near at hand, and shows just where the pen would find
   width: Width,
   height: Height,
 ) {
-  paper = size_of(width, height)
-  camera = Camera(paper, drawing)
-  expect Lens(paper).sheet().grown(1602.0).holds(camera.flock_lens.sheet())
+  paper_size = size_of(width, height)
+  camera = Camera(paper_size, drawing)
+  expect Lens(paper_size).in_view().grown(1602.0).holds(camera.flock_lens.in_view())
   for i, stroke in camera.placement.flown(drawing) {
     expect stroke.points.size == drawing[i].points.size
     for n, place in stroke.places() {

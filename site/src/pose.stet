@@ -81,18 +81,18 @@ pub fn Pose.placed(self, point: Point) -> Point {
 // What the strokes cover now.
 pub fn Pose.area(self) -> Area { Area { x: @x.span(@scale), y: @y.span(@scale) } }
 
-pub fn Pose.adjusted(self, adjustment: Adjustment, paper: Area) -> Pose {
+pub fn Pose.adjusted(self, adjustment: Adjustment, limits: Area) -> Pose {
   claim every point: Point { result.covers(point) == @covers(point) }
 
   // Nothing is pushed off the paper, or further off than it was.
-  claim paper.joined(@area()).encloses(result.area())
+  claim limits.joined(@area()).encloses(result.area())
 
   // A move takes every point equally far, which is as far as was asked unless an edge stops it.
   claim if adjustment is :shift(right, down) {
     every point: Point {
       if @covers(point) and result.covers(point) {
-        result.placed(point).x == @placed(point).x + slide(right, @area().x, paper.x)
-          and result.placed(point).y == @placed(point).y + slide(down, @area().y, paper.y)
+        result.placed(point).x == @placed(point).x + slide(right, @area().x, limits.x)
+          and result.placed(point).y == @placed(point).y + slide(down, @area().y, limits.y)
       }
     }
   }
@@ -107,7 +107,7 @@ pub fn Pose.adjusted(self, adjustment: Adjustment, paper: Area) -> Pose {
   claim result.scale.size >= min(@scale.size, 24 * fine)
 
   // What's over the edge already, as the view glides, isn't jerked in.
-  room = paper.joined(@area())
+  room = limits.joined(@area())
   match adjustment {
     :shift(right, down) => Pose {
       ..self,
@@ -120,11 +120,11 @@ pub fn Pose.adjusted(self, adjustment: Adjustment, paper: Area) -> Pose {
   }
 }
 
-spec fn slide(distance: Int, span: Span, paper: Span) -> Int {
+spec fn slide(distance: Int, span: Span, limits: Span) -> Int {
   if distance < 0 {
-    max(distance, min(paper.low - span.low, 0))
+    max(distance, min(limits.low - span.low, 0))
   } else {
-    min(distance, max(paper.high - span.high, 0))
+    min(distance, max(limits.high - span.high, 0))
   }
 }
 

@@ -2,11 +2,11 @@ fn area(left: Int, top: Int, right: Int, bottom: Int) -> Area {
   Area.between(Point { x: left, y: top }, Point { x: right, y: bottom })
 }
 
-fn paper() -> Area { area(-640, -300, 640, 300) }
+fn limits() -> Area { area(-640, -300, 640, 300) }
 
 fn after(source: Area, adjustments: [Adjustment]) -> Area {
   var pose = Pose(source)
-  for adjustment in adjustments { pose = pose.adjusted(adjustment, paper()) }
+  for adjustment in adjustments { pose = pose.adjusted(adjustment, limits()) }
   pose.area()
 }
 

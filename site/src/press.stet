@@ -30,15 +30,15 @@ pub fn Press.new(
 
   // A gesture acts where it lands, but a drag has to go somewhere first.
   var press = Press { pointer: contact.pointer, work }
-  if edit press.work is :gesture(gesture) { gesture.move_to(place, lens.sheet(), drawing) }
+  if edit press.work is :gesture(gesture) { gesture.move_to(place, lens.in_view(), drawing) }
   press
 }
 
 pub fn Press.move_to(edit self, pixel: Vector, lens: Lens, drawing: Drawing) {
   place = lens.to_sky(pixel)
   match edit @work {
-    :gesture(gesture) => gesture.move_to(place, lens.sheet(), drawing)
-    :drag(drag) => drag.move_to(place, Area.nearest(lens.sheet()))
+    :gesture(gesture) => gesture.move_to(place, lens.in_view(), drawing)
+    :drag(drag) => drag.move_to(place, lens.limits())
   }
 }
 

@@ -22,11 +22,11 @@ pub type Scene {
   planner: Planner = Planner(),
 }
 
-pub fn Scene.new(paper: Vector, drawing: Drawing = []) -> Scene {
+pub fn Scene.new(paper_size: Vector, drawing: Drawing = []) -> Scene {
   // Its first frame doesn't have to wait to follow a drawing.
   claim identical(result.planner.since_planning, replanning_interval)
 
-  camera = Camera(paper, drawing)
+  camera = Camera(paper_size, drawing)
   flock = Flock(airspace(camera.flock_lens, is_drawn_on: false))
   plumage = Plumage(flock)
   Scene { camera, flock, plumage }
@@ -34,14 +34,14 @@ pub fn Scene.new(paper: Vector, drawing: Drawing = []) -> Scene {
 
 // Starts with a drawing already written, just where the flock would have gathered on it. This puts
 // every bird somewhere else, so it's only for a scene that hasn't been seen yet.
-pub fn Scene.skip_gathering(edit self, drawing: Drawing, paper: Vector) {
+pub fn Scene.skip_gathering(edit self, drawing: Drawing, paper_size: Vector) {
   claim never panics
   claim if drawing.is_empty() { identical(self, old self) }
-  claim drawing.is_empty() or identical(@camera, (old @camera).settled(paper, drawing))
+  claim drawing.is_empty() or identical(@camera, (old @camera).settled(paper_size, drawing))
   claim drawing.is_empty() or @flock.is_following(@camera.placement.flown(drawing))
 
   if drawing.is_empty() { return }
-  @camera = @camera.settled(paper, drawing)
+  @camera = @camera.settled(paper_size, drawing)
   free_air = airspace(@camera.flock_lens, is_drawn_on: true)
   @flock = Flock.formed(@camera.placement.flown(drawing), free_air)
   @plumage = Plumage(@flock)
@@ -50,18 +50,18 @@ pub fn Scene.skip_gathering(edit self, drawing: Drawing, paper: Vector) {
 // A drawing that opens written has as many birds on each stroke as one that gathers. This is only
 // here for its claim. `own` is the drawing that the page had before it read its link.
 pub fn opened_both_ways(
-  first_paper: Vector,
+  first_paper_size: Vector,
   own: Drawing,
-  paper: Vector,
+  paper_size: Vector,
   drawing: Drawing,
   seconds: F64,
 ) -> (Scene, Scene) {
   proved require not drawing.is_empty() and 0.001 <= seconds <= 0.1
   claim result.0.flock.roster.crews == result.1.flock.roster.crews
 
-  var written = Scene(first_paper, own), gathering = Scene(first_paper, own)
-  written.skip_gathering(drawing, paper)
-  gathering.advance(seconds, drawing, paper)
+  var written = Scene(first_paper_size, own), gathering = Scene(first_paper_size, own)
+  written.skip_gathering(drawing, paper_size)
+  gathering.advance(seconds, drawing, paper_size)
   proof crews_go_by_the_strokes(
     written.flock,
     gathering.flock,
@@ -76,7 +76,7 @@ pub fn Scene.advance(
   edit self,
   seconds: F64,
   drawing: Drawing,
-  paper: Vector,
+  paper_size: Vector,
   pace: F64 = 1.0,
   mode: Mode = :follow,
   is_draft: Bool = false,
@@ -90,16 +90,16 @@ pub fn Scene.advance(
 
   // A bird moves on the screen by its own flight and by the camera's glide, and neither is a jump.
   claim flies_through(old @flock, @flock, seconds * pace)
-  claim identical(@camera.flock_lens.paper, paper)
+  claim identical(@camera.flock_lens.paper_size, paper_size)
   claim if mode is :hold {
-    identical(@camera.flock_lens, Lens { ..old @camera.flock_lens, paper })
+    identical(@camera.flock_lens, Lens { ..old @camera.flock_lens, paper_size })
   } else {
     is_glide(old @camera.flock_lens, @camera.flock_lens, seconds)
   }
 
   // However far the view has to glide, the drawing is flown where it will be in the end.
   claim if mode is :follow {
-    identical(@camera.placement, (old @camera).settled(paper, drawing).placement)
+    identical(@camera.placement, (old @camera).settled(paper_size, drawing).placement)
   }
 
   // Nothing grows on the screen while the view is kept or held.
@@ -120,7 +120,7 @@ pub fn Scene.advance(
   claim is_draft or not @flock.chart.is_draft or old @planner.since_planning + seconds * pace < 0.08
 
   placement = copy @camera.placement
-  @camera.advance(mode, paper, drawing, seconds)
+  @camera.advance(mode, paper_size, drawing, seconds)
 
   // A drawing that's now flown elsewhere may be far from its birds, so it's shared out afresh.
   if @camera.placement != placement { @planner.forget_tags() }

@@ -123,8 +123,8 @@ test "a drawing that comes back from being played keeps its birds when it's move
 }
 
 fn birds_in_view(scene: Scene) -> Int {
-  sheet = scene.camera.flock_lens.sheet()
-  scene.flock.birds.count(bird => sheet.holds(Bounds { low: bird.position, high: bird.position }))
+  in_view = scene.camera.flock_lens.in_view()
+  scene.flock.birds.count(bird => in_view.holds(Bounds { low: bird.position, high: bird.position }))
 }
 
 fn cross_at(x: Int, y: Int) -> Drawing {
@@ -152,9 +152,9 @@ fn far_drawings() -> List<Drawing> {
 // Part of the passing flock is always turning out of sight, so half of it is what's asked.
 test "the flock lines a far drawing in eight seconds, and is back in view eight after it's gone" {
   set_time_limit(120s)
-  paper = each(laptop, phone, tall_phone)
+  paper_size = each(laptop, phone, tall_phone)
   for drawing in far_drawings() {
-    var scene = Scene(paper)
+    var scene = Scene(paper_size)
     watch(edit scene, 8, drawing)
     for bird in 0..flock_size { expect scene.flock.activity_of(bird) is not :arriving }
     watch(edit scene, 12, drawing)
@@ -179,16 +179,19 @@ test "the flock is back in eight seconds from any drawing, in any window" (
 
 test "no bird jumps or stops on the screen as far drawings come and go" {
   set_time_limit(120s)
-  (paper, frame) = (each(laptop, phone), 1.0 / 60.0)
-  var scene = Scene(paper)
+  (paper_size, frame) = (each(laptop, phone), 1.0 / 60.0)
+  var scene = Scene(paper_size)
   for drawing in far_drawings()[..3] + [[]] {
     for _ in 0..120 {
       before = scene.flock.birds.map(bird => scene.camera.flock_lens.to_pixel(bird.position))
-      scene.advance(frame, drawing, paper)
+      scene.advance(frame, drawing, paper_size)
       for i, bird in scene.flock.birds {
-        if not (0.0 <= before[i].x <= paper.x and 0.0 <= before[i].y <= paper.y) { continue }
+        if not (0.0 <= before[i].x <= paper_size.x and 0.0 <= before[i].y <= paper_size.y) {
+          continue
+        }
+
         step = scene.camera.flock_lens.to_pixel(bird.position).distance_to(before[i])
-        expect 0.0 < step < 0.035 * paper.length()
+        expect 0.0 < step < 0.035 * paper_size.length()
       }
     }
   }
@@ -200,24 +203,26 @@ fn birds_arriving(scene: Scene) -> Int {
 
 // Opens a drawing on a page that was made for one's own, and watches it for a second with reduced
 // motion. Returns how often a bird was out of place after the start.
-fn watch_opening(drawing: Drawing, paper: Vector, own: Drawing, frames: Int = 10) -> Int {
-  var gathering = Scene(paper, own), scene = Scene(paper, own), strays = 0
-  gathering.advance(0.1, drawing, paper)
-  scene.skip_gathering(drawing, paper)
+fn watch_opening(drawing: Drawing, paper_size: Vector, own: Drawing, frames: Int = 10) -> Int {
+  var gathering = Scene(paper_size, own), scene = Scene(paper_size, own), strays = 0
+  gathering.advance(0.1, drawing, paper_size)
+  scene.skip_gathering(drawing, paper_size)
   expect birds_arriving(scene) == 0
   lens = copy scene.camera.flock_lens
   for _ in 0..frames {
-    scene.advance(1.0 / F64(frames), drawing, paper, pace: 0.4)
+    scene.advance(1.0 / F64(frames), drawing, paper_size, pace: 0.4)
     expect scene.flock.roster.crews == gathering.flock.roster.crews
     expect scene.camera.flock_lens == lens
     strays += birds_arriving(scene)
   }
 
-  expect Bounds.of(drawing) is some(bounds) and scene.camera.lens().sheet().grown(1.0).holds(bounds)
+  expect Bounds.of(drawing) is some(bounds)
+    and scene.camera.lens().in_view().grown(1.0).holds(bounds)
   for i, look in scene.plumage.looks {
     // The free birds are faint, and in the lowest quarter of the view.
     if scene.flock.roster.duties[i] is :free {
-      expect lens.to_pixel(scene.flock.birds[i].position).y > 0.75 * paper.y and look.opacity < 0.5
+      expect lens.to_pixel(scene.flock.birds[i].position).y > 0.75 * paper_size.y
+        and look.opacity < 0.5
     }
   }
 
@@ -226,9 +231,9 @@ fn watch_opening(drawing: Drawing, paper: Vector, own: Drawing, frames: Int = 10
 
 test "a drawing that opens written has no bird on its way, and the crews that would have gathered" {
   set_time_limit(120s)
-  paper = each(laptop, phone, tall_phone)
+  paper_size = each(laptop, phone, tall_phone)
   for drawing in [happy_birthday(), [through([(0, 0)]), circle(15.0)]] + far_drawings() {
-    expect watch_opening(drawing, paper, cross_at(-9000, 0), frames: 60) == 0
+    expect watch_opening(drawing, paper_size, cross_at(-9000, 0), frames: 60) == 0
   }
 }
 

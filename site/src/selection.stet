@@ -26,9 +26,9 @@ fn Selection.of(drawing: Drawing, is_picked: pure fn(Size) -> Bool) -> Selection
   claim if result is some(selection) { selection.drawing() == drawing }
 
   // A selection starts on the paper if its drawing is there.
-  claim every paper: Area {
-    if result is some(selection) and drawing.all(stroke => paper.holds(stroke)) {
-      paper.encloses(selection.area())
+  claim every limits: Area {
+    if result is some(selection) and drawing.all(stroke => limits.holds(stroke)) {
+      limits.encloses(selection.area())
     }
   }
 
@@ -36,9 +36,9 @@ fn Selection.of(drawing: Drawing, is_picked: pure fn(Size) -> Bool) -> Selection
     List.filled_by(drawing.size, i => Piece { stroke: drawing[i], is_selected: is_picked(i) })
   area = try area_of(pieces)
 
-  // No area that holds these strokes is smaller, so it's inside any paper that they're on.
-  prove every paper: Area {
-    if drawing.all(stroke => paper.holds(stroke)) { paper.encloses(area) }
+  // No area that holds these strokes is smaller, so it's inside any limits that they keep to.
+  prove every limits: Area {
+    if drawing.all(stroke => limits.holds(stroke)) { limits.encloses(area) }
   }
 
   Selection { pieces, pose: Pose(area) }
@@ -49,9 +49,9 @@ fn area_of(pieces: [Piece]) -> Area? {
     pieces.all(piece => not piece.is_selected or found.holds(piece.stroke))
   }
 
-  claim every paper: Area {
-    if result is some(found) and pieces.all(piece => paper.holds(piece.stroke)) {
-      paper.encloses(found)
+  claim every limits: Area {
+    if result is some(found) and pieces.all(piece => limits.holds(piece.stroke)) {
+      limits.encloses(found)
     }
   }
 
@@ -129,28 +129,28 @@ pub fn Selection.others(self) -> Drawing {
   @pieces.filter(piece => not piece.is_selected).map(piece => piece.stroke)
 }
 
-pub fn Selection.adjusted(self, adjustment: Adjustment, paper: Area) -> Selection {
+pub fn Selection.adjusted(self, adjustment: Adjustment, limits: Area) -> Selection {
   claim identical(result.pieces, @pieces)
-  claim if paper.encloses(@area()) { paper.encloses(result.area()) }
+  claim if limits.encloses(@area()) { limits.encloses(result.area()) }
 
-  Selection { ..self, pose: @pose.adjusted(adjustment, paper) }
+  Selection { ..self, pose: @pose.adjusted(adjustment, limits) }
 }
 
 // A copy that's added to the drawing and selected, or none if the sky can't hold it.
-pub fn Selection.duplicated(self, paper: Area) -> Selection? {
+pub fn Selection.duplicated(self, limits: Area) -> Selection? {
   claim (result is none) == (@pieces.size + @count() > 150)
   claim if result is some(doubled) {
     doubled.pieces.size == @pieces.size + @count()
       and every i in 0..@pieces.size { doubled.drawing()[i] == @drawing()[i] }
   }
 
-  claim if result is some(doubled) and paper.encloses(@area()) { paper.encloses(doubled.area()) }
+  claim if result is some(doubled) and limits.encloses(@area()) { limits.encloses(doubled.area()) }
 
   if @pieces.size + @count() > max_strokes { return none }
   settled = @drawing().map(stroke => Piece { stroke, is_selected: false })
   Selection {
     pieces: settled + @alone().pieces,
-    pose: @pose.adjusted(:shift(copy_offset, copy_offset), paper),
+    pose: @pose.adjusted(:shift(copy_offset, copy_offset), limits),
   }
 }
 

@@ -2,7 +2,7 @@ import ./pose { Corner }
 import ./shapes { happy_birthday, line, through, two_lines }
 import ./stroke { Point }
 
-fn paper() -> Area { Area.of(line(-640, -300, 640, 300)) }
+fn limits() -> Area { Area.of(line(-640, -300, 640, 300)) }
 
 fn all_of(drawing: Drawing) -> Selection {
   Selection.all(drawing) else panic("there should be strokes to select")
@@ -38,9 +38,9 @@ test "a box takes the strokes that are wholly inside it" {
 test "words that are made smaller ten times, and then larger, are just as they were" {
   words = happy_birthday()
   var selection = all_of(words)
-  for _ in 0..10 { selection = selection.adjusted(:smaller, paper()) }
+  for _ in 0..10 { selection = selection.adjusted(:smaller, limits()) }
   expect selection.area().longer_side() < 130
-  for _ in 0..10 { selection = selection.adjusted(:larger, paper()) }
+  for _ in 0..10 { selection = selection.adjusted(:larger, limits()) }
   expect selection.drawing() == words
 }
 
@@ -50,14 +50,14 @@ test "a copy goes 20 right and 20 down, or as far as the paper allows" {
     (line(0, 0, 635, 9), line(5, 20, 640, 29)),
     (line(0, 0, 640, 300), line(0, 0, 640, 300)),
   )
-  doubled = all_of([original]).duplicated(paper()) else panic("there's room for a copy")
+  doubled = all_of([original]).duplicated(limits()) else panic("there's room for a copy")
   expect doubled.drawing() == [original, duplicate]
   expect selected(doubled) == [duplicate] and doubled.others() == [original]
 }
 
 test "a copy can fill the sky, but not overfill it" {
-  expect all_of(List.filled(75, through([(0, 0)]))).duplicated(paper())?.drawing().size == 150
-  expect all_of(List.filled(76, through([(0, 0)]))).duplicated(paper()) is none
+  expect all_of(List.filled(75, through([(0, 0)]))).duplicated(limits())?.drawing().size == 150
+  expect all_of(List.filled(76, through([(0, 0)]))).duplicated(limits()) is none
 }
 
 type Across = Int where -640 <= it <= 640
@@ -82,9 +82,9 @@ test "whatever is done to a stroke, it keeps its shape, stays on the paper and i
   source = Area.of(stroke)
   var selection = Selection.of([stroke, stroke, stroke], i => i == 1) else panic("one is picked")
   for step in steps {
-    selection = selection.adjusted(step.adjustment(), paper())
+    selection = selection.adjusted(step.adjustment(), limits())
     [first, changed, last] = selection.drawing() else panic("there should be three strokes")
-    expect first == stroke and last == stroke and paper().holds(changed)
+    expect first == stroke and last == stroke and limits().holds(changed)
     area = Area.of(changed)
     expect selection.area() == area and area.longer_side() >= min(source.longer_side(), 24)
 

@@ -29,7 +29,7 @@ pub fn two_lines() -> Drawing { [line(-200, 0, 200, 0), line(-100, 100, 100, 100
 
 // Words as they're typed on a laptop's empty sky.
 pub fn as_on_a_laptop(text: Str) -> Drawing {
-  lettering(text, Lens(laptop).sheet(), []) catch _ { panic("they should fit a laptop's sky") }
+  lettering(text, Lens(laptop).in_view(), []) catch _ { panic("they should fit a laptop's sky") }
 }
 
 pub fn happy_birthday() -> Drawing { as_on_a_laptop("Happy birthday") }

@@ -126,7 +126,7 @@ fn animate() {
 
   var stage = Stage.find() else return
   stage.listen_for_resets()
-  var scene = Scene(measure_paper().room(), show.strokes)
+  var scene = Scene(measure_paper().usable_size(), show.strokes)
   var last_frame = await Window.next_frame(), is_first_frame = true
   loop {
     invariant if is_first_frame { Scene.advance never called and Stage.paint never called }
@@ -139,16 +139,16 @@ fn animate() {
 
     // This waits for a frame, since a link hasn't been read yet when the scene is made.
     if is_first_frame and show.is_motion_reduced() {
-      scene.skip_gathering(show.strokes, paper.room())
+      scene.skip_gathering(show.strokes, paper.usable_size())
     }
 
     is_first_frame = false
     scene.advance(
       seconds,
       show.strokes,
-      paper.room(),
+      paper.usable_size(),
       pace: pace(),
-      mode: framing.next_mode(scene.camera, paper.room()),
+      mode: framing.next_mode(scene.camera, paper.usable_size()),
       is_draft: hand.is_pressing,
       tags: show.stroke_tags,
     )

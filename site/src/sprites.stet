@@ -10,9 +10,9 @@ pub const sprite_size = 64.0
 
 // The pictures, side by side.
 pub fn paint_sprites() -> OffscreenCanvas {
-  sheet = OffscreenCanvas(poses * 64, 64)
-  sheet.on_contextrestored(_ => resets.note())
-  pen = sheet.get_context("2d") else return sheet
+  strip = OffscreenCanvas(poses * 64, 64)
+  strip.on_contextrestored(_ => resets.note())
+  pen = strip.get_context("2d") else return strip
   for pose in 0..poses {
     half = sprite_size / 2.0
     pen.set_transform(half * 0.94, 0, 0, half * 0.94, sprite_size * F64(pose) + half, half)
@@ -20,7 +20,7 @@ pub fn paint_sprites() -> OffscreenCanvas {
     paint_body(pen)
   }
 
-  sheet
+  strip
 }
 
 // A wing looks shorter at the top and bottom of its beat, and sweeps back on the way up.

@@ -17,7 +17,7 @@ pub data Paper { corner: Vector, size: Vector }
 
 // The size that a drawing is fitted to. A tiny window leaves no paper at all, and a camera that
 // drew back to fit that would never glide in again.
-pub fn Paper.room(self) -> Vector { Vector { x: max(@size.x, 60.0), y: max(@size.y, 60.0) } }
+pub fn Paper.usable_size(self) -> Vector { Vector { x: max(@size.x, 60.0), y: max(@size.y, 60.0) } }
 
 pub fn measure_paper() -> Paper {
   box = document.element("div#paper").get_bounding_client_rect()

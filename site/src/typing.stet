@@ -1,4 +1,4 @@
-// Decides whether a sky takes typed words, and which sheet they're set on.
+// Decides whether a sky takes typed words, and which window they're set to suit.
 import ./clearance { are_apart }
 import ./lens { Lens }
 import ./lettering { Refusal, lettering }
@@ -8,8 +8,8 @@ import ./sharing { max_strokes }
 import ./stroke { Stroke }
 import ./vector { Vector }
 
-// The paper of a window that's 1280 by 800.
-const laptop = Lens(Vector { x: 1280.0, y: 600.0 })
+// For a window that's 1280 by 800.
+const laptop_lens = Lens(Vector { x: 1280.0, y: 600.0 })
 
 // The strokes that some words add to a migration's stop, which is being seen through this lens.
 pub fn typed(text: Str, lens: Lens, migration: Migration) -> List<Stroke> fails Refusal {
@@ -18,14 +18,16 @@ pub fn typed(text: Str, lens: Lens, migration: Migration) -> List<Stroke> fails 
   spec has_empty_stop = any stop in migration.stops { stop.strokes.is_empty() }
 
   // Words that fit what's in view are set there.
-  claim if lettering(text, lens.sheet(), drawn) returns in_view { succeeds and result == in_view }
-
-  // An empty sky takes all that a laptop's does, whatever its shape and wherever its camera is.
-  claim if drawn.is_empty() and lettering(text, laptop.sheet(), []) returns on_laptop {
-    succeeds and (result == on_laptop or lettering(text, lens.sheet(), drawn) succeeds)
+  claim if lettering(text, lens.in_view(), drawn) returns set_here {
+    succeeds and result == set_here
   }
 
-  // Words never land on a drawing, whichever sheet they're set on.
+  // An empty sky takes all that a laptop's does, whatever its shape and wherever its camera is.
+  claim if drawn.is_empty() and lettering(text, laptop_lens.in_view(), []) returns on_laptop {
+    succeeds and (result == on_laptop or lettering(text, lens.in_view(), drawn) succeeds)
+  }
+
+  // Words never land on a drawing, whichever window they're set to suit.
   claim if succeeds { are_apart(result, drawn) }
 
   // The stop can hold what's returned, so there's no other refusal to explain.
@@ -33,11 +35,11 @@ pub fn typed(text: Str, lens: Lens, migration: Migration) -> List<Stroke> fails 
 
   // Another sky is suggested just when this one has a drawing and an empty one would do. That's a
   // new stop if there's one to spare, or else one that's empty, and only then this one, cleared.
-  spec needs_own_sky = not drawn.is_empty() and suits_empty_sky(text, lens.paper)
+  spec needs_own_sky = not drawn.is_empty() and suits_empty_sky(text, lens.paper_size)
   claim if fails :no_room { needs_own_sky and has_spare_stop }
   claim if fails :no_room_but_empty_stop { needs_own_sky and not has_spare_stop and has_empty_stop }
   claim if fails :no_room_or_stop { needs_own_sky and not has_spare_stop and not has_empty_stop }
-  claim if lettering(text, lens.sheet(), drawn) fails :no_room and needs_own_sky {
+  claim if lettering(text, lens.in_view(), drawn) fails :no_room and needs_own_sky {
     if has_spare_stop {
       fails :no_room
     } else if has_empty_stop {
@@ -48,11 +50,11 @@ pub fn typed(text: Str, lens: Lens, migration: Migration) -> List<Stroke> fails 
   }
 
   // Whoever takes that advice isn't refused again, wherever the camera is by then.
-  claim if drawn.is_empty() and suits_empty_sky(text, lens.paper) { succeeds }
+  claim if drawn.is_empty() and suits_empty_sky(text, lens.paper_size) { succeeds }
 
   drawing = migration.stop().strokes
-  lettering(text, lens.sheet(), drawing) catch :no_room {
-    alone = on_empty_sky(text, lens.paper) else fail Refusal.too_long
+  lettering(text, lens.in_view(), drawing) catch :no_room {
+    alone = on_empty_sky(text, lens.paper_size) else fail Refusal.too_long
     if drawing.is_empty() { return alone }
     match migration.remedy() {
       :add_a_stop => fail Refusal.no_room
@@ -64,12 +66,13 @@ pub fn typed(text: Str, lens: Lens, migration: Migration) -> List<Stroke> fails 
 
 // The camera draws back to show a laptop's lettering, as it would if that had come in a link. A
 // window that's wider than a laptop's may take more, once its camera has settled.
-fn on_empty_sky(text: Str, paper: Vector) -> List<Stroke>? {
-  lettering(text, laptop.sheet(), []) catch _ {
-    lettering(text, Lens(paper).sheet(), []) catch _ { return none }
+fn on_empty_sky(text: Str, paper_size: Vector) -> List<Stroke>? {
+  lettering(text, laptop_lens.in_view(), []) catch _ {
+    lettering(text, Lens(paper_size).in_view(), []) catch _ { return none }
   }
 }
 
-spec fn suits_empty_sky(text: Str, paper: Vector) -> Bool {
-  lettering(text, laptop.sheet(), []) succeeds or lettering(text, Lens(paper).sheet(), []) succeeds
+spec fn suits_empty_sky(text: Str, paper_size: Vector) -> Bool {
+  lettering(text, laptop_lens.in_view(), []) succeeds
+    or lettering(text, Lens(paper_size).in_view(), []) succeeds
 }

@@ -25,7 +25,7 @@ fn Greeting.text(self) -> Text {
   characters.join("")
 }
 
-fn papers(width: Width, height: Height) -> List<Vector> {
+fn paper_sizes(width: Width, height: Height) -> List<Vector> {
   [(width, height), (320, 120), (320, 380), (390, 580), (430, 712), (740, 220), (768, 824)]
     .map(((x, y)) => size_of(x, y))
     .list()
@@ -42,8 +42,8 @@ fn drawn_with(drawing: [Stroke], stops: Int = 1) -> Migration {
 // The camera lets a point be one sky unit over the edge, for rounding.
 fn is_in_view(strokes: [Stroke], lens: Lens) -> Bool {
   strokes.flat_map(stroke => stroke.places()).map(place => lens.to_pixel(place)).all(pixel => {
-    -lens.scale <= pixel.x <= lens.paper.x + lens.scale
-      and -lens.scale <= pixel.y <= lens.paper.y + lens.scale
+    -lens.scale <= pixel.x <= lens.paper_size.x + lens.scale
+      and -lens.scale <= pixel.y <= lens.paper_size.y + lens.scale
   })
 }
 
@@ -53,13 +53,14 @@ test "what a laptop takes, any window takes whole and in view" (
   height: Height,
 ) {
   text = greeting.text()
-  on_laptop = typed(text, laptop, Migration()) catch _ { return }
-  for paper in papers(width, height) {
-    strokes = typed(text, Lens(paper), Migration())
-    expect strokes.size == on_laptop.size and is_in_view(strokes, Camera(paper, strokes).lens())
+  on_laptop = typed(text, laptop_lens, Migration()) catch _ { return }
+  for paper_size in paper_sizes(width, height) {
+    strokes = typed(text, Lens(paper_size), Migration())
+    expect strokes.size == on_laptop.size
+      and is_in_view(strokes, Camera(paper_size, strokes).lens())
 
     // Words that suit this window are set for it, and the rest look just as they would in a link.
-    expect strokes == (lettering(text, Lens(paper).sheet(), []) catch _ { on_laptop })
+    expect strokes == (lettering(text, Lens(paper_size).in_view(), []) catch _ { on_laptop })
   }
 }
 
@@ -70,26 +71,26 @@ test "a new stop is suggested just when it would take the words" (
   height: Height,
 ) {
   text = greeting.text()
-  for paper in papers(width, height) {
-    lens = Camera(paper, drawing).lens()
+  for paper_size in paper_sizes(width, height) {
+    lens = Camera(paper_size, drawing).lens()
     if typed(text, lens, drawn_with(drawing)) succeeds { continue }
     var new_stop = Migration()
-    would_help = new_stop.draw(typed(text, Lens(paper), Migration())) catch _ { false }
+    would_help = new_stop.draw(typed(text, Lens(paper_size), Migration())) catch _ { false }
     expect (typed(text, lens, drawn_with(drawing)) fails :no_room) == would_help
   }
 }
 
 test "a stop that's nearly full takes words up to its last stroke, and then suggests another" {
   crowded = List.filled(148, line(-600, -280, -590, -280))
-  expect typed("ii", laptop, drawn_with(crowded)).size == 2
-  expect typed("iii", laptop, drawn_with(crowded)) fails :no_room
+  expect typed("ii", laptop_lens, drawn_with(crowded)).size == 2
+  expect typed("iii", laptop_lens, drawn_with(crowded)) fails :no_room
 }
 
 test "a new stop is suggested until the eighth is in use" {
   scrawl = [line(-620, -280, 620, 280)]
-  expect typed("Hi", laptop, drawn_with(scrawl, stops: 7)) fails :no_room
-  expect typed("Hi", laptop, drawn_with(scrawl, stops: 8)) fails :no_room_but_empty_stop
-  expect typed("W".repeat(40), laptop, drawn_with(scrawl, stops: 8)) fails :too_long
+  expect typed("Hi", laptop_lens, drawn_with(scrawl, stops: 7)) fails :no_room
+  expect typed("Hi", laptop_lens, drawn_with(scrawl, stops: 8)) fails :no_room_but_empty_stop
+  expect typed("W".repeat(40), laptop_lens, drawn_with(scrawl, stops: 8)) fails :too_long
 }
 
 test "clearing is only suggested if none of the eight stops is empty, wherever that one is" {
@@ -101,19 +102,19 @@ test "clearing is only suggested if none of the eight stops is empty, wherever t
   }
 
   migration.go_to(here)
-  expect typed("W".repeat(40), laptop, migration) fails :too_long
+  expect typed("W".repeat(40), laptop_lens, migration) fails :too_long
   if here == empty {
-    expect typed("Hi", laptop, migration) fails :no_room_or_stop
+    expect typed("Hi", laptop_lens, migration) fails :no_room_or_stop
   } else {
-    expect typed("Hi", laptop, migration) fails :no_room_but_empty_stop
+    expect typed("Hi", laptop_lens, migration) fails :no_room_but_empty_stop
     migration.go_to(empty)
-    expect typed("Hi", laptop, migration) succeeds
+    expect typed("Hi", laptop_lens, migration) succeeds
   }
 }
 
 test "the advice goes by this window's empty sky, and not by how far its camera has drawn back" {
-  drawn_back = Lens { paper: phone, scale: 0.2 }
-  wide = Lens { paper: Vector { x: 2560.0, y: 300.0 }, scale: 0.8 }
+  drawn_back = Lens { paper_size: phone, scale: 0.2 }
+  wide = Lens { paper_size: Vector { x: 2560.0, y: 300.0 }, scale: 0.8 }
   scrawl = [line(-2000, -2000, 2000, 2000)]
   expect typed("Congratulations", drawn_back, drawn_with(scrawl)) fails :no_room
   expect typed("W".repeat(25), drawn_back, drawn_with(scrawl)) fails :too_long
@@ -136,10 +137,10 @@ test "after any words, the pen reaches every corner of the paper" (
   width: Width,
   height: Height,
 ) {
-  for paper in papers(width, height) {
-    strokes = typed(greeting.text(), Lens(paper), Migration()) catch :too_long { continue }
-    lens = Camera(paper, strokes).lens()
-    for corner in [Vector {}, paper] {
+  for paper_size in paper_sizes(width, height) {
+    strokes = typed(greeting.text(), Lens(paper_size), Migration()) catch :too_long { continue }
+    lens = Camera(paper_size, strokes).lens()
+    for corner in [Vector {}, paper_size] {
       landed = lens.to_pixel(Pen(lens.to_sky(corner)).tip())
       expect landed.distance_to(corner) <= lens.scale
     }
@@ -153,10 +154,10 @@ test "words never land on a drawing, and are never squashed" (
   height: Height,
 ) {
   drawn = Bounds.of(drawing) else return
-  for paper in papers(width, height) {
+  for paper_size in paper_sizes(width, height) {
     strokes = typed(
       "I " + greeting.text(),
-      Camera(paper, drawing).lens(),
+      Camera(paper_size, drawing).lens(),
       drawn_with(drawing),
     ) catch _ {
       continue
