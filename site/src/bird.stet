@@ -69,7 +69,7 @@ pub fn Bird.flown(self, wish: Vector, seconds: Tick) -> Bird {
   claim is_flown(@position, result.position, seconds)
 
   turn = limited(@heading.angle_to(wish), max_turn * seconds)
-  heading = way_back(@position) else turned(@heading, turn)
+  heading = turn_from_edge(@position) else turned(@heading, turn)
   push = limited(wish.length() - @speed, max_acceleration * seconds)
   speed = (@speed + push).clamp(min_speed, max_speed)
   Bird { position: advanced(@position, heading, speed, seconds), heading, speed }
@@ -78,7 +78,7 @@ pub fn Bird.flown(self, wish: Vector, seconds: Tick) -> Bird {
 fn advanced(from: Vector, heading: Vector, speed: F64, seconds: Tick) -> Vector {
   proved require from.x.abs() <= edge and from.y.abs() <= edge
   proved require is_unit(heading) and min_speed <= speed <= max_speed
-  proved require if way_back(from) is some(back) { heading == back }
+  proved require if turn_from_edge(from) is some(inward) { heading == inward }
   claim is_flown(from, result, seconds)
   claim result.x.abs() <= edge and result.y.abs() <= edge
 
@@ -97,7 +97,7 @@ fn turned(heading: Vector, turn: F64) -> Vector {
 }
 
 // A bird that gets near the edge heads straight back, whatever it wishes.
-fn way_back(position: Vector) -> Vector? {
+fn turn_from_edge(position: Vector) -> Vector? {
   if position.x.abs() > edge - 100.0 {
     return Vector { x: if position.x > 0.0 { -1.0 } else { 1.0 } }
   }

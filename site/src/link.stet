@@ -1,8 +1,8 @@
 // A migration as the text after the # in a link, so that sending one needs no server.
 //
-// That's a seal, and then base64 of a row of varints: the version, and then the stops. Each list
-// starts with its size, so a link that was cut short is noticed, even an old one that has no seal.
-// Each point is a step from the one before.
+// That's a seal, and then the payload. The payload is base64 of a row of varints: its version, and
+// then the stops. Each list starts with its size, so a link that was cut short is noticed, even an
+// old one that has no seal. Each point is a step from the one before.
 import codec
 import leb128
 import ./link_format {
@@ -14,7 +14,9 @@ import ./seal { sealed, shows_any_change, unsealed }
 import ./sharing { max_strokes }
 import ./stroke { Coordinate, Point, Stroke, max_points, reach }
 
-const version = 1
+// A link's "v2" only says that it has a seal. Seals didn't change the payload, so that's still at
+// version 1, and old links and new ones share a reader.
+const payload_version = 1
 
 // Whoever opens a link gets just the stops that were sent, and starts at the first.
 pub proof fn reads_back(sent: Migration) {
@@ -27,19 +29,19 @@ pub proof fn is_never_mistaken(sent: Migration, received: Str, at: Int, wrong: u
     and received.bytes == encode(sent).bytes.with_item_at(at, wrong)
   claim if decode(received) is some(opened) { opened.stops == sent.stops }
 
-  shows_any_change(greeting_of(sent), received.bytes, at, wrong)
+  shows_any_change(payload_of(sent), received.bytes, at, wrong)
 }
 
-pub fn encode(migration: Migration) -> Text { sealed(greeting_of(migration)) }
+pub fn encode(migration: Migration) -> Text { sealed(payload_of(migration)) }
 
-fn greeting_of(migration: Migration) -> Text {
+fn payload_of(migration: Migration) -> Text {
   claim any written: List<Int> {
     written == link_numbers(migration.stops)
       and codec.from_base64(result) is some(bytes)
       and bytes == varints(written)
   }
 
-  var numbers: List<Int> = [version, migration.stops.size]
+  var numbers: List<Int> = [payload_version, migration.stops.size]
   for done, stop in migration.stops {
     invariant numbers == [1, migration.stops.size] + migration.stops[..done].flat_map(stop_numbers)
 
@@ -134,7 +136,7 @@ fn Reader.number(edit self, least: Int, most: Int) -> Int? {
   if least <= number <= most { number } else { none }
 }
 
-// This and the two readers below each claim to undo the matching part of `encode`.
+// This and the two readers below claim to undo `payload_of`, `numbers_of` and `steps_of` in turn.
 fn Reader.migration(edit self) -> Migration? {
   proved require @at == 0
   claim every sent: Migration {
@@ -145,7 +147,7 @@ fn Reader.migration(edit self) -> Migration? {
     fits_the_places(sent)
   }
 
-  _ = try @number(version, version)
+  _ = try @number(payload_version, payload_version)
   var stops = List<Stop>()
   count = try @number(1, Place.all.size)
   for done in 0..count {

@@ -29,7 +29,7 @@ test "any migration reads back the same" (stops: List<Stop>) {
 
 test "any link from before there were seals reads back the same" (stops: List<Stop>) {
   migration = Migration.of(stops) else return
-  expect decode(greeting_of(migration)) == migration
+  expect decode(payload_of(migration)) == migration
 }
 
 test "the longest steps read back the same" {
@@ -38,7 +38,7 @@ test "the longest steps read back the same" {
 }
 
 test "a link that's cut short is refused" {
-  whole = each(encode(greeting()), greeting_of(greeting()))
+  whole = each(encode(greeting()), payload_of(greeting()))
   for size in 0..whole.size { expect decode(whole.first_bytes(size)) is none }
 }
 

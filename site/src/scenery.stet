@@ -6,14 +6,14 @@ import ./landscapes { Landform, Landscape }
 import ./vector { Vector }
 
 // The window's size, and how far down it the sea begins.
-pub data Frame { size: Vector, horizon: F64 }
+pub data Vista { size: Vector, horizon: F64 }
 
-type Easel { pen: CanvasRenderingContext2D, frame: Frame, landscape: Landscape }
+type Easel { pen: CanvasRenderingContext2D, vista: Vista, landscape: Landscape }
 
 // The canvas has to be blank.
-pub fn paint_scenery(pen: CanvasRenderingContext2D, landscape: Landscape, frame: Frame) {
-  pen.scale(F64(pen.canvas.width) / frame.size.x, F64(pen.canvas.height) / frame.size.y)
-  easel = Easel { pen, frame, landscape }
+pub fn paint_scenery(pen: CanvasRenderingContext2D, landscape: Landscape, vista: Vista) {
+  pen.scale(F64(pen.canvas.width) / vista.size.x, F64(pen.canvas.height) / vista.size.y)
+  easel = Easel { pen, vista, landscape }
 
   // With a fixed seed, the stars stay put when the picture is painted again.
   var dice = random.new(7)
@@ -27,18 +27,18 @@ pub fn paint_scenery(pen: CanvasRenderingContext2D, landscape: Landscape, frame:
 
 // Things on the horizon are smaller in a small window.
 fn Easel.unit(self) -> F64 {
-  min(@frame.size.x / 1280.0, @frame.horizon / 660.0).clamp(0.5, 1.6)
+  min(@vista.size.x / 1280.0, @vista.horizon / 660.0).clamp(0.5, 1.6)
 }
 
-fn Easel.light_x(self) -> F64 { @landscape.light_at * @frame.size.x }
+fn Easel.light_x(self) -> F64 { @landscape.light_at * @vista.size.x }
 
 fn Easel.glow(self, opacity: F64) -> Text { "rgb({@landscape.glow} / {opacity})" }
 
 fn Easel.paint_sky(self) {
-  sky = @pen.create_linear_gradient(0, 0, 0, @frame.horizon)
+  sky = @pen.create_linear_gradient(0, 0, 0, @vista.horizon)
   for i, height in [0.0, 0.55, 0.86, 1.0] { sky.add_color_stop(height, @landscape.sky[i]) }
   @pen.fill_style = sky
-  @pen.fill_rect(0, 0, @frame.size.x, @frame.size.y)
+  @pen.fill_rect(0, 0, @vista.size.x, @vista.size.y)
 }
 
 fn Easel.paint_stars(self, edit dice: Rng) {
@@ -46,7 +46,7 @@ fn Easel.paint_stars(self, edit dice: Rng) {
     depth = dice.float()
     @pen.fill_style = "rgb(255 255 255 / {(1.0 - depth) * (0.15 + 0.45 * dice.float())})"
     @paint_disc(
-      Vector { x: dice.float() * @frame.size.x, y: depth * @frame.horizon },
+      Vector { x: dice.float() * @vista.size.x, y: depth * @vista.horizon },
       0.5 + dice.float() * 0.5,
     )
   }
@@ -56,14 +56,14 @@ fn Easel.paint_light(self) {
   unit = @unit()
   match @landscape.light {
     :sun => {
-      sun = Vector { x: @light_x(), y: @frame.horizon - 9.0 * unit }
+      sun = Vector { x: @light_x(), y: @vista.horizon - 9.0 * unit }
       @paint_haze(sun, Vector { x: 520.0, y: 170.0 } * unit, 0.5)
       @paint_haze(sun, Vector { x: 80.0, y: 70.0 } * unit, 0.8)
       @pen.fill_style = "#fff3dc"
       @paint_disc(sun, 19.0 * unit)
     }
     :moon => {
-      moon = Vector { x: @light_x(), y: @frame.horizon - 74.0 * unit }
+      moon = Vector { x: @light_x(), y: @vista.horizon - 74.0 * unit }
       @paint_haze(moon, Vector { x: 150.0, y: 150.0 } * unit, 0.3)
       @pen.fill_style = @glow(0.95)
       @paint_disc(moon, 15.0 * unit)
@@ -82,14 +82,14 @@ fn Easel.paint_curtain(self, curtain: F64) {
       + 0.025 * (across * 23.0).sin()
     shimmer = 0.7 + 0.2 * (across * 61.0 + curtain).sin() + 0.1 * (across * 173.0).sin()
     strength = (-7.0 * (across - @landscape.light_at - 0.2 * curtain).powi(2)).exp() * shimmer
-    foot = Vector { x: across * @frame.size.x, y: hem * @frame.horizon }
-    top = foot.y - @frame.horizon * 0.4 * shimmer
+    foot = Vector { x: across * @vista.size.x, y: hem * @vista.horizon }
+    top = foot.y - @vista.horizon * 0.4 * shimmer
     light = @pen.create_linear_gradient(0, top, 0, foot.y)
     light.add_color_stop(0, @glow(0.0))
     light.add_color_stop(0.88, @glow(strength * (0.06 - 0.03 * curtain)))
     light.add_color_stop(1, @glow(0.0))
     @pen.fill_style = light
-    @pen.fill_rect(foot.x, top, @frame.size.x / 120.0, foot.y - top)
+    @pen.fill_rect(foot.x, top, @vista.size.x / 120.0, foot.y - top)
   }
 }
 
@@ -97,7 +97,7 @@ fn Easel.paint_clouds(self, edit dice: Rng) {
   if @landscape.light is :aurora { return }
   for _ in 0..26 {
     height = dice.float().powi(2)
-    middle = Vector { x: dice.float() * @frame.size.x, y: @frame.horizon * (0.96 - 0.3 * height) }
+    middle = Vector { x: dice.float() * @vista.size.x, y: @vista.horizon * (0.96 - 0.3 * height) }
     radii = Vector { x: 110.0 + 220.0 * dice.float(), y: 3.0 + 9.0 * height + 4.0 * dice.float() }
     @paint_haze(middle, radii * @unit(), 0.24 - 0.17 * height)
   }
@@ -105,26 +105,26 @@ fn Easel.paint_clouds(self, edit dice: Rng) {
 
 // The sea darkens quickly toward the viewer, since the controls are written on it.
 fn Easel.paint_sea(self, edit dice: Rng) {
-  depth = @frame.size.y - @frame.horizon
-  sea = @pen.create_linear_gradient(0, @frame.horizon, 0, @frame.size.y)
+  depth = @vista.size.y - @vista.horizon
+  sea = @pen.create_linear_gradient(0, @vista.horizon, 0, @vista.size.y)
   for (at, color) in [(0.0, 2), (0.22, 1), (0.7, 0)] {
     sea.add_color_stop(at, @landscape.sky[color])
   }
 
   @pen.fill_style = sea
-  @pen.fill_rect(0, @frame.horizon, @frame.size.x, depth)
+  @pen.fill_rect(0, @vista.horizon, @vista.size.x, depth)
   @pen.fill_style = "rgb(3 8 22 / 0.34)"
-  @pen.fill_rect(0, @frame.horizon, @frame.size.x, depth)
+  @pen.fill_rect(0, @vista.horizon, @vista.size.x, depth)
 
   for ripple in 0..420 {
     near = dice.float().powi(2)
     is_lit = ripple % 3 == 0 and @landscape.light is not :aurora
-    spread = if is_lit { (14.0 + 70.0 * near) * @unit() } else { @frame.size.x * 0.6 }
+    spread = if is_lit { (14.0 + 70.0 * near) * @unit() } else { @vista.size.x * 0.6 }
     length = (8.0 + 40.0 * near) * (0.4 + dice.float()) * @unit()
     @pen.fill_style = @glow((1.0 - near).powi(4) * (if is_lit { 0.5 } else { 0.13 }))
     @pen.fill_rect(
       @light_x() + dice.normal() * spread - length / 2.0,
-      @frame.horizon + near * depth,
+      @vista.horizon + near * depth,
       length,
       1,
     )
@@ -132,7 +132,7 @@ fn Easel.paint_sea(self, edit dice: Rng) {
 }
 
 fn Easel.paint_landform(self, landform: Landform) {
-  foot = Vector { x: landform.at * @frame.size.x, y: @frame.horizon + 1.0 }
+  foot = Vector { x: landform.at * @vista.size.x, y: @vista.horizon + 1.0 }
   shade = @pen.create_linear_gradient(0, -80, 0, 0)
   shade.add_color_stop(0, if landform.is_ice { "#e9e4f5" } else { @landscape.sky[1] })
   shade.add_color_stop(1, if landform.is_ice { "#6579ad" } else { @landscape.sky[0] })
