@@ -18,28 +18,24 @@ const smallest_letter = 48.0
 const largest_letter = 230.0
 const margin = 36.0
 
-// Words are `too_long` if there would be no room for them on an empty sky either. If there would,
-// but no stop can be added, that's `no_room_but_empty_stop` or, with none empty, `no_room_or_stop`.
-pub type Refusal =
-  | no_words
-  | unknown(Char)
-  | no_room
-  | no_room_but_empty_stop
-  | no_room_or_stop
-  | too_long
+pub type Unspellable = no_words | unknown(Char)
+
+// Words would be too small or too near the drawing, or have too many strokes to join it.
+pub data DoesNotFit {}
 
 // The strokes for some words, in a part of the sky that may have a drawing already.
-pub fn lettering(text: Str, in_view: Bounds, drawing: [Stroke]) -> List<Stroke> fails Refusal {
+pub fn lettering(text: Str, in_view: Bounds, drawing: [Stroke]) -> List<Stroke>
+    fails Unspellable | DoesNotFit {
   claim if succeeds { drawing.size + result.size <= max_strokes }
   claim if succeeds { are_apart(result, drawing) }
 
   capitals = unicode.upper(unicode.nfc(visible(text))).replace("<3", "♥")
   words = unicode.words(capitals).map(word => set_word(word))
-  if words.is_empty() { fail Refusal.no_words }
+  if words.is_empty() { fail Unspellable.no_words }
 
-  strokes = laid_out(words, in_view, drawing) else fail Refusal.no_room
-  if drawing.size + strokes.size > max_strokes { fail Refusal.no_room }
-  if not keeps_off(strokes, drawing) { fail Refusal.no_room }
+  strokes = laid_out(words, in_view, drawing) else fail DoesNotFit {}
+  if drawing.size + strokes.size > max_strokes { fail DoesNotFit {} }
+  if not keeps_off(strokes, drawing) { fail DoesNotFit {} }
   strokes
 }
 
@@ -76,10 +72,10 @@ fn Run.joined(self, next: Run, gap: F64) -> Run {
   Run { lines: @lines + moved, width: start.x + next.width }
 }
 
-fn set_word(word: Str) -> Run fails Refusal {
+fn set_word(word: Str) -> Run fails Unspellable {
   var run = Run {}
   for character in word.chars {
-    lines = glyph(character) else fail Refusal.unknown(character)
+    lines = glyph(character) else fail Unspellable.unknown(character)
     run = run.joined(Run { lines, width: width_of(lines) }, letter_gap)
   }
 

@@ -41,9 +41,9 @@ test "a heart can be typed in three ways" {
 }
 
 test "what can't be written is refused" {
-  expect written("  ") fails Refusal.no_words
-  expect written("hi 鳥") fails Refusal.unknown('鳥')
-  expect lettering("hello", sky_of(640.0, 600.0), [circle(280.0)]) fails Refusal.no_room
+  expect written("  ") fails Unspellable.no_words
+  expect written("hi 鳥") fails Unspellable.unknown('鳥')
+  expect lettering("hello", sky_of(640.0, 600.0), [circle(280.0)]) fails DoesNotFit {}
 }
 
 // These are two kinds of space, and the soft hyphen.
@@ -52,7 +52,7 @@ const blanks = [133, 160, 173]
 test "every character of the alphabet stays in view" {
   code = each(33..256)
   if blanks.has(code) {
-    expect written("{Char(u8(code))}") fails Refusal.no_words
+    expect written("{Char(u8(code))}") fails Unspellable.no_words
     return
   }
 

@@ -1,8 +1,8 @@
 // Decides whether a sky takes typed words, and which window they're set to suit.
 import ./clearance { are_apart }
 import ./lens { Lens }
-import ./lettering { Refusal, lettering }
-import ./migration { Migration }
+import ./lettering { DoesNotFit, Unspellable, lettering }
+import ./migration { Migration, Remedy }
 import ./places { Place }
 import ./sharing { max_strokes }
 import ./stroke { Stroke }
@@ -10,6 +10,9 @@ import ./vector { Vector }
 
 // For a window that's 1280 by 800.
 const laptop_lens = Lens(Vector { x: 1280.0, y: 600.0 })
+
+// Words that don't fit are `too_long` if they wouldn't fit an empty sky either.
+pub type Refusal = unspellable(Unspellable) | too_long | needs_own_sky(Remedy)
 
 // The strokes that some words add to a migration's stop, which is being seen through this lens.
 pub fn typed(text: Str, lens: Lens, migration: Migration) -> List<Stroke> fails Refusal {
@@ -36,16 +39,22 @@ pub fn typed(text: Str, lens: Lens, migration: Migration) -> List<Stroke> fails 
   // Another sky is suggested just when this one has a drawing and an empty one would do. That's a
   // new stop if there's one to spare, or else one that's empty, and only then this one, cleared.
   spec needs_own_sky = not drawn.is_empty() and suits_empty_sky(text, lens.paper_size)
-  claim if fails :no_room { needs_own_sky and has_spare_stop }
-  claim if fails :no_room_but_empty_stop { needs_own_sky and not has_spare_stop and has_empty_stop }
-  claim if fails :no_room_or_stop { needs_own_sky and not has_spare_stop and not has_empty_stop }
-  claim if lettering(text, lens.in_view(), drawn) fails :no_room and needs_own_sky {
+  claim if fails :needs_own_sky(:add_a_stop) { needs_own_sky and has_spare_stop }
+  claim if fails :needs_own_sky(:use_an_empty_stop) {
+    needs_own_sky and not has_spare_stop and has_empty_stop
+  }
+
+  claim if fails :needs_own_sky(:give_up_strokes) {
+    needs_own_sky and not has_spare_stop and not has_empty_stop
+  }
+
+  claim if lettering(text, lens.in_view(), drawn) fails DoesNotFit {} and needs_own_sky {
     if has_spare_stop {
-      fails :no_room
+      fails :needs_own_sky(:add_a_stop)
     } else if has_empty_stop {
-      fails :no_room_but_empty_stop
+      fails :needs_own_sky(:use_an_empty_stop)
     } else {
-      fails :no_room_or_stop
+      fails :needs_own_sky(:give_up_strokes)
     }
   }
 
@@ -53,14 +62,11 @@ pub fn typed(text: Str, lens: Lens, migration: Migration) -> List<Stroke> fails 
   claim if drawn.is_empty() and suits_empty_sky(text, lens.paper_size) { succeeds }
 
   drawing = migration.stop().strokes
-  lettering(text, lens.in_view(), drawing) catch :no_room {
+  lettering(text, lens.in_view(), drawing) catch failure {
+    if failure is Unspellable(reason) { fail Refusal.unspellable(reason) }
     alone = on_empty_sky(text, lens.paper_size) else fail Refusal.too_long
-    if drawing.is_empty() { return alone }
-    match migration.remedy() {
-      :add_a_stop => fail Refusal.no_room
-      :use_an_empty_stop => fail Refusal.no_room_but_empty_stop
-      :give_up_strokes => fail Refusal.no_room_or_stop
-    }
+    if not drawing.is_empty() { fail Refusal.needs_own_sky(migration.remedy()) }
+    alone
   }
 }
 

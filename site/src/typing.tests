@@ -76,20 +76,22 @@ test "a new stop is suggested just when it would take the words" (
     if typed(text, lens, drawn_with(drawing)) succeeds { continue }
     var new_stop = Migration()
     would_help = new_stop.draw(typed(text, Lens(paper_size), Migration())) catch _ { false }
-    expect (typed(text, lens, drawn_with(drawing)) fails :no_room) == would_help
+    expect (typed(text, lens, drawn_with(drawing)) fails :needs_own_sky(:add_a_stop)) == would_help
   }
 }
 
 test "a stop that's nearly full takes words up to its last stroke, and then suggests another" {
   crowded = List.filled(148, line(-600, -280, -590, -280))
   expect typed("ii", laptop_lens, drawn_with(crowded)).size == 2
-  expect typed("iii", laptop_lens, drawn_with(crowded)) fails :no_room
+  expect typed("iii", laptop_lens, drawn_with(crowded)) fails :needs_own_sky(:add_a_stop)
 }
 
 test "a new stop is suggested until the eighth is in use" {
   scrawl = [line(-620, -280, 620, 280)]
-  expect typed("Hi", laptop_lens, drawn_with(scrawl, stops: 7)) fails :no_room
-  expect typed("Hi", laptop_lens, drawn_with(scrawl, stops: 8)) fails :no_room_but_empty_stop
+  expect typed("Hi", laptop_lens, drawn_with(scrawl, stops: 7)) fails :needs_own_sky(:add_a_stop)
+  expect typed("Hi", laptop_lens, drawn_with(scrawl, stops: 8)) fails :needs_own_sky(
+    :use_an_empty_stop
+  )
   expect typed("W".repeat(40), laptop_lens, drawn_with(scrawl, stops: 8)) fails :too_long
 }
 
@@ -104,9 +106,9 @@ test "clearing is only suggested if none of the eight stops is empty, wherever t
   migration.go_to(here)
   expect typed("W".repeat(40), laptop_lens, migration) fails :too_long
   if here == empty {
-    expect typed("Hi", laptop_lens, migration) fails :no_room_or_stop
+    expect typed("Hi", laptop_lens, migration) fails :needs_own_sky(:give_up_strokes)
   } else {
-    expect typed("Hi", laptop_lens, migration) fails :no_room_but_empty_stop
+    expect typed("Hi", laptop_lens, migration) fails :needs_own_sky(:use_an_empty_stop)
     migration.go_to(empty)
     expect typed("Hi", laptop_lens, migration) succeeds
   }
@@ -116,9 +118,9 @@ test "the advice goes by this window's empty sky, and not by how far its camera 
   drawn_back = Lens { paper_size: phone, scale: 0.2 }
   wide = Lens { paper_size: Vector { x: 2560.0, y: 300.0 }, scale: 0.8 }
   scrawl = [line(-2000, -2000, 2000, 2000)]
-  expect typed("Congratulations", drawn_back, drawn_with(scrawl)) fails :no_room
+  expect typed("Congratulations", drawn_back, drawn_with(scrawl)) fails :needs_own_sky(:add_a_stop)
   expect typed("W".repeat(25), drawn_back, drawn_with(scrawl)) fails :too_long
-  expect typed("W".repeat(25), wide, drawn_with(scrawl)) fails :no_room
+  expect typed("W".repeat(25), wide, drawn_with(scrawl)) fails :needs_own_sky(:add_a_stop)
 }
 
 test "words beside a very large drawing keep their shape, and keep off it" {
@@ -129,7 +131,9 @@ test "words beside a very large drawing keep their shape, and keep off it" {
 
   // The view has room around this one too, but that's all beyond the edge of the sky.
   endless = [line(-25_000, -25_000, 25_000, 25_000)]
-  expect typed("Hi", Camera(phone, endless).lens(), drawn_with(endless)) fails :no_room
+  expect typed("Hi", Camera(phone, endless).lens(), drawn_with(endless)) fails :needs_own_sky(
+    :add_a_stop
+  )
 }
 
 test "after any words, the pen reaches every corner of the paper" (

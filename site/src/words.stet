@@ -1,11 +1,11 @@
 // The dialog for typing words, which is also how to use the page without a pointer.
 import widgets/dialog
-import ./lettering { Refusal }
 import ./logbook
+import ./migration { Remedy }
 import ./show
 import ./sky
 import ./studio
-import ./typing { typed }
+import ./typing { Refusal, typed }
 
 var is_open = false
 
@@ -68,11 +68,16 @@ view WordsForm() {
 
 fn explain(refusal: Refusal) -> Text {
   match refusal {
-    :no_words => "Type a word or two first."
-    :unknown(character) => "The terns can't spell “{character}”, but you can draw it for them."
-    :no_room => "That won't fit in this sky. Try fewer words, or add a stop."
-    :no_room_but_empty_stop => "That won't fit in this sky. Try fewer words, or use an empty stop."
-    :no_room_or_stop => "That won't fit in this sky. Try fewer words, or clear it first."
+    :unspellable(:no_words) => "Type a word or two first."
+    :unspellable(:unknown(character)) =>
+      "The terns can't spell “{character}”, but you can draw it for them."
     :too_long => "That's too long for the sky. Try fewer or shorter words."
+    :needs_own_sky(remedy) => "That won't fit in this sky. Try fewer words, or {advice(remedy)}."
   }
+}
+
+table advice(remedy: Remedy) -> Str {
+  :add_a_stop        => "add a stop"
+  :use_an_empty_stop => "use an empty stop"
+  :give_up_strokes   => "clear it first"
 }
