@@ -132,6 +132,8 @@ pub fn Scene.advance(
 
 // The guide shows at once, and fades over some seconds of flight when it's no longer wanted.
 pub fn Scene.fade_guide(edit self, flight: F64, is_wanted: Bool) {
+  claim never panics
+
   @guide = if is_wanted { 1.0 } else { max(@guide - flight / 2.5, 0.0) }
 }
 
