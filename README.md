@@ -22,8 +22,8 @@ You need Stet, and Node 22.15 or later. Serve the page from this folder:
 4. Open the link in another tab. The terns write "HI" there, as they would for your friend.
 
 Words are set to suit the window, so those numbers and that link are for a page of 1280 by 800
-pixels. A friend can't reach your own machine's address. To send a greeting for real, run `stet
-release`, put site/dist at the top of any static web site, and write the greeting there.
+pixels. A friend can't reach your own machine's address. To send a greeting for real, run
+`stet release`, put site/dist at the top of any static web site, and write the greeting there.
 
 You can also draw with a mouse, a pen or a finger. **Arrange** moves and resizes strokes, **Add a
 stop** starts another drawing, **Play** flies them all, and the camera button saves a picture.
